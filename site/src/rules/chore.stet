@@ -1,0 +1,37 @@
+// The things that a household has to move. The page calls them tasks, which is a keyword in Stet.
+import json { Json }
+import ./memory { Place }
+
+pub type Kind = person | animals | seed | papers | tools | goods
+pub Kind is Json
+
+// A route is cut as soon as any of its places goes under.
+pub table Route    | places: List<Place> {
+  house_to_shelter | [:floor, :yard, :path]
+  yard_to_shelter  | [:yard, :path]
+  field_to_shelter | [:field, :path]
+  field_to_yard    | [:field, :yard]
+  in_yard          | [:yard]
+  in_house         | [:floor]
+}
+
+pub Route is Json
+
+// How long a chore takes, including the walk back.
+pub type Minutes = Int where 5 <= it <= 720
+
+// How many helpers it takes at once.
+pub type Hands = Int where 1 <= it <= 4
+
+// A person is always taken from the house to the shelter.
+pub data Chore {
+  key id: Int,
+  name: Text,
+  kind: Kind,
+  route: Route,
+  minutes: Minutes,
+  hands: Hands,
+  is_done: Bool = false,
+} where kind != :person or route == :house_to_shelter
+
+pub Chore is Json

@@ -1,0 +1,94 @@
+// Shares chores among helpers. A schedule knows nothing of floods, only of who is free when.
+import ./chore { Chore }
+
+// `crew` has the helpers' positions in the household's list.
+pub data Slot { chore: Chore, start: Int, crew: List<Int> }
+
+pub fn Slot.end(self) -> Int { @start + @chore.minutes }
+
+// Whether a slot has as many different helpers as its chore needs, and none before they're free.
+pub spec fn is_staffed(slot: Slot, free_from: [Int]) -> Bool {
+  are_different = every i in 1..slot.crew.size { slot.crew[i - 1] < slot.crew[i] }
+  are_free = every helper in slot.crew {
+    0 <= helper < free_from.size and free_from[helper] <= slot.start
+  }
+
+  slot.crew.size == slot.chore.hands and are_different and are_free
+}
+
+// Whether some helper would be in both slots at the same minute.
+pub spec fn clash(a: Slot, b: Slot) -> Bool {
+  overlap = a.start < b.start + b.chore.minutes and b.start < a.start + a.chore.minutes
+  overlap and any helper in a.crew { b.crew.has(helper) }
+}
+
+// `free_from` has the time from which each helper can take on work.
+pub type Schedule { pub readonly free_from: List<Int>, pub readonly slots: List<Slot> }
+  claim every slot in @slots { is_staffed(slot, @free_from) }
+  // No helper has two chores at once.
+  claim every later in 0..@slots.size {
+    every earlier in 0..later { not clash(@slots[later], @slots[earlier]) }
+  }
+
+// Gives each chore in turn the earliest slot that it can have. It's none if one of them needs more
+// helpers than there are.
+pub fn lay_out(chores: [Chore], free_from: [Int]) -> Schedule? {
+  claim if result is some(schedule) {
+    schedule.free_from == free_from and schedule.slots.map(slot => slot.chore) == chores
+  }
+
+  var schedule = Schedule { free_from, slots: [] }
+  for done, chore in chores {
+    invariant schedule.free_from == free_from
+    invariant schedule.slots.map(slot => slot.chore) == chores[..done]
+
+    slot = try schedule.earliest_slot(chore)
+    schedule.slots.push(slot)
+  }
+
+  schedule
+}
+
+// A chore can only become possible when someone comes free, so those are the times to try.
+fn Schedule.earliest_slot(self, chore: Chore) -> Slot? {
+  claim if result is some(slot) {
+    is_clear = every other in @slots { not clash(slot, other) }
+    slot.chore == chore and is_staffed(slot, @free_from) and is_clear
+  }
+
+  for start in (@free_from + @slots.map(slot => slot.end())).sorted() {
+    crew = @free_helpers(start, start + chore.minutes)
+    if crew.size >= chore.hands { return Slot { chore, start, crew: crew[..chore.hands] } }
+  }
+
+  none
+}
+
+fn Schedule.free_helpers(self, start: Int, end: Int) -> List<Int> {
+  claim every i in 1..result.size { result[i - 1] < result[i] }
+  claim every helper in result {
+    0 <= helper < @free_from.size and @is_free(helper, start, end)
+  }
+
+  var free = List<Int>()
+  for helper in 0..@free_from.size {
+    invariant every found in free { found < helper }
+
+    if @is_free(helper, start, end) { free.push(helper) }
+  }
+
+  free
+}
+
+fn Schedule.is_free(self, helper: Int, start: Int, end: Int) -> Bool {
+  is_busy = @slots.any(slot => slot.crew.has(helper) and slot.start < end and start < slot.end())
+  @free_from[helper] <= start and not is_busy
+}
+
+// The schedule's slots in the order that they start.
+pub fn Schedule.in_order(self) -> List<Slot> {
+  claim is_permutation(result, @slots)
+  claim every i in 1..result.size { result[i - 1].start <= result[i].start }
+
+  @slots.sorted_by(slot => slot.start)
+}

@@ -1,0 +1,126 @@
+// What a family has told the page about itself, and how far it has got with its chores.
+import json { Json }
+import ./chore { Chore }
+import ./forecast { Minute }
+import ./gauge { Flood }
+import ./memory { Mark, Memory, Place }
+
+// Plans start on a multiple of this many minutes.
+pub const time_step = 5
+
+pub data Duty is Json { chore_id: Int, since: Minute }
+
+// A helper has room for just one chore that's under way.
+pub data Helper is Json { key id: Int, name: Text, duty: Duty? = none }
+
+pub fn Helper.is_on(self, chore_id: Int) -> Bool { @duty?.chore_id == chore_id }
+
+pub type Walk = Int where 5 <= it <= 360
+
+// The chores are in the family's own order, with the one that matters most first.
+pub data Household is Json {
+  memories: List<Memory> = [],
+  helpers: List<Helper> = [],
+  chores: List<Chore> = [],
+  walk_minutes: Walk = 30,
+  next_id: Int = 1,
+}
+
+pub fn Household.mark(self, flood: Flood, place: Place) -> Mark? {
+  @memories.first_where(memory => memory.flood == flood and memory.place == place)?.mark
+}
+
+// Replaces the answer about one place in one flood. None means that nobody remembers.
+pub fn Household.remember(edit self, flood: Flood, place: Place, answer: Mark?) {
+  @memories.retain(memory => memory.flood != flood or memory.place != place)
+  if answer is some(mark) { @memories.push(Memory { flood, place, mark }) }
+}
+
+fn Household.new_id(edit self) -> Int {
+  @next_id += 1
+  @next_id - 1
+}
+
+pub fn Household.add_helper(edit self, name: Str) {
+  id = @new_id()
+  @helpers.push(Helper { id, name })
+}
+
+// A chore that loses one of its crew goes back to waiting.
+pub fn Household.remove_helper(edit self, id: Int) {
+  if @helpers.first_where(helper => helper.id == id)?.duty is some(duty) { @stop(duty.chore_id) }
+  @helpers.retain(helper => helper.id != id)
+}
+
+// Replaces the chore that has this one's id, or else adds it under a new id.
+pub fn Household.save_chore(edit self, chore: Chore) {
+  if @chores.find_where(other => other.id == chore.id) is some(position) {
+    if chore.hands != @chores[position].hands { @stop(chore.id) }
+    @chores[position] = Chore { ..chore, is_done: @chores[position].is_done }
+  } else {
+    id = @new_id()
+    @chores.push(Chore { ..chore, id })
+  }
+}
+
+pub fn Household.remove_chore(edit self, id: Int) {
+  @stop(id)
+  @chores.retain(chore => chore.id != id)
+}
+
+pub fn Household.crew_of(self, chore_id: Int) -> List<Helper> {
+  @helpers.filter(helper => helper.is_on(chore_id))
+}
+
+// The chores that are neither done nor under way.
+pub fn Household.waiting(self) -> List<Chore> {
+  @chores.filter(chore => not chore.is_done and not @helpers.any(helper => helper.is_on(chore.id)))
+}
+
+// Sends the helpers with these ids out on a chore. It does nothing if the chore isn't waiting or
+// one of them is busy, as may happen when two tabs are open.
+pub fn Household.start(edit self, chore_id: Int, crew: [Int], now: Minute) {
+  claim @helpers.size == old @helpers.size
+  claim every i, before in old @helpers { before.duty is none or @helpers[i] == before }
+
+  chore = @waiting().first_where(chore => chore.id == chore_id) else return
+  if @helpers.count(helper => crew.has(helper.id) and helper.duty is none) != chore.hands { return }
+  @helpers = @helpers.map(helper => {
+    is_sent = crew.has(helper.id) and helper.duty is none
+    if is_sent { Helper { ..helper, duty: Duty { chore_id, since: now } } } else { helper }
+  })
+}
+
+pub fn Household.stop(edit self, chore_id: Int) {
+  for edit helper in @helpers {
+    if helper.is_on(chore_id) { helper.duty = none }
+  }
+}
+
+pub fn Household.set_done(edit self, chore_id: Int, is_done: Bool) {
+  @stop(chore_id)
+  for edit chore in @chores {
+    if chore.id == chore_id { chore.is_done = is_done }
+  }
+}
+
+// When a duty should end. One that's overdue goes on until someone says that it's done.
+pub fn Household.end_of(self, duty: Duty, now: Int) -> Int {
+  claim result > now
+  claim if @chores.first_where(chore => chore.id == duty.chore_id) is some(chore) {
+    result >= duty.since + chore.minutes
+  }
+
+  chore = @chores.first_where(chore => chore.id == duty.chore_id) else return now + time_step
+  max(duty.since + chore.minutes, now + time_step)
+}
+
+// When each helper can take on a new chore.
+pub fn Household.free_from(self, now: Int) -> List<Int> {
+  claim result.size == @helpers.size
+  claim every i, helper in @helpers {
+    result[i] == if helper.duty is some(duty) { @end_of(duty, now) } else { now }
+  }
+
+  @helpers.map(helper => if helper.duty is some(duty) { @end_of(duty, now) } else { now })
+}

@@ -1,0 +1,75 @@
+import ./chore { Hands }
+
+// The ids that `family` gives out.
+const amina = 1
+const babul = 2
+const cow = 3
+const pump = 4
+
+fn job(name: Str, hands: Hands) -> Chore {
+  Chore { id: 0, name, kind: :goods, route: :in_yard, minutes: 60, hands }
+}
+
+fn family() -> Household {
+  var household = Household {}
+  household.add_helper("Amina")
+  household.add_helper("Babul")
+  household.save_chore(job("Cow", 1))
+  household.save_chore(job("Pump", 2))
+  household
+}
+
+fn waiting_names(household: Household) -> List<Text> {
+  household.waiting().map(chore => chore.name)
+}
+
+test "a new answer replaces the old one, and leaves the others" {
+  var household = Household {}
+  household.remember(:of_2017, :yard, :knee)
+  household.remember(:of_2017, :path, :chest)
+  household.remember(:of_2017, :yard, :ankle)
+  expect household.mark(:of_2017, :yard) == :ankle and household.memories.size == 2
+  household.remember(:of_2017, :yard, none)
+  expect household.mark(:of_2017, :yard) is none and household.mark(:of_2017, :path) == :chest
+}
+
+test "a helper is busy from the start of a chore until it's marked done" {
+  var household = family()
+  household.start(cow, [babul], 100)
+  expect waiting_names(household) == ["Pump"]
+  expect household.free_from(120) == [120, 160]
+  expect household.free_from(300) == [300, 305]
+  household.set_done(cow, true)
+  expect household.free_from(120) == [120, 120] and waiting_names(household) == ["Pump"]
+}
+
+test "a chore can't start twice, or with a helper who is busy" {
+  var household = family()
+  household.start(cow, [babul], 100)
+  before = copy household
+  household.start(cow, [amina], 110)
+  household.start(pump, [amina, babul], 110)
+  expect household == before
+}
+
+test "removing one of a crew frees the other, and the chore waits again" {
+  var household = family()
+  household.start(pump, [amina, babul], 100)
+  household.remove_helper(amina)
+  expect household.free_from(100) == [100] and waiting_names(household) == ["Cow", "Pump"]
+}
+
+test "removing a chore frees its crew" {
+  var household = family()
+  household.start(pump, [amina, babul], 100)
+  household.remove_chore(pump)
+  expect household.free_from(100) == [100, 100] and waiting_names(household) == ["Cow"]
+}
+
+test "an edited chore keeps its place, and stays done" {
+  var household = family()
+  household.set_done(cow, true)
+  household.save_chore(Chore { ..job("Calf", 1), id: cow })
+  expect household.chores.map(chore => (chore.name, chore.is_done))
+    == [("Calf", true), ("Pump", false)]
+}

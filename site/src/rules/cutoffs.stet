@@ -1,0 +1,103 @@
+// When each place could go under, and the deadlines that follow from that.
+import ./chore { Route }
+import ./forecast { Forecast, is_at_least, is_no_later }
+import ./household { Household }
+import ./memory { Memory, Place, allows, ground_of }
+
+// The family should reach the shelter this many minutes before their way there could be cut.
+pub const spare_minutes = 60
+
+// Everyone leaves by this route.
+pub const way_out = Route.house_to_shelter
+
+// The earliest time at which each place could go under, or none if it should stay dry.
+pub data Cutoffs { field: Int?, path: Int?, yard: Int?, floor: Int?, walk_minutes: Int }
+
+pub fn Cutoffs.new(household: Household, forecast: Forecast) -> Cutoffs {
+  Cutoffs {
+    field: earliest_flooding(household.memories, forecast, :field),
+    path: earliest_flooding(household.memories, forecast, :path),
+    yard: earliest_flooding(household.memories, forecast, :yard),
+    floor: earliest_flooding(household.memories, forecast, :floor),
+    walk_minutes: household.walk_minutes,
+  }
+}
+
+fn earliest_flooding(memories: [Memory], forecast: Forecast, place: Place) -> Int? {
+  forecast.floods_at(ground_of(memories, place).lowest)
+}
+
+pub fn Cutoffs.of_place(self, place: Place) -> Int? {
+  match place {
+    :field => @field
+    :path => @path
+    :yard => @yard
+    :floor => @floor
+  }
+}
+
+pub fn Cutoffs.of_route(self, route: Route) -> Int? {
+  claim every place in route.places { is_no_later(result, @of_place(place)) }
+  claim result is none or any place in route.places { result == @of_place(place) }
+
+  route.places.filter_map(place => @of_place(place)).min()
+}
+
+// The place on a route that could go under first.
+pub fn Cutoffs.weakest_place(self, route: Route) -> Place? {
+  cut = try @of_route(route)
+  route.places.last_where(place => @of_place(place) == cut)
+}
+
+// The last time to set out for the shelter. It may have passed already.
+pub fn Cutoffs.last_departure(self) -> Int? {
+  cut = try @of_route(way_out)
+  cut - @walk_minutes - spare_minutes
+}
+
+// A chore has to end before its route is cut, and before the family leaves. One that has no
+// deadline doesn't need doing.
+pub fn Cutoffs.deadline(self, route: Route) -> Int? {
+  claim is_no_later(result, @of_route(route)) and is_no_later(result, @last_departure())
+  claim result == @of_route(route) or result == @last_departure()
+
+  cut = @of_route(route) else return @last_departure()
+  min(cut, @last_departure() else cut)
+}
+
+// Whether a place is sure to be dry before `time`, at every height that its memories allow, for
+// as long as the forecast runs.
+pub spec fn is_dry_until(memories: [Memory], forecast: Forecast, place: Place, time: Int) -> Bool {
+  every ground: Int {
+    not allows(memories, place, ground) or every minute in forecast.start..=forecast.end() {
+      minute >= time or forecast.level_at(minute) <= ground
+    }
+  }
+}
+
+// Deadlines use the earliest flooding time that the memories allow.
+pub proof fn dry_until_cutoff(household: Household, forecast: Forecast, place: Place, time: Int) {
+  require is_no_later(time, Cutoffs(household, forecast).of_place(place))
+
+  claim is_dry_until(household.memories, forecast, place, time)
+
+  // Memories that disagree allow nothing together, so then it holds for each one taken alone.
+  claim if ground_of(household.memories, place).basis == :disputed {
+    every memory in household.memories {
+      memory.place != place or is_dry_until([memory], forecast, place, time)
+    }
+  }
+}
+
+pub proof fn higher_cuts_off_no_later(household: Household, higher: Forecast, lower: Forecast) {
+  require is_at_least(higher, lower)
+
+  claim is_no_later(
+    Cutoffs(household, higher).last_departure(),
+    Cutoffs(household, lower).last_departure(),
+  )
+
+  forecast.higher_floods_no_later(higher, lower, ground_of(household.memories, :path).lowest)
+  forecast.higher_floods_no_later(higher, lower, ground_of(household.memories, :yard).lowest)
+  forecast.higher_floods_no_later(higher, lower, ground_of(household.memories, :floor).lowest)
+}

@@ -1,0 +1,113 @@
+// Decides whether and when the family should leave.
+import ./chore { Chore }
+import ./cutoffs { Cutoffs, is_dry_until, spare_minutes, way_out }
+import ./forecast { Forecast, is_at_least, is_no_later }
+import ./household { Household }
+import ./memory { Place, ground_of }
+import ./schedule
+
+// `is_ordered` says whether there's an official order to evacuate.
+pub data Situation { household: Household, forecast: Forecast, now: Int, is_ordered: Bool }
+  where forecast.start <= now
+
+pub type Reason =
+  | ordered
+  | under_water(Place)  // The way out may be cut here already.
+  | no_time(Place)      // It could be cut here too soon for anything but the walk.
+  | people_first        // There's no time or no crew for a separate trip with those who need help.
+  | no_memory(Place)    // Nothing is known of this place, so no later time is safe.
+
+pub type Advice = leave_now(Reason) | leave_by(Int) | stay | needs_new_forecast
+
+// When the advice has the family set out, or none if it doesn't.
+pub fn Advice.departure(self, now: Int) -> Int? {
+  match self {
+    :leave_now(_) => now
+    :leave_by(time) => time
+    :stay | :needs_new_forecast => none
+  }
+}
+
+pub fn Situation.cutoffs(self) -> Cutoffs { Cutoffs(@household, @forecast) }
+
+// The people who are still waiting to be helped to the shelter.
+pub fn Situation.people(self) -> List<Chore> {
+  @household.waiting().filter(chore => chore.kind == :person)
+}
+
+pub fn Situation.advice(self) -> Advice {
+  // An official order overrides everything else.
+  claim @is_ordered == (result == :leave_now(:ordered))
+
+  // Otherwise the family has until the last departure, if that leaves time to move its people.
+  claim if not @is_ordered {
+    if @cutoffs().last_departure() is some(last) {
+      if @has_time_until(last) { result == :leave_by(last) } else { result is :leave_now(_) }
+    } else {
+      result == if @now > @forecast.end() { Advice.needs_new_forecast } else { Advice.stay }
+    }
+  }
+
+  if @is_ordered { return :leave_now(:ordered) }
+  times = @cutoffs()
+  if times.last_departure() is some(last) {
+    if @has_time_until(last) { :leave_by(last) } else { :leave_now(@reason_to_hurry(times)) }
+  } else if @now > @forecast.end() {
+    :needs_new_forecast
+  } else {
+    :stay
+  }
+}
+
+// Whether the people who need help can all be moved by then, if they go first. Their trips are laid
+// out without looking at the forecast, which is why a higher one can never win the family time.
+pub fn Situation.has_time_until(self, departure: Int) -> Bool {
+  trips = schedule.lay_out(@people(), @household.free_from(@now)) else return false
+  @now < departure and trips.slots.all(slot => slot.end() <= departure)
+}
+
+// What's known about the water comes before what's missing from the memories.
+fn Situation.reason_to_hurry(self, times: Cutoffs) -> Reason {
+  claim result != :ordered
+
+  remembered = way_out.places.filter(place => @remembers(place))
+  if remembered.min_by(place => times.of_place(place) else Int.max_value()) is some(place) {
+    if times.of_place(place) is some(cut) {
+      if cut <= @now { return :under_water(place) }
+      if cut - @household.walk_minutes - spare_minutes <= @now { return :no_time(place) }
+    }
+  }
+
+  unknown = way_out.places.last_where(place => not @remembers(place)) else return :people_first
+  :no_memory(unknown)
+}
+
+fn Situation.remembers(self, place: Place) -> Bool {
+  ground_of(@household.memories, place).basis != :no_memory
+}
+
+// A higher forecast never gives a later departure.
+pub proof fn higher_never_leaves_later(higher: Situation, lower: Situation) {
+  require is_at_least(higher.forecast, lower.forecast)
+  require identical(higher.household, lower.household)
+  require higher.now == lower.now and higher.is_ordered == lower.is_ordered
+
+  claim is_no_later(higher.advice().departure(higher.now), lower.advice().departure(lower.now))
+
+  cutoffs.higher_cuts_off_no_later(higher.household, higher.forecast, lower.forecast)
+}
+
+// A family that's told that it can wait isn't trapped by doing so. The floor, the yard and the path
+// are all dry until an hour after it reaches the shelter, or to the forecast's end if it stays.
+pub proof fn waiting_never_traps(situation: Situation, place: Place) {
+  require place != :field
+
+  spec (household, outlook) = (situation.household, situation.forecast)
+  claim if situation.advice() is :leave_by(time) {
+    is_dry_until(household.memories, outlook, place, time + household.walk_minutes + 60)
+  }
+
+  claim if situation.advice() == :stay {
+    is_dry_until(household.memories, outlook, place, outlook.end() + 1)
+  }
+}

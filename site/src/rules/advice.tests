@@ -4,7 +4,7 @@ import ./sample { Scenario }
 const hour = 60
 
 // Under the severe forecast, this family's path could be cut after 10 hours.
-pub fn sample_situation(scenario: Scenario, now: Int = 0) -> Situation {
+fn sample_situation(scenario: Scenario, now: Int = 0) -> Situation {
   household = sample.family(["Amina", "Babul", "Chan"], usual => usual.name)
   Situation { household, forecast: scenario.forecast(0), now, is_ordered: false }
 }

@@ -1,0 +1,128 @@
+// Chooses which chores there's time for, and puts them in order.
+import ./advice { Situation }
+import ./chore { Chore }
+import ./cutoffs { Cutoffs, is_dry_until }
+import ./forecast { is_no_later }
+import ./memory { Place }
+import ./schedule { Schedule, Slot, lay_out }
+
+pub data Plan {
+  schedule: Schedule,
+  left_out: List<Chore>,  // These are at risk, but no safe slot was found for them.
+  can_wait: List<Chore>,  // The water shouldn't reach these.
+}
+
+// There's a plan only while the advice leaves time for one.
+pub fn plan_for(situation: Situation) -> Plan? {
+  claim (result is none) == (situation.advice() is :leave_now(_) | :needs_new_forecast)
+  claim if result is some(plan) {
+    is_sound(plan, situation) and accounts_for(plan, situation.household.waiting())
+  }
+
+  // Nobody who needs help is left behind, whatever else has to be.
+  claim if result is some(plan) and situation.advice() is :leave_by(_) {
+    every person in situation.people() { chores_in(plan.schedule).has(person) }
+  }
+
+  people = match situation.advice() {
+    :leave_by(_) => situation.people()
+    :stay => List<Chore>()
+    :leave_now(_) | :needs_new_forecast => return none
+  }
+
+  times = situation.cutoffs()
+  waiting = situation.household.waiting()
+  at_risk = waiting.filter(chore => times.deadline(chore.route) is not none)
+  free_from = situation.household.free_from(situation.now)
+  trips = lay_out(people, free_from) else panic("the advice found a crew for every person")
+
+  // People take the way out, so the departure is their deadline, and the advice allowed for it.
+  prove every slot in trips.slots { people.has(slot.chore) }
+  prove every person in people { person.route == cutoffs.way_out }
+  prove times.deadline(cutoffs.way_out) == times.last_departure()
+  prove every slot in trips.slots { is_no_later(slot.end(), times.last_departure()) }
+  schedule = fit_in(trips, at_risk.filter(chore => chore.kind != :person), times)
+  planned = chores_in(schedule)
+  Plan {
+    schedule,
+    left_out: at_risk.filter(chore => not planned.has(chore)),
+    can_wait: waiting.filter(chore => times.deadline(chore.route) is none),
+  }
+}
+
+spec fn is_sound(plan: Plan, situation: Situation) -> Bool {
+  uses_free_helpers = plan.schedule.free_from == situation.household.free_from(situation.now)
+  uses_free_helpers and is_on_time(plan.schedule, situation.cutoffs())
+}
+
+// No chore is silently dropped.
+spec fn accounts_for(plan: Plan, waiting: [Chore]) -> Bool {
+  every chore in waiting {
+    chores_in(plan.schedule).has(chore) or plan.left_out.has(chore) or plan.can_wait.has(chore)
+  }
+}
+
+fn chores_in(schedule: Schedule) -> List<Chore> { schedule.slots.map(slot => slot.chore) }
+
+spec fn is_on_time(schedule: Schedule, times: Cutoffs) -> Bool {
+  every slot in schedule.slots {
+    is_no_later(slot.start + slot.chore.minutes, times.deadline(slot.chore.route))
+  }
+}
+
+fn is_late(slot: Slot, times: Cutoffs) -> Bool {
+  times.deadline(slot.chore.route) is some(deadline) and slot.end() > deadline
+}
+
+// Offers each chore a place in turn, so one that matters less never pushes out one that matters
+// more.
+fn fit_in(base: Schedule, chores: [Chore], times: Cutoffs) -> Schedule {
+  proved require is_on_time(base, times)
+
+  claim is_on_time(result, times) and result.free_from == base.free_from
+  claim every chore in chores_in(base) { chores_in(result).has(chore) }
+
+  var best = base
+  for chore in chores {
+    invariant is_on_time(best, times) and best.free_from == base.free_from
+    invariant every kept in chores_in(base) { chores_in(best).has(kept) }
+
+    best = with_chore(best, chore, times) else continue
+  }
+
+  best
+}
+
+// Whatever is due soonest goes first. That can leave helpers idle as they wait for a crew, so if it
+// runs late, the new chore may still fit into a gap in the old order.
+fn with_chore(schedule: Schedule, chore: Chore, times: Cutoffs) -> Schedule? {
+  claim if result is some(larger) {
+    keeps_all = every kept in chores_in(schedule) { chores_in(larger).has(kept) }
+    keeps_all and is_on_time(larger, times) and larger.free_from == schedule.free_from
+  }
+
+  old_order = chores_in(schedule) + [chore]
+  by_deadline = old_order.sorted_by(it => times.deadline(it.route) else Int.max_value())
+  for order in [by_deadline, old_order] {
+    larger = try lay_out(order, schedule.free_from)
+    if not larger.slots.any(slot => is_late(slot, times)) { return larger }
+  }
+
+  none
+}
+
+// Nobody is sent onto ground that could be under water, or is still at work when it's time to go.
+pub proof fn chores_end_before_the_water(situation: Situation, slot: Slot, place: Place) {
+  require plan_for(situation) is some(plan) and plan.schedule.slots.has(slot)
+  require slot.chore.route.places.has(place)
+
+  spec end = slot.start + slot.chore.minutes
+  claim is_dry_until(situation.household.memories, situation.forecast, place, end)
+  claim is_no_later(end, situation.advice().departure(situation.now))
+  claim slot.start >= situation.now
+
+  // The slot has at least one helper, and none is free before now.
+  spec free_from = situation.household.free_from(situation.now)
+  prove schedule.is_staffed(slot, free_from)
+  prove situation.now <= free_from[slot.crew[0]] <= slot.start
+}

@@ -1,0 +1,98 @@
+import ./chore { Route }
+import ./sample { Scenario }
+
+const hour = 60
+
+// Under the severe forecast, the field is cut after 90 minutes, and the family leaves after 500.
+fn sample_situation(scenario: Scenario, now: Int = 0) -> Situation {
+  household = sample.family(["Amina", "Babul", "Chan"], usual => usual.name)
+  Situation { household, forecast: scenario.forecast(0), now, is_ordered: false }
+}
+
+fn plan_of(situation: Situation) -> Plan { plan_for(situation) else panic("there's no plan") }
+
+fn starts(plan: Plan) -> List<(Text, Int)> {
+  plan.schedule.in_order().map(slot => (slot.chore.name, slot.start))
+}
+
+fn names(chores: [Chore]) -> List<Text> { chores.map(chore => chore.name) }
+
+test "what's cut off first is moved first, and what can't be reached in time is left out" {
+  plan = plan_of(sample_situation(:severe))
+  expect starts(plan) == [
+    ("pump", 0), ("papers", 0), ("goats", 15), ("elder", 60), ("bedding", 85), ("straw", 130),
+    ("seed", 150),
+  ]
+  expect names(plan.left_out) == ["cattle"] and plan.can_wait.is_empty()
+}
+
+test "if only the field floods, the rest can wait" {
+  plan = plan_of(sample_situation(:rising))
+  expect starts(plan) == [("cattle", 0), ("pump", 0)]
+  expect names(plan.can_wait) == ["elder", "seed", "papers", "goats", "bedding", "straw"]
+}
+
+test "when time is short, the family's own order decides what's given up" {
+  var situation = sample_situation(:severe, now: 6 * hour + 50)
+  expect starts(plan_of(situation)) == [("elder", 410), ("papers", 410), ("goats", 425)]
+  situation.household.chores.reverse()
+  expect starts(plan_of(situation)) == [("elder", 410), ("straw", 410)]
+}
+
+test "a helper who is out on a chore isn't planned for until it ends" {
+  var situation = sample_situation(:rising, now: 10)
+  situation.household.start(5, [2], 0)
+  situation.household.remove_helper(3)
+  expect starts(plan_of(situation)) == [("pump", 120)]
+}
+
+test "an order leaves no plan" {
+  expect plan_for(Situation { ..sample_situation(:severe), is_ordered: true }) is none
+}
+
+type Length = Int where 1 <= it <= 24
+type Crew = Int where 1 <= it <= 3
+type Jobs = List<(Route, Length, Crew)> where it.size <= 8
+
+fn with_jobs(jobs: Jobs, helpers: Int) -> Situation {
+  var situation = sample_situation(:severe)
+  situation.household.helpers.truncate(helpers)
+  situation.household.chores = []
+  for (route, length, hands) in jobs {
+    chore = Chore { id: 0, name: "", kind: :goods, route, minutes: length * 10, hands }
+    situation.household.save_chore(chore)
+  }
+
+  situation
+}
+
+test "each chore is listed exactly once" (jobs: Jobs, helpers: Crew) {
+  situation = with_jobs(jobs, helpers)
+  plan = plan_of(situation)
+  listed = chores_in(plan.schedule) + plan.left_out + plan.can_wait
+  expect listed.sorted_by(chore => chore.id) == situation.household.chores
+}
+
+test "adding a chore at the end of the list pushes out no other" (jobs: Jobs, helpers: Crew) {
+  if jobs.is_empty() { return }
+  before = chores_in(plan_of(with_jobs(jobs[..jobs.size - 1], helpers)).schedule)
+  after = chores_in(plan_of(with_jobs(jobs, helpers)).schedule)
+  expect before.all(chore => after.has(chore))
+}
+
+// For one helper, it's enough to add up the minutes: the field's chores have 90, and all have 500.
+test "a lone helper gives up a chore only when there's no time for it" (jobs: Jobs) {
+  situation = with_jobs(jobs, 1)
+  var in_field = 0, in_all = 0, expected = List<Chore>()
+  for chore in situation.household.chores {
+    field_minutes = if chore.route.places.has(:field) { Int(chore.minutes) } else { 0 }
+    if chore.hands > 1 or in_field + field_minutes > 90 or in_all + chore.minutes > 500 {
+      expected.push(chore)
+    } else {
+      in_field += field_minutes
+      in_all += chore.minutes
+    }
+  }
+
+  expect plan_of(situation).left_out == expected
+}

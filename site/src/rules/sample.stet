@@ -8,8 +8,8 @@ import ./memory { Mark, Place }
 pub table Scenario | levels: [Level; 4] {
   ordinary         | [1885, 1895, 1905, 1900]
   rising           | [1925, 1955, 1975, 1970]
-  severe           | [1955, 2027, 2075, 2090]
-  record           | [1965, 2055, 2110, 2130]
+  big              | [1948, 2020, 2068, 2080]
+  severe           | [1955, 2027, 2075, 2125]
 }
 
 pub fn Scenario.forecast(self, start: Minute) -> Forecast { Forecast { start, levels: @levels } }

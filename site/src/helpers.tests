@@ -1,0 +1,10 @@
+// The tests' clock starts at 9:00 AM UTC on Monday, March 1, 2027. The example family's lowest
+// grounds are 19.60 m (field), 19.85 m (path), 20.19 m (yard) and 20.59 m (floor). Its forecast
+// starts at 19.48 m, and rises 3 cm an hour for a day and 2 cm an hour for the next.
+import test_tabs { BrowserTab, css }
+
+pub const order_switch = "We've been ordered to evacuate"
+
+pub fn headline(tab: BrowserTab) -> Text { tab.texts(css(".banner h2")).join("") }
+
+pub fn reason(tab: BrowserTab) -> Text { tab.texts(css(".banner .why")).join("") }

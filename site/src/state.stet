@@ -1,0 +1,43 @@
+// Everything that the page saves, and what the rules make of it.
+import json { Json }
+import storage
+import ./clock
+import ./rules/advice { Situation }
+import ./rules/forecast { Forecast }
+import ./rules/household { Household }
+import ./rules/sample { Scenario }
+import ./words
+
+data Saved is Json { household: Household, forecast: Forecast, is_ordered: Bool, is_example: Bool }
+
+var first_visit = example()
+live store = storage.slot("flood-adviser", @first_visit)
+
+pub live household = @store.value.household
+pub live forecast = @store.value.forecast
+pub live is_ordered = @store.value.is_ordered
+pub live is_example = @store.value.is_example
+
+// The device's clock may have been set back since the forecast was entered.
+pub live now = max(clock.now, @forecast.start)
+
+pub live situation = Situation {
+  household: @household,
+  forecast: @forecast,
+  now: @now,
+  is_ordered: @is_ordered,
+}
+
+pub live cutoffs = @situation.cutoffs()
+pub live advice = @situation.advice()
+
+fn example() -> Saved {
+  Saved {
+    household: sample.family(words.example_helpers(), words.usual_chore),
+    forecast: Scenario.big.forecast(clock.last_quarter_hour()),
+    is_ordered: false,
+    is_example: true,
+  }
+}
+
+pub fn set_ordered(is_ordered: Bool) { @store.change(saved => saved.is_ordered = is_ordered) }

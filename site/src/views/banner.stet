@@ -1,0 +1,109 @@
+// The advice itself, which stays at the top of every screen.
+import icons { Icon }
+import messages
+import ../rules/advice { Advice, Reason }
+import ../rules/cutoffs { way_out }
+import ../rules/forecast { minutes_a_day }
+import ../rules/memory { Place }
+import ../state
+import ../words
+
+table Say                               | text: Literal? {
+  leave_now                             | `Leave now`
+  leave_by(when: Text)                  | `Leave by {when}`
+  stay                                  | `You can stay for now`
+  no_safe_time                          | `No safe time can be given yet`
+  run_out                               | `This forecast has run out`
+  time_left(duration: Text)             | `{duration} from now`
+  ordered                               | `An official evacuation order overrides any plan. Take everyone to the shelter, and leave the rest. Call 999 if you need rescue.`
+  under_water(place: Place)             | `Your {place, select, path {path} yard {yard} other {floor}} may be under water already. Don't wade through moving water. Go by boat, or call 999 for rescue.`
+  could_flood(place: Place, when: Text) | `Your {place, select, path {path} yard {yard} other {floor}} could go under from {when}.`
+  only_the_walk                         | `That leaves time only for the walk. Take everyone, and leave the rest.`
+  people_first                          | `There isn't the time or the help for a separate trip with those who can't walk alone. Go together, and ask your neighbors to help.`
+  no_memory(place: Place)               | `Under Memories, say how high a past flood came on your {place, select, path {path} yard {yard} other {floor}}. Until then, it could go under at any level. If the water is rising, don't wait.`
+  allows_for(walk: Text)                | `This allows {walk} for the walk to the shelter, and an hour to spare.`
+  cut_off                               | `The floor should stay dry, but anyone who stays could be cut off.`
+  dry_until(when: Text)                 | `Your path, yard and floor should stay dry until the forecast ends, at {when}.`
+  ended(when: Text)                     | `It ended at {when}. Enter a new one to know whether it's safe to stay.`
+  is_old                                | `This forecast is more than a day old. Get a newer one if you can.`
+}
+
+Say is translated
+
+pub view Banner() {
+  live advice = state.advice
+
+  <section class="banner {tone(@advice)}">
+    <div class="sign"><Icon name={sign(@advice)}/></div>
+    <div role="status">
+      <h2>{headline(@advice)}</h2>
+      <p class="why">{explanation(@advice).join(" ")}</p>
+      if state.now > state.forecast.start + minutes_a_day and not is_beyond_forecast(@advice) {
+        <p class="caution">{say(:is_old)}</p>
+      }
+    </div>
+    if @advice is :leave_by(time) {
+      <p class="countdown">{say(:time_left(words.duration(time - state.now)))}</p>
+    }
+  </section>
+}
+
+fn is_beyond_forecast(advice: Advice) -> Bool {
+  advice is :leave_now(:ordered) | :needs_new_forecast
+}
+
+table tone(advice: Advice) -> Literal {
+  :leave_now(:no_memory(_)) => "unsure"
+  :needs_new_forecast       => "unsure"
+  :leave_now(_)             => "urgent"
+  :leave_by(_)              => "soon"
+  :stay                     => "calm"
+}
+
+fn sign(advice: Advice) -> icons.Drawing {
+  match advice {
+    :leave_now(:no_memory(_)) | :needs_new_forecast => icons.circle_question_mark
+    :leave_now(_) => icons.siren
+    :leave_by(_) => icons.footprints
+    :stay => icons.house
+  }
+}
+
+fn headline(advice: Advice) -> Text {
+  say(match advice {
+    :leave_now(:no_memory(_)) => :no_safe_time
+    :leave_now(_) => :leave_now
+    :leave_by(time) => :leave_by(words.when(time, state.now))
+    :stay => :stay
+    :needs_new_forecast => :run_out
+  })
+}
+
+fn explanation(advice: Advice) -> List<Text> {
+  end = words.when(state.forecast.end(), state.now)
+  match advice {
+    :leave_now(:ordered) => [say(:ordered)]
+    :leave_now(:under_water(place)) => [say(:under_water(place))]
+    :leave_now(:no_time(place)) => [threat_to(place), say(:only_the_walk)]
+    :leave_now(:people_first) => [threat_to_way_out(), say(:people_first)]
+    :leave_now(:no_memory(place)) => [say(:no_memory(place))]
+    :leave_by(_) => reasons_for_departure()
+    :stay => [say(:dry_until(end))]
+    :needs_new_forecast => [say(:ended(end))]
+  }
+}
+
+fn reasons_for_departure() -> List<Text> {
+  walk = words.duration(state.household.walk_minutes)
+  reasons = [threat_to_way_out(), say(:allows_for(walk))]
+  if state.cutoffs.floor is none { reasons + [say(:cut_off)] } else { reasons }
+}
+
+fn threat_to_way_out() -> Text {
+  threat_to(state.cutoffs.weakest_place(way_out) else panic("the way out isn't threatened"))
+}
+
+fn threat_to(place: Place) -> Text {
+  time = state.cutoffs.of_place(place) else panic("the place isn't threatened")
+  say(:could_flood(place, words.when(time, state.now)))
+}

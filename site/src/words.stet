@@ -1,0 +1,62 @@
+// Words that several parts of the page share. Each view keeps its own sentences beside it.
+import locale
+import messages
+import ./clock { moment_of }
+import ./rules/memory { Place }
+import ./rules/sample { UsualChore }
+
+table Say                     | text: Literal? {
+  place(place: Place)         | `{place, select, field {Low field} path {Path} yard {Yard} other {Floor}}`
+  when(time: Text, day: Text) | `{time} {day}`
+  meters(number: Text)        | `{number} m`
+  example_helpers             | `Rahima, Karim, Sumon`
+  elder                       | `Take Grandmother to the shelter`
+  cattle                      | `Lead the cattle to the embankment`
+  seed                        | `Carry the seed rice out`
+  papers                      | `Bag the land papers and medicine`
+  goats                       | `Move the goats and hens`
+  pump                        | `Bring in the water pump`
+  bedding                     | `Lift the bedding to the loft`
+  straw                       | `Raise the straw stack`
+}
+
+Say is translated
+
+pub fn place(place: Place) -> Text { say(:place(place)) }
+
+pub fn meters(level: Int) -> Text { say(:meters(locale.number(F64(level) / 100.0, decimals: 2))) }
+
+pub fn duration(minutes: Int) -> Text { locale.duration(1m * minutes) }
+
+pub fn time(minute: Int) -> Text { locale.moment_time(moment_of(minute)) }
+
+// Such as "today", "Monday" or, for a day that a weekday's name wouldn't settle, "Jul 14".
+pub fn day(minute: Int, now: Int) -> Text {
+  date = locale.local_date(moment_of(minute)) else panic("the time has no date")
+  today = locale.local_date(moment_of(now)) else panic("the time has no date")
+  match date.day_number() - today.day_number() {
+    -1..=1 => locale.relative_date(date, today)
+    2..=6 => locale.date(date, :weekday)
+    else => locale.date(date, :month_and_day)
+  }
+}
+
+// Such as "4:15 PM today".
+pub fn when(minute: Int, now: Int) -> Text { say(:when(time(minute), day(minute, now))) }
+
+pub fn example_helpers() -> List<Text> {
+  say(:example_helpers).split(',').list().map(name => name.trim())
+}
+
+pub fn usual_chore(usual: UsualChore) -> Text {
+  say(match usual {
+    :elder => :elder
+    :cattle => :cattle
+    :seed => :seed
+    :papers => :papers
+    :goats => :goats
+    :pump => :pump
+    :bedding => :bedding
+    :straw => :straw
+  })
+}

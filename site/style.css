@@ -52,6 +52,27 @@ body { background: var(--paper) }
 
 .order input:checked { background-color: var(--alarm) }
 
+/* A screen is a wide panel beside a narrower one. */
+.sides { display: grid; grid-template-columns: minmax(0, 8fr) minmax(0, 5fr); align-items: start; gap: 0.9rem }
+
+.panel {
+  display: grid;
+  grid-template-columns: minmax(0, 1fr);
+  gap: 0.75rem;
+  padding: clamp(0.75rem, 2vw, 1.25rem);
+  border: 1px solid var(--border);
+  border-radius: 1rem;
+  background: var(--card);
+}
+
+.panel :is(h2, h3, p) { margin: 0 }
+
+.panel h2 { font-size: 1.3rem }
+
+@media (max-width: 60rem) {
+  .sides { grid-template-columns: minmax(0, 1fr) }
+}
+
 .small-print { margin-top: 1.5rem; color: var(--muted-foreground); font-size: 0.875rem }
 
 @media print {

@@ -2,6 +2,7 @@ import icons { Icon }
 import messages
 import ./state
 import ./views/banner { Banner }
+import ./views/forecast_screen { ForecastScreen }
 
 table Say    | text: Literal? {
   title      | `What the Forecast Means Here`
@@ -27,6 +28,7 @@ view Page() {
     </header>
     <main>
       <Banner/>
+      <ForecastScreen/>
     </main>
     <footer class="small-print"><p>{say(:disclaimer)}</p></footer>
   </div>

@@ -3,7 +3,7 @@ import json { Json }
 import storage
 import ./clock
 import ./rules/advice { Situation }
-import ./rules/forecast { Forecast }
+import ./rules/forecast { Forecast, Level }
 import ./rules/household { Household }
 import ./rules/sample { Scenario }
 import ./words
@@ -41,3 +41,9 @@ fn example() -> Saved {
 }
 
 pub fn set_ordered(is_ordered: Bool) { @store.change(saved => saved.is_ordered = is_ordered) }
+
+pub fn set_forecast(forecast: Forecast) { @store.change(saved => saved.forecast = forecast) }
+
+pub fn set_level(day: Int, level: Level) {
+  @store.change(saved => saved.forecast.levels[day] = level)
+}

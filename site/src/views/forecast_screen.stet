@@ -1,0 +1,64 @@
+// The forecast at the gauge, beside what it means at home.
+import messages
+import ../rules/forecast { quarter_hour }
+import ../rules/memory { Place, ground_of }
+import ../state
+import ../words
+import ./forecast_form { ForecastFields }
+
+table Say               | text: Literal? {
+  at_gauge              | `At the gauge`
+  gauge_name            | `Jamuna at Bahadurabad, in meters`
+  at_home               | `At your home`
+  no_memory             | `No memories yet`
+  unknown               | `Needs a new forecast`
+  stays_dry             | `Should stay dry`
+  maybe_under           | `May be under water now`
+  could_flood           | `Could go under from`
+  at_latest(when: Text) | `At the latest, {when}`
+  may_stay_dry          | `Or it may stay dry`
+}
+
+Say is translated
+
+pub view ForecastScreen() {
+  <div class="sides">
+    <section class="panel">
+      <h2>{say(:at_home)}</h2>
+      <ul class="places">
+        for place in Place.all { <PlaceOutlook place={place}/> }
+      </ul>
+    </section>
+    <section class="panel">
+      <hgroup><h2>{say(:at_gauge)}</h2><p>{say(:gauge_name)}</p></hgroup>
+      <ForecastFields/>
+    </section>
+  </div>
+}
+
+view PlaceOutlook(place: Place) {
+  live ground = ground_of(state.household.memories, place)
+  live latest = state.forecast.floods_at(@ground.highest)
+
+  <li class="at-{place.name}">
+    <h3>{words.place(place)}</h3>
+    match state.cutoffs.of_place(place) {
+      _ if @ground.basis == :no_memory => <strong>{say(:no_memory)}</strong>
+      none if state.now > state.forecast.end() => <strong>{say(:unknown)}</strong>
+      none => <strong>{say(:stays_dry)}</strong>
+      some(earliest) if earliest <= state.now => <strong>{say(:maybe_under)}</strong>
+      some(earliest) => {
+        <span>{say(:could_flood)}</span>
+        <strong>{words.when(earliest, state.now)}</strong>
+        <small>
+          if @latest is some(time) {
+            // Flooding times are rounded down, and this one has to be rounded up.
+            {say(:at_latest(words.when(time + quarter_hour, state.now)))}
+          } else {
+            {say(:may_stay_dry)}
+          }
+        </small>
+      }
+    }
+  </li>
+}

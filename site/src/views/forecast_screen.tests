@@ -1,0 +1,90 @@
+import test_tabs { BrowserTab, css, open_tab, role, wait }
+import ../helpers { headline, reason }
+
+with test_tabs
+
+fn outlooks(tab: BrowserTab) -> List<Text> { tab.texts(css(".places strong")) }
+
+fn enter_levels(tab: BrowserTab, levels: [Str]) {
+  for day, label in ["Level then", "After 1 day", "After 2 days", "After 3 days"] {
+    tab.type(label, levels[day])
+  }
+
+  tab.click("Use this forecast")
+}
+
+test "each place shows the earliest and the latest that it could go under" {
+  tab = open_tab("/")
+  expect outlooks(tab)
+    == ["1:00 PM today", "9:15 PM today", "8:30 AM tomorrow", "4:30 AM Wednesday"]
+
+  // The highest grounds are 19.66, 20.06, 20.36 and 20.83 m, and the river peaks at 20.80 m.
+  expect tab.texts(css(".places small")) == [
+    "At the latest, 3:15 PM today",
+    "At the latest, 4:30 AM tomorrow",
+    "At the latest, 5:15 PM tomorrow",
+    "Or it may stay dry",
+  ]
+}
+
+test "a river that reaches only the field lets the family stay" {
+  tab = open_tab("/")
+  tab.click("Rising river")
+  expect outlooks(tab)
+    == ["3:00 PM tomorrow", "Should stay dry", "Should stay dry", "Should stay dry"]
+  expect headline(tab) == "You can stay for now"
+  expect reason(tab).ends_with("until the forecast ends, at 9:00 AM Thursday.")
+}
+
+test "correcting a level upward brings the departure forward" {
+  // At 4 cm an hour, the path's 37 cm take 9h 15m.
+  tab = open_tab("/")
+  tab.type("9:00 AM tomorrow", "20.44")
+  tab.press("enter")
+  expect headline(tab) == "Leave by 4:35 PM today"
+}
+
+test "a level that's blank, mistyped or off the gauge changes nothing" {
+  tab = open_tab("/")
+  tab.type("9:00 AM tomorrow", each("", "2.02", "202", "high"))
+  tab.press("enter")
+  expect headline(tab) == "Leave by 7:35 PM today"
+}
+
+test "a forecast counts from when it was measured, and a reload doesn't move it" {
+  tab = open_tab("/")
+  tab.click("Enter a new forecast")
+  tab.type("Measured at", "2027-03-01T06:00")
+  enter_levels(tab, ["19.61", "19.85", "20.09", "20"])
+  expect outlooks(tab)
+    == ["May be under water now", "6:00 AM tomorrow", "Should stay dry", "Should stay dry"]
+  expect reason(tab).ends_with("The floor should stay dry, but anyone who stays could be cut off.")
+  wait(3h)
+  tab.reload()
+  expect headline(tab) == "Leave by 4:20 AM tomorrow"
+}
+
+test "a new forecast is refused if it's half filled, from the future or long past" {
+  tab = open_tab("/")
+  tab.click("Enter a new forecast")
+  enter_levels(tab, ["19", "19", "", "19"])
+  tab.type("Measured at", "2027-03-01T18:00")
+  enter_levels(tab, ["19", "19", "19", "19"])
+  expect tab.has_text(role(:alert), "That time hasn't come yet.")
+  tab.type("Measured at", "1927-03-01T06:00")
+  tab.click("Use this forecast")
+  expect tab.has_text(role(:alert), "That forecast has run out already.")
+  tab.click("Cancel")
+  expect headline(tab) == "Leave by 7:35 PM today"
+}
+
+test "a calm forecast is flagged as it ages, and stops saying to stay when it runs out" {
+  tab = open_tab("/")
+  tab.click("Ordinary rains")
+  expect tab.count(css(".caution")) == 0
+  wait(25h)
+  expect tab.has_text(css(".caution"), "more than a day old")
+  wait(48h)
+  expect headline(tab) == "This forecast has run out"
+  expect outlooks(tab).all(text => text == "Needs a new forecast")
+}

@@ -8,3 +8,9 @@ pub const order_switch = "We've been ordered to evacuate"
 pub fn headline(tab: BrowserTab) -> Text { tab.texts(css(".banner h2")).join("") }
 
 pub fn reason(tab: BrowserTab) -> Text { tab.texts(css(".banner .why")).join("") }
+
+// A drawing's coordinate, to the nearest whole number.
+pub fn number_in(tab: BrowserTab, target: Str, attribute: Str) -> Int {
+  text = tab.attribute(target, attribute) else panic("there's no such attribute")
+  (text.to_float() else panic("it isn't a number")).round().to_int() else panic("it's too large")
+}

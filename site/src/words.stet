@@ -24,7 +24,9 @@ Say is translated
 
 pub fn place(place: Place) -> Text { say(:place(place)) }
 
-pub fn meters(level: Int) -> Text { say(:meters(locale.number(F64(level) / 100.0, decimals: 2))) }
+pub fn level(centimeters: Int) -> Text { locale.number(F64(centimeters) / 100.0, decimals: 2) }
+
+pub fn meters(centimeters: Int) -> Text { say(:meters(level(centimeters))) }
 
 pub fn duration(minutes: Int) -> Text { locale.duration(1m * minutes) }
 

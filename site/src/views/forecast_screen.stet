@@ -5,6 +5,7 @@ import ../rules/memory { Place, ground_of }
 import ../state
 import ../words
 import ./forecast_form { ForecastFields }
+import ./river_chart { RiverChart }
 
 table Say               | text: Literal? {
   at_gauge              | `At the gauge`
@@ -31,6 +32,7 @@ pub view ForecastScreen() {
     </section>
     <section class="panel">
       <hgroup><h2>{say(:at_gauge)}</h2><p>{say(:gauge_name)}</p></hgroup>
+      <RiverChart/>
       <ForecastFields/>
     </section>
   </div>

@@ -67,7 +67,9 @@ body { background: var(--paper) }
 
 .panel :is(h2, h3, p) { margin: 0 }
 
-.panel h2 { font-size: 1.3rem }
+.panel h2 { font-size: 1.35rem }
+
+h2 { font-family: var(--font-heading) }
 
 @media (max-width: 60rem) {
   .sides { grid-template-columns: minmax(0, 1fr) }

@@ -7,8 +7,8 @@ test "the first screen says when the example family should leave, and why" {
   // The path floods after 37 cm, which is 12h 20m. The walk is 40m, and an hour is kept spare.
   tab = open_tab("/")
   expect headline(tab) == "Leave by 7:35 PM today"
-  expect reason(tab).starts_with("Your path could go under from 9:15 PM today. This allows 40m")
-  expect tab.texts(css(".countdown")) == ["10h 35m from now"]
+  expect reason(tab).starts_with("Your path could go under from 9:15 PM today. This allows 40 min")
+  expect tab.texts(css(".countdown")) == ["10 h 35 min from now"]
 }
 
 test "times are in the family's own time zone" {
@@ -32,7 +32,7 @@ test "an order says to leave now, lasts through a reload, and reaches other tabs
 test "the advice follows the clock while the page is open" {
   tab = open_tab("/")
   wait(9h)
-  expect tab.texts(css(".countdown")) == ["1h 35m from now"]
+  expect tab.texts(css(".countdown")) == ["1 h 35 min from now"]
   wait(10m)
   expect headline(tab) == "Leave now" and reason(tab).contains("Go together")
   wait(90m)

@@ -1,5 +1,6 @@
 // The time, in the minutes that the rules count in.
-import ./rules/forecast { Minute, quarter_hour }
+import locale
+import ./rules/forecast { Minute, minutes_a_day, quarter_hour }
 import ./rules/household { time_step }
 
 // This is rounded up, so that no plan counts on minutes that have already gone.
@@ -19,3 +20,10 @@ pub fn last_quarter_hour() -> Minute { minute_of(Clock.now()) / quarter_hour * q
 pub fn minute_of(moment: Moment) -> Int { moment.seconds() / 60 }
 
 pub fn moment_of(minute: Int) -> Moment { Moment.from_seconds(minute * 60) }
+
+// In the monsoon, it's dark in Bangladesh from about 7 PM until 5 AM.
+pub fn is_night(minute: Int) -> Bool {
+  offset = locale.utc_offset(moment_of(minute)) else panic("the device has no time zone")
+  hour = (minute + offset.ms() / 60_000).floor_mod(minutes_a_day) / 60
+  hour < 5 or hour >= 19
+}

@@ -2,22 +2,26 @@
 import locale
 import messages
 import ./clock { moment_of }
+import ./rules/gauge { Flood }
 import ./rules/memory { Place }
 import ./rules/sample { UsualChore }
 
-table Say                     | text: Literal? {
-  place(place: Place)         | `{place, select, field {Low field} path {Path} yard {Yard} other {Floor}}`
-  when(time: Text, day: Text) | `{time} {day}`
-  meters(number: Text)        | `{number} m`
-  example_helpers             | `Rahima, Karim, Sumon`
-  elder                       | `Take Grandmother to the shelter`
-  cattle                      | `Lead the cattle to the embankment`
-  seed                        | `Carry the seed rice out`
-  papers                      | `Bag the land papers and medicine`
-  goats                       | `Move the goats and hens`
-  pump                        | `Bring in the water pump`
-  bedding                     | `Lift the bedding to the loft`
-  straw                       | `Raise the straw stack`
+table Say                                     | text: Literal? {
+  place(place: Place)                         | `{place, select, field {Low field} path {Path} yard {Yard} other {Floor}}`
+  when(time: Text, day: Text)                 | `{time} {day}`
+  meters(number: Text)                        | `{number} m`
+  minutes(count: Int)                         | `{count, number} min`
+  hours(count: Int)                           | `{count, number} h`
+  hours_and_minutes(hours: Int, minutes: Int) | `{hours, number} h {minutes, number} min`
+  example_helpers                             | `Rahima, Karim, Sumon`
+  elder                                       | `Take Grandmother to the shelter`
+  cattle                                      | `Lead the cattle to the embankment`
+  seed                                        | `Carry the seed rice out`
+  papers                                      | `Bag the land papers and medicine`
+  goats                                       | `Move the goats and hens`
+  pump                                        | `Bring in the water pump`
+  bedding                                     | `Lift the bedding to the loft`
+  straw                                       | `Raise the straw stack`
 }
 
 Say is translated
@@ -28,7 +32,15 @@ pub fn level(centimeters: Int) -> Text { locale.number(F64(centimeters) / 100.0,
 
 pub fn meters(centimeters: Int) -> Text { say(:meters(level(centimeters))) }
 
-pub fn duration(minutes: Int) -> Text { locale.duration(1m * minutes) }
+// The reader's own digits, without the comma that a count would have.
+pub fn year(flood: Flood) -> Text { locale.number(flood.year).replace(",", "") }
+
+// The usual short form, "40m", could be taken for meters on this page.
+pub fn duration(total: Int) -> Text {
+  (hours, minutes) = (total / 60, total % 60)
+  if hours == 0 { return say(:minutes(minutes)) }
+  say(if minutes == 0 { :hours(hours) } else { :hours_and_minutes(hours, minutes) })
+}
 
 pub fn time(minute: Int) -> Text { locale.moment_time(moment_of(minute)) }
 

@@ -7,3 +7,5 @@
 .examples { display: flex; flex-wrap: wrap; gap: 0.35rem }
 
 .examples span { flex-basis: 100%; font-size: 0.875rem }
+
+.examples [aria-pressed=true] { color: var(--background); background: var(--foreground) }

@@ -36,9 +36,11 @@ pub view ForecastFields() {
 
   <div class="levels">
     for day, level in state.forecast.levels key day {
+      time = state.forecast.start + day * minutes_a_day
       <label>
-        {words.when(state.forecast.start + day * minutes_a_day, state.now)}
+        <span>{words.time(time)}<br/>{words.day(time, state.now)}</span>
         <input
+          aria-label={words.when(time, state.now)}
           inputmode="decimal"
           required
           value={reading_of(level)}

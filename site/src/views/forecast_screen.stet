@@ -1,10 +1,10 @@
 // The forecast at the gauge, beside what it means at home.
 import messages
-import ../rules/forecast { quarter_hour }
 import ../rules/memory { Place, ground_of }
 import ../state
 import ../words
 import ./forecast_form { ForecastFields }
+import ./preview { Preview }
 import ./river_chart { RiverChart }
 
 table Say               | text: Literal? {
@@ -16,7 +16,7 @@ table Say               | text: Literal? {
   stays_dry             | `Should stay dry`
   maybe_under           | `May be under water now`
   could_flood           | `Could go under from`
-  at_latest(when: Text) | `At the latest, {when}`
+  at_latest(when: Text) | `Perhaps not until {when}`
   may_stay_dry          | `Or it may stay dry`
 }
 
@@ -26,6 +26,7 @@ pub view ForecastScreen() {
   <div class="sides">
     <section class="panel">
       <h2>{say(:at_home)}</h2>
+      <Preview/>
       <ul class="places">
         for place in Place.all { <PlaceOutlook place={place}/> }
       </ul>
@@ -54,8 +55,7 @@ view PlaceOutlook(place: Place) {
         <strong>{words.when(earliest, state.now)}</strong>
         <small>
           if @latest is some(time) {
-            // Flooding times are rounded down, and this one has to be rounded up.
-            {say(:at_latest(words.when(time + quarter_hour, state.now)))}
+            {say(:at_latest(words.when(time, state.now)))}
           } else {
             {say(:may_stay_dry)}
           }

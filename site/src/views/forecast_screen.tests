@@ -20,9 +20,9 @@ test "each place shows the earliest and the latest that it could go under" {
 
   // The highest grounds are 19.66, 20.06, 20.36 and 20.83 m, and the river peaks at 20.80 m.
   expect tab.texts(css(".places small")) == [
-    "At the latest, 3:15 PM today",
-    "At the latest, 4:30 AM tomorrow",
-    "At the latest, 5:15 PM tomorrow",
+    "Perhaps not until 3:00 PM today",
+    "Perhaps not until 4:15 AM tomorrow",
+    "Perhaps not until 5:00 PM tomorrow",
     "Or it may stay dry",
   ]
 }

@@ -52,6 +52,16 @@ body { background: var(--paper) }
 
 .order input:checked { background-color: var(--alarm) }
 
+[role=tablist] { gap: 0; margin: 0; padding: 0 }
+
+[role=tab] { padding-inline: 1rem; font-size: 1.05rem }
+
+[role=tabpanel] { margin: 0; padding: 0 }
+
+@media (max-width: 40rem) {
+  [role=tab] { flex: 1; flex-direction: column; gap: 0.1rem; height: auto; padding: 0.4rem 0; font-size: 0.9rem }
+}
+
 /* A screen is a wide panel beside a narrower one. */
 .sides { display: grid; grid-template-columns: minmax(0, 8fr) minmax(0, 5fr); align-items: start; gap: 0.9rem }
 

@@ -1,16 +1,29 @@
 import icons { Icon }
 import messages
+import widgets/tabs
 import ./state
 import ./views/banner { Banner }
 import ./views/forecast_screen { ForecastScreen }
+import ./views/memories_screen { MemoriesScreen }
 
-table Say    | text: Literal? {
-  title      | `What the Forecast Means Here`
-  order      | `We've been ordered to evacuate`
-  disclaimer | `The gauge records are samples, and this is not an official warning. Always follow official advice, and leave sooner if the water rises faster than this says. Your answers stay on this device.`
+type Screen = forecast | memories
+
+table Say                | text: Literal? {
+  title                  | `What the Forecast Means Here`
+  order                  | `We've been ordered to evacuate`
+  screens                | `Screens`
+  screen(screen: Screen) | `{screen, select, forecast {Forecast} other {Memories}}`
+  disclaimer             | `The gauge records are samples, and this is not an official warning. Always follow official advice, and leave sooner if the water rises faster than this says. Your answers stay on this device.`
 }
 
 Say is translated
+
+var screen = Screen.forecast
+
+table icon_of(screen: Screen) -> icons.Drawing {
+  :forecast => icons.cloud_rain
+  :memories => icons.ruler
+}
 
 view Page() {
   <div class="page">
@@ -28,7 +41,24 @@ view Page() {
     </header>
     <main>
       <Banner/>
-      <ForecastScreen/>
+      <tabs.Tabs
+        id="screens"
+        aria-label={say(:screens)}
+        items={Screen.all}
+        selected={@screen}
+        on.select={@screen = value}
+      >
+        view label(item) {
+          <Icon name={icon_of(item)}/>
+          {say(:screen(item))}
+        }
+      </tabs.Tabs>
+      <tabs.Panel id="screens">
+        match @screen {
+          :forecast => <ForecastScreen/>
+          :memories => <MemoriesScreen/>
+        }
+      </tabs.Panel>
     </main>
     <footer class="small-print"><p>{say(:disclaimer)}</p></footer>
   </div>

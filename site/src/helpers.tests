@@ -1,7 +1,7 @@
 // The tests' clock starts at 9:00 AM UTC on Monday, March 1, 2027. The example family's lowest
 // grounds are 19.60 m (field), 19.85 m (path), 20.19 m (yard) and 20.59 m (floor). Its forecast
 // starts at 19.48 m, and rises 3 cm an hour for a day and 2 cm an hour for the next.
-import test_tabs { BrowserTab, css }
+import test_tabs { BrowserTab, css, role }
 
 pub const order_switch = "We've been ordered to evacuate"
 
@@ -13,4 +13,12 @@ pub fn reason(tab: BrowserTab) -> Text { tab.texts(css(".banner .why")).join("")
 pub fn number_in(tab: BrowserTab, target: Str, attribute: Str) -> Int {
   text = tab.attribute(target, attribute) else panic("there's no such attribute")
   (text.to_float() else panic("it isn't a number")).round().to_int() else panic("it's too large")
+}
+
+pub fn go_to(tab: BrowserTab, screen: Str) { tab.click(role(:tab, screen)) }
+
+// Answers for one place, on the Memories screen.
+pub fn answer(tab: BrowserTab, year: Str, place: Str, mark: Str) {
+  tab.click(css(".floods strong", text: year))
+  tab.click(css(".question.at-{place} input[value={mark}]"))
 }

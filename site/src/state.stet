@@ -4,7 +4,9 @@ import storage
 import ./clock
 import ./rules/advice { Situation }
 import ./rules/forecast { Forecast, Level }
+import ./rules/gauge { Flood }
 import ./rules/household { Household }
+import ./rules/memory { Mark, Place }
 import ./rules/sample { Scenario }
 import ./words
 
@@ -46,4 +48,8 @@ pub fn set_forecast(forecast: Forecast) { @store.change(saved => saved.forecast 
 
 pub fn set_level(day: Int, level: Level) {
   @store.change(saved => saved.forecast.levels[day] = level)
+}
+
+pub fn remember(flood: Flood, place: Place, answer: Mark?) {
+  @store.change(saved => saved.household.remember(flood, place, answer))
 }

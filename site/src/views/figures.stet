@@ -5,7 +5,7 @@ pub view Person(x: Int = 0) {
   <g transform="translate({x} 0)">
     <path class="limbs" d="M-8 -3V-50M8 -3V-50M-17 -126L-24 -80M17 -126L24 -80"/>
     <path fill="#2f7d6b" d="M-16 -92H16L18 -44H-18Z"/>
-    <path fill="#f6efdf" d="M-20 -130Q0 -140 20 -130L16 -90H-16Z"/>
+    <path fill="#e9853b" d="M-20 -130Q0 -140 20 -130L16 -90H-16Z"/>
     <circle class="skin" cy="-148" r="12"/>
     <path fill="#2a211c" d="M-12 -149A12 12 0 0 1 12 -149Q0 -157 -12 -149Z"/>
   </g>

@@ -82,9 +82,13 @@ test "a calm forecast is flagged as it ages, and stops saying to stay when it ru
   tab = open_tab("/")
   tab.click("Ordinary rains")
   expect tab.count(css(".caution")) == 0
+  tab.close()
   wait(25h)
-  expect tab.has_text(css(".caution"), "more than a day old")
+  next_day = open_tab("/")
+  expect next_day.has_text(css(".caution"), "more than a day old")
+  next_day.close()
   wait(48h)
-  expect headline(tab) == "This forecast has run out"
-  expect outlooks(tab).all(text => text == "Needs a new forecast")
+  too_late = open_tab("/")
+  expect headline(too_late) == "This forecast has run out"
+  expect outlooks(too_late) == List.filled(4, "Needs a new forecast")
 }

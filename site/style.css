@@ -85,6 +85,25 @@ h2 { font-family: var(--font-heading) }
   .sides { grid-template-columns: minmax(0, 1fr) }
 }
 
+.kind-person { --kind: #b23a62 }
+.kind-animals { --kind: #8a5a2b }
+.kind-seed { --kind: #5c7a17 }
+.kind-papers { --kind: #3d5fa8 }
+.kind-tools { --kind: #0e6a7d }
+.kind-goods { --kind: #6b6472 }
+
+.kind {
+  display: inline-grid;
+  flex: none;
+  place-items: center;
+  width: 2.3rem;
+  height: 2.3rem;
+  border-radius: 50%;
+  color: #fff;
+  background: var(--kind);
+  print-color-adjust: exact;
+}
+
 .small-print { margin-top: 1.5rem; color: var(--muted-foreground); font-size: 0.875rem }
 
 @media print {

@@ -5,14 +5,15 @@ import ./state
 import ./views/banner { Banner }
 import ./views/forecast_screen { ForecastScreen }
 import ./views/memories_screen { MemoriesScreen }
+import ./views/plan_screen { PlanScreen }
 
-type Screen = forecast | memories
+type Screen = forecast | plan | memories
 
 table Say                | text: Literal? {
   title                  | `What the Forecast Means Here`
   order                  | `We've been ordered to evacuate`
   screens                | `Screens`
-  screen(screen: Screen) | `{screen, select, forecast {Forecast} other {Memories}}`
+  screen(screen: Screen) | `{screen, select, forecast {Forecast} plan {Plan} other {Memories}}`
   disclaimer             | `The gauge records are samples, and this is not an official warning. Always follow official advice, and leave sooner if the water rises faster than this says. Your answers stay on this device.`
 }
 
@@ -22,6 +23,7 @@ var screen = Screen.forecast
 
 table icon_of(screen: Screen) -> icons.Drawing {
   :forecast => icons.cloud_rain
+  :plan     => icons.list_checks
   :memories => icons.ruler
 }
 
@@ -56,6 +58,7 @@ view Page() {
       <tabs.Panel id="screens">
         match @screen {
           :forecast => <ForecastScreen/>
+          :plan => <PlanScreen/>
           :memories => <MemoriesScreen/>
         }
       </tabs.Panel>

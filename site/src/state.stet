@@ -7,6 +7,7 @@ import ./rules/forecast { Forecast, Level }
 import ./rules/gauge { Flood }
 import ./rules/household { Household }
 import ./rules/memory { Mark, Place }
+import ./rules/plan { plan_for }
 import ./rules/sample { Scenario }
 import ./words
 
@@ -32,6 +33,7 @@ pub live situation = Situation {
 
 pub live cutoffs = @situation.cutoffs()
 pub live advice = @situation.advice()
+pub live plan = plan_for(@situation)
 
 fn example() -> Saved {
   Saved {
@@ -44,7 +46,13 @@ fn example() -> Saved {
 
 pub fn set_ordered(is_ordered: Bool) { @store.change(saved => saved.is_ordered = is_ordered) }
 
-pub fn set_forecast(forecast: Forecast) { @store.change(saved => saved.forecast = forecast) }
+// After a gap between forecasts it may be another flood, and what was moved may have come home.
+pub fn set_forecast(forecast: Forecast) {
+  @store.change(saved => {
+    if saved.forecast.end() < forecast.start { saved.household.clear_progress() }
+    saved.forecast = forecast
+  })
+}
 
 pub fn set_level(day: Int, level: Level) {
   @store.change(saved => saved.forecast.levels[day] = level)
@@ -52,4 +60,15 @@ pub fn set_level(day: Int, level: Level) {
 
 pub fn remember(flood: Flood, place: Place, answer: Mark?) {
   @store.change(saved => saved.household.remember(flood, place, answer))
+}
+
+pub fn start_chore(id: Int, crew: [Int]) {
+  since = @now
+  @store.change(saved => saved.household.start(id, crew, since))
+}
+
+pub fn stop_chore(id: Int) { @store.change(saved => saved.household.stop(id)) }
+
+pub fn set_done(id: Int, is_done: Bool) {
+  @store.change(saved => saved.household.set_done(id, is_done))
 }

@@ -124,3 +124,19 @@ pub fn Household.free_from(self, now: Int) -> List<Int> {
 
   @helpers.map(helper => if helper.duty is some(duty) { @end_of(duty, now) } else { now })
 }
+
+// A chore that's under way, from `since` until it should end.
+pub data Errand { chore: Chore, crew: List<Helper>, since: Int, end: Int }
+
+pub fn Household.errands(self, now: Int) -> List<Errand> {
+  @chores.filter_map(chore => {
+    crew = @crew_of(chore.id)
+    duty = try crew.first()?.duty
+    Errand { chore, crew, since: duty.since, end: @end_of(duty, now) }
+  })
+}
+
+pub fn Household.clear_progress(edit self) {
+  for edit helper in @helpers { helper.duty = none }
+  for edit chore in @chores { chore.is_done = false }
+}

@@ -1,0 +1,96 @@
+// What to move, in what order, and who does it.
+import icons { Icon }
+import messages
+import ../rules/chore { Chore }
+import ../rules/plan { Plan }
+import ../state
+import ../words
+import ./steps { ErrandStep, LeftOutStep, PlainStep, PlannedStep }
+
+table Say                     | text: Literal? {
+  title                       | `What to move first`
+  hint                        | `Whatever is cut off soonest goes first. Press Start as you begin a task, so that the plan knows who is busy.`
+  nothing                     | `There's nothing to start now.`
+  no_plan                     | `There's no plan to follow. Go by the advice above.`
+  everyone_leaves(when: Text) | `Everyone leaves for the shelter by {when}`
+  under_way                   | `Under way`
+  take_along                  | `Don't leave without`
+  left_out                    | `No safe time for these`
+  can_wait                    | `Out of the water's reach`
+  done                        | `Done`
+  all_fit                     | `There's time for everything that the water could reach.`
+}
+
+Say is translated
+
+pub view PlanScreen() {
+  live errands = state.household.errands(state.now)
+
+  <div class="sides">
+    <section class="panel">
+      <h2>{say(:title)}</h2>
+      if not @errands.is_empty() {
+        <h3>{say(:under_way)}</h3>
+        <ul class="errands">
+          for errand in @errands key errand.chore.id { <ErrandStep errand={errand}/> }
+        </ul>
+      }
+      if state.plan is some(plan) {
+        <Agenda plan={plan}/>
+      } else {
+        <p class="no-plan">{say(:no_plan)}</p>
+      }
+    </section>
+    <div class="asides">
+      if state.plan is some(plan) {
+        <LeftOut plan={plan}/>
+        <Chores class="can-wait" title={say(:can_wait)} chores={plan.can_wait}/>
+      } else if state.advice is :leave_now(_) {
+        <Chores class="take-along" title={say(:take_along)} chores={state.situation.people()}/>
+      }
+      <Chores
+        class="finished"
+        title={say(:done)}
+        chores={state.household.chores.filter(it => it.is_done)}
+      />
+    </div>
+  </div>
+}
+
+view Agenda(plan: Plan) {
+  <p class="muted">
+    {say(if plan.schedule.slots.is_empty() { :nothing } else { :hint })}
+  </p>
+  <ol class="agenda" tabindex="-1">
+    for slot in plan.schedule.in_order() key slot.chore.id { <PlannedStep slot={slot}/> }
+  </ol>
+  if state.advice is :leave_by(time) {
+    <p class="departure">
+      <Icon name={icons.footprints}/>{say(:everyone_leaves(words.when(time, state.now)))}
+    </p>
+  }
+}
+
+view LeftOut(plan: Plan) {
+  if not plan.left_out.is_empty() {
+    <section class="panel left-out">
+      <h2>{say(:left_out)}</h2>
+      <ul>
+        for chore in plan.left_out { <LeftOutStep chore={chore}/> }
+      </ul>
+    </section>
+  } else if not plan.schedule.slots.is_empty() {
+    <p class="alert success">{say(:all_fit)}</p>
+  }
+}
+
+view Chores(title: Str, chores: [Chore], ...section) {
+  if not chores.is_empty() {
+    <section class="panel" ...>
+      <h2>{title}</h2>
+      <ul>
+        for chore in chores { <PlainStep chore={chore}/> }
+      </ul>
+    </section>
+  }
+}

@@ -1,0 +1,114 @@
+import test_tabs { BrowserTab, css, open_tab, wait }
+import ../helpers { answer, go_to, order_switch }
+
+with test_tabs
+
+const cattle = "Lead the cattle to the embankment"
+
+fn open_plan(example: Str = "Big flood") -> BrowserTab {
+  tab = open_tab("/")
+  tab.click(example)
+  go_to(tab, "Plan")
+  tab
+}
+
+fn listed(tab: BrowserTab, list: Str) -> List<Text> { tab.texts(css(".{list} .step strong")) }
+
+test "the plan says what to move, when, and who does it" {
+  tab = open_plan()
+  expect listed(tab, "agenda")[..3]
+    == [cattle, "Bring in the water pump", "Take Grandmother to the shelter"]
+  expect tab.texts(css(".agenda .who")) == [
+    "9:00 AM to 11:00 AM · Rahima",
+    "9:00 AM to 10:00 AM · Karim and Sumon",
+    "10:00 AM to 11:30 AM · Karim and Sumon",
+    "11:00 AM to 11:15 AM · Rahima",
+    "11:30 AM to 12:45 PM · Rahima and Karim",
+    "11:30 AM to 12:40 PM · Sumon",
+    "12:40 PM to 1:25 PM · Sumon",
+    "12:45 PM to 2:15 PM · Rahima",
+  ]
+  expect tab.texts(css(".agenda small"))[1..3]
+    == ["Finish before the field could go under, at 1:00 PM today.", "Finish before you leave."]
+  expect tab.texts(css(".departure")) == ["Everyone leaves for the shelter by 7:35 PM today"]
+}
+
+test "what there's no time for is listed with the reason" {
+  tab = open_plan("Worse than 2019")
+  expect listed(tab, "left-out") == [cattle]
+  expect tab.texts(css(".left-out small"))
+    == ["It takes 2 h, and no time was found for that before 10:30 AM today."]
+  wait(90m)
+  expect tab.texts(css(".left-out small"))
+    == List.filled(2, "Its route may be under water already. Don't go.")
+}
+
+test "nobody is sent to a field that nobody remembers" {
+  tab = open_tab("/")
+  go_to(tab, "Memories")
+  for year in ["1998", "2017", "2019", "2022"] { answer(tab, year, "field", "unsure") }
+  go_to(tab, "Plan")
+  expect listed(tab, "left-out") == [cattle, "Bring in the water pump"]
+  expect tab.has_text(css(".left-out"), "Nothing is remembered of the field")
+}
+
+test "in ordinary rains there's nothing to move" {
+  tab = open_plan("Ordinary rains")
+  expect listed(tab, "agenda").is_empty() and listed(tab, "can-wait").size == 8
+  expect tab.count(css(".departure")) == 0
+}
+
+test "a started task keeps its helper busy, through a reload, until it's done" {
+  tab = open_plan("Rising river")
+  tab.click("Start: {cattle}")
+  wait(30m)
+  tab.reload()
+  go_to(tab, "Plan")
+  expect tab.texts(css(".errands .who")) == ["Under way since 9:00 AM · Rahima"]
+  expect tab.texts(css(".agenda .who")) == ["9:30 AM to 10:30 AM · Karim and Sumon"]
+  tab.click("Done: {cattle}")
+  expect listed(tab, "finished") == [cattle]
+  expect tab.texts(css(".agenda .who")) == ["9:30 AM to 10:30 AM · Rahima and Karim"]
+  tab.click("Not done: {cattle}")
+  expect listed(tab, "agenda").has(cattle)
+}
+
+test "only a task whose turn has come can be started, and it can be stopped again" {
+  tab = open_plan()
+  expect tab.count(css(".agenda .primary")) == 2
+  tab.click("Start: {cattle}")
+  tab.click("Stop: {cattle}")
+  expect listed(tab, "errands").is_empty() and listed(tab, "agenda")[0] == cattle
+}
+
+test "a helper is called back when a new forecast overtakes their task" {
+  tab = open_plan()
+  tab.click("Start: {cattle}")
+  expect tab.count(css(".recall")) == 0
+  go_to(tab, "Forecast")
+  tab.click("Worse than 2019")
+  go_to(tab, "Plan")
+  expect tab.texts(css(".recall"))
+    == ["This won't end in time. They have to be back by 10:30 AM today."]
+}
+
+test "an order replaces the plan with who to take and who to call back" {
+  tab = open_plan()
+  tab.click("Start: {cattle}")
+  tab.click(order_switch)
+  expect listed(tab, "agenda").is_empty()
+  expect listed(tab, "take-along") == ["Take Grandmother to the shelter"]
+  expect tab.texts(css(".recall")) == ["Call them back now."]
+}
+
+test "what was done in an earlier flood has to be done again" {
+  tab = open_plan()
+  tab.click("Done: {cattle}")
+  tab.close()
+  wait(24h)
+  next_day = open_plan()
+  expect listed(next_day, "finished") == [cattle]
+  next_day.close()
+  wait(24h * 30)
+  expect listed(open_plan(), "agenda")[0] == cattle
+}

@@ -1,0 +1,170 @@
+// The rows of the plan, one for each chore.
+import icons { Icon }
+import locale
+import messages
+import ../rules/chore { Chore }
+import ../rules/household { Errand, Helper }
+import ../rules/memory { Place, ground_of }
+import ../rules/schedule { Slot }
+import ../state
+import ../words
+import ./kind_icon { KindIcon }
+
+table Say                                | text: Literal? {
+  span(from: Text, to: Text)             | `{from} to {to}`
+  before_water(place: Place, when: Text) | `Finish before the {place, select, field {field} path {path} yard {yard} other {floor}} could go under, at {when}.`
+  before_leaving                         | `Finish before you leave.`
+  start                                  | `Start`
+  start_chore(name: Text)                | `Start: {name}`
+  done                                   | `Done`
+  chore_done(name: Text)                 | `Done: {name}`
+  stop                                   | `Stop`
+  stop_chore(name: Text)                 | `Stop: {name}`
+  undo                                   | `Not done`
+  undo_chore(name: Text)                 | `Not done: {name}`
+  under_way(since: Text)                 | `Under way since {since}`
+  call_back                              | `Call them back now.`
+  call_back_by(when: Text)               | `This won't end in time. They have to be back by {when}.`
+  too_few(hands: Int)                    | `{hands, plural, one {It needs a helper, and you have none.} other {It needs # helpers, and you have fewer.}}`
+  no_memory                              | `Nothing is remembered of the field, so there's no safe time to go there.`
+  too_late                               | `Its route may be under water already. Don't go.`
+  no_time(duration: Text, when: Text)    | `It takes {duration}, and no time was found for that before {when}.`
+}
+
+Say is translated
+
+view Row(chore: Chore, children: view(), buttons: view()) {
+  <li class="step">
+    <KindIcon kind={chore.kind}/>
+    <div class="details"><strong>{chore.name}</strong> children()</div>
+    <div class="buttons">buttons()</div>
+  </li>
+}
+
+view DoneButton(chore: Chore) {
+  <button
+    type="button"
+    class="small"
+    aria-label={say(:chore_done(chore.name))}
+    on.click={state.set_done(chore.id, true)}
+  >
+    <Icon name={icons.check}/>
+    {say(:done)}
+  </button>
+}
+
+pub view PlannedStep(slot: Slot) {
+  live chore = slot.chore
+  live crew = crew_of(slot)
+
+  <Row chore={@chore}>
+    <span class="who">"{span_of(slot)} · {names(@crew)}"</span>
+    <small>{deadline_note(@chore)}</small>
+    view buttons() {
+      if slot.start == state.now {
+        <button
+          type="button"
+          class="small primary"
+          aria-label={say(:start_chore(@chore.name))}
+          on.click={state.start_chore(@chore.id, @crew.map(helper => helper.id))}
+        >
+          {say(:start)}
+        </button>
+      }
+      <DoneButton chore={@chore}/>
+    }
+  </Row>
+}
+
+pub view ErrandStep(errand: Errand) {
+  live chore = errand.chore
+
+  <Row chore={@chore}>
+    <span class="who">"{say(:under_way(words.time(errand.since)))} · {names(errand.crew)}"</span>
+    if recall(errand) is some(warning) { <span class="recall">{warning}</span> }
+    view buttons() {
+      <button
+        type="button"
+        class="small ghost"
+        aria-label={say(:stop_chore(@chore.name))}
+        on.click={state.stop_chore(@chore.id)}
+      >
+        {say(:stop)}
+      </button>
+      <DoneButton chore={@chore}/>
+    }
+  </Row>
+}
+
+pub view LeftOutStep(chore: Chore) {
+  <Row chore={chore}>
+    <small>{why_left_out(chore)}</small>
+    view buttons() { <DoneButton chore={chore}/> }
+  </Row>
+}
+
+pub view PlainStep(chore: Chore) {
+  <Row chore={chore}>
+    view buttons() {
+      if chore.is_done {
+        <button
+          type="button"
+          class="small ghost"
+          aria-label={say(:undo_chore(chore.name))}
+          on.click={state.set_done(chore.id, false)}
+        >
+          {say(:undo)}
+        </button>
+      } else {
+        <DoneButton chore={chore}/>
+      }
+    }
+  </Row>
+}
+
+pub fn crew_of(slot: Slot) -> List<Helper> {
+  slot.crew.filter_map(position => state.household.helpers.get(position))
+}
+
+pub fn names(crew: [Helper]) -> Text { locale.list(crew.map(helper => helper.name)) }
+
+pub fn span_of(slot: Slot) -> Text {
+  is_today = words.day(slot.end(), state.now) == words.day(state.now, state.now)
+  say(
+    :span(
+      words.time(slot.start),
+      if is_today { words.time(slot.end()) } else { words.when(slot.end(), state.now) },
+    )
+  )
+}
+
+fn deadline_note(chore: Chore) -> Text {
+  deadline = state.cutoffs.deadline(chore.route)
+  match (state.cutoffs.weakest_place(chore.route), state.cutoffs.of_route(chore.route)) {
+    (some(place), some(cut)) if deadline == cut =>
+      say(:before_water(place, words.when(cut, state.now)))
+    else => say(:before_leaving)
+  }
+}
+
+// A chore that was safe to start can be overtaken by a new forecast, an order or a delay. Those who
+// are taking a person to the shelter are going the right way already.
+fn recall(errand: Errand) -> Text? {
+  if errand.chore.kind == :person { return none }
+  if state.advice is :leave_now(_) { return say(:call_back) }
+  deadline = try state.cutoffs.deadline(errand.chore.route)
+  if errand.end <= deadline { return none }
+  say(
+    if deadline <= state.now { :call_back } else { :call_back_by(words.when(deadline, state.now)) }
+  )
+}
+
+fn why_left_out(chore: Chore) -> Text {
+  deadline = state.cutoffs.deadline(chore.route) else return ""
+  is_unknown =
+    chore.route.places.any(place => ground_of(state.household.memories, place).basis == :no_memory)
+  if is_unknown { return say(:no_memory) }
+  if deadline <= state.now { return say(:too_late) }
+  if chore.hands > state.household.helpers.size { return say(:too_few(chore.hands)) }
+  say(:no_time(words.duration(chore.minutes), words.when(deadline, state.now)))
+}

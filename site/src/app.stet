@@ -1,6 +1,7 @@
 import icons { Icon }
 import messages
 import widgets/tabs
+import widgets/tooltips
 import ./state
 import ./views/banner { Banner }
 import ./views/forecast_screen { ForecastScreen }
@@ -64,5 +65,6 @@ view Page() {
       </tabs.Panel>
     </main>
     <footer class="small-print"><p>{say(:disclaimer)}</p></footer>
+    <tooltips.Tooltips/>
   </div>
 }

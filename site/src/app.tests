@@ -40,3 +40,13 @@ test "the advice follows the clock while the page is open" {
   wait(2h)
   expect reason(tab).starts_with("Your path may be under water already.")
 }
+
+test "the advice names the next task, and warns of what's left out and of the dark" {
+  tab = open_tab("/")
+  expect tab.texts(css(".notes strong")) == ["Next task: Lead the cattle to the embankment."]
+  expect tab.count(css(".darkness")) == 1
+  tab.click("Worse than 2019")
+  expect tab.texts(css(".notes strong"))
+    == ["Next task: Bring in the water pump.", "There's no safe time for 1 task."]
+  expect headline(tab) == "Leave by 5:20 PM today" and tab.count(css(".darkness")) == 0
+}

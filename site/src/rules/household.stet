@@ -140,3 +140,8 @@ pub fn Household.clear_progress(edit self) {
   for edit helper in @helpers { helper.duty = none }
   for edit chore in @chores { chore.is_done = false }
 }
+
+// The helpers at these positions, which is how a schedule names a crew.
+pub fn Household.helpers_at(self, positions: [Int]) -> List<Helper> {
+  positions.filter_map(position => @helpers.get(position))
+}

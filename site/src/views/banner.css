@@ -3,7 +3,9 @@
   flex-wrap: wrap;
   align-items: center;
   gap: 0.5rem 1.25rem;
-  padding: 1.1rem 1.5rem;
+  /* The chart below would jump during a drag if the banner shrank with its words. */
+  min-height: 9.5rem;
+  padding: 0.75rem 1.5rem;
   border-radius: 1rem;
   color: var(--ink);
   background: var(--fill);
@@ -21,6 +23,8 @@ h2 { margin: 0; color: inherit; font-size: clamp(1.6rem, 4vw, 2.4rem); line-heig
 p { margin: 0.25rem 0 0 }
 
 .caution { font-weight: 700 }
+
+.notes { display: flex; flex-wrap: wrap; column-gap: 0.4rem }
 
 .sign {
   display: grid;

@@ -1,10 +1,12 @@
 // The advice itself, which stays at the top of every screen.
 import icons { Icon }
 import messages
+import ../clock
 import ../rules/advice { Advice, Reason }
 import ../rules/cutoffs { way_out }
 import ../rules/forecast { minutes_a_day }
 import ../rules/memory { Place }
+import ../rules/plan { Plan }
 import ../state
 import ../words
 
@@ -25,6 +27,9 @@ table Say                               | text: Literal? {
   cut_off                               | `The floor should stay dry, but anyone who stays could be cut off.`
   dry_until(when: Text)                 | `Your path, yard and floor should stay dry until the forecast ends, at {when}.`
   ended(when: Text)                     | `It ended at {when}. Enter a new one to know whether it's safe to stay.`
+  after_dark                            | `It will be dark then, so go in daylight if you can.`
+  first(name: Text)                     | `Next task: {name}.`
+  left_out(count: Int)                  | `{count, plural, one {There's no safe time for # task.} other {There's no safe time for # tasks.}}`
   is_old                                | `This forecast is more than a day old. Get a newer one if you can.`
 }
 
@@ -38,6 +43,12 @@ pub view Banner() {
     <div role="status">
       <h2>{headline(@advice)}</h2>
       <p class="why">{explanation(@advice).join(" ")}</p>
+      <p class="notes">
+        if state.plan is some(plan) { <FirstStep plan={plan}/> }
+        if @advice is :leave_by(time) and clock.is_night(time) {
+          <span class="darkness">{say(:after_dark)}</span>
+        }
+      </p>
       if state.now > state.forecast.start + minutes_a_day and not is_beyond_forecast(@advice) {
         <p class="caution">{say(:is_old)}</p>
       }
@@ -46,6 +57,13 @@ pub view Banner() {
       <p class="countdown">{say(:time_left(words.duration(time - state.now)))}</p>
     }
   </section>
+}
+
+view FirstStep(plan: Plan) {
+  if plan.schedule.in_order().first() is some(slot) {
+    <strong>{say(:first(slot.chore.name))}</strong>
+  }
+  if not plan.left_out.is_empty() { <strong>{say(:left_out(plan.left_out.size))}</strong> }
 }
 
 fn is_beyond_forecast(advice: Advice) -> Bool {

@@ -4,6 +4,8 @@ ul, ol { margin: 0; padding: 0; list-style: none }
 
 .errands { padding-inline: 0.75rem; border-radius: 0.6rem; background: color-mix(in srgb, var(--water) 13%, transparent) }
 
+.alert { margin: 0 }
+
 .left-out { border-color: var(--alarm) }
 
 .left-out h2 { color: var(--alarm) }

@@ -6,6 +6,7 @@ import ../rules/plan { Plan }
 import ../state
 import ../words
 import ./steps { ErrandStep, LeftOutStep, PlainStep, PlannedStep }
+import ./timeline { Timeline }
 
 table Say                     | text: Literal? {
   title                       | `What to move first`
@@ -18,7 +19,7 @@ table Say                     | text: Literal? {
   left_out                    | `No safe time for these`
   can_wait                    | `Out of the water's reach`
   done                        | `Done`
-  all_fit                     | `There's time for everything that the water could reach.`
+  all_fit                     | `There's time for every waiting task that the water could reach.`
 }
 
 Say is translated
@@ -26,6 +27,7 @@ Say is translated
 pub view PlanScreen() {
   live errands = state.household.errands(state.now)
 
+  if state.plan is some(plan) { <Timeline plan={plan}/> }
   <div class="sides">
     <section class="panel">
       <h2>{say(:title)}</h2>

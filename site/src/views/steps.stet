@@ -55,7 +55,7 @@ view DoneButton(chore: Chore) {
 
 pub view PlannedStep(slot: Slot) {
   live chore = slot.chore
-  live crew = crew_of(slot)
+  live crew = state.household.helpers_at(slot.crew)
 
   <Row chore={@chore}>
     <span class="who">"{span_of(slot)} · {names(@crew)}"</span>
@@ -122,13 +122,9 @@ pub view PlainStep(chore: Chore) {
   </Row>
 }
 
-pub fn crew_of(slot: Slot) -> List<Helper> {
-  slot.crew.filter_map(position => state.household.helpers.get(position))
-}
+fn names(crew: [Helper]) -> Text { locale.list(crew.map(helper => helper.name)) }
 
-pub fn names(crew: [Helper]) -> Text { locale.list(crew.map(helper => helper.name)) }
-
-pub fn span_of(slot: Slot) -> Text {
+fn span_of(slot: Slot) -> Text {
   is_today = words.day(slot.end(), state.now) == words.day(state.now, state.now)
   say(
     :span(

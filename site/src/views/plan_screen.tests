@@ -1,4 +1,4 @@
-import test_tabs { BrowserTab, css, open_tab, wait }
+import test_tabs { BrowserTab, browser_only, css, open_tab, wait }
 import ../helpers { answer, go_to, order_switch }
 
 with test_tabs
@@ -111,4 +111,12 @@ test "what was done in an earlier flood has to be done again" {
   next_day.close()
   wait(24h * 30)
   expect listed(open_plan(), "agenda")[0] == cattle
+}
+
+test "a double click on Done doesn't also finish the task that moves up" {
+  browser_only()
+  tab = open_plan()
+  tab.resize(1280, 1400)
+  tab.double_click("Done: Bag the land papers and medicine")
+  expect listed(tab, "finished") == ["Bag the land papers and medicine"]
 }

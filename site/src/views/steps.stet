@@ -41,16 +41,24 @@ view Row(chore: Chore, children: view(), buttons: view()) {
   </li>
 }
 
-view DoneButton(chore: Chore) {
+// A press moves its row, so the second half of a double click would land on another chore's button.
+view StepButton(label: Str, on.press, children: view(), ...button) {
   <button
     type="button"
     class="small"
-    aria-label={say(:chore_done(chore.name))}
-    on.click={state.set_done(chore.id, true)}
+    aria-label={label}
+    on.click={if event.click_count <= 1 { on.press() }}
+    ...
   >
+    children()
+  </button>
+}
+
+view DoneButton(chore: Chore) {
+  <StepButton label={say(:chore_done(chore.name))} on.press={state.set_done(chore.id, true)}>
     <Icon name={icons.check}/>
     {say(:done)}
-  </button>
+  </StepButton>
 }
 
 pub view PlannedStep(slot: Slot) {
@@ -62,14 +70,13 @@ pub view PlannedStep(slot: Slot) {
     <small>{deadline_note(@chore)}</small>
     view buttons() {
       if slot.start == state.now {
-        <button
-          type="button"
-          class="small primary"
-          aria-label={say(:start_chore(@chore.name))}
-          on.click={state.start_chore(@chore.id, @crew.map(helper => helper.id))}
+        <StepButton
+          class="primary"
+          label={say(:start_chore(@chore.name))}
+          on.press={state.start_chore(@chore.id, @crew.map(helper => helper.id))}
         >
           {say(:start)}
-        </button>
+        </StepButton>
       }
       <DoneButton chore={@chore}/>
     }
@@ -83,14 +90,13 @@ pub view ErrandStep(errand: Errand) {
     <span class="who">"{say(:under_way(words.time(errand.since)))} · {names(errand.crew)}"</span>
     if recall(errand) is some(warning) { <span class="recall">{warning}</span> }
     view buttons() {
-      <button
-        type="button"
-        class="small ghost"
-        aria-label={say(:stop_chore(@chore.name))}
-        on.click={state.stop_chore(@chore.id)}
+      <StepButton
+        class="ghost"
+        label={say(:stop_chore(@chore.name))}
+        on.press={state.stop_chore(@chore.id)}
       >
         {say(:stop)}
-      </button>
+      </StepButton>
       <DoneButton chore={@chore}/>
     }
   </Row>
@@ -107,14 +113,13 @@ pub view PlainStep(chore: Chore) {
   <Row chore={chore}>
     view buttons() {
       if chore.is_done {
-        <button
-          type="button"
-          class="small ghost"
-          aria-label={say(:undo_chore(chore.name))}
-          on.click={state.set_done(chore.id, false)}
+        <StepButton
+          class="ghost"
+          label={say(:undo_chore(chore.name))}
+          on.press={state.set_done(chore.id, false)}
         >
           {say(:undo)}
-        </button>
+        </StepButton>
       } else {
         <DoneButton chore={chore}/>
       }

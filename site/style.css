@@ -65,6 +65,8 @@ body { background: var(--paper) }
 /* A screen is a wide panel beside a narrower one. */
 .sides { display: grid; grid-template-columns: minmax(0, 8fr) minmax(0, 5fr); align-items: start; gap: 0.9rem }
 
+.asides { display: grid; gap: 0.9rem }
+
 .panel {
   display: grid;
   grid-template-columns: minmax(0, 1fr);

@@ -4,17 +4,18 @@ import widgets/tabs
 import widgets/tooltips
 import ./state
 import ./views/banner { Banner }
+import ./views/family_screen { FamilyScreen }
 import ./views/forecast_screen { ForecastScreen }
 import ./views/memories_screen { MemoriesScreen }
 import ./views/plan_screen { PlanScreen }
 
-type Screen = forecast | plan | memories
+type Screen = forecast | plan | memories | family
 
 table Say                | text: Literal? {
   title                  | `What the Forecast Means Here`
   order                  | `We've been ordered to evacuate`
   screens                | `Screens`
-  screen(screen: Screen) | `{screen, select, forecast {Forecast} plan {Plan} other {Memories}}`
+  screen(screen: Screen) | `{screen, select, forecast {Forecast} plan {Plan} memories {Memories} other {Family}}`
   disclaimer             | `The gauge records are samples, and this is not an official warning. Always follow official advice, and leave sooner if the water rises faster than this says. Your answers stay on this device.`
 }
 
@@ -26,6 +27,7 @@ table icon_of(screen: Screen) -> icons.Drawing {
   :forecast => icons.cloud_rain
   :plan     => icons.list_checks
   :memories => icons.ruler
+  :family   => icons.users
 }
 
 view Page() {
@@ -61,6 +63,7 @@ view Page() {
           :forecast => <ForecastScreen/>
           :plan => <PlanScreen/>
           :memories => <MemoriesScreen/>
+          :family => <FamilyScreen/>
         }
       </tabs.Panel>
     </main>

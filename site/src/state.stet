@@ -1,11 +1,13 @@
 // Everything that the page saves, and what the rules make of it.
 import json { Json }
 import storage
+import extra/sortable
 import ./clock
 import ./rules/advice { Situation }
+import ./rules/chore { Chore }
 import ./rules/forecast { Forecast, Level }
 import ./rules/gauge { Flood }
-import ./rules/household { Household }
+import ./rules/household { Household, Walk }
 import ./rules/memory { Mark, Place }
 import ./rules/plan { plan_for }
 import ./rules/sample { Scenario }
@@ -71,4 +73,20 @@ pub fn stop_chore(id: Int) { @store.change(saved => saved.household.stop(id)) }
 
 pub fn set_done(id: Int, is_done: Bool) {
   @store.change(saved => saved.household.set_done(id, is_done))
+}
+
+pub fn add_helper(name: Str) { @store.change(saved => saved.household.add_helper(name)) }
+
+pub fn remove_helper(id: Int) { @store.change(saved => saved.household.remove_helper(id)) }
+
+pub fn set_walk(minutes: Walk) {
+  @store.change(saved => saved.household.walk_minutes = minutes)
+}
+
+pub fn save_chore(chore: Chore) { @store.change(saved => saved.household.save_chore(chore)) }
+
+pub fn remove_chore(id: Int) { @store.change(saved => saved.household.remove_chore(id)) }
+
+pub fn move_chore(move: sortable.Move<Int>) {
+  @store.change(saved => move.apply(edit saved.household.chores, chore => chore.id))
 }

@@ -2,6 +2,7 @@
 import locale
 import messages
 import ./clock { moment_of }
+import ./rules/chore { Route }
 import ./rules/gauge { Flood }
 import ./rules/memory { Place }
 import ./rules/sample { UsualChore }
@@ -13,6 +14,7 @@ table Say                                     | text: Literal? {
   minutes(count: Int)                         | `{count, number} min`
   hours(count: Int)                           | `{count, number} h`
   hours_and_minutes(hours: Int, minutes: Int) | `{hours, number} h {minutes, number} min`
+  route(route: Route)                         | `{route, select, house_to_shelter {House to shelter} yard_to_shelter {Yard to shelter} field_to_shelter {Field to shelter} field_to_yard {Field to yard} in_yard {In the yard} other {In the house}}`
   example_helpers                             | `Rahima, Karim, Sumon`
   elder                                       | `Take Grandmother to the shelter`
   cattle                                      | `Lead the cattle to the embankment`
@@ -27,6 +29,8 @@ table Say                                     | text: Literal? {
 Say is translated
 
 pub fn place(place: Place) -> Text { say(:place(place)) }
+
+pub fn route(route: Route) -> Text { say(:route(route)) }
 
 pub fn level(centimeters: Int) -> Text { locale.number(F64(centimeters) / 100.0, decimals: 2) }
 

@@ -18,10 +18,10 @@ pub table Route    | places: List<Place> {
 pub Route is Json
 
 // How long a chore takes, including the walk back.
-pub type Minutes = Int where 5 <= it <= 720
+pub type Minutes = Int where 5 <= it <= 720, "Give a number from 5 to 720."
 
 // How many helpers it takes at once.
-pub type Hands = Int where 1 <= it <= 4
+pub type Hands = Int where 1 <= it <= 4, "Give a number from 1 to 4."
 
 // A person is always taken from the house to the shelter.
 pub data Chore {

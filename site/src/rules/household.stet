@@ -15,7 +15,7 @@ pub data Helper is Json { key id: Int, name: Text, duty: Duty? = none }
 
 pub fn Helper.is_on(self, chore_id: Int) -> Bool { @duty?.chore_id == chore_id }
 
-pub type Walk = Int where 5 <= it <= 360
+pub type Walk = Int where 5 <= it <= 360, "Give a number from 5 to 360."
 
 // The chores are in the family's own order, with the one that matters most first.
 pub data Household is Json {

@@ -26,6 +26,10 @@ pub table UsualChore | kind: Kind | route: Route      | minutes: Minutes | hands
   straw              | :goods     | :in_yard          | 90               | 1
 }
 
+pub fn UsualChore.chore(self, name: Str) -> Chore {
+  Chore { id: 0, name, kind: @kind, route: @route, minutes: @minutes, hands: @hands }
+}
+
 // The marks are for the field, the path, the yard and the floor.
 const remembered: List<(Flood, List<Mark?>)> = [
   (:of_1998, [:waist, :knee, :ankle, :dry]),
@@ -41,16 +45,6 @@ pub fn family(helper_names: [Text], name_of: fn(UsualChore) -> Text) -> Househol
   }
 
   for name in helper_names { household.add_helper(name) }
-  for usual in UsualChore.all {
-    household.save_chore(Chore {
-      id: 0,
-      name: name_of(usual),
-      kind: usual.kind,
-      route: usual.route,
-      minutes: usual.minutes,
-      hands: usual.hands,
-    })
-  }
-
+  for usual in UsualChore.all { household.save_chore(usual.chore(name_of(usual))) }
   household
 }

@@ -27,7 +27,7 @@ table Say                               | text: Literal? {
   cut_off                               | `The floor should stay dry, but anyone who stays could be cut off.`
   dry_until(when: Text)                 | `Your path, yard and floor should stay dry until the forecast ends, at {when}.`
   ended(when: Text)                     | `It ended at {when}. Enter a new one to know whether it's safe to stay.`
-  after_dark                            | `It will be dark then, so go in daylight if you can.`
+  after_dark                            | `It will be dark at the time to leave, so go in daylight if you can.`
   first(name: Text)                     | `Next task: {name}.`
   left_out(count: Int)                  | `{count, plural, one {There's no safe time for # task.} other {There's no safe time for # tasks.}}`
   is_old                                | `This forecast is more than a day old. Get a newer one if you can.`

@@ -1,7 +1,5 @@
 ul, ol { margin: 0; padding: 0; list-style: none }
 
-.asides { display: grid; gap: 0.9rem }
-
 .errands { padding-inline: 0.75rem; border-radius: 0.6rem; background: color-mix(in srgb, var(--water) 13%, transparent) }
 
 .alert { margin: 0 }

@@ -1,4 +1,4 @@
-import test_tabs { BrowserTab, browser_only, css, open_tab, wait }
+import test_tabs { BrowserTab, css, open_tab, wait }
 import ../helpers { answer, go_to, order_switch }
 
 with test_tabs
@@ -114,9 +114,12 @@ test "what was done in an earlier flood has to be done again" {
 }
 
 test "a double click on Done doesn't also finish the task that moves up" {
-  browser_only()
-  tab = open_plan()
-  tab.resize(1280, 1400)
+  // The window is tall enough that nothing scrolls.
+  tab = open_tab("/")
+  tab.resize(1280, 1800)
+  go_to(tab, "Plan")
+  pressed = tab.bounding_box("Done: Bag the land papers and medicine")
   tab.double_click("Done: Bag the land papers and medicine")
   expect listed(tab, "finished") == ["Bag the land papers and medicine"]
+  expect tab.bounding_boxes(css(".agenda button")).any(button => button.overlaps(pressed))
 }

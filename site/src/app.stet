@@ -1,9 +1,11 @@
 import icons { Icon }
 import messages
+import widgets/dialog
 import widgets/tabs
 import widgets/tooltips
 import ./state
 import ./views/banner { Banner }
+import ./views/example { EraseButton, ExampleNotice }
 import ./views/family_screen { FamilyScreen }
 import ./views/forecast_screen { ForecastScreen }
 import ./views/memories_screen { MemoriesScreen }
@@ -45,6 +47,7 @@ view Page() {
       </label>
     </header>
     <main>
+      <ExampleNotice on.start={@screen = :memories}/>
       <Banner/>
       <tabs.Tabs
         id="screens"
@@ -67,7 +70,8 @@ view Page() {
         }
       </tabs.Panel>
     </main>
-    <footer class="small-print"><p>{say(:disclaimer)}</p></footer>
+    <footer class="small-print"><p>{say(:disclaimer)}</p><EraseButton/></footer>
+    <dialog.ConfirmDialog/>
     <tooltips.Tooltips/>
   </div>
 }

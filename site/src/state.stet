@@ -13,7 +13,13 @@ import ./rules/plan { plan_for }
 import ./rules/sample { Scenario }
 import ./words
 
-data Saved is Json { household: Household, forecast: Forecast, is_ordered: Bool, is_example: Bool }
+data Saved is Json {
+  household: Household,
+  forecast: Forecast,
+  is_ordered: Bool,
+  is_example_family: Bool,
+  is_example_forecast: Bool,
+}
 
 var first_visit = example()
 live store = storage.slot("flood-adviser", @first_visit)
@@ -21,7 +27,9 @@ live store = storage.slot("flood-adviser", @first_visit)
 pub live household = @store.value.household
 pub live forecast = @store.value.forecast
 pub live is_ordered = @store.value.is_ordered
-pub live is_example = @store.value.is_example
+pub live is_example_family = @store.value.is_example_family
+pub live is_example_forecast = @store.value.is_example_forecast
+pub live is_unreadable = @store.is_unreadable
 
 // The device's clock may have been set back since the forecast was entered.
 pub live now = max(clock.now, @forecast.start)
@@ -42,17 +50,19 @@ fn example() -> Saved {
     household: sample.family(words.example_helpers(), words.usual_chore),
     forecast: Scenario.big.forecast(clock.last_quarter_hour()),
     is_ordered: false,
-    is_example: true,
+    is_example_family: true,
+    is_example_forecast: true,
   }
 }
 
 pub fn set_ordered(is_ordered: Bool) { @store.change(saved => saved.is_ordered = is_ordered) }
 
 // After a gap between forecasts it may be another flood, and what was moved may have come home.
-pub fn set_forecast(forecast: Forecast) {
+pub fn set_forecast(forecast: Forecast, is_example: Bool) {
   @store.change(saved => {
     if saved.forecast.end() < forecast.start { saved.household.clear_progress() }
     saved.forecast = forecast
+    saved.is_example_forecast = is_example
   })
 }
 
@@ -89,4 +99,20 @@ pub fn remove_chore(id: Int) { @store.change(saved => saved.household.remove_cho
 
 pub fn move_chore(move: sortable.Move<Int>) {
   @store.change(saved => move.apply(edit saved.household.chores, chore => chore.id))
+}
+
+// An order and a forecast are facts about the river, so they outlast a change of family.
+pub fn start_own_family() {
+  var blank = Household {}
+  blank.add_helper(words.me())
+  replace_household(blank, is_example: false)
+}
+
+pub fn show_example() { replace_household(example().household, is_example: true) }
+
+fn replace_household(household: Household, is_example: Bool) {
+  @store.change(saved => {
+    saved.household = household
+    saved.is_example_family = is_example
+  })
 }

@@ -7,23 +7,24 @@ import ./rules/gauge { Flood }
 import ./rules/memory { Place }
 import ./rules/sample { UsualChore }
 
-table Say                                     | text: Literal? {
-  place(place: Place)                         | `{place, select, field {Low field} path {Path} yard {Yard} other {Floor}}`
-  when(time: Text, day: Text)                 | `{time} {day}`
-  meters(number: Text)                        | `{number} m`
-  minutes(count: Int)                         | `{count, number} min`
-  hours(count: Int)                           | `{count, number} h`
+table Say                     | text: Literal? {
+  place(place: Place)         | `{place, select, field {Low field} path {Path} yard {Yard} other {Floor}}`
+  when(time: Text, day: Text) | `{time} {day}`
+  meters(number: Text)        | `{number} m`
+  minutes(count: Int)         | `{count, number} min`
+  hours(count: Int)           | `{count, number} h`
   hours_and_minutes(hours: Int, minutes: Int) | `{hours, number} h {minutes, number} min`
-  route(route: Route)                         | `{route, select, house_to_shelter {House to shelter} yard_to_shelter {Yard to shelter} field_to_shelter {Field to shelter} field_to_yard {Field to yard} in_yard {In the yard} other {In the house}}`
-  example_helpers                             | `Rahima, Karim, Sumon`
-  elder                                       | `Take Grandmother to the shelter`
-  cattle                                      | `Lead the cattle to the embankment`
-  seed                                        | `Carry the seed rice out`
-  papers                                      | `Bag the land papers and medicine`
-  goats                                       | `Move the goats and hens`
-  pump                                        | `Bring in the water pump`
-  bedding                                     | `Lift the bedding to the loft`
-  straw                                       | `Raise the straw stack`
+  route(route: Route)         | `{route, select, house_to_shelter {House to shelter} yard_to_shelter {Yard to shelter} field_to_shelter {Field to shelter} field_to_yard {Field to yard} in_yard {In the yard} other {In the house}}`
+  me                          | `Me`
+  example_helpers             | `Rahima, Karim, Sumon`
+  elder                       | `Take Grandmother to the shelter`
+  cattle                      | `Lead the cattle to the embankment`
+  seed                        | `Carry the seed rice out`
+  papers                      | `Bag the land papers and medicine`
+  goats                       | `Move the goats and hens`
+  pump                        | `Bring in the water pump`
+  bedding                     | `Lift the bedding to the loft`
+  straw                       | `Raise the straw stack`
 }
 
 Say is translated
@@ -61,6 +62,8 @@ pub fn day(minute: Int, now: Int) -> Text {
 
 // Such as "4:15 PM today".
 pub fn when(minute: Int, now: Int) -> Text { say(:when(time(minute), day(minute, now))) }
+
+pub fn me() -> Text { say(:me) }
 
 pub fn example_helpers() -> List<Text> {
   say(:example_helpers).split(',').list().map(name => name.trim())

@@ -60,7 +60,10 @@ pub view ForecastFields() {
         type="button"
         class="small"
         aria-pressed={state.forecast.levels == scenario.levels}
-        on.click={state.set_forecast(scenario.forecast(clock.last_quarter_hour()))}
+        on.click={state.set_forecast(
+          scenario.forecast(clock.last_quarter_hour()),
+          is_example: true,
+        )}
       >
         {say(:scenario(scenario))}
       </button>
@@ -83,7 +86,10 @@ view NewForecast(on.close) {
     } else if start + forecast.horizon < clock.now {
       @problem = say(:too_old)
     } else {
-      state.set_forecast(Forecast { start, levels: [first, second, third, fourth] })
+      state.set_forecast(
+        Forecast { start, levels: [first, second, third, fourth] },
+        is_example: false,
+      )
       on.close()
     }
   }

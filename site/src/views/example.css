@@ -1,0 +1,14 @@
+.example {
+  display: flex;
+  flex-wrap: wrap;
+  align-items: center;
+  gap: 0.4rem 1rem;
+  padding: 0.45rem 0.6rem 0.45rem 1rem;
+  border-radius: 0.75rem;
+  background: color-mix(in srgb, var(--water) 15%, transparent);
+  font-size: 0.925rem;
+}
+
+p { flex: 1 1 18rem; margin: 0 }
+
+.example button { color: var(--primary-foreground); background: var(--primary) }

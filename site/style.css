@@ -108,7 +108,11 @@ h2 { font-family: var(--font-heading) }
 
 .small-print { margin-top: 1.5rem; color: var(--muted-foreground); font-size: 0.875rem }
 
+@media screen {
+  .print-only { display: none }
+}
+
 @media print {
   body { background: none }
-  .order, button { display: none }
+  .order, .screen-only, [role=tablist], button { display: none !important }
 }

@@ -2,6 +2,7 @@ import icons { Icon }
 import messages
 import widgets/dialog
 import widgets/tabs
+import widgets/toasts
 import widgets/tooltips
 import ./state
 import ./views/banner { Banner }
@@ -10,6 +11,7 @@ import ./views/family_screen { FamilyScreen }
 import ./views/forecast_screen { ForecastScreen }
 import ./views/memories_screen { MemoriesScreen }
 import ./views/plan_screen { PlanScreen }
+import ./words
 
 type Screen = forecast | plan | memories | family
 
@@ -18,6 +20,7 @@ table Say                | text: Literal? {
   order                  | `We've been ordered to evacuate`
   screens                | `Screens`
   screen(screen: Screen) | `{screen, select, forecast {Forecast} plan {Plan} memories {Memories} other {Family}}`
+  printed_at(when: Text) | `Printed at {when}`
   disclaimer             | `The gauge records are samples, and this is not an official warning. Always follow official advice, and leave sooner if the water rises faster than this says. Your answers stay on this device.`
 }
 
@@ -48,6 +51,7 @@ view Page() {
     </header>
     <main>
       <ExampleNotice on.start={@screen = :memories}/>
+      <p class="print-only">{say(:printed_at(words.date_and_time(state.now)))}</p>
       <Banner/>
       <tabs.Tabs
         id="screens"
@@ -72,6 +76,7 @@ view Page() {
     </main>
     <footer class="small-print"><p>{say(:disclaimer)}</p><EraseButton/></footer>
     <dialog.ConfirmDialog/>
+    <toasts.ToastList/>
     <tooltips.Tooltips/>
   </div>
 }

@@ -4,6 +4,7 @@ import messages
 import ./clock { moment_of }
 import ./rules/chore { Route }
 import ./rules/gauge { Flood }
+import ./rules/household { Helper }
 import ./rules/memory { Place }
 import ./rules/sample { UsualChore }
 
@@ -62,6 +63,12 @@ pub fn day(minute: Int, now: Int) -> Text {
 
 // Such as "4:15 PM today".
 pub fn when(minute: Int, now: Int) -> Text { say(:when(time(minute), day(minute, now))) }
+
+pub fn date_and_time(minute: Int) -> Text {
+  say(:when(time(minute), locale.moment_date(moment_of(minute), :month_and_day)))
+}
+
+pub fn names(crew: [Helper]) -> Text { locale.list(crew.map(helper => helper.name)) }
 
 pub fn me() -> Text { say(:me) }
 

@@ -5,6 +5,7 @@ import ../rules/chore { Chore }
 import ../rules/plan { Plan }
 import ../state
 import ../words
+import ./handout { Handout }
 import ./steps { ErrandStep, LeftOutStep, PlainStep, PlannedStep }
 import ./timeline { Timeline }
 
@@ -46,6 +47,7 @@ pub view PlanScreen() {
     <div class="asides">
       if state.plan is some(plan) {
         <LeftOut plan={plan}/>
+        <Handout plan={plan}/>
         <Chores class="can-wait" title={say(:can_wait)} chores={plan.can_wait}/>
       } else if state.advice is :leave_now(_) {
         <Chores class="take-along" title={say(:take_along)} chores={state.situation.people()}/>

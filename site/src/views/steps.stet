@@ -1,9 +1,8 @@
 // The rows of the plan, one for each chore.
 import icons { Icon }
-import locale
 import messages
 import ../rules/chore { Chore }
-import ../rules/household { Errand, Helper }
+import ../rules/household { Errand }
 import ../rules/memory { Place, ground_of }
 import ../rules/schedule { Slot }
 import ../state
@@ -66,7 +65,7 @@ pub view PlannedStep(slot: Slot) {
   live crew = state.household.helpers_at(slot.crew)
 
   <Row chore={@chore}>
-    <span class="who">"{span_of(slot)} · {names(@crew)}"</span>
+    <span class="who">"{span_of(slot)} · {words.names(@crew)}"</span>
     <small>{deadline_note(@chore)}</small>
     view buttons() {
       if slot.start == state.now {
@@ -87,7 +86,9 @@ pub view ErrandStep(errand: Errand) {
   live chore = errand.chore
 
   <Row chore={@chore}>
-    <span class="who">"{say(:under_way(words.time(errand.since)))} · {names(errand.crew)}"</span>
+    <span class="who">
+      "{say(:under_way(words.time(errand.since)))} · {words.names(errand.crew)}"
+    </span>
     if recall(errand) is some(warning) { <span class="recall">{warning}</span> }
     view buttons() {
       <StepButton
@@ -126,8 +127,6 @@ pub view PlainStep(chore: Chore) {
     }
   </Row>
 }
-
-fn names(crew: [Helper]) -> Text { locale.list(crew.map(helper => helper.name)) }
 
 fn span_of(slot: Slot) -> Text {
   is_today = words.day(slot.end(), state.now) == words.day(state.now, state.now)

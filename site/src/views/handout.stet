@@ -1,0 +1,62 @@
+// Ways to get the plan to those who don't have this phone.
+import icons { Icon }
+import messages
+import widgets/toasts
+import ../rules/plan { Plan }
+import ../state
+import ../words
+
+table Say              | text: Literal? {
+  title                | `Tell the others`
+  hint                 | `Phones run flat in a flood. Send the plan as a text message, or put it on paper.`
+  copy_plan            | `Copy as a message`
+  print                | `Print`
+  copied               | `Copied. Paste it into a message.`
+  not_copied           | `This browser wouldn't copy it.`
+  made_at(when: Text)  | `Flood plan, made at {when}`
+  left_out(name: Text) | `No safe time: {name}`
+  leave_by(when: Text) | `Everyone leaves by {when}.`
+  obey_order           | `If there's an official order, leave at once.`
+}
+
+Say is translated
+
+pub view Handout(plan: Plan) {
+  <section class="panel screen-only">
+    <hgroup><h2>{say(:title)}</h2><p>{say(:hint)}</p></hgroup>
+    <div class="row">
+      <button
+        type="button"
+        on.click={toasts.show(
+          say(if await Clipboard.write(message(plan)) { :copied } else { :not_copied })
+        )}
+      >
+        <Icon name={icons.message_square_text}/>
+        {say(:copy_plan)}
+      </button>
+      <button type="button" on.click={Window.print()}>
+        <Icon name={icons.printer}/>{say(:print)}
+      </button>
+    </div>
+  </section>
+}
+
+// A message may be read on another day, so it gives dates and never says "today".
+fn message(plan: Plan) -> Text {
+  var lines: List<Text> = [say(:made_at(words.date_and_time(state.now)))]
+  for errand in state.household.errands(state.now) {
+    lines.push(
+      "{words.date_and_time(errand.since)}: {errand.chore.name} ({words.names(errand.crew)})"
+    )
+  }
+
+  for slot in plan.schedule.in_order() {
+    crew = words.names(state.household.helpers_at(slot.crew))
+    lines.push("{words.date_and_time(slot.start)}: {slot.chore.name} ({crew})")
+  }
+
+  for chore in plan.left_out { lines.push(say(:left_out(chore.name))) }
+  if state.advice is :leave_by(time) { lines.push(say(:leave_by(words.date_and_time(time)))) }
+  lines.push(say(:obey_order))
+  lines.join("\n")
+}

@@ -1,0 +1,32 @@
+import test_tabs { open_tab }
+import ../helpers { go_to }
+
+with test_tabs
+
+test "the copied message has the whole plan, with dates" {
+  tab = open_tab("/")
+  tab.click("Worse than 2019")
+  go_to(tab, "Plan")
+  tab.click("Start: Bring in the water pump")
+  tab.click("Done: Raise the straw stack")
+  tab.click("Done: Lift the bedding to the loft")
+  tab.click("Copy as a message")
+  expect tab.copied() == """
+    Flood plan, made at 9:00 AM Mar 1
+    9:00 AM Mar 1: Bring in the water pump (Rahima and Karim)
+    9:00 AM Mar 1: Bag the land papers and medicine (Sumon)
+    9:15 AM Mar 1: Move the goats and hens (Sumon)
+    10:00 AM Mar 1: Take Grandmother to the shelter (Rahima and Karim)
+    11:30 AM Mar 1: Carry the seed rice out (Rahima and Karim)
+    No safe time: Lead the cattle to the embankment
+    Everyone leaves by 5:20 PM Mar 1.
+    If there's an official order, leave at once.
+    """
+}
+
+test "a printout says what day its 'today' is" {
+  tab = open_tab("/")
+  expect not tab.is_visible("Printed at 9:00 AM Mar 1")
+  tab.set_printing(true)
+  expect tab.is_visible("Printed at 9:00 AM Mar 1")
+}

@@ -22,3 +22,12 @@ pub fn answer(tab: BrowserTab, year: Str, place: Str, mark: Str) {
   tab.click(css(".floods strong", text: year))
   tab.click(css(".question.at-{place} input[value={mark}]"))
 }
+
+// Fills in the dialog for a new forecast, and sends it.
+pub fn enter_levels(tab: BrowserTab, levels: [Str]) {
+  for day, label in ["Level then", "After 1 day", "After 2 days", "After 3 days"] {
+    tab.type(label, levels[day])
+  }
+
+  tab.click("Use this forecast")
+}

@@ -16,9 +16,9 @@ import ./words
 data Saved is Json {
   household: Household,
   forecast: Forecast,
+  entered: Forecast?,  // This is the last real forecast, which trying others leaves alone.
   is_ordered: Bool,
   is_example_family: Bool,
-  is_example_forecast: Bool,
 }
 
 var first_visit = example()
@@ -26,9 +26,10 @@ live store = storage.slot("flood-adviser", @first_visit)
 
 pub live household = @store.value.household
 pub live forecast = @store.value.forecast
+pub live entered = @store.value.entered
 pub live is_ordered = @store.value.is_ordered
 pub live is_example_family = @store.value.is_example_family
-pub live is_example_forecast = @store.value.is_example_forecast
+pub live has_changed_example = @household != @first_visit.household
 pub live is_unreadable = @store.is_unreadable
 
 // The device's clock may have been set back since the forecast was entered.
@@ -49,20 +50,26 @@ fn example() -> Saved {
   Saved {
     household: sample.family(words.example_helpers(), words.usual_chore),
     forecast: Scenario.big.forecast(clock.last_quarter_hour()),
+    entered: none,
     is_ordered: false,
     is_example_family: true,
-    is_example_forecast: true,
   }
 }
 
 pub fn set_ordered(is_ordered: Bool) { @store.change(saved => saved.is_ordered = is_ordered) }
 
 // After a gap between forecasts it may be another flood, and what was moved may have come home.
-pub fn set_forecast(forecast: Forecast, is_example: Bool) {
+fn Saved.use_forecast(edit self, forecast: Forecast) {
+  if @forecast.end() < forecast.start { @household.clear_progress() }
+  @forecast = forecast
+}
+
+pub fn try_forecast(forecast: Forecast) { @store.change(saved => saved.use_forecast(forecast)) }
+
+pub fn enter_forecast(forecast: Forecast) {
   @store.change(saved => {
-    if saved.forecast.end() < forecast.start { saved.household.clear_progress() }
-    saved.forecast = forecast
-    saved.is_example_forecast = is_example
+    saved.use_forecast(forecast)
+    saved.entered = forecast
   })
 }
 

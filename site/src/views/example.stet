@@ -2,23 +2,28 @@
 import messages
 import widgets/dialog
 import ../state
+import ../words
 
-table Say          | text: Literal? {
-  example_family   | `This is an example family. Tell the page how high past floods came at your home, and it says what a forecast means for you.`
-  start_own        | `Start with your own home`
-  example_forecast | `The forecast is still an example. Enter a real one before you rely on this advice.`
-  unreadable       | `What was saved on this device couldn't be read.`
-  show_example     | `Erase my answers and show the example`
-  erase_title      | `Erase your memories, helpers and tasks?`
-  erase            | `Erase`
+table Say             | text: Literal? {
+  example_family      | `This is an example family. Tell the page how high past floods came at your home, and it says what a forecast means for you.`
+  start_own           | `Start with your own home`
+  example_forecast    | `The forecast is still an example. Enter a real one before you rely on this advice.`
+  entered(when: Text) | `This advice follows the forecast that you entered for {when}.`
+  trial               | `You're trying out other levels, so don't act on this advice.`
+  go_back             | `Go back to the real forecast`
+  unreadable          | `What was saved on this device couldn't be read.`
+  show_example        | `Erase my answers and show the example`
+  erase_title         | `Erase your memories, helpers and tasks?`
+  erase               | `Erase`
 }
 
 Say is translated
 
 pub view ExampleNotice(on.start) {
   fn start() {
+    if state.has_changed_example and not await confirm_erasing() { return }
     state.start_own_family()
-    on.start()
+    await on.start()
   }
 
   if state.is_unreadable {
@@ -27,11 +32,31 @@ pub view ExampleNotice(on.start) {
   if state.is_example_family {
     <div class="example">
       <p>{say(:example_family)}</p>
-      <button type="button" on.click={start()}>{say(:start_own)}</button>
+      <button type="button" on.click={await start()}>{say(:start_own)}</button>
     </div>
-  } else if state.is_example_forecast {
-    <div class="example"><p>{say(:example_forecast)}</p></div>
   }
+
+  // Nothing may cast doubt on an order to leave.
+  if not state.is_ordered { <ForecastSource/> }
+}
+
+view ForecastSource() {
+  match state.entered {
+    some(entered) if entered != state.forecast => <div class="example trial">
+      <p>{say(:trial)}</p>
+      <button type="button" on.click={state.try_forecast(entered)}>{say(:go_back)}</button>
+    </div>
+    some(entered) => <div class="example">
+      <p>{say(:entered(words.when(entered.start, state.now)))}</p>
+    </div>
+    none => if not state.is_example_family {
+      <div class="example trial"><p>{say(:example_forecast)}</p></div>
+    }
+  }
+}
+
+fn confirm_erasing() -> Bool {
+  await dialog.confirm(say(:erase_title), accept: say(:erase), is_destructive: true)
 }
 
 pub view EraseButton() {
@@ -39,11 +64,7 @@ pub view EraseButton() {
     <button
       type="button"
       class="link"
-      on.click={
-        if await dialog.confirm(say(:erase_title), accept: say(:erase), is_destructive: true) {
-          state.show_example()
-        }
-      }
+      on.click={if await confirm_erasing() { state.show_example() }}
     >
       {say(:show_example)}
     </button>

@@ -1,5 +1,5 @@
 import test_tabs { BrowserTab, css, open_tab, role }
-import ../helpers { answer, go_to, headline, order_switch }
+import ../helpers { answer, enter_levels, go_to, headline, order_switch }
 
 with test_tabs
 
@@ -20,21 +20,19 @@ test "a family goes from a blank page to a plan of its own" {
   expect tab.has_text(css(".example"), "The forecast is still an example.")
   go_to(tab, "Forecast")
   tab.click("Enter a new forecast")
-  for (label, level) in [
-    ("Level then", "19.5"), ("After 1 day", "19.98"), ("After 2 days", "20.1"),
-    ("After 3 days", "20"),
-  ] {
-    tab.type(label, level)
-  }
-
-  tab.click("Use this forecast")
-  expect tab.count(css(".example")) == 0 and headline(tab) == "Leave by 7:30 PM today"
+  enter_levels(tab, ["19.5", "19.98", "20.1", "20"])
+  expect tab.texts(css(".example"))
+    == ["This advice follows the forecast that you entered for 9:00 AM today."]
+  expect headline(tab) == "Leave by 7:30 PM today"
   go_to(tab, "Family")
   tab.click("Move the goats and hens")
   tab.click("Save")
   tab.reload()
   go_to(tab, "Plan")
   expect tab.texts(css(".agenda .who")) == ["9:00 AM to 10:10 AM · Me"]
+  tab.click("Copy as a message")
+  expect tab.copied() is some(message)
+    and message.lines()[1].starts_with("9:00 AM Mar 1: Move the goats")
 }
 
 test "erasing a family's answers asks first, and doesn't lift an order" {
@@ -54,4 +52,30 @@ test "saved data that can't be read is owned up to" {
   tab.reload()
   expect tab.has_text(role(:alert), "couldn't be read")
     and tab.is_visible("Start with your own home")
+}
+
+test "trying other levels is flagged, and doesn't lose the real forecast" {
+  tab = open_tab("/")
+  tab.click("Enter a new forecast")
+  enter_levels(tab, ["19.61", "19.85", "20.09", "20"])
+  tab.click("Ordinary rains")
+  tab.type("9:00 AM tomorrow", "18")
+  tab.press("enter")
+  tab.reload()
+  expect headline(tab) == "You can stay for now"
+    and tab.has_text(css(".trial"), "don't act on this")
+  tab.click(order_switch)
+  expect tab.count(css(".trial")) == 0
+  tab.click(order_switch)
+  tab.click("Go back to the real forecast")
+  expect headline(tab) == "Leave by 7:20 AM tomorrow" and tab.count(css(".trial")) == 0
+}
+
+test "answers that were written over the example's aren't erased without asking" {
+  tab = open_tab("/")
+  go_to(tab, "Memories")
+  answer(tab, "2004", "path", "ankle")
+  tab.click("Start with your own home")
+  tab.click("Cancel")
+  expect headline(tab) == "Leave by 10:20 PM today"
 }

@@ -1,4 +1,4 @@
-// The fields in which a forecast is entered and corrected.
+// The fields in which a forecast is entered, and others are tried.
 import icons { Icon }
 import messages
 import widgets/dialog
@@ -60,10 +60,7 @@ pub view ForecastFields() {
         type="button"
         class="small"
         aria-pressed={state.forecast.levels == scenario.levels}
-        on.click={state.set_forecast(
-          scenario.forecast(clock.last_quarter_hour()),
-          is_example: true,
-        )}
+        on.click={state.try_forecast(scenario.forecast(clock.last_quarter_hour()))}
       >
         {say(:scenario(scenario))}
       </button>
@@ -86,10 +83,7 @@ view NewForecast(on.close) {
     } else if start + forecast.horizon < clock.now {
       @problem = say(:too_old)
     } else {
-      state.set_forecast(
-        Forecast { start, levels: [first, second, third, fourth] },
-        is_example: false,
-      )
+      state.enter_forecast(Forecast { start, levels: [first, second, third, fourth] })
       on.close()
     }
   }

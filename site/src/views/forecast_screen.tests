@@ -1,17 +1,9 @@
 import test_tabs { BrowserTab, css, open_tab, role, wait }
-import ../helpers { headline, reason }
+import ../helpers { enter_levels, headline, reason }
 
 with test_tabs
 
 fn outlooks(tab: BrowserTab) -> List<Text> { tab.texts(css(".places strong")) }
-
-fn enter_levels(tab: BrowserTab, levels: [Str]) {
-  for day, label in ["Level then", "After 1 day", "After 2 days", "After 3 days"] {
-    tab.type(label, levels[day])
-  }
-
-  tab.click("Use this forecast")
-}
 
 test "each place shows the earliest and the latest that it could go under" {
   tab = open_tab("/")

@@ -14,6 +14,7 @@ table Say              | text: Literal? {
   copied               | `Copied. Paste it into a message.`
   not_copied           | `This browser wouldn't copy it.`
   made_at(when: Text)  | `Flood plan, made at {when}`
+  only_example         | `This is only an example. Don't act on it.`
   left_out(name: Text) | `No safe time: {name}`
   leave_by(when: Text) | `Everyone leaves by {when}.`
   obey_order           | `If there's an official order, leave at once.`
@@ -44,6 +45,7 @@ pub view Handout(plan: Plan) {
 // A message may be read on another day, so it gives dates and never says "today".
 fn message(plan: Plan) -> Text {
   var lines: List<Text> = [say(:made_at(words.date_and_time(state.now)))]
+  if state.is_example_family or state.entered != state.forecast { lines.push(say(:only_example)) }
   for errand in state.household.errands(state.now) {
     lines.push(
       "{words.date_and_time(errand.since)}: {errand.chore.name} ({words.names(errand.crew)})"

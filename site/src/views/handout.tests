@@ -13,6 +13,7 @@ test "the copied message has the whole plan, with dates" {
   tab.click("Copy as a message")
   expect tab.copied() == """
     Flood plan, made at 9:00 AM Mar 1
+    This is only an example. Don't act on it.
     9:00 AM Mar 1: Bring in the water pump (Rahima and Karim)
     9:00 AM Mar 1: Bag the land papers and medicine (Sumon)
     9:15 AM Mar 1: Move the goats and hens (Sumon)

@@ -1,5 +1,5 @@
 import test_tabs { css, open_blank_tab, open_tab, wait }
-import ./helpers { headline, order_switch, reason }
+import ./helpers { go_to, headline, order_switch, reason }
 
 with test_tabs
 
@@ -49,4 +49,32 @@ test "the advice names the next task, and warns of what's left out and of the da
   expect tab.texts(css(".notes strong"))
     == ["Next task: Bring in the water pump.", "There's no safe time for 1 task."]
   expect headline(tab) == "Leave by 5:20 PM today" and tab.count(css(".darkness")) == 0
+}
+
+test "every screen fits a small phone" {
+  tab = open_tab("/")
+  tab.resize(340, 700)
+  for screen in ["Forecast", "Plan", "Memories", "Family"] {
+    go_to(tab, screen)
+    expect not tab.overflows_horizontally(css("html"))
+  }
+}
+
+test "no run of clicks and typing breaks the page" {
+  set_time_limit(120s)
+  tab = open_tab("/")
+  go_to(tab, each("Forecast", "Plan", "Memories", "Family"))
+  tab.run_random_steps(30)
+}
+
+test "two tabs that work on the plan at once both have their say" {
+  (first, second) = (open_tab("/"), open_tab("/"))
+  go_to(first, "Plan")
+  go_to(second, "Family")
+  first.click("Start: Bring in the water pump")
+  second.click("Remove Rahima")
+  expect first.texts(css(".errands .who")) == ["Under way since 9:00 AM · Karim and Sumon"]
+  expect first.texts(css(".agenda .who"))[0] == "10:00 AM to 12:00 PM · Karim"
+  second.click("Remove Karim")
+  expect first.count(css(".errands")) == 0 and headline(first) == "Leave now"
 }

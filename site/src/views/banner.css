@@ -47,7 +47,8 @@ p { margin: 0.25rem 0 0 }
 }
 
 @media (max-width: 40rem) {
-  .banner { padding: 1rem }
+  .banner { padding: 1rem; font-size: 0.925rem }
+  .countdown { padding-block: 0.15rem }
   .sign { display: none }
 }
 

@@ -22,7 +22,7 @@
   text-align: center;
 }
 
-dt { color: #ecdcc6; font-weight: 400 }
+dt { color: #ecdcc6; font-size: inherit; font-weight: 400 }
 
 dd { margin: 0; font-weight: 700 }
 

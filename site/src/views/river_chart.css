@@ -16,7 +16,7 @@
 
 .place { fill: var(--place); font-weight: 700 }
 
-.place line { stroke: var(--place); stroke-width: 1.5 }
+.place polyline { fill: none; stroke: var(--place); stroke-width: 1.5 }
 
 .handle { cursor: ns-resize }
 

@@ -20,6 +20,7 @@ const height = 250.0
 const left = 56.0
 const right = 348.0
 const bottom = 226.0
+const line_height = 13.0
 
 // The scale holds still during a drag, or the point would run away from the pointer.
 data Drag { day: Int, level_before: Level, grabbed_at: F64, scale: Scale }
@@ -72,9 +73,7 @@ pub view RiverChart() {
   >
     <polygon class="water" points="{left},{bottom} {@curve} {right},{bottom}"/>
     <Axes levels={@levels} times={@times}/>
-    for place in Place.all {
-      <PlaceLine place={place} levels={@levels} times={@times}/>
-    }
+    <PlaceLines levels={@levels} times={@times}/>
     <polyline class="curve" points={@curve}/>
     for day, (x, y) in @points key day {
       <g class="handle" data-day={day} on.pointerdown={grab(day, event.client_y)} on.pointermove={}>
@@ -88,7 +87,8 @@ pub view RiverChart() {
 
 // There's always room to drag a point a little beyond the rest.
 fn level_scale(forecast: Forecast) -> Scale {
-  lowest = forecast.levels.min() else panic("a forecast has levels")
+  lowest_river = forecast.levels.min() else panic("a forecast has levels")
+  lowest = min(lowest_river, known_grounds().last()?.1 else lowest_river)
   Scale {
     low: min(1880, lowest - 20),
     high: max(2140, forecast.peak() + 20),
@@ -122,17 +122,35 @@ view Axes(levels: Scale, times: Scale) {
   }
 }
 
-view PlaceLine(place: Place, levels: Scale, times: Scale) {
-  ground = ground_of(state.household.memories, place)
+// The places that have memories, from the highest down, each with its lowest ground.
+fn known_grounds() -> List<(Place, Int)> {
+  grounds = Place.all.map(place => (place, ground_of(state.household.memories, place)))
+  known = grounds.filter(((_, ground)) => ground.basis != :no_memory)
+  known.map(((place, ground)) => (place, ground.lowest)).sorted_by(((_, lowest)) => -lowest)
+}
 
-  if levels.low <= ground.lowest <= levels.high {
-    y = levels.at(ground.lowest)
+view PlaceLines(levels: Scale, times: Scale) {
+  live grounds = known_grounds()
+  live label_ys = spread_out(@grounds.map(((_, lowest)) => levels.at(lowest)))
+
+  for i, (place, lowest) in @grounds key place {
+    y = levels.at(lowest)
     <g class="place at-{place.name}">
-      <line x1={left} x2={right + 8.0} y1={y} y2={y}/>
-      <text x={right + 12.0} y={y + 4.0}>{words.place(place)}</text>
+      <polyline points="{left},{y} {right},{y} {right + 10.0},{@label_ys[i]}"/>
+      <text x={right + 13.0} y={@label_ys[i] + 4.0}>{words.place(place)}</text>
       if state.cutoffs.of_place(place) is some(time) {
         <circle cx={times.at(time)} cy={y} r="4.5"/>
       }
     </g>
   }
+}
+
+// Moves each label down until it clears the one above, since two places may be at the same level.
+fn spread_out(ys: [F64]) -> List<F64> {
+  var spread = List<F64>()
+  for y in ys {
+    spread.push(max(y, (spread.last() else -line_height) + line_height))
+  }
+
+  spread
 }

@@ -1,5 +1,5 @@
 import test_tabs { BrowserTab, css, open_tab }
-import ../helpers { headline, number_in }
+import ../helpers { answer, go_to, headline, number_in }
 
 with test_tabs
 
@@ -45,4 +45,14 @@ test "a drag that's interrupted puts the level back" {
   expect tab.value("9:00 AM tomorrow") == "21.40"
   tab.cancel_touch()
   expect tab.value("9:00 AM tomorrow") == "20.20"
+}
+
+test "two places at the same level both have a label that can be read" {
+  tab = open_tab("/")
+  tab.click("Start with your own home")
+  answer(tab, "2017", "path", "knee")
+  answer(tab, "2017", "yard", "knee")
+  go_to(tab, "Forecast")
+  expect number_in(tab, css(".river .at-path text"), "y") == 115
+  expect number_in(tab, css(".river .at-yard text"), "y") == 128
 }

@@ -1,5 +1,7 @@
 import icons { Icon }
+import locale
 import messages
+import site
 import widgets/dialog
 import widgets/tabs
 import widgets/toasts
@@ -12,6 +14,12 @@ import ./views/forecast_screen { ForecastScreen }
 import ./views/memories_screen { MemoriesScreen }
 import ./views/plan_screen { PlanScreen }
 import ./words
+
+// Floods take networks down, so the page keeps a copy of itself on the device.
+const config = site.Config {
+  base: "./",
+  offline: site.Offline { routes: ["", "index.html", "index.bn.html"], files: ["icon.svg"] },
+}
 
 type Screen = forecast | plan | memories | family
 
@@ -39,6 +47,12 @@ view Page() {
   <div class="page">
     <header class="masthead">
       <h1><Icon name={icons.waves}/>{say(:title)}</h1>
+      // A plain file host goes by the file's name, and `stet run` by the query.
+      if locale.language().starts_with("bn") {
+        <a href="index.html?lang=en" lang="en">"English"</a>
+      } else {
+        <a href="index.bn.html?lang=bn" lang="bn">"বাংলা"</a>
+      }
       <label class="order">
         <input
           type="checkbox"

@@ -78,3 +78,13 @@ test "two tabs that work on the plan at once both have their say" {
   second.click("Remove Karim")
   expect first.count(css(".errands")) == 0 and headline(first) == "Leave now"
 }
+
+test "the same advice is given in Bangla, which takes Bengali digits too" {
+  tab = open_tab("/")
+  tab.click("বাংলা")
+  expect headline(tab) == "আজ ৭:৩৫ PM-এর মধ্যে রওনা দিন"
+  tab.type("আগামীকাল ৯:০০ AM", "২০.৪৪")
+  tab.press("enter")
+  tab.click("English")
+  expect headline(tab) == "Leave by 4:35 PM today"
+}

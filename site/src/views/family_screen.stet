@@ -12,7 +12,7 @@ import ./kind_icon { KindIcon }
 
 table Say                   | text: Literal? {
   chores                    | `What has to be moved`
-  chores_hint               | `Drag what matters most to the top. If time runs short, the bottom of the list is given up first. A person never is.`
+  chores_hint               | `Drag what matters most to the top. When two tasks compete for time, the lower one is given up. A person never is.`
   no_chores                 | `There are no tasks yet.`
   summary(route: Text, duration: Text, hands: Int) | `{route} · {duration} · {hands, plural, one {# helper} other {# helpers}}`
   change                    | `Change`

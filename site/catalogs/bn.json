@@ -137,16 +137,17 @@
   "site/src/views/river_chart.Say.label: The forecast river level, and the level at which each place could go under": "পূর্বাভাসে নদীর উচ্চতা, আর কোন উচ্চতায় কোন জায়গা ডুবতে পারে",
   "site/src/views/steps.Say.before_leaving: Finish before you leave.": "রওনার আগে শেষ করুন।",
   "site/src/views/steps.Say.before_water: Finish before the {place, select, field {field} path {path} yard {yard} other {floor}} could go under, at {when}.": "{place, select, field {জমি} path {পথ} yard {উঠান} other {মেঝে}} {when} থেকে ডুবতে পারে, তার আগেই শেষ করুন।",
-  "site/src/views/steps.Say.call_back: Call them back now.": "তাঁদের এখনই ফিরিয়ে আনুন।",
-  "site/src/views/steps.Say.call_back_by: This won't end in time. They have to be back by {when}.": "এটি সময়মতো শেষ হবে না। তাঁদের {when}-এর মধ্যে ফিরতে হবে।",
   "site/src/views/steps.Say.chore_done: Done: {name}": "হয়েছে: {name}",
   "site/src/views/steps.Say.no_memory: Nothing is remembered of the field, so there's no safe time to go there.": "জমির কোনো স্মৃতি নেই, তাই সেখানে যাওয়ার নিরাপদ সময় বলা যাচ্ছে না।",
   "site/src/views/steps.Say.no_time: It takes {duration}, and no time was found for that before {when}.": "এতে {duration} লাগে। {when}-এর আগে সেই সময় পাওয়া যায়নি।",
   "site/src/views/steps.Say.span: {from} to {to}": "{from} থেকে {to}",
   "site/src/views/steps.Say.start: Start": "শুরু",
   "site/src/views/steps.Say.start_chore: Start: {name}": "শুরু: {name}",
+  "site/src/views/steps.Say.stay_there: Tell them to stay at the shelter, and not to come back.": "তাঁদের আশ্রয়কেন্দ্রেই থাকতে বলুন, ফিরে আসতে মানা করুন।",
   "site/src/views/steps.Say.stop: Stop": "থামান",
+  "site/src/views/steps.Say.stop_by: This won't end in time. They have to be on safe ground by {when}.": "এটি সময়মতো শেষ হবে না। তাঁদের {when}-এর মধ্যে নিরাপদ জায়গায় পৌঁছাতে হবে।",
   "site/src/views/steps.Say.stop_chore: Stop: {name}": "থামান: {name}",
+  "site/src/views/steps.Say.stop_now: Tell them to stop, and to get to safe ground now.": "তাঁদের এখনই কাজ থামিয়ে নিরাপদ জায়গায় যেতে বলুন।",
   "site/src/views/steps.Say.too_few: {hands, plural, one {It needs a helper, and you have none.} other {It needs # helpers, and you have fewer.}}": "{hands, plural, one {এতে # জন লাগে, আপনার তত লোক নেই।} other {এতে # জন লাগে, আপনার তত লোক নেই।}}",
   "site/src/views/steps.Say.too_late: Its route may be under water already. Don't go.": "এর পথ হয়তো এর মধ্যেই ডুবে গেছে। যাবেন না।",
   "site/src/views/steps.Say.under_way: Under way since {since}": "{since} থেকে চলছে",

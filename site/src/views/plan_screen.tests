@@ -81,7 +81,7 @@ test "only a task whose turn has come can be started, and it can be stopped agai
   expect listed(tab, "errands").is_empty() and listed(tab, "agenda")[0] == cattle
 }
 
-test "a helper is called back when a new forecast overtakes their task" {
+test "a helper is warned when a new forecast overtakes their task" {
   tab = open_plan()
   tab.click("Start: {cattle}")
   expect tab.count(css(".recall")) == 0
@@ -89,16 +89,16 @@ test "a helper is called back when a new forecast overtakes their task" {
   tab.click("Worse than 2019")
   go_to(tab, "Plan")
   expect tab.texts(css(".recall"))
-    == ["This won't end in time. They have to be back by 10:30 AM today."]
+    == ["This won't end in time. They have to be on safe ground by 10:30 AM today."]
 }
 
-test "an order replaces the plan with who to take and who to call back" {
+test "an order replaces the plan with who to take and who to warn" {
   tab = open_plan()
   tab.click("Start: {cattle}")
   tab.click(order_switch)
   expect listed(tab, "agenda").is_empty()
   expect listed(tab, "take-along") == ["Take Grandmother to the shelter"]
-  expect tab.texts(css(".recall")) == ["Call them back now."]
+  expect tab.texts(css(".recall")) == ["Tell them to stop, and to get to safe ground now."]
 }
 
 test "what was done in an earlier flood has to be done again" {
@@ -122,4 +122,13 @@ test "a double click on Done doesn't also finish the task that moves up" {
   tab.double_click("Done: Bag the land papers and medicine")
   expect listed(tab, "finished") == ["Bag the land papers and medicine"]
   expect tab.bounding_boxes(css(".agenda button")).any(button => button.overlaps(pressed))
+}
+
+test "those who are taking Grandmother aren't brought back into the flood" {
+  tab = open_plan()
+  tab.click("Done: Bring in the water pump")
+  tab.click("Start: Take Grandmother to the shelter")
+  expect tab.count(css(".recall")) == 0
+  tab.click(order_switch)
+  expect tab.texts(css(".recall")) == ["Tell them to stay at the shelter, and not to come back."]
 }

@@ -22,8 +22,9 @@ table Say                                | text: Literal? {
   undo                                   | `Not done`
   undo_chore(name: Text)                 | `Not done: {name}`
   under_way(since: Text)                 | `Under way since {since}`
-  call_back                              | `Call them back now.`
-  call_back_by(when: Text)               | `This won't end in time. They have to be back by {when}.`
+  stop_now                               | `Tell them to stop, and to get to safe ground now.`
+  stop_by(when: Text)                    | `This won't end in time. They have to be on safe ground by {when}.`
+  stay_there                             | `Tell them to stay at the shelter, and not to come back.`
   too_few(hands: Int)                    | `{hands, plural, one {It needs a helper, and you have none.} other {It needs # helpers, and you have fewer.}}`
   no_memory                              | `Nothing is remembered of the field, so there's no safe time to go there.`
   too_late                               | `Its route may be under water already. Don't go.`
@@ -147,16 +148,14 @@ fn deadline_note(chore: Chore) -> Text {
   }
 }
 
-// A chore that was safe to start can be overtaken by a new forecast, an order or a delay. Those who
-// are taking a person to the shelter are going the right way already.
+// A chore that was safe to start can be overtaken by a new forecast, an order or a delay. Its crew
+// is never told to come home, since the way home may be what's flooding.
 fn recall(errand: Errand) -> Text? {
-  if errand.chore.kind == :person { return none }
-  if state.advice is :leave_now(_) { return say(:call_back) }
-  deadline = try state.cutoffs.deadline(errand.chore.route)
+  is_urgent = state.advice is :leave_now(_)
+  deadline = if is_urgent { state.now } else { try state.cutoffs.deadline(errand.chore.route) }
   if errand.end <= deadline { return none }
-  say(
-    if deadline <= state.now { :call_back } else { :call_back_by(words.when(deadline, state.now)) }
-  )
+  if errand.chore.kind == :person { return say(:stay_there) }
+  say(if deadline <= state.now { :stop_now } else { :stop_by(words.when(deadline, state.now)) })
 }
 
 fn why_left_out(chore: Chore) -> Text {

@@ -38,3 +38,10 @@ test "a yard that's lower than the path sets the departure" {
   expect cutoffs.weakest_place(way_out) == :yard
   expect cutoffs.last_departure() == 410
 }
+
+test "each route is cut by its own places and by no others" {
+  rising = Cutoffs { field: 1, path: 2, yard: 3, floor: 4, walk_minutes: 30 }
+  falling = Cutoffs { field: 4, path: 3, yard: 2, floor: 1, walk_minutes: 30 }
+  expect Route.all.filter_map(route => rising.of_route(route)) == [2, 2, 1, 1, 3, 4]
+  expect Route.all.filter_map(route => falling.of_route(route)) == [1, 2, 3, 2, 2, 1]
+}

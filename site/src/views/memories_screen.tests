@@ -59,3 +59,12 @@ test "a floor that nobody has seen flooded is trusted only so far, and one forgo
   expect tab.texts(css(".places .at-floor strong")) == ["No memories yet"]
   expect tab.texts(css(".depths dd"))[4] == "unknown"
 }
+
+test "a memory's bar and its picture span the depths that the answer could mean" {
+  // Knee-deep is 25 to 65 cm, so at 21.16 m the floor is from 20.51 to 20.91 m.
+  tab = open_memories()
+  bar = tab.attribute(css(".at-floor .memory:nth-child(3) i"), "style") else ""
+  expect bar.contains("left: 71.7") and bar.contains("right: 16.8")
+  expect tab.attribute(css(".at-floor .water:nth-of-type(1)"), "style") == "translate: 0px -25px;"
+  expect tab.attribute(css(".at-floor .water:nth-of-type(2)"), "style") == "translate: 0px -65px;"
+}

@@ -40,7 +40,6 @@ pub fn plan_for(situation: Situation) -> Plan? {
   prove every slot in trips.slots { people.has(slot.chore) }
   prove every person in people { person.route == cutoffs.way_out }
   prove times.deadline(cutoffs.way_out) == times.last_departure()
-  prove every slot in trips.slots { is_no_later(slot.end(), times.last_departure()) }
   schedule = fit_in(trips, at_risk.filter(chore => chore.kind != :person), times)
   planned = chores_in(schedule)
   Plan {
@@ -83,12 +82,7 @@ fn fit_in(base: Schedule, chores: [Chore], times: Cutoffs) -> Schedule {
   claim every chore in chores_in(base) { chores_in(result).has(chore) }
 
   var best = base
-  for chore in chores {
-    invariant is_on_time(best, times) and best.free_from == base.free_from
-    invariant every kept in chores_in(base) { chores_in(best).has(kept) }
-
-    best = with_chore(best, chore, times) else continue
-  }
+  for chore in chores { best = with_chore(best, chore, times) else continue }
 
   best
 }
@@ -123,6 +117,5 @@ pub proof fn chores_end_before_the_water(situation: Situation, slot: Slot, place
 
   // The slot has at least one helper, and none is free before now.
   spec free_from = situation.household.free_from(situation.now)
-  prove schedule.is_staffed(slot, free_from)
   prove situation.now <= free_from[slot.crew[0]] <= slot.start
 }

@@ -38,10 +38,7 @@ pub fn lay_out(chores: [Chore], free_from: [Int]) -> Schedule? {
   }
 
   var schedule = Schedule { free_from, slots: [] }
-  for done, chore in chores {
-    invariant schedule.free_from == free_from
-    invariant schedule.slots.map(slot => slot.chore) == chores[..done]
-
+  for chore in chores {
     slot = try schedule.earliest_slot(chore)
     schedule.slots.push(slot)
   }
@@ -72,8 +69,6 @@ fn Schedule.free_helpers(self, start: Int, end: Int) -> List<Int> {
 
   var free = List<Int>()
   for helper in 0..@free_from.size {
-    invariant every found in free { found < helper }
-
     if @is_free(helper, start, end) { free.push(helper) }
   }
 

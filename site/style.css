@@ -22,7 +22,7 @@
 .at-yard { --place: var(--yard) }
 .at-floor { --place: var(--floor) }
 
-body { background: var(--paper) }
+html, body { background: var(--paper) }
 
 .page { max-width: 78rem; margin-inline: auto; padding: 0 clamp(0.75rem, 3vw, 2rem) 2rem }
 
@@ -38,6 +38,8 @@ body { background: var(--paper) }
   color: var(--primary-text);
   font-size: clamp(1.2rem, 3vw, 1.6rem);
 }
+
+.masthead a { display: flex; align-items: center; gap: 0.3rem }
 
 .order {
   display: flex;
@@ -113,6 +115,6 @@ h2 { font-family: var(--font-heading) }
 }
 
 @media print {
-  body { background: none }
+  html, body { background: none }
   .order, .screen-only, [role=tablist], button { display: none !important }
 }

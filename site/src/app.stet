@@ -49,9 +49,9 @@ view Page() {
       <h1><Icon name={icons.waves}/>{say(:title)}</h1>
       // A plain file host goes by the file's name, and `stet run` by the query.
       if locale.language().starts_with("bn") {
-        <a href="index.html?lang=en" lang="en">"English"</a>
+        <a href="index.html?lang=en" lang="en"><Icon name={icons.languages}/>"English"</a>
       } else {
-        <a href="index.bn.html?lang=bn" lang="bn">"বাংলা"</a>
+        <a href="index.bn.html?lang=bn" lang="bn"><Icon name={icons.languages}/>"বাংলা"</a>
       }
       <label class="order">
         <input

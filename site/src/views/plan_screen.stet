@@ -16,7 +16,7 @@ table Say                     | text: Literal? {
   no_plan                     | `There's no plan to follow. Go by the advice above.`
   everyone_leaves(when: Text) | `Everyone leaves for the shelter by {when}`
   under_way                   | `Under way`
-  take_along                  | `Don't leave without`
+  take_along                  | `People to take with you`
   left_out                    | `No safe time for these`
   can_wait                    | `Out of the water's reach`
   done                        | `Done`

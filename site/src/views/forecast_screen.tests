@@ -84,3 +84,12 @@ test "a calm forecast is flagged as it ages, and stops saying to stay when it ru
   expect headline(too_late) == "This forecast has run out"
   expect outlooks(too_late) == List.filled(4, "Needs a new forecast")
 }
+
+test "the advice says that the floor should stay dry only when it should" {
+  // The yard floods at 20.19 m, and the floor at 20.59 m.
+  tab = open_tab("/")
+  expect not reason(tab).contains("The floor should stay dry")
+  tab.click("Enter a new forecast")
+  enter_levels(tab, ["19.5", "20", "20.59", "20"])
+  expect reason(tab).contains("The floor should stay dry")
+}

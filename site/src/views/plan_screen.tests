@@ -132,3 +132,10 @@ test "those who are taking Grandmother aren't brought back into the flood" {
   tab.click(order_switch)
   expect tab.texts(css(".recall")) == ["Tell them to stay at the shelter, and not to come back."]
 }
+
+test "a task that's started later counts from then, and never from minutes that have gone" {
+  tab = open_plan("Rising river")
+  wait(41m)
+  tab.click("Start: {cattle}")
+  expect tab.texts(css(".errands .who")) == ["Under way since 9:45 AM · Rahima"]
+}

@@ -148,7 +148,7 @@ view Helpers() {
             type="button"
             class="icon ghost small"
             aria-label={say(:remove_helper(helper.name))}
-            on.click={if event.click_count <= 1 { state.remove_helper(helper.id) }}
+            on.click={state.remove_helper(helper.id)}
           >
             <Icon name={icons.x}/>
           </button>

@@ -41,21 +41,13 @@ view Row(chore: Chore, children: view(), buttons: view()) {
   </li>
 }
 
-// A press moves its row, so the second half of a double click would land on another chore's button.
-view StepButton(label: Str, on.press, children: view(), ...button) {
-  <button
-    type="button"
-    class="small"
-    aria-label={label}
-    on.click={if event.click_count <= 1 { on.press() }}
-    ...
-  >
-    children()
-  </button>
+// Every row has the same buttons, so `label` tells a screen reader which chore this one is for.
+view StepButton(label: Str, children: view(), ...button) {
+  <button type="button" class="small" aria-label={label} ...>children()</button>
 }
 
 view DoneButton(chore: Chore) {
-  <StepButton label={say(:chore_done(chore.name))} on.press={state.set_done(chore.id, true)}>
+  <StepButton label={say(:chore_done(chore.name))} on.click={state.set_done(chore.id, true)}>
     <Icon name={icons.check}/>
     {say(:done)}
   </StepButton>
@@ -73,7 +65,7 @@ pub view PlannedStep(slot: Slot) {
         <StepButton
           class="primary"
           label={say(:start_chore(@chore.name))}
-          on.press={state.start_chore(@chore.id, @crew.map(helper => helper.id))}
+          on.click={state.start_chore(@chore.id, @crew.map(helper => helper.id))}
         >
           {say(:start)}
         </StepButton>
@@ -95,7 +87,7 @@ pub view ErrandStep(errand: Errand) {
       <StepButton
         class="ghost"
         label={say(:stop_chore(@chore.name))}
-        on.press={state.stop_chore(@chore.id)}
+        on.click={state.stop_chore(@chore.id)}
       >
         {say(:stop)}
       </StepButton>
@@ -118,7 +110,7 @@ pub view PlainStep(chore: Chore) {
         <StepButton
           class="ghost"
           label={say(:undo_chore(chore.name))}
-          on.press={state.set_done(chore.id, false)}
+          on.click={state.set_done(chore.id, false)}
         >
           {say(:undo)}
         </StepButton>

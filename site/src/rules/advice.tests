@@ -47,3 +47,13 @@ test "with no memory of the floor no time is safe, but a flooded path is worse n
   situation.now = 11 * hour
   expect situation.advice() == :leave_now(:under_water(:path))
 }
+
+test "when memories of the path contradict each other, the most cautious one sets the time" {
+  // Ankle-deep at 19.85 m allows 19.60 m, which the river passes after 30 hours. Dry at 20.79 m
+  // would have let the family stay.
+  var situation = sample_situation(:rising)
+  situation.household.remember(:of_2022, :path, :ankle)
+  situation.household.remember(:of_2020, :path, :dry)
+  expect ground_of(situation.household.memories, :path).basis == :disputed
+  expect situation.advice() == :leave_by(30 * hour - 40 - hour)
+}

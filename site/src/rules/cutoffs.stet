@@ -2,7 +2,7 @@
 import ./chore { Route }
 import ./forecast { Forecast, is_at_least, is_no_later }
 import ./household { Household }
-import ./memory { Memory, Place, allows, ground_of }
+import ./memory { Memory, Place, ground_of, is_possible }
 
 // The family should reach the shelter this many minutes before their way there could be cut.
 pub const spare_minutes = 60
@@ -65,11 +65,11 @@ pub fn Cutoffs.deadline(self, route: Route) -> Int? {
   min(cut, @last_departure() else cut)
 }
 
-// Whether a place is sure to be dry before `time`, at every height that its memories allow, for
+// Whether a place is sure to be dry before `time`, at every height that's possible for it, for
 // as long as the forecast runs.
 pub spec fn is_dry_until(memories: [Memory], forecast: Forecast, place: Place, time: Int) -> Bool {
   every ground: Int {
-    not allows(memories, place, ground) or every minute in forecast.start..=forecast.end() {
+    not is_possible(memories, place, ground) or every minute in forecast.start..=forecast.end() {
       minute >= time or forecast.level_at(minute) <= ground
     }
   }

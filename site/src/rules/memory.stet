@@ -20,6 +20,9 @@ pub table Mark | shallowest: Int | deepest: Int {
 
 pub Mark is Json
 
+// Whatever the depth was, up to 3 m, some answer stands for it.
+claim every depth in 0..=300 { any mark: Mark { mark.shallowest <= depth <= mark.deepest } }
+
 pub data Memory is Json { flood: Flood, place: Place, mark: Mark }
 
 // The lowest ground that would explain this memory.
@@ -41,9 +44,20 @@ spec fn explains(ground: Int, memory: Memory) -> Bool {
 }
 
 // Whether ground at this level would explain all that's remembered of a place.
-pub spec fn allows(memories: [Memory], place: Place, ground: Int) -> Bool {
+spec fn allows(memories: [Memory], place: Place, ground: Int) -> Bool {
   is_explained = every memory in memories { memory.place != place or explains(ground, memory) }
   gauge.bottom <= ground <= gauge.top and is_explained
+}
+
+// Whether a place's ground has to be reckoned with at this level. Memories that contradict each
+// other allow no level together, so then any level counts that one of them allows alone.
+pub spec fn is_possible(memories: [Memory], place: Place, ground: Int) -> Bool {
+  if any level: Int { allows(memories, place, level) } {
+    allows(memories, place, ground)
+  } else {
+    is_explained = any memory in memories { memory.place == place and explains(ground, memory) }
+    gauge.bottom <= ground <= gauge.top and is_explained
+  }
 }
 
 pub type Basis = no_memory | agreed | disputed
@@ -62,6 +76,10 @@ pub fn ground_of(memories: [Memory], place: Place) -> Ground {
     is_in_range = result.lowest <= ground <= result.highest
     allows(memories, place, ground) == (result.basis != :disputed and is_in_range)
   }
+
+  // Some level is always possible, so a claim about all of them is never empty. This is the lowest.
+  claim is_possible(memories, place, result.lowest)
+  claim every ground: Int { ground >= result.lowest or not is_possible(memories, place, ground) }
 
   // In a dispute, no memory is overruled by a more hopeful one.
   claim if result.basis == :disputed {

@@ -32,6 +32,10 @@ pub fn Situation.cutoffs(self) -> Cutoffs { Cutoffs(@household, @forecast) }
 
 // The people who are still waiting to be helped to the shelter.
 pub fn Situation.people(self) -> List<Chore> {
+  claim every chore: Chore {
+    result.has(chore) == (chore.kind == :person and @household.is_waiting(chore))
+  }
+
   @household.waiting().filter(chore => chore.kind == :person)
 }
 

@@ -72,8 +72,20 @@ pub fn Household.crew_of(self, chore_id: Int) -> List<Helper> {
   @helpers.filter(helper => helper.is_on(chore_id))
 }
 
+// Whether nobody is out on a chore, and nobody has said that it's done. The claims go by this, and
+// the code doesn't, so that a slip in the code can't hide a chore from both.
+pub spec fn Household.is_waiting(self, chore: Chore) -> Bool {
+  is_untaken = every helper in @helpers {
+    if helper.duty is some(duty) { duty.chore_id != chore.id }
+  }
+
+  @chores.has(chore) and not chore.is_done and is_untaken
+}
+
 // The chores that are neither done nor under way.
 pub fn Household.waiting(self) -> List<Chore> {
+  claim every chore: Chore { result.has(chore) == @is_waiting(chore) }
+
   @chores.filter(chore => not chore.is_done and not @helpers.any(helper => helper.is_on(chore.id)))
 }
 

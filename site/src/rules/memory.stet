@@ -21,7 +21,9 @@ pub table Mark | shallowest: Int | deepest: Int {
 pub Mark is Json
 
 // Whatever the depth was, up to 3 m, some answer stands for it.
-claim every depth in 0..=300 { any mark: Mark { mark.shallowest <= depth <= mark.deepest } }
+claim every depth in 0..=300 {
+  any mark: Mark { mark.shallowest <= depth <= mark.deepest }
+}
 
 pub data Memory is Json { flood: Flood, place: Place, mark: Mark }
 
@@ -79,7 +81,9 @@ pub fn ground_of(memories: [Memory], place: Place) -> Ground {
 
   // Some level is always possible, so a claim about all of them is never empty. This is the lowest.
   claim is_possible(memories, place, result.lowest)
-  claim every ground: Int { ground >= result.lowest or not is_possible(memories, place, ground) }
+  claim every ground: Int {
+    ground >= result.lowest or not is_possible(memories, place, ground)
+  }
 
   // In a dispute, no memory is overruled by a more hopeful one.
   claim if result.basis == :disputed {

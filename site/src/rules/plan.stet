@@ -3,6 +3,7 @@ import ./advice { Situation }
 import ./chore { Chore }
 import ./cutoffs { Cutoffs, is_dry_until }
 import ./forecast { is_no_later }
+import ./household { Household }
 import ./memory { Place }
 import ./schedule { Schedule, Slot, lay_out }
 
@@ -16,12 +17,16 @@ pub data Plan {
 pub fn plan_for(situation: Situation) -> Plan? {
   claim (result is none) == (situation.advice() is :leave_now(_) | :needs_new_forecast)
   claim if result is some(plan) {
-    is_sound(plan, situation) and accounts_for(plan, situation.household.waiting())
+    is_sound(plan, situation) and accounts_for(plan, situation.household)
   }
 
   // Nobody who needs help is left behind, whatever else has to be.
   claim if result is some(plan) and situation.advice() is :leave_by(_) {
-    every person in situation.people() { chores_in(plan.schedule).has(person) }
+    every chore in situation.household.chores {
+      if chore.kind == :person and situation.household.is_waiting(chore) {
+        chores_in(plan.schedule).has(chore)
+      }
+    }
   }
 
   people = match situation.advice() {
@@ -54,10 +59,11 @@ spec fn is_sound(plan: Plan, situation: Situation) -> Bool {
   uses_free_helpers and is_on_time(plan.schedule, situation.cutoffs())
 }
 
-// No chore is silently dropped.
-spec fn accounts_for(plan: Plan, waiting: [Chore]) -> Bool {
-  every chore in waiting {
-    chores_in(plan.schedule).has(chore) or plan.left_out.has(chore) or plan.can_wait.has(chore)
+// Each chore that's waiting is on just one of the three lists, and nothing else is on any.
+spec fn accounts_for(plan: Plan, household: Household) -> Bool {
+  every chore: Chore {
+    lists = [chores_in(plan.schedule), plan.left_out, plan.can_wait]
+    lists.count(list => list.has(chore)) == if household.is_waiting(chore) { 1 } else { 0 }
   }
 }
 
@@ -80,6 +86,7 @@ fn fit_in(base: Schedule, chores: [Chore], times: Cutoffs) -> Schedule {
 
   claim is_on_time(result, times) and result.free_from == base.free_from
   claim every chore in chores_in(base) { chores_in(result).has(chore) }
+  claim every chore in chores_in(result) { chores_in(base).has(chore) or chores.has(chore) }
 
   var best = base
   for chore in chores { best = with_chore(best, chore, times) else continue }
@@ -91,8 +98,8 @@ fn fit_in(base: Schedule, chores: [Chore], times: Cutoffs) -> Schedule {
 // runs late, the new chore may still fit into a gap in the old order.
 fn with_chore(schedule: Schedule, chore: Chore, times: Cutoffs) -> Schedule? {
   claim if result is some(larger) {
-    keeps_all = every kept in chores_in(schedule) { chores_in(larger).has(kept) }
-    keeps_all and is_on_time(larger, times) and larger.free_from == schedule.free_from
+    adds_only_it = is_permutation(chores_in(larger), chores_in(schedule) + [chore])
+    adds_only_it and is_on_time(larger, times) and larger.free_from == schedule.free_from
   }
 
   old_order = chores_in(schedule) + [chore]
@@ -118,4 +125,15 @@ pub proof fn chores_end_before_the_water(situation: Situation, slot: Slot, place
   // The slot has at least one helper, and none is free before now.
   spec free_from = situation.household.free_from(situation.now)
   prove situation.now <= free_from[slot.crew[0]] <= slot.start
+}
+
+// What's listed as out of the water's reach is dry all along its route for as long as the forecast
+// runs, which it still does, and the family isn't leaving it behind.
+pub proof fn what_can_wait_stays_dry(situation: Situation, chore: Chore, place: Place) {
+  require plan_for(situation) is some(plan) and plan.can_wait.has(chore)
+  require chore.route.places.has(place)
+
+  spec outlook = situation.forecast
+  claim is_dry_until(situation.household.memories, outlook, place, outlook.end() + 1)
+  claim situation.now <= outlook.end() and situation.advice() == :stay
 }

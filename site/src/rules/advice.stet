@@ -1,9 +1,9 @@
 // Decides whether and when the family should leave.
 import ./chore { Chore }
 import ./cutoffs { Cutoffs, is_dry_until, spare_minutes, way_out }
-import ./forecast { Forecast, is_at_least, is_no_later }
+import ./forecast { Forecast, is_at_least, is_no_later, quarter_hour }
 import ./household { Household }
-import ./memory { Place, ground_of }
+import ./memory { Memory, Place, ground_of }
 import ./schedule
 
 // `is_ordered` says whether there's an official order to evacuate.
@@ -73,6 +73,16 @@ pub fn Situation.has_time_until(self, departure: Int) -> Bool {
 // What's known about the water comes before what's missing from the memories.
 fn Situation.reason_to_hurry(self, times: Cutoffs) -> Reason {
   claim result != :ordered
+  claim if result is :under_water(place) {
+    place != :field and @remembers(place) and is_no_later(times.of_place(place), @now)
+  }
+
+  claim if result is :no_time(place) {
+    latest = @now + @household.walk_minutes + 60
+    place != :field and times.of_place(place) is some(cut) and @now < cut <= latest
+  }
+
+  claim if result is :no_memory(place) { place != :field and not @remembers(place) }
 
   remembered = way_out.places.filter(place => @remembers(place))
   if remembered.min_by(place => times.of_place(place) else Int.max_value()) is some(place) {
@@ -87,6 +97,8 @@ fn Situation.reason_to_hurry(self, times: Cutoffs) -> Reason {
 }
 
 fn Situation.remembers(self, place: Place) -> Bool {
+  claim result == any memory in @household.memories { memory.place == place }
+
   ground_of(@household.memories, place).basis != :no_memory
 }
 
@@ -114,4 +126,44 @@ pub proof fn waiting_never_traps(situation: Situation, place: Place) {
   claim if situation.advice() == :stay {
     is_dry_until(household.memories, outlook, place, outlook.end() + 1)
   }
+}
+
+// Whether the path, the yard or the floor could be wet by this time, or in the quarter hour after.
+spec fn is_way_out_threatened(situation: Situation, time: Int) -> Bool {
+  (memories, outlook) = (situation.household.memories, situation.forecast)
+  any place: Place {
+    place != :field and not is_dry_until(memories, outlook, place, time + quarter_hour + 1)
+  }
+}
+
+// A family isn't hurried for nothing. The water could come within an hour of its reaching the
+// shelter, unless it's leaving for an order or for its people's sake.
+pub proof fn leaves_no_sooner_than_needed(situation: Situation) {
+  spec margin = situation.household.walk_minutes + 60
+  claim if situation.advice() is :leave_by(time) {
+    situation.now < time and is_way_out_threatened(situation, time + margin)
+  }
+
+  claim if situation.advice() is :leave_now(:under_water(_) | :no_time(_) | :no_memory(_)) {
+    is_way_out_threatened(situation, situation.now + margin)
+  }
+
+  claim if situation.advice() == :leave_now(:people_first) {
+    situation.cutoffs().last_departure() is some(last) and situation.now < last
+  }
+
+  cutoffs.wet_soon_after_cutoff(situation.household, situation.forecast, :path)
+  cutoffs.wet_soon_after_cutoff(situation.household, situation.forecast, :yard)
+  cutoffs.wet_soon_after_cutoff(situation.household, situation.forecast, :floor)
+}
+
+// No family is told to stay through a river that has wet its path, yard or floor before.
+pub proof fn never_stays_for_a_known_flood(situation: Situation, memory: Memory, day: Int) {
+  require situation.household.memories.has(memory)
+  require memory.place != :field and memory.mark != :dry
+  require 0 <= day <= forecast.days_ahead and situation.forecast.levels[day] >= memory.flood.peak
+
+  claim situation.advice() is :leave_now(_) | :leave_by(_)
+
+  cutoffs.known_flood_cuts_off(situation.household, situation.forecast, memory, day)
 }

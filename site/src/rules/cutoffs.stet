@@ -1,6 +1,8 @@
 // When each place could go under, and the deadlines that follow from that.
 import ./chore { Route }
-import ./forecast { Forecast, is_at_least, is_no_later }
+import ./forecast {
+  Forecast, days_ahead, is_at_least, is_no_later, lowest_level, minutes_a_day, quarter_hour,
+}
 import ./household { Household }
 import ./memory { Memory, Place, ground_of, is_possible }
 
@@ -87,6 +89,36 @@ pub proof fn dry_until_cutoff(household: Household, forecast: Forecast, place: P
       memory.place != place or is_dry_until([memory], forecast, place, time)
     }
   }
+}
+
+// A cutoff is no earlier than it has to be, but for its rounding.
+pub proof fn wet_soon_after_cutoff(household: Household, forecast: Forecast, place: Place) {
+  claim if Cutoffs(household, forecast).of_place(place) is some(cut) {
+    not is_dry_until(household.memories, forecast, place, cut + quarter_hour + 1)
+  }
+
+  // A place that nobody remembers is never trusted at all.
+  claim if household.memories.all(memory => memory.place != place) {
+    Cutoffs(household, forecast).of_place(place) == forecast.start
+  }
+
+  prove forecast.level_at(forecast.start) >= lowest_level
+}
+
+// A flood that has wet a place before is never expected to leave it dry.
+pub proof fn known_flood_cuts_off(
+  household: Household,
+  forecast: Forecast,
+  memory: Memory,
+  day: Int,
+) {
+  require household.memories.has(memory) and memory.mark != :dry
+  require 0 <= day <= days_ahead and forecast.levels[day] >= memory.flood.peak
+
+  spec time = forecast.start + day * minutes_a_day
+  claim is_no_later(Cutoffs(household, forecast).of_place(memory.place), time)
+
+  prove forecast.level_at(time) == forecast.levels[day]
 }
 
 pub proof fn higher_cuts_off_no_later(household: Household, higher: Forecast, lower: Forecast) {

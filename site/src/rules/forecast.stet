@@ -98,4 +98,7 @@ pub proof fn follows_the_levels(forecast: Forecast, day: Int, minutes: Int) {
   claim min(from, to) <= level <= max(from, to)
   claim if minutes == 0 { level == from }
   claim if minutes == minutes_a_day { level == to }
+
+  // It's on the straight line from one to the other, rounded up to a centimeter.
+  claim level == from + ((to - from) * minutes).ceil_div(minutes_a_day)
 }

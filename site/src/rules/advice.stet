@@ -4,7 +4,8 @@ import ./cutoffs { Cutoffs, is_dry_until, spare_minutes, way_out }
 import ./forecast { Forecast, is_at_least, is_no_later, quarter_hour }
 import ./household { Household }
 import ./memory { Memory, Place, ground_of }
-import ./schedule
+import ./schedule { Schedule }
+import ./search
 
 // `is_ordered` says whether there's an official order to evacuate.
 pub data Situation { household: Household, forecast: Forecast, now: Int, is_ordered: Bool }
@@ -63,11 +64,13 @@ pub fn Situation.advice(self) -> Advice {
   }
 }
 
-// Whether the people who need help can all be moved by then, if they go first. Their trips are laid
-// out without looking at the forecast, which is why a higher one can never win the family time.
-pub fn Situation.has_time_until(self, departure: Int) -> Bool {
-  trips = schedule.lay_out(@people(), @household.free_from(@now)) else return false
-  @now < departure and trips.slots.all(slot => slot.end() <= departure)
+// A way to move all the people who need help by then, if they go first.
+pub fn Situation.trips_by(self, departure: Int) -> Schedule? {
+  search.finish_by(@people(), @household.free_from(@now), departure)
+}
+
+fn Situation.has_time_until(self, departure: Int) -> Bool {
+  @now < departure and @trips_by(departure) is not none
 }
 
 // What's known about the water comes before what's missing from the memories.

@@ -1,5 +1,6 @@
+import ./chore { Hands, Minutes }
 import ./gauge { Flood }
-import ./sample { Scenario }
+import ./sample { Scenario, UsualChore }
 
 const hour = 60
 
@@ -56,4 +57,38 @@ test "when memories of the path contradict each other, the most cautious one set
   situation.household.remember(:of_2020, :path, :dry)
   expect ground_of(situation.household.memories, :path).basis == :disputed
   expect situation.advice() == :leave_by(30 * hour - 40 - hour)
+}
+
+// A family with two hours until its time to leave, and these trips to make.
+fn with_trips(helpers: Int, trips: [(Minutes, Hands)]) -> Situation {
+  var situation = sample_situation(:severe, now: 6 * hour + 20)
+  situation.household.helpers.truncate(helpers)
+  situation.household.chores = []
+  for (minutes, hands) in trips {
+    situation.household.save_chore(Chore { ..UsualChore.elder.chore(""), minutes, hands })
+  }
+
+  situation
+}
+
+test "people are taken ahead if there's time in any order, and not just in the family's" {
+  var trips: List<(Minutes, Hands)> = [(60, 1), (60, 1)]
+  trips.insert(each(0..=2), (120, 1))
+  expect with_trips(2, trips).advice() == :leave_by(8 * hour + 20)
+  trips.push((5, 1))
+  expect with_trips(2, trips).advice() == :leave_now(:people_first)
+}
+
+test "six trips are fitted in even where the longest mustn't go first" {
+  // The only way is 60 + 50 + 10 for one helper, and 40 + 40 + 40 for the other.
+  trips: List<(Minutes, Hands)> = [(60, 1), (50, 1), (40, 1), (40, 1), (40, 1), (10, 1)]
+  expect with_trips(2, trips).advice() == :leave_by(8 * hour + 20)
+}
+
+test "many trips are tried in the family's order, and with the longest first" {
+  short: List<(Minutes, Hands)> = List.filled(12, (10, 1))
+  expect with_trips(2, short + [(120, 1)]).advice() == :leave_by(8 * hour + 20)
+  expect with_trips(2, short + [(125, 1)]).advice() == :leave_now(:people_first)
+  listed: List<(Minutes, Hands)> = [(60, 1), (40, 1), (40, 1), (60, 1), (14, 1), (13, 1), (13, 1)]
+  expect with_trips(2, listed).advice() == :leave_by(8 * hour + 20)
 }

@@ -20,6 +20,14 @@ pub fn plan_for(situation: Situation) -> Plan? {
     is_sound(plan, situation) and accounts_for(plan, situation.household)
   }
 
+  // A chore can wait just when it has no deadline.
+  claim if result is some(plan) {
+    every chore: Chore {
+      is_safe = situation.cutoffs().deadline(chore.route) is none
+      plan.can_wait.has(chore) == (situation.household.is_waiting(chore) and is_safe)
+    }
+  }
+
   // Nobody who needs help is left behind, whatever else has to be.
   claim if result is some(plan) and situation.advice() is :leave_by(_) {
     every chore in situation.household.chores {
@@ -29,24 +37,23 @@ pub fn plan_for(situation: Situation) -> Plan? {
     }
   }
 
-  people = match situation.advice() {
-    :leave_by(_) => situation.people()
-    :stay => List<Chore>()
+  trips = match situation.advice() {
+    :leave_by(time) => situation.trips_by(time) else panic("the advice found time for the trips")
+    :stay => Schedule(situation.household.free_from(situation.now))
     :leave_now(_) | :needs_new_forecast => return none
   }
 
   times = situation.cutoffs()
   waiting = situation.household.waiting()
   at_risk = waiting.filter(chore => times.deadline(chore.route) is not none)
-  free_from = situation.household.free_from(situation.now)
-  trips = lay_out(people, free_from) else panic("the advice found a crew for every person")
 
   // People take the way out, so the departure is their deadline, and the advice allowed for it.
-  prove every slot in trips.slots { people.has(slot.chore) }
-  prove every person in people { person.route == cutoffs.way_out }
+  prove every slot in trips.slots { situation.people().has(slot.chore) }
+  prove every slot in trips.slots { slot.chore.route == cutoffs.way_out }
   prove times.deadline(cutoffs.way_out) == times.last_departure()
   schedule = fit_in(trips, at_risk.filter(chore => chore.kind != :person), times)
   planned = chores_in(schedule)
+  prove every chore in planned { at_risk.has(chore) }
   Plan {
     schedule,
     left_out: at_risk.filter(chore => not planned.has(chore)),
@@ -136,4 +143,7 @@ pub proof fn what_can_wait_stays_dry(situation: Situation, chore: Chore, place: 
   spec outlook = situation.forecast
   claim is_dry_until(situation.household.memories, outlook, place, outlook.end() + 1)
   claim situation.now <= outlook.end() and situation.advice() == :stay
+
+  prove situation.cutoffs().deadline(chore.route) is none
+  cutoffs.dry_until_cutoff(situation.household, outlook, place, outlook.end() + 1)
 }

@@ -1,5 +1,5 @@
-import ./chore { Route }
-import ./sample { Scenario }
+import ./chore { Minutes, Route }
+import ./sample { Scenario, UsualChore }
 
 const hour = 60
 
@@ -95,4 +95,19 @@ test "a lone helper gives up a chore only when there's no time for it" (jobs: Jo
   }
 
   expect plan_of(situation).left_out == expected
+}
+
+test "trips that fit only in another order are planned in it, ahead of any belongings" {
+  // There are two hours until the time to leave.
+  var situation = sample_situation(:severe, now: 380)
+  situation.household.chores.retain(chore => chore.name == "straw")
+  trips: List<(Text, Minutes)> = [("aunt", 60), ("baby", 60), ("elder", 120)]
+  for (name, minutes) in trips {
+    situation.household.save_chore(Chore { ..UsualChore.elder.chore(name), minutes, hands: 1 })
+  }
+
+  expect starts(plan_of(situation)) == [("aunt", 380), ("baby", 380), ("elder", 380)]
+  situation.household.helpers.truncate(2)
+  expect starts(plan_of(situation)) == [("aunt", 380), ("elder", 380), ("baby", 440)]
+  expect names(plan_of(situation).left_out) == ["straw"]
 }

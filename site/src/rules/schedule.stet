@@ -30,6 +30,8 @@ pub type Schedule { pub readonly free_from: List<Int>, pub readonly slots: List<
     every earlier in 0..later { not clash(@slots[later], @slots[earlier]) }
   }
 
+pub fn Schedule.new(free_from: [Int]) -> Schedule { Schedule { free_from, slots: [] } }
+
 // Gives each chore in turn the earliest slot that it can have. It's none if one of them needs more
 // helpers than there are.
 pub fn lay_out(chores: [Chore], free_from: [Int]) -> Schedule? {
@@ -37,7 +39,7 @@ pub fn lay_out(chores: [Chore], free_from: [Int]) -> Schedule? {
     schedule.free_from == free_from and schedule.slots.map(slot => slot.chore) == chores
   }
 
-  var schedule = Schedule { free_from, slots: [] }
+  var schedule = Schedule(free_from)
   for chore in chores {
     slot = try schedule.earliest_slot(chore)
     schedule.slots.push(slot)

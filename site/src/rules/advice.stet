@@ -4,7 +4,7 @@ import ./cutoffs { Cutoffs, is_dry_until, spare_minutes, way_out }
 import ./forecast { Forecast, is_at_least, is_no_later, quarter_hour }
 import ./household { Household }
 import ./memory { Memory, Place, ground_of }
-import ./schedule { Schedule }
+import ./schedule { Schedule, Slot }
 import ./search
 
 // `is_ordered` says whether there's an official order to evacuate.
@@ -86,13 +86,17 @@ fn Situation.reason_to_hurry(self, times: Cutoffs) -> Reason {
   }
 
   claim if result is :no_memory(place) { place != :field and not @remembers(place) }
+  claim if result == :people_first {
+    every place in way_out.places {
+      if times.of_place(place) is some(cut) { @now + @household.walk_minutes + 60 < cut }
+    }
+  }
 
   remembered = way_out.places.filter(place => @remembers(place))
-  if remembered.min_by(place => times.of_place(place) else Int.max_value()) is some(place) {
-    if times.of_place(place) is some(cut) {
-      if cut <= @now { return :under_water(place) }
-      if cut - @household.walk_minutes - spare_minutes <= @now { return :no_time(place) }
-    }
+  cuts = remembered.filter_map(place => (place, try times.of_place(place)))
+  if cuts.min_by(((_, cut)) => cut) is some((place, cut)) {
+    if cut <= @now { return :under_water(place) }
+    if cut - @household.walk_minutes - spare_minutes <= @now { return :no_time(place) }
   }
 
   unknown = way_out.places.last_where(place => not @remembers(place)) else return :people_first
@@ -151,13 +155,20 @@ pub proof fn leaves_no_sooner_than_needed(situation: Situation) {
     is_way_out_threatened(situation, situation.now + margin)
   }
 
-  claim if situation.advice() == :leave_now(:people_first) {
-    situation.cutoffs().last_departure() is some(last) and situation.now < last
-  }
-
   cutoffs.wet_soon_after_cutoff(situation.household, situation.forecast, :path)
   cutoffs.wet_soon_after_cutoff(situation.household, situation.forecast, :yard)
   cutoffs.wet_soon_after_cutoff(situation.household, situation.forecast, :floor)
+}
+
+// A family is told to leave now for its people's sake only when its helpers have no way to take
+// them all ahead by the time that it would otherwise leave.
+pub proof fn leaves_together_only_if_it_must(situation: Situation, way: List<Slot>) {
+  require situation.advice() == :leave_now(:people_first)
+
+  spec free_from = situation.household.free_from(situation.now)
+  claim situation.cutoffs().last_departure() is some(last)
+    and situation.now < last
+    and not search.is_way(way, situation.people(), free_from, last)
 }
 
 // No family is told to stay through a river that has wet its path, yard or floor before.

@@ -22,6 +22,26 @@ pub spec fn clash(a: Slot, b: Slot) -> Bool {
   overlap and any helper in a.crew { b.crew.has(helper) }
 }
 
+// Whether a helper is free by this time, and through with all that these slots give them.
+pub spec fn is_through(slots: [Slot], free_from: [Int], helper: Int, time: Int) -> Bool {
+  has_ended = every slot in slots {
+    if slot.crew.has(helper) { slot.start + slot.chore.minutes <= time }
+  }
+
+  0 <= helper < free_from.size and free_from[helper] <= time and has_ended
+}
+
+pub spec fn helpers_through(slots: [Slot], free_from: [Int], time: Int) -> Int {
+  range_list(0, free_from.size).count(helper => is_through(slots, free_from, helper, time))
+}
+
+// Whether a slot starts by the time that enough helpers are through with the earlier ones.
+pub spec fn is_prompt(slot: Slot, earlier: [Slot], free_from: [Int]) -> Bool {
+  every time: Int {
+    if helpers_through(earlier, free_from, time) >= slot.chore.hands { slot.start <= time }
+  }
+}
+
 // `free_from` has the time from which each helper can take on work.
 pub type Schedule { pub readonly free_from: List<Int>, pub readonly slots: List<Slot> }
   claim every slot in @slots { is_staffed(slot, @free_from) }
@@ -37,6 +57,11 @@ pub fn Schedule.new(free_from: [Int]) -> Schedule { Schedule { free_from, slots:
 pub fn lay_out(chores: [Chore], free_from: [Int]) -> Schedule? {
   claim if result is some(schedule) {
     schedule.free_from == free_from and schedule.slots.map(slot => slot.chore) == chores
+  }
+
+  claim (result is none) == any chore in chores { chore.hands > free_from.size }
+  claim if result is some(schedule) {
+    every i, slot in schedule.slots { is_prompt(slot, schedule.slots[..i], free_from) }
   }
 
   var schedule = Schedule(free_from)
@@ -55,9 +80,35 @@ fn Schedule.earliest_slot(self, chore: Chore) -> Slot? {
     slot.chore == chore and is_staffed(slot, @free_from) and is_clear
   }
 
-  for start in (@free_from + @slots.map(slot => slot.end())).sorted() {
+  claim (result is none) == (chore.hands > @free_from.size)
+  claim if result is some(slot) { is_prompt(slot, @slots, @free_from) }
+
+  starts = (@free_from + @slots.map(slot => slot.end())).sorted()
+  for i, start in starts {
+    invariant every time: Int {
+      is_passed = i == starts.size or time < starts[i]
+      if is_passed { helpers_through(@slots, @free_from, time) < chore.hands }
+    }
+
     crew = @free_helpers(start, start + chore.minutes)
     if crew.size >= chore.hands { return Slot { chore, start, crew: crew[..chore.hands] } }
+    prove every time: Int {
+      is_passed = i + 1 == starts.size or time < starts[i + 1]
+      if is_passed { helpers_through(@slots, @free_from, time) < chore.hands }
+    } by {
+      prove every other in starts { other <= start or other > time }
+      prove every helper in 0..@free_from.size {
+        if is_through(@slots, @free_from, helper, time) {
+          is_through(@slots, @free_from, helper, start)
+        }
+      }
+
+      prove helpers_through(@slots, @free_from, time) <= helpers_through(@slots, @free_from, start)
+    }
+  }
+
+  prove if starts.last() is some(last) {
+    helpers_through(@slots, @free_from, last) == @free_from.size
   }
 
   none
@@ -69,8 +120,13 @@ fn Schedule.free_helpers(self, start: Int, end: Int) -> List<Int> {
     0 <= helper < @free_from.size and @is_free(helper, start, end)
   }
 
+  claim helpers_through(@slots, @free_from, start) <= result.size <= @free_from.size
+
   var free = List<Int>()
   for helper in 0..@free_from.size {
+    invariant range_list(0, helper).count(it => is_through(@slots, @free_from, it, start))
+      <= free.size
+
     if @is_free(helper, start, end) { free.push(helper) }
   }
 

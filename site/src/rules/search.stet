@@ -1,9 +1,10 @@
 // Looks for an order in which some chores all end by one deadline.
 import ./chore { Chore }
-import ./schedule { Schedule, lay_out }
+import ./schedule { Schedule, Slot, lay_out }
+import ./workload { is_workable }
 
 // Up to this many chores, every order is tried. Six have 720, and many more would stall a phone.
-pub const most_to_reorder = 6
+const most_to_reorder = 6
 
 // Lays the chores out in their own order if that's in time, and otherwise in another.
 pub fn finish_by(chores: [Chore], free_from: [Int], deadline: Int) -> Schedule? {
@@ -16,9 +17,38 @@ pub fn finish_by(chores: [Chore], free_from: [Int], deadline: Int) -> Schedule? 
   claim (result is none)
     == every order in orders_to_try(chores) { not is_in_time(order, free_from, deadline) }
 
-  for order in orders_to_try(chores) {
+  // It gives up only when there's no way, with any crews and at any times.
+  claim if result is none {
+    every way: List<Slot> { not is_way(way, chores, free_from, deadline) }
+  }
+
+  orders = orders_to_try(chores)
+  for i, order in orders {
+    invariant every way: List<Slot> {
+      if is_way(way, chores, free_from, deadline) {
+        not orders[..i].has(way.map(slot => slot.chore))
+      }
+    }
+
+    prove every way: List<Slot> {
+      if is_way(way, chores, free_from, deadline) {
+        every slot in way { slot.chore.hands <= free_from.size }
+      }
+    } by {
+      prove every slot in way { slot.chore.hands <= free_from.size } by {
+        workload.counts_a_crew(slot.crew, free_from.size)
+      }
+    }
+
     schedule = lay_out(order, free_from) else continue
     if schedule.slots.all(slot => slot.end() <= deadline) { return schedule }
+    prove every way: List<Slot> {
+      if is_way(way, chores, free_from, deadline) { way.map(slot => slot.chore) != order }
+    } by {
+      if way.map(slot => slot.chore) == order {
+        workload.starts_no_later(schedule.slots, way, free_from)
+      }
+    }
   }
 
   none
@@ -32,6 +62,7 @@ spec fn is_in_time(order: [Chore], free_from: [Int], deadline: Int) -> Bool {
 // These don't depend on the deadline, so an earlier one can never find what a later one missed.
 fn orders_to_try(chores: [Chore]) -> List<List<Chore>> {
   claim every order in result { is_permutation(order, chores) }
+  claim result.has(chores)
 
   if chores.size <= most_to_reorder { return every_order(chores) }
   [chores, chores.sorted_by(chore => -Int(chore.minutes))]
@@ -66,4 +97,14 @@ fn every_order(chores: [Chore]) -> List<List<Chore>> {
   }
 
   orders
+}
+
+// Whether these slots, listed as they start, would get the chores done in time. With more than six
+// chores, only a way that starts them in the order that they're in counts.
+pub spec fn is_way(way: [Slot], chores: [Chore], free_from: [Int], deadline: Int) -> Bool {
+  order = way.map(slot => slot.chore)
+  has_all = if chores.size <= 6 { is_permutation(order, chores) } else { order == chores }
+  is_in_order = every i in 1..way.size { way[i - 1].start <= way[i].start }
+  ends_in_time = every slot in way { slot.start + slot.chore.minutes <= deadline }
+  has_all and is_in_order and ends_in_time and is_workable(way, free_from)
 }

@@ -143,11 +143,8 @@
   "site/src/views/steps.Say.span: {from} to {to}": "{from} থেকে {to}",
   "site/src/views/steps.Say.start: Start": "শুরু",
   "site/src/views/steps.Say.start_chore: Start: {name}": "শুরু: {name}",
-  "site/src/views/steps.Say.stay_there: Tell them to stay at the shelter, and not to come back.": "তাঁদের আশ্রয়কেন্দ্রেই থাকতে বলুন, ফিরে আসতে মানা করুন।",
   "site/src/views/steps.Say.stop: Stop": "থামান",
-  "site/src/views/steps.Say.stop_by: This won't end in time. They have to be on safe ground by {when}.": "এটি সময়মতো শেষ হবে না। তাঁদের {when}-এর মধ্যে নিরাপদ জায়গায় পৌঁছাতে হবে।",
   "site/src/views/steps.Say.stop_chore: Stop: {name}": "থামান: {name}",
-  "site/src/views/steps.Say.stop_now: Tell them to stop, and to get to safe ground now.": "তাঁদের এখনই কাজ থামিয়ে নিরাপদ জায়গায় যেতে বলুন।",
   "site/src/views/steps.Say.too_few: {hands, plural, one {It needs a helper, and you have none.} other {It needs # helpers, and you have fewer.}}": "{hands, plural, one {এতে # জন লাগে, আপনার তত লোক নেই।} other {এতে # জন লাগে, আপনার তত লোক নেই।}}",
   "site/src/views/steps.Say.too_late: Its route may be under water already. Don't go.": "এর পথ হয়তো এর মধ্যেই ডুবে গেছে। যাবেন না।",
   "site/src/views/steps.Say.under_way: Under way since {since}": "{since} থেকে চলছে",
@@ -170,6 +167,9 @@
   "site/src/words.Say.pump: Bring in the water pump": "সেচের পাম্প তুলে আনা",
   "site/src/words.Say.route: {route, select, house_to_shelter {House to shelter} yard_to_shelter {Yard to shelter} field_to_shelter {Field to shelter} field_to_yard {Field to yard} in_yard {In the yard} other {In the house}}": "{route, select, house_to_shelter {ঘর থেকে আশ্রয়ে} yard_to_shelter {উঠান থেকে আশ্রয়ে} field_to_shelter {জমি থেকে আশ্রয়ে} field_to_yard {জমি থেকে উঠানে} in_yard {উঠানে} other {ঘরের ভেতরে}}",
   "site/src/words.Say.seed: Carry the seed rice out": "বীজধান সরানো",
+  "site/src/words.Say.stay_there: Tell them to stay at the shelter, and not to come back.": "তাঁদের আশ্রয়কেন্দ্রেই থাকতে বলুন, ফিরে আসতে মানা করুন।",
+  "site/src/words.Say.stop_by: This won't end in time. They have to be on safe ground by {when}.": "এটি সময়মতো শেষ হবে না। তাঁদের {when}-এর মধ্যে নিরাপদ জায়গায় পৌঁছাতে হবে।",
+  "site/src/words.Say.stop_now: Tell them to stop, and to get to safe ground now.": "তাঁদের এখনই কাজ থামিয়ে নিরাপদ জায়গায় যেতে বলুন।",
   "site/src/words.Say.straw: Raise the straw stack": "খড়ের গাদা উঁচু করা",
   "site/src/words.Say.when: {time} {day}": "{day} {time}",
   "text: (what you haven't saved will be lost)": "(যা রাখা হয়নি তা হারিয়ে যাবে)",

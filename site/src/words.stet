@@ -6,6 +6,7 @@ import ./rules/chore { Route }
 import ./rules/gauge { Flood }
 import ./rules/household { Helper }
 import ./rules/memory { Place }
+import ./rules/recall { Warning }
 import ./rules/sample { UsualChore }
 
 table Say                     | text: Literal? {
@@ -16,6 +17,9 @@ table Say                     | text: Literal? {
   hours(count: Int)           | `{count, number} h`
   hours_and_minutes(hours: Int, minutes: Int) | `{hours, number} h {minutes, number} min`
   route(route: Route)         | `{route, select, house_to_shelter {House to shelter} yard_to_shelter {Yard to shelter} field_to_shelter {Field to shelter} field_to_yard {Field to yard} in_yard {In the yard} other {In the house}}`
+  stop_now                    | `Tell them to stop, and to get to safe ground now.`
+  stop_by(when: Text)         | `This won't end in time. They have to be on safe ground by {when}.`
+  stay_there                  | `Tell them to stay at the shelter, and not to come back.`
   me                          | `Me`
   example_helpers             | `Rahima, Karim, Sumon`
   elder                       | `Take Grandmother to the shelter`
@@ -69,6 +73,14 @@ pub fn date_and_time(minute: Int) -> Text {
 }
 
 pub fn names(crew: [Helper]) -> Text { locale.list(crew.map(helper => helper.name)) }
+
+pub fn warning(warning: Warning, write_time: fn(Int) -> Text) -> Text {
+  say(match warning {
+    :stop_now => :stop_now
+    :stop_by(deadline) => :stop_by(write_time(deadline))
+    :stay_at_shelter => :stay_there
+  })
+}
 
 pub fn me() -> Text { say(:me) }
 

@@ -116,7 +116,12 @@ pub fn Household.set_done(edit self, chore_id: Int, is_done: Bool) {
   }
 }
 
-// When a duty should end. One that's overdue goes on until someone says that it's done.
+// A chore that's overdue goes on until someone says that it's done.
+fn expected_end(chore: Chore, since: Int, now: Int) -> Int {
+  max(since + chore.minutes, now + time_step)
+}
+
+// When a duty should end.
 pub fn Household.end_of(self, duty: Duty, now: Int) -> Int {
   claim result > now
   claim if @chores.first_where(chore => chore.id == duty.chore_id) is some(chore) {
@@ -124,7 +129,7 @@ pub fn Household.end_of(self, duty: Duty, now: Int) -> Int {
   }
 
   chore = @chores.first_where(chore => chore.id == duty.chore_id) else return now + time_step
-  max(duty.since + chore.minutes, now + time_step)
+  expected_end(chore, duty.since, now)
 }
 
 // When each helper can take on a new chore.
@@ -141,10 +146,22 @@ pub fn Household.free_from(self, now: Int) -> List<Int> {
 pub data Errand { chore: Chore, crew: List<Helper>, since: Int, end: Int }
 
 pub fn Household.errands(self, now: Int) -> List<Errand> {
+  // Whoever is out on a chore is in its errand, which lasts at least as long as their part in it.
+  claim every chore in @chores {
+    every helper in @helpers {
+      if helper.duty is some(duty) and duty.chore_id == chore.id {
+        any errand in result {
+          lasts = errand.end >= duty.since + chore.minutes and errand.end > now
+          errand.chore == chore and errand.crew.has(helper) and lasts
+        }
+      }
+    }
+  }
+
   @chores.filter_map(chore => {
     crew = @crew_of(chore.id)
-    duty = try crew.first()?.duty
-    Errand { chore, crew, since: duty.since, end: @end_of(duty, now) }
+    since = try crew.filter_map(helper => helper.duty?.since).max()
+    Errand { chore, crew, since, end: expected_end(chore, since, now) }
   })
 }
 

@@ -4,6 +4,7 @@ import messages
 import ../rules/chore { Chore }
 import ../rules/household { Errand }
 import ../rules/memory { Place, ground_of }
+import ../rules/recall { warning_for }
 import ../rules/schedule { Slot }
 import ../state
 import ../words
@@ -22,9 +23,6 @@ table Say                                | text: Literal? {
   undo                                   | `Not done`
   undo_chore(name: Text)                 | `Not done: {name}`
   under_way(since: Text)                 | `Under way since {since}`
-  stop_now                               | `Tell them to stop, and to get to safe ground now.`
-  stop_by(when: Text)                    | `This won't end in time. They have to be on safe ground by {when}.`
-  stay_there                             | `Tell them to stay at the shelter, and not to come back.`
   too_few(hands: Int)                    | `{hands, plural, one {It needs a helper, and you have none.} other {It needs # helpers, and you have fewer.}}`
   no_memory                              | `Nothing is remembered of the field, so there's no safe time to go there.`
   too_late                               | `Its route may be under water already. Don't go.`
@@ -82,7 +80,9 @@ pub view ErrandStep(errand: Errand) {
     <span class="who">
       "{say(:under_way(words.time(errand.since)))} · {words.names(errand.crew)}"
     </span>
-    if recall(errand) is some(warning) { <span class="recall">{warning}</span> }
+    if warning_for(state.situation, errand) is some(warning) {
+      <span class="recall">{words.warning(warning, time => words.when(time, state.now))}</span>
+    }
     view buttons() {
       <StepButton
         class="ghost"
@@ -138,16 +138,6 @@ fn deadline_note(chore: Chore) -> Text {
       say(:before_water(place, words.when(cut, state.now)))
     else => say(:before_leaving)
   }
-}
-
-// A chore that was safe to start can be overtaken by a new forecast, an order or a delay. Its crew
-// is never told to come home, since the way home may be what's flooding.
-fn recall(errand: Errand) -> Text? {
-  is_urgent = state.advice is :leave_now(_)
-  deadline = if is_urgent { state.now } else { try state.cutoffs.deadline(errand.chore.route) }
-  if errand.end <= deadline { return none }
-  if errand.chore.kind == :person { return say(:stay_there) }
-  say(if deadline <= state.now { :stop_now } else { :stop_by(words.when(deadline, state.now)) })
 }
 
 fn why_left_out(chore: Chore) -> Text {

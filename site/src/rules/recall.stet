@@ -1,0 +1,87 @@
+// A chore that was safe to start can be overtaken by a new forecast, an order or a delay. This
+// decides whose crew has to be warned.
+import ./advice { Situation }
+import ./chore { Chore }
+import ./cutoffs { is_dry_until }
+import ./forecast { is_no_later }
+import ./household { Errand, Helper }
+import ./memory { Place }
+
+// A crew is never told to come home, since the way home may be what's flooding.
+pub type Warning = stop_now | stop_by(Int) | stay_at_shelter
+
+pub data Recall { errand: Errand, warning: Warning }
+
+pub fn warning_for(situation: Situation, errand: Errand) -> Warning? {
+  // Nobody is called off a chore that will end in time.
+  claim if situation.advice() is not :leave_now(_) {
+    (result is none) == is_no_later(errand.end, situation.cutoffs().deadline(errand.chore.route))
+  }
+
+  // Those who are taking a person aren't told to stop on the way.
+  claim if result is some(warning) {
+    (warning == :stay_at_shelter) == (errand.chore.kind == :person)
+  }
+
+  is_urgent = situation.advice() is :leave_now(_)
+  deadline = if is_urgent {
+    situation.now
+  } else {
+    try situation.cutoffs().deadline(errand.chore.route)
+  }
+
+  if errand.end <= deadline { return none }
+  if errand.chore.kind == :person { return :stay_at_shelter }
+  if deadline <= situation.now { :stop_now } else { :stop_by(deadline) }
+}
+
+pub fn recalls(situation: Situation) -> List<Recall> {
+  claim every errand in situation.household.errands(situation.now) {
+    if warning_for(situation, errand) is some(warning) { result.has(Recall { errand, warning }) }
+  }
+
+  claim every recall in result { warning_for(situation, recall.errand) == recall.warning }
+
+  errands = situation.household.errands(situation.now)
+  errands.filter_map(errand => Recall { errand, warning: try warning_for(situation, errand) })
+}
+
+// Nobody is left out on a chore unwarned, unless it should end before its route could be cut and
+// before the family leaves. So when the advice is to leave now, everyone who is out is warned.
+pub proof fn warned_or_safe(situation: Situation, helper: Helper, chore: Chore, place: Place) {
+  require situation.household.helpers.has(helper) and situation.household.chores.has(chore)
+  require chore.route.places.has(place)
+
+  spec is_warned = any recall in recalls(situation) {
+    recall.errand.chore == chore and recall.errand.crew.has(helper)
+  }
+
+  claim if helper.duty is some(duty) and duty.chore_id == chore.id and not is_warned {
+    end = max(duty.since + chore.minutes, situation.now + 1)
+    is_dry = is_dry_until(situation.household.memories, situation.forecast, place, end)
+    is_dry and is_no_later(end, situation.advice().departure(situation.now))
+  }
+
+  if helper.duty is some(duty) and duty.chore_id == chore.id and not is_warned {
+    spec end = max(duty.since + chore.minutes, situation.now + 1)
+    prove any errand in situation.household.errands(situation.now) {
+      errand.chore == chore and errand.end >= end and warning_for(situation, errand) is none
+    }
+
+    prove situation.advice() is not :leave_now(_)
+    prove is_no_later(end, situation.cutoffs().deadline(chore.route))
+    cutoffs.dry_until_cutoff(situation.household, situation.forecast, place, end)
+  }
+}
+
+// A crew that's given a time is dry until then, and isn't still out when the family leaves.
+pub proof fn safe_until_recalled(situation: Situation, recall: Recall, place: Place) {
+  require recalls(situation).has(recall) and recall.errand.chore.route.places.has(place)
+
+  claim if recall.warning is :stop_by(time) {
+    is_dry = is_dry_until(situation.household.memories, situation.forecast, place, time)
+    is_dry
+      and situation.now < time
+      and is_no_later(time, situation.advice().departure(situation.now))
+  }
+}

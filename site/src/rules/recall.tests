@@ -1,0 +1,49 @@
+import ./sample { Scenario }
+
+// The ids that the sample gives out.
+const elder = 4
+const cattle = 5
+const papers = 7
+
+// Under the severe forecast, the field is cut after 90 minutes, and the family leaves after 500.
+fn out_on(
+  chore: Int,
+  crew: [Int],
+  since: Int,
+  now: Int,
+  scenario: Scenario = :severe,
+) -> Situation {
+  var household = sample.family(["Amina", "Babul", "Chan"], usual => usual.name)
+  if chore != elder { household.set_done(elder, true) }
+  household.start(chore, crew, since)
+  Situation { household, forecast: scenario.forecast(0), now, is_ordered: false }
+}
+
+fn warnings(situation: Situation) -> List<Warning> { recalls(situation).map(it => it.warning) }
+
+test "a crew is given the time when its route is cut, and is told to stop once that has come" {
+  expect warnings(out_on(cattle, [1], 0, 85)) == [:stop_by(90)]
+  expect warnings(out_on(cattle, [1], 0, 90)) == [:stop_now]
+  expect warnings(out_on(cattle, [1], 0, 90, scenario: :rising)).is_empty()
+}
+
+test "a chore may end just as the family leaves, but no later" {
+  expect warnings(out_on(papers, [1], 485, 485)).is_empty()
+  expect warnings(out_on(papers, [1], 490, 490)) == [:stop_by(500)]
+  expect warnings(out_on(elder, [1, 2], 410, 420)).is_empty()
+  expect warnings(out_on(elder, [1, 2], 415, 420)) == [:stay_at_shelter]
+}
+
+test "a chore that's overdue counts as still going on" {
+  // The field is cut after 1,800 minutes.
+  expect warnings(out_on(cattle, [1], 0, 1795, scenario: :rising)).is_empty()
+  expect warnings(out_on(cattle, [1], 0, 1800, scenario: :rising)) == [:stop_now]
+}
+
+test "an order warns every crew, however calm the river" {
+  var situation = out_on(elder, [1, 2], 0, 0, scenario: :ordinary)
+  situation.household.start(papers, [3], 0)
+  expect warnings(situation).is_empty()
+  situation.is_ordered = true
+  expect warnings(situation) == [:stay_at_shelter, :stop_now]
+}

@@ -32,6 +32,7 @@
   "site/src/views/banner.Say.stay: You can stay for now": "আপাতত বাড়িতে থাকতে পারেন",
   "site/src/views/banner.Say.time_left: {duration} from now": "আর {duration} বাকি",
   "site/src/views/banner.Say.under_water: Your {place, select, path {path} yard {yard} other {floor}} may be under water already. Don't wade through moving water. Go by boat, or call 999 for rescue.": "আপনার {place, select, path {পথ} yard {উঠান} other {ঘরের মেঝে}} হয়তো এর মধ্যেই ডুবে গেছে। স্রোতের পানিতে হাঁটবেন না। নৌকায় যান, অথবা উদ্ধারের জন্য ৯৯৯-এ ফোন করুন।",
+  "site/src/views/banner.Say.warn: Warn {crew} ({name}).": "{crew}-কে সতর্ক করুন ({name})।",
   "site/src/views/chore_form.Say.cancel: Cancel": "বাতিল",
   "site/src/views/chore_form.Say.hands: Helpers needed at once": "একসঙ্গে কতজন লাগবে",
   "site/src/views/chore_form.Say.kind: What is being moved?": "কাকে বা কী সরাতে হবে?",

@@ -1,7 +1,11 @@
-import test_tabs { css, open_blank_tab, open_tab, wait }
+import test_tabs { BrowserTab, css, open_blank_tab, open_tab, wait }
 import ./helpers { go_to, headline, order_switch, reason }
 
 with test_tabs
+
+const cattle = "Lead the cattle to the embankment"
+
+fn warnings(tab: BrowserTab) -> List<Text> { tab.texts(css(".banner .overtaken")) }
 
 test "the first screen says when the example family should leave, and why" {
   // The path floods after 37 cm, which is 12h 20m. The walk is 40m, and an hour is kept spare.
@@ -49,6 +53,45 @@ test "the advice names the next task, and warns of what's left out and of the da
   expect tab.texts(css(".notes strong"))
     == ["Next task: Bring in the water pump.", "There's no safe time for 1 task."]
   expect headline(tab) == "Leave by 5:20 PM today" and tab.count(css(".darkness")) == 0
+}
+
+test "the advice warns of a task that's overtaken, on every screen, until it's stopped" {
+  tab = open_tab("/")
+  go_to(tab, "Plan")
+  tab.click("Start: {cattle}")
+  tab.click("Start: Bring in the water pump")
+  expect warnings(tab).is_empty()
+  go_to(tab, "Forecast")
+  tab.click("Worse than 2019")
+  for screen in ["Forecast", "Memories", "Family", "Plan"] {
+    go_to(tab, screen)
+    expect warnings(tab) == [
+      "Warn Rahima ({cattle}). This won't end in time. They have to be on safe ground by 10:30 AM today.",
+    ]
+  }
+
+  tab.click("Stop: {cattle}")
+  expect warnings(tab).is_empty()
+  tab.click(order_switch)
+  expect warnings(tab) == [
+    "Warn Karim and Sumon (Bring in the water pump). Tell them to stop, and to get to safe ground now.",
+  ]
+}
+
+test "a family that can stay is still warned about a crew that's late in the field" {
+  // The field is cut after 30 hours.
+  tab = open_tab("/")
+  tab.click("Rising river")
+  go_to(tab, "Plan")
+  tab.click("Start: {cattle}")
+  tab.close()
+  wait(30h - 10m)
+  later = open_tab("/")
+  expect warnings(later).is_empty()
+  wait(10m)
+  expect headline(later) == "You can stay for now"
+  expect warnings(later)
+    == ["Warn Rahima ({cattle}). Tell them to stop, and to get to safe ground now."]
 }
 
 test "every screen fits a small phone" {

@@ -10,6 +10,7 @@ import ./rules/gauge { Flood }
 import ./rules/household { Household, Walk }
 import ./rules/memory { Mark, Place }
 import ./rules/plan { plan_for }
+import ./rules/recall
 import ./rules/sample { Scenario }
 import ./words
 
@@ -45,6 +46,7 @@ pub live situation = Situation {
 pub live cutoffs = @situation.cutoffs()
 pub live advice = @situation.advice()
 pub live plan = plan_for(@situation)
+pub live recalls = recall.recalls(@situation)
 
 fn example() -> Saved {
   Saved {

@@ -24,6 +24,16 @@ p { margin: 0.25rem 0 0 }
 
 .caution { font-weight: 700 }
 
+/* It has to stand out on a banner of any color, even the green one that says to stay. */
+.overtaken {
+  margin-block: 0.5rem;
+  padding: 0.4rem 0.75rem;
+  border: 2px solid;
+  border-radius: 0.5rem;
+  color: #8c1d18;
+  background: #fff;
+}
+
 .notes { display: flex; flex-wrap: wrap; column-gap: 0.4rem }
 
 .sign {

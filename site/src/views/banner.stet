@@ -7,6 +7,7 @@ import ../rules/cutoffs { way_out }
 import ../rules/forecast { minutes_a_day }
 import ../rules/memory { Place }
 import ../rules/plan { Plan }
+import ../rules/recall { Recall }
 import ../state
 import ../words
 
@@ -28,6 +29,7 @@ table Say                               | text: Literal? {
   dry_until(when: Text)                 | `Your path, yard and floor should stay dry until the forecast ends, at {when}.`
   ended(when: Text)                     | `It ended at {when}. Enter a new one to know whether it's safe to stay.`
   after_dark                            | `It will be dark at the time to leave, so go in daylight if you can.`
+  warn(crew: Text, name: Text)          | `Warn {crew} ({name}).`
   first(name: Text)                     | `Next task: {name}.`
   left_out(count: Int)                  | `{count, plural, one {There's no safe time for # task.} other {There's no safe time for # tasks.}}`
   is_old                                | `This forecast is more than a day old. Get a newer one if you can.`
@@ -43,6 +45,7 @@ pub view Banner() {
     <div role="status">
       <h2>{headline(@advice)}</h2>
       <p class="why">{explanation(@advice).join(" ")}</p>
+      for recall in state.recalls key recall.errand.chore.id { <RecallNote recall={recall}/> }
       <p class="notes">
         if state.plan is some(plan) { <FirstStep plan={plan}/> }
         if @advice is :leave_by(time) and clock.is_night(time) {
@@ -57,6 +60,13 @@ pub view Banner() {
       <p class="countdown">{say(:time_left(words.duration(time - state.now)))}</p>
     }
   </section>
+}
+
+view RecallNote(recall: Recall) {
+  <p class="overtaken">
+    <strong>{say(:warn(words.names(recall.errand.crew), recall.errand.chore.name))}</strong>
+    " {words.warning(recall.warning, time => words.when(time, state.now))}"
+  </p>
 }
 
 view FirstStep(plan: Plan) {

@@ -3,6 +3,7 @@ import icons { Icon }
 import messages
 import widgets/toasts
 import ../rules/plan { Plan }
+import ../rules/recall { warning_for }
 import ../state
 import ../words
 
@@ -50,6 +51,9 @@ fn message(plan: Plan) -> Text {
     lines.push(
       "{words.date_and_time(errand.since)}: {errand.chore.name} ({words.names(errand.crew)})"
     )
+    if warning_for(state.situation, errand) is some(warning) {
+      lines.push(words.warning(warning, words.date_and_time))
+    }
   }
 
   for slot in plan.schedule.in_order() {

@@ -25,6 +25,20 @@ test "the copied message has the whole plan, with dates" {
     """
 }
 
+test "the copied message warns a crew whose task has been overtaken" {
+  tab = open_tab("/")
+  go_to(tab, "Plan")
+  tab.click("Start: Lead the cattle to the embankment")
+  go_to(tab, "Forecast")
+  tab.click("Worse than 2019")
+  go_to(tab, "Plan")
+  tab.click("Copy as a message")
+  expect (tab.copied() else "").lines()[2..4] == [
+    "9:00 AM Mar 1: Lead the cattle to the embankment (Rahima)",
+    "This won't end in time. They have to be on safe ground by 10:30 AM Mar 1.",
+  ]
+}
+
 test "a printout says what day its 'today' is" {
   tab = open_tab("/")
   expect not tab.is_visible("Printed at 9:00 AM Mar 1")

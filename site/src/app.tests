@@ -1,5 +1,5 @@
 import test_tabs { BrowserTab, css, open_blank_tab, open_tab, wait }
-import ./helpers { go_to, headline, order_switch, reason }
+import ./helpers { enter_levels, go_to, headline, order_switch, reason }
 
 with test_tabs
 
@@ -90,6 +90,24 @@ test "a family that can stay is still warned about a crew that's late in the fie
   expect warnings(later).is_empty()
   wait(10m)
   expect headline(later) == "You can stay for now"
+  expect warnings(later)
+    == ["Warn Rahima ({cattle}). Tell them to stop, and to get to safe ground now."]
+}
+
+test "a crew that's still out when a forecast ends isn't forgotten by the next one" {
+  // The field is cut a little over two hours before this forecast ends.
+  tab = open_tab("/")
+  tab.click("Enter a new forecast")
+  enter_levels(tab, ["19", "19", "19", "19.66"])
+  tab.close()
+  wait(67h)
+  later = open_tab("/")
+  go_to(later, "Plan")
+  later.click("Start: {cattle}")
+  go_to(later, "Forecast")
+  wait(5h + 15m)
+  later.click("Enter a new forecast")
+  enter_levels(later, ["19.7", "19.7", "19.7", "19.7"])
   expect warnings(later)
     == ["Warn Rahima ({cattle}). Tell them to stop, and to get to safe ground now."]
 }

@@ -62,7 +62,7 @@ pub fn set_ordered(is_ordered: Bool) { @store.change(saved => saved.is_ordered =
 
 // After a gap between forecasts it may be another flood, and what was moved may have come home.
 fn Saved.use_forecast(edit self, forecast: Forecast) {
-  if @forecast.end() < forecast.start { @household.clear_progress() }
+  if @forecast.end() < forecast.start { @household.clear_progress(forecast.start) }
   @forecast = forecast
 }
 

@@ -33,6 +33,16 @@ test "an order says to leave now, lasts through a reload, and reaches other tabs
   expect headline(tab) == "Leave by 7:35 PM today"
 }
 
+test "the page opens without a network, and still takes an order" {
+  tab = open_tab("/")
+  tab.click("Worse than 2019")
+  tab.set_network(:offline)
+  tab.reload()
+  expect headline(tab) == "Leave by 5:20 PM today"
+  tab.click(order_switch)
+  expect headline(tab) == "Leave now"
+}
+
 test "the advice follows the clock while the page is open" {
   tab = open_tab("/")
   wait(9h)

@@ -33,6 +33,13 @@ test "an order says to leave now, lasts through a reload, and reaches other tabs
   expect headline(tab) == "Leave by 7:35 PM today"
 }
 
+test "an order says to leave now even when the device has no room to save it" {
+  tab = open_tab("/")
+  tab.set_storage_full(true)
+  tab.click(order_switch)
+  expect headline(tab) == "Leave now"
+}
+
 test "the page opens without a network, and still takes an order" {
   tab = open_tab("/")
   tab.click("Worse than 2019")

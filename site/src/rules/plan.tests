@@ -111,3 +111,98 @@ test "trips that fit only in another order are planned in it, ahead of any belon
   expect starts(plan_of(situation)) == [("aunt", 380), ("elder", 380), ("baby", 440)]
   expect names(plan_of(situation).left_out) == ["straw"]
 }
+
+// The claims take the household as it's saved. These steps check that what's saved stays true to
+// what the family did, as it follows the plan and changes its mind.
+type Pick = Int where 0 <= it < 8
+
+type Step =
+  | follow_plan
+  | finish(Pick)
+  | reopen(Pick)
+  | stop(Pick)
+  | set_hands(Pick, Crew)
+  | remove_chore(Pick)
+  | add_chore(UsualChore)
+  | remove_helper(Pick)
+  | add_helper
+  | pass(Length)
+  | new_forecast(Scenario)
+
+type Steps = List<Step> where it.size <= 20
+
+// A plain record of the same day. `out` has each helper who is out, and their chore.
+type Diary { out: List<(Int, Int)> = [], done: List<Int> = [] }
+
+fn Diary.call_off(edit self, chore_id: Int) { @out.retain(((_, chore)) => chore != chore_id) }
+
+fn pick<T: Copy>(items: [T], choice: Pick) -> T? { items.get(choice % max(items.size, 1)) }
+
+fn take_step(edit situation: Situation, edit diary: Diary, step: Step) {
+  edit household = situation.household
+  match step {
+    :follow_plan => follow_plan(edit situation, edit diary)
+    :finish(choice) | :reopen(choice) => {
+      chore = pick(household.chores, choice) else return
+      household.set_done(chore.id, step is :finish(_))
+      diary.call_off(chore.id)
+      diary.done.retain(id => id != chore.id)
+      if step is :finish(_) { diary.done.push(chore.id) }
+    }
+    :stop(choice) => {
+      chore = pick(household.chores, choice) else return
+      household.stop(chore.id)
+      diary.call_off(chore.id)
+    }
+    :set_hands(choice, hands) => {
+      chore = pick(household.chores, choice) else return
+      household.save_chore(Chore { ..chore, hands, is_done: false })
+      if hands != chore.hands { diary.call_off(chore.id) }
+    }
+    :remove_chore(choice) => {
+      chore = pick(household.chores, choice) else return
+      household.remove_chore(chore.id)
+      diary.call_off(chore.id)
+    }
+    :add_chore(usual) => household.save_chore(usual.chore(usual.name))
+    :remove_helper(choice) => {
+      helper = pick(household.helpers, choice) else return
+      household.remove_helper(helper.id)
+      if diary.out.first_where(((id, _)) => id == helper.id) is some((_, chore_id)) {
+        diary.call_off(chore_id)
+      }
+    }
+    :add_helper => household.add_helper("Neighbor")
+    :pass(length) => situation.now += length * 5
+    :new_forecast(scenario) => situation.forecast = scenario.forecast(situation.now)
+  }
+}
+
+// Starts each chore whose turn has come, as the Start buttons do.
+fn follow_plan(edit situation: Situation, edit diary: Diary) {
+  plan = plan_for(situation) else return
+  for slot in plan.schedule.slots.filter(slot => slot.start == situation.now) {
+    crew = situation.household.helpers_at(slot.crew).map(helper => helper.id)
+    expect crew.size == slot.chore.hands and not diary.out.any(((id, _)) => crew.has(id))
+    situation.household.start(slot.chore.id, crew, situation.now)
+    for id in crew { diary.out.push((id, slot.chore.id)) }
+  }
+}
+
+test "through a day's changes, who is out and what's waiting agree with a diary" (steps: Steps) {
+  var situation = sample_situation(:big), diary = Diary {}
+  for step in [Step.follow_plan] + steps {
+    take_step(edit situation, edit diary, step)
+    household = situation.household
+    ids = household.chores.map(chore => chore.id) + household.helpers.map(helper => helper.id)
+    expect Set.of(ids).size == ids.size
+
+    out = household.errands(situation.now)
+      .flat_map(errand => errand.crew.map(helper => (helper.id, errand.chore.id)))
+    expect out.sorted() == diary.out.sorted()
+    expect household.free_from(situation.now).count(time => time > situation.now) == out.size
+
+    taken = diary.done + diary.out.map(((_, chore_id)) => chore_id)
+    expect household.waiting() == household.chores.filter(chore => not taken.has(chore.id))
+  }
+}

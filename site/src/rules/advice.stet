@@ -1,7 +1,7 @@
 // Decides whether and when the family should leave.
 import ./chore { Chore }
 import ./cutoffs { Cutoffs, is_dry_until, spare_minutes, way_out }
-import ./forecast { Forecast, is_at_least, is_no_later, quarter_hour }
+import ./forecast { Forecast, is_at_least, is_no_later }
 import ./household { Household }
 import ./memory { Memory, Place, ground_of }
 import ./schedule { Schedule, Slot }
@@ -36,6 +36,10 @@ pub fn Situation.people(self) -> List<Chore> {
   claim every chore: Chore {
     result.has(chore) == (chore.kind == :person and @household.is_waiting(chore))
   }
+
+  // They're in the family's order, and none is repeated.
+  spec waiting = @household.chores.filter(chore => @household.is_waiting(chore))
+  claim result == waiting.filter(chore => chore.kind == :person)
 
   @household.waiting().filter(chore => chore.kind == :person)
 }
@@ -139,7 +143,7 @@ pub proof fn waiting_never_traps(situation: Situation, place: Place) {
 spec fn is_way_out_threatened(situation: Situation, time: Int) -> Bool {
   (memories, outlook) = (situation.household.memories, situation.forecast)
   any place: Place {
-    place != :field and not is_dry_until(memories, outlook, place, time + quarter_hour + 1)
+    place != :field and not is_dry_until(memories, outlook, place, time + 15 + 1)
   }
 }
 

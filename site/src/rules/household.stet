@@ -84,7 +84,7 @@ pub spec fn Household.is_waiting(self, chore: Chore) -> Bool {
 
 // The chores that are neither done nor under way.
 pub fn Household.waiting(self) -> List<Chore> {
-  claim every chore: Chore { result.has(chore) == @is_waiting(chore) }
+  claim result == @chores.filter(chore => @is_waiting(chore))
 
   @chores.filter(chore => not chore.is_done and not @helpers.any(helper => helper.is_on(chore.id)))
 }
@@ -125,7 +125,7 @@ fn expected_end(chore: Chore, since: Int, now: Int) -> Int {
 pub fn Household.end_of(self, duty: Duty, now: Int) -> Int {
   claim result > now
   claim if @chores.first_where(chore => chore.id == duty.chore_id) is some(chore) {
-    result >= duty.since + chore.minutes
+    result == max(duty.since + chore.minutes, now + 5)
   }
 
   chore = @chores.first_where(chore => chore.id == duty.chore_id) else return now + time_step

@@ -145,5 +145,4 @@ pub proof fn what_can_wait_stays_dry(situation: Situation, chore: Chore, place: 
   claim situation.now <= outlook.end() and situation.advice() == :stay
 
   prove situation.cutoffs().deadline(chore.route) is none
-  cutoffs.dry_until_cutoff(situation.household, outlook, place, outlook.end() + 1)
 }

@@ -69,7 +69,6 @@ pub proof fn warned_or_safe(situation: Situation, helper: Helper, chore: Chore, 
     }
 
     prove situation.advice() is not :leave_now(_)
-    prove is_no_later(end, situation.cutoffs().deadline(chore.route))
     cutoffs.dry_until_cutoff(situation.household, situation.forecast, place, end)
   }
 }

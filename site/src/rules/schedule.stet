@@ -92,18 +92,17 @@ fn Schedule.earliest_slot(self, chore: Chore) -> Slot? {
 
     crew = @free_helpers(start, start + chore.minutes)
     if crew.size >= chore.hands { return Slot { chore, start, crew: crew[..chore.hands] } }
+
+    // Nobody else comes free before the next start, so there are too few until then.
     prove every time: Int {
       is_passed = i + 1 == starts.size or time < starts[i + 1]
       if is_passed { helpers_through(@slots, @free_from, time) < chore.hands }
     } by {
-      prove every other in starts { other <= start or other > time }
       prove every helper in 0..@free_from.size {
         if is_through(@slots, @free_from, helper, time) {
           is_through(@slots, @free_from, helper, start)
         }
       }
-
-      prove helpers_through(@slots, @free_from, time) <= helpers_through(@slots, @free_from, start)
     }
   }
 
@@ -124,9 +123,6 @@ fn Schedule.free_helpers(self, start: Int, end: Int) -> List<Int> {
 
   var free = List<Int>()
   for helper in 0..@free_from.size {
-    invariant range_list(0, helper).count(it => is_through(@slots, @free_from, it, start))
-      <= free.size
-
     if @is_free(helper, start, end) { free.push(helper) }
   }
 

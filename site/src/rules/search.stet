@@ -30,6 +30,7 @@ pub fn finish_by(chores: [Chore], free_from: [Int], deadline: Int) -> Schedule? 
       }
     }
 
+    // A way has a crew for each chore, so its order isn't refused for lack of helpers.
     prove every way: List<Slot> {
       if is_way(way, chores, free_from, deadline) {
         every slot in way { slot.chore.hands <= free_from.size }
@@ -42,6 +43,8 @@ pub fn finish_by(chores: [Chore], free_from: [Int], deadline: Int) -> Schedule? 
 
     schedule = lay_out(order, free_from) else continue
     if schedule.slots.all(slot => slot.end() <= deadline) { return schedule }
+
+    // No way can be in this order, since this schedule would have ended at least as soon.
     prove every way: List<Slot> {
       if is_way(way, chores, free_from, deadline) { way.map(slot => slot.chore) != order }
     } by {
@@ -89,7 +92,6 @@ fn every_order(chores: [Chore]) -> List<List<Chore>> {
       if is_permutation(order, chores) and order[0] == first { added.has(order) }
     } by {
       prove order == [first] + order[1..] and chores == chores[..i] + [first] + chores[i + 1..]
-      prove is_permutation(order[1..], others)
       prove rests.has(order[1..])
     }
 

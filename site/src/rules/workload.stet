@@ -24,7 +24,6 @@ pub proof fn counts_a_crew(crew: [Int], helpers: Int) {
   if crew.last() is some(last) {
     spec others = crew[..crew.size - 1]
     counts_a_crew(others, helpers)
-    prove not others.has(last)
     count_differs_at(range_list(0, helpers), last, it => crew.has(it), it => others.has(it))
   }
 }
@@ -46,20 +45,7 @@ proof fn counts_the_busy(slots: [Slot], free_from: [Int], time: Int) {
       Int(is_through(others, free_from, helper, time))
         == Int(is_through(slots, free_from, helper, time)) + Int(is_taken)
     }
-
-    counts_add_up(
-      everyone,
-      helper => is_through(others, free_from, helper, time),
-      helper => is_through(slots, free_from, helper, time),
-      helper => is_under_way and last.crew.has(helper),
-    )
   }
-}
-
-proof fn counts_add_up(all: [Int], whole: fn(Int) -> Bool, a: fn(Int) -> Bool, b: fn(Int) -> Bool) {
-  require every item in all { Int(whole(item)) == Int(a(item)) + Int(b(item)) }
-
-  claim all.count(whole) == all.count(a) + all.count(b)
 }
 
 proof fn sooner_needs_fewer(ours: [Slot], theirs: [Slot], time: Int) {
@@ -89,12 +75,11 @@ pub proof fn starts_no_later(ours: [Slot], theirs: [Slot], free_from: [Int]) {
   if not ours.is_empty() {
     spec last = ours.size - 1
     spec time = theirs[last].start
-    prove every i in 0..last { ours[..last][..i] == ours[..i] }
     starts_no_later(ours[..last], theirs[..last], free_from)
-    prove every slot in theirs { slot.start <= time }
     counts_the_busy(theirs, free_from, time)
-    counts_the_busy(ours[..last], free_from, time)
     sooner_needs_fewer(ours[..last], theirs[..last], time)
+
+    // So enough of our helpers are through by then, and a prompt slot doesn't wait any longer.
     prove helpers_through(ours[..last], free_from, time) >= ours[last].chore.hands
   }
 }

@@ -31,3 +31,14 @@ pub fn enter_levels(tab: BrowserTab, levels: [Str]) {
 
   tab.click("Use this forecast")
 }
+
+// The levels of the example family's forecast, and of a river that reaches nothing.
+pub const big_flood = ["19.48", "20.2", "20.68", "20.8"]
+pub const low_river = ["18", "18", "18", "18"]
+
+// Enters a real forecast, from any screen.
+pub fn enter_forecast(tab: BrowserTab, levels: [Str]) {
+  go_to(tab, "Forecast")
+  tab.click("Enter a new forecast")
+  enter_levels(tab, levels)
+}

@@ -10,6 +10,7 @@ import ./rules/gauge { Flood }
 import ./rules/household { Household, Walk }
 import ./rules/memory { Mark, Place }
 import ./rules/plan { plan_for }
+import ./rules/progress
 import ./rules/recall
 import ./rules/sample { Scenario }
 import ./words
@@ -62,7 +63,7 @@ pub fn set_ordered(is_ordered: Bool) { @store.change(saved => saved.is_ordered =
 
 // After a gap between forecasts it may be another flood, and what was moved may have come home.
 fn Saved.use_forecast(edit self, forecast: Forecast) {
-  if @forecast.end() < forecast.start { @household.clear_progress(forecast.start) }
+  progress.carry_over(edit @household, @forecast, forecast)
   @forecast = forecast
 }
 

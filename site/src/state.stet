@@ -61,17 +61,22 @@ fn example() -> Saved {
 
 pub fn set_ordered(is_ordered: Bool) { @store.change(saved => saved.is_ordered = is_ordered) }
 
-// After a gap between forecasts it may be another flood, and what was moved may have come home.
-fn Saved.use_forecast(edit self, forecast: Forecast) {
-  progress.carry_over(edit @household, @forecast, forecast)
-  @forecast = forecast
+// Once there's a real forecast, a trial leaves the ticks alone.
+pub fn try_forecast(forecast: Forecast) {
+  @store.change(saved => {
+    if saved.entered is none {
+      progress.carry_over(edit saved.household, saved.forecast, forecast)
+    }
+
+    saved.forecast = forecast
+  })
 }
 
-pub fn try_forecast(forecast: Forecast) { @store.change(saved => saved.use_forecast(forecast)) }
-
+// Ticks that were made before the first real forecast were only practice.
 pub fn enter_forecast(forecast: Forecast) {
   @store.change(saved => {
-    saved.use_forecast(forecast)
+    progress.carry_over(edit saved.household, saved.entered, forecast)
+    saved.forecast = forecast
     saved.entered = forecast
   })
 }

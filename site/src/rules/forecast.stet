@@ -64,6 +64,17 @@ fn Forecast.first_minute_above(self, ground: Int) -> Int? {
   none
 }
 
+// Whether the river is above `ground` at this time, or at a later one in the forecast.
+pub fn Forecast.is_above_from(self, time: Int, ground: Int) -> Bool {
+  claim result == any minute in @start..=@end() { minute >= time and @level_at(minute) > ground }
+
+  for minute in max(time, @start)..=@end() {
+    if @level_at(minute) > ground { return true }
+  }
+
+  false
+}
+
 // Whether `higher` covers the same days as `lower`, and is at least as high on each.
 pub spec fn is_at_least(higher: Forecast, lower: Forecast) -> Bool {
   is_as_high = every day in 0..=days_ahead { higher.levels[day] >= lower.levels[day] }

@@ -1,7 +1,7 @@
 // What a family has told the page about itself, and how far it has got with its chores.
 import json { Json }
 import ./chore { Chore }
-import ./forecast { Minute, minutes_a_day }
+import ./forecast { Minute }
 import ./gauge { Flood }
 import ./memory { Mark, Memory, Place }
 
@@ -163,23 +163,6 @@ pub fn Household.errands(self, now: Int) -> List<Errand> {
     since = try crew.filter_map(helper => helper.duty?.since).max()
     Errand { chore, crew, since, end: expected_end(chore, since, now) }
   })
-}
-
-// Lists every chore again, for a new flood. A crew that set out in the last day may still be out,
-// and has to stay in sight to be warned.
-pub fn Household.clear_progress(edit self, now: Int) {
-  claim every chore in @chores { not chore.is_done }
-  claim @chores.size == old @chores.size and @helpers.size == old @helpers.size
-  claim every i, before in old @helpers {
-    is_recent = before.duty is some(duty) and now - duty.since <= 24 * 60
-    @helpers[i].duty == if is_recent { before.duty } else { none }
-  }
-
-  for edit helper in @helpers {
-    if helper.duty is some(duty) and duty.since + minutes_a_day < now { helper.duty = none }
-  }
-
-  for edit chore in @chores { chore.is_done = false }
 }
 
 // The helpers at these positions, which is how a schedule names a crew.

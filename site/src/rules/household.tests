@@ -73,13 +73,3 @@ test "an edited chore keeps its place, and stays done" {
   expect household.chores.map(chore => (chore.name, chore.is_done))
     == [("Calf", true), ("Pump", false)]
 }
-
-test "a new flood lists every chore again, except one whose crew set out in the last day" {
-  var household = family()
-  household.set_done(pump, true)
-  household.start(cow, [babul], 100)
-  household.clear_progress(100 + 24 * 60)
-  expect waiting_names(household) == ["Pump"]
-  household.clear_progress(101 + 24 * 60)
-  expect waiting_names(household) == ["Cow", "Pump"]
-}

@@ -1,9 +1,10 @@
 // Decides which of a family's ticks and starts still stand when a new forecast comes. What was
 // moved comes home once the water has gone, and nobody tells the page.
 import ./chore { Chore }
-import ./forecast { Forecast }
+import ./cutoffs { way_out }
+import ./forecast { Forecast, minutes_a_day }
 import ./household { Household }
-import ./memory { Memory, Place, is_possible }
+import ./memory { Memory, Place, ground_of, is_possible }
 
 // Whether, at this time or later in the forecast, there could be water on a chore's route or on the
 // family's way out.
@@ -47,5 +48,24 @@ pub fn carry_over(edit household: Household, last: Forecast?, next: Forecast) {
     household.helpers[i].duty == if stands { helper.duty } else { none }
   }
 
-  if last is some(earlier) and earlier.end() < next.start { household.clear_progress(next.start) }
+  lasting = household.chores.filter(chore => flood_goes_on(household.memories, chore, last, next))
+  for edit helper in household.helpers {
+    duty = helper.duty else continue
+    is_old = duty.since + minutes_a_day < next.start
+    if is_old and not lasting.any(chore => chore.id == duty.chore_id) { helper.duty = none }
+  }
+
+  for edit chore in household.chores {
+    if not lasting.has(chore) { chore.is_done = false }
+  }
+}
+
+fn flood_goes_on(memories: [Memory], chore: Chore, last: Forecast?, next: Forecast) -> Bool {
+  claim result == is_same_flood(memories, chore, last, next)
+
+  earlier = last else return false
+  places = chore.route.places + way_out.places
+  ground = places.map(place => ground_of(memories, place).lowest).min()
+    else panic("the way out has places")
+  earlier.is_above_from(next.start, ground) and next.is_above_from(next.start, ground)
 }

@@ -1,5 +1,5 @@
-import test_tabs { BrowserTab, css, open_tab, role }
-import ../helpers { answer, enter_levels, go_to, headline, order_switch }
+import test_tabs { BrowserTab, css, open_tab, role, wait }
+import ../helpers { answer, big_flood, enter_forecast, enter_levels, go_to, headline, order_switch }
 
 with test_tabs
 
@@ -69,6 +69,22 @@ test "trying other levels is flagged, and doesn't lose the real forecast" {
   tab.click(order_switch)
   tab.click("Go back to the real forecast")
   expect headline(tab) == "Leave by 7:20 AM tomorrow" and tab.count(css(".trial")) == 0
+}
+
+test "a calm trial that's left on doesn't hide that it's time to go, or a crew in the water" {
+  tab = open_tab("/")
+  enter_forecast(tab, big_flood)
+  go_to(tab, "Plan")
+  tab.click("Start: Lead the cattle to the embankment")
+  go_to(tab, "Forecast")
+  tab.click("Ordinary rains")
+  tab.close()
+  wait(13h)
+  later = open_tab("/")
+  expect later.texts(css(".trial .real")) == ["Going by the real forecast: Leave now"]
+  expect later.texts(css(".trial .overtaken")) == [
+    "Warn Rahima (Lead the cattle to the embankment). Tell them to stop, and to get to safe ground now.",
+  ]
 }
 
 test "answers that were written over the example's aren't erased without asking" {

@@ -1,5 +1,6 @@
 import test_tabs { BrowserTab, css, open_tab, role, wait }
 import ../helpers { answer, big_flood, enter_forecast, enter_levels, go_to, headline, order_switch }
+import ../rules/sample { Scenario }
 
 with test_tabs
 
@@ -85,6 +86,43 @@ test "a calm trial that's left on doesn't hide that it's time to go, or a crew i
   expect later.texts(css(".trial .overtaken")) == [
     "Warn Rahima (Lead the cattle to the embankment). Tell them to stop, and to get to safe ground now.",
   ]
+}
+
+type Level = Int where 1900 <= it <= 2100
+type Hours = Int where 0 <= it <= 80
+type Trial = example(Scenario) | level(Level)
+
+table button_for(scenario: Scenario) -> Str {
+  :ordinary => "Ordinary rains"
+  :rising   => "Rising river"
+  :big      => "Big flood"
+  :severe   => "Worse than 2019"
+}
+
+fn in_meters(level: Level) -> Text { "{level / 100}.{(level % 100).zero_pad(2)}" }
+
+test "no trial hides what the real forecast says" (real: [Level; 4], trial: Trial, hours: Hours) {
+  tab = open_tab("/")
+  go_to(tab, "Plan")
+  tab.click("Start: Lead the cattle to the embankment")
+  levels = real.map(level => in_meters(level))
+  enter_forecast(tab, levels.map(level => level[..]))
+  match trial {
+    :example(scenario) => tab.click(button_for(scenario))
+    :level(level) => {
+      tab.type("9:00 AM tomorrow", in_meters(level))
+      tab.press("enter")
+    }
+  }
+
+  tab.close()
+  wait(1h * hours)
+  later = open_tab("/")
+  if not later.is_visible("Go back to the real forecast") { return }
+  (advice, warnings) = (later.texts(css(".trial .real")), later.texts(css(".trial .overtaken")))
+  later.click("Go back to the real forecast")
+  expect advice == ["Going by the real forecast: {headline(later)}"]
+  expect warnings == later.texts(css(".banner .overtaken"))
 }
 
 test "answers that were written over the example's aren't erased without asking" {

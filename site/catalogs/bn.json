@@ -28,6 +28,7 @@
   "site/src/views/banner.Say.only_the_walk: That leaves time only for the walk. Take everyone, and leave the rest.": "এখন শুধু হেঁটে যাওয়ার সময়টুকু আছে। সবাইকে সঙ্গে নিন, বাকি সব থাক।",
   "site/src/views/banner.Say.ordered: An official evacuation order overrides any plan. Take everyone to the shelter, and leave the rest. Call 999 if you need rescue.": "সরে যাওয়ার সরকারি নির্দেশ সব পরিকল্পনার ওপরে। সবাইকে নিয়ে আশ্রয়কেন্দ্রে যান, বাকি সব থাক। উদ্ধার দরকার হলে ৯৯৯-এ ফোন করুন।",
   "site/src/views/banner.Say.people_first: There isn't the time or the help for a separate trip with those who can't walk alone. Go together, and ask your neighbors to help.": "যাঁরা একা হাঁটতে পারেন না, তাঁদের আলাদা করে পৌঁছে দেওয়ার মতো সময় বা লোক নেই। সবাই একসঙ্গে যান, আর প্রতিবেশীদের সাহায্য চান।",
+  "site/src/views/banner.Say.really: Going by the real forecast: {advice}": "আসল পূর্বাভাস অনুযায়ী: {advice}",
   "site/src/views/banner.Say.run_out: This forecast has run out": "এই পূর্বাভাসের মেয়াদ শেষ",
   "site/src/views/banner.Say.stay: You can stay for now": "আপাতত বাড়িতে থাকতে পারেন",
   "site/src/views/banner.Say.time_left: {duration} from now": "আর {duration} বাকি",

@@ -37,13 +37,16 @@ pub live is_unreadable = @store.is_unreadable
 // The device's clock may have been set back since the forecast was entered.
 pub live now = max(clock.now, @forecast.start)
 
-pub live situation = Situation {
-  household: @household,
-  forecast: @forecast,
-  now: @now,
-  is_ordered: @is_ordered,
+pub fn situation_under(outlook: Forecast) -> Situation {
+  Situation {
+    household: @household,
+    forecast: outlook,
+    now: max(clock.now, outlook.start),
+    is_ordered: @is_ordered,
+  }
 }
 
+pub live situation = situation_under(@forecast)
 pub live cutoffs = @situation.cutoffs()
 pub live advice = @situation.advice()
 pub live plan = plan_for(@situation)

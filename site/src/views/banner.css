@@ -24,6 +24,8 @@ p { margin: 0.25rem 0 0 }
 
 .caution { font-weight: 700 }
 
+.real { font-size: 1.25rem; font-weight: 700 }
+
 /* It has to stand out on a banner of any color, even the green one that says to stay. */
 .overtaken {
   margin-block: 0.5rem;

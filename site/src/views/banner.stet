@@ -2,12 +2,12 @@
 import icons { Icon }
 import messages
 import ../clock
-import ../rules/advice { Advice, Reason }
+import ../rules/advice { Advice, Reason, Situation }
 import ../rules/cutoffs { way_out }
 import ../rules/forecast { minutes_a_day }
 import ../rules/memory { Place }
 import ../rules/plan { Plan }
-import ../rules/recall { Recall }
+import ../rules/recall { Recall, recalls }
 import ../state
 import ../words
 
@@ -33,6 +33,7 @@ table Say                               | text: Literal? {
   first(name: Text)                     | `Next task: {name}.`
   left_out(count: Int)                  | `{count, plural, one {There's no safe time for # task.} other {There's no safe time for # tasks.}}`
   is_old                                | `This forecast is more than a day old. Get a newer one if you can.`
+  really(advice: Text)                  | `Going by the real forecast: {advice}`
 }
 
 Say is translated
@@ -60,6 +61,12 @@ pub view Banner() {
       <p class="countdown">{say(:time_left(words.duration(time - state.now)))}</p>
     }
   </section>
+}
+
+// A trial may be left on and forgotten, so this stays in sight beside it.
+pub view RealAdvice(situation: Situation) {
+  <p class="real">{say(:really(headline(situation.advice())))}</p>
+  for recall in recalls(situation) key recall.errand.chore.id { <RecallNote recall={recall}/> }
 }
 
 view RecallNote(recall: Recall) {

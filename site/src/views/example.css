@@ -12,6 +12,6 @@
 
 .trial { background: color-mix(in srgb, var(--path) 22%, transparent); font-weight: 600 }
 
-p { flex: 1 1 18rem; margin: 0 }
+p, .words { flex: 1 1 18rem; margin: 0 }
 
 .example button { color: var(--primary-foreground); background: var(--primary) }

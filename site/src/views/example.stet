@@ -3,6 +3,7 @@ import messages
 import widgets/dialog
 import ../state
 import ../words
+import ./banner { RealAdvice }
 
 table Say             | text: Literal? {
   example_family      | `This is an example family. Tell the page how high past floods came at your home, and it says what a forecast means for you.`
@@ -43,7 +44,10 @@ pub view ExampleNotice(on.start) {
 view ForecastSource() {
   match state.entered {
     some(entered) if entered != state.forecast => <div class="example trial">
-      <p>{say(:trial)}</p>
+      <div class="words">
+        <p>{say(:trial)}</p>
+        <RealAdvice situation={state.situation_under(entered)}/>
+      </div>
       <button type="button" on.click={state.try_forecast(entered)}>{say(:go_back)}</button>
     </div>
     some(entered) => <div class="example">

@@ -129,6 +129,23 @@ test "a crew that's still out when a forecast ends isn't forgotten by the next o
     == ["Warn Rahima ({cattle}). Tell them to stop, and to get to safe ground now."]
 }
 
+// Shows an example as if it had been chosen on March 21, and the clock had then lost twenty days.
+fn open_with_clock_behind(example: Str) -> BrowserTab {
+  tab = open_tab("/")
+  tab.click(example)
+  saved = tab.stored(:local, "flood-adviser") else panic("nothing was saved")
+  tab.store(:local, "flood-adviser", saved.replace("30064860", "30093660"))
+  tab
+}
+
+test "a phone whose clock has been reset doesn't promise time that may have gone" {
+  tab = open_with_clock_behind(each("Worse than 2019", "Ordinary rains"))
+  expect headline(tab) == "No safe time can be given yet" and tab.count(css(".countdown")) == 0
+  expect reason(tab).contains("This device's clock is earlier than the forecast")
+  tab.click(order_switch)
+  expect headline(tab) == "Leave now"
+}
+
 test "every screen fits a small phone" {
   tab = open_tab("/")
   tab.resize(340, 700)

@@ -38,12 +38,7 @@ pub live is_unreadable = @store.is_unreadable
 pub live now = max(clock.now, @forecast.start)
 
 pub fn situation_under(outlook: Forecast) -> Situation {
-  Situation {
-    household: @household,
-    forecast: outlook,
-    now: max(clock.now, outlook.start),
-    is_ordered: @is_ordered,
-  }
+  Situation(@household, outlook, clock.now, @is_ordered)
 }
 
 pub live situation = situation_under(@forecast)

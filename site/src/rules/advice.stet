@@ -11,6 +11,22 @@ import ./search
 pub data Situation { household: Household, forecast: Forecast, now: Int, is_ordered: Bool }
   where forecast.start <= now
 
+// The device's clock may have been set back since the forecast was entered.
+pub fn Situation.new(
+  household: Household,
+  forecast: Forecast,
+  clock: Int,
+  is_ordered: Bool,
+) -> Situation {
+  claim result.household == household and result.forecast == forecast
+  claim result.is_ordered == is_ordered
+
+  // A family is told that it can wait only if the advice goes by the time that the clock gives.
+  claim if result.advice() is :leave_by(_) | :stay { result.now == clock }
+
+  Situation { household, forecast, now: max(clock, forecast.start), is_ordered }
+}
+
 pub type Reason =
   | ordered
   | under_water(Place)  // The way out may be cut here already.

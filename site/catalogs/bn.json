@@ -34,6 +34,7 @@
   "site/src/views/banner.Say.time_left: {duration} from now": "আর {duration} বাকি",
   "site/src/views/banner.Say.under_water: Your {place, select, path {path} yard {yard} other {floor}} may be under water already. Don't wade through moving water. Go by boat, or call 999 for rescue.": "আপনার {place, select, path {পথ} yard {উঠান} other {ঘরের মেঝে}} হয়তো এর মধ্যেই ডুবে গেছে। স্রোতের পানিতে হাঁটবেন না। নৌকায় যান, অথবা উদ্ধারের জন্য ৯৯৯-এ ফোন করুন।",
   "site/src/views/banner.Say.warn: Warn {crew} ({name}).": "{crew}-কে সতর্ক করুন ({name})।",
+  "site/src/views/banner.Say.wrong_clock: This device's clock is earlier than the forecast, so it can't tell how much time is left. Correct its date and time, or enter a new forecast. If the water is rising, don't wait.": "এই যন্ত্রের ঘড়ি পূর্বাভাসের সময়ের চেয়ে পিছিয়ে আছে, তাই কত সময় বাকি তা বলা যাচ্ছে না। ঘড়ির তারিখ ও সময় ঠিক করুন, অথবা নতুন পূর্বাভাস লিখুন। পানি বাড়তে থাকলে দেরি করবেন না।",
   "site/src/views/chore_form.Say.cancel: Cancel": "বাতিল",
   "site/src/views/chore_form.Say.hands: Helpers needed at once": "একসঙ্গে কতজন লাগবে",
   "site/src/views/chore_form.Say.kind: What is being moved?": "কাকে বা কী সরাতে হবে?",

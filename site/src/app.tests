@@ -1,5 +1,5 @@
 import test_tabs { BrowserTab, css, open_blank_tab, open_tab, wait }
-import ./helpers { enter_levels, go_to, headline, order_switch, reason }
+import ./helpers { big_flood, enter_forecast, enter_levels, go_to, headline, order_switch, reason }
 
 with test_tabs
 
@@ -144,6 +144,9 @@ test "a phone whose clock has been reset doesn't promise time that may have gone
   expect reason(tab).contains("This device's clock is earlier than the forecast")
   tab.click(order_switch)
   expect headline(tab) == "Leave now"
+  tab.click(order_switch)
+  enter_forecast(tab, big_flood)
+  expect headline(tab) == "Leave by 7:35 PM today"
 }
 
 test "every screen fits a small phone" {

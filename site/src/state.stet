@@ -34,11 +34,10 @@ pub live is_example_family = @store.value.is_example_family
 pub live has_changed_example = @household != @first_visit.household
 pub live is_unreadable = @store.is_unreadable
 
-// The device's clock may have been set back since the forecast was entered.
-pub live now = max(clock.now, @forecast.start)
+pub live now = clock.now
 
 pub fn situation_under(outlook: Forecast) -> Situation {
-  Situation(@household, outlook, clock.now, @is_ordered)
+  Situation(@household, outlook, @now, @is_ordered)
 }
 
 pub live situation = situation_under(@forecast)

@@ -7,11 +7,15 @@ import ./memory { Memory, Place, ground_of }
 import ./schedule { Schedule, Slot }
 import ./search
 
-// `is_ordered` says whether there's an official order to evacuate.
-pub data Situation { household: Household, forecast: Forecast, now: Int, is_ordered: Bool }
-  where forecast.start <= now
+pub data Situation {
+  household: Household,
+  forecast: Forecast,
+  now: Int,
+  is_ordered: Bool,               // There's an official order to evacuate.
+  is_clock_behind: Bool = false,  // The time isn't known, and `now` is only the earliest it can be.
+} where forecast.start <= now
 
-// The device's clock may have been set back since the forecast was entered.
+// A phone that has run flat may wake with its clock set back to before the forecast.
 pub fn Situation.new(
   household: Household,
   forecast: Forecast,
@@ -23,8 +27,10 @@ pub fn Situation.new(
 
   // A family is told that it can wait only if the advice goes by the time that the clock gives.
   claim if result.advice() is :leave_by(_) | :stay { result.now == clock }
+  claim result.is_clock_behind == (clock < forecast.start)
 
-  Situation { household, forecast, now: max(clock, forecast.start), is_ordered }
+  is_clock_behind = clock < forecast.start
+  Situation { household, forecast, now: max(clock, forecast.start), is_ordered, is_clock_behind }
 }
 
 pub type Reason =
@@ -33,6 +39,7 @@ pub type Reason =
   | no_time(Place)      // It could be cut here too soon for anything but the walk.
   | people_first        // There's no time or no crew for a separate trip with those who need help.
   | no_memory(Place)    // Nothing is known of this place, so no later time is safe.
+  | wrong_clock         // Nor is one when the time isn't known.
 
 pub type Advice = leave_now(Reason) | leave_by(Int) | stay | needs_new_forecast
 
@@ -65,7 +72,7 @@ pub fn Situation.advice(self) -> Advice {
   claim @is_ordered == (result == :leave_now(:ordered))
 
   // Otherwise the family has until the last departure, if that leaves time to move its people.
-  claim if not @is_ordered {
+  claim if not @is_ordered and not @is_clock_behind {
     if @cutoffs().last_departure() is some(last) {
       if @has_time_until(last) { result == :leave_by(last) } else { result is :leave_now(_) }
     } else {
@@ -73,10 +80,17 @@ pub fn Situation.advice(self) -> Advice {
     }
   }
 
+  claim if @is_clock_behind { result is :leave_now(_) } else { result != :leave_now(:wrong_clock) }
+
   if @is_ordered { return :leave_now(:ordered) }
   times = @cutoffs()
-  if times.last_departure() is some(last) {
-    if @has_time_until(last) { :leave_by(last) } else { :leave_now(@reason_to_hurry(times)) }
+  departure = times.last_departure()
+  if departure is some(last) and not @has_time_until(last) {
+    :leave_now(@reason_to_hurry(times))
+  } else if @is_clock_behind {
+    :leave_now(:wrong_clock)
+  } else if departure is some(last) {
+    :leave_by(last)
   } else if @now > @forecast.end() {
     :needs_new_forecast
   } else {
@@ -95,7 +109,7 @@ fn Situation.has_time_until(self, departure: Int) -> Bool {
 
 // What's known about the water comes before what's missing from the memories.
 fn Situation.reason_to_hurry(self, times: Cutoffs) -> Reason {
-  claim result != :ordered
+  claim result is not :ordered | :wrong_clock
   claim if result is :under_water(place) {
     place != :field and @remembers(place) and is_no_later(times.of_place(place), @now)
   }
@@ -134,6 +148,7 @@ pub proof fn higher_never_leaves_later(higher: Situation, lower: Situation) {
   require is_at_least(higher.forecast, lower.forecast)
   require identical(higher.household, lower.household)
   require higher.now == lower.now and higher.is_ordered == lower.is_ordered
+  require higher.is_clock_behind == lower.is_clock_behind
 
   claim is_no_later(higher.advice().departure(higher.now), lower.advice().departure(lower.now))
 
@@ -164,7 +179,7 @@ spec fn is_way_out_threatened(situation: Situation, time: Int) -> Bool {
 }
 
 // A family isn't hurried for nothing. The water could come within an hour of its reaching the
-// shelter, unless it's leaving for an order or for its people's sake.
+// shelter, unless it's leaving for an order, for its people's sake or because the time isn't known.
 pub proof fn leaves_no_sooner_than_needed(situation: Situation) {
   spec margin = situation.household.walk_minutes + 60
   claim if situation.advice() is :leave_by(time) {

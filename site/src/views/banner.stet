@@ -24,6 +24,7 @@ table Say                               | text: Literal? {
   only_the_walk                         | `That leaves time only for the walk. Take everyone, and leave the rest.`
   people_first                          | `There isn't the time or the help for a separate trip with those who can't walk alone. Go together, and ask your neighbors to help.`
   no_memory(place: Place)               | `Under Memories, say how high a past flood came on your {place, select, path {path} yard {yard} other {floor}}. Until then, it could go under at any level. If the water is rising, don't wait.`
+  wrong_clock                           | `This device's clock is earlier than the forecast, so it can't tell how much time is left. Correct its date and time, or enter a new forecast. If the water is rising, don't wait.`
   allows_for(walk: Text)                | `This allows {walk} for the walk to the shelter, and an hour to spare.`
   cut_off                               | `The floor should stay dry, but anyone who stays could be cut off.`
   dry_until(when: Text)                 | `Your path, yard and floor should stay dry until the forecast ends, at {when}.`
@@ -89,6 +90,7 @@ fn is_beyond_forecast(advice: Advice) -> Bool {
 
 table tone(advice: Advice) -> Literal {
   :leave_now(:no_memory(_)) => "unsure"
+  :leave_now(:wrong_clock)  => "unsure"
   :needs_new_forecast       => "unsure"
   :leave_now(_)             => "urgent"
   :leave_by(_)              => "soon"
@@ -97,7 +99,7 @@ table tone(advice: Advice) -> Literal {
 
 fn sign(advice: Advice) -> icons.Drawing {
   match advice {
-    :leave_now(:no_memory(_)) | :needs_new_forecast => icons.circle_question_mark
+    :leave_now(:no_memory(_) | :wrong_clock) | :needs_new_forecast => icons.circle_question_mark
     :leave_now(_) => icons.siren
     :leave_by(_) => icons.footprints
     :stay => icons.house
@@ -106,7 +108,7 @@ fn sign(advice: Advice) -> icons.Drawing {
 
 fn headline(advice: Advice) -> Text {
   say(match advice {
-    :leave_now(:no_memory(_)) => :no_safe_time
+    :leave_now(:no_memory(_) | :wrong_clock) => :no_safe_time
     :leave_now(_) => :leave_now
     :leave_by(time) => :leave_by(words.when(time, state.now))
     :stay => :stay
@@ -122,6 +124,7 @@ fn explanation(advice: Advice) -> List<Text> {
     :leave_now(:no_time(place)) => [threat_to(place), say(:only_the_walk)]
     :leave_now(:people_first) => [threat_to_way_out(), say(:people_first)]
     :leave_now(:no_memory(place)) => [say(:no_memory(place))]
+    :leave_now(:wrong_clock) => [say(:wrong_clock)]
     :leave_by(_) => reasons_for_departure()
     :stay => [say(:dry_until(end))]
     :needs_new_forecast => [say(:ended(end))]

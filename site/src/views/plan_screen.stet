@@ -26,7 +26,7 @@ table Say                     | text: Literal? {
 Say is translated
 
 pub view PlanScreen() {
-  live errands = state.household.errands(state.now)
+  live errands = state.household.errands(state.situation.now)
 
   if state.plan is some(plan) { <Timeline plan={plan}/> }
   <div class="sides">

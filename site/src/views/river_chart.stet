@@ -117,7 +117,7 @@ view Axes(levels: Scale, times: Scale) {
   <text class="danger-label" x={right - 14.0} y={danger + 13.0} text-anchor="end">
     {say(:danger)}
   </text>
-  if state.now <= times.high {
+  if times.low <= state.now <= times.high {
     <line class="now" x1={times.at(state.now)} x2={times.at(state.now)} y1={levels.to} y2={bottom}/>
   }
 }

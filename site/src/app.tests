@@ -95,6 +95,21 @@ test "the advice warns of a task that's overtaken, on every screen, until it's s
   ]
 }
 
+test "a crew in the field is still warned after its task or the list of helpers is edited" {
+  tab = open_tab("/")
+  go_to(tab, "Plan")
+  tab.click("Start: Bring in the water pump")
+  go_to(tab, "Family")
+  tab.click("Change: Bring in the water pump")
+  tab.type("Helpers needed at once", "3")
+  tab.click("Save")
+  tab.click(order_switch)
+  stop = "(Bring in the water pump). Tell them to stop, and to get to safe ground now."
+  expect warnings(tab) == ["Warn Karim and Sumon {stop}"]
+  tab.click("Remove Karim")
+  expect warnings(tab) == ["Warn Sumon {stop}"]
+}
+
 test "a family that can stay is still warned about a crew that's late in the field" {
   // The field is cut after 30 hours.
   tab = open_tab("/")

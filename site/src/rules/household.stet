@@ -41,19 +41,31 @@ fn Household.new_id(edit self) -> Int {
   @next_id - 1
 }
 
+// Whether all of these helpers are listed just as they were. A crew that's out has to stay in sight
+// to be warned, so no edit of the lists may bring one back.
+spec fn Household.keeps(self, helpers: [Helper]) -> Bool {
+  every helper in helpers { @helpers.has(helper) }
+}
+
 pub fn Household.add_helper(edit self, name: Str) {
+  claim @keeps(old @helpers)
+
   id = @new_id()
   @helpers.push(Helper { id, name })
 }
 
 // A chore that loses one of its crew goes back to waiting.
 pub fn Household.remove_helper(edit self, id: Int) {
+  claim @keeps((old @helpers).filter(helper => helper.id != id))
+
   if @helpers.first_where(helper => helper.id == id)?.duty is some(duty) { @stop(duty.chore_id) }
   @helpers.retain(helper => helper.id != id)
 }
 
 // Replaces the chore that has this one's id, or else adds it under a new id.
 pub fn Household.save_chore(edit self, chore: Chore) {
+  claim @keeps(old @helpers)
+
   if @chores.find_where(other => other.id == chore.id) is some(position) {
     if chore.hands != @chores[position].hands { @stop(chore.id) }
     @chores[position] = Chore { ..chore, is_done: @chores[position].is_done }
@@ -64,6 +76,8 @@ pub fn Household.save_chore(edit self, chore: Chore) {
 }
 
 pub fn Household.remove_chore(edit self, id: Int) {
+  claim @keeps((old @helpers).filter(helper => not helper.is_on(id)))
+
   @stop(id)
   @chores.retain(chore => chore.id != id)
 }
@@ -104,12 +118,16 @@ pub fn Household.start(edit self, chore_id: Int, crew: [Int], now: Minute) {
 }
 
 pub fn Household.stop(edit self, chore_id: Int) {
+  claim @keeps((old @helpers).filter(helper => not helper.is_on(chore_id)))
+
   for edit helper in @helpers {
     if helper.is_on(chore_id) { helper.duty = none }
   }
 }
 
 pub fn Household.set_done(edit self, chore_id: Int, is_done: Bool) {
+  claim @keeps((old @helpers).filter(helper => not helper.is_on(chore_id)))
+
   @stop(chore_id)
   for edit chore in @chores {
     if chore.id == chore_id { chore.is_done = is_done }

@@ -189,7 +189,8 @@ test "two tabs that work on the plan at once both have their say" {
   expect first.texts(css(".errands .who")) == ["Under way since 9:00 AM · Karim and Sumon"]
   expect first.texts(css(".agenda .who"))[0] == "10:00 AM to 12:00 PM · Karim"
   second.click("Remove Karim")
-  expect first.count(css(".errands")) == 0 and headline(first) == "Leave now"
+  expect first.texts(css(".errands .who")) == ["Under way since 9:00 AM · Sumon"]
+  expect headline(first) == "Leave now"
 }
 
 test "the same advice is given in Bangla, which takes Bengali digits too" {

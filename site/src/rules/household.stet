@@ -54,11 +54,10 @@ pub fn Household.add_helper(edit self, name: Str) {
   @helpers.push(Helper { id, name })
 }
 
-// A chore that loses one of its crew goes back to waiting.
+// A chore goes back to waiting if this was the last of its crew.
 pub fn Household.remove_helper(edit self, id: Int) {
   claim @keeps((old @helpers).filter(helper => helper.id != id))
 
-  if @helpers.first_where(helper => helper.id == id)?.duty is some(duty) { @stop(duty.chore_id) }
   @helpers.retain(helper => helper.id != id)
 }
 
@@ -67,7 +66,6 @@ pub fn Household.save_chore(edit self, chore: Chore) {
   claim @keeps(old @helpers)
 
   if @chores.find_where(other => other.id == chore.id) is some(position) {
-    if chore.hands != @chores[position].hands { @stop(chore.id) }
     @chores[position] = Chore { ..chore, is_done: @chores[position].is_done }
   } else {
     id = @new_id()

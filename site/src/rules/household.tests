@@ -52,11 +52,13 @@ test "a chore can't start twice, or with a helper who is busy" {
   expect household == before
 }
 
-test "removing one of a crew frees the other, and the chore waits again" {
+test "removing one of a crew leaves the other out, and the chore waits once both have gone" {
   var household = family()
   household.start(pump, [amina, babul], 100)
   household.remove_helper(amina)
-  expect household.free_from(100) == [100] and waiting_names(household) == ["Cow", "Pump"]
+  expect household.free_from(100) == [160] and waiting_names(household) == ["Cow"]
+  household.remove_helper(babul)
+  expect waiting_names(household) == ["Cow", "Pump"]
 }
 
 test "removing a chore frees its crew" {

@@ -157,7 +157,6 @@ fn take_step(edit situation: Situation, edit diary: Diary, step: Step) {
     :set_hands(choice, hands) => {
       chore = pick(household.chores, choice) else return
       household.save_chore(Chore { ..chore, hands, is_done: false })
-      if hands != chore.hands { diary.call_off(chore.id) }
     }
     :remove_chore(choice) => {
       chore = pick(household.chores, choice) else return
@@ -168,9 +167,7 @@ fn take_step(edit situation: Situation, edit diary: Diary, step: Step) {
     :remove_helper(choice) => {
       helper = pick(household.helpers, choice) else return
       household.remove_helper(helper.id)
-      if diary.out.first_where(((id, _)) => id == helper.id) is some((_, chore_id)) {
-        diary.call_off(chore_id)
-      }
+      diary.out.retain(((id, _)) => id != helper.id)
     }
     :add_helper => household.add_helper("Neighbor")
     :pass(length) => situation.now += length * 5

@@ -1,5 +1,5 @@
 import test_tabs { BrowserTab, css, open_tab, role, wait }
-import ../helpers { enter_levels, headline, reason }
+import ../helpers { big_flood, enter_forecast, enter_levels, headline, reason }
 
 with test_tabs
 
@@ -34,6 +34,18 @@ test "correcting a level upward brings the departure forward" {
   tab.type("9:00 AM tomorrow", "20.44")
   tab.press("enter")
   expect headline(tab) == "Leave by 4:35 PM today"
+}
+
+test "a higher forecast that's measured a little later doesn't put off the departure" {
+  // The river rises 1 cm in 20 minutes, so both have it on the path at 9:20 PM.
+  tab = open_tab("/")
+  enter_forecast(tab, big_flood)
+  expect headline(tab) == "Leave by 7:35 PM today"
+  wait(20m)
+  tab.click("Enter a new forecast")
+  tab.type("Measured at", "2027-03-01T09:20")
+  enter_levels(tab, ["19.49", "20.21", "20.9", "21.2"])
+  expect headline(tab) == "Leave by 7:35 PM today"
 }
 
 test "a level that's blank, mistyped or off the gauge changes nothing" {

@@ -1,7 +1,7 @@
 // Decides whether and when the family should leave.
 import ./chore { Chore }
 import ./cutoffs { Cutoffs, is_dry_until, spare_minutes, way_out }
-import ./forecast { Forecast, is_at_least, is_no_later }
+import ./forecast { Forecast, is_at_least, is_no_later, is_raised }
 import ./household { Household }
 import ./memory { Memory, Place, ground_of }
 import ./schedule { Schedule, Slot }
@@ -153,6 +153,20 @@ pub proof fn higher_never_leaves_later(higher: Situation, lower: Situation) {
   claim is_no_later(higher.advice().departure(higher.now), lower.advice().departure(lower.now))
 
   cutoffs.higher_cuts_off_no_later(higher.household, higher.forecast, lower.forecast)
+}
+
+// Nor does a higher one that's measured later. If the older one's water was due before the newer
+// one starts, it may have come and gone, so that's left out.
+pub proof fn raised_never_leaves_later(newer: Situation, older: Situation) {
+  require is_raised(newer.forecast, older.forecast)
+  require is_no_later(newer.forecast.start, older.cutoffs().of_route(way_out))
+  require identical(newer.household, older.household)
+  require newer.now == older.now and newer.is_ordered == older.is_ordered
+  require newer.is_clock_behind == older.is_clock_behind
+
+  claim is_no_later(newer.advice().departure(newer.now), older.advice().departure(older.now))
+
+  cutoffs.raised_cuts_off_no_later(newer.household, newer.forecast, older.forecast)
 }
 
 // A family that's told that it can wait isn't trapped by doing so. The floor, the yard and the path

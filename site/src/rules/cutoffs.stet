@@ -1,7 +1,8 @@
 // When each place could go under, and the deadlines that follow from that.
 import ./chore { Route }
 import ./forecast {
-  Forecast, days_ahead, is_at_least, is_no_later, lowest_level, minutes_a_day, quarter_hour,
+  Forecast, days_ahead, is_at_least, is_no_later, is_raised, lowest_level, minutes_a_day,
+  quarter_hour,
 }
 import ./household { Household }
 import ./memory { Memory, Place, ground_of, is_possible }
@@ -132,4 +133,18 @@ pub proof fn higher_cuts_off_no_later(household: Household, higher: Forecast, lo
   forecast.higher_floods_no_later(higher, lower, ground_of(household.memories, :path).lowest)
   forecast.higher_floods_no_later(higher, lower, ground_of(household.memories, :yard).lowest)
   forecast.higher_floods_no_later(higher, lower, ground_of(household.memories, :floor).lowest)
+}
+
+pub proof fn raised_cuts_off_no_later(household: Household, newer: Forecast, older: Forecast) {
+  require is_raised(newer, older)
+  require is_no_later(newer.start, Cutoffs(household, older).of_route(way_out))
+
+  claim is_no_later(
+    Cutoffs(household, newer).last_departure(),
+    Cutoffs(household, older).last_departure(),
+  )
+
+  forecast.raised_floods_no_later(newer, older, ground_of(household.memories, :path).lowest)
+  forecast.raised_floods_no_later(newer, older, ground_of(household.memories, :yard).lowest)
+  forecast.raised_floods_no_later(newer, older, ground_of(household.memories, :floor).lowest)
 }

@@ -100,6 +100,24 @@ pub proof fn higher_floods_no_later(higher: Forecast, lower: Forecast, ground: I
   }
 }
 
+// Whether `newer` starts no sooner than `older`, and is at least as high wherever they overlap.
+pub spec fn is_raised(newer: Forecast, older: Forecast) -> Bool {
+  older.start <= newer.start
+    and every time in newer.start..=older.end() { newer.level_at(time) >= older.level_at(time) }
+}
+
+pub proof fn raised_floods_no_later(newer: Forecast, older: Forecast, ground: Int) {
+  require is_raised(newer, older) and is_no_later(newer.start, older.floods_at(ground))
+
+  claim is_no_later(newer.floods_at(ground), older.floods_at(ground))
+
+  // The newer river is above the ground too, at the minute when the older one first is.
+  if older.first_minute_above(ground) is some(time) {
+    prove newer.level_at(time) > ground
+    prove is_no_later(newer.first_minute_above(ground), time)
+  }
+}
+
 // The level is the one that was entered on each day, and lies between two days' in the meantime.
 pub proof fn follows_the_levels(forecast: Forecast, day: Int, minutes: Int) {
   require 0 <= day < days_ahead and 0 <= minutes <= minutes_a_day

@@ -50,7 +50,9 @@ pub fn Forecast.floods_at(self, ground: Int) -> Int? {
   }
 
   first_wet = try @first_minute_above(ground)
-  @start + max(first_wet - @start - 1, 0) / quarter_hour * quarter_hour
+
+  // These are the clock's quarter hours, so that every forecast is rounded alike.
+  max((first_wet - 1) / quarter_hour * quarter_hour, @start)
 }
 
 fn Forecast.first_minute_above(self, ground: Int) -> Int? {

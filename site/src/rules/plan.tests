@@ -97,6 +97,23 @@ test "a lone helper gives up a chore only when there's no time for it" (jobs: Jo
   expect plan_of(situation).left_out == expected
 }
 
+test "a belonging isn't given up when it would fit in another order" {
+  // Two helpers have 240 minutes each, which is just enough if one of them takes the long chore.
+  var situation = with_jobs([(:in_house, 12, 1), (:in_house, 12, 1), (:in_house, 24, 1)], 2)
+  situation.now = 260
+  expect plan_of(situation).left_out.is_empty()
+
+  // The example family has time for its straw, which is the last of six chores that it can reach.
+  expect names(plan_of(sample_situation(:big, now: 7 * hour)).left_out) == ["cattle", "pump"]
+}
+
+test "many belongings are also tried with the longest first" {
+  jobs: Jobs = List.filled(6, (:in_house, 4, 1))
+  var situation = with_jobs(jobs + [(:in_house, 24, 1)], 2)
+  situation.now = 260
+  expect plan_of(situation).left_out.is_empty()
+}
+
 test "trips that fit only in another order are planned in it, ahead of any belongings" {
   // There are two hours until the time to leave.
   var situation = sample_situation(:severe, now: 380)

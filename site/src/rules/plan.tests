@@ -97,6 +97,46 @@ test "a lone helper gives up a chore only when there's no time for it" (jobs: Jo
   expect plan_of(situation).left_out == expected
 }
 
+// Whether up to three helpers can end these chores in time. It tries each chore next with each
+// crew, and uses none of the real search.
+fn can_be_done(chores: [Chore], free_from: [Int], departure: Int) -> Bool {
+  if chores.is_empty() { return true }
+  crews: List<List<Int>> = [[0], [1], [2], [0, 1], [0, 2], [1, 2], [0, 1, 2]]
+  for chore in chores {
+    for crew in crews.filter(it => it.size == chore.hands and it.all(at => at < free_from.size)) {
+      end = (crew.map(helper => free_from[helper]).max() else 0) + chore.minutes
+      if end > if chore.route.places.has(:field) { 90 } else { departure } { continue }
+      free_next =
+        List.filled_by(free_from.size, at => if crew.has(at) { end } else { free_from[at] })
+      if can_be_done(chores.filter(it => it.id != chore.id), free_next, departure) { return true }
+    }
+  }
+
+  false
+}
+
+type Short = Int where 1 <= it <= 9
+type Few = List<(Route, Short, Crew)> where it.size <= 6
+
+test "of up to six belongings, one is given up only if it can't be fitted in with those above it" (
+  jobs: Few,
+  helpers: Crew,
+  spare: Short,
+) {
+  // A longer walk leaves from 180 to 260 minutes until the time to leave.
+  var situation =
+    with_jobs(jobs.map(((route, length, hands)) => (route, Length(length), hands)), helpers)
+  departure = 170 + spare * 10
+  situation.household.walk_minutes = 540 - departure
+  var kept = List<Chore>(), given_up = List<Chore>()
+  for chore in situation.household.chores {
+    fits = can_be_done(kept + [chore], List.filled(helpers, 0), departure)
+    if fits { kept.push(chore) } else { given_up.push(chore) }
+  }
+
+  expect plan_of(situation).left_out == given_up
+}
+
 test "a belonging isn't given up when it would fit in another order" {
   // Two helpers have 240 minutes each, which is just enough if one of them takes the long chore.
   var situation = with_jobs([(:in_house, 12, 1), (:in_house, 12, 1), (:in_house, 24, 1)], 2)

@@ -100,7 +100,7 @@ pub fn Situation.advice(self) -> Advice {
 
 // A way to move all the people who need help by then, if they go first.
 pub fn Situation.trips_by(self, departure: Int) -> Schedule? {
-  search.finish_by(@people(), @household.free_from(@now), departure)
+  search.finish_by(@people(), @household.free_from(@now), _ => departure)
 }
 
 fn Situation.has_time_until(self, departure: Int) -> Bool {
@@ -217,7 +217,7 @@ pub proof fn leaves_together_only_if_it_must(situation: Situation, way: List<Slo
   spec free_from = situation.household.free_from(situation.now)
   claim situation.cutoffs().last_departure() is some(last)
     and situation.now < last
-    and not search.is_way(way, situation.people(), free_from, last)
+    and not search.is_way(way, situation.people(), free_from, _ => last)
 }
 
 // No family is told to stay through a river that has wet its path, yard or floor before.

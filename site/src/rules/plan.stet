@@ -6,6 +6,7 @@ import ./forecast { is_no_later }
 import ./household { Household }
 import ./memory { Place }
 import ./schedule { Schedule, Slot, lay_out }
+import ./search
 
 pub data Plan {
   schedule: Schedule,
@@ -54,11 +55,19 @@ pub fn plan_for(situation: Situation) -> Plan? {
   schedule = fit_in(trips, at_risk.filter(chore => chore.kind != :person), times)
   planned = chores_in(schedule)
   prove every chore in planned { at_risk.has(chore) }
-  Plan {
-    schedule,
-    left_out: at_risk.filter(chore => not planned.has(chore)),
-    can_wait: waiting.filter(chore => times.deadline(chore.route) is none),
+  left_out = at_risk.filter(chore => not planned.has(chore))
+  can_wait = waiting.filter(chore => times.deadline(chore.route) is none)
+
+  // The chores at risk are split between the first two lists, and the third has the rest.
+  prove every chore: Chore {
+    Int(planned.has(chore)) + Int(left_out.has(chore)) == Int(at_risk.has(chore))
   }
+
+  prove every chore: Chore {
+    Int(at_risk.has(chore)) + Int(can_wait.has(chore)) == Int(situation.household.is_waiting(chore))
+  }
+
+  Plan { schedule, left_out, can_wait }
 }
 
 spec fn is_sound(plan: Plan, situation: Situation) -> Bool {
@@ -82,9 +91,7 @@ spec fn is_on_time(schedule: Schedule, times: Cutoffs) -> Bool {
   }
 }
 
-fn is_late(slot: Slot, times: Cutoffs) -> Bool {
-  times.deadline(slot.chore.route) is some(deadline) and slot.end() > deadline
-}
+fn due(chore: Chore, times: Cutoffs) -> Int { times.deadline(chore.route) else Int.max_value() }
 
 // Offers each chore a place in turn, so one that matters less never pushes out one that matters
 // more.
@@ -102,21 +109,32 @@ fn fit_in(base: Schedule, chores: [Chore], times: Cutoffs) -> Schedule {
 }
 
 // Whatever is due soonest goes first. That can leave helpers idle as they wait for a crew, so if it
-// runs late, the new chore may still fit into a gap in the old order.
+// runs late, the new chore may still fit into a gap in the old order, or in some other order.
 fn with_chore(schedule: Schedule, chore: Chore, times: Cutoffs) -> Schedule? {
   claim if result is some(larger) {
     adds_only_it = is_permutation(chores_in(larger), chores_in(schedule) + [chore])
     adds_only_it and is_on_time(larger, times) and larger.free_from == schedule.free_from
   }
 
-  old_order = chores_in(schedule) + [chore]
-  by_deadline = old_order.sorted_by(it => times.deadline(it.route) else Int.max_value())
-  for order in [by_deadline, old_order] {
-    larger = try lay_out(order, schedule.free_from)
-    if not larger.slots.any(slot => is_late(slot, times)) { return larger }
+  // It's given up only when there's no way to fit it in with the others, with any crews.
+  claim if result is none {
+    every way: List<Slot> {
+      not search.is_way(
+        way,
+        chores_in(schedule) + [chore],
+        schedule.free_from,
+        it => due(it, times),
+      )
+    }
   }
 
-  none
+  old_order = chores_in(schedule) + [chore]
+  by_deadline = old_order.sorted_by(it => due(it, times))
+  if lay_out(by_deadline, schedule.free_from) is some(larger) {
+    if larger.slots.all(slot => slot.end() <= due(slot.chore, times)) { return larger }
+  }
+
+  search.finish_by(old_order, schedule.free_from, it => due(it, times))
 }
 
 // Nobody is sent onto ground that could be under water, or is still at work when it's time to go.

@@ -163,7 +163,8 @@ test "trips that fit only in another order are planned in it, ahead of any belon
     situation.household.save_chore(Chore { ..UsualChore.elder.chore(name), minutes, hands: 1 })
   }
 
-  expect starts(plan_of(situation)) == [("aunt", 380), ("baby", 380), ("elder", 380)]
+  expect starts(plan_of(situation))
+    == [("aunt", 380), ("elder", 380), ("straw", 380), ("baby", 440)]
   situation.household.helpers.truncate(2)
   expect starts(plan_of(situation)) == [("aunt", 380), ("elder", 380), ("baby", 440)]
   expect names(plan_of(situation).left_out) == ["straw"]

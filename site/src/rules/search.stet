@@ -1,4 +1,4 @@
-// Looks for an order in which some chores all end by one deadline.
+// Looks for an order in which some chores all end by their deadlines.
 import ./chore { Chore }
 import ./schedule { Schedule, Slot, lay_out }
 import ./workload { is_workable }
@@ -7,32 +7,33 @@ import ./workload { is_workable }
 const most_to_reorder = 6
 
 // Lays the chores out in their own order if that's in time, and otherwise in another.
-pub fn finish_by(chores: [Chore], free_from: [Int], deadline: Int) -> Schedule? {
+pub fn finish_by(chores: [Chore], free_from: [Int], due: fn(Chore) -> Int) -> Schedule? {
   claim if result is some(schedule) {
     has_all = is_permutation(schedule.slots.map(slot => slot.chore), chores)
-    ends_in_time = every slot in schedule.slots { slot.start + slot.chore.minutes <= deadline }
+    ends_in_time = every slot in schedule.slots {
+      slot.start + slot.chore.minutes <= due(slot.chore)
+    }
+
     has_all and ends_in_time and schedule.free_from == free_from
   }
 
   claim (result is none)
-    == every order in orders_to_try(chores) { not is_in_time(order, free_from, deadline) }
+    == every order in orders_to_try(chores) { not is_in_time(order, free_from, due) }
 
   // It gives up only when there's no way, with any crews and at any times.
   claim if result is none {
-    every way: List<Slot> { not is_way(way, chores, free_from, deadline) }
+    every way: List<Slot> { not is_way(way, chores, free_from, due) }
   }
 
   orders = orders_to_try(chores)
   for i, order in orders {
     invariant every way: List<Slot> {
-      if is_way(way, chores, free_from, deadline) {
-        not orders[..i].has(way.map(slot => slot.chore))
-      }
+      if is_way(way, chores, free_from, due) { not orders[..i].has(way.map(slot => slot.chore)) }
     }
 
     // A way has a crew for each chore, so its order isn't refused for lack of helpers.
     prove every way: List<Slot> {
-      if is_way(way, chores, free_from, deadline) {
+      if is_way(way, chores, free_from, due) {
         every slot in way { slot.chore.hands <= free_from.size }
       }
     } by {
@@ -42,11 +43,11 @@ pub fn finish_by(chores: [Chore], free_from: [Int], deadline: Int) -> Schedule? 
     }
 
     schedule = lay_out(order, free_from) else continue
-    if schedule.slots.all(slot => slot.end() <= deadline) { return schedule }
+    if schedule.slots.all(slot => slot.end() <= due(slot.chore)) { return schedule }
 
     // No way can be in this order, since this schedule would have ended at least as soon.
     prove every way: List<Slot> {
-      if is_way(way, chores, free_from, deadline) { way.map(slot => slot.chore) != order }
+      if is_way(way, chores, free_from, due) { way.map(slot => slot.chore) != order }
     } by {
       if way.map(slot => slot.chore) == order {
         workload.starts_no_later(schedule.slots, way, free_from)
@@ -57,12 +58,12 @@ pub fn finish_by(chores: [Chore], free_from: [Int], deadline: Int) -> Schedule? 
   none
 }
 
-spec fn is_in_time(order: [Chore], free_from: [Int], deadline: Int) -> Bool {
+spec fn is_in_time(order: [Chore], free_from: [Int], due: fn(Chore) -> Int) -> Bool {
   schedule = lay_out(order, free_from) else return false
-  every slot in schedule.slots { slot.start + slot.chore.minutes <= deadline }
+  every slot in schedule.slots { slot.start + slot.chore.minutes <= due(slot.chore) }
 }
 
-// These don't depend on the deadline, so an earlier one can never find what a later one missed.
+// These don't depend on the deadlines, so earlier ones can never find what later ones missed.
 fn orders_to_try(chores: [Chore]) -> List<List<Chore>> {
   claim every order in result { is_permutation(order, chores) }
   claim result.has(chores)
@@ -103,10 +104,10 @@ fn every_order(chores: [Chore]) -> List<List<Chore>> {
 
 // Whether these slots, listed as they start, would get the chores done in time. With more than six
 // chores, only a way that starts them in the order that they're in counts.
-pub spec fn is_way(way: [Slot], chores: [Chore], free_from: [Int], deadline: Int) -> Bool {
+pub spec fn is_way(way: [Slot], chores: [Chore], free_from: [Int], due: fn(Chore) -> Int) -> Bool {
   order = way.map(slot => slot.chore)
   has_all = if chores.size <= 6 { is_permutation(order, chores) } else { order == chores }
   is_in_order = every i in 1..way.size { way[i - 1].start <= way[i].start }
-  ends_in_time = every slot in way { slot.start + slot.chore.minutes <= deadline }
+  ends_in_time = every slot in way { slot.start + slot.chore.minutes <= due(slot.chore) }
   has_all and is_in_order and ends_in_time and is_workable(way, free_from)
 }

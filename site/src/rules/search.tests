@@ -31,11 +31,11 @@ test "a deadline is met exactly when some way meets it" (jobs: Jobs, away: [Away
   if jobs.is_empty() { return }
   (chores, free_from) = (chores_for(jobs), away.map(quarters => quarters * 15))
   soonest = soonest_end(chores, free_from)
-  expect finish_by(chores, free_from, soonest) is not none
-  expect finish_by(chores, free_from, soonest - 1) is none
+  expect finish_by(chores, free_from, _ => soonest) is not none
+  expect finish_by(chores, free_from, _ => soonest - 1) is none
 }
 
 test "the chores keep their own order when it's in time" (jobs: Jobs) {
   chores = chores_for(jobs)
-  expect finish_by(chores, [0, 0, 0], 450) == lay_out(chores, [0, 0, 0])
+  expect finish_by(chores, [0, 0, 0], _ => 450) == lay_out(chores, [0, 0, 0])
 }

@@ -1,5 +1,7 @@
 import test_tabs { BrowserTab, css, open_blank_tab, open_tab, wait }
-import ./helpers { big_flood, enter_forecast, enter_levels, go_to, headline, order_switch, reason }
+import ./helpers {
+  answer, big_flood, enter_forecast, enter_levels, go_to, headline, order_switch, reason,
+}
 
 with test_tabs
 
@@ -60,6 +62,15 @@ test "the advice follows the clock while the page is open" {
   expect reason(tab).contains("That leaves time only for the walk.")
   wait(2h)
   expect reason(tab).starts_with("Your path may be under water already.")
+}
+
+test "a floor that nobody remembers doesn't keep the advice from saying when the path could flood" {
+  tab = open_tab("/")
+  go_to(tab, "Memories")
+  for year in ["1998", "2017", "2019"] { answer(tab, year, "floor", "unsure") }
+  wait(10h)
+  expect headline(tab) == "No safe time can be given yet"
+  expect reason(tab).starts_with("Your path could go under from 9:15 PM today. Under Memories,")
 }
 
 test "the advice names the next task, and warns of what's left out and of the dark" {

@@ -73,6 +73,25 @@ test "a floor that nobody remembers doesn't keep the advice from saying when the
   expect reason(tab).starts_with("Your path could go under from 9:15 PM today. Under Memories,")
 }
 
+test "whatever is missing, the advice names the first place that's known to flood" {
+  // The example has the path under first, and then the yard.
+  (unknown, threat) = each(
+    ("path", "Your yard could go under from 8:30 AM tomorrow."),
+    ("yard", "Your path could go under from 9:15 PM today."),
+    ("yard floor", "Your path could go under from 9:15 PM today."),
+    ("path yard", "Your floor could go under from 4:30 AM Wednesday."),
+    ("path yard floor", "Under Memories,"),
+  )
+
+  tab = open_tab("/")
+  go_to(tab, "Memories")
+  for year in ["1998", "2017", "2019", "2022"] {
+    for place in unknown.split(' ') { answer(tab, year, place, "unsure") }
+  }
+
+  expect reason(tab).starts_with(threat)
+}
+
 test "the advice names the next task, and warns of what's left out and of the dark" {
   tab = open_tab("/")
   expect tab.texts(css(".notes strong")) == ["Next task: Lead the cattle to the embankment."]
@@ -162,6 +181,11 @@ fn open_with_clock_behind(example: Str) -> BrowserTab {
   saved = tab.stored(:local, "flood-adviser") else panic("nothing was saved")
   tab.store(:local, "flood-adviser", saved.replace("30064860", "30093660"))
   tab
+}
+
+test "with the clock behind, the advice still gives the date when the path could flood" {
+  tab = open_with_clock_behind("Worse than 2019")
+  expect reason(tab).starts_with("Your path could go under from 7:00 PM Mar 21.")
 }
 
 test "a phone whose clock has been reset doesn't promise time that may have gone" {

@@ -126,15 +126,19 @@ fn Situation.reason_to_hurry(self, times: Cutoffs) -> Reason {
     }
   }
 
-  remembered = way_out.places.filter(place => @remembers(place))
-  cuts = remembered.filter_map(place => (place, try times.of_place(place)))
-  if cuts.min_by(((_, cut)) => cut) is some((place, cut)) {
+  if @first_known_cut(times) is some((place, cut)) {
     if cut <= @now { return :under_water(place) }
     if cut - @household.walk_minutes - spare_minutes <= @now { return :no_time(place) }
   }
 
   unknown = way_out.places.last_where(place => not @remembers(place)) else return :people_first
   :no_memory(unknown)
+}
+
+// Of the places on the way out that have memories, the one that could go under first, and when.
+pub fn Situation.first_known_cut(self, times: Cutoffs) -> (Place, Int)? {
+  remembered = way_out.places.filter(place => @remembers(place))
+  remembered.filter_map(place => (place, try times.of_place(place))).min_by(((_, cut)) => cut)
 }
 
 fn Situation.remembers(self, place: Place) -> Bool {

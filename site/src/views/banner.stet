@@ -123,8 +123,8 @@ fn explanation(advice: Advice) -> List<Text> {
     :leave_now(:under_water(place)) => [say(:under_water(place))]
     :leave_now(:no_time(place)) => [threat_to(place), say(:only_the_walk)]
     :leave_now(:people_first) => [threat_to_way_out(), say(:people_first)]
-    :leave_now(:no_memory(place)) => [say(:no_memory(place))]
-    :leave_now(:wrong_clock) => [say(:wrong_clock)]
+    :leave_now(:no_memory(place)) => known_threat() + [say(:no_memory(place))]
+    :leave_now(:wrong_clock) => known_threat() + [say(:wrong_clock)]
     :leave_by(_) => reasons_for_departure()
     :stay => [say(:dry_until(end))]
     :needs_new_forecast => [say(:ended(end))]
@@ -135,6 +135,12 @@ fn reasons_for_departure() -> List<Text> {
   walk = words.duration(state.household.walk_minutes)
   reasons = [threat_to_way_out(), say(:allows_for(walk))]
   if state.cutoffs.floor is none { reasons + [say(:cut_off)] } else { reasons }
+}
+
+// What's known is still said when something else is missing.
+fn known_threat() -> List<Text> {
+  (place, _) = state.situation.first_known_cut(state.cutoffs) else return []
+  [threat_to(place)]
 }
 
 fn threat_to_way_out() -> Text {

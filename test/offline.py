@@ -2,6 +2,7 @@
 """Opens the built site in Chromium, takes its host away, and opens it again in a new Chromium.
 
 A page test has no service worker, so only this shows that the copy on the device really works.
+It also kills Chromium, as a flat battery would, to see that what was last entered is still there.
 """
 import contextlib
 import functools
@@ -9,6 +10,7 @@ import http.server
 import json
 import os
 import shutil
+import signal
 import subprocess
 import sys
 import tempfile
@@ -22,8 +24,8 @@ HEADLINE = "document.querySelector('.banner h2')?.textContent"
 class Browser:
     """One tab of a headless Chromium, which is driven over its debugging pipes."""
 
-    def __init__(self, commands, replies):
-        self.commands, self.replies = commands, replies
+    def __init__(self, process):
+        self.process, self.commands, self.replies = process, process.stdin, process.stdout
         self.unread, self.last_id, self.session = b"", 0, {}
         tab = self.call("Target.createTarget", url="about:blank")["targetId"]
         self.session = self.call("Target.attachToTarget", targetId=tab, flatten=True)
@@ -62,6 +64,9 @@ class Browser:
         self.expect(f"document.querySelector('{selector}') != null", True)
         self.evaluate(f"document.querySelector('{selector}').click()")
 
+    def lose_power(self):
+        os.killpg(self.process.pid, signal.SIGKILL)
+
 
 @contextlib.contextmanager
 def open_browser(chromium, profile):
@@ -73,11 +78,12 @@ def open_browser(chromium, profile):
         stdin=subprocess.PIPE,
         stdout=subprocess.PIPE,
         bufsize=0,
+        start_new_session=True,
     )
     watchdog = threading.Timer(3 * PATIENCE_SECONDS, process.kill)
     watchdog.start()
     try:
-        yield Browser(process.stdin, process.stdout)
+        yield Browser(process)
     finally:
         # Closing the pipe makes Chromium save its profile and quit.
         process.stdin.close()
@@ -133,6 +139,25 @@ def check_offline(chromium, scratch):
         browser.expect(f"{HEADLINE}.startsWith('Leave by')", True)
 
 
+def check_flat_battery(chromium, scratch):
+    profile = f"{scratch}/killed"
+    with host(os.environ["SITE"]) as origin:
+        with open_browser(chromium, profile) as browser:
+            browser.visit(origin)
+            browser.click(".examples button")
+            browser.expect(HEADLINE, "You can stay for now")
+            # Chromium writes that to disk within 5 s, and then holds the next save for a minute.
+            time.sleep(6)
+            browser.click(".order input")
+            browser.expect(HEADLINE, "Leave now")
+            time.sleep(3)
+            browser.lose_power()
+
+        with open_browser(chromium, profile) as browser:
+            browser.visit(origin)
+            browser.expect(HEADLINE, "Leave now")
+
+
 def main():
     names = [os.environ.get("CHROME_PATH"), "chromium", "chrome-headless-shell", "google-chrome"]
     chromium = next((name for name in names if name and shutil.which(name)), None)
@@ -140,6 +165,7 @@ def main():
         sys.exit("Chromium wasn't found. Put it on the PATH, or name it in CHROME_PATH.")
     with tempfile.TemporaryDirectory(ignore_cleanup_errors=True) as scratch:
         check_offline(chromium, scratch)
+        check_flat_battery(chromium, scratch)
 
 
 main()

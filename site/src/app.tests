@@ -178,8 +178,8 @@ test "a crew that's still out when a forecast ends isn't forgotten by the next o
 fn open_with_clock_behind(example: Str) -> BrowserTab {
   tab = open_tab("/")
   tab.click(example)
-  saved = tab.stored(:local, "flood-adviser") else panic("nothing was saved")
-  tab.store(:local, "flood-adviser", saved.replace("30064860", "30093660"))
+  saved = tab.stored(:unsent, "flood-adviser") else panic("nothing was saved")
+  tab.store(:unsent, "flood-adviser", saved.replace("30064860", "30093660"))
   tab
 }
 

@@ -23,8 +23,14 @@ data Saved is Json {
   is_example_family: Bool,
 }
 
+const storage_key = "flood-adviser"
+
 var first_visit = example()
-live store = storage.slot("flood-adviser", @first_visit)
+
+// Phones run flat in a flood, and only the area :unsent keeps the last minute's saves when one
+// does. Earlier versions saved in :local, which stands in until the first change.
+live earlier = storage.slot(storage_key, @first_visit)
+live store = storage.slot(storage_key, @earlier.value, area: :unsent)
 
 pub live household = @store.value.household
 pub live forecast = @store.value.forecast
@@ -32,7 +38,7 @@ pub live entered = @store.value.entered
 pub live is_ordered = @store.value.is_ordered
 pub live is_example_family = @store.value.is_example_family
 pub live has_changed_example = @household != @first_visit.household
-pub live is_unreadable = @store.is_unreadable
+pub live is_unreadable = @store.is_unreadable or (@store.found is none and @earlier.is_unreadable)
 
 pub live now = clock.now
 
@@ -127,4 +133,6 @@ fn replace_household(household: Household, is_example: Bool) {
     saved.household = household
     saved.is_example_family = is_example
   })
+
+  _ = Storage.set(:local, storage_key, none)
 }

@@ -49,10 +49,33 @@ test "erasing a family's answers asks first, and doesn't lift an order" {
 
 test "saved data that can't be read is owned up to" {
   tab = open_own_home()
-  tab.store(:local, "flood-adviser", "nonsense")
+  tab.store(:unsent, "flood-adviser", "nonsense")
   tab.reload()
   expect tab.has_text(role(:alert), "couldn't be read")
     and tab.is_visible("Start with your own home")
+}
+
+test "what an earlier version saved is kept through a change, and is gone once it's erased" {
+  tab = open_own_home()
+  answer(tab, "2017", "path", "waist")
+  tab.store(:local, "flood-adviser", tab.stored(:unsent, "flood-adviser"))
+  tab.store(:unsent, "flood-adviser", none)
+  tab.reload()
+  tab.click(order_switch)
+  tab.reload()
+  expect headline(tab) == "Leave now" and tab.texts(css(".places strong"))[1] == "5:30 PM today"
+  tab.click("Erase my answers and show the example")
+  tab.click("Erase")
+  expect tab.stored(:local, "flood-adviser") is none and headline(tab) == "Leave now"
+}
+
+test "an earlier version's data that can't be read is owned up to as well" {
+  tab = open_tab("/")
+  tab.store(:local, "flood-adviser", "nonsense")
+  tab.reload()
+  expect tab.has_text(role(:alert), "couldn't be read")
+  tab.click("Ordinary rains")
+  expect tab.count(role(:alert)) == 0
 }
 
 test "trying other levels is flagged, and doesn't lose the real forecast" {

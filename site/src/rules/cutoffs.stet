@@ -144,6 +144,7 @@ pub proof fn raised_cuts_off_no_later(household: Household, newer: Forecast, old
     Cutoffs(household, older).last_departure(),
   )
 
+  // Each place on the way out floods no later.
   forecast.raised_floods_no_later(newer, older, ground_of(household.memories, :path).lowest)
   forecast.raised_floods_no_later(newer, older, ground_of(household.memories, :yard).lowest)
   forecast.raised_floods_no_later(newer, older, ground_of(household.memories, :floor).lowest)

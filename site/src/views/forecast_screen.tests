@@ -68,6 +68,21 @@ test "a forecast counts from when it was measured, and a reload doesn't move it"
   expect headline(tab) == "Leave by 4:20 AM tomorrow"
 }
 
+test "a morning bulletin that's entered at 3 PM doesn't pass for a reading made then" {
+  tab = open_tab("/")
+  tab.click("Ordinary rains")
+  wait(6h)
+  tab.click("Enter a new forecast")
+  expect tab.value("Measured at") == ""
+  enter_levels(tab, big_flood)
+  expect tab.is_visible("Use this forecast") and headline(tab) == "You can stay for now"
+  tab.type("Measured at", "2027-03-01T06:00")
+  tab.click("Use this forecast")
+  expect headline(tab) == "Leave by 4:35 PM today"
+  tab.click("Enter a new forecast")
+  expect tab.value("Measured at") == ""
+}
+
 test "a new forecast is refused if it's half filled, from the future or long past" {
   tab = open_tab("/")
   tab.click("Enter a new forecast")

@@ -83,6 +83,31 @@ test "a morning bulletin that's entered at 3 PM doesn't pass for a reading made 
   expect tab.value("Measured at") == ""
 }
 
+test "no part of a forecast is taken that wasn't typed for it, however the form was last closed" {
+  fields: List<(Text, Text)> = [
+    ("Measured at", "2027-03-01T06:00"), ("Level then", "18"), ("After 1 day", "18"),
+    ("After 2 days", "18"), ("After 3 days", "18"),
+  ]
+
+  tab = open_tab("/")
+  tab.click("Enter a new forecast")
+  tab.type("Measured at", "2027-03-01T09:00")
+  enter_levels(tab, big_flood)
+  tab.click("Enter a new forecast")
+  for (label, text) in fields { tab.type(label, text) }
+  if each(true, false) { tab.click("Cancel") } else { tab.press("escape") }
+
+  tab.click("Enter a new forecast")
+  expect tab.count(css("dialog input")) == fields.size
+  (skipped, missing) = fields[each(0..5)]
+  for (label, text) in fields.filter(field => field.0 != skipped) { tab.type(label, text) }
+  tab.click("Use this forecast")
+  expect headline(tab) == "Leave by 7:35 PM today"
+  tab.type(skipped, missing)
+  tab.click("Use this forecast")
+  expect headline(tab) == "You can stay for now"
+}
+
 test "a new forecast is refused if it's half filled, from the future or long past" {
   tab = open_tab("/")
   tab.click("Enter a new forecast")

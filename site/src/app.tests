@@ -1,7 +1,5 @@
 import test_tabs { BrowserTab, css, open_blank_tab, open_tab, wait }
-import ./helpers {
-  answer, big_flood, enter_forecast, enter_levels, go_to, headline, order_switch, reason,
-}
+import ./helpers { answer, big_flood, enter_forecast, go_to, headline, order_switch, reason }
 
 with test_tabs
 
@@ -159,17 +157,14 @@ test "a family that can stay is still warned about a crew that's late in the fie
 test "a crew that's still out when a forecast ends isn't forgotten by the next one" {
   // The field is cut a little over two hours before this forecast ends.
   tab = open_tab("/")
-  tab.click("Enter a new forecast")
-  enter_levels(tab, ["19", "19", "19", "19.66"])
+  enter_forecast(tab, ["19", "19", "19", "19.66"])
   tab.close()
   wait(67h)
   later = open_tab("/")
   go_to(later, "Plan")
   later.click("Start: {cattle}")
-  go_to(later, "Forecast")
   wait(5h + 15m)
-  later.click("Enter a new forecast")
-  enter_levels(later, ["19.7", "19.7", "19.7", "19.7"])
+  enter_forecast(later, ["19.7", "19.7", "19.7", "19.7"])
   expect warnings(later)
     == ["Warn Rahima ({cattle}). Tell them to stop, and to get to safe ground now."]
 }

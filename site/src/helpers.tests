@@ -23,7 +23,7 @@ pub fn answer(tab: BrowserTab, year: Str, place: Str, mark: Str) {
   tab.click(css(".question.at-{place} input[value={mark}]"))
 }
 
-// Fills in the dialog for a new forecast, and sends it.
+// Fills in the levels in the dialog for a new forecast, and sends it.
 pub fn enter_levels(tab: BrowserTab, levels: [Str]) {
   for day, label in ["Level then", "After 1 day", "After 2 days", "After 3 days"] {
     tab.type(label, levels[day])
@@ -36,9 +36,12 @@ pub fn enter_levels(tab: BrowserTab, levels: [Str]) {
 pub const big_flood = ["19.48", "20.2", "20.68", "20.8"]
 pub const low_river = ["18", "18", "18", "18"]
 
-// Enters a real forecast, from any screen.
-pub fn enter_forecast(tab: BrowserTab, levels: [Str]) {
+// Enters a real forecast, from any screen. Unless it's given a time, which a tab outside UTC needs,
+// it was measured this minute.
+pub fn enter_forecast(tab: BrowserTab, levels: [Str], measured_at: Str? = none) {
+  this_minute = "{Clock.now()}".first_bytes(16)
   go_to(tab, "Forecast")
   tab.click("Enter a new forecast")
+  tab.type("Measured at", measured_at else this_minute)
   enter_levels(tab, levels)
 }

@@ -1,5 +1,5 @@
 import test_tabs { BrowserTab, css, open_tab, role, wait }
-import ../helpers { answer, big_flood, enter_forecast, enter_levels, go_to, headline, order_switch }
+import ../helpers { answer, big_flood, enter_forecast, go_to, headline, order_switch }
 import ../rules/sample { Scenario }
 
 with test_tabs
@@ -19,9 +19,7 @@ test "a family goes from a blank page to a plan of its own" {
   answer(tab, "2017", "yard", "knee")
   answer(tab, "2017", "floor", "dry")
   expect tab.has_text(css(".example"), "The forecast is still an example.")
-  go_to(tab, "Forecast")
-  tab.click("Enter a new forecast")
-  enter_levels(tab, ["19.5", "19.98", "20.1", "20"])
+  enter_forecast(tab, ["19.5", "19.98", "20.1", "20"])
   expect tab.texts(css(".example"))
     == ["This advice follows the forecast that you entered for 9:00 AM today."]
   expect headline(tab) == "Leave by 7:30 PM today"
@@ -80,8 +78,7 @@ test "an earlier version's data that can't be read is owned up to as well" {
 
 test "trying other levels is flagged, and doesn't lose the real forecast" {
   tab = open_tab("/")
-  tab.click("Enter a new forecast")
-  enter_levels(tab, ["19.61", "19.85", "20.09", "20"])
+  enter_forecast(tab, ["19.61", "19.85", "20.09", "20"])
   tab.click("Ordinary rains")
   tab.type("9:00 AM tomorrow", "18")
   tab.press("enter")

@@ -69,9 +69,10 @@ pub view ForecastFields() {
   if @is_entering { <NewForecast on.close={@is_entering = false}/> }
 }
 
-// The levels start blank, so that an old forecast's numbers can't pass for a new one's.
+// Every field starts blank, so that an old forecast's numbers can't pass for a new one's, nor the
+// present for the time of a reading.
 view NewForecast(on.close) {
-  var measured_at: Moment? = clock.moment_of(clock.last_quarter_hour())
+  var measured_at: Moment? = none
   var readings: List<Reading?> = [none, none, none, none]
   var problem = ""
 
@@ -93,13 +94,18 @@ view NewForecast(on.close) {
       <h2>{say(:new_title)}</h2>
       <p class="muted">{say(:new_hint)}</p>
       <label>
-        {say(:measured_at)} <input type="datetime-local" required value={edit @measured_at}/>
+        {say(:measured_at)} <input
+          type="datetime-local"
+          required
+          autofocus
+          value={edit @measured_at}
+        />
       </label>
       <div class="levels">
         for day in 0..@readings.size {
           <label>
             {say(:level_after(day))}
-            <input inputmode="decimal" required autofocus={day == 0} value={edit @readings[day]}/>
+            <input inputmode="decimal" required value={edit @readings[day]}/>
           </label>
         }
       </div>

@@ -73,7 +73,7 @@ test "a morning bulletin that's entered at 3 PM doesn't pass for a reading made 
   tab.click("Ordinary rains")
   wait(6h)
   tab.click("Enter a new forecast")
-  expect tab.value("Measured at") == ""
+  expect tab.value("Measured at") == "" and tab.is_focused("Measured at")
   enter_levels(tab, big_flood)
   expect tab.is_visible("Use this forecast") and headline(tab) == "You can stay for now"
   tab.type("Measured at", "2027-03-01T06:00")
@@ -90,9 +90,7 @@ test "no part of a forecast is taken that wasn't typed for it, however the form 
   ]
 
   tab = open_tab("/")
-  tab.click("Enter a new forecast")
-  tab.type("Measured at", "2027-03-01T09:00")
-  enter_levels(tab, big_flood)
+  enter_forecast(tab, big_flood)
   tab.click("Enter a new forecast")
   for (label, text) in fields { tab.type(label, text) }
   if each(true, false) { tab.click("Cancel") } else { tab.press("escape") }
@@ -110,8 +108,7 @@ test "no part of a forecast is taken that wasn't typed for it, however the form 
 
 test "a new forecast is refused if it's half filled, from the future or long past" {
   tab = open_tab("/")
-  tab.click("Enter a new forecast")
-  enter_levels(tab, ["19", "19", "", "19"])
+  enter_forecast(tab, ["19", "19", "", "19"])
   tab.type("Measured at", "2027-03-01T18:00")
   enter_levels(tab, ["19", "19", "19", "19"])
   expect tab.has_text(role(:alert), "That time hasn't come yet.")
@@ -141,7 +138,6 @@ test "the advice says that the floor should stay dry only when it should" {
   // The yard floods at 20.19 m, and the floor at 20.59 m.
   tab = open_tab("/")
   expect not reason(tab).contains("The floor should stay dry")
-  tab.click("Enter a new forecast")
-  enter_levels(tab, ["19.5", "20", "20.59", "20"])
+  enter_forecast(tab, ["19.5", "20", "20.59", "20"])
   expect reason(tab).contains("The floor should stay dry")
 }

@@ -1,5 +1,5 @@
-import test_tabs { BrowserTab, css, open_tab, wait }
-import ../helpers { answer, big_flood, enter_forecast, go_to, low_river, order_switch }
+import test_tabs { BrowserTab, css, open_blank_tab, open_tab, wait }
+import ../helpers { answer, big_flood, enter_forecast, go_to, headline, low_river, order_switch }
 
 with test_tabs
 
@@ -185,4 +185,36 @@ test "a task that's started later counts from then, and never from minutes that 
   wait(41m)
   tab.click("Start: {cattle}")
   expect tab.texts(css(".errands .who")) == ["Under way since 9:45 AM · Rahima"]
+}
+
+// It's 9:00 AM, and Rahima set out for the cattle at 6:00 AM. The field could go under from 8:00.
+fn with_rahima_stranded(without: [Str]) -> BrowserTab {
+  tab = open_blank_tab()
+  tab.set_time_zone("America/Sao_Paulo")  // The tests start at 6:00 AM there.
+  tab.visit("/")
+  go_to(tab, "Family")
+  for name in without { tab.click("Remove {name}") }
+  enter_forecast(tab, big_flood, measured_at: "2027-03-01T04:00")
+  go_to(tab, "Plan")
+  tab.click("Start: {cattle}")
+  wait(3h)
+  tab
+}
+
+test "a helper who is stranded in the field isn't planned for" {
+  tab = with_rahima_stranded([])
+  expect headline(tab) == "Leave by 2:35 PM today"
+  expect tab.texts(css(".recall")) == ["Tell them to stop, and to get to safe ground now."]
+  expect listed(tab, "agenda")[0] == grandmother
+  expect tab.texts(css(".agenda .who"))[0] == "9:00 AM to 10:30 AM · Karim and Sumon"
+  expect not tab.texts(css(".agenda .who")).any(who => who.contains("Rahima"))
+}
+
+test "a stranded helper doesn't count toward taking Grandmother ahead, until she's back" {
+  tab = with_rahima_stranded(["Sumon"])
+  expect headline(tab) == "Leave now"
+  tab.click(each("Done: {cattle}", "Stop: {cattle}"))
+  expect headline(tab) == "Leave by 2:35 PM today"
+  expect listed(tab, "agenda")[0] == grandmother
+  expect tab.texts(css(".agenda .who"))[0] == "9:00 AM to 10:30 AM · Rahima and Karim"
 }

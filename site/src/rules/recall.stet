@@ -6,6 +6,8 @@ import ./cutoffs { is_dry_until }
 import ./forecast { is_no_later }
 import ./household { Errand, Helper }
 import ./memory { Place }
+import ./plan { plan_for }
+import ./schedule { Slot }
 
 // A crew is never told to come home, since the way home may be what's flooding.
 pub type Warning = stop_now | stop_by(Int) | stay_at_shelter
@@ -82,5 +84,15 @@ pub proof fn safe_until_recalled(situation: Situation, recall: Recall, place: Pl
     is_dry
       and situation.now < time
       and is_no_later(time, situation.advice().departure(situation.now))
+  }
+}
+
+// Nobody who's being warned off a chore is planned for another.
+pub proof fn warned_are_not_planned(situation: Situation, recall: Recall, slot: Slot) {
+  require recalls(situation).has(recall)
+  require plan_for(situation) is some(plan) and plan.schedule.slots.has(slot)
+
+  claim every helper in situation.household.helpers_at(slot.crew) {
+    not recall.errand.crew.has(helper)
   }
 }

@@ -2,7 +2,7 @@
 import ./chore { Chore }
 import ./cutoffs { Cutoffs, is_dry_until, spare_minutes, way_out }
 import ./forecast { Forecast, is_at_least, is_no_later, is_raised }
-import ./household { Household }
+import ./household { Errand, Household }
 import ./memory { Memory, Place, ground_of }
 import ./schedule { Schedule, Slot }
 import ./search
@@ -67,6 +67,21 @@ pub fn Situation.people(self) -> List<Chore> {
   @household.waiting().filter(chore => chore.kind == :person)
 }
 
+// The errands that won't end before their route is cut and the family leaves.
+pub fn Situation.overtaken(self) -> List<Errand> {
+  claim every errand: Errand {
+    is_in_time = is_no_later(errand.end, @cutoffs().deadline(errand.chore.route))
+    result.has(errand) == (@household.errands(@now).has(errand) and not is_in_time)
+  }
+
+  times = @cutoffs()
+  @household.errands(@now)
+    .filter(errand => times.deadline(errand.chore.route) is some(due) and due < errand.end)
+}
+
+// When each helper can take on a new chore, or none for one who can't be counted on.
+pub fn Situation.free_from(self) -> List<Int?> { @household.free_from(@now, @overtaken()) }
+
 pub fn Situation.advice(self) -> Advice {
   // An official order overrides everything else.
   claim @is_ordered == (result == :leave_now(:ordered))
@@ -100,7 +115,7 @@ pub fn Situation.advice(self) -> Advice {
 
 // A way to move all the people who need help by then, if they go first.
 pub fn Situation.trips_by(self, departure: Int) -> Schedule? {
-  search.finish_by(@people(), @household.free_from(@now), _ => departure)
+  search.finish_by(@people(), @free_from(), _ => departure)
 }
 
 fn Situation.has_time_until(self, departure: Int) -> Bool {
@@ -218,7 +233,7 @@ pub proof fn leaves_no_sooner_than_needed(situation: Situation) {
 pub proof fn leaves_together_only_if_it_must(situation: Situation, way: List<Slot>) {
   require situation.advice() == :leave_now(:people_first)
 
-  spec free_from = situation.household.free_from(situation.now)
+  spec free_from = situation.free_from()
   claim situation.cutoffs().last_departure() is some(last)
     and situation.now < last
     and not search.is_way(way, situation.people(), free_from, _ => last)

@@ -148,14 +148,21 @@ pub fn Household.end_of(self, duty: Duty, now: Int) -> Int {
   expected_end(chore, duty.since, now)
 }
 
-// When each helper can take on a new chore.
-pub fn Household.free_from(self, now: Int) -> List<Int> {
+// When each helper can take on a new chore. There's no such time for a crew that's overtaken.
+pub fn Household.free_from(self, now: Int, overtaken: [Errand]) -> List<Int?> {
   claim result.size == @helpers.size
   claim every i, helper in @helpers {
-    result[i] == if helper.duty is some(duty) { @end_of(duty, now) } else { now }
+    if any errand in overtaken { errand.crew.has(helper) } {
+      result[i] is none
+    } else {
+      result[i] == if helper.duty is some(duty) { @end_of(duty, now) } else { now }
+    }
   }
 
-  @helpers.map(helper => if helper.duty is some(duty) { @end_of(duty, now) } else { now })
+  @helpers.map(helper => {
+    if overtaken.any(errand => errand.crew.has(helper)) { return none }
+    if helper.duty is some(duty) { @end_of(duty, now) } else { now }
+  })
 }
 
 // A chore that's under way, from `since` until it should end.

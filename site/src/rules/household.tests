@@ -37,10 +37,10 @@ test "a helper is busy from the start of a chore until it's marked done" {
   var household = family()
   household.start(cow, [babul], 100)
   expect waiting_names(household) == ["Pump"]
-  expect household.free_from(120) == [120, 160]
-  expect household.free_from(300) == [300, 305]
+  expect household.free_from(120, []) == [120, 160]
+  expect household.free_from(300, []) == [300, 305]
   household.set_done(cow, true)
-  expect household.free_from(120) == [120, 120] and waiting_names(household) == ["Pump"]
+  expect household.free_from(120, []) == [120, 120] and waiting_names(household) == ["Pump"]
 }
 
 test "a chore can't start twice, or with a helper who is busy" {
@@ -56,7 +56,7 @@ test "removing one of a crew leaves the other out, and the chore waits once both
   var household = family()
   household.start(pump, [amina, babul], 100)
   household.remove_helper(amina)
-  expect household.free_from(100) == [160] and waiting_names(household) == ["Cow"]
+  expect household.free_from(100, []) == [160] and waiting_names(household) == ["Cow"]
   household.remove_helper(babul)
   expect waiting_names(household) == ["Cow", "Pump"]
 }
@@ -65,7 +65,7 @@ test "removing a chore frees its crew" {
   var household = family()
   household.start(pump, [amina, babul], 100)
   household.remove_chore(pump)
-  expect household.free_from(100) == [100, 100] and waiting_names(household) == ["Cow"]
+  expect household.free_from(100, []) == [100, 100] and waiting_names(household) == ["Cow"]
 }
 
 test "an edited chore keeps its place, and stays done" {

@@ -40,7 +40,7 @@ pub fn plan_for(situation: Situation) -> Plan? {
 
   trips = match situation.advice() {
     :leave_by(time) => situation.trips_by(time) else panic("the advice found time for the trips")
-    :stay => Schedule(situation.household.free_from(situation.now))
+    :stay => Schedule(situation.free_from())
     :leave_now(_) | :needs_new_forecast => return none
   }
 
@@ -71,7 +71,7 @@ pub fn plan_for(situation: Situation) -> Plan? {
 }
 
 spec fn is_sound(plan: Plan, situation: Situation) -> Bool {
-  uses_free_helpers = plan.schedule.free_from == situation.household.free_from(situation.now)
+  uses_free_helpers = plan.schedule.free_from == situation.free_from()
   uses_free_helpers and is_on_time(plan.schedule, situation.cutoffs())
 }
 
@@ -148,8 +148,8 @@ pub proof fn chores_end_before_the_water(situation: Situation, slot: Slot, place
   claim slot.start >= situation.now
 
   // The slot has at least one helper, and none is free before now.
-  spec free_from = situation.household.free_from(situation.now)
-  prove situation.now <= free_from[slot.crew[0]] <= slot.start
+  spec free_from = situation.free_from()
+  prove free_from[slot.crew[0]] is some(free) and situation.now <= free <= slot.start
 }
 
 // What's listed as out of the water's reach is dry all along its route for as long as the forecast

@@ -255,7 +255,7 @@ test "through a day's changes, who is out and what's waiting agree with a diary"
     out = household.errands(situation.now)
       .flat_map(errand => errand.crew.map(helper => (helper.id, errand.chore.id)))
     expect out.sorted() == diary.out.sorted()
-    expect household.free_from(situation.now).count(time => time > situation.now) == out.size
+    expect situation.free_from().count(time => time != situation.now) == out.size
 
     taken = diary.done + diary.out.map(((_, chore_id)) => chore_id)
     expect household.waiting() == household.chores.filter(chore => not taken.has(chore.id))

@@ -47,3 +47,11 @@ test "an order warns every crew, however calm the river" {
   situation.is_ordered = true
   expect warnings(situation) == [:stay_at_shelter, :stop_now]
 }
+
+test "a crew is counted on just while it has no warning, whichever of the three that is" {
+  expect out_on(cattle, [1], 0, 85).free_from() == [none, 85, 85]
+  expect out_on(cattle, [1], 0, 90).free_from() == [none, 90, 90]
+  expect out_on(elder, [1, 2], 415, 420).free_from() == [none, none, 420]
+  expect out_on(elder, [1, 2], 410, 420).free_from() == [500, 500, 420]
+  expect out_on(cattle, [1], 0, 90, scenario: :rising).free_from() == [120, 90, 90]
+}

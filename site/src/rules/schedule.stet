@@ -1,5 +1,6 @@
 // Shares chores among helpers. A schedule knows nothing of floods, only of who is free when.
 import ./chore { Chore }
+import ./forecast { is_no_later }
 
 // `crew` has the helpers' positions in the household's list.
 pub data Slot { chore: Chore, start: Int, crew: List<Int> }
@@ -7,10 +8,10 @@ pub data Slot { chore: Chore, start: Int, crew: List<Int> }
 pub fn Slot.end(self) -> Int { @start + @chore.minutes }
 
 // Whether a slot has as many different helpers as its chore needs, and none before they're free.
-pub spec fn is_staffed(slot: Slot, free_from: [Int]) -> Bool {
+pub spec fn is_staffed(slot: Slot, free_from: [Int?]) -> Bool {
   are_different = every i in 1..slot.crew.size { slot.crew[i - 1] < slot.crew[i] }
   are_free = every helper in slot.crew {
-    0 <= helper < free_from.size and free_from[helper] <= slot.start
+    0 <= helper < free_from.size and is_no_later(free_from[helper], slot.start)
   }
 
   slot.crew.size == slot.chore.hands and are_different and are_free
@@ -23,43 +24,46 @@ pub spec fn clash(a: Slot, b: Slot) -> Bool {
 }
 
 // Whether a helper is free by this time, and through with all that these slots give them.
-pub spec fn is_through(slots: [Slot], free_from: [Int], helper: Int, time: Int) -> Bool {
+pub spec fn is_through(slots: [Slot], free_from: [Int?], helper: Int, time: Int) -> Bool {
   has_ended = every slot in slots {
     if slot.crew.has(helper) { slot.start + slot.chore.minutes <= time }
   }
 
-  0 <= helper < free_from.size and free_from[helper] <= time and has_ended
+  0 <= helper < free_from.size and is_no_later(free_from[helper], time) and has_ended
 }
 
-pub spec fn helpers_through(slots: [Slot], free_from: [Int], time: Int) -> Int {
+pub spec fn helpers_through(slots: [Slot], free_from: [Int?], time: Int) -> Int {
   range_list(0, free_from.size).count(helper => is_through(slots, free_from, helper, time))
 }
 
 // Whether a slot starts by the time that enough helpers are through with the earlier ones.
-pub spec fn is_prompt(slot: Slot, earlier: [Slot], free_from: [Int]) -> Bool {
+pub spec fn is_prompt(slot: Slot, earlier: [Slot], free_from: [Int?]) -> Bool {
   every time: Int {
     if helpers_through(earlier, free_from, time) >= slot.chore.hands { slot.start <= time }
   }
 }
 
-// `free_from` has the time from which each helper can take on work.
-pub type Schedule { pub readonly free_from: List<Int>, pub readonly slots: List<Slot> }
+// How many helpers come free at all.
+pub fn available(free_from: [Int?]) -> Int { free_from.count(time => time is not none) }
+
+// `free_from` has the time from which each helper can take on work, or none if they never can.
+pub type Schedule { pub readonly free_from: List<Int?>, pub readonly slots: List<Slot> }
   claim every slot in @slots { is_staffed(slot, @free_from) }
   // No helper has two chores at once.
   claim every later in 0..@slots.size {
     every earlier in 0..later { not clash(@slots[later], @slots[earlier]) }
   }
 
-pub fn Schedule.new(free_from: [Int]) -> Schedule { Schedule { free_from, slots: [] } }
+pub fn Schedule.new(free_from: [Int?]) -> Schedule { Schedule { free_from, slots: [] } }
 
 // Gives each chore in turn the earliest slot that it can have. It's none if one of them needs more
-// helpers than there are.
-pub fn lay_out(chores: [Chore], free_from: [Int]) -> Schedule? {
+// helpers than are available.
+pub fn lay_out(chores: [Chore], free_from: [Int?]) -> Schedule? {
   claim if result is some(schedule) {
     schedule.free_from == free_from and schedule.slots.map(slot => slot.chore) == chores
   }
 
-  claim (result is none) == any chore in chores { chore.hands > free_from.size }
+  claim (result is none) == any chore in chores { chore.hands > available(free_from) }
   claim if result is some(schedule) {
     every i, slot in schedule.slots { is_prompt(slot, schedule.slots[..i], free_from) }
   }
@@ -80,10 +84,10 @@ fn Schedule.earliest_slot(self, chore: Chore) -> Slot? {
     slot.chore == chore and is_staffed(slot, @free_from) and is_clear
   }
 
-  claim (result is none) == (chore.hands > @free_from.size)
+  claim (result is none) == (chore.hands > available(@free_from))
   claim if result is some(slot) { is_prompt(slot, @slots, @free_from) }
 
-  starts = (@free_from + @slots.map(slot => slot.end())).sorted()
+  starts = (@free_from.filter_map(time => time) + @slots.map(slot => slot.end())).sorted()
   for i, start in starts {
     invariant every time: Int {
       is_passed = i == starts.size or time < starts[i]
@@ -107,7 +111,7 @@ fn Schedule.earliest_slot(self, chore: Chore) -> Slot? {
   }
 
   prove if starts.last() is some(last) {
-    helpers_through(@slots, @free_from, last) == @free_from.size
+    helpers_through(@slots, @free_from, last) == available(@free_from)
   }
 
   none
@@ -119,7 +123,7 @@ fn Schedule.free_helpers(self, start: Int, end: Int) -> List<Int> {
     0 <= helper < @free_from.size and @is_free(helper, start, end)
   }
 
-  claim helpers_through(@slots, @free_from, start) <= result.size <= @free_from.size
+  claim helpers_through(@slots, @free_from, start) <= result.size <= available(@free_from)
 
   var free = List<Int>()
   for helper in 0..@free_from.size {
@@ -131,7 +135,7 @@ fn Schedule.free_helpers(self, start: Int, end: Int) -> List<Int> {
 
 fn Schedule.is_free(self, helper: Int, start: Int, end: Int) -> Bool {
   is_busy = @slots.any(slot => slot.crew.has(helper) and slot.start < end and start < slot.end())
-  @free_from[helper] <= start and not is_busy
+  @free_from[helper] is some(time) and time <= start and not is_busy
 }
 
 // The schedule's slots in the order that they start.

@@ -6,7 +6,7 @@ fn job(minutes: Minutes, hands: Hands) -> Chore {
   Chore { id: 0, name: "", kind: :goods, route: :in_house, minutes, hands }
 }
 
-fn starts_and_crews(chores: [Chore], free_from: [Int]) -> List<(Int, List<Int>)> {
+fn starts_and_crews(chores: [Chore], free_from: [Int?]) -> List<(Int, List<Int>)> {
   schedule = lay_out(chores, free_from) else panic("there are too few helpers")
   schedule.slots.map(slot => (slot.start, slot.crew))
 }
@@ -25,11 +25,15 @@ test "a helper who is away gets nothing until they're back" {
   expect starts_and_crews([job(10, 1), job(10, 2)], [45, 0]) == [(0, [1]), (45, [0, 1])]
 }
 
+test "a helper who never comes free gets nothing, and the others keep their positions" {
+  expect starts_and_crews([job(10, 1), job(10, 2)], [none, 45, 0]) == [(0, [2]), (45, [1, 2])]
+}
+
 test "chores are refused only for lack of helpers" (
   jobs: List<(Minutes, Hands)>,
-  free: List<Soon>,
+  free: List<Soon?>,
 ) {
   chores = jobs.map(((minutes, hands)) => job(minutes, hands))
-  schedule = lay_out(chores, free.map(time => Int(time)))
-  expect (schedule is none) == chores.any(chore => chore.hands > free.size)
+  schedule = lay_out(chores, free.map(time => time.map(it => Int(it))))
+  expect (schedule is none) == chores.any(chore => chore.hands > free.filter_map(it => it).size)
 }

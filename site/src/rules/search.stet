@@ -1,13 +1,13 @@
 // Looks for an order in which some chores all end by their deadlines.
 import ./chore { Chore }
-import ./schedule { Schedule, Slot, lay_out }
+import ./schedule { Schedule, Slot, available, lay_out }
 import ./workload { is_workable }
 
 // Up to this many chores, every order is tried. Six have 720, and many more would stall a phone.
 const most_to_reorder = 6
 
 // Lays the chores out in their own order if that's in time, and otherwise in another.
-pub fn finish_by(chores: [Chore], free_from: [Int], due: fn(Chore) -> Int) -> Schedule? {
+pub fn finish_by(chores: [Chore], free_from: [Int?], due: fn(Chore) -> Int) -> Schedule? {
   claim if result is some(schedule) {
     has_all = is_permutation(schedule.slots.map(slot => slot.chore), chores)
     ends_in_time = every slot in schedule.slots {
@@ -34,10 +34,10 @@ pub fn finish_by(chores: [Chore], free_from: [Int], due: fn(Chore) -> Int) -> Sc
     // A way has a crew for each chore, so its order isn't refused for lack of helpers.
     prove every way: List<Slot> {
       if is_way(way, chores, free_from, due) {
-        every slot in way { slot.chore.hands <= free_from.size }
+        every slot in way { slot.chore.hands <= available(free_from) }
       }
     } by {
-      prove every slot in way { slot.chore.hands <= free_from.size } by {
+      prove every slot in way { slot.chore.hands <= available(free_from) } by {
         workload.counts_a_crew(slot.crew, free_from.size)
       }
     }
@@ -58,7 +58,7 @@ pub fn finish_by(chores: [Chore], free_from: [Int], due: fn(Chore) -> Int) -> Sc
   none
 }
 
-spec fn is_in_time(order: [Chore], free_from: [Int], due: fn(Chore) -> Int) -> Bool {
+spec fn is_in_time(order: [Chore], free_from: [Int?], due: fn(Chore) -> Int) -> Bool {
   schedule = lay_out(order, free_from) else return false
   every slot in schedule.slots { slot.start + slot.chore.minutes <= due(slot.chore) }
 }
@@ -104,7 +104,7 @@ fn every_order(chores: [Chore]) -> List<List<Chore>> {
 
 // Whether these slots, listed as they start, would get the chores done in time. With more than six
 // chores, only a way that starts them in the order that they're in counts.
-pub spec fn is_way(way: [Slot], chores: [Chore], free_from: [Int], due: fn(Chore) -> Int) -> Bool {
+pub spec fn is_way(way: [Slot], chores: [Chore], free_from: [Int?], due: fn(Chore) -> Int) -> Bool {
   order = way.map(slot => slot.chore)
   has_all = if chores.size <= 6 { is_permutation(order, chores) } else { order == chores }
   is_in_order = every i in 1..way.size { way[i - 1].start <= way[i].start }

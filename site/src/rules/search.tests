@@ -31,8 +31,8 @@ test "a deadline is met exactly when some way meets it" (jobs: Jobs, away: [Away
   if jobs.is_empty() { return }
   (chores, free_from) = (chores_for(jobs), away.map(quarters => quarters * 15))
   soonest = soonest_end(chores, free_from)
-  expect finish_by(chores, free_from, _ => soonest) is not none
-  expect finish_by(chores, free_from, _ => soonest - 1) is none
+  expect finish_by(chores, free_from.map(time => some(time)), _ => soonest) is not none
+  expect finish_by(chores, free_from.map(time => some(time)), _ => soonest - 1) is none
 }
 
 test "the chores keep their own order when it's in time" (jobs: Jobs) {

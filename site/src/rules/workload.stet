@@ -3,7 +3,7 @@
 import ./schedule { Slot, clash, is_prompt, is_staffed, is_through, helpers_through }
 
 // Whether helpers could really work to these slots.
-pub spec fn is_workable(slots: [Slot], free_from: [Int]) -> Bool {
+pub spec fn is_workable(slots: [Slot], free_from: [Int?]) -> Bool {
   are_apart = every later in 0..slots.size {
     every earlier in 0..later { not clash(slots[later], slots[earlier]) }
   }
@@ -29,7 +29,7 @@ pub proof fn counts_a_crew(crew: [Int], helpers: Int) {
 }
 
 // Each slot that's under way takes just its own crew from those who are free.
-proof fn counts_the_busy(slots: [Slot], free_from: [Int], time: Int) {
+proof fn counts_the_busy(slots: [Slot], free_from: [Int?], time: Int) {
   require is_workable(slots, free_from) and every slot in slots { slot.start <= time }
 
   claim helpers_through(slots, free_from, time)
@@ -63,7 +63,7 @@ proof fn sooner_needs_fewer(ours: [Slot], theirs: [Slot], time: Int) {
 
 // When their last slot starts, our earlier ones hold no more helpers than theirs do, so we have a
 // crew for it too.
-pub proof fn starts_no_later(ours: [Slot], theirs: [Slot], free_from: [Int]) {
+pub proof fn starts_no_later(ours: [Slot], theirs: [Slot], free_from: [Int?]) {
   require is_workable(ours, free_from) and is_workable(theirs, free_from)
   require ours.size == theirs.size
   require every i, slot in ours { slot.chore == theirs[i].chore }

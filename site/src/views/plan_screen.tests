@@ -218,3 +218,18 @@ test "a stranded helper doesn't count toward taking Grandmother ahead, until she
   expect listed(tab, "agenda")[0] == grandmother
   expect tab.texts(css(".agenda .who"))[0] == "9:00 AM to 10:30 AM · Rahima and Karim"
 }
+
+test "a stranded helper is planned for again when a lower forecast lifts her warning" {
+  tab = with_rahima_stranded(["Sumon"])
+  enter_forecast(tab, ["19", "19.2", "19.5", "19.9"], measured_at: "2027-03-01T09:00")
+  go_to(tab, "Plan")
+  expect headline(tab) == "Leave by 4:20 AM Thursday" and tab.count(css(".recall")) == 0
+  expect tab.texts(css(".agenda .who"))[0] == "9:05 AM to 10:05 AM · Rahima and Karim"
+}
+
+test "a task that needs the stranded helper is left out for lack of helpers" {
+  tab = with_rahima_stranded(["Sumon"])
+  tab.click("Done: {grandmother}")
+  expect listed(tab, "left-out") == ["Carry the seed rice out", "Bring in the water pump"]
+  expect tab.texts(css(".left-out small"))[0] == "It needs 2 helpers, and you have fewer."
+}

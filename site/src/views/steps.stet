@@ -5,7 +5,7 @@ import ../rules/chore { Chore }
 import ../rules/household { Errand }
 import ../rules/memory { Place, ground_of }
 import ../rules/recall { warning_for }
-import ../rules/schedule { Slot }
+import ../rules/schedule { Slot, available }
 import ../state
 import ../words
 import ./kind_icon { KindIcon }
@@ -146,6 +146,6 @@ fn why_left_out(chore: Chore) -> Text {
     chore.route.places.any(place => ground_of(state.household.memories, place).basis == :no_memory)
   if is_unknown { return say(:no_memory) }
   if deadline <= state.now { return say(:too_late) }
-  if chore.hands > state.household.helpers.size { return say(:too_few(chore.hands)) }
+  if chore.hands > available(state.situation.free_from()) { return say(:too_few(chore.hands)) }
   say(:no_time(words.duration(chore.minutes), words.when(deadline, state.now)))
 }

@@ -101,3 +101,24 @@ test "a clock that's behind the forecast gives no time, but a flooded path is wo
   flooded = Forecast { start: 900, levels: [2000, 2000, 2000, 2000] }
   expect Situation(household, flooded, 0, false).advice() == :leave_now(:under_water(:path))
 }
+
+test "a flooded field doesn't buy time by taking a helper away" {
+  // These seven trips fit in five hours without Amina. With her back from the cattle after two,
+  // each of the two orders that are tried takes five and a half.
+  var lower = sample_situation(:severe)
+  lower.household.add_helper("Dipa")
+  lower.household.chores.retain(chore => chore.name == "cattle")
+  lower.household.start(lower.household.chores[0].id, [1], 0)
+  lower.household.walk_minutes = 240
+  trips: List<(Minutes, Hands)> = [(60, 1), (90, 1), (60, 3), (30, 3), (60, 2), (60, 3), (90, 2)]
+  for (minutes, hands) in trips {
+    lower.household.save_chore(Chore { ..UsualChore.elder.chore(""), minutes, hands })
+  }
+
+  // Only the higher forecast cuts the field before Amina is back.
+  higher = copy lower
+  lower.forecast.levels[0] = 1953
+  expect lower.cutoffs().last_departure() == 315 and higher.cutoffs().last_departure() == 300
+  expect lower.overtaken().is_empty() and lower.advice() == :leave_now(:people_first)
+  expect higher.advice() == :leave_now(:people_first)
+}

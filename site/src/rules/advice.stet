@@ -4,6 +4,7 @@ import ./cutoffs { Cutoffs, is_dry_until, spare_minutes, way_out }
 import ./forecast { Forecast, is_at_least, is_no_later, is_raised }
 import ./household { Errand, Household }
 import ./memory { Memory, Place, ground_of }
+import ./overtaken
 import ./schedule { Schedule, Slot }
 import ./search
 
@@ -118,8 +119,15 @@ pub fn Situation.trips_by(self, departure: Int) -> Schedule? {
   search.finish_by(@people(), @free_from(), _ => departure)
 }
 
+// With more than six people, an order that's tried can go worse with more helpers. So the trips
+// also have to fit with each set of crews that a lower forecast could give back, or a higher one
+// could put off the departure by stranding someone.
 fn Situation.has_time_until(self, departure: Int) -> Bool {
-  @now < departure and @trips_by(departure) is not none
+  claim if result { @now < departure and @trips_by(departure) is not none }
+
+  @now < departure and overtaken.as_deadlines_ease(@overtaken(), @now).all(still => {
+    search.finish_by(@people(), @household.free_from(@now, still), _ => departure) is not none
+  })
 }
 
 // What's known about the water comes before what's missing from the memories.

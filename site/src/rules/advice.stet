@@ -4,7 +4,7 @@ import ./cutoffs { Cutoffs, is_dry_until, spare_minutes, way_out }
 import ./forecast { Forecast, is_at_least, is_no_later, is_raised }
 import ./household { Errand, Household }
 import ./memory { Memory, Place, ground_of }
-import ./overtaken
+import ./overtaken { Deadlines, deadlines_to_try, late_for }
 import ./schedule { Schedule, Slot }
 import ./search
 
@@ -116,18 +116,24 @@ pub fn Situation.advice(self) -> Advice {
 
 // A way to move all the people who need help by then, if they go first.
 pub fn Situation.trips_by(self, departure: Int) -> Schedule? {
-  search.finish_by(@people(), @free_from(), _ => departure)
+  @trips_without(@overtaken(), departure)
+}
+
+fn Situation.trips_without(self, errands: [Errand], departure: Int) -> Schedule? {
+  search.finish_by(@people(), @household.free_from(@now, errands), _ => departure)
 }
 
 // With more than six people, an order that's tried can go worse with more helpers. So the trips
 // also have to fit with each set of crews that a lower forecast could give back, or a higher one
 // could put off the departure by stranding someone.
 fn Situation.has_time_until(self, departure: Int) -> Bool {
-  claim if result { @now < departure and @trips_by(departure) is not none }
+  claim if result { @trips_by(departure) is not none }
 
-  @now < departure and overtaken.as_deadlines_ease(@overtaken(), @now).all(still => {
-    search.finish_by(@people(), @household.free_from(@now, still), _ => departure) is not none
-  })
+  errands = @overtaken()
+  prove late_for(errands, Deadlines { in_field: @now, elsewhere: @now }) == errands
+  @now < departure
+    and deadlines_to_try(errands, @now)
+      .all(due => @trips_without(late_for(errands, due), departure) is not none)
 }
 
 // What's known about the water comes before what's missing from the memories.
@@ -170,6 +176,72 @@ fn Situation.remembers(self, place: Place) -> Bool {
   ground_of(@household.memories, place).basis != :no_memory
 }
 
+// A family that has time for its people would have it too with later deadlines. A field that could
+// be under water by now overtakes everyone in it, whenever that began.
+proof fn later_deadlines_leave_time(hard: Situation, easy: Situation) {
+  require identical(hard.household, easy.household) and hard.now == easy.now
+  require is_no_later(hard.cutoffs().last_departure(), easy.cutoffs().last_departure())
+  require is_no_later(hard.cutoffs().field, easy.cutoffs().field)
+    or is_no_later(hard.cutoffs().field, hard.now)
+    or every errand in hard.household.errands(hard.now) {
+      not errand.chore.route.places.has(:field)
+    }
+
+  claim if hard.cutoffs().last_departure() is some(early)
+      and easy.cutoffs().last_departure() is some(late) {
+    if hard.has_time_until(early) { easy.has_time_until(late) }
+  }
+
+  if hard.cutoffs().last_departure() is some(early)
+      and easy.cutoffs().last_departure() is some(late)
+      and hard.has_time_until(early) {
+    spec field_due = min(easy.cutoffs().field else late, late)
+    prove every due in deadlines_to_try(easy.overtaken(), easy.now) {
+      easy.trips_without(late_for(easy.overtaken(), due), late) is not none
+    } by {
+      spec both = Deadlines {
+        in_field: max(due.in_field, field_due),
+        elsewhere: max(due.elsewhere, late),
+      }
+
+      spec own = late_for(easy.overtaken(), due)
+      prove every errand: Errand {
+        own.has(errand) == (hard.overtaken().has(errand) and both.overtakes(errand))
+      }
+
+      spec tried = overtaken.stand_in(hard.overtaken(), hard.now, both)
+      spec theirs = late_for(hard.overtaken(), tried)
+      prove easy.now <= due.in_field and easy.now <= due.elsewhere
+      prove every errand: Errand { own.has(errand) == theirs.has(errand) }
+      prove deadlines_to_try(hard.overtaken(), hard.now).has(tried)
+      prove hard.trips_without(theirs, early) is not none
+      same_crews_have_time(hard, easy, theirs, own, early, late)
+    }
+  }
+}
+
+proof fn same_crews_have_time(
+  hard: Situation,
+  easy: Situation,
+  theirs: [Errand],
+  own: [Errand],
+  early: Int,
+  late: Int,
+) {
+  require identical(hard.household, easy.household) and hard.now == easy.now and early <= late
+  require every errand: Errand { own.has(errand) == theirs.has(errand) }
+
+  claim if hard.trips_without(theirs, early) is not none {
+    easy.trips_without(own, late) is not none
+  }
+
+  if easy.household.free_from(easy.now, own) returns ours
+      and hard.household.free_from(hard.now, theirs) returns others {
+    prove every i, time in ours { time == others[i] }
+    prove ours == others
+  }
+}
+
 // A higher forecast never gives a later departure.
 pub proof fn higher_never_leaves_later(higher: Situation, lower: Situation) {
   require is_at_least(higher.forecast, lower.forecast)
@@ -180,13 +252,23 @@ pub proof fn higher_never_leaves_later(higher: Situation, lower: Situation) {
   claim is_no_later(higher.advice().departure(higher.now), lower.advice().departure(lower.now))
 
   cutoffs.higher_cuts_off_no_later(higher.household, higher.forecast, lower.forecast)
+  spec field = ground_of(higher.household.memories, :field).lowest
+  forecast.higher_floods_no_later(higher.forecast, lower.forecast, field)
+  later_deadlines_leave_time(higher, lower)
 }
 
 // Nor does a higher one that's measured later. If the older one's water was due before the newer
-// one starts, it may have come and gone, so that's left out.
+// one starts, it may have come and gone, so that's left out. In the field, that matters only if
+// someone is out there, and the newer one doesn't have it under water by now.
 pub proof fn raised_never_leaves_later(newer: Situation, older: Situation) {
   require is_raised(newer.forecast, older.forecast)
   require is_no_later(newer.forecast.start, older.cutoffs().of_route(way_out))
+  require is_no_later(newer.forecast.start, older.cutoffs().field)
+    or is_no_later(newer.cutoffs().field, newer.now)
+    or every errand in newer.household.errands(newer.now) {
+      not errand.chore.route.places.has(:field)
+    }
+
   require identical(newer.household, older.household)
   require newer.now == older.now and newer.is_ordered == older.is_ordered
   require newer.is_clock_behind == older.is_clock_behind
@@ -194,6 +276,12 @@ pub proof fn raised_never_leaves_later(newer: Situation, older: Situation) {
   claim is_no_later(newer.advice().departure(newer.now), older.advice().departure(older.now))
 
   cutoffs.raised_cuts_off_no_later(newer.household, newer.forecast, older.forecast)
+  if is_no_later(newer.forecast.start, older.cutoffs().field) {
+    spec field = ground_of(newer.household.memories, :field).lowest
+    forecast.raised_floods_no_later(newer.forecast, older.forecast, field)
+  }
+
+  later_deadlines_leave_time(newer, older)
 }
 
 // A family that's told that it can wait isn't trapped by doing so. The floor, the yard and the path
@@ -245,6 +333,18 @@ pub proof fn leaves_together_only_if_it_must(situation: Situation, way: List<Slo
   claim situation.cutoffs().last_departure() is some(last)
     and situation.now < last
     and not search.is_way(way, situation.people(), free_from, _ => last)
+
+  // A way that does without all the overtaken crews would still be one with some of them back.
+  if situation.cutoffs().last_departure() is some(last)
+      and search.is_way(way, situation.people(), free_from, _ => last) {
+    prove every due in deadlines_to_try(situation.overtaken(), situation.now) {
+      situation.trips_without(late_for(situation.overtaken(), due), last) is not none
+    } by {
+      spec more = situation.household.free_from(situation.now, late_for(situation.overtaken(), due))
+      prove every i, time in free_from { time is none or more[i] == time }
+      prove search.is_way(way, situation.people(), more, _ => last)
+    }
+  }
 }
 
 // No family is told to stay through a river that has wet its path, yard or floor before.

@@ -169,6 +169,8 @@ pub fn Household.free_from(self, now: Int, overtaken: [Errand]) -> List<Int?> {
 pub data Errand { chore: Chore, crew: List<Helper>, since: Int, end: Int }
 
 pub fn Household.errands(self, now: Int) -> List<Errand> {
+  claim every errand in result { errand.end > now }
+
   // Whoever is out on a chore is in its errand, which lasts at least as long as their part in it.
   claim every chore in @chores {
     every helper in @helpers {

@@ -1,27 +1,62 @@
-// Which errands a forecast overtakes. The field is the only place that can be cut before the family
-// leaves, so there are just two deadlines: one for the routes that cross it, and one for the rest.
+// Which errands would still be overtaken under a lower forecast. The field is the only place that
+// can be cut before the family leaves, so an errand has one of just two deadlines.
 import ./household { Errand }
 
-fn crosses_field(errand: Errand) -> Bool { errand.chore.route.places.has(:field) }
+pub data Deadlines { in_field: Int, elsewhere: Int }
 
-pub fn late_for(errands: [Errand], in_field: Int, elsewhere: Int) -> List<Errand> {
-  errands.filter(errand => errand.end > if crosses_field(errand) { in_field } else { elsewhere })
+pub fn crosses_field(errand: Errand) -> Bool { errand.chore.route.places.has(:field) }
+
+pub fn Deadlines.overtakes(self, errand: Errand) -> Bool {
+  errand.end > if crosses_field(errand) { @in_field } else { @elsewhere }
 }
 
-// Each set of these errands that some pair of deadlines, from now on, would overtake. The set only
-// changes as a deadline passes an errand's end, so those are the times to try.
-pub fn as_deadlines_ease(errands: [Errand], now: Int) -> List<List<Errand>> {
-  claim every late in result {
-    any in_field: Int { any elsewhere: Int { late == late_for(errands, in_field, elsewhere) } }
+pub fn late_for(errands: [Errand], due: Deadlines) -> List<Errand> {
+  errands.filter(errand => due.overtakes(errand))
+}
+
+// Who is late changes only as a deadline passes an errand's end, so these stand for all the
+// deadlines from now on.
+pub fn deadlines_to_try(errands: [Errand], now: Int) -> List<Deadlines> {
+  claim every due: Deadlines {
+    result.has(due)
+      == (is_end(errands, true, now, due.in_field) and is_end(errands, false, now, due.elsewhere))
   }
 
-  claim every in_field: Int {
-    every elsewhere: Int {
-      if now <= in_field and now <= elsewhere { result.has(late_for(errands, in_field, elsewhere)) }
+  field_ends = [now] + errands.filter(crosses_field).map(errand => errand.end)
+  other_ends = [now] + errands.filter(errand => not crosses_field(errand)).map(errand => errand.end)
+  var all = List<Deadlines>()
+  for i, in_field in field_ends {
+    invariant every due: Deadlines {
+      all.has(due) == (field_ends[..i].has(due.in_field) and other_ends.has(due.elsewhere))
+    }
+
+    all.append(other_ends.map(elsewhere => Deadlines { in_field, elsewhere }))
+  }
+
+  all
+}
+
+spec fn is_end(errands: [Errand], is_in_field: Bool, now: Int, time: Int) -> Bool {
+  time == now
+    or any errand in errands { crosses_field(errand) == is_in_field and errand.end == time }
+}
+
+spec fn last_end(errands: [Errand], is_in_field: Bool, now: Int, time: Int) -> Int {
+  claim is_end(errands, is_in_field, now, result)
+  claim every errand in errands {
+    if now <= time and crosses_field(errand) == is_in_field {
+      (errand.end > result) == (errand.end > time)
     }
   }
 
-  field_times = [now] + errands.filter(crosses_field).map(errand => errand.end)
-  other_times = [now] + errands.filter(errand => not crosses_field(errand)).map(errand => errand.end)
-  field_times.flat_map(in_field => other_times.map(elsewhere => late_for(errands, in_field, elsewhere)))
+  passed = errands.filter(errand => crosses_field(errand) == is_in_field and errand.end <= time)
+  passed.map(errand => errand.end).max() else now
+}
+
+// The deadlines among those tried that stand for these.
+pub spec fn stand_in(errands: [Errand], now: Int, due: Deadlines) -> Deadlines {
+  Deadlines {
+    in_field: last_end(errands, true, now, due.in_field),
+    elsewhere: last_end(errands, false, now, due.elsewhere),
+  }
 }

@@ -175,6 +175,7 @@
   "site/src/words.Say.stop_now: Tell them to stop, and to get to safe ground now.": "তাঁদের এখনই কাজ থামিয়ে নিরাপদ জায়গায় যেতে বলুন।",
   "site/src/words.Say.straw: Raise the straw stack": "খড়ের গাদা উঁচু করা",
   "site/src/words.Say.when: {time} {day}": "{day} {time}",
+  "site/src/words.Say.when_back: Press Done or Stop under Plan only when they're back.": "তাঁরা ফিরে এলে তবেই ‘পরিকল্পনা’ পাতায় ‘হয়েছে’ বা ‘থামান’ চাপুন।",
   "text: (what you haven't saved will be lost)": "(যা রাখা হয়নি তা হারিয়ে যাবে)",
   "text: Cancel": "বাতিল",
   "text: Choose one of the options.": "একটি বেছে নিন।",

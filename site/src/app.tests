@@ -1,5 +1,7 @@
 import test_tabs { BrowserTab, css, open_blank_tab, open_tab, wait }
-import ./helpers { answer, big_flood, enter_forecast, go_to, headline, order_switch, reason }
+import ./helpers {
+  answer, big_flood, enter_forecast, go_to, headline, order_switch, reason, when_back,
+}
 
 with test_tabs
 
@@ -111,7 +113,7 @@ test "the advice warns of a task that's overtaken, on every screen, until it's s
   for screen in ["Forecast", "Memories", "Family", "Plan"] {
     go_to(tab, screen)
     expect warnings(tab) == [
-      "Warn Rahima ({cattle}). This won't end in time. They have to be on safe ground by 10:30 AM today.",
+      "Warn Rahima ({cattle}). This won't end in time. They have to be on safe ground by 10:30 AM today. {when_back}",
     ]
   }
 
@@ -119,7 +121,7 @@ test "the advice warns of a task that's overtaken, on every screen, until it's s
   expect warnings(tab).is_empty()
   tab.click(order_switch)
   expect warnings(tab) == [
-    "Warn Karim and Sumon (Bring in the water pump). Tell them to stop, and to get to safe ground now.",
+    "Warn Karim and Sumon (Bring in the water pump). Tell them to stop, and to get to safe ground now. {when_back}",
   ]
 }
 
@@ -132,7 +134,7 @@ test "a crew in the field is still warned after its task or the list of helpers 
   tab.type("Helpers needed at once", "3")
   tab.click("Save")
   tab.click(order_switch)
-  stop = "(Bring in the water pump). Tell them to stop, and to get to safe ground now."
+  stop = "(Bring in the water pump). Tell them to stop, and to get to safe ground now. {when_back}"
   expect warnings(tab) == ["Warn Karim and Sumon {stop}"]
   tab.click("Remove Karim")
   expect warnings(tab) == ["Warn Sumon {stop}"]
@@ -151,7 +153,7 @@ test "a family that can stay is still warned about a crew that's late in the fie
   wait(10m)
   expect headline(later) == "You can stay for now"
   expect warnings(later)
-    == ["Warn Rahima ({cattle}). Tell them to stop, and to get to safe ground now."]
+    == ["Warn Rahima ({cattle}). Tell them to stop, and to get to safe ground now. {when_back}"]
 }
 
 test "a crew that's still out when a forecast ends isn't forgotten by the next one" {
@@ -166,7 +168,7 @@ test "a crew that's still out when a forecast ends isn't forgotten by the next o
   wait(5h + 15m)
   enter_forecast(later, ["19.7", "19.7", "19.7", "19.7"])
   expect warnings(later)
-    == ["Warn Rahima ({cattle}). Tell them to stop, and to get to safe ground now."]
+    == ["Warn Rahima ({cattle}). Tell them to stop, and to get to safe ground now. {when_back}"]
 }
 
 // Shows an example as if it had been chosen on March 21, and the clock had then lost twenty days.

@@ -4,6 +4,7 @@
 import test_tabs { BrowserTab, css, role }
 
 pub const order_switch = "We've been ordered to evacuate"
+pub const when_back = "Press Done or Stop under Plan only when they're back."
 
 pub fn headline(tab: BrowserTab) -> Text { tab.texts(css(".banner h2")).join("") }
 

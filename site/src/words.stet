@@ -20,6 +20,7 @@ table Say                     | text: Literal? {
   stop_now                    | `Tell them to stop, and to get to safe ground now.`
   stop_by(when: Text)         | `This won't end in time. They have to be on safe ground by {when}.`
   stay_there                  | `Tell them to stay at the shelter, and not to come back.`
+  when_back                   | `Press Done or Stop under Plan only when they're back.`
   me                          | `Me`
   example_helpers             | `Rahima, Karim, Sumon`
   elder                       | `Take Grandmother to the shelter`
@@ -81,6 +82,9 @@ pub fn warning(warning: Warning, write_time: fn(Int) -> Text) -> Text {
     :stay_at_shelter => :stay_there
   })
 }
+
+// What to do on this page about a crew that's been warned.
+pub fn when_back() -> Text { say(:when_back) }
 
 pub fn me() -> Text { say(:me) }
 

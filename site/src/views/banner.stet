@@ -73,7 +73,7 @@ pub view RealAdvice(situation: Situation) {
 view RecallNote(recall: Recall) {
   <p class="overtaken">
     <strong>{say(:warn(words.names(recall.errand.crew), recall.errand.chore.name))}</strong>
-    " {words.warning(recall.warning, time => words.when(time, state.now))}"
+    " {words.warning(recall.warning, time => words.when(time, state.now))} {words.when_back()}"
   </p>
 }
 

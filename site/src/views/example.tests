@@ -1,5 +1,5 @@
 import test_tabs { BrowserTab, css, open_tab, role, wait }
-import ../helpers { answer, big_flood, enter_forecast, go_to, headline, order_switch }
+import ../helpers { answer, big_flood, enter_forecast, go_to, headline, order_switch, when_back }
 import ../rules/sample { Scenario }
 
 with test_tabs
@@ -104,7 +104,7 @@ test "a calm trial that's left on doesn't hide that it's time to go, or a crew i
   later = open_tab("/")
   expect later.texts(css(".trial .real")) == ["Going by the real forecast: Leave now"]
   expect later.texts(css(".trial .overtaken")) == [
-    "Warn Rahima (Lead the cattle to the embankment). Tell them to stop, and to get to safe ground now.",
+    "Warn Rahima (Lead the cattle to the embankment). Tell them to stop, and to get to safe ground now. {when_back}",
   ]
 }
 

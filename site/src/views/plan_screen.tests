@@ -1,5 +1,7 @@
 import test_tabs { BrowserTab, css, open_blank_tab, open_tab, wait }
-import ../helpers { answer, big_flood, enter_forecast, go_to, headline, low_river, order_switch }
+import ../helpers {
+  answer, big_flood, enter_forecast, go_to, headline, low_river, order_switch, when_back,
+}
 
 with test_tabs
 
@@ -205,6 +207,9 @@ test "a helper who is stranded in the field isn't planned for" {
   tab = with_rahima_stranded([])
   expect headline(tab) == "Leave by 2:35 PM today"
   expect tab.texts(css(".recall")) == ["Tell them to stop, and to get to safe ground now."]
+  expect tab.texts(css(".when-back")) == [when_back]
+  expect tab.texts(css(".banner .overtaken"))
+    == ["Warn Rahima ({cattle}). Tell them to stop, and to get to safe ground now. {when_back}"]
   expect listed(tab, "agenda")[0] == grandmother
   expect tab.texts(css(".agenda .who"))[0] == "9:00 AM to 10:30 AM · Karim and Sumon"
   expect not tab.texts(css(".agenda .who")).any(who => who.contains("Rahima"))

@@ -82,6 +82,7 @@ pub view ErrandStep(errand: Errand) {
     </span>
     if warning_for(state.situation, errand) is some(warning) {
       <span class="recall">{words.warning(warning, time => words.when(time, state.now))}</span>
+      <span class="when-back">{words.when_back()}</span>
     }
     view buttons() {
       <StepButton

@@ -32,6 +32,7 @@
   "site/src/views/banner.Say.run_out: This forecast has run out": "এই পূর্বাভাসের মেয়াদ শেষ",
   "site/src/views/banner.Say.stay: You can stay for now": "আপাতত বাড়িতে থাকতে পারেন",
   "site/src/views/banner.Say.time_left: {duration} from now": "আর {duration} বাকি",
+  "site/src/views/banner.Say.too_few: “{name}” needs {hands, plural, one {# helper} other {# helpers}}, and your family can count on {helpers, number}. You can add a neighbor under Family.": "“{name}” কাজে {hands, plural, one {# জন} other {# জন}} লাগে, আর আপনার পরিবারে ভরসা করার মতো আছেন {helpers, number} জন। ‘পরিবার’ পাতায় কোনো প্রতিবেশীকে যোগ করতে পারেন।",
   "site/src/views/banner.Say.under_water: Your {place, select, path {path} yard {yard} other {floor}} may be under water already. Don't wade through moving water. Go by boat, or call 999 for rescue.": "আপনার {place, select, path {পথ} yard {উঠান} other {ঘরের মেঝে}} হয়তো এর মধ্যেই ডুবে গেছে। স্রোতের পানিতে হাঁটবেন না। নৌকায় যান, অথবা উদ্ধারের জন্য ৯৯৯-এ ফোন করুন।",
   "site/src/views/banner.Say.warn: Warn {crew} ({name}).": "{crew}-কে সতর্ক করুন ({name})।",
   "site/src/views/banner.Say.wrong_clock: This device's clock is earlier than the forecast, so it can't tell how much time is left. Correct its date and time, or enter a new forecast. If the water is rising, don't wait.": "এই যন্ত্রের ঘড়ি পূর্বাভাসের সময়ের চেয়ে পিছিয়ে আছে, তাই কত সময় বাকি তা বলা যাচ্ছে না। ঘড়ির তারিখ ও সময় ঠিক করুন, অথবা নতুন পূর্বাভাস লিখুন। পানি বাড়তে থাকলে দেরি করবেন না।",

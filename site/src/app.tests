@@ -57,7 +57,8 @@ test "the advice follows the clock while the page is open" {
   wait(9h)
   expect tab.texts(css(".countdown")) == ["1 h 35 min from now"]
   wait(10m)
-  expect headline(tab) == "Leave now" and reason(tab).contains("Go together")
+  expect headline(tab) == "Leave now"
+    and reason(tab).ends_with("Go together, and ask your neighbors to help.")
   wait(90m)
   expect reason(tab).contains("That leaves time only for the walk.")
   wait(2h)

@@ -5,6 +5,7 @@ import test_tabs { BrowserTab, css, role }
 
 pub const order_switch = "We've been ordered to evacuate"
 pub const when_back = "Press Done or Stop under Plan only when they're back."
+pub const one_short = "“Take Grandmother to the shelter” needs 2 helpers, and your family can count on 1. You can add a neighbor under Family."
 
 pub fn headline(tab: BrowserTab) -> Text { tab.texts(css(".banner h2")).join("") }
 

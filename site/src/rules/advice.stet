@@ -5,7 +5,7 @@ import ./forecast { Forecast, is_at_least, is_no_later, is_raised }
 import ./household { Errand, Household }
 import ./memory { Memory, Place, ground_of }
 import ./overtaken { Deadlines, deadlines_to_try, late_for }
-import ./schedule { Schedule, Slot }
+import ./schedule { Schedule, Slot, available }
 import ./search
 
 pub data Situation {
@@ -82,6 +82,22 @@ pub fn Situation.overtaken(self) -> List<Errand> {
 
 // When each helper can take on a new chore, or none for one who can't be counted on.
 pub fn Situation.free_from(self) -> List<Int?> { @household.free_from(@now, @overtaken()) }
+
+pub fn Situation.helpers_to_count_on(self) -> Int {
+  claim result
+    == @household.helpers.count(helper => not @overtaken().any(errand => errand.crew.has(helper)))
+
+  available(@free_from())
+}
+
+// The first trip, in the family's order, that needs more helpers than it can count on.
+pub fn Situation.short_handed_trip(self) -> Chore? {
+  // A family is never given time on the strength of help that it doesn't have.
+  claim result is none or @advice() is not :leave_by(_)
+
+  helpers = @helpers_to_count_on()
+  @people().first_where(trip => trip.hands > helpers)
+}
 
 pub fn Situation.advice(self) -> Advice {
   // An official order overrides everything else.

@@ -122,3 +122,12 @@ test "a flooded field doesn't buy time by taking a helper away" {
   expect lower.overtaken().is_empty() and lower.advice() == :leave_now(:people_first)
   expect higher.advice() == :leave_now(:people_first)
 }
+
+test "the trip that's named is the first waiting one that needs more helpers than there are" {
+  var situation = with_trips(2, [(10, 2), (20, 3), (30, 4)])
+  expect situation.short_handed_trip()?.minutes == 20
+  situation.household.set_done(situation.household.chores[1].id, true)
+  expect situation.short_handed_trip()?.minutes == 30
+  expect with_trips(2, [(125, 2)]).short_handed_trip() is none
+  expect with_trips(0, [(10, 1)]).short_handed_trip()?.minutes == 10
+}

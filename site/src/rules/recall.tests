@@ -55,3 +55,13 @@ test "a crew is counted on just while it has no warning, whichever of the three 
   expect out_on(elder, [1, 2], 410, 420).free_from() == [500, 500, 420]
   expect out_on(cattle, [1], 0, 90, scenario: :rising).free_from() == [120, 90, 90]
 }
+
+test "a crew that's called in only because the family is short of help still counts" {
+  // Another helper would lift this warning, so the family is one short and not two.
+  var situation = out_on(papers, [1], 0, 0)
+  situation.household.helpers.truncate(1)
+  situation.household.set_done(elder, false)
+  expect warnings(situation) == [:stop_now] and situation.helpers_to_count_on() == 1
+  situation.household.add_helper("Neighbor")
+  expect warnings(situation).is_empty() and situation.advice() == :leave_by(500)
+}

@@ -23,6 +23,7 @@ table Say                               | text: Literal? {
   could_flood(place: Place, when: Text) | `Your {place, select, path {path} yard {yard} other {floor}} could go under from {when}.`
   only_the_walk                         | `That leaves time only for the walk. Take everyone, and leave the rest.`
   people_first                          | `There isn't the time or the help for a separate trip with those who can't walk alone. Go together, and ask your neighbors to help.`
+  too_few(name: Text, hands: Int, helpers: Int) | `“{name}” needs {hands, plural, one {# helper} other {# helpers}}, and your family can count on {helpers, number}. You can add a neighbor under Family.`
   no_memory(place: Place)               | `Under Memories, say how high a past flood came on your {place, select, path {path} yard {yard} other {floor}}. Until then, it could go under at any level. If the water is rising, don't wait.`
   wrong_clock                           | `This device's clock is earlier than the forecast, so it can't tell how much time is left. Correct its date and time, or enter a new forecast. If the water is rising, don't wait.`
   allows_for(walk: Text)                | `This allows {walk} for the walk to the shelter, and an hour to spare.`
@@ -46,7 +47,10 @@ pub view Banner() {
     <div class="sign"><Icon name={sign(@advice)}/></div>
     <div role="status">
       <h2>{headline(@advice)}</h2>
-      <p class="why">{explanation(@advice).join(" ")}</p>
+      <p class="why">
+        {explanation(@advice).join(" ")}
+        if what_is_needed(state.situation, @advice) is some(sentence) { " {sentence}" }
+      </p>
       for recall in state.recalls key recall.errand.chore.id { <RecallNote recall={recall}/> }
       <p class="notes">
         if state.plan is some(plan) { <FirstStep plan={plan}/> }
@@ -66,7 +70,10 @@ pub view Banner() {
 
 // A trial may be left on and forgotten, so this stays in sight beside it.
 pub view RealAdvice(situation: Situation) {
-  <p class="real">{say(:really(headline(situation.advice())))}</p>
+  live advice = situation.advice()
+
+  <p class="real">{say(:really(headline(@advice)))}</p>
+  if what_is_needed(situation, @advice) is some(sentence) { <p class="needed">{sentence}</p> }
   for recall in recalls(situation) key recall.errand.chore.id { <RecallNote recall={recall}/> }
 }
 
@@ -129,6 +136,13 @@ fn explanation(advice: Advice) -> List<Text> {
     :stay => [say(:dry_until(end))]
     :needs_new_forecast => [say(:ended(end))]
   }
+}
+
+// This goes wherever the advice is given, even as a bare headline beside a trial.
+fn what_is_needed(situation: Situation, advice: Advice) -> Text? {
+  if advice != :leave_now(:people_first) { return none }
+  trip = try situation.short_handed_trip()
+  say(:too_few(trip.name, trip.hands, situation.helpers_to_count_on()))
 }
 
 fn reasons_for_departure() -> List<Text> {

@@ -1,5 +1,5 @@
 import test_tabs { BrowserTab, css, open_tab }
-import ../helpers { go_to, headline, reason }
+import ../helpers { enter_forecast, go_to, headline, one_short, order_switch, reason }
 
 with test_tabs
 
@@ -32,6 +32,24 @@ test "with one helper, Grandmother can't be taken ahead, until a neighbor joins"
   tab.press("enter")
   expect tab.texts(css(".helpers li")) == ["Rahima", "Jamal"]
   expect headline(tab) == "Leave by 7:35 PM today"
+}
+
+test "a family that's a helper short is told so, days ahead and beside a trial" {
+  tab = open_family()
+  tab.click("Remove Karim")
+  tab.click("Remove Sumon")
+  enter_forecast(tab, ["19", "19.2", "19.5", "19.9"])
+  expect headline(tab) == "Leave now" and reason(tab).ends_with("to help. {one_short}")
+  tab.click("Ordinary rains")
+  expect tab.texts(css(".trial .needed")) == [one_short] and not reason(tab).contains("count on")
+  tab.click("Go back to the real forecast")
+  tab.click(order_switch)
+  expect not reason(tab).contains("count on")
+  tab.click(order_switch)
+  go_to(tab, "Family")
+  tab.type("Helper's name", "Jamal")
+  tab.press("enter")
+  expect headline(tab) == "Leave by 4:20 AM Thursday"
 }
 
 test "a new task is planned, and can be changed and removed" {

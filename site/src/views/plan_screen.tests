@@ -1,6 +1,7 @@
 import test_tabs { BrowserTab, css, open_blank_tab, open_tab, wait }
 import ../helpers {
-  answer, big_flood, enter_forecast, go_to, headline, low_river, order_switch, when_back,
+  answer, big_flood, enter_forecast, go_to, headline, low_river, one_short, order_switch, reason,
+  when_back,
 }
 
 with test_tabs
@@ -217,7 +218,7 @@ test "a helper who is stranded in the field isn't planned for" {
 
 test "a stranded helper doesn't count toward taking Grandmother ahead, until she's back" {
   tab = with_rahima_stranded(["Sumon"])
-  expect headline(tab) == "Leave now"
+  expect headline(tab) == "Leave now" and reason(tab).ends_with(one_short)
   tab.click(each("Done: {cattle}", "Stop: {cattle}"))
   expect headline(tab) == "Leave by 2:35 PM today"
   expect listed(tab, "agenda")[0] == grandmother

@@ -5,7 +5,7 @@ import ../rules/chore { Chore }
 import ../rules/household { Errand }
 import ../rules/memory { Place, ground_of }
 import ../rules/recall { warning_for }
-import ../rules/schedule { Slot, available }
+import ../rules/schedule { Slot }
 import ../state
 import ../words
 import ./kind_icon { KindIcon }
@@ -147,6 +147,6 @@ fn why_left_out(chore: Chore) -> Text {
     chore.route.places.any(place => ground_of(state.household.memories, place).basis == :no_memory)
   if is_unknown { return say(:no_memory) }
   if deadline <= state.now { return say(:too_late) }
-  if chore.hands > available(state.situation.free_from()) { return say(:too_few(chore.hands)) }
+  if chore.hands > state.situation.helpers_to_count_on() { return say(:too_few(chore.hands)) }
   say(:no_time(words.duration(chore.minutes), words.when(deadline, state.now)))
 }

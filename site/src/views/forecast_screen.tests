@@ -1,5 +1,5 @@
 import test_tabs { BrowserTab, css, open_tab, role, wait }
-import ../helpers { big_flood, enter_forecast, enter_levels, headline, reason }
+import ../helpers { big_flood, enter_forecast, enter_levels, go_to, headline, reason }
 
 with test_tabs
 
@@ -132,6 +132,27 @@ test "a calm forecast is flagged as it ages, and stops saying to stay when it ru
   too_late = open_tab("/")
   expect headline(too_late) == "This forecast has run out"
   expect outlooks(too_late) == List.filled(4, "Needs a new forecast")
+}
+
+test "the advice to stay ends while there's still time to walk out" {
+  // The river is at the path's edge when this forecast ends, at 9:00 AM on Thursday.
+  first = open_tab("/")
+  enter_forecast(first, ["19", "19.3", "19.6", "19.85"])
+  first.close()
+  wait(70h + 15m)
+  tab = open_tab("/")
+  go_to(tab, "Plan")
+  expect headline(tab) == "You can stay for now" and tab.count(css(".no-plan")) == 0
+  wait(5m)
+  expect headline(tab) == "This forecast is about to run out" and tab.count(css(".no-plan")) == 1
+  expect reason(tab)
+    == "It ends at 9:00 AM today. Enter a new one to know whether it's safe to stay."
+  wait(100m)
+  expect headline(tab) == "This forecast is about to run out"
+  wait(5m)
+  expect headline(tab) == "This forecast has run out"
+  expect reason(tab)
+    == "It ended at 9:00 AM today. Enter a new one to know whether it's safe to stay."
 }
 
 test "the advice says that the floor should stay dry only when it should" {

@@ -313,6 +313,11 @@ pub proof fn waiting_never_traps(situation: Situation, place: Place) {
   claim if situation.advice() == :stay {
     is_dry_until(household.memories, outlook, place, outlook.end() + 1)
   }
+
+  // Nothing is known of the water after that, so the forecast has to outlast the walk and the hour.
+  claim if situation.advice() == :stay {
+    situation.now + household.walk_minutes + 60 < outlook.end()
+  }
 }
 
 // Whether the path, the yard or the floor could be wet by this time, or in the quarter hour after.

@@ -18,6 +18,7 @@
   "site/src/views/banner.Say.cut_off: The floor should stay dry, but anyone who stays could be cut off.": "ঘরের মেঝে শুকনো থাকার কথা, তবে কেউ থেকে গেলে পানিবন্দী হতে পারেন।",
   "site/src/views/banner.Say.dry_until: Your path, yard and floor should stay dry until the forecast ends, at {when}.": "পূর্বাভাসের শেষ, অর্থাৎ {when} পর্যন্ত আপনার পথ, উঠান ও মেঝে শুকনো থাকার কথা।",
   "site/src/views/banner.Say.ended: It ended at {when}. Enter a new one to know whether it's safe to stay.": "মেয়াদ ছিল {when} পর্যন্ত। বাড়িতে থাকা নিরাপদ কি না জানতে নতুন পূর্বাভাস লিখুন।",
+  "site/src/views/banner.Say.ends: It ends at {when}. Enter a new one to know whether it's safe to stay.": "মেয়াদ আছে {when} পর্যন্ত। বাড়িতে থাকা নিরাপদ কি না জানতে নতুন পূর্বাভাস লিখুন।",
   "site/src/views/banner.Say.first: Next task: {name}.": "পরের কাজ: {name}।",
   "site/src/views/banner.Say.is_old: This forecast is more than a day old. Get a newer one if you can.": "এই পূর্বাভাস এক দিনের বেশি পুরোনো। পারলে নতুনটি জেনে নিন।",
   "site/src/views/banner.Say.leave_by: Leave by {when}": "{when}-এর মধ্যে রওনা দিন",
@@ -29,7 +30,9 @@
   "site/src/views/banner.Say.ordered: An official evacuation order overrides any plan. Take everyone to the shelter, and leave the rest. Call 999 if you need rescue.": "সরে যাওয়ার সরকারি নির্দেশ সব পরিকল্পনার ওপরে। সবাইকে নিয়ে আশ্রয়কেন্দ্রে যান, বাকি সব থাক। উদ্ধার দরকার হলে ৯৯৯-এ ফোন করুন।",
   "site/src/views/banner.Say.people_first: There isn't the time or the help for a separate trip with those who can't walk alone. Go together, and ask your neighbors to help.": "যাঁরা একা হাঁটতে পারেন না, তাঁদের আলাদা করে পৌঁছে দেওয়ার মতো সময় বা লোক নেই। সবাই একসঙ্গে যান, আর প্রতিবেশীদের সাহায্য চান।",
   "site/src/views/banner.Say.really: Going by the real forecast: {advice}": "আসল পূর্বাভাস অনুযায়ী: {advice}",
+  "site/src/views/banner.Say.renew_by: Get a new forecast by {when}.": "{when}-এর মধ্যে নতুন পূর্বাভাস জেনে নিন।",
   "site/src/views/banner.Say.run_out: This forecast has run out": "এই পূর্বাভাসের মেয়াদ শেষ",
+  "site/src/views/banner.Say.running_out: This forecast is about to run out": "এই পূর্বাভাসের মেয়াদ প্রায় শেষ",
   "site/src/views/banner.Say.stay: You can stay for now": "আপাতত বাড়িতে থাকতে পারেন",
   "site/src/views/banner.Say.time_left: {duration} from now": "আর {duration} বাকি",
   "site/src/views/banner.Say.too_few: “{name}” needs {hands, plural, one {# helper} other {# helpers}}, and your family can count on {helpers, number}. You can add a neighbor under Family.": "“{name}” কাজে {hands, plural, one {# জন} other {# জন}} লাগে, আর আপনার পরিবারে ভরসা করার মতো আছেন {helpers, number} জন। ‘পরিবার’ পাতায় কোনো প্রতিবেশীকে যোগ করতে পারেন।",

@@ -42,18 +42,27 @@ pub type Reason =
   | no_memory(Place)    // Nothing is known of this place, so no later time is safe.
   | wrong_clock         // Nor is one when the time isn't known.
 
-pub type Advice = leave_now(Reason) | leave_by(Int) | stay | needs_new_forecast
+pub type Advice =
+  | leave_now(Reason)
+  | leave_by(Int)
+  | stay
+  | running_out  // The forecast ends too soon to say that there'd be time to walk out.
+  | run_out
 
 // When the advice has the family set out, or none if it doesn't.
 pub fn Advice.departure(self, now: Int) -> Int? {
   match self {
     :leave_now(_) => now
     :leave_by(time) => time
-    :stay | :needs_new_forecast => none
+    :stay | :running_out | :run_out => none
   }
 }
 
 pub fn Situation.cutoffs(self) -> Cutoffs { Cutoffs(@household, @forecast) }
+
+// A family that's staying needs a new forecast by this time, since the water could come as soon as
+// this one ends.
+pub fn Situation.renew_by(self) -> Int { @forecast.end() - @household.walk_minutes - spare_minutes }
 
 // The people who are still waiting to be helped to the shelter.
 pub fn Situation.people(self) -> List<Chore> {
@@ -107,8 +116,10 @@ pub fn Situation.advice(self) -> Advice {
   claim if not @is_ordered and not @is_clock_behind {
     if @cutoffs().last_departure() is some(last) {
       if @has_time_until(last) { result == :leave_by(last) } else { result is :leave_now(_) }
+    } else if @now + @household.walk_minutes + 60 < @forecast.end() {
+      result == :stay
     } else {
-      result == if @now > @forecast.end() { Advice.needs_new_forecast } else { Advice.stay }
+      result == if @now > @forecast.end() { Advice.run_out } else { Advice.running_out }
     }
   }
 
@@ -124,7 +135,9 @@ pub fn Situation.advice(self) -> Advice {
   } else if departure is some(last) {
     :leave_by(last)
   } else if @now > @forecast.end() {
-    :needs_new_forecast
+    :run_out
+  } else if @now >= @renew_by() {
+    :running_out
   } else {
     :stay
   }

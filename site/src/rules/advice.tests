@@ -35,9 +35,11 @@ test "with too few helpers to move a person, everyone leaves together" {
   expect situation.advice() == :leave_now(:people_first)
 }
 
-test "a forecast that has run out never says to stay" {
-  expect sample_situation(:ordinary, now: 72 * hour).advice() == :stay
-  expect sample_situation(:ordinary, now: 72 * hour + 5).advice() == :needs_new_forecast
+test "a forecast that has run out, or will within the walk and an hour, never says to stay" {
+  expect sample_situation(:ordinary, now: 70 * hour + 19).advice() == :stay
+  expect sample_situation(:ordinary, now: 70 * hour + 20).advice() == :running_out
+  expect sample_situation(:ordinary, now: 72 * hour).advice() == :running_out
+  expect sample_situation(:ordinary, now: 72 * hour + 5).advice() == :run_out
   expect sample_situation(:severe, now: 9000 * hour).advice() == :leave_now(:under_water(:path))
 }
 

@@ -16,7 +16,7 @@ pub data Plan {
 
 // There's a plan only while the advice leaves time for one.
 pub fn plan_for(situation: Situation) -> Plan? {
-  claim (result is none) == (situation.advice() is :leave_now(_) | :needs_new_forecast)
+  claim (result is none) == (situation.advice() is :leave_now(_) | :running_out | :run_out)
   claim if result is some(plan) {
     is_sound(plan, situation) and accounts_for(plan, situation.household)
   }
@@ -41,7 +41,7 @@ pub fn plan_for(situation: Situation) -> Plan? {
   trips = match situation.advice() {
     :leave_by(time) => situation.trips_by(time) else panic("the advice found time for the trips")
     :stay => Schedule(situation.free_from())
-    :leave_now(_) | :needs_new_forecast => return none
+    :leave_now(_) | :running_out | :run_out => return none
   }
 
   times = situation.cutoffs()

@@ -16,6 +16,7 @@ table Say                               | text: Literal? {
   leave_by(when: Text)                  | `Leave by {when}`
   stay                                  | `You can stay for now`
   no_safe_time                          | `No safe time can be given yet`
+  running_out | `This forecast is about to run out`
   run_out                               | `This forecast has run out`
   time_left(duration: Text)             | `{duration} from now`
   ordered                               | `An official evacuation order overrides any plan. Take everyone to the shelter, and leave the rest. Call 999 if you need rescue.`
@@ -29,6 +30,8 @@ table Say                               | text: Literal? {
   allows_for(walk: Text)                | `This allows {walk} for the walk to the shelter, and an hour to spare.`
   cut_off                               | `The floor should stay dry, but anyone who stays could be cut off.`
   dry_until(when: Text)                 | `Your path, yard and floor should stay dry until the forecast ends, at {when}.`
+  renew_by(when: Text) | `Get a new forecast by {when}.`
+  ends(when: Text) | `It ends at {when}. Enter a new one to know whether it's safe to stay.`
   ended(when: Text)                     | `It ended at {when}. Enter a new one to know whether it's safe to stay.`
   after_dark                            | `It will be dark at the time to leave, so go in daylight if you can.`
   warn(crew: Text, name: Text)          | `Warn {crew} ({name}).`
@@ -47,10 +50,7 @@ pub view Banner() {
     <div class="sign"><Icon name={sign(@advice)}/></div>
     <div role="status">
       <h2>{headline(@advice)}</h2>
-      <p class="why">
-        {explanation(@advice).join(" ")}
-        if what_is_needed(state.situation, @advice) is some(sentence) { " {sentence}" }
-      </p>
+      <p class="why">{(explanation(@advice) + what_is_needed(state.situation, @advice)).join(" ")}</p>
       for recall in state.recalls key recall.errand.chore.id { <RecallNote recall={recall}/> }
       <p class="notes">
         if state.plan is some(plan) { <FirstStep plan={plan}/> }
@@ -73,7 +73,7 @@ pub view RealAdvice(situation: Situation) {
   live advice = situation.advice()
 
   <p class="real">{say(:really(headline(@advice)))}</p>
-  if what_is_needed(situation, @advice) is some(sentence) { <p class="needed">{sentence}</p> }
+  for sentence in what_is_needed(situation, @advice) { <p class="needed">{sentence}</p> }
   for recall in recalls(situation) key recall.errand.chore.id { <RecallNote recall={recall}/> }
 }
 
@@ -92,13 +92,13 @@ view FirstStep(plan: Plan) {
 }
 
 fn is_beyond_forecast(advice: Advice) -> Bool {
-  advice is :leave_now(:ordered) | :needs_new_forecast
+  advice is :leave_now(:ordered) | :running_out | :run_out
 }
 
 table tone(advice: Advice) -> Literal {
   :leave_now(:no_memory(_)) => "unsure"
   :leave_now(:wrong_clock)  => "unsure"
-  :needs_new_forecast       => "unsure"
+  :running_out or :run_out => "unsure"
   :leave_now(_)             => "urgent"
   :leave_by(_)              => "soon"
   :stay                     => "calm"
@@ -106,7 +106,7 @@ table tone(advice: Advice) -> Literal {
 
 fn sign(advice: Advice) -> icons.Drawing {
   match advice {
-    :leave_now(:no_memory(_) | :wrong_clock) | :needs_new_forecast => icons.circle_question_mark
+    :leave_now(:no_memory(_) | :wrong_clock) | :running_out | :run_out => icons.circle_question_mark
     :leave_now(_) => icons.siren
     :leave_by(_) => icons.footprints
     :stay => icons.house
@@ -119,12 +119,12 @@ fn headline(advice: Advice) -> Text {
     :leave_now(_) => :leave_now
     :leave_by(time) => :leave_by(words.when(time, state.now))
     :stay => :stay
-    :needs_new_forecast => :run_out
+    :running_out => :running_out
+    :run_out => :run_out
   })
 }
 
 fn explanation(advice: Advice) -> List<Text> {
-  end = words.when(state.forecast.end(), state.now)
   match advice {
     :leave_now(:ordered) => [say(:ordered)]
     :leave_now(:under_water(place)) => [say(:under_water(place))]
@@ -133,16 +133,22 @@ fn explanation(advice: Advice) -> List<Text> {
     :leave_now(:no_memory(place)) => known_threat() + [say(:no_memory(place))]
     :leave_now(:wrong_clock) => known_threat() + [say(:wrong_clock)]
     :leave_by(_) => reasons_for_departure()
-    :stay => [say(:dry_until(end))]
-    :needs_new_forecast => [say(:ended(end))]
+    :stay => [say(:dry_until(words.when(state.forecast.end(), state.now)))]
+    :running_out | :run_out => []
   }
 }
 
 // This goes wherever the advice is given, even as a bare headline beside a trial.
-fn what_is_needed(situation: Situation, advice: Advice) -> Text? {
-  if advice != :leave_now(:people_first) { return none }
-  trip = try situation.short_handed_trip()
-  say(:too_few(trip.name, trip.hands, situation.helpers_to_count_on()))
+fn what_is_needed(situation: Situation, advice: Advice) -> List<Text> {
+  end = words.when(situation.forecast.end(), state.now)
+  match advice {
+    :leave_now(:people_first) if situation.short_handed_trip() is some(trip) =>
+      [say(:too_few(trip.name, trip.hands, situation.helpers_to_count_on()))]
+    :leave_now(_) | :leave_by(_) => []
+    :stay => [say(:renew_by(words.when(situation.renew_by(), state.now)))]
+    :running_out => [say(:ends(end))]
+    :run_out => [say(:ended(end))]
+  }
 }
 
 fn reasons_for_departure() -> List<Text> {

@@ -108,6 +108,16 @@ test "a calm trial that's left on doesn't hide that it's time to go, or a crew i
   ]
 }
 
+test "beside a trial, the real forecast still says when a new one is needed" {
+  tab = open_tab("/")
+  enter_forecast(tab, ["19", "19", "19", "19"], measured_at: "2027-02-26T10:45")
+  tab.click("Rising river")
+  expect tab.texts(css(".trial .needed")) == ["Get a new forecast by 9:05 AM today."]
+  wait(5m)
+  expect tab.texts(css(".trial .real")) == ["Going by the real forecast: This forecast is about to run out"]
+  expect tab.texts(css(".trial .needed")) == ["It ends at 10:45 AM today. Enter a new one to know whether it's safe to stay."]
+}
+
 type Level = Int where 1900 <= it <= 2100
 type Hours = Int where 0 <= it <= 80
 type Trial = example(Scenario) | level(Level)

@@ -25,7 +25,9 @@ test "a river that reaches only the field lets the family stay" {
   expect outlooks(tab)
     == ["3:00 PM tomorrow", "Should stay dry", "Should stay dry", "Should stay dry"]
   expect headline(tab) == "You can stay for now"
-  expect reason(tab).ends_with("until the forecast ends, at 9:00 AM Thursday.")
+  expect reason(tab).ends_with(
+    "until the forecast ends, at 9:00 AM Thursday. Get a new forecast by 7:20 AM Thursday."
+  )
 }
 
 test "correcting a level upward brings the departure forward" {
@@ -138,6 +140,7 @@ test "the advice to stay ends while there's still time to walk out" {
   // The river is at the path's edge when this forecast ends, at 9:00 AM on Thursday.
   first = open_tab("/")
   enter_forecast(first, ["19", "19.3", "19.6", "19.85"])
+  expect reason(first).ends_with("Get a new forecast by 7:20 AM Thursday.")
   first.close()
   wait(70h + 15m)
   tab = open_tab("/")

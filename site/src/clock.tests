@@ -1,4 +1,4 @@
-import test_tabs { BrowserTab, css, open_tab, wait }
+import test_tabs { BrowserTab, css, open_blank_tab, open_tab, wait }
 import ./helpers { big_flood, enter_forecast, go_to, headline }
 
 with test_tabs
@@ -29,4 +29,37 @@ test "a task that was started yesterday says so" {
   expect tab.texts(css(".errands .who")) == ["Under way since 11:00 PM · Sumon"]
   wait(4m)
   expect tab.texts(css(".errands .who")) == ["Under way since 11:00 PM yesterday · Sumon"]
+}
+
+// Every word for a day on the two screens that have any, on the printout and in the message.
+fn days_shown(tab: BrowserTab) -> List<Text> {
+  go_to(tab, "Forecast")
+  forecast = tab.screen()
+  go_to(tab, "Plan")
+  tab.click("Copy as a message")
+  tab.set_printing(true)
+  plan = tab.screen()
+  tab.set_printing(false)
+  made_at = (tab.copied() else panic("nothing was copied")).lines()[0]
+  words = "{forecast} {plan} {made_at}".replace(".", " ").replace("Mar ", "Mar_").words().list()
+  days =
+    words.filter(word => word.ends_with("day") or word == "tomorrow" or word.starts_with("Mar_"))
+  days.map(word => Text(word))
+}
+
+test "every day that's shown changes at midnight, and not a second before" {
+  (zone, until_midnight) = each(("UTC", 15h), ("Asia/Dhaka", 9h), ("Asia/Kathmandu", 9h + 15m))
+  open_tab("/").close()
+  wait(until_midnight - 10m - 3s)
+  tab = open_blank_tab()
+  tab.set_time_zone(zone)
+  tab.visit("/")
+  tab.click("Rising river")
+  evening = days_shown(tab)
+  wait(10m + 2s)
+  expect days_shown(tab) == evening and evening.last() == "Mar_1"
+  wait(1s)
+  midnight = days_shown(tab)
+  wait(10m)
+  expect days_shown(tab) == midnight and midnight.last() == "Mar_2"
 }

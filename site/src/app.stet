@@ -6,6 +6,7 @@ import widgets/dialog
 import widgets/tabs
 import widgets/toasts
 import widgets/tooltips
+import ./clock
 import ./state
 import ./views/banner { Banner }
 import ./views/example { EraseButton, ExampleNotice }
@@ -65,7 +66,7 @@ view Page() {
     </header>
     <main>
       <ExampleNotice on.start={@screen = :memories}/>
-      <p class="print-only">{say(:printed_at(words.date_and_time(state.now)))}</p>
+      <p class="print-only">{say(:printed_at(words.date_and_time(clock.this_minute)))}</p>
       <Banner/>
       <tabs.Tabs
         id="screens"

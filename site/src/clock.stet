@@ -3,17 +3,21 @@ import locale
 import ./rules/forecast { Minute, minutes_a_day, quarter_hour }
 import ./rules/household { time_step }
 
-// This is rounded up, so that no plan counts on minutes that have already gone.
-pub var now = next_step()
+// What the device's clock shows, which says what day it is.
+pub var this_minute = minute_of(Clock.now())
 
+// This is rounded up, so that no plan counts on minutes that have already gone.
+pub live now = next_step(@this_minute)
+
+// It looks at the clock on every tenth second, so that one look falls on each new minute.
 task keep_time {
   loop {
-    await sleep(10s)
-    @now = next_step()
+    await sleep(10s - Duration.from_ms(Clock.now().ms() % 10_000))
+    @this_minute = minute_of(Clock.now())
   }
 }
 
-fn next_step() -> Minute { minute_of(Clock.now()).ceil_div(time_step) * time_step }
+fn next_step(minute: Int) -> Minute { minute.ceil_div(time_step) * time_step }
 
 pub fn last_quarter_hour() -> Minute { minute_of(Clock.now()) / quarter_hour * quarter_hour }
 

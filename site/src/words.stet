@@ -1,6 +1,7 @@
 // Words that several parts of the page share. Each view keeps its own sentences beside it.
 import locale
 import messages
+import time { Date }
 import ./clock { moment_of }
 import ./rules/chore { Route }
 import ./rules/gauge { Flood }
@@ -55,10 +56,13 @@ pub fn duration(total: Int) -> Text {
 
 pub fn time(minute: Int) -> Text { locale.moment_time(moment_of(minute)) }
 
+fn date_of(minute: Int) -> Date {
+  locale.local_date(moment_of(minute)) else panic("the time has no date")
+}
+
 // Such as "today", "Monday" or, for a day that a weekday's name wouldn't settle, "Jul 14".
-pub fn day(minute: Int, now: Int) -> Text {
-  date = locale.local_date(moment_of(minute)) else panic("the time has no date")
-  today = locale.local_date(moment_of(now)) else panic("the time has no date")
+pub fn day(minute: Int) -> Text {
+  (date, today) = (date_of(minute), date_of(clock.this_minute))
   match date.day_number() - today.day_number() {
     -1..=1 => locale.relative_date(date, today)
     2..=6 => locale.date(date, :weekday)
@@ -67,7 +71,12 @@ pub fn day(minute: Int, now: Int) -> Text {
 }
 
 // Such as "4:15 PM today".
-pub fn when(minute: Int, now: Int) -> Text { say(:when(time(minute), day(minute, now))) }
+pub fn when(minute: Int) -> Text { say(:when(time(minute), day(minute))) }
+
+// The same, but with no day if that's today.
+pub fn brief_when(minute: Int) -> Text {
+  if date_of(minute) == date_of(clock.this_minute) { time(minute) } else { when(minute) }
+}
 
 pub fn date_and_time(minute: Int) -> Text {
   say(:when(time(minute), locale.moment_date(moment_of(minute), :month_and_day)))

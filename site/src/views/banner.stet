@@ -80,7 +80,7 @@ pub view RealAdvice(situation: Situation) {
 view RecallNote(recall: Recall) {
   <p class="overtaken">
     <strong>{say(:warn(words.names(recall.errand.crew), recall.errand.chore.name))}</strong>
-    " {words.warning(recall.warning, time => words.when(time, state.now))} {words.when_back()}"
+    " {words.warning(recall.warning, words.when)} {words.when_back()}"
   </p>
 }
 
@@ -117,7 +117,7 @@ fn headline(advice: Advice) -> Text {
   say(match advice {
     :leave_now(:no_memory(_) | :wrong_clock) => :no_safe_time
     :leave_now(_) => :leave_now
-    :leave_by(time) => :leave_by(words.when(time, state.now))
+    :leave_by(time) => :leave_by(words.when(time))
     :stay => :stay
     :running_out => :running_out
     :run_out => :run_out
@@ -133,19 +133,19 @@ fn explanation(advice: Advice) -> List<Text> {
     :leave_now(:no_memory(place)) => known_threat() + [say(:no_memory(place))]
     :leave_now(:wrong_clock) => known_threat() + [say(:wrong_clock)]
     :leave_by(_) => reasons_for_departure()
-    :stay => [say(:dry_until(words.when(state.forecast.end(), state.now)))]
+    :stay => [say(:dry_until(words.when(state.forecast.end())))]
     :running_out | :run_out => []
   }
 }
 
 // This goes wherever the advice is given, even as a bare headline beside a trial.
 fn what_is_needed(situation: Situation, advice: Advice) -> List<Text> {
-  end = words.when(situation.forecast.end(), state.now)
+  end = words.when(situation.forecast.end())
   match advice {
     :leave_now(:people_first) if situation.short_handed_trip() is some(trip) =>
       [say(:too_few(trip.name, trip.hands, situation.helpers_to_count_on()))]
     :leave_now(_) | :leave_by(_) => []
-    :stay => [say(:renew_by(words.when(situation.renew_by(), state.now)))]
+    :stay => [say(:renew_by(words.when(situation.renew_by())))]
     :running_out => [say(:ends(end))]
     :run_out => [say(:ended(end))]
   }
@@ -169,5 +169,5 @@ fn threat_to_way_out() -> Text {
 
 fn threat_to(place: Place) -> Text {
   time = state.cutoffs.of_place(place) else panic("the place isn't threatened")
-  say(:could_flood(place, words.when(time, state.now)))
+  say(:could_flood(place, words.when(time)))
 }

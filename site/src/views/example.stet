@@ -51,7 +51,7 @@ view ForecastSource() {
       <button type="button" on.click={state.try_forecast(entered)}>{say(:go_back)}</button>
     </div>
     some(entered) => <div class="example">
-      <p>{say(:entered(words.when(entered.start, state.now)))}</p>
+      <p>{say(:entered(words.when(entered.start)))}</p>
     </div>
     none => if not state.is_example_family {
       <div class="example trial"><p>{say(:example_forecast)}</p></div>

@@ -38,9 +38,9 @@ pub view ForecastFields() {
     for day, level in state.forecast.levels key day {
       time = state.forecast.start + day * minutes_a_day
       <label>
-        <span>{words.time(time)}<br/>{words.day(time, state.now)}</span>
+        <span>{words.time(time)}<br/>{words.day(time)}</span>
         <input
-          aria-label={words.when(time, state.now)}
+          aria-label={words.when(time)}
           inputmode="decimal"
           required
           value={reading_of(level)}

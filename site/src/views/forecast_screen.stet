@@ -52,10 +52,10 @@ view PlaceOutlook(place: Place) {
       some(earliest) if earliest <= state.now => <strong>{say(:maybe_under)}</strong>
       some(earliest) => {
         <span>{say(:could_flood)}</span>
-        <strong>{words.when(earliest, state.now)}</strong>
+        <strong>{words.when(earliest)}</strong>
         <small>
           if @latest is some(time) {
-            {say(:at_latest(words.when(time, state.now)))}
+            {say(:at_latest(words.when(time)))}
           } else {
             {say(:may_stay_dry)}
           }

@@ -2,6 +2,7 @@
 import icons { Icon }
 import messages
 import widgets/toasts
+import ../clock
 import ../rules/plan { Plan }
 import ../rules/recall { warning_for }
 import ../state
@@ -45,7 +46,7 @@ pub view Handout(plan: Plan) {
 
 // A message may be read on another day, so it gives dates and never says "today".
 fn message(plan: Plan) -> Text {
-  var lines: List<Text> = [say(:made_at(words.date_and_time(state.now)))]
+  var lines: List<Text> = [say(:made_at(words.date_and_time(clock.this_minute)))]
   if state.is_example_family or state.entered != state.forecast { lines.push(say(:only_example)) }
   for errand in state.household.errands(state.now) {
     lines.push(

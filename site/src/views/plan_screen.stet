@@ -70,7 +70,7 @@ view Agenda(plan: Plan) {
   </ol>
   if state.advice is :leave_by(time) {
     <p class="departure">
-      <Icon name={icons.footprints}/>{say(:everyone_leaves(words.when(time, state.now)))}
+      <Icon name={icons.footprints}/>{say(:everyone_leaves(words.when(time)))}
     </p>
   }
 }

@@ -27,7 +27,7 @@ pub view Preview() {
   var is_playing = false
   live elapsed = @chosen else peak_day() * minutes_a_day
   live time = state.forecast.start + @elapsed
-  live when = words.when(@time, state.now)
+  live when = words.when(@time)
 
   task play {
     run while @is_playing

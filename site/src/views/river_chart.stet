@@ -107,7 +107,7 @@ view Axes(levels: Scale, times: Scale) {
   for day in 0..=forecast.days_ahead {
     time = times.low + day * minutes_a_day
     <text class="tick" x={times.at(time)} y={bottom + 17.0} text-anchor="middle">
-      {words.day(time, state.now)}
+      {words.day(time)}
     </text>
   }
 

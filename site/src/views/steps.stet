@@ -78,10 +78,10 @@ pub view ErrandStep(errand: Errand) {
 
   <Row chore={@chore}>
     <span class="who">
-      "{say(:under_way(words.time(errand.since)))} · {words.names(errand.crew)}"
+      "{say(:under_way(words.brief_when(errand.since)))} · {words.names(errand.crew)}"
     </span>
     if warning_for(state.situation, errand) is some(warning) {
-      <span class="recall">{words.warning(warning, time => words.when(time, state.now))}</span>
+      <span class="recall">{words.warning(warning, words.when)}</span>
       <span class="when-back">{words.when_back()}</span>
     }
     view buttons() {
@@ -122,21 +122,13 @@ pub view PlainStep(chore: Chore) {
   </Row>
 }
 
-fn span_of(slot: Slot) -> Text {
-  is_today = words.day(slot.end(), state.now) == words.day(state.now, state.now)
-  say(
-    :span(
-      words.time(slot.start),
-      if is_today { words.time(slot.end()) } else { words.when(slot.end(), state.now) },
-    )
-  )
-}
+fn span_of(slot: Slot) -> Text { say(:span(words.time(slot.start), words.brief_when(slot.end()))) }
 
 fn deadline_note(chore: Chore) -> Text {
   deadline = state.cutoffs.deadline(chore.route)
   match (state.cutoffs.weakest_place(chore.route), state.cutoffs.of_route(chore.route)) {
     (some(place), some(cut)) if deadline == cut =>
-      say(:before_water(place, words.when(cut, state.now)))
+      say(:before_water(place, words.when(cut)))
     else => say(:before_leaving)
   }
 }
@@ -148,5 +140,5 @@ fn why_left_out(chore: Chore) -> Text {
   if is_unknown { return say(:no_memory) }
   if deadline <= state.now { return say(:too_late) }
   if chore.hands > state.situation.helpers_to_count_on() { return say(:too_few(chore.hands)) }
-  say(:no_time(words.duration(chore.minutes), words.when(deadline, state.now)))
+  say(:no_time(words.duration(chore.minutes), words.when(deadline)))
 }

@@ -108,6 +108,8 @@ h2 { font-family: var(--font-heading) }
   print-color-adjust: exact;
 }
 
+.step-note { color: light-dark(#8a5200, #f0b04e); font-size: 0.875rem; font-weight: 600 }
+
 .small-print { margin-top: 1.5rem; color: var(--muted-foreground); font-size: 0.875rem }
 
 @media screen {

@@ -103,6 +103,7 @@
   "site/src/views/forecast_screen.Say.unknown: Needs a new forecast": "নতুন পূর্বাভাস দরকার",
   "site/src/views/handout.Say.copied: Copied. Paste it into a message.": "কপি হয়েছে। মেসেজে পেস্ট করুন।",
   "site/src/views/handout.Say.copy_plan: Copy as a message": "মেসেজের জন্য কপি করুন",
+  "site/src/views/handout.Say.done: Done: {name}": "হয়েছে: {name}",
   "site/src/views/handout.Say.hint: Phones run flat in a flood. Send the plan as a text message, or put it on paper.": "বন্যায় ফোনের চার্জ ফুরিয়ে যায়। পরিকল্পনাটি মেসেজে পাঠান, অথবা কাগজে রাখুন।",
   "site/src/views/handout.Say.leave_by: Everyone leaves by {when}.": "সবাই {when}-এর মধ্যে রওনা দেবেন।",
   "site/src/views/handout.Say.left_out: No safe time: {name}": "নিরাপদ সময় নেই: {name}",
@@ -180,6 +181,7 @@
   "site/src/words.Say.straw: Raise the straw stack": "খড়ের গাদা উঁচু করা",
   "site/src/words.Say.when: {time} {day}": "{day} {time}",
   "site/src/words.Say.when_back: Press Done or Stop under Plan only when they're back.": "তাঁরা ফিরে এলে তবেই ‘পরিকল্পনা’ পাতায় ‘হয়েছে’ বা ‘থামান’ চাপুন।",
+  "site/src/words.Say.yard_floods: The yard could go under from {when}. Put this up high, or take it along.": "উঠান {when} থেকে ডুবতে পারে। এটি উঁচুতে তুলে রাখুন, অথবা সঙ্গে নিন।",
   "text: (what you haven't saved will be lost)": "(যা রাখা হয়নি তা হারিয়ে যাবে)",
   "text: Cancel": "বাতিল",
   "text: Choose one of the options.": "একটি বেছে নিন।",

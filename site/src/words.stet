@@ -22,6 +22,7 @@ table Say                     | text: Literal? {
   stop_by(when: Text)         | `This won't end in time. They have to be on safe ground by {when}.`
   stay_there                  | `Tell them to stay at the shelter, and not to come back.`
   when_back                   | `Press Done or Stop under Plan only when they're back.`
+  yard_floods(when: Text) | `The yard could go under from {when}. Put this up high, or take it along.`
   me                          | `Me`
   example_helpers             | `Rahima, Karim, Sumon`
   elder                       | `Take Grandmother to the shelter`
@@ -94,6 +95,8 @@ pub fn warning(warning: Warning, write_time: fn(Int) -> Text) -> Text {
 
 // What to do on this page about a crew that's been warned.
 pub fn when_back() -> Text { say(:when_back) }
+
+pub fn yard_floods(when_written: Str) -> Text { say(:yard_floods(when_written)) }
 
 pub fn me() -> Text { say(:me) }
 

@@ -68,6 +68,12 @@ pub fn Cutoffs.deadline(self, route: Route) -> Int? {
   min(cut, @last_departure() else cut)
 }
 
+// When the water could reach what a chore has moved. Only the yard is a place to move things to
+// that may flood in its turn.
+pub fn Cutoffs.catches_up_with(self, route: Route) -> Int? {
+  if route == :field_to_yard { @yard } else { none }
+}
+
 // Whether a place is sure to be dry before `time`, at every height that's possible for it, for
 // as long as the forecast runs.
 pub spec fn is_dry_until(memories: [Memory], forecast: Forecast, place: Place, time: Int) -> Bool {

@@ -45,3 +45,9 @@ test "each route is cut by its own places and by no others" {
   expect Route.all.filter_map(route => rising.of_route(route)) == [2, 2, 1, 1, 3, 4]
   expect Route.all.filter_map(route => falling.of_route(route)) == [1, 2, 3, 2, 2, 1]
 }
+
+test "the water catches up only with what's moved from the field to a yard that floods" {
+  cutoffs = Cutoffs { field: 1, path: 2, yard: 3, floor: 4, walk_minutes: 30 }
+  expect Route.all.map(route => cutoffs.catches_up_with(route)) == [none, none, none, 3, none, none]
+  expect Cutoffs { ..cutoffs, yard: none }.catches_up_with(:field_to_yard) is none
+}

@@ -3,6 +3,7 @@ import icons { Icon }
 import messages
 import widgets/toasts
 import ../clock
+import ../rules/chore { Chore }
 import ../rules/plan { Plan }
 import ../rules/recall { warning_for }
 import ../state
@@ -17,6 +18,7 @@ table Say              | text: Literal? {
   not_copied           | `This browser wouldn't copy it.`
   made_at(when: Text)  | `Flood plan, made at {when}`
   only_example         | `This is only an example. Don't act on it.`
+  done(name: Text)     | `Done: {name}`
   left_out(name: Text) | `No safe time: {name}`
   leave_by(when: Text) | `Everyone leaves by {when}.`
   obey_order           | `If there's an official order, leave at once.`
@@ -55,15 +57,26 @@ fn message(plan: Plan) -> Text {
     if warning_for(state.situation, errand) is some(warning) {
       lines.push(words.warning(warning, words.date_and_time))
     }
+
+    if yard_note(errand.chore) is some(note) { lines.push(note) }
   }
 
   for slot in plan.schedule.in_order() {
     crew = words.names(state.household.helpers_at(slot.crew))
     lines.push("{words.date_and_time(slot.start)}: {slot.chore.name} ({crew})")
+    if yard_note(slot.chore) is some(note) { lines.push(note) }
+  }
+
+  for chore in state.household.chores.filter(it => it.is_done) {
+    if yard_note(chore) is some(note) { lines.extend([say(:done(chore.name)), note]) }
   }
 
   for chore in plan.left_out { lines.push(say(:left_out(chore.name))) }
   if state.advice is :leave_by(time) { lines.push(say(:leave_by(words.date_and_time(time)))) }
   lines.push(say(:obey_order))
   lines.join("\n")
+}
+
+fn yard_note(chore: Chore) -> Text? {
+  words.yard_floods(words.date_and_time(try state.cutoffs.catches_up_with(chore.route)))
 }

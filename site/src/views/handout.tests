@@ -1,5 +1,5 @@
 import test_tabs { open_tab }
-import ../helpers { go_to }
+import ../helpers { big_flood, enter_forecast, go_to }
 
 with test_tabs
 
@@ -15,6 +15,7 @@ test "the copied message has the whole plan, with dates" {
     Flood plan, made at 9:00 AM Mar 1
     This is only an example. Don't act on it.
     9:00 AM Mar 1: Bring in the water pump (Rahima and Karim)
+    The yard could go under from 6:15 AM Mar 2. Put this up high, or take it along.
     9:00 AM Mar 1: Bag the land papers and medicine (Sumon)
     9:15 AM Mar 1: Move the goats and hens (Sumon)
     10:00 AM Mar 1: Take Grandmother to the shelter (Rahima and Karim)
@@ -37,6 +38,18 @@ test "the copied message warns a crew whose task has been overtaken" {
     "9:00 AM Mar 1: Lead the cattle to the embankment (Rahima)",
     "This won't end in time. They have to be on safe ground by 10:30 AM Mar 1.",
   ]
+}
+
+test "the copied message says when the pump's yard could flood, before and after it's moved" {
+  note = "The yard could go under from 8:30 AM Mar 2. Put this up high, or take it along."
+  tab = open_tab("/")
+  enter_forecast(tab, big_flood)
+  go_to(tab, "Plan")
+  tab.click("Copy as a message")
+  expect (tab.copied() else "").contains("Bring in the water pump (Karim and Sumon)\n{note}\n")
+  tab.click("Done: Bring in the water pump")
+  tab.click("Copy as a message")
+  expect (tab.copied() else "").contains("\nDone: Bring in the water pump\n{note}\n")
 }
 
 test "a printout says what day its 'today' is" {

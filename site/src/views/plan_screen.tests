@@ -239,3 +239,28 @@ test "a task that needs the stranded helper is left out for lack of helpers" {
   expect listed(tab, "left-out") == ["Carry the seed rice out", "Bring in the water pump"]
   expect tab.texts(css(".left-out small"))[0] == "It needs 2 helpers, and you have fewer."
 }
+
+test "the pump's step says when the yard could flood, while it's planned, under way and done" {
+  note = "The yard could go under from 8:30 AM tomorrow. Put this up high, or take it along."
+  tab = open_tab("/")
+  enter_forecast(tab, big_flood)
+  go_to(tab, "Plan")
+  expect tab.texts(css(".agenda .who"))[1] == "9:00 AM to 10:00 AM · Karim and Sumon"
+  expect tab.texts(css(".step:nth-child(2) .step-note")) == [note]
+    and tab.count(css(".step-note")) == 1
+  tab.click("Start: Bring in the water pump")
+  expect tab.texts(css(".errands .step-note")) == [note]
+  tab.click("Done: Bring in the water pump")
+  expect tab.texts(css(".finished .step-note")) == [note]
+}
+
+test "the pump has no note if the yard should stay dry, or if it isn't going there" {
+  tab = open_tab("/")
+  enter_forecast(tab, ["19.25", "19.55", "19.75", "19.7"])
+  go_to(tab, "Plan")
+  expect listed(tab, "agenda").has("Bring in the water pump") and tab.count(css(".step-note")) == 0
+  enter_forecast(tab, ["19.7", "20.2", "20.68", "20.8"])
+  go_to(tab, "Plan")
+  expect listed(tab, "left-out").has("Bring in the water pump")
+    and tab.count(css(".step-note")) == 0
+}

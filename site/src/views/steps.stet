@@ -51,6 +51,12 @@ view DoneButton(chore: Chore) {
   </StepButton>
 }
 
+view YardNote(chore: Chore) {
+  if state.cutoffs.catches_up_with(chore.route) is some(time) {
+    <span class="step-note">{words.yard_floods(words.when(time))}</span>
+  }
+}
+
 pub view PlannedStep(slot: Slot) {
   live chore = slot.chore
   live crew = state.household.helpers_at(slot.crew)
@@ -58,6 +64,7 @@ pub view PlannedStep(slot: Slot) {
   <Row chore={@chore}>
     <span class="who">"{span_of(slot)} · {words.names(@crew)}"</span>
     <small>{deadline_note(@chore)}</small>
+    <YardNote chore={@chore}/>
     view buttons() {
       if slot.start == state.now {
         <StepButton
@@ -84,6 +91,7 @@ pub view ErrandStep(errand: Errand) {
       <span class="recall">{words.warning(warning, words.when)}</span>
       <span class="when-back">{words.when_back()}</span>
     }
+    <YardNote chore={@chore}/>
     view buttons() {
       <StepButton
         class="ghost"
@@ -106,6 +114,7 @@ pub view LeftOutStep(chore: Chore) {
 
 pub view PlainStep(chore: Chore) {
   <Row chore={chore}>
+    if chore.is_done { <YardNote chore={chore}/> }
     view buttons() {
       if chore.is_done {
         <StepButton

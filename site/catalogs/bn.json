@@ -160,6 +160,7 @@
   "site/src/views/steps.Say.undo_chore: Not done: {name}": "হয়নি: {name}",
   "site/src/views/timeline.Say.leave: Leave": "রওনা",
   "site/src/views/timeline.Say.title: Who does what": "কে কী করবেন",
+  "site/src/views/trip_note.Say.too_short: This trip is shorter than the {walk} walk there and back.": "হেঁটে যাওয়া-আসায় {walk} লাগে, এই যাত্রার জন্য তার চেয়ে কম সময় ধরা হয়েছে।",
   "site/src/words.Say.bedding: Lift the bedding to the loft": "বিছানাপত্র মাচায় তোলা",
   "site/src/words.Say.cattle: Lead the cattle to the embankment": "গরু বাঁধে নেওয়া",
   "site/src/words.Say.elder: Take Grandmother to the shelter": "দাদিকে আশ্রয়কেন্দ্রে নেওয়া",

@@ -235,3 +235,19 @@ test "the same advice is given in Bangla, which takes Bengali digits too" {
   tab.click("English")
   expect headline(tab) == "Leave by 4:35 PM today"
 }
+
+test "what's lacking, and the notes on a task, are given in Bangla too" {
+  tab = open_tab("/")
+  go_to(tab, "Family")
+  tab.type("Minutes to walk there, at the slowest person's pace", "46")
+  tab.press("enter")
+  tab.click("বাংলা")
+  go_to(tab, "পরিকল্পনা")
+  expect tab.texts(css(".step-note")) == [
+    "উঠান আগামীকাল ৮:৩০ AM থেকে ডুবতে পারে। এটি উঁচুতে তুলে রাখুন, অথবা সঙ্গে নিন।",
+    "হেঁটে যাওয়া-আসায় ১ ঘণ্টা ৩২ মিনিট লাগে, এই যাত্রার জন্য তার চেয়ে কম সময় ধরা হয়েছে।",
+  ]
+  go_to(tab, "পরিবার")
+  for name in ["Karim", "Sumon"] { tab.click("বাদ দিন: {name}") }
+  expect reason(tab).contains("কাজে ২ জন লাগে, আর আপনার পরিবারে ভরসা করার মতো আছেন ১ জন।")
+}

@@ -80,6 +80,13 @@ pub fn Household.remove_chore(edit self, id: Int) {
   @chores.retain(chore => chore.id != id)
 }
 
+pub fn Household.walk_both_ways(self) -> Int { 2 * Int(@walk_minutes) }
+
+// Such a trip is still planned as it's entered, since a boat may be quicker.
+pub fn Household.is_short_trip(self, chore: Chore) -> Bool {
+  chore.kind == :person and chore.minutes < @walk_both_ways()
+}
+
 pub fn Household.crew_of(self, chore_id: Int) -> List<Helper> {
   @helpers.filter(helper => helper.is_on(chore_id))
 }

@@ -9,6 +9,7 @@ import ../state
 import ../words
 import ./chore_form { ChoreForm }
 import ./kind_icon { KindIcon }
+import ./trip_note { TripNote }
 
 table Say                   | text: Literal? {
   chores                    | `What has to be moved`
@@ -112,6 +113,7 @@ view ChoreRow(chore: Chore, on.open) {
       <small>
         {say(:summary(words.route(chore.route), words.duration(chore.minutes), chore.hands))}
       </small>
+      <TripNote chore={chore}/>
     </div>
     <button
       type="button"

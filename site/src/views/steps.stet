@@ -9,6 +9,7 @@ import ../rules/schedule { Slot }
 import ../state
 import ../words
 import ./kind_icon { KindIcon }
+import ./trip_note { TripNote }
 
 table Say                                | text: Literal? {
   span(from: Text, to: Text)             | `{from} to {to}`
@@ -34,7 +35,7 @@ Say is translated
 view Row(chore: Chore, children: view(), buttons: view()) {
   <li class="step">
     <KindIcon kind={chore.kind}/>
-    <div class="details"><strong>{chore.name}</strong> children()</div>
+    <div class="details"><strong>{chore.name}</strong> children() <TripNote chore={chore}/></div>
     <div class="buttons">buttons()</div>
   </li>
 }

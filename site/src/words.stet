@@ -22,7 +22,7 @@ table Say                     | text: Literal? {
   stop_by(when: Text)         | `This won't end in time. They have to be on safe ground by {when}.`
   stay_there                  | `Tell them to stay at the shelter, and not to come back.`
   when_back                   | `Press Done or Stop under Plan only when they're back.`
-  yard_floods(when: Text) | `The yard could go under from {when}. Put this up high, or take it along.`
+  yard_floods(when: Text)     | `The yard could go under from {when}. Put this up high, or take it along.`
   me                          | `Me`
   example_helpers             | `Rahima, Karim, Sumon`
   elder                       | `Take Grandmother to the shelter`

@@ -16,7 +16,7 @@ table Say                               | text: Literal? {
   leave_by(when: Text)                  | `Leave by {when}`
   stay                                  | `You can stay for now`
   no_safe_time                          | `No safe time can be given yet`
-  running_out | `This forecast is about to run out`
+  running_out                           | `This forecast is about to run out`
   run_out                               | `This forecast has run out`
   time_left(duration: Text)             | `{duration} from now`
   ordered                               | `An official evacuation order overrides any plan. Take everyone to the shelter, and leave the rest. Call 999 if you need rescue.`
@@ -30,8 +30,8 @@ table Say                               | text: Literal? {
   allows_for(walk: Text)                | `This allows {walk} for the walk to the shelter, and an hour to spare.`
   cut_off                               | `The floor should stay dry, but anyone who stays could be cut off.`
   dry_until(when: Text)                 | `Your path, yard and floor should stay dry until the forecast ends, at {when}.`
-  renew_by(when: Text) | `Get a new forecast by {when}.`
-  ends(when: Text) | `It ends at {when}. Enter a new one to know whether it's safe to stay.`
+  renew_by(when: Text)                  | `Get a new forecast by {when}.`
+  ends(when: Text)                      | `It ends at {when}. Enter a new one to know whether it's safe to stay.`
   ended(when: Text)                     | `It ended at {when}. Enter a new one to know whether it's safe to stay.`
   after_dark                            | `It will be dark at the time to leave, so go in daylight if you can.`
   warn(crew: Text, name: Text)          | `Warn {crew} ({name}).`
@@ -50,7 +50,9 @@ pub view Banner() {
     <div class="sign"><Icon name={sign(@advice)}/></div>
     <div role="status">
       <h2>{headline(@advice)}</h2>
-      <p class="why">{(explanation(@advice) + what_is_needed(state.situation, @advice)).join(" ")}</p>
+      <p class="why">
+        {(explanation(@advice) + what_is_needed(state.situation, @advice)).join(" ")}
+      </p>
       for recall in state.recalls key recall.errand.chore.id { <RecallNote recall={recall}/> }
       <p class="notes">
         if state.plan is some(plan) { <FirstStep plan={plan}/> }
@@ -98,7 +100,7 @@ fn is_beyond_forecast(advice: Advice) -> Bool {
 table tone(advice: Advice) -> Literal {
   :leave_now(:no_memory(_)) => "unsure"
   :leave_now(:wrong_clock)  => "unsure"
-  :running_out or :run_out => "unsure"
+  :running_out or :run_out  => "unsure"
   :leave_now(_)             => "urgent"
   :leave_by(_)              => "soon"
   :stay                     => "calm"
@@ -142,8 +144,9 @@ fn explanation(advice: Advice) -> List<Text> {
 fn what_is_needed(situation: Situation, advice: Advice) -> List<Text> {
   end = words.when(situation.forecast.end())
   match advice {
-    :leave_now(:people_first) if situation.short_handed_trip() is some(trip) =>
-      [say(:too_few(trip.name, trip.hands, situation.helpers_to_count_on()))]
+    :leave_now(:people_first) if situation.short_handed_trip() is some(trip) => [
+      say(:too_few(trip.name, trip.hands, situation.helpers_to_count_on())),
+    ]
     :leave_now(_) | :leave_by(_) => []
     :stay => [say(:renew_by(words.when(situation.renew_by())))]
     :running_out => [say(:ends(end))]

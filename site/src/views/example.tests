@@ -114,8 +114,10 @@ test "beside a trial, the real forecast still says when a new one is needed" {
   tab.click("Rising river")
   expect tab.texts(css(".trial .needed")) == ["Get a new forecast by 9:05 AM today."]
   wait(5m)
-  expect tab.texts(css(".trial .real")) == ["Going by the real forecast: This forecast is about to run out"]
-  expect tab.texts(css(".trial .needed")) == ["It ends at 10:45 AM today. Enter a new one to know whether it's safe to stay."]
+  expect tab.texts(css(".trial .real"))
+    == ["Going by the real forecast: This forecast is about to run out"]
+  expect tab.texts(css(".trial .needed"))
+    == ["It ends at 10:45 AM today. Enter a new one to know whether it's safe to stay."]
 }
 
 type Level = Int where 1900 <= it <= 2100

@@ -132,13 +132,14 @@ pub view PlainStep(chore: Chore) {
   </Row>
 }
 
-fn span_of(slot: Slot) -> Text { say(:span(words.time(slot.start), words.brief_when(slot.end()))) }
+fn span_of(slot: Slot) -> Text {
+  say(:span(words.time(slot.start), words.brief_when(slot.end())))
+}
 
 fn deadline_note(chore: Chore) -> Text {
   deadline = state.cutoffs.deadline(chore.route)
   match (state.cutoffs.weakest_place(chore.route), state.cutoffs.of_route(chore.route)) {
-    (some(place), some(cut)) if deadline == cut =>
-      say(:before_water(place, words.when(cut)))
+    (some(place), some(cut)) if deadline == cut => say(:before_water(place, words.when(cut)))
     else => say(:before_leaving)
   }
 }

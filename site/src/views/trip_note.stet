@@ -4,7 +4,7 @@ import ../rules/chore { Chore }
 import ../state
 import ../words
 
-table Say | text: Literal? {
+table Say               | text: Literal? {
   too_short(walk: Text) | `This trip is shorter than the {walk} walk there and back.`
 }
 
@@ -12,6 +12,8 @@ Say is translated
 
 pub view TripNote(chore: Chore) {
   if state.household.is_short_trip(chore) {
-    <span class="step-note">{say(:too_short(words.duration(state.household.walk_both_ways())))}</span>
+    <span class="step-note">
+      {say(:too_short(words.duration(state.household.walk_both_ways())))}
+    </span>
   }
 }

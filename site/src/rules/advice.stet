@@ -101,9 +101,6 @@ pub fn Situation.helpers_to_count_on(self) -> Int {
 
 // The first trip, in the family's order, that needs more helpers than it can count on.
 pub fn Situation.short_handed_trip(self) -> Chore? {
-  // A family is never given time on the strength of help that it doesn't have.
-  claim result is none or @advice() is not :leave_by(_)
-
   helpers = @helpers_to_count_on()
   @people().first_where(trip => trip.hands > helpers)
 }
@@ -157,6 +154,9 @@ fn Situation.trips_without(self, errands: [Errand], departure: Int) -> Schedule?
 // could put off the departure by stranding someone.
 fn Situation.has_time_until(self, departure: Int) -> Bool {
   claim if result { @trips_by(departure) is not none }
+  claim if result {
+    every trip in @people() { trip.hands <= available(@free_from()) }
+  }
 
   errands = @overtaken()
   prove late_for(errands, Deadlines { in_field: @now, elsewhere: @now }) == errands
@@ -379,6 +379,13 @@ pub proof fn leaves_together_only_if_it_must(situation: Situation, way: List<Slo
       prove search.is_way(way, situation.people(), more, _ => last)
     }
   }
+}
+
+// A family is never given a time to leave on the strength of help that it can't count on.
+pub proof fn has_the_help_that_it_needs(situation: Situation, trip: Chore) {
+  require situation.people().has(trip)
+
+  claim if situation.advice() is :leave_by(_) { trip.hands <= situation.helpers_to_count_on() }
 }
 
 // No family is told to stay through a river that has wet its path, yard or floor before.

@@ -17,6 +17,7 @@ pub fn finish_by(chores: [Chore], free_from: [Int?], due: fn(Chore) -> Int) -> S
     has_all and ends_in_time and schedule.free_from == free_from
   }
 
+  claim result is none or every chore in chores { chore.hands <= available(free_from) }
   claim (result is none)
     == every order in orders_to_try(chores) { not is_in_time(order, free_from, due) }
 

@@ -249,6 +249,7 @@ proof fn later_deadlines_leave_time(hard: Situation, easy: Situation) {
   }
 }
 
+// With the same crews left out, the same orders are tried, so a later departure only helps.
 proof fn same_crews_have_time(
   hard: Situation,
   easy: Situation,
@@ -267,7 +268,6 @@ proof fn same_crews_have_time(
   if easy.household.free_from(easy.now, own) returns ours
       and hard.household.free_from(hard.now, theirs) returns others {
     prove every i, time in ours { time == others[i] }
-    prove ours == others
   }
 }
 

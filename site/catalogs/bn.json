@@ -146,6 +146,7 @@
   "site/src/views/steps.Say.before_leaving: Finish before you leave.": "রওনার আগে শেষ করুন।",
   "site/src/views/steps.Say.before_water: Finish before the {place, select, field {field} path {path} yard {yard} other {floor}} could go under, at {when}.": "{place, select, field {জমি} path {পথ} yard {উঠান} other {মেঝে}} {when} থেকে ডুবতে পারে, তার আগেই শেষ করুন।",
   "site/src/views/steps.Say.chore_done: Done: {name}": "হয়েছে: {name}",
+  "site/src/views/steps.Say.done: Done": "হয়েছে",
   "site/src/views/steps.Say.no_memory: Nothing is remembered of the field, so there's no safe time to go there.": "জমির কোনো স্মৃতি নেই, তাই সেখানে যাওয়ার নিরাপদ সময় বলা যাচ্ছে না।",
   "site/src/views/steps.Say.no_time: It takes {duration}, and no time was found for that before {when}.": "এতে {duration} লাগে। {when}-এর আগে সেই সময় পাওয়া যায়নি।",
   "site/src/views/steps.Say.span: {from} to {to}": "{from} থেকে {to}",

@@ -247,6 +247,7 @@ test "what's lacking, and the notes on a task, are given in Bangla too" {
     "উঠান আগামীকাল ৮:৩০ AM থেকে ডুবতে পারে। এটি উঁচুতে তুলে রাখুন, অথবা সঙ্গে নিন।",
     "হেঁটে যাওয়া-আসায় ১ ঘণ্টা ৩২ মিনিট লাগে, এই যাত্রার জন্য তার চেয়ে কম সময় ধরা হয়েছে।",
   ]
+  expect tab.texts(css(".agenda button"))[..2] == ["শুরু", "হয়েছে"]
   go_to(tab, "পরিবার")
   for name in ["Karim", "Sumon"] { tab.click("বাদ দিন: {name}") }
   expect reason(tab).contains("কাজে ২ জন লাগে, আর আপনার পরিবারে ভরসা করার মতো আছেন ১ জন।")

@@ -49,6 +49,11 @@
   "site/src/views/chore_form.Say.route: Where?": "কোথায়?",
   "site/src/views/chore_form.Say.save: Save": "রাখুন",
   "site/src/views/chore_form.Say.title: Task": "কাজ",
+  "site/src/views/daylight_settings.Say.dawn: Dawn": "ভোর",
+  "site/src/views/daylight_settings.Say.dawn_range: Give a time from 4:00 to 8:00 AM for dawn.": "ভোরের জন্য ৪:০০ থেকে ৮:০০ AM-এর মধ্যে একটি সময় দিন।",
+  "site/src/views/daylight_settings.Say.dusk: Dusk": "সন্ধ্যা",
+  "site/src/views/daylight_settings.Say.dusk_range: Give a time from 4:00 to 8:00 PM for dusk.": "সন্ধ্যার জন্য ৪:০০ থেকে ৮:০০ PM-এর মধ্যে একটি সময় দিন।",
+  "site/src/views/daylight_settings.Say.title: Daylight": "দিনের আলো",
   "site/src/views/evidence.Say.above: Dry up to {lowest}. Nobody has seen how much more it can take.": "{lowest} পর্যন্ত শুকনো থাকে। এর বেশি হলে কী হয়, কেউ দেখেননি।",
   "site/src/views/evidence.Say.between: Goes under when the gauge is between {lowest} and {highest}.": "গেজে পানি {lowest} থেকে {highest}-এর মধ্যে উঠলে ডোবে।",
   "site/src/views/evidence.Say.disputed: These memories can't all be right, so the plan uses the most cautious one: {lowest}.": "এই স্মৃতিগুলো একসঙ্গে ঠিক হতে পারে না, তাই সবচেয়ে সাবধানী হিসাবটি ধরা হয়েছে: {lowest}।",

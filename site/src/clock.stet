@@ -1,6 +1,8 @@
 // The time, in the minutes that the rules count in.
 import locale
-import ./rules/forecast { Minute, minutes_a_day, quarter_hour }
+import time { Date, TimeOfDay }
+import ./rules/daylight { Daylight, Night, is_dark }
+import ./rules/forecast { Minute, quarter_hour }
 import ./rules/household { time_step }
 
 // What the device's clock shows, which says what day it is.
@@ -25,9 +27,28 @@ pub fn minute_of(moment: Moment) -> Int { moment.seconds() / 60 }
 
 pub fn moment_of(minute: Int) -> Moment { Moment.from_seconds(minute * 60) }
 
-// In the monsoon, it's dark in Bangladesh from about 7 PM until 5 AM.
-pub fn is_night(minute: Int) -> Bool {
-  offset = locale.utc_offset(moment_of(minute)) else panic("the device has no time zone")
-  hour = (minute + offset.ms() / 60_000).floor_mod(minutes_a_day) / 60
-  hour < 5 or hour >= 19
+pub fn time_of_day(minutes: Int) -> TimeOfDay { TimeOfDay.from_ms_since_midnight(minutes * 60_000) }
+
+pub fn date_of(minute: Int) -> Date {
+  locale.local_date(moment_of(minute)) else panic("the time has no date")
+}
+
+// The nights before and after each day from one time to another. Each is looked up by its date,
+// since the device's clocks may change in between.
+pub fn nights(hours: Daylight, from: Int, to: Int) -> List<Night> {
+  var found = List<Night>()
+  for day in date_of(from).day_number() - 1..=date_of(to).day_number() {
+    found.push(Night { dusk: minute_on(day, hours.dusk), dawn: minute_on(day + 1, hours.dawn) })
+  }
+
+  found
+}
+
+fn minute_on(day: Int, minutes: Int) -> Int {
+  moment = locale.moment_at(Date.from_day_number(day), time_of_day(minutes))
+  minute_of(moment else panic("the device has no time zone"))
+}
+
+pub fn is_night(hours: Daylight, minute: Int) -> Bool {
+  is_dark(nights(hours, minute, minute), minute, 1)
 }

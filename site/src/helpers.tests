@@ -47,3 +47,10 @@ pub fn enter_forecast(tab: BrowserTab, levels: [Str], measured_at: Str? = none) 
   tab.type("Measured at", measured_at else this_minute)
   enter_levels(tab, levels)
 }
+
+// Sets "Dawn" or "Dusk", from any screen.
+pub fn set_hour(tab: BrowserTab, field: Str, time: Str) {
+  go_to(tab, "Family")
+  tab.type(field, time)
+  tab.press("enter")
+}

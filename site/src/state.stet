@@ -5,6 +5,7 @@ import extra/sortable
 import ./clock
 import ./rules/advice { Situation }
 import ./rules/chore { Chore }
+import ./rules/daylight { Dawn, Dusk }
 import ./rules/forecast { Forecast, Level }
 import ./rules/gauge { Flood }
 import ./rules/household { Household, Walk }
@@ -110,6 +111,10 @@ pub fn remove_helper(id: Int) { @store.change(saved => saved.household.remove_he
 pub fn set_walk(minutes: Walk) {
   @store.change(saved => saved.household.walk_minutes = minutes)
 }
+
+pub fn set_dawn(dawn: Dawn) { @store.change(saved => saved.household.daylight.dawn = dawn) }
+
+pub fn set_dusk(dusk: Dusk) { @store.change(saved => saved.household.daylight.dusk = dusk) }
 
 pub fn save_chore(chore: Chore) { @store.change(saved => saved.household.save_chore(chore)) }
 

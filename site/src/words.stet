@@ -1,8 +1,7 @@
 // Words that several parts of the page share. Each view keeps its own sentences beside it.
 import locale
 import messages
-import time { Date }
-import ./clock { moment_of }
+import ./clock { date_of, moment_of }
 import ./rules/chore { Route }
 import ./rules/gauge { Flood }
 import ./rules/household { Helper }
@@ -56,10 +55,6 @@ pub fn duration(total: Int) -> Text {
 }
 
 pub fn time(minute: Int) -> Text { locale.moment_time(moment_of(minute)) }
-
-fn date_of(minute: Int) -> Date {
-  locale.local_date(moment_of(minute)) else panic("the time has no date")
-}
 
 // Such as "today", "Monday" or, for a day that a weekday's name wouldn't settle, "Jul 14".
 pub fn day(minute: Int) -> Text {

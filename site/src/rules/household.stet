@@ -1,6 +1,7 @@
 // What a family has told the page about itself, and how far it has got with its chores.
 import json { Json }
 import ./chore { Chore }
+import ./daylight { Daylight }
 import ./forecast { Minute }
 import ./gauge { Flood }
 import ./memory { Mark, Memory, Place }
@@ -23,6 +24,7 @@ pub data Household is Json {
   helpers: List<Helper> = [],
   chores: List<Chore> = [],
   walk_minutes: Walk = 30,
+  daylight: Daylight = Daylight {},
   next_id: Int = 1,
 }
 

@@ -56,7 +56,7 @@ pub view Banner() {
       for recall in state.recalls key recall.errand.chore.id { <RecallNote recall={recall}/> }
       <p class="notes">
         if state.plan is some(plan) { <FirstStep plan={plan}/> }
-        if @advice is :leave_by(time) and clock.is_night(time) {
+        if @advice is :leave_by(time) and clock.is_night(state.household.daylight, time) {
           <span class="darkness">{say(:after_dark)}</span>
         }
       </p>

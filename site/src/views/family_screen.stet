@@ -8,6 +8,7 @@ import ../rules/sample { UsualChore }
 import ../state
 import ../words
 import ./chore_form { ChoreForm }
+import ./daylight_settings { DaylightSettings }
 import ./kind_icon { KindIcon }
 import ./trip_note { TripNote }
 
@@ -58,6 +59,7 @@ pub view FamilyScreen() {
           />
         </label>
       </section>
+      <DaylightSettings/>
     </div>
   </div>
 }

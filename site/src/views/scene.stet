@@ -22,7 +22,7 @@ pub view Scene(time: Int, label: Str) {
 
   <svg
     class="scene"
-    class.night={clock.is_night(time)}
+    class.night={clock.is_night(state.household.daylight, time)}
     viewBox="0 0 {width} {height}"
     role="img"
     aria-label={label}

@@ -22,7 +22,7 @@
 
 .backdrop span { position: absolute; translate: -50% 0; font-size: 0.75rem; white-space: nowrap }
 
-.dark-hour { background: light-dark(#1b2c4714, #0005) }
+.night { background: light-dark(#1b2c4714, #0005) }
 
 .hour { border-left: 1px solid var(--border) }
 

@@ -94,12 +94,11 @@ view ChoreBar(bar: Bar, times: Scale) {
 }
 
 view Hours(times: Scale) {
-  for hour in times.low / 60 * 60..times.high by 60 if clock.is_night(hour) {
-    <div
-      class="dark-hour"
-      style.left="{times.at(max(hour, times.low))}%"
-      style.right="{100.0 - times.at(min(hour + 60, times.high))}%"
-    ></div>
+  for night in clock.nights(state.household.daylight, times.low, times.high) key night.dusk {
+    (from, to) = (max(night.dusk, times.low), min(night.dawn, times.high))
+    if from < to {
+      <div class="night" style.left="{times.at(from)}%" style.right="{100.0 - times.at(to)}%"></div>
+    }
   }
   for hour in times.ticks((times.high - times.low).ceil_div(8 * 60) * 60) {
     <div class="hour" style.left="{times.at(hour)}%"><span>{words.time(hour)}</span></div>

@@ -1,5 +1,5 @@
 import test_tabs { BrowserTab, css, open_tab }
-import ../helpers { go_to }
+import ../helpers { go_to, set_hour }
 
 with test_tabs
 
@@ -26,4 +26,12 @@ test "each helper's bars, the water and the departure are drawn at their times" 
   expect spans(tab, ".limit").map(span => span.0) == [240, 735, 635]
   tab.click("Start: Bring in the water pump")
   expect spans(tab, ".under-way") == [(0, 60), (0, 60)]
+}
+
+test "the night is shaded from the family's own dusk" {
+  tab = open_tab("/")
+  tab.resize(1280, 900)
+  set_hour(tab, "Dusk", "17:20")
+  go_to(tab, "Plan")
+  expect spans(tab, ".timeline .night") == [(500, 795)]
 }

@@ -20,10 +20,14 @@
   "site/src/views/banner.Say.ended: It ended at {when}. Enter a new one to know whether it's safe to stay.": "মেয়াদ ছিল {when} পর্যন্ত। বাড়িতে থাকা নিরাপদ কি না জানতে নতুন পূর্বাভাস লিখুন।",
   "site/src/views/banner.Say.ends: It ends at {when}. Enter a new one to know whether it's safe to stay.": "মেয়াদ আছে {when} পর্যন্ত। বাড়িতে থাকা নিরাপদ কি না জানতে নতুন পূর্বাভাস লিখুন।",
   "site/src/views/banner.Say.first: Next task: {name}.": "পরের কাজ: {name}।",
+  "site/src/views/banner.Say.for_daylight: This is earlier, to keep to daylight. With that off, you would leave by {when}.": "দিনের আলোয় চলার জন্য সময় এগিয়ে আনা হয়েছে। সেটি বন্ধ থাকলে {when}-এর মধ্যে রওনা দিতে হতো।",
   "site/src/views/banner.Say.is_old: This forecast is more than a day old. Get a newer one if you can.": "এই পূর্বাভাস এক দিনের বেশি পুরোনো। পারলে নতুনটি জেনে নিন।",
+  "site/src/views/banner.Say.keep_to_daylight: Turn on “Keep to daylight”": "‘দিনের আলোয় চলুন’ চালু করুন",
+  "site/src/views/banner.Say.last_light: This is the last of the light. Take everyone, and leave the rest.": "দিনের আলো শেষ হয়ে আসছে। সবাইকে সঙ্গে নিন, বাকি সব থাক।",
   "site/src/views/banner.Say.leave_by: Leave by {when}": "{when}-এর মধ্যে রওনা দিন",
   "site/src/views/banner.Say.leave_now: Leave now": "এখনই রওনা দিন",
   "site/src/views/banner.Say.left_out: {count, plural, one {There's no safe time for # task.} other {There's no safe time for # tasks.}}": "{count, plural, one {#টি কাজের নিরাপদ সময় নেই।} other {#টি কাজের নিরাপদ সময় নেই।}}",
+  "site/src/views/banner.Say.no_daylight: No daylight is left before you have to leave, so take a light.": "রওনার আগে আর দিনের আলো পাওয়া যাবে না, তাই সঙ্গে বাতি নিন।",
   "site/src/views/banner.Say.no_memory: Under Memories, say how high a past flood came on your {place, select, path {path} yard {yard} other {floor}}. Until then, it could go under at any level. If the water is rising, don't wait.": "‘স্মৃতি’ পাতায় বলুন, আগের কোনো বন্যায় আপনার {place, select, path {পথে} yard {উঠানে} other {ঘরের মেঝেতে}} কতটা পানি উঠেছিল। তা না জানা পর্যন্ত ধরে নিন, যেকোনো উচ্চতায় এটি ডুবতে পারে। পানি বাড়তে থাকলে দেরি করবেন না।",
   "site/src/views/banner.Say.no_safe_time: No safe time can be given yet": "এখনও নিরাপদ সময় বলা যাচ্ছে না",
   "site/src/views/banner.Say.only_the_walk: That leaves time only for the walk. Take everyone, and leave the rest.": "এখন শুধু হেঁটে যাওয়ার সময়টুকু আছে। সবাইকে সঙ্গে নিন, বাকি সব থাক।",
@@ -53,6 +57,8 @@
   "site/src/views/daylight_settings.Say.dawn_range: Give a time from 4:00 to 8:00 AM for dawn.": "ভোরের জন্য ৪:০০ থেকে ৮:০০ AM-এর মধ্যে একটি সময় দিন।",
   "site/src/views/daylight_settings.Say.dusk: Dusk": "সন্ধ্যা",
   "site/src/views/daylight_settings.Say.dusk_range: Give a time from 4:00 to 8:00 PM for dusk.": "সন্ধ্যার জন্য ৪:০০ থেকে ৮:০০ PM-এর মধ্যে একটি সময় দিন।",
+  "site/src/views/daylight_settings.Say.hint: Leave, and make trips, while it's light. Work in the house or the yard goes at any hour.": "আলো থাকতে রওনা দিন, যাওয়া-আসাও তখনই সারুন। ঘরের বা উঠানের কাজ যেকোনো সময় করা যায়।",
+  "site/src/views/daylight_settings.Say.keep: Keep to daylight": "দিনের আলোয় চলুন",
   "site/src/views/daylight_settings.Say.title: Daylight": "দিনের আলো",
   "site/src/views/evidence.Say.above: Dry up to {lowest}. Nobody has seen how much more it can take.": "{lowest} পর্যন্ত শুকনো থাকে। এর বেশি হলে কী হয়, কেউ দেখেননি।",
   "site/src/views/evidence.Say.between: Goes under when the gauge is between {lowest} and {highest}.": "গেজে পানি {lowest} থেকে {highest}-এর মধ্যে উঠলে ডোবে।",

@@ -4,6 +4,7 @@
 import test_tabs { BrowserTab, css, role }
 
 pub const order_switch = "We've been ordered to evacuate"
+pub const daylight_switch = "Keep to daylight"
 pub const when_back = "Press Done or Stop under Plan only when they're back."
 pub const one_short = "“Take Grandmother to the shelter” needs 2 helpers, and your family can count on 1. You can add a neighbor under Family."
 
@@ -36,6 +37,7 @@ pub fn enter_levels(tab: BrowserTab, levels: [Str]) {
 
 // The levels of the example family's forecast, and of a river that reaches nothing.
 pub const big_flood = ["19.48", "20.2", "20.68", "20.8"]
+pub const slow_rise = ["19", "19.2", "19.5", "19.9"]
 pub const low_river = ["18", "18", "18", "18"]
 
 // Enters a real forecast, from any screen. Unless it's given a time, which a tab outside UTC needs,

@@ -6,7 +6,7 @@ import ./clock
 import ./rules/advice { Situation }
 import ./rules/chore { Chore }
 import ./rules/daylight { Dawn, Dusk }
-import ./rules/forecast { Forecast, Level }
+import ./rules/forecast { Forecast, Level, horizon }
 import ./rules/gauge { Flood }
 import ./rules/household { Household, Walk }
 import ./rules/memory { Mark, Place }
@@ -43,8 +43,11 @@ pub live is_unreadable = @store.is_unreadable or (@store.found is none and @earl
 
 pub live now = clock.now
 
+// A forecast that has begun ends within its horizon from now.
+live nights = clock.nights(@household.daylight, @now, @now + horizon)
+
 pub fn situation_under(outlook: Forecast) -> Situation {
-  Situation(@household, outlook, @now, @is_ordered)
+  Situation(@household, outlook, @now, @is_ordered, @nights)
 }
 
 pub live situation = situation_under(@forecast)
@@ -110,6 +113,10 @@ pub fn remove_helper(id: Int) { @store.change(saved => saved.household.remove_he
 
 pub fn set_walk(minutes: Walk) {
   @store.change(saved => saved.household.walk_minutes = minutes)
+}
+
+pub fn keep_to_daylight(is_kept: Bool) {
+  @store.change(saved => saved.household.daylight.is_kept = is_kept)
 }
 
 pub fn set_dawn(dawn: Dawn) { @store.change(saved => saved.household.daylight.dawn = dawn) }

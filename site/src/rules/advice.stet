@@ -1,6 +1,7 @@
 // Decides whether and when the family should leave.
 import ./chore { Chore }
 import ./cutoffs { Cutoffs, is_dry_until, spare_minutes, way_out }
+import ./daylight { Night }
 import ./forecast { Forecast, is_at_least, is_no_later, is_raised }
 import ./household { Errand, Household }
 import ./memory { Memory, Place, ground_of }
@@ -14,6 +15,7 @@ pub data Situation {
   now: Int,
   is_ordered: Bool,               // There's an official order to evacuate.
   is_clock_behind: Bool = false,  // The time isn't known, and `now` is only the earliest it can be.
+  nights: List<Night> = [],       // These run from now until after the forecast ends.
 } where forecast.start <= now
 
 // A phone that has run flat may wake with its clock set back to before the forecast.
@@ -22,16 +24,18 @@ pub fn Situation.new(
   forecast: Forecast,
   clock: Int,
   is_ordered: Bool,
+  nights: [Night],
 ) -> Situation {
   claim result.household == household and result.forecast == forecast
-  claim result.is_ordered == is_ordered
+  claim result.is_ordered == is_ordered and result.nights == nights
 
   // A family is told that it can wait only if the advice goes by the time that the clock gives.
   claim if result.advice() is :leave_by(_) | :stay { result.now == clock }
   claim result.is_clock_behind == (clock < forecast.start)
 
   is_clock_behind = clock < forecast.start
-  Situation { household, forecast, now: max(clock, forecast.start), is_ordered, is_clock_behind }
+  now = max(clock, forecast.start)
+  Situation { household, forecast, now, is_ordered, is_clock_behind, nights }
 }
 
 pub type Reason =
@@ -39,6 +43,7 @@ pub type Reason =
   | under_water(Place)  // The way out may be cut here already.
   | no_time(Place)      // It could be cut here too soon for anything but the walk.
   | people_first        // There's no time or no crew for a separate trip with those who need help.
+  | last_light          // Any more of the walk would be in the dark.
   | no_memory(Place)    // Nothing is known of this place, so no later time is safe.
   | wrong_clock         // Nor is one when the time isn't known.
 
@@ -58,7 +63,38 @@ pub fn Advice.departure(self, now: Int) -> Int? {
   }
 }
 
-pub fn Situation.cutoffs(self) -> Cutoffs { Cutoffs(@household, @forecast) }
+// A clock that's behind can't say when it's light.
+pub fn Situation.keeps_to_daylight(self) -> Bool {
+  @household.daylight.is_kept and not @is_clock_behind
+}
+
+pub fn Situation.nights_to_avoid(self) -> List<Night> {
+  if @keeps_to_daylight() { @nights } else { [] }
+}
+
+// The same family at the same moment, with "Keep to daylight" off.
+pub fn Situation.switched_off(self) -> Situation {
+  var other = self
+  other.household.daylight.is_kept = false
+  other
+}
+
+pub fn Situation.cutoffs(self) -> Cutoffs {
+  Cutoffs(@household, @forecast).avoiding(@nights_to_avoid(), @now)
+}
+
+// The time to leave with the switch off, if the switch makes the advice earlier than that.
+pub fn Situation.departure_otherwise(self) -> Int? {
+  if not @keeps_to_daylight() { return none }
+  :leave_by(later) = @switched_off().advice() else return none
+  if @advice() == :leave_by(later) { none } else { later }
+}
+
+// Whether the family keeps to daylight, but it's dark and the water won't wait until dawn.
+pub fn Situation.is_out_of_daylight(self) -> Bool {
+  times = @cutoffs()
+  times.water_departure() is not none and times.daylight_departure is none
+}
 
 // A family that's staying needs a new forecast by this time, since the water could come as soon as
 // this one ends.
@@ -189,8 +225,11 @@ fn Situation.reason_to_hurry(self, times: Cutoffs) -> Reason {
     if cut - @household.walk_minutes - spare_minutes <= @now { return :no_time(place) }
   }
 
-  unknown = way_out.places.last_where(place => not @remembers(place)) else return :people_first
-  :no_memory(unknown)
+  if way_out.places.last_where(place => not @remembers(place)) is some(unknown) {
+    return :no_memory(unknown)
+  }
+
+  if times.last_departure() is some(last) and last <= @now { :last_light } else { :people_first }
 }
 
 // Of the places on the way out that have memories, the one that could go under first, and when.

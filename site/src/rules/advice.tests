@@ -98,10 +98,10 @@ test "many trips are tried in the family's order, and with the longest first" {
 test "a clock that's behind the forecast gives no time, but a flooded path is worse news" {
   household = sample_situation(:severe).household
   severe = Scenario.severe.forecast(900)
-  expect Situation(household, severe, 900, false).advice() == :leave_by(900 + 8 * hour + 20)
-  expect Situation(household, severe, 895, false).advice() == :leave_now(:wrong_clock)
+  expect Situation(household, severe, 900, false, []).advice() == :leave_by(900 + 8 * hour + 20)
+  expect Situation(household, severe, 895, false, []).advice() == :leave_now(:wrong_clock)
   flooded = Forecast { start: 900, levels: [2000, 2000, 2000, 2000] }
-  expect Situation(household, flooded, 0, false).advice() == :leave_now(:under_water(:path))
+  expect Situation(household, flooded, 0, false, []).advice() == :leave_now(:under_water(:path))
 }
 
 test "a flooded field doesn't buy time by taking a helper away" {

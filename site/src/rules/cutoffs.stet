@@ -1,5 +1,6 @@
 // When each place could go under, and the deadlines that follow from that.
 import ./chore { Route }
+import ./daylight { Night, is_dark, latest_start }
 import ./forecast {
   Forecast, days_ahead, is_at_least, is_no_later, is_raised, lowest_level, minutes_a_day,
   quarter_hour,
@@ -14,7 +15,14 @@ pub const spare_minutes = 60
 pub const way_out = Route.house_to_shelter
 
 // The earliest time at which each place could go under, or none if it should stay dry.
-pub data Cutoffs { field: Int?, path: Int?, yard: Int?, floor: Int?, walk_minutes: Int }
+pub data Cutoffs {
+  field: Int?,
+  path: Int?,
+  yard: Int?,
+  floor: Int?,
+  walk_minutes: Int,
+  daylight_departure: Int? = none,  // This takes the place of the water's time to leave.
+}
 
 pub fn Cutoffs.new(household: Household, forecast: Forecast) -> Cutoffs {
   Cutoffs {
@@ -52,10 +60,23 @@ pub fn Cutoffs.weakest_place(self, route: Route) -> Place? {
   route.places.last_where(place => @of_place(place) == cut)
 }
 
-// The last time to set out for the shelter. It may have passed already.
-pub fn Cutoffs.last_departure(self) -> Int? {
+// The last time that the water allows for setting out.
+pub fn Cutoffs.water_departure(self) -> Int? {
   cut = try @of_route(way_out)
   cut - @walk_minutes - spare_minutes
+}
+
+// The last time to set out for the shelter. It may have passed already.
+pub fn Cutoffs.last_departure(self) -> Int? {
+  @daylight_departure else try @water_departure()
+}
+
+// Brings the departure forward until the whole walk is in daylight. If that time has come and it's
+// dark, there's no light left to hurry for.
+pub fn Cutoffs.avoiding(self, nights: [Night], now: Int) -> Cutoffs {
+  in_light = latest_start(nights, @water_departure() else return self, @walk_minutes)
+  if in_light <= now and is_dark(nights, now, 1) { return self }
+  Cutoffs { ..self, daylight_departure: in_light }
 }
 
 // A chore has to end before its route is cut, and before the family leaves. One that has no

@@ -5,8 +5,8 @@ import json { Json }
 pub type Dawn = Int where 4 * 60 <= it <= 8 * 60
 pub type Dusk = Int where 16 * 60 <= it <= 20 * 60
 
-// In the monsoon, it's dark in Bangladesh from about 7 PM until 5 AM.
-pub data Daylight is Json { dawn: Dawn = 5 * 60, dusk: Dusk = 19 * 60 }
+// `is_kept` is the switch. In the monsoon, it's dark in Bangladesh from about 7 PM until 5 AM.
+pub data Daylight is Json { is_kept: Bool = false, dawn: Dawn = 5 * 60, dusk: Dusk = 19 * 60 }
 
 // From one day's dusk to the next day's dawn, in minutes since 1970.
 pub data Night { dusk: Int, dawn: Int }
@@ -18,4 +18,17 @@ fn Night.overlaps(self, start: Int, minutes: Int) -> Bool {
 // Whether any of the minutes from `start` falls in one of these nights.
 pub fn is_dark(nights: [Night], start: Int, minutes: Int) -> Bool {
   nights.any(night => night.overlaps(start, minutes))
+}
+
+// The latest start, up to `limit`, from which all of these minutes are in daylight.
+pub fn latest_start(nights: [Night], limit: Int, minutes: Int) -> Int {
+  claim result <= limit and not is_dark(nights, result, minutes)
+  claim every time in result + 1..=limit { is_dark(nights, time, minutes) }
+
+  var start = limit
+  while nights.first_where(night => night.overlaps(start, minutes)) is some(night) {
+    start = night.dusk - minutes
+  }
+
+  start
 }

@@ -36,7 +36,7 @@ p { margin: 0.25rem 0 0 }
   background: #fff;
 }
 
-.notes { display: flex; flex-wrap: wrap; column-gap: 0.4rem }
+.notes { display: flex; flex-wrap: wrap; align-items: center; column-gap: 0.4rem }
 
 .sign {
   display: grid;

@@ -24,6 +24,9 @@ table Say                               | text: Literal? {
   could_flood(place: Place, when: Text) | `Your {place, select, path {path} yard {yard} other {floor}} could go under from {when}.`
   only_the_walk                         | `That leaves time only for the walk. Take everyone, and leave the rest.`
   people_first                          | `There isn't the time or the help for a separate trip with those who can't walk alone. Go together, and ask your neighbors to help.`
+  last_light | `This is the last of the light. Take everyone, and leave the rest.`
+  for_daylight(when: Text) | `This is earlier, to keep to daylight. With that off, you would leave by {when}.`
+  no_daylight | `No daylight is left before you have to leave, so take a light.`
   too_few(name: Text, hands: Int, helpers: Int) | `“{name}” needs {hands, plural, one {# helper} other {# helpers}}, and your family can count on {helpers, number}. You can add a neighbor under Family.`
   no_memory(place: Place)               | `Under Memories, say how high a past flood came on your {place, select, path {path} yard {yard} other {floor}}. Until then, it could go under at any level. If the water is rising, don't wait.`
   wrong_clock                           | `This device's clock is earlier than the forecast, so it can't tell how much time is left. Correct its date and time, or enter a new forecast. If the water is rising, don't wait.`
@@ -34,6 +37,7 @@ table Say                               | text: Literal? {
   ends(when: Text)                      | `It ends at {when}. Enter a new one to know whether it's safe to stay.`
   ended(when: Text)                     | `It ended at {when}. Enter a new one to know whether it's safe to stay.`
   after_dark                            | `It will be dark at the time to leave, so go in daylight if you can.`
+  keep_to_daylight | `Turn on “Keep to daylight”`
   warn(crew: Text, name: Text)          | `Warn {crew} ({name}).`
   first(name: Text)                     | `Next task: {name}.`
   left_out(count: Int)                  | `{count, plural, one {There's no safe time for # task.} other {There's no safe time for # tasks.}}`
@@ -48,7 +52,7 @@ pub view Banner() {
 
   <section class="banner {tone(@advice)}">
     <div class="sign"><Icon name={sign(@advice)}/></div>
-    <div role="status">
+    <div role="status" tabindex="-1">
       <h2>{headline(@advice)}</h2>
       <p class="why">
         {(explanation(@advice) + what_is_needed(state.situation, @advice)).join(" ")}
@@ -56,9 +60,7 @@ pub view Banner() {
       for recall in state.recalls key recall.errand.chore.id { <RecallNote recall={recall}/> }
       <p class="notes">
         if state.plan is some(plan) { <FirstStep plan={plan}/> }
-        if @advice is :leave_by(time) and clock.is_night(state.household.daylight, time) {
-          <span class="darkness">{say(:after_dark)}</span>
-        }
+        if not state.situation.keeps_to_daylight() { <DarkNote/> }
       </p>
       if state.now > state.forecast.start + minutes_a_day and not is_beyond_forecast(@advice) {
         <p class="caution">{say(:is_old)}</p>
@@ -84,6 +86,15 @@ view RecallNote(recall: Recall) {
     <strong>{say(:warn(words.names(recall.errand.crew), recall.errand.chore.name))}</strong>
     " {words.warning(recall.warning, words.when)} {words.when_back()}"
   </p>
+}
+
+view DarkNote() {
+  if state.advice is :leave_by(time) and clock.is_night(state.household.daylight, time) {
+    <span class="darkness">{say(:after_dark)}</span>
+    <button type="button" class="small" on.click={state.keep_to_daylight(true)}>
+      {say(:keep_to_daylight)}
+    </button>
+  }
 }
 
 view FirstStep(plan: Plan) {
@@ -132,6 +143,7 @@ fn explanation(advice: Advice) -> List<Text> {
     :leave_now(:under_water(place)) => [say(:under_water(place))]
     :leave_now(:no_time(place)) => [threat_to(place), say(:only_the_walk)]
     :leave_now(:people_first) => [threat_to_way_out(), say(:people_first)]
+    :leave_now(:last_light) => [threat_to_way_out(), say(:last_light)]
     :leave_now(:no_memory(place)) => known_threat() + [say(:no_memory(place))]
     :leave_now(:wrong_clock) => known_threat() + [say(:wrong_clock)]
     :leave_by(_) => reasons_for_departure()
@@ -146,12 +158,19 @@ fn what_is_needed(situation: Situation, advice: Advice) -> List<Text> {
   match advice {
     :leave_now(:people_first) if situation.short_handed_trip() is some(trip) => [
       say(:too_few(trip.name, trip.hands, situation.helpers_to_count_on())),
-    ]
-    :leave_now(_) | :leave_by(_) => []
+    ] + about_daylight(situation)
+    :leave_now(:ordered | :no_memory(_) | :wrong_clock) => []
+    :leave_now(_) | :leave_by(_) => about_daylight(situation)
     :stay => [say(:renew_by(words.when(situation.renew_by())))]
     :running_out => [say(:ends(end))]
     :run_out => [say(:ended(end))]
   }
+}
+
+fn about_daylight(situation: Situation) -> List<Text> {
+  if situation.is_out_of_daylight() { return [say(:no_daylight)] }
+  later = situation.departure_otherwise() else return []
+  [say(:for_daylight(words.when(later)))]
 }
 
 fn reasons_for_departure() -> List<Text> {

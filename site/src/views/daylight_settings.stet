@@ -1,4 +1,4 @@
-// The family's hours of daylight.
+// The family's hours of daylight, and whether it keeps to them.
 import messages
 import time { TimeOfDay }
 import ../clock
@@ -7,6 +7,8 @@ import ../state
 
 table Say    | text: Literal? {
   title      | `Daylight`
+  keep       | `Keep to daylight`
+  hint       | `Leave, and make trips, while it's light. Work in the house or the yard goes at any hour.`
   dawn       | `Dawn`
   dusk       | `Dusk`
   dawn_range | `Give a time from 4:00 to 8:00 AM for dawn.`
@@ -29,7 +31,16 @@ pub view DaylightSettings() {
   }
 
   <section class="panel">
-    <h2>{say(:title)}</h2>
+    <hgroup><h2>{say(:title)}</h2><p>{say(:hint)}</p></hgroup>
+    <label>
+      <input
+        type="checkbox"
+        role="switch"
+        checked={state.household.daylight.is_kept}
+        on.change={state.keep_to_daylight(checked)}
+      />
+      {say(:keep)}
+    </label>
     <div class="hours">
       <TimeField
         label={say(:dawn)}

@@ -1,0 +1,154 @@
+// The page with "Keep to daylight" on. The example family's walk is 40 minutes.
+import test_tabs { BrowserTab, css, open_blank_tab, open_tab, wait }
+import ./helpers {
+  big_flood, daylight_switch, enter_forecast, go_to, headline, order_switch, reason, set_hour,
+  slow_rise, when_back,
+}
+
+with test_tabs
+
+const grandmother = "Take Grandmother to the shelter"
+const cattle = "Lead the cattle to the embankment"
+const otherwise = "This is earlier, to keep to daylight. With that off, you would leave by"
+const no_daylight = "No daylight is left before you have to leave, so take a light."
+
+// Opens the plan at this hour on Monday, with the switch off and a forecast that's just measured.
+fn open_at(hour: Int, levels: [Str], measured_at: Str? = none) -> BrowserTab {
+  open_tab("/").close()
+  wait(1h * (hour - 9))
+  tab = open_tab("/")
+  enter_forecast(tab, levels, measured_at: measured_at)
+  go_to(tab, "Plan")
+  tab
+}
+
+fn flip_switch(tab: BrowserTab) {
+  go_to(tab, "Family")
+  tab.click(daylight_switch)
+  go_to(tab, "Plan")
+}
+
+fn in_daylight_at(hour: Int, levels: [Str], measured_at: Str? = none) -> BrowserTab {
+  tab = open_at(hour, levels, measured_at: measured_at)
+  flip_switch(tab)
+  tab
+}
+
+fn listed(tab: BrowserTab, list: Str) -> List<Text> { tab.texts(css(".{list} .step strong")) }
+
+test "the button by the note about the dark brings the departure forward to daylight" {
+  tab = open_at(15, big_flood)
+  expect headline(tab) == "Leave by 1:35 AM tomorrow" and listed(tab, "agenda").size == 8
+  expect not reason(tab).contains("daylight")
+  tab.click("Turn on “Keep to daylight”")
+  if each(false, true) { tab.reload() }
+  go_to(tab, "Family")
+  expect tab.is_checked(daylight_switch) and tab.count(css(".darkness")) == 0
+  expect headline(tab) == "Leave by 6:20 PM today"
+  expect reason(tab).ends_with("an hour to spare. {otherwise} 1:35 AM tomorrow.")
+  go_to(tab, "Plan")
+  expect tab.texts(css(".departure")) == ["Everyone leaves for the shelter by 6:20 PM today"]
+  tab.click(order_switch)
+  expect headline(tab) == "Leave now" and listed(tab, "agenda").is_empty()
+  expect reason(tab).ends_with("Call 999 if you need rescue.")
+}
+
+test "as the light goes, the family leaves together, then at once, and then by the water's time" {
+  tab = in_daylight_at(15, big_flood)
+  wait(1h + 50m)
+  expect tab.texts(css(".agenda .who"))[0] == "4:50 PM to 6:20 PM · Rahima and Karim"
+  expect listed(tab, "agenda")[0] == grandmother
+  wait(5m)
+  expect headline(tab) == "Leave now"
+  expect reason(tab).ends_with("ask your neighbors to help. {otherwise} 1:35 AM tomorrow.")
+  tab.click("Done: {grandmother}")
+  wait(1h + 20m)
+  expect headline(tab) == "Leave by 6:20 PM today"
+  for minutes in [5, 35] {
+    wait(1m * minutes)
+    expect headline(tab) == "Leave now"
+    expect reason(tab).ends_with(
+      "This is the last of the light. Take everyone, and leave the rest. {otherwise} 1:35 AM tomorrow."
+    )
+  }
+
+  wait(5m)
+  expect headline(tab) == "Leave by 1:35 AM tomorrow" and tab.count(css(".darkness")) == 0
+  expect reason(tab).ends_with("an hour to spare. {no_daylight}")
+  wait(6h + 35m)
+  expect headline(tab) == "Leave now" and reason(tab).ends_with("leave the rest. {no_daylight}")
+}
+
+test "the time to leave follows the family's own dawn and dusk" {
+  tab = open_at(9, slow_rise)
+  expect headline(tab) == "Leave by 4:20 AM Thursday"
+  flip_switch(tab)
+  expect headline(tab) == "Leave by 6:20 PM Wednesday"
+  set_hour(tab, "Dawn", "04:20")
+  expect headline(tab) == "Leave by 4:20 AM Thursday"
+  expect not tab.has_text(css(".banner"), "dark") and not tab.has_text(css(".banner"), "light")
+  set_hour(tab, "Dawn", "04:25")
+  set_hour(tab, "Dusk", "18:00")
+  expect headline(tab) == "Leave by 5:20 PM Wednesday"
+  set_hour(tab, "Dusk", "20:05")
+  expect headline(tab) == "Leave by 5:20 PM Wednesday" and tab.value("Dusk") == "18:00"
+}
+
+test "daylight goes by the device's clock, even if that changes before the water comes" {
+  // New York's clocks go forward on Sunday, March 14. The water allows until 67 h 20 min from now.
+  (zone, measured_at) =
+    each(("America/New_York", "2027-03-12T04:00"), ("Asia/Kathmandu", "2027-03-12T09:00"))
+
+  open_tab("/").close()
+  wait(24h * 11)
+  tab = open_blank_tab()
+  tab.set_time_zone(zone)
+  tab.visit("/")
+  enter_forecast(tab, slow_rise, measured_at: measured_at)
+  flip_switch(tab)
+  expect headline(tab) == "Leave by 6:20 PM Sunday"
+}
+
+test "a crew is warned if it won't be back when the family leaves by daylight" {
+  tab = open_at(15, big_flood)
+  tab.click("Done: {grandmother}")
+  wait(1h + 45m)
+  tab.click("Start: {cattle}")
+  wait(15m)
+  expect tab.count(css(".overtaken")) == 0
+  flip_switch(tab)
+  expect tab.texts(css(".overtaken")) == [
+    "Warn Rahima ({cattle}). This won't end in time. They have to be on safe ground by 6:20 PM today. {when_back}",
+  ]
+  crews = tab.texts(css(".agenda .who"))
+  expect not crews.is_empty() and not crews.any(who => who.contains("Rahima"))
+}
+
+test "darkness alone doesn't call off a task that's under way" {
+  tab = open_at(15, slow_rise)
+  tab.click("Done: {grandmother}")
+  wait(3h)
+  tab.click("Start: {cattle}")
+  wait(90m)
+  flip_switch(tab)
+  expect listed(tab, "errands") == [cattle] and tab.count(css(".overtaken, .recall")) == 0
+}
+
+test "the real advice beside a trial says when it's earlier for daylight" {
+  tab = in_daylight_at(15, big_flood)
+  go_to(tab, "Forecast")
+  tab.click("Ordinary rains")
+  expect headline(tab) == "You can stay for now" and not reason(tab).contains("daylight")
+  expect tab.texts(css(".trial .real, .trial .needed"))
+    == ["Going by the real forecast: Leave by 6:20 PM today", "{otherwise} 1:35 AM tomorrow."]
+}
+
+test "a family that was saved before there was a switch has it off" {
+  tab = in_daylight_at(15, big_flood)
+  settings = `"daylight":{"is_kept":true,"dawn":300,"dusk":1140},`
+  saved = tab.stored(:unsent, "flood-adviser") else panic("nothing was saved")
+  expect saved.contains(settings)
+  tab.store(:unsent, "flood-adviser", saved.replace(settings, ""))
+  tab.reload()
+  expect headline(tab) == "Leave by 1:35 AM tomorrow" and tab.count(css(".alert")) == 0
+}

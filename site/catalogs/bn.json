@@ -20,6 +20,7 @@
   "site/src/views/banner.Say.ended: It ended at {when}. Enter a new one to know whether it's safe to stay.": "মেয়াদ ছিল {when} পর্যন্ত। বাড়িতে থাকা নিরাপদ কি না জানতে নতুন পূর্বাভাস লিখুন।",
   "site/src/views/banner.Say.ends: It ends at {when}. Enter a new one to know whether it's safe to stay.": "মেয়াদ আছে {when} পর্যন্ত। বাড়িতে থাকা নিরাপদ কি না জানতে নতুন পূর্বাভাস লিখুন।",
   "site/src/views/banner.Say.first: Next task: {name}.": "পরের কাজ: {name}।",
+  "site/src/views/banner.Say.first_at: Next task: {name}, at {when}.": "পরের কাজ: {name}, শুরু {when}।",
   "site/src/views/banner.Say.for_daylight: This is earlier, to keep to daylight. With that off, you would leave by {when}.": "দিনের আলোয় চলার জন্য সময় এগিয়ে আনা হয়েছে। সেটি বন্ধ থাকলে {when}-এর মধ্যে রওনা দিতে হতো।",
   "site/src/views/banner.Say.is_old: This forecast is more than a day old. Get a newer one if you can.": "এই পূর্বাভাস এক দিনের বেশি পুরোনো। পারলে নতুনটি জেনে নিন।",
   "site/src/views/banner.Say.keep_to_daylight: Turn on “Keep to daylight”": "‘দিনের আলোয় চলুন’ চালু করুন",
@@ -180,6 +181,7 @@
   "site/src/words.Say.goats: Move the goats and hens": "ছাগল ও মুরগি সরানো",
   "site/src/words.Say.hours: {count, number} h": "{count, number} ঘণ্টা",
   "site/src/words.Say.hours_and_minutes: {hours, number} h {minutes, number} min": "{hours, number} ঘণ্টা {minutes, number} মিনিট",
+  "site/src/words.Say.in_the_dark: Some or all of this trip is in the dark. Take a light.": "এই যাত্রার কিছুটা বা পুরোটা অন্ধকারে পড়বে। সঙ্গে বাতি নিন।",
   "site/src/words.Say.me: Me": "আমি",
   "site/src/words.Say.meters: {number} m": "{number} মি",
   "site/src/words.Say.minutes: {count, number} min": "{count, number} মিনিট",

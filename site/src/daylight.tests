@@ -9,6 +9,13 @@ with test_tabs
 
 const grandmother = "Take Grandmother to the shelter"
 const cattle = "Lead the cattle to the embankment"
+const seed = "Carry the seed rice out"
+const papers = "Bag the land papers and medicine"
+const goats = "Move the goats and hens"
+const pump = "Bring in the water pump"
+const bedding = "Lift the bedding to the loft"
+const straw = "Raise the straw stack"
+const take_a_light = "Some or all of this trip is in the dark. Take a light."
 const otherwise = "This is earlier, to keep to daylight. With that off, you would leave by"
 const no_daylight = "No daylight is left before you have to leave, so take a light."
 
@@ -35,6 +42,19 @@ fn in_daylight_at(hour: Int, levels: [Str], measured_at: Str? = none) -> Browser
 }
 
 fn listed(tab: BrowserTab, list: Str) -> List<Text> { tab.texts(css(".{list} .step strong")) }
+
+// Each planned task, and when it is.
+fn agenda(tab: BrowserTab) -> List<Text> {
+  (names, times) = (listed(tab, "agenda"), tab.texts(css(".agenda .who")))
+  List.filled_by(names.size, i => "{names[i]}: {times[i].cut_text(" · ").0}")
+}
+
+fn in_the_dark(tab: BrowserTab) -> List<Text> { tab.texts(css(".step:has(.in-the-dark) strong")) }
+
+fn message(tab: BrowserTab) -> Text {
+  tab.click("Copy as a message")
+  tab.copied() else panic("nothing was copied")
+}
 
 test "the button by the note about the dark brings the departure forward to daylight" {
   tab = open_at(15, big_flood)
@@ -151,4 +171,46 @@ test "a family that was saved before there was a switch has it off" {
   tab.store(:unsent, "flood-adviser", saved.replace(settings, ""))
   tab.reload()
   expect headline(tab) == "Leave by 1:35 AM tomorrow" and tab.count(css(".alert")) == 0
+}
+
+test "at night, work at home is planned at once, and trips wait for dawn" {
+  tab = in_daylight_at(21, slow_rise)
+  expect headline(tab) == "Leave by 4:20 PM Thursday" and not reason(tab).contains("daylight")
+  expect agenda(tab) == [
+    "{papers}: 9:00 PM to 9:15 PM",
+    "{bedding}: 9:00 PM to 9:45 PM",
+    "{straw}: 9:00 PM to 10:30 PM",
+    "{cattle}: 5:00 AM tomorrow to 7:00 AM tomorrow",
+    "{pump}: 5:00 AM tomorrow to 6:00 AM tomorrow",
+    "{grandmother}: 6:00 AM tomorrow to 7:30 AM tomorrow",
+    "{seed}: 7:30 AM tomorrow to 8:45 AM tomorrow",
+    "{goats}: 7:30 AM tomorrow to 8:40 AM tomorrow",
+  ]
+  expect tab.texts(css(".notes strong")) == ["Next task: {papers}."]
+  expect in_the_dark(tab).is_empty() and not message(tab).contains(take_a_light)
+}
+
+test "a family that's staying waits for dawn too, and is told when to start" {
+  tab = in_daylight_at(21, ["19.25", "19.55", "19.75", "19.7"])
+  expect headline(tab) == "You can stay for now"
+  expect agenda(tab) == [
+    "{cattle}: 5:00 AM tomorrow to 7:00 AM tomorrow",
+    "{pump}: 5:00 AM tomorrow to 6:00 AM tomorrow",
+  ]
+  expect tab.count(css(".agenda .primary")) == 0
+  expect tab.texts(css(".notes strong")) == ["Next task: {cattle}, at 5:00 AM tomorrow."]
+  wait(8h)
+  expect tab.count(css(".agenda .primary")) == 2
+  expect tab.texts(css(".notes strong")) == ["Next task: {cattle}."]
+}
+
+test "Grandmother goes in the dark, with a light, when daylight is too short for her trip" {
+  tab = open_at(21, big_flood, measured_at: "2027-03-01T19:00")
+  expect in_the_dark(tab).is_empty() and not message(tab).contains(take_a_light)
+  flip_switch(tab)
+  expect headline(tab) == "Leave by 5:35 AM tomorrow"
+  expect agenda(tab)[0] == "{grandmother}: 9:00 PM to 10:30 PM"
+  expect in_the_dark(tab) == [grandmother] and tab.texts(css(".in-the-dark")) == [take_a_light]
+  expect message(tab).contains("{grandmother} (Rahima and Karim)\n{take_a_light}\n")
+  expect listed(tab, "left-out") == [cattle, seed, goats, pump]
 }

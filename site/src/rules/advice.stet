@@ -1,5 +1,6 @@
 // Decides whether and when the family should leave.
 import ./chore { Chore }
+import ./curfew { any_hour }
 import ./cutoffs { Cutoffs, is_dry_until, spare_minutes, way_out }
 import ./daylight { Night }
 import ./forecast { Forecast, is_at_least, is_no_later, is_raised }
@@ -176,13 +177,13 @@ pub fn Situation.advice(self) -> Advice {
   }
 }
 
-// A way to move all the people who need help by then, if they go first.
+// A way to move all the people who need help by then, if they go first and at any hour.
 pub fn Situation.trips_by(self, departure: Int) -> Schedule? {
   @trips_without(@overtaken(), departure)
 }
 
 fn Situation.trips_without(self, errands: [Errand], departure: Int) -> Schedule? {
-  search.finish_by(@people(), @household.free_from(@now, errands), _ => departure)
+  search.finish_by(@people(), @household.free_from(@now, errands), any_hour, _ => departure)
 }
 
 // With more than six people, an order that's tried can go worse with more helpers. So the trips
@@ -405,17 +406,17 @@ pub proof fn leaves_together_only_if_it_must(situation: Situation, way: List<Slo
   spec free_from = situation.free_from()
   claim situation.cutoffs().last_departure() is some(last)
     and situation.now < last
-    and not search.is_way(way, situation.people(), free_from, _ => last)
+    and not search.is_way(way, situation.people(), free_from, any_hour, _ => last)
 
   // A way that does without all the overtaken crews would still be one with some of them back.
   if situation.cutoffs().last_departure() is some(last)
-      and search.is_way(way, situation.people(), free_from, _ => last) {
+      and search.is_way(way, situation.people(), free_from, any_hour, _ => last) {
     prove every due in deadlines_to_try(situation.overtaken(), situation.now) {
       situation.trips_without(late_for(situation.overtaken(), due), last) is not none
     } by {
       spec more = situation.household.free_from(situation.now, late_for(situation.overtaken(), due))
       prove every i, time in free_from { time is none or more[i] == time }
-      prove search.is_way(way, situation.people(), more, _ => last)
+      prove search.is_way(way, situation.people(), more, any_hour, _ => last)
     }
   }
 }

@@ -35,3 +35,6 @@ pub data Chore {
 } where kind != :person or route == :house_to_shelter
 
 pub Chore is Json
+
+// Whatever isn't done within the house or within the yard.
+pub fn Chore.is_trip(self) -> Bool { @route is not :in_house | :in_yard }

@@ -67,9 +67,7 @@ pub fn Cutoffs.water_departure(self) -> Int? {
 }
 
 // The last time to set out for the shelter. It may have passed already.
-pub fn Cutoffs.last_departure(self) -> Int? {
-  @daylight_departure else try @water_departure()
-}
+pub fn Cutoffs.last_departure(self) -> Int? { @daylight_departure else try @water_departure() }
 
 // Brings the departure forward until the whole walk is in daylight. If that time has come and it's
 // dark, there's no light left to hurry for.

@@ -32,3 +32,16 @@ pub fn latest_start(nights: [Night], limit: Int, minutes: Int) -> Int {
 
   start
 }
+
+// The earliest start, at or after `from`, from which all of these minutes are in daylight.
+pub fn earliest_start(nights: [Night], from: Int, minutes: Int) -> Int {
+  claim from <= result and not is_dark(nights, result, minutes)
+  claim every time in from..result { is_dark(nights, time, minutes) }
+
+  var start = from
+  while nights.first_where(night => night.overlaps(start, minutes)) is some(night) {
+    start = night.dawn
+  }
+
+  start
+}

@@ -1,11 +1,13 @@
 // Chooses which chores there's time for, and puts them in order.
 import ./advice { Situation }
 import ./chore { Chore }
+import ./curfew { Curfew }
 import ./cutoffs { Cutoffs, is_dry_until }
+import ./daylight { is_dark }
 import ./forecast { is_no_later }
 import ./household { Household }
 import ./memory { Place }
-import ./schedule { Schedule, Slot, lay_out }
+import ./schedule { Schedule, Slot, keeps_curfew, lay_out }
 import ./search
 
 pub data Plan {
@@ -38,9 +40,10 @@ pub fn plan_for(situation: Situation) -> Plan? {
     }
   }
 
-  trips = match situation.advice() {
-    :leave_by(time) => situation.trips_by(time) else panic("the advice found time for the trips")
-    :stay => Schedule(situation.free_from())
+  by_day = Curfew { nights: situation.nights_to_avoid() }
+  (trips, curfew) = match situation.advice() {
+    :leave_by(time) => take_people(situation, by_day, time)
+    :stay => (Schedule(situation.free_from()), by_day)
     :leave_now(_) | :running_out | :run_out => return none
   }
 
@@ -52,7 +55,7 @@ pub fn plan_for(situation: Situation) -> Plan? {
   prove every slot in trips.slots { situation.people().has(slot.chore) }
   prove every slot in trips.slots { slot.chore.route == cutoffs.way_out }
   prove times.deadline(cutoffs.way_out) == times.last_departure()
-  schedule = fit_in(trips, at_risk.filter(chore => chore.kind != :person), times)
+  schedule = fit_in(trips, at_risk.filter(chore => chore.kind != :person), times, curfew)
   planned = chores_in(schedule)
   prove every chore in planned { at_risk.has(chore) }
   left_out = at_risk.filter(chore => not planned.has(chore))
@@ -68,6 +71,15 @@ pub fn plan_for(situation: Situation) -> Plan? {
   }
 
   Plan { schedule, left_out, can_wait }
+}
+
+// People go by day if they all can. This is settled before any belonging is looked at, and the
+// curfew that's returned holds them to it.
+fn take_people(situation: Situation, by_day: Curfew, departure: Int) -> (Schedule, Curfew) {
+  in_daylight = search.finish_by(situation.people(), situation.free_from(), by_day, _ => departure)
+  if in_daylight is some(trips) { return (trips, by_day) }
+  trips = situation.trips_by(departure) else panic("the advice found time for the trips")
+  (trips, Curfew { ..by_day, binds_people: false })
 }
 
 spec fn is_sound(plan: Plan, situation: Situation) -> Bool {
@@ -95,26 +107,29 @@ fn due(chore: Chore, times: Cutoffs) -> Int { times.deadline(chore.route) else I
 
 // Offers each chore a place in turn, so one that matters less never pushes out one that matters
 // more.
-fn fit_in(base: Schedule, chores: [Chore], times: Cutoffs) -> Schedule {
-  proved require is_on_time(base, times)
+fn fit_in(base: Schedule, chores: [Chore], times: Cutoffs, curfew: Curfew) -> Schedule {
+  proved require is_on_time(base, times) and keeps_curfew(base.slots, curfew)
 
   claim is_on_time(result, times) and result.free_from == base.free_from
+  claim keeps_curfew(result.slots, curfew)
   claim every chore in chores_in(base) { chores_in(result).has(chore) }
   claim every chore in chores_in(result) { chores_in(base).has(chore) or chores.has(chore) }
 
   var best = base
-  for chore in chores { best = with_chore(best, chore, times) else continue }
+  for chore in chores { best = with_chore(best, chore, times, curfew) else continue }
 
   best
 }
 
 // Whatever is due soonest goes first. That can leave helpers idle as they wait for a crew, so if it
 // runs late, the new chore may still fit into a gap in the old order, or in some other order.
-fn with_chore(schedule: Schedule, chore: Chore, times: Cutoffs) -> Schedule? {
+fn with_chore(schedule: Schedule, chore: Chore, times: Cutoffs, curfew: Curfew) -> Schedule? {
   claim if result is some(larger) {
     adds_only_it = is_permutation(chores_in(larger), chores_in(schedule) + [chore])
     adds_only_it and is_on_time(larger, times) and larger.free_from == schedule.free_from
   }
+
+  claim if result is some(larger) { keeps_curfew(larger.slots, curfew) }
 
   // It's given up only when there's no way to fit it in with the others, with any crews.
   claim if result is none {
@@ -123,6 +138,7 @@ fn with_chore(schedule: Schedule, chore: Chore, times: Cutoffs) -> Schedule? {
         way,
         chores_in(schedule) + [chore],
         schedule.free_from,
+        curfew,
         it => due(it, times),
       )
     }
@@ -130,11 +146,16 @@ fn with_chore(schedule: Schedule, chore: Chore, times: Cutoffs) -> Schedule? {
 
   old_order = chores_in(schedule) + [chore]
   by_deadline = old_order.sorted_by(it => due(it, times))
-  if lay_out(by_deadline, schedule.free_from) is some(larger) {
+  if lay_out(by_deadline, schedule.free_from, curfew) is some(larger) {
     if larger.slots.all(slot => slot.end() <= due(slot.chore, times)) { return larger }
   }
 
-  search.finish_by(old_order, schedule.free_from, it => due(it, times))
+  search.finish_by(old_order, schedule.free_from, curfew, it => due(it, times))
+}
+
+// Whether a family that keeps to daylight has to make some of this trip in the dark.
+pub fn needs_light(situation: Situation, slot: Slot) -> Bool {
+  slot.chore.is_trip() and is_dark(situation.nights_to_avoid(), slot.start, slot.chore.minutes)
 }
 
 // Nobody is sent onto ground that could be under water, or is still at work when it's time to go.

@@ -1,5 +1,7 @@
-// Shares chores among helpers. A schedule knows nothing of floods, only of who is free when.
+// Shares chores among helpers. A schedule knows nothing of floods, only of who is free when,
+// and what has to wait for daylight.
 import ./chore { Chore }
+import ./curfew { Curfew }
 import ./forecast { is_no_later }
 
 // `crew` has the helpers' positions in the household's list.
@@ -36,11 +38,17 @@ pub spec fn helpers_through(slots: [Slot], free_from: [Int?], time: Int) -> Int 
   range_list(0, free_from.size).count(helper => is_through(slots, free_from, helper, time))
 }
 
-// Whether a slot starts by the time that enough helpers are through with the earlier ones.
-pub spec fn is_prompt(slot: Slot, earlier: [Slot], free_from: [Int?]) -> Bool {
+// Whether a slot starts by the time that it's allowed to, and enough helpers are through with the
+// earlier ones.
+pub spec fn is_prompt(slot: Slot, earlier: [Slot], free_from: [Int?], curfew: Curfew) -> Bool {
   every time: Int {
-    if helpers_through(earlier, free_from, time) >= slot.chore.hands { slot.start <= time }
+    has_crew = helpers_through(earlier, free_from, time) >= slot.chore.hands
+    if has_crew and curfew.allows(slot.chore, time) { slot.start <= time }
   }
+}
+
+pub spec fn keeps_curfew(slots: [Slot], curfew: Curfew) -> Bool {
+  every slot in slots { curfew.allows(slot.chore, slot.start) }
 }
 
 // How many helpers come free at all.
@@ -58,49 +66,58 @@ pub fn Schedule.new(free_from: [Int?]) -> Schedule { Schedule { free_from, slots
 
 // Gives each chore in turn the earliest slot that it can have. It's none if one of them needs more
 // helpers than are available.
-pub fn lay_out(chores: [Chore], free_from: [Int?]) -> Schedule? {
+pub fn lay_out(chores: [Chore], free_from: [Int?], curfew: Curfew) -> Schedule? {
   claim if result is some(schedule) {
     schedule.free_from == free_from and schedule.slots.map(slot => slot.chore) == chores
   }
 
   claim (result is none) == any chore in chores { chore.hands > available(free_from) }
   claim if result is some(schedule) {
-    every i, slot in schedule.slots { is_prompt(slot, schedule.slots[..i], free_from) }
+    every i, slot in schedule.slots { is_prompt(slot, schedule.slots[..i], free_from, curfew) }
   }
+
+  claim if result is some(schedule) { keeps_curfew(schedule.slots, curfew) }
 
   var schedule = Schedule(free_from)
   for chore in chores {
-    slot = try schedule.earliest_slot(chore)
+    slot = try schedule.earliest_slot(chore, curfew)
     schedule.slots.push(slot)
   }
 
   schedule
 }
 
-// A chore can only become possible when someone comes free, so those are the times to try.
-fn Schedule.earliest_slot(self, chore: Chore) -> Slot? {
+// A chore can only become possible when someone comes free, or at the dawn after that, so those are
+// the times to try.
+fn Schedule.earliest_slot(self, chore: Chore, curfew: Curfew) -> Slot? {
   claim if result is some(slot) {
     is_clear = every other in @slots { not clash(slot, other) }
     slot.chore == chore and is_staffed(slot, @free_from) and is_clear
   }
 
   claim (result is none) == (chore.hands > available(@free_from))
-  claim if result is some(slot) { is_prompt(slot, @slots, @free_from) }
+  claim if result is some(slot) { is_prompt(slot, @slots, @free_from, curfew) }
+  claim if result is some(slot) { curfew.allows(chore, slot.start) }
 
   starts = (@free_from.filter_map(time => time) + @slots.map(slot => slot.end())).sorted()
-  for i, start in starts {
+  for i, free in starts {
     invariant every time: Int {
       is_passed = i == starts.size or time < starts[i]
-      if is_passed { helpers_through(@slots, @free_from, time) < chore.hands }
+      if is_passed and curfew.allows(chore, time) {
+        helpers_through(@slots, @free_from, time) < chore.hands
+      }
     }
 
+    start = curfew.earliest_start(chore, free)
     crew = @free_helpers(start, start + chore.minutes)
     if crew.size >= chore.hands { return Slot { chore, start, crew: crew[..chore.hands] } }
 
     // Nobody else comes free before the next start, so there are too few until then.
     prove every time: Int {
       is_passed = i + 1 == starts.size or time < starts[i + 1]
-      if is_passed { helpers_through(@slots, @free_from, time) < chore.hands }
+      if is_passed and curfew.allows(chore, time) {
+        helpers_through(@slots, @free_from, time) < chore.hands
+      }
     } by {
       prove every helper in 0..@free_from.size {
         if is_through(@slots, @free_from, helper, time) {

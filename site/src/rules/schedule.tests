@@ -1,4 +1,5 @@
 import ./chore { Hands, Minutes }
+import ./curfew { any_hour }
 
 type Soon = Int where 0 <= it <= 120
 
@@ -7,7 +8,7 @@ fn job(minutes: Minutes, hands: Hands) -> Chore {
 }
 
 fn starts_and_crews(chores: [Chore], free_from: [Int?]) -> List<(Int, List<Int>)> {
-  schedule = lay_out(chores, free_from) else panic("there are too few helpers")
+  schedule = lay_out(chores, free_from, any_hour) else panic("there are too few helpers")
   schedule.slots.map(slot => (slot.start, slot.crew))
 }
 
@@ -34,6 +35,6 @@ test "chores are refused only for lack of helpers" (
   free: List<Soon?>,
 ) {
   chores = jobs.map(((minutes, hands)) => job(minutes, hands))
-  schedule = lay_out(chores, free.map(time => time.map(it => Int(it))))
+  schedule = lay_out(chores, free.map(time => time.map(it => Int(it))), any_hour)
   expect (schedule is none) == chores.any(chore => chore.hands > free.filter_map(it => it).size)
 }

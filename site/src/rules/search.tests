@@ -1,3 +1,5 @@
+import ./curfew { any_hour }
+
 type Quarters = Int where 1 <= it <= 6
 type Crew = Int where 1 <= it <= 3
 type Jobs = List<(Quarters, Crew)> where it.size <= 5
@@ -31,11 +33,11 @@ test "a deadline is met exactly when some way meets it" (jobs: Jobs, away: [Away
   if jobs.is_empty() { return }
   (chores, free_from) = (chores_for(jobs), away.map(quarters => quarters * 15))
   soonest = soonest_end(chores, free_from)
-  expect finish_by(chores, free_from.map(time => some(time)), _ => soonest) is not none
-  expect finish_by(chores, free_from.map(time => some(time)), _ => soonest - 1) is none
+  expect finish_by(chores, free_from.map(time => some(time)), any_hour, _ => soonest) is not none
+  expect finish_by(chores, free_from.map(time => some(time)), any_hour, _ => soonest - 1) is none
 }
 
 test "the chores keep their own order when it's in time" (jobs: Jobs) {
   chores = chores_for(jobs)
-  expect finish_by(chores, [0, 0, 0], _ => 450) == lay_out(chores, [0, 0, 0])
+  expect finish_by(chores, [0, 0, 0], any_hour, _ => 450) == lay_out(chores, [0, 0, 0], any_hour)
 }

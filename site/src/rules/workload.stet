@@ -1,6 +1,7 @@
 // Shows that `lay_out` wastes no time: given the chores in the order that any workable schedule
 // starts them, it starts each one at least as soon. Nothing here is built into the page.
-import ./schedule { Slot, clash, is_prompt, is_staffed, is_through, helpers_through }
+import ./curfew { Curfew }
+import ./schedule { Slot, clash, is_prompt, is_staffed, is_through, helpers_through, keeps_curfew }
 
 // Whether helpers could really work to these slots.
 pub spec fn is_workable(slots: [Slot], free_from: [Int?]) -> Bool {
@@ -63,11 +64,12 @@ proof fn sooner_needs_fewer(ours: [Slot], theirs: [Slot], time: Int) {
 
 // When their last slot starts, our earlier ones hold no more helpers than theirs do, so we have a
 // crew for it too.
-pub proof fn starts_no_later(ours: [Slot], theirs: [Slot], free_from: [Int?]) {
+pub proof fn starts_no_later(ours: [Slot], theirs: [Slot], free_from: [Int?], curfew: Curfew) {
   require is_workable(ours, free_from) and is_workable(theirs, free_from)
   require ours.size == theirs.size
   require every i, slot in ours { slot.chore == theirs[i].chore }
-  require every i, slot in ours { is_prompt(slot, ours[..i], free_from) }
+  require every i, slot in ours { is_prompt(slot, ours[..i], free_from, curfew) }
+  require keeps_curfew(theirs, curfew)
   require every i in 1..theirs.size { theirs[i - 1].start <= theirs[i].start }
 
   claim every i, slot in ours { slot.start <= theirs[i].start }
@@ -75,7 +77,7 @@ pub proof fn starts_no_later(ours: [Slot], theirs: [Slot], free_from: [Int?]) {
   if not ours.is_empty() {
     spec last = ours.size - 1
     spec time = theirs[last].start
-    starts_no_later(ours[..last], theirs[..last], free_from)
+    starts_no_later(ours[..last], theirs[..last], free_from, curfew)
     counts_the_busy(theirs, free_from, time)
     sooner_needs_fewer(ours[..last], theirs[..last], time)
 

@@ -40,6 +40,7 @@ table Say                               | text: Literal? {
   keep_to_daylight | `Turn on “Keep to daylight”`
   warn(crew: Text, name: Text)          | `Warn {crew} ({name}).`
   first(name: Text)                     | `Next task: {name}.`
+  first_at(name: Text, when: Text) | `Next task: {name}, at {when}.`
   left_out(count: Int)                  | `{count, plural, one {There's no safe time for # task.} other {There's no safe time for # tasks.}}`
   is_old                                | `This forecast is more than a day old. Get a newer one if you can.`
   really(advice: Text)                  | `Going by the real forecast: {advice}`
@@ -99,7 +100,11 @@ view DarkNote() {
 
 view FirstStep(plan: Plan) {
   if plan.schedule.in_order().first() is some(slot) {
-    <strong>{say(:first(slot.chore.name))}</strong>
+    if state.situation.keeps_to_daylight() and slot.start > state.now {
+      <strong>{say(:first_at(slot.chore.name, words.when(slot.start)))}</strong>
+    } else {
+      <strong>{say(:first(slot.chore.name))}</strong>
+    }
   }
   if not plan.left_out.is_empty() { <strong>{say(:left_out(plan.left_out.size))}</strong> }
 }

@@ -4,7 +4,7 @@ import messages
 import widgets/toasts
 import ../clock
 import ../rules/chore { Chore }
-import ../rules/plan { Plan }
+import ../rules/plan { Plan, needs_light }
 import ../rules/recall { warning_for }
 import ../state
 import ../words
@@ -64,6 +64,7 @@ fn message(plan: Plan) -> Text {
   for slot in plan.schedule.in_order() {
     crew = words.names(state.household.helpers_at(slot.crew))
     lines.push("{words.date_and_time(slot.start)}: {slot.chore.name} ({crew})")
+    if needs_light(state.situation, slot) { lines.push(words.in_the_dark()) }
     if yard_note(slot.chore) is some(note) { lines.push(note) }
   }
 

@@ -4,6 +4,7 @@ import messages
 import ../rules/chore { Chore }
 import ../rules/household { Errand }
 import ../rules/memory { Place, ground_of }
+import ../rules/plan { needs_light }
 import ../rules/recall { warning_for }
 import ../rules/schedule { Slot }
 import ../state
@@ -65,6 +66,9 @@ pub view PlannedStep(slot: Slot) {
   <Row chore={@chore}>
     <span class="who">"{span_of(slot)} · {words.names(@crew)}"</span>
     <small>{deadline_note(@chore)}</small>
+    if needs_light(state.situation, slot) {
+      <span class="step-note in-the-dark">{words.in_the_dark()}</span>
+    }
     <YardNote chore={@chore}/>
     view buttons() {
       if slot.start == state.now {
@@ -132,8 +136,11 @@ pub view PlainStep(chore: Chore) {
   </Row>
 }
 
+// A trip that waits for dawn may not start for a day or more, so then its start gives the day too.
 fn span_of(slot: Slot) -> Text {
-  say(:span(words.time(slot.start), words.brief_when(slot.end())))
+  may_wait = state.situation.keeps_to_daylight()
+  from = if may_wait { words.brief_when(slot.start) } else { words.time(slot.start) }
+  say(:span(from, words.brief_when(slot.end())))
 }
 
 fn deadline_note(chore: Chore) -> Text {

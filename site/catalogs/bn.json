@@ -159,8 +159,10 @@
   "site/src/views/steps.Say.before_water: Finish before the {place, select, field {field} path {path} yard {yard} other {floor}} could go under, at {when}.": "{place, select, field {জমি} path {পথ} yard {উঠান} other {মেঝে}} {when} থেকে ডুবতে পারে, তার আগেই শেষ করুন।",
   "site/src/views/steps.Say.chore_done: Done: {name}": "হয়েছে: {name}",
   "site/src/views/steps.Say.done: Done": "হয়েছে",
+  "site/src/views/steps.Say.lost_to_daylight: Keeping to daylight leaves no time for it.": "দিনের আলোয় চললে এটির সময় থাকে না।",
   "site/src/views/steps.Say.no_memory: Nothing is remembered of the field, so there's no safe time to go there.": "জমির কোনো স্মৃতি নেই, তাই সেখানে যাওয়ার নিরাপদ সময় বলা যাচ্ছে না।",
   "site/src/views/steps.Say.no_time: It takes {duration}, and no time was found for that before {when}.": "এতে {duration} লাগে। {when}-এর আগে সেই সময় পাওয়া যায়নি।",
+  "site/src/views/steps.Say.only_in_dark: It fits only in the dark.": "এটি শুধু অন্ধকারে করার সময় আছে।",
   "site/src/views/steps.Say.span: {from} to {to}": "{from} থেকে {to}",
   "site/src/views/steps.Say.start: Start": "শুরু",
   "site/src/views/steps.Say.start_chore: Start: {name}": "শুরু: {name}",
@@ -175,7 +177,9 @@
   "site/src/views/timeline.Say.title: Who does what": "কে কী করবেন",
   "site/src/views/trip_note.Say.too_short: This trip is shorter than the {walk} walk there and back.": "হেঁটে যাওয়া-আসায় {walk} লাগে, এই যাত্রার জন্য তার চেয়ে কম সময় ধরা হয়েছে।",
   "site/src/words.Say.bedding: Lift the bedding to the loft": "বিছানাপত্র মাচায় তোলা",
+  "site/src/words.Say.can_be_dark: Can be done in the dark": "অন্ধকারেও করা যাবে",
   "site/src/words.Say.cattle: Lead the cattle to the embankment": "গরু বাঁধে নেওয়া",
+  "site/src/words.Say.chore_can_be_dark: Can be done in the dark: {name}": "অন্ধকারেও করা যাবে: {name}",
   "site/src/words.Say.elder: Take Grandmother to the shelter": "দাদিকে আশ্রয়কেন্দ্রে নেওয়া",
   "site/src/words.Say.example_helpers: Rahima, Karim, Sumon": "রহিমা, করিম, সুমন",
   "site/src/words.Say.goats: Move the goats and hens": "ছাগল ও মুরগি সরানো",

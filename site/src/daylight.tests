@@ -16,6 +16,8 @@ const pump = "Bring in the water pump"
 const bedding = "Lift the bedding to the loft"
 const straw = "Raise the straw stack"
 const take_a_light = "Some or all of this trip is in the dark. Take a light."
+const only_in_dark = "It fits only in the dark."
+const no_time_by_day = "Keeping to daylight leaves no time for it."
 const otherwise = "This is earlier, to keep to daylight. With that off, you would leave by"
 const no_daylight = "No daylight is left before you have to leave, so take a light."
 
@@ -49,6 +51,8 @@ fn agenda(tab: BrowserTab) -> List<Text> {
   List.filled_by(names.size, i => "{names[i]}: {times[i].cut_text(" · ").0}")
 }
 
+fn reasons(tab: BrowserTab) -> List<Text> { tab.texts(css(".left-out small")) }
+
 fn in_the_dark(tab: BrowserTab) -> List<Text> { tab.texts(css(".step:has(.in-the-dark) strong")) }
 
 fn message(tab: BrowserTab) -> Text {
@@ -68,6 +72,9 @@ test "the button by the note about the dark brings the departure forward to dayl
   expect reason(tab).ends_with("an hour to spare. {otherwise} 1:35 AM tomorrow.")
   go_to(tab, "Plan")
   expect tab.texts(css(".departure")) == ["Everyone leaves for the shelter by 6:20 PM today"]
+  expect listed(tab, "agenda").sorted() == [papers, seed, cattle, goats, grandmother]
+  expect listed(tab, "left-out") == [pump, bedding, straw]
+  expect reasons(tab) == List<Text>.filled(3, no_time_by_day)
   tab.click(order_switch)
   expect headline(tab) == "Leave now" and listed(tab, "agenda").is_empty()
   expect reason(tab).ends_with("Call 999 if you need rescue.")
@@ -95,6 +102,10 @@ test "as the light goes, the family leaves together, then at once, and then by t
   wait(5m)
   expect headline(tab) == "Leave by 1:35 AM tomorrow" and tab.count(css(".darkness")) == 0
   expect reason(tab).ends_with("an hour to spare. {no_daylight}")
+  expect listed(tab, "agenda") == [papers, bedding, straw]
+  expect listed(tab, "left-out") == [cattle, seed, goats, pump]
+  flooded = "Its route may be under water already. Don't go."
+  expect reasons(tab) == [flooded, only_in_dark, only_in_dark, flooded]
   wait(6h + 35m)
   expect headline(tab) == "Leave now" and reason(tab).ends_with("leave the rest. {no_daylight}")
 }
@@ -213,4 +224,56 @@ test "Grandmother goes in the dark, with a light, when daylight is too short for
   expect in_the_dark(tab) == [grandmother] and tab.texts(css(".in-the-dark")) == [take_a_light]
   expect message(tab).contains("{grandmother} (Rahima and Karim)\n{take_a_light}\n")
   expect listed(tab, "left-out") == [cattle, seed, goats, pump]
+  expect reasons(tab) == List<Text>.filled(4, only_in_dark)
+}
+
+test "a trip that fits only in the dark has a button that ticks it, and Grandmother stays by day" {
+  tab = in_daylight_at(21, big_flood)
+  expect headline(tab) == "Leave by 7:35 AM tomorrow"
+  by_day = [
+    "{grandmother}: 5:00 AM tomorrow to 6:30 AM tomorrow",
+    "{goats}: 5:00 AM tomorrow to 6:10 AM tomorrow",
+  ]
+  expect listed(tab, "agenda")[..3] == [papers, bedding, straw] and agenda(tab)[3..] == by_day
+  expect listed(tab, "left-out") == [cattle, seed, pump]
+  expect reasons(tab) == List<Text>.filled(3, only_in_dark)
+  tab.click("Can be done in the dark: {cattle}")
+  expect agenda(tab)[0] == "{cattle}: 9:00 PM to 11:00 PM" and agenda(tab)[4..] == by_day
+  expect in_the_dark(tab) == [cattle] and listed(tab, "left-out") == [seed, pump]
+  expect message(tab).contains("{cattle} (Rahima)\n{take_a_light}\n")
+  go_to(tab, "Family")
+  expect tab.is_checked("Can be done in the dark: {cattle}")
+}
+
+test "only a belonging's trip has a tick, which lasts through an edit and a reload" {
+  tab = open_at(21, big_flood)
+  go_to(tab, "Family")
+  expect tab.count(css(".dark-tick")) == 0
+  tab.click(daylight_switch)
+  expect tab.texts(css(".chore:has(.dark-tick) strong")) == [cattle, seed, goats, pump]
+  tick = "Can be done in the dark: {seed}"
+  expect not tab.is_checked(tick)
+  tab.click(tick)
+  tab.click("Change: {seed}")
+  tab.type("Minutes, there and back", "80")
+  tab.click("Save")
+  tab.reload()
+  go_to(tab, "Plan")
+  expect in_the_dark(tab) == [seed]
+  go_to(tab, "Family")
+  tab.click(tick)
+  go_to(tab, "Plan")
+  expect in_the_dark(tab).is_empty()
+}
+
+test "what's said about daylight is said in Bangla too" {
+  tab = in_daylight_at(15, big_flood)
+  tab.click("বাংলা")
+  go_to(tab, "পরিকল্পনা")
+  expect reason(tab).ends_with("সেটি বন্ধ থাকলে আগামীকাল ১:৩৫ AM-এর মধ্যে রওনা দিতে হতো।")
+  expect reasons(tab) == List.filled(3, "দিনের আলোয় চললে এটির সময় থাকে না।")
+  wait(4h)
+  expect reason(tab).ends_with("তাই সঙ্গে বাতি নিন।")
+  expect reasons(tab)[1] == "এটি শুধু অন্ধকারে করার সময় আছে।"
+  expect tab.texts(css(".in-the-dark")) == ["এই যাত্রার কিছুটা বা পুরোটা অন্ধকারে পড়বে। সঙ্গে বাতি নিন।"]
 }

@@ -125,6 +125,10 @@ pub fn set_dusk(dusk: Dusk) { @store.change(saved => saved.household.daylight.du
 
 pub fn save_chore(chore: Chore) { @store.change(saved => saved.household.save_chore(chore)) }
 
+pub fn allow_dark(id: Int, can_be_dark: Bool) {
+  @store.change(saved => saved.household.allow_dark(id, can_be_dark))
+}
+
 pub fn remove_chore(id: Int) { @store.change(saved => saved.household.remove_chore(id)) }
 
 pub fn move_chore(move: sortable.Move<Int>) {

@@ -23,6 +23,8 @@ table Say                     | text: Literal? {
   when_back                   | `Press Done or Stop under Plan only when they're back.`
   yard_floods(when: Text)     | `The yard could go under from {when}. Put this up high, or take it along.`
   in_the_dark | `Some or all of this trip is in the dark. Take a light.`
+  can_be_dark | `Can be done in the dark`
+  chore_can_be_dark(name: Text) | `Can be done in the dark: {name}`
   me                          | `Me`
   example_helpers             | `Rahima, Karim, Sumon`
   elder                       | `Take Grandmother to the shelter`
@@ -95,6 +97,10 @@ pub fn when_back() -> Text { say(:when_back) }
 pub fn yard_floods(when_written: Str) -> Text { say(:yard_floods(when_written)) }
 
 pub fn in_the_dark() -> Text { say(:in_the_dark) }
+
+pub fn can_be_dark() -> Text { say(:can_be_dark) }
+
+pub fn chore_can_be_dark(name: Str) -> Text { say(:chore_can_be_dark(name)) }
 
 pub fn me() -> Text { say(:me) }
 

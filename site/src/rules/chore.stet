@@ -32,9 +32,12 @@ pub data Chore {
   minutes: Minutes,
   hands: Hands,
   is_done: Bool = false,
+  can_be_dark: Bool = false,  // This counts only for a belonging's trip.
 } where kind != :person or route == :house_to_shelter
 
 pub Chore is Json
 
 // Whatever isn't done within the house or within the yard.
 pub fn Chore.is_trip(self) -> Bool { @route is not :in_house | :in_yard }
+
+pub fn Chore.is_belongings_trip(self) -> Bool { @is_trip() and @kind != :person }

@@ -7,8 +7,9 @@ pub data Curfew { nights: List<Night>, binds_people: Bool = true }
 
 pub const any_hour = Curfew { nights: [] }
 
-fn Curfew.binds(self, chore: Chore) -> Bool {
-  chore.is_trip() and (chore.kind != :person or @binds_people)
+pub fn Curfew.binds(self, chore: Chore) -> Bool {
+  if @nights.is_empty() { return false }
+  chore.is_trip() and if chore.kind == :person { @binds_people } else { not chore.can_be_dark }
 }
 
 pub spec fn Curfew.allows(self, chore: Chore, start: Int) -> Bool {

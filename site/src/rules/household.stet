@@ -63,15 +63,24 @@ pub fn Household.remove_helper(edit self, id: Int) {
   @helpers.retain(helper => helper.id != id)
 }
 
-// Replaces the chore that has this one's id, or else adds it under a new id.
+// Replaces the chore that has this one's id, or else adds it under a new id. Its ticks stand.
 pub fn Household.save_chore(edit self, chore: Chore) {
   claim @keeps(old @helpers)
 
   if @chores.find_where(other => other.id == chore.id) is some(position) {
-    @chores[position] = Chore { ..chore, is_done: @chores[position].is_done }
+    (is_done, can_be_dark) = (@chores[position].is_done, @chores[position].can_be_dark)
+    @chores[position] = Chore { ..chore, is_done, can_be_dark }
   } else {
     id = @new_id()
     @chores.push(Chore { ..chore, id })
+  }
+}
+
+pub fn Household.allow_dark(edit self, chore_id: Int, can_be_dark: Bool) {
+  claim @keeps(old @helpers)
+
+  for edit chore in @chores {
+    if chore.id == chore_id { chore.can_be_dark = can_be_dark }
   }
 }
 

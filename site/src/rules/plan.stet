@@ -13,6 +13,7 @@ import ./search
 pub data Plan {
   schedule: Schedule,
   left_out: List<Chore>,  // These are at risk, but no safe slot was found for them.
+  only_in_dark: List<Chore>,  // Those of them that would be planned if they were ticked for it.
   can_wait: List<Chore>,  // The water shouldn't reach these.
 }
 
@@ -55,7 +56,7 @@ pub fn plan_for(situation: Situation) -> Plan? {
   prove every slot in trips.slots { situation.people().has(slot.chore) }
   prove every slot in trips.slots { slot.chore.route == cutoffs.way_out }
   prove times.deadline(cutoffs.way_out) == times.last_departure()
-  schedule = fit_in(trips, at_risk.filter(chore => chore.kind != :person), times, curfew)
+  (schedule, only_in_dark) = fit_in(trips, at_risk.filter(chore => chore.kind != :person), times, curfew)
   planned = chores_in(schedule)
   prove every chore in planned { at_risk.has(chore) }
   left_out = at_risk.filter(chore => not planned.has(chore))
@@ -70,7 +71,7 @@ pub fn plan_for(situation: Situation) -> Plan? {
     Int(at_risk.has(chore)) + Int(can_wait.has(chore)) == Int(situation.household.is_waiting(chore))
   }
 
-  Plan { schedule, left_out, can_wait }
+  Plan { schedule, left_out, only_in_dark, can_wait }
 }
 
 // People go by day if they all can. This is settled before any belonging is looked at, and the
@@ -106,19 +107,26 @@ spec fn is_on_time(schedule: Schedule, times: Cutoffs) -> Bool {
 fn due(chore: Chore, times: Cutoffs) -> Int { times.deadline(chore.route) else Int.max_value() }
 
 // Offers each chore a place in turn, so one that matters less never pushes out one that matters
-// more.
-fn fit_in(base: Schedule, chores: [Chore], times: Cutoffs, curfew: Curfew) -> Schedule {
+// more. It also returns the trips that got none, but would have if they could be done in the dark.
+fn fit_in(base: Schedule, chores: [Chore], times: Cutoffs, curfew: Curfew) -> (Schedule, List<Chore>) {
   proved require is_on_time(base, times) and keeps_curfew(base.slots, curfew)
 
-  claim is_on_time(result, times) and result.free_from == base.free_from
-  claim keeps_curfew(result.slots, curfew)
-  claim every chore in chores_in(base) { chores_in(result).has(chore) }
-  claim every chore in chores_in(result) { chores_in(base).has(chore) or chores.has(chore) }
+  claim is_on_time(result.0, times) and result.0.free_from == base.free_from
+  claim keeps_curfew(result.0.slots, curfew)
+  claim every chore in chores_in(base) { chores_in(result.0).has(chore) }
+  claim every chore in chores_in(result.0) { chores_in(base).has(chore) or chores.has(chore) }
 
-  var best = base
-  for chore in chores { best = with_chore(best, chore, times, curfew) else continue }
+  var best = base, only_in_dark = List<Chore>()
+  for chore in chores {
+    if with_chore(best, chore, times, curfew) is some(larger) {
+      best = larger
+    } else if curfew.binds(chore) {
+      ticked = Chore { ..chore, can_be_dark: true }
+      if with_chore(best, ticked, times, curfew) is not none { only_in_dark.push(chore) }
+    }
+  }
 
-  best
+  (best, only_in_dark)
 }
 
 // Whatever is due soonest goes first. That can leave helpers idle as they wait for a crew, so if it
@@ -151,6 +159,13 @@ fn with_chore(schedule: Schedule, chore: Chore, times: Cutoffs, curfew: Curfew) 
   }
 
   search.finish_by(old_order, schedule.free_from, curfew, it => due(it, times))
+}
+
+// The chores that are left out of this plan, but would be planned with the switch off.
+pub fn lost_to_daylight(situation: Situation, plan: Plan) -> List<Chore> {
+  if not situation.keeps_to_daylight() or plan.left_out.is_empty() { return [] }
+  otherwise = plan_for(situation.switched_off()) else return []
+  chores_in(otherwise.schedule).filter(chore => plan.left_out.has(chore))
 }
 
 // Whether a family that keeps to daylight has to make some of this trip in the dark.

@@ -116,6 +116,17 @@ view ChoreRow(chore: Chore, on.open) {
         {say(:summary(words.route(chore.route), words.duration(chore.minutes), chore.hands))}
       </small>
       <TripNote chore={chore}/>
+      if state.household.daylight.is_kept and chore.is_belongings_trip() {
+        <label class="dark-tick">
+          <input
+            type="checkbox"
+            aria-label={words.chore_can_be_dark(chore.name)}
+            checked={chore.can_be_dark}
+            on.change={state.allow_dark(chore.id, checked)}
+          />
+          {words.can_be_dark()}
+        </label>
+      }
     </div>
     <button
       type="button"

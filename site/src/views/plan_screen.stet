@@ -2,7 +2,7 @@
 import icons { Icon }
 import messages
 import ../rules/chore { Chore }
-import ../rules/plan { Plan }
+import ../rules/plan { Plan, lost_to_daylight }
 import ../state
 import ../words
 import ./handout { Handout }
@@ -76,11 +76,19 @@ view Agenda(plan: Plan) {
 }
 
 view LeftOut(plan: Plan) {
+  live lost = lost_to_daylight(state.situation, plan)
+
   if not plan.left_out.is_empty() {
     <section class="panel left-out">
       <h2>{say(:left_out)}</h2>
       <ul>
-        for chore in plan.left_out { <LeftOutStep chore={chore}/> }
+        for chore in plan.left_out {
+          <LeftOutStep
+            chore={chore}
+            is_only_in_dark={plan.only_in_dark.has(chore)}
+            is_lost_to_daylight={@lost.has(chore)}
+          />
+        }
       </ul>
     </section>
   } else if not plan.schedule.slots.is_empty() {

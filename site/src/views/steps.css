@@ -8,4 +8,4 @@ small { color: var(--muted-foreground) }
 
 .recall { color: var(--alarm); font-weight: 700 }
 
-.buttons { display: flex; gap: 0.35rem; margin-left: auto }
+.buttons { display: flex; flex-wrap: wrap; justify-content: end; gap: 0.35rem; margin-left: auto }

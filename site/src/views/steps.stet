@@ -28,6 +28,8 @@ table Say                                | text: Literal? {
   too_few(hands: Int)                    | `{hands, plural, one {It needs a helper, and you have none.} other {It needs # helpers, and you have fewer.}}`
   no_memory                              | `Nothing is remembered of the field, so there's no safe time to go there.`
   too_late                               | `Its route may be under water already. Don't go.`
+  only_in_dark | `It fits only in the dark.`
+  lost_to_daylight | `Keeping to daylight leaves no time for it.`
   no_time(duration: Text, when: Text)    | `It takes {duration}, and no time was found for that before {when}.`
 }
 
@@ -110,10 +112,29 @@ pub view ErrandStep(errand: Errand) {
   </Row>
 }
 
-pub view LeftOutStep(chore: Chore) {
+pub view LeftOutStep(chore: Chore, is_only_in_dark: Bool, is_lost_to_daylight: Bool) {
   <Row chore={chore}>
-    <small>{why_left_out(chore)}</small>
-    view buttons() { <DoneButton chore={chore}/> }
+    <small>
+      if is_only_in_dark {
+        {say(:only_in_dark)}
+      } else if is_lost_to_daylight {
+        {say(:lost_to_daylight)}
+      } else {
+        {why_left_out(chore)}
+      }
+    </small>
+    view buttons() {
+      if is_only_in_dark {
+        <StepButton
+          label={words.chore_can_be_dark(chore.name)}
+          on.click={state.allow_dark(chore.id, true)}
+        >
+          <Icon name={icons.moon}/>
+          {words.can_be_dark()}
+        </StepButton>
+      }
+      <DoneButton chore={chore}/>
+    }
   </Row>
 }
 

@@ -9,32 +9,32 @@ import ./rules/memory { Place }
 import ./rules/recall { Warning }
 import ./rules/sample { UsualChore }
 
-table Say                     | text: Literal? {
-  place(place: Place)         | `{place, select, field {Low field} path {Path} yard {Yard} other {Floor}}`
-  when(time: Text, day: Text) | `{time} {day}`
-  meters(number: Text)        | `{number} m`
-  minutes(count: Int)         | `{count, number} min`
-  hours(count: Int)           | `{count, number} h`
+table Say                       | text: Literal? {
+  place(place: Place)           | `{place, select, field {Low field} path {Path} yard {Yard} other {Floor}}`
+  when(time: Text, day: Text)   | `{time} {day}`
+  meters(number: Text)          | `{number} m`
+  minutes(count: Int)           | `{count, number} min`
+  hours(count: Int)             | `{count, number} h`
   hours_and_minutes(hours: Int, minutes: Int) | `{hours, number} h {minutes, number} min`
-  route(route: Route)         | `{route, select, house_to_shelter {House to shelter} yard_to_shelter {Yard to shelter} field_to_shelter {Field to shelter} field_to_yard {Field to yard} in_yard {In the yard} other {In the house}}`
-  stop_now                    | `Tell them to stop, and to get to safe ground now.`
-  stop_by(when: Text)         | `This won't end in time. They have to be on safe ground by {when}.`
-  stay_there                  | `Tell them to stay at the shelter, and not to come back.`
-  when_back                   | `Press Done or Stop under Plan only when they're back.`
-  yard_floods(when: Text)     | `The yard could go under from {when}. Put this up high, or take it along.`
-  in_the_dark | `Some or all of this trip is in the dark. Take a light.`
-  can_be_dark | `Can be done in the dark`
+  route(route: Route)           | `{route, select, house_to_shelter {House to shelter} yard_to_shelter {Yard to shelter} field_to_shelter {Field to shelter} field_to_yard {Field to yard} in_yard {In the yard} other {In the house}}`
+  stop_now                      | `Tell them to stop, and to get to safe ground now.`
+  stop_by(when: Text)           | `This won't end in time. They have to be on safe ground by {when}.`
+  stay_there                    | `Tell them to stay at the shelter, and not to come back.`
+  when_back                     | `Press Done or Stop under Plan only when they're back.`
+  yard_floods(when: Text)       | `The yard could go under from {when}. Put this up high, or take it along.`
+  in_the_dark                   | `Some or all of this trip is in the dark. Take a light.`
+  can_be_dark                   | `Can be done in the dark`
   chore_can_be_dark(name: Text) | `Can be done in the dark: {name}`
-  me                          | `Me`
-  example_helpers             | `Rahima, Karim, Sumon`
-  elder                       | `Take Grandmother to the shelter`
-  cattle                      | `Lead the cattle to the embankment`
-  seed                        | `Carry the seed rice out`
-  papers                      | `Bag the land papers and medicine`
-  goats                       | `Move the goats and hens`
-  pump                        | `Bring in the water pump`
-  bedding                     | `Lift the bedding to the loft`
-  straw                       | `Raise the straw stack`
+  me                            | `Me`
+  example_helpers               | `Rahima, Karim, Sumon`
+  elder                         | `Take Grandmother to the shelter`
+  cattle                        | `Lead the cattle to the embankment`
+  seed                          | `Carry the seed rice out`
+  papers                        | `Bag the land papers and medicine`
+  goats                         | `Move the goats and hens`
+  pump                          | `Bring in the water pump`
+  bedding                       | `Lift the bedding to the loft`
+  straw                         | `Raise the straw stack`
 }
 
 Say is translated

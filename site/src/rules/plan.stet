@@ -12,9 +12,9 @@ import ./search
 
 pub data Plan {
   schedule: Schedule,
-  left_out: List<Chore>,  // These are at risk, but no safe slot was found for them.
+  left_out: List<Chore>,      // These are at risk, but no safe slot was found for them.
   only_in_dark: List<Chore>,  // Those of them that would be planned if they were ticked for it.
-  can_wait: List<Chore>,  // The water shouldn't reach these.
+  can_wait: List<Chore>,      // The water shouldn't reach these.
 }
 
 // There's a plan only while the advice leaves time for one.
@@ -56,7 +56,8 @@ pub fn plan_for(situation: Situation) -> Plan? {
   prove every slot in trips.slots { situation.people().has(slot.chore) }
   prove every slot in trips.slots { slot.chore.route == cutoffs.way_out }
   prove times.deadline(cutoffs.way_out) == times.last_departure()
-  (schedule, only_in_dark) = fit_in(trips, at_risk.filter(chore => chore.kind != :person), times, curfew)
+  (schedule, only_in_dark) =
+    fit_in(trips, at_risk.filter(chore => chore.kind != :person), times, curfew)
   planned = chores_in(schedule)
   prove every chore in planned { at_risk.has(chore) }
   left_out = at_risk.filter(chore => not planned.has(chore))
@@ -108,7 +109,12 @@ fn due(chore: Chore, times: Cutoffs) -> Int { times.deadline(chore.route) else I
 
 // Offers each chore a place in turn, so one that matters less never pushes out one that matters
 // more. It also returns the trips that got none, but would have if they could be done in the dark.
-fn fit_in(base: Schedule, chores: [Chore], times: Cutoffs, curfew: Curfew) -> (Schedule, List<Chore>) {
+fn fit_in(
+  base: Schedule,
+  chores: [Chore],
+  times: Cutoffs,
+  curfew: Curfew,
+) -> (Schedule, List<Chore>) {
   proved require is_on_time(base, times) and keeps_curfew(base.slots, curfew)
 
   claim is_on_time(result.0, times) and result.0.free_from == base.free_from

@@ -24,9 +24,9 @@ table Say                               | text: Literal? {
   could_flood(place: Place, when: Text) | `Your {place, select, path {path} yard {yard} other {floor}} could go under from {when}.`
   only_the_walk                         | `That leaves time only for the walk. Take everyone, and leave the rest.`
   people_first                          | `There isn't the time or the help for a separate trip with those who can't walk alone. Go together, and ask your neighbors to help.`
-  last_light | `This is the last of the light. Take everyone, and leave the rest.`
-  for_daylight(when: Text) | `This is earlier, to keep to daylight. With that off, you would leave by {when}.`
-  no_daylight | `No daylight is left before you have to leave, so take a light.`
+  last_light                            | `This is the last of the light. Take everyone, and leave the rest.`
+  for_daylight(when: Text)              | `This is earlier, to keep to daylight. With that off, you would leave by {when}.`
+  no_daylight                           | `No daylight is left before you have to leave, so take a light.`
   too_few(name: Text, hands: Int, helpers: Int) | `“{name}” needs {hands, plural, one {# helper} other {# helpers}}, and your family can count on {helpers, number}. You can add a neighbor under Family.`
   no_memory(place: Place)               | `Under Memories, say how high a past flood came on your {place, select, path {path} yard {yard} other {floor}}. Until then, it could go under at any level. If the water is rising, don't wait.`
   wrong_clock                           | `This device's clock is earlier than the forecast, so it can't tell how much time is left. Correct its date and time, or enter a new forecast. If the water is rising, don't wait.`
@@ -37,10 +37,10 @@ table Say                               | text: Literal? {
   ends(when: Text)                      | `It ends at {when}. Enter a new one to know whether it's safe to stay.`
   ended(when: Text)                     | `It ended at {when}. Enter a new one to know whether it's safe to stay.`
   after_dark                            | `It will be dark at the time to leave, so go in daylight if you can.`
-  keep_to_daylight | `Turn on “Keep to daylight”`
+  keep_to_daylight                      | `Turn on “Keep to daylight”`
   warn(crew: Text, name: Text)          | `Warn {crew} ({name}).`
   first(name: Text)                     | `Next task: {name}.`
-  first_at(name: Text, when: Text) | `Next task: {name}, at {when}.`
+  first_at(name: Text, when: Text)      | `Next task: {name}, at {when}.`
   left_out(count: Int)                  | `{count, plural, one {There's no safe time for # task.} other {There's no safe time for # tasks.}}`
   is_old                                | `This forecast is more than a day old. Get a newer one if you can.`
   really(advice: Text)                  | `Going by the real forecast: {advice}`

@@ -173,7 +173,7 @@
   "site/src/views/steps.Say.under_way: Under way since {since}": "{since} থেকে চলছে",
   "site/src/views/steps.Say.undo: Not done": "হয়নি",
   "site/src/views/steps.Say.undo_chore: Not done: {name}": "হয়নি: {name}",
-  "site/src/views/timeline.Say.leave: Leave": "রওনা",
+  "site/src/views/timeline.Say.leave: Leave by {when}": "{when}-এর মধ্যে রওনা",
   "site/src/views/timeline.Say.title: Who does what": "কে কী করবেন",
   "site/src/views/trip_note.Say.too_short: This trip is shorter than the {walk} walk there and back.": "হেঁটে যাওয়া-আসায় {walk} লাগে, এই যাত্রার জন্য তার চেয়ে কম সময় ধরা হয়েছে।",
   "site/src/words.Say.bedding: Lift the bedding to the loft": "বিছানাপত্র মাচায় তোলা",

@@ -56,6 +56,14 @@ pub live advice = @situation.advice()
 pub live plan = plan_for(@situation)
 pub live recalls = recall.recalls(@situation)
 
+// The tasks that are under way and then those that are planned, as the Plan screen lists them.
+pub live steps = if @plan is some(plan) {
+  @household.errands(@now).map(errand => errand.chore)
+    + plan.schedule.in_order().map(slot => slot.chore)
+} else {
+  []
+}
+
 fn example() -> Saved {
   Saved {
     household: sample.family(words.example_helpers(), words.usual_chore),

@@ -4,7 +4,7 @@
   align-items: center;
   gap: 0.5rem 1.25rem;
   /* The chart below would jump during a drag if the banner shrank with its words. */
-  min-height: 9.5rem;
+  min-height: 9.75rem;
   padding: 0.75rem 1.5rem;
   border-radius: 1rem;
   color: var(--ink);
@@ -37,6 +37,8 @@ p { margin: 0.25rem 0 0 }
 }
 
 .notes { display: flex; flex-wrap: wrap; align-items: center; column-gap: 0.4rem }
+
+.notes button { margin-block: 0.15rem }
 
 .sign {
   display: grid;

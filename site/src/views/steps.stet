@@ -10,6 +10,7 @@ import ../rules/schedule { Slot }
 import ../state
 import ../words
 import ./kind_icon { KindIcon }
+import ./step_number { StepNumber }
 import ./trip_note { TripNote }
 
 table Say                                | text: Literal? {
@@ -28,8 +29,8 @@ table Say                                | text: Literal? {
   too_few(hands: Int)                    | `{hands, plural, one {It needs a helper, and you have none.} other {It needs # helpers, and you have fewer.}}`
   no_memory                              | `Nothing is remembered of the field, so there's no safe time to go there.`
   too_late                               | `Its route may be under water already. Don't go.`
-  only_in_dark | `It fits only in the dark.`
-  lost_to_daylight | `Keeping to daylight leaves no time for it.`
+  only_in_dark                           | `It fits only in the dark.`
+  lost_to_daylight                       | `Keeping to daylight leaves no time for it.`
   no_time(duration: Text, when: Text)    | `It takes {duration}, and no time was found for that before {when}.`
 }
 
@@ -37,6 +38,7 @@ Say is translated
 
 view Row(chore: Chore, children: view(), buttons: view()) {
   <li class="step">
+    <StepNumber chore={chore}/>
     <KindIcon kind={chore.kind}/>
     <div class="details"><strong>{chore.name}</strong> children() <TripNote chore={chore}/></div>
     <div class="buttons">buttons()</div>

@@ -164,13 +164,13 @@ test "a trial after the real forecast has run out doesn't wipe what's been done"
 }
 
 test "a double click on Done doesn't also finish the task that moves up" {
-  // The window is tall enough that nothing scrolls.
+  // The window is tall enough that nothing scrolls, and the timeline keeps its height.
   tab = open_tab("/")
   tab.resize(1280, 1800)
   go_to(tab, "Plan")
-  pressed = tab.bounding_box("Done: Bag the land papers and medicine")
-  tab.double_click("Done: Bag the land papers and medicine")
-  expect listed(tab, "finished") == ["Bag the land papers and medicine"]
+  pressed = tab.bounding_box("Done: Lift the bedding to the loft")
+  tab.double_click("Done: Lift the bedding to the loft")
+  expect listed(tab, "finished") == ["Lift the bedding to the loft"]
   expect tab.bounding_boxes(css(".agenda button")).any(button => button.overlaps(pressed))
 }
 

@@ -2,7 +2,7 @@
 import ./chore { Chore }
 import ./curfew { any_hour }
 import ./cutoffs { Cutoffs, is_dry_until, spare_minutes, way_out }
-import ./daylight { Night }
+import ./daylight { Night, is_by_day }
 import ./forecast { Forecast, is_at_least, is_no_later, is_raised }
 import ./household { Errand, Household }
 import ./memory { Memory, Place, ground_of }
@@ -81,6 +81,24 @@ pub fn Situation.switched_off(self) -> Situation {
 }
 
 pub fn Situation.cutoffs(self) -> Cutoffs {
+  spec water = Cutoffs(@household, @forecast).water_departure()
+  spec walk = @household.walk_minutes
+  claim (result.last_departure() is none) == (water is none)
+  claim if not @keeps_to_daylight() { result.last_departure() == water }
+
+  // The time to leave is the latest that the water allows with the whole walk in daylight. The
+  // water's time stands if that has come and it's dark.
+  claim if @keeps_to_daylight() and water is some(limit) and result.last_departure() is some(last) {
+    has_light = is_by_day(@nights, @now, 1)
+      or any time in @now + 1..=limit { is_by_day(@nights, time, walk) }
+    is_latest = every time in last + 1..=limit { not is_by_day(@nights, time, walk) }
+    if has_light {
+      last <= limit and is_by_day(@nights, last, walk) and is_latest
+    } else {
+      last == limit
+    }
+  }
+
   Cutoffs(@household, @forecast).avoiding(@nights_to_avoid(), @now)
 }
 
@@ -245,10 +263,16 @@ fn Situation.remembers(self, place: Place) -> Bool {
   ground_of(@household.memories, place).basis != :no_memory
 }
 
+spec fn has_same_work(a: Situation, b: Situation) -> Bool {
+  identical(a.household.helpers, b.household.helpers)
+    and identical(a.household.chores, b.household.chores)
+    and a.now == b.now
+}
+
 // A family that has time for its people would have it too with later deadlines. A field that could
 // be under water by now overtakes everyone in it, whenever that began.
 proof fn later_deadlines_leave_time(hard: Situation, easy: Situation) {
-  require identical(hard.household, easy.household) and hard.now == easy.now
+  require has_same_work(hard, easy)
   require is_no_later(hard.cutoffs().last_departure(), easy.cutoffs().last_departure())
   require is_no_later(hard.cutoffs().field, easy.cutoffs().field)
     or is_no_later(hard.cutoffs().field, hard.now)
@@ -298,7 +322,7 @@ proof fn same_crews_have_time(
   early: Int,
   late: Int,
 ) {
-  require identical(hard.household, easy.household) and hard.now == easy.now and early <= late
+  require has_same_work(hard, easy) and early <= late
   require every errand: Errand { own.has(errand) == theirs.has(errand) }
 
   claim if hard.trips_without(theirs, early) is not none {
@@ -311,19 +335,36 @@ proof fn same_crews_have_time(
   }
 }
 
+// Keeping to daylight never puts two departures out of order.
+proof fn daylight_keeps_the_order(hard: Situation, easy: Situation) {
+  require identical(hard.household, easy.household) and hard.now == easy.now
+  require hard.is_clock_behind == easy.is_clock_behind and identical(hard.nights, easy.nights)
+  require is_no_later(
+    Cutoffs(hard.household, hard.forecast).water_departure(),
+    Cutoffs(easy.household, easy.forecast).water_departure(),
+  )
+
+  claim if hard.cutoffs() returns early and easy.cutoffs() returns late {
+    is_no_later(early.last_departure(), late.last_departure())
+  }
+}
+
 // A higher forecast never gives a later departure.
 pub proof fn higher_never_leaves_later(higher: Situation, lower: Situation) {
   require is_at_least(higher.forecast, lower.forecast)
   require identical(higher.household, lower.household)
   require higher.now == lower.now and higher.is_ordered == lower.is_ordered
-  require higher.is_clock_behind == lower.is_clock_behind
+  require higher.is_clock_behind == lower.is_clock_behind and identical(higher.nights, lower.nights)
 
   claim is_no_later(higher.advice().departure(higher.now), lower.advice().departure(lower.now))
 
   cutoffs.higher_cuts_off_no_later(higher.household, higher.forecast, lower.forecast)
   spec field = ground_of(higher.household.memories, :field).lowest
   forecast.higher_floods_no_later(higher.forecast, lower.forecast, field)
-  later_deadlines_leave_time(higher, lower)
+  if not higher.is_ordered {
+    daylight_keeps_the_order(higher, lower)
+    later_deadlines_leave_time(higher, lower)
+  }
 }
 
 // Nor does a higher one that's measured later. If the older one's water was due before the newer
@@ -340,7 +381,7 @@ pub proof fn raised_never_leaves_later(newer: Situation, older: Situation) {
 
   require identical(newer.household, older.household)
   require newer.now == older.now and newer.is_ordered == older.is_ordered
-  require newer.is_clock_behind == older.is_clock_behind
+  require newer.is_clock_behind == older.is_clock_behind and identical(newer.nights, older.nights)
 
   claim is_no_later(newer.advice().departure(newer.now), older.advice().departure(older.now))
 
@@ -350,7 +391,46 @@ pub proof fn raised_never_leaves_later(newer: Situation, older: Situation) {
     forecast.raised_floods_no_later(newer.forecast, older.forecast, field)
   }
 
-  later_deadlines_leave_time(newer, older)
+  if not newer.is_ordered {
+    daylight_keeps_the_order(newer, older)
+    later_deadlines_leave_time(newer, older)
+  }
+}
+
+// Turning on "Keep to daylight" never gives a later departure, and changes no advice but when to
+// go.
+pub proof fn daylight_never_leaves_later(on: Situation) {
+  spec off = on.switched_off()
+  claim not off.household.daylight.is_kept
+  claim is_no_later(on.advice().departure(on.now), off.advice().departure(off.now))
+  claim if off.advice() is :leave_now(:ordered) | :stay | :running_out | :run_out {
+    on.advice() == off.advice()
+  }
+
+  if not on.is_ordered
+      and on.cutoffs() returns early
+      and off.cutoffs() returns late
+      and early.last_departure() returns _
+      and late.last_departure() returns _ {
+    spec water = Cutoffs(on.household, on.forecast).water_departure()
+    prove identical(Cutoffs(off.household, off.forecast), Cutoffs(on.household, on.forecast))
+    prove off.cutoffs().last_departure() == water
+    prove is_no_later(on.cutoffs().last_departure(), water)
+    later_deadlines_leave_time(on, off)
+  }
+}
+
+// A family that keeps to daylight is given a time that has any of its walk in the dark only if it's
+// dark already, and there's no time to walk by day before the water's.
+pub proof fn walks_by_day_if_it_can(situation: Situation) {
+  require situation.household.daylight.is_kept
+
+  spec (nights, walk) = (situation.nights, situation.household.walk_minutes)
+  claim if situation.advice() is :leave_by(time) and not is_by_day(nights, time, walk) {
+    time == Cutoffs(situation.household, situation.forecast).water_departure()
+      and not is_by_day(nights, situation.now, 1)
+      and every start in situation.now..=time { not is_by_day(nights, start, walk) }
+  }
 }
 
 // A family that's told that it can wait isn't trapped by doing so. The floor, the yard and the path
@@ -381,12 +461,27 @@ spec fn is_way_out_threatened(situation: Situation, time: Int) -> Bool {
   }
 }
 
+// Whether each later departure that the water allows would put a family that keeps to daylight out
+// in the dark. With the switch off, that's so only if the water allows none.
+spec fn is_last_chance(situation: Situation, time: Int) -> Bool {
+  (household, walk) = (situation.household, situation.household.walk_minutes)
+  water = Cutoffs(household, situation.forecast).water_departure() else return false
+  is_dark_after = every later in time + 1..=water { not is_by_day(situation.nights, later, walk) }
+  is_way_out_threatened(situation, water + walk + 60)
+    and (time == water or (time < water and household.daylight.is_kept and is_dark_after))
+}
+
 // A family isn't hurried for nothing. The water could come within an hour of its reaching the
-// shelter, unless it's leaving for an order, for its people's sake or because the time isn't known.
+// shelter, unless it's leaving for daylight, for an order, for its people's sake or because the
+// time isn't known.
 pub proof fn leaves_no_sooner_than_needed(situation: Situation) {
   spec margin = situation.household.walk_minutes + 60
   claim if situation.advice() is :leave_by(time) {
-    situation.now < time and is_way_out_threatened(situation, time + margin)
+    situation.now < time and is_last_chance(situation, time)
+  }
+
+  claim if situation.advice() == :leave_now(:last_light) {
+    is_by_day(situation.nights, situation.now, 1) and is_last_chance(situation, situation.now)
   }
 
   claim if situation.advice() is :leave_now(:under_water(_) | :no_time(_) | :no_memory(_)) {

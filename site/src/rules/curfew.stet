@@ -1,6 +1,6 @@
 // Which chores have to keep out of the dark, and when they can start.
 import ./chore { Chore }
-import ./daylight { Night, is_dark }
+import ./daylight { Night, is_by_day }
 
 // People stop being bound when they can't all go by day.
 pub data Curfew { nights: List<Night>, binds_people: Bool = true }
@@ -13,7 +13,9 @@ pub fn Curfew.binds(self, chore: Chore) -> Bool {
 }
 
 pub spec fn Curfew.allows(self, chore: Chore, start: Int) -> Bool {
-  not (@binds(chore) and is_dark(@nights, start, chore.minutes))
+  is_at_home = chore.route == :in_house or chore.route == :in_yard
+  is_let_off = if chore.kind == :person { not @binds_people } else { chore.can_be_dark }
+  is_at_home or is_let_off or is_by_day(@nights, start, chore.minutes)
 }
 
 pub fn Curfew.earliest_start(self, chore: Chore, from: Int) -> Int {

@@ -151,8 +151,8 @@ pub proof fn higher_cuts_off_no_later(household: Household, higher: Forecast, lo
   require is_at_least(higher, lower)
 
   claim is_no_later(
-    Cutoffs(household, higher).last_departure(),
-    Cutoffs(household, lower).last_departure(),
+    Cutoffs(household, higher).water_departure(),
+    Cutoffs(household, lower).water_departure(),
   )
 
   forecast.higher_floods_no_later(higher, lower, ground_of(household.memories, :path).lowest)
@@ -165,8 +165,8 @@ pub proof fn raised_cuts_off_no_later(household: Household, newer: Forecast, old
   require is_no_later(newer.start, Cutoffs(household, older).of_route(way_out))
 
   claim is_no_later(
-    Cutoffs(household, newer).last_departure(),
-    Cutoffs(household, older).last_departure(),
+    Cutoffs(household, newer).water_departure(),
+    Cutoffs(household, older).water_departure(),
   )
 
   // Each place on the way out floods no later.

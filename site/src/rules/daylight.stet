@@ -15,15 +15,23 @@ fn Night.overlaps(self, start: Int, minutes: Int) -> Bool {
   start < @dawn and @dusk < start + minutes
 }
 
+// Whether these minutes end by each night's dusk, or start at or after its dawn. The claims go by
+// this, and the code doesn't.
+pub spec fn is_by_day(nights: [Night], start: Int, minutes: Int) -> Bool {
+  every night in nights { start + minutes <= night.dusk or night.dawn <= start }
+}
+
 // Whether any of the minutes from `start` falls in one of these nights.
 pub fn is_dark(nights: [Night], start: Int, minutes: Int) -> Bool {
+  claim result == not is_by_day(nights, start, minutes)
+
   nights.any(night => night.overlaps(start, minutes))
 }
 
 // The latest start, up to `limit`, from which all of these minutes are in daylight.
 pub fn latest_start(nights: [Night], limit: Int, minutes: Int) -> Int {
-  claim result <= limit and not is_dark(nights, result, minutes)
-  claim every time in result + 1..=limit { is_dark(nights, time, minutes) }
+  claim result <= limit and is_by_day(nights, result, minutes)
+  claim every time in result + 1..=limit { not is_by_day(nights, time, minutes) }
 
   var start = limit
   while nights.first_where(night => night.overlaps(start, minutes)) is some(night) {
@@ -35,8 +43,8 @@ pub fn latest_start(nights: [Night], limit: Int, minutes: Int) -> Int {
 
 // The earliest start, at or after `from`, from which all of these minutes are in daylight.
 pub fn earliest_start(nights: [Night], from: Int, minutes: Int) -> Int {
-  claim from <= result and not is_dark(nights, result, minutes)
-  claim every time in from..result { is_dark(nights, time, minutes) }
+  claim from <= result and is_by_day(nights, result, minutes)
+  claim every time in from..result { not is_by_day(nights, time, minutes) }
 
   var start = from
   while nights.first_where(night => night.overlaps(start, minutes)) is some(night) {

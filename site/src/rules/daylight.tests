@@ -48,7 +48,7 @@ fn situation_for(setting: Setting, jobs: [Job]) -> Situation {
   Situation(household, forecast, now, false, nights)
 }
 
-fn is_by_day(hours: Daylight, start: Int, minutes: Int) -> Bool {
+fn is_light(hours: Daylight, start: Int, minutes: Int) -> Bool {
   hours.dawn <= start % day and start % day + minutes <= hours.dusk
 }
 
@@ -63,9 +63,9 @@ test "the time to leave is the last minute that puts the walk in daylight" (
   (hours, now) = (situation.household.daylight, situation.now)
   water = Cutoffs(situation.household, situation.forecast).water_departure() else panic("it floods")
   var latest = water
-  while not is_by_day(hours, latest, walk) { latest -= 1 }
+  while not is_light(hours, latest, walk) { latest -= 1 }
 
-  is_gone = latest <= now and not is_by_day(hours, now, 1)
+  is_gone = latest <= now and not is_light(hours, now, 1)
   expected = max(if is_gone { water } else { latest }, now)
   expect situation.advice().departure(now) == expected
   expect situation.is_out_of_daylight() == is_gone
@@ -88,7 +88,7 @@ fn can_be_done(chores: [Chore], free: [Int], situation: Situation, people_by_day
 
     for crew in crews.filter(it => it.size == chore.hands) {
       var start = crew.map(helper => free[helper]).max() else 0
-      while waits and not is_by_day(situation.household.daylight, start, chore.minutes) {
+      while waits and not is_light(situation.household.daylight, start, chore.minutes) {
         start += 1
       }
 
@@ -124,8 +124,7 @@ test "people go by day if they all can, and belongings get what time is left" (
   expect planned(plan).sorted() == kept.map(chore => chore.id).sorted()
   for slot in plan.schedule.slots {
     is_trip = slot.chore.route != :in_house and slot.chore.route != :in_yard
-    in_dark =
-      is_trip and not is_by_day(situation.household.daylight, slot.start, slot.chore.minutes)
+    in_dark = is_trip and not is_light(situation.household.daylight, slot.start, slot.chore.minutes)
     expect needs_light(situation, slot) == in_dark
     if in_dark {
       expect if slot.chore.kind == :person { not people_by_day } else { slot.chore.can_be_dark }

@@ -3,7 +3,7 @@ import ./advice { Situation }
 import ./chore { Chore }
 import ./curfew { Curfew }
 import ./cutoffs { Cutoffs, is_dry_until }
-import ./daylight { is_dark }
+import ./daylight { is_by_day, is_dark }
 import ./forecast { is_no_later }
 import ./household { Household }
 import ./memory { Place }
@@ -37,6 +37,21 @@ pub fn plan_for(situation: Situation) -> Plan? {
     every chore in situation.household.chores {
       if chore.kind == :person and situation.household.is_waiting(chore) {
         chores_in(plan.schedule).has(chore)
+      }
+    }
+  }
+
+  // A family that keeps to daylight has no trip planned in the dark, unless it's a belonging's
+  // that's ticked, or a person's when there's no way for them all to go by day.
+  claim if result is some(plan) and situation.household.daylight.is_kept {
+    every slot in plan.schedule.slots {
+      is_at_home = slot.chore.route == :in_house or slot.chore.route == :in_yard
+      if not is_at_home and not is_by_day(situation.nights, slot.start, slot.chore.minutes) {
+        if slot.chore.kind == :person {
+          cannot_all_go_by_day(situation)
+        } else {
+          slot.chore.can_be_dark
+        }
       }
     }
   }
@@ -82,6 +97,13 @@ fn take_people(situation: Situation, by_day: Curfew, departure: Int) -> (Schedul
   if in_daylight is some(trips) { return (trips, by_day) }
   trips = situation.trips_by(departure) else panic("the advice found time for the trips")
   (trips, Curfew { ..by_day, binds_people: false })
+}
+
+spec fn cannot_all_go_by_day(situation: Situation) -> Bool {
+  by_day = Curfew { nights: situation.nights, binds_people: true }
+  situation.advice() is :leave_by(time) and every way: List<Slot> {
+    not search.is_way(way, situation.people(), situation.free_from(), by_day, _ => time)
+  }
 }
 
 spec fn is_sound(plan: Plan, situation: Situation) -> Bool {

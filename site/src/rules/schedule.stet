@@ -108,9 +108,17 @@ fn Schedule.earliest_slot(self, chore: Chore, curfew: Curfew) -> Slot? {
       }
     }
 
+    invariant i == 0 or helpers_through(@slots, @free_from, starts[i - 1]) < chore.hands
+
     start = curfew.earliest_start(chore, free)
     crew = @free_helpers(start, start + chore.minutes)
     if crew.size >= chore.hands { return Slot { chore, start, crew: crew[..chore.hands] } }
+
+    prove every helper in 0..@free_from.size {
+      if is_through(@slots, @free_from, helper, free) {
+        is_through(@slots, @free_from, helper, start)
+      }
+    }
 
     // Nobody else comes free before the next start, so there are too few until then.
     prove every time: Int {
@@ -129,6 +137,14 @@ fn Schedule.earliest_slot(self, chore: Chore, curfew: Curfew) -> Slot? {
 
   prove if starts.last() is some(last) {
     helpers_through(@slots, @free_from, last) == available(@free_from)
+  } by {
+    if starts.last() is some(latest) {
+      prove every time in starts { time <= latest }
+      prove every slot in @slots { slot.start + slot.chore.minutes <= latest }
+      prove every helper in 0..@free_from.size {
+        is_through(@slots, @free_from, helper, latest) == (@free_from[helper] is not none)
+      }
+    }
   }
 
   none

@@ -407,15 +407,13 @@ pub proof fn daylight_never_leaves_later(on: Situation) {
     on.advice() == off.advice()
   }
 
+  // The water comes at the same times either way, so only the departure is earlier.
   if not on.is_ordered
       and on.cutoffs() returns early
       and off.cutoffs() returns late
       and early.last_departure() returns _
       and late.last_departure() returns _ {
-    spec water = Cutoffs(on.household, on.forecast).water_departure()
     prove identical(Cutoffs(off.household, off.forecast), Cutoffs(on.household, on.forecast))
-    prove off.cutoffs().last_departure() == water
-    prove is_no_later(on.cutoffs().last_departure(), water)
     later_deadlines_leave_time(on, off)
   }
 }

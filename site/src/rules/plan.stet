@@ -214,6 +214,8 @@ pub proof fn chores_end_before_the_water(situation: Situation, slot: Slot, place
   // The slot has at least one helper, and none is free before now.
   spec free_from = situation.free_from()
   prove free_from[slot.crew[0]] is some(free) and situation.now <= free <= slot.start
+  prove is_no_later(end, situation.cutoffs().deadline(slot.chore.route))
+  cutoffs.dry_until_cutoff(situation.household, situation.forecast, place, end)
 }
 
 // What's listed as out of the water's reach is dry all along its route for as long as the forecast

@@ -114,12 +114,6 @@ fn Schedule.earliest_slot(self, chore: Chore, curfew: Curfew) -> Slot? {
     crew = @free_helpers(start, start + chore.minutes)
     if crew.size >= chore.hands { return Slot { chore, start, crew: crew[..chore.hands] } }
 
-    prove every helper in 0..@free_from.size {
-      if is_through(@slots, @free_from, helper, free) {
-        is_through(@slots, @free_from, helper, start)
-      }
-    }
-
     // Nobody else comes free before the next start, so there are too few until then.
     prove every time: Int {
       is_passed = i + 1 == starts.size or time < starts[i + 1]
@@ -139,8 +133,6 @@ fn Schedule.earliest_slot(self, chore: Chore, curfew: Curfew) -> Slot? {
     helpers_through(@slots, @free_from, last) == available(@free_from)
   } by {
     if starts.last() is some(latest) {
-      prove every time in starts { time <= latest }
-      prove every slot in @slots { slot.start + slot.chore.minutes <= latest }
       prove every helper in 0..@free_from.size {
         is_through(@slots, @free_from, helper, latest) == (@free_from[helper] is not none)
       }

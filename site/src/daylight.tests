@@ -277,3 +277,10 @@ test "what's said about daylight is said in Bangla too" {
   expect reasons(tab)[1] == "এটি শুধু অন্ধকারে করার সময় আছে।"
   expect tab.texts(css(".in-the-dark")) == ["এই যাত্রার কিছুটা বা পুরোটা অন্ধকারে পড়বে। সঙ্গে বাতি নিন।"]
 }
+
+test "no run of clicks and typing breaks a page that keeps to daylight" {
+  set_time_limit(120s)
+  tab = in_daylight_at(21, big_flood)
+  go_to(tab, each("Plan", "Family"))
+  tab.run_random_steps(20)
+}

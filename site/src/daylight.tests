@@ -1,64 +1,22 @@
 // The page with "Keep to daylight" on. The example family's walk is 40 minutes.
 import test_tabs { BrowserTab, css, open_blank_tab, open_tab, wait }
 import ./helpers {
-  big_flood, daylight_switch, enter_forecast, go_to, headline, order_switch, reason, set_hour,
-  slow_rise, when_back,
+  agenda, bedding, big_flood, cattle, daylight_switch, enter_forecast, flip_switch, go_to, goats,
+  grandmother, headline, in_daylight_at, listed, message, open_at, order_switch, papers, pump,
+  reason, seed, set_hour, slow_rise, straw, when_back,
 }
 
 with test_tabs
 
-const grandmother = "Take Grandmother to the shelter"
-const cattle = "Lead the cattle to the embankment"
-const seed = "Carry the seed rice out"
-const papers = "Bag the land papers and medicine"
-const goats = "Move the goats and hens"
-const pump = "Bring in the water pump"
-const bedding = "Lift the bedding to the loft"
-const straw = "Raise the straw stack"
 const take_a_light = "Some or all of this trip is in the dark. Take a light."
 const only_in_dark = "It fits only in the dark."
 const no_time_by_day = "Keeping to daylight leaves no time for it."
 const otherwise = "This is earlier, to keep to daylight. With that off, you would leave by"
 const no_daylight = "No daylight is left before you have to leave, so take a light."
 
-// Opens the plan at this hour on Monday, with the switch off and a forecast that's just measured.
-fn open_at(hour: Int, levels: [Str], measured_at: Str? = none) -> BrowserTab {
-  open_tab("/").close()
-  wait(1h * (hour - 9))
-  tab = open_tab("/")
-  enter_forecast(tab, levels, measured_at: measured_at)
-  go_to(tab, "Plan")
-  tab
-}
-
-fn flip_switch(tab: BrowserTab) {
-  go_to(tab, "Family")
-  tab.click(daylight_switch)
-  go_to(tab, "Plan")
-}
-
-fn in_daylight_at(hour: Int, levels: [Str], measured_at: Str? = none) -> BrowserTab {
-  tab = open_at(hour, levels, measured_at: measured_at)
-  flip_switch(tab)
-  tab
-}
-
-fn listed(tab: BrowserTab, list: Str) -> List<Text> { tab.texts(css(".{list} .step strong")) }
-
-// Each planned task, and when it is.
-fn agenda(tab: BrowserTab) -> List<Text> {
-  (names, times) = (listed(tab, "agenda"), tab.texts(css(".agenda .who")))
-  List.filled_by(names.size, i => "{names[i]}: {times[i].cut_text(" · ").0}")
-}
-
 fn reasons(tab: BrowserTab) -> List<Text> { tab.texts(css(".left-out small")) }
 
 fn in_the_dark(tab: BrowserTab) -> List<Text> { tab.texts(css(".step:has(.in-the-dark) strong")) }
-
-fn message(tab: BrowserTab) -> Text {
-  tab.click("Copy as a message")
-  tab.copied() else panic("nothing was copied")
-}
 
 test "the button by the note about the dark brings the departure forward to daylight" {
   tab = open_at(15, big_flood)

@@ -1,8 +1,16 @@
 // The tests' clock starts at 9:00 AM UTC on Monday, March 1, 2027. The example family's lowest
 // grounds are 19.60 m (field), 19.85 m (path), 20.19 m (yard) and 20.59 m (floor). Its forecast
 // starts at 19.48 m, and rises 3 cm an hour for a day and 2 cm an hour for the next.
-import test_tabs { BrowserTab, css, role }
+import test_tabs { BrowserTab, css, open_tab, role, wait }
 
+pub const grandmother = "Take Grandmother to the shelter"
+pub const cattle = "Lead the cattle to the embankment"
+pub const seed = "Carry the seed rice out"
+pub const papers = "Bag the land papers and medicine"
+pub const goats = "Move the goats and hens"
+pub const pump = "Bring in the water pump"
+pub const bedding = "Lift the bedding to the loft"
+pub const straw = "Raise the straw stack"
 pub const order_switch = "We've been ordered to evacuate"
 pub const daylight_switch = "Keep to daylight"
 pub const when_back = "Press Done or Stop under Plan only when they're back."
@@ -55,4 +63,40 @@ pub fn set_hour(tab: BrowserTab, field: Str, time: Str) {
   go_to(tab, "Family")
   tab.type(field, time)
   tab.press("enter")
+}
+
+// Opens the plan at this hour on Monday, with "Keep to daylight" off and a forecast just measured.
+pub fn open_at(hour: Int, levels: [Str], measured_at: Str? = none) -> BrowserTab {
+  open_tab("/").close()
+  wait(1h * (hour - 9))
+  tab = open_tab("/")
+  enter_forecast(tab, levels, measured_at: measured_at)
+  go_to(tab, "Plan")
+  tab
+}
+
+// Turns "Keep to daylight" on or off, and goes back to the plan.
+pub fn flip_switch(tab: BrowserTab) {
+  go_to(tab, "Family")
+  tab.click(daylight_switch)
+  go_to(tab, "Plan")
+}
+
+pub fn in_daylight_at(hour: Int, levels: [Str], measured_at: Str? = none) -> BrowserTab {
+  tab = open_at(hour, levels, measured_at: measured_at)
+  flip_switch(tab)
+  tab
+}
+
+pub fn listed(tab: BrowserTab, list: Str) -> List<Text> { tab.texts(css(".{list} .step strong")) }
+
+// Each planned task, and when it is.
+pub fn agenda(tab: BrowserTab) -> List<Text> {
+  (names, times) = (listed(tab, "agenda"), tab.texts(css(".agenda .who")))
+  List.filled_by(names.size, i => "{names[i]}: {times[i].cut_text(" · ").0}")
+}
+
+pub fn message(tab: BrowserTab) -> Text {
+  tab.click("Copy as a message")
+  tab.copied() else panic("nothing was copied")
 }

@@ -81,8 +81,10 @@
   "site/src/views/family_screen.Say.add_helper: Add": "যোগ করুন",
   "site/src/views/family_screen.Say.change: Change": "বদলান",
   "site/src/views/family_screen.Say.change_chore: Change: {name}": "বদলান: {name}",
+  "site/src/views/family_screen.Say.chore_goes_with_us: Goes with us: {name}": "আমাদের সঙ্গে যাবে: {name}",
   "site/src/views/family_screen.Say.chores: What has to be moved": "যা সরাতে হবে",
   "site/src/views/family_screen.Say.chores_hint: Drag what matters most to the top. When two tasks compete for time, the lower one is given up. A person never is.": "সবচেয়ে জরুরিটি টেনে ওপরে রাখুন। দুটি কাজের সময় না কুলালে নিচেরটি বাদ যায়। মানুষ কখনও বাদ যান না।",
+  "site/src/views/family_screen.Say.goes_with_us: Goes with us": "আমাদের সঙ্গে যাবে",
   "site/src/views/family_screen.Say.helper_name: Helper's name": "সাহায্যকারীর নাম",
   "site/src/views/family_screen.Say.helpers: Who can help": "কারা সাহায্য করতে পারবেন",
   "site/src/views/family_screen.Say.name_taken: Someone has that name already.": "এই নামে একজন আগেই আছেন।",

@@ -137,6 +137,10 @@ pub fn allow_dark(id: Int, can_be_dark: Bool) {
   @store.change(saved => saved.household.allow_dark(id, can_be_dark))
 }
 
+pub fn set_goes_with_us(id: Int, goes_with_us: Bool) {
+  @store.change(saved => saved.household.set_goes_with_us(id, goes_with_us))
+}
+
 pub fn remove_chore(id: Int) { @store.change(saved => saved.household.remove_chore(id)) }
 
 pub fn move_chore(move: sortable.Move<Int>) {

@@ -23,7 +23,7 @@ pub type Minutes = Int where 5 <= it <= 720, "Give a number from 5 to 720."
 // How many helpers it takes at once.
 pub type Hands = Int where 1 <= it <= 4, "Give a number from 1 to 4."
 
-// A person is always taken from the house to the shelter.
+// A person is always taken from the house to the shelter, and never has the tick "Goes with us".
 pub data Chore {
   key id: Int,
   name: Text,
@@ -33,7 +33,8 @@ pub data Chore {
   hands: Hands,
   is_done: Bool = false,
   can_be_dark: Bool = false,  // This counts only for a belonging's trip.
-} where kind != :person or route == :house_to_shelter
+  goes_with_us: Bool = false,
+} where kind != :person or (route == :house_to_shelter and not goes_with_us)
 
 pub Chore is Json
 
@@ -41,3 +42,8 @@ pub Chore is Json
 pub fn Chore.is_trip(self) -> Bool { @route is not :in_house | :in_yard }
 
 pub fn Chore.is_belongings_trip(self) -> Bool { @is_trip() and @kind != :person }
+
+// Only a belonging that's bound for the shelter has the tick.
+pub fn Chore.can_go_with_us(self) -> Bool {
+  @kind != :person and @route is :house_to_shelter | :yard_to_shelter | :field_to_shelter
+}

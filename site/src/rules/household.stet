@@ -63,13 +63,15 @@ pub fn Household.remove_helper(edit self, id: Int) {
   @helpers.retain(helper => helper.id != id)
 }
 
-// Replaces the chore that has this one's id, or else adds it under a new id. Its ticks stand.
+// Replaces the chore that has this one's id, or else adds it under a new id. Its ticks stand, but
+// "Goes with us" only if it can still have that one.
 pub fn Household.save_chore(edit self, chore: Chore) {
   claim @keeps(old @helpers)
 
   if @chores.find_where(other => other.id == chore.id) is some(position) {
     (is_done, can_be_dark) = (@chores[position].is_done, @chores[position].can_be_dark)
-    @chores[position] = Chore { ..chore, is_done, can_be_dark }
+    goes_with_us = @chores[position].goes_with_us and chore.can_go_with_us()
+    @chores[position] = Chore { ..chore, is_done, can_be_dark, goes_with_us }
   } else {
     id = @new_id()
     @chores.push(Chore { ..chore, id })
@@ -81,6 +83,15 @@ pub fn Household.allow_dark(edit self, chore_id: Int, can_be_dark: Bool) {
 
   for edit chore in @chores {
     if chore.id == chore_id { chore.can_be_dark = can_be_dark }
+  }
+}
+
+// Another tab may have just changed the chore to one that has no such tick.
+pub fn Household.set_goes_with_us(edit self, chore_id: Int, goes_with_us: Bool) {
+  claim @keeps(old @helpers)
+
+  for edit chore in @chores {
+    if chore.id == chore_id and chore.can_go_with_us() { chore.goes_with_us = goes_with_us }
   }
 }
 

@@ -75,3 +75,19 @@ test "an edited chore keeps its place, and stays done" {
   expect household.chores.map(chore => (chore.name, chore.is_done))
     == [("Calf", true), ("Pump", false)]
 }
+
+test "a chore loses 'Goes with us' when it becomes one that can't have it, and can't be given it" {
+  var household = family()
+  herd = Chore { ..job("Cow", 1), id: cow, route: :yard_to_shelter }
+  household.save_chore(herd)
+  household.set_goes_with_us(cow, true)
+  expect household.chores.map(chore => chore.goes_with_us) == [true, false]
+  changed = each(
+    Chore { ..herd, kind: :person, route: :house_to_shelter },
+    Chore { ..herd, route: :field_to_yard },
+  )
+
+  household.save_chore(changed)
+  household.set_goes_with_us(cow, true)
+  expect household.chores[0] == changed
+}

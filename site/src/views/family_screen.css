@@ -4,7 +4,7 @@
 
 .chore small { color: var(--muted-foreground) }
 
-.dark-tick { justify-self: start; padding-block: 0.2rem; font-size: 0.875rem; font-weight: 400 }
+.along-tick, .dark-tick { justify-self: start; padding-block: 0.2rem; font-size: 0.875rem; font-weight: 400 }
 
 .helpers { display: flex; flex-wrap: wrap; gap: 0.4rem; margin: 0; padding: 0; list-style: none }
 

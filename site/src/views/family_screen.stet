@@ -12,23 +12,25 @@ import ./daylight_settings { DaylightSettings }
 import ./kind_icon { KindIcon }
 import ./trip_note { TripNote }
 
-table Say                   | text: Literal? {
-  chores                    | `What has to be moved`
-  chores_hint               | `Drag what matters most to the top. When two tasks compete for time, the lower one is given up. A person never is.`
-  no_chores                 | `There are no tasks yet.`
+table Say                        | text: Literal? {
+  chores                         | `What has to be moved`
+  chores_hint                    | `Drag what matters most to the top. When two tasks compete for time, the lower one is given up. A person never is.`
+  no_chores                      | `There are no tasks yet.`
   summary(route: Text, duration: Text, hands: Int) | `{route} · {duration} · {hands, plural, one {# helper} other {# helpers}}`
-  change                    | `Change`
-  change_chore(name: Text)  | `Change: {name}`
-  add_chore                 | `Add a task`
-  usual                     | `Or start from a usual one`
-  helpers                   | `Who can help`
-  no_helpers                | `Add everyone who can carry, lead or lift.`
-  remove_helper(name: Text) | `Remove {name}`
-  helper_name               | `Helper's name`
-  add_helper                | `Add`
-  name_taken                | `Someone has that name already.`
-  shelter                   | `The shelter`
-  walk                      | `Minutes to walk there, at the slowest person's pace`
+  change                         | `Change`
+  change_chore(name: Text)       | `Change: {name}`
+  goes_with_us                   | `Goes with us`
+  chore_goes_with_us(name: Text) | `Goes with us: {name}`
+  add_chore                      | `Add a task`
+  usual                          | `Or start from a usual one`
+  helpers                        | `Who can help`
+  no_helpers                     | `Add everyone who can carry, lead or lift.`
+  remove_helper(name: Text)      | `Remove {name}`
+  helper_name                    | `Helper's name`
+  add_helper                     | `Add`
+  name_taken                     | `Someone has that name already.`
+  shelter                        | `The shelter`
+  walk                           | `Minutes to walk there, at the slowest person's pace`
 }
 
 Say is translated
@@ -116,6 +118,17 @@ view ChoreRow(chore: Chore, on.open) {
         {say(:summary(words.route(chore.route), words.duration(chore.minutes), chore.hands))}
       </small>
       <TripNote chore={chore}/>
+      if chore.can_go_with_us() {
+        <label class="along-tick">
+          <input
+            type="checkbox"
+            aria-label={say(:chore_goes_with_us(chore.name))}
+            checked={chore.goes_with_us}
+            on.change={state.set_goes_with_us(chore.id, checked)}
+          />
+          {say(:goes_with_us)}
+        </label>
+      }
       if state.household.daylight.is_kept and chore.is_belongings_trip() {
         <label class="dark-tick">
           <input

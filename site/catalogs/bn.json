@@ -115,6 +115,7 @@
   "site/src/views/forecast_screen.Say.no_memory: No memories yet": "এখনও কোনো স্মৃতি নেই",
   "site/src/views/forecast_screen.Say.stays_dry: Should stay dry": "শুকনো থাকার কথা",
   "site/src/views/forecast_screen.Say.unknown: Needs a new forecast": "নতুন পূর্বাভাস দরকার",
+  "site/src/views/handout.Say.along: Take with you: {name}": "সঙ্গে নিন: {name}",
   "site/src/views/handout.Say.copied: Copied. Paste it into a message.": "কপি হয়েছে। মেসেজে পেস্ট করুন।",
   "site/src/views/handout.Say.copy_plan: Copy as a message": "মেসেজের জন্য কপি করুন",
   "site/src/views/handout.Say.done: Done: {name}": "হয়েছে: {name}",
@@ -135,6 +136,7 @@
   "site/src/views/memories_screen.Say.title: How high did the water come?": "পানি কতটা উঠেছিল?",
   "site/src/views/memories_screen.Say.unsure: Not sure": "মনে নেই",
   "site/src/views/plan_screen.Say.all_fit: There's time for every waiting task that the water could reach.": "পানিতে পড়তে পারে এমন বাকি সব কাজের সময় আছে।",
+  "site/src/views/plan_screen.Say.along: Take with you": "সঙ্গে নিন",
   "site/src/views/plan_screen.Say.can_wait: Out of the water's reach": "পানির নাগালের বাইরে",
   "site/src/views/plan_screen.Say.done: Done": "হয়েছে",
   "site/src/views/plan_screen.Say.everyone_leaves: Everyone leaves for the shelter by {when}": "সবাই {when}-এর মধ্যে আশ্রয়কেন্দ্রে রওনা দেবেন",

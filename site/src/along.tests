@@ -1,10 +1,13 @@
 // The page with belongings that are ticked "Goes with us". The example family's walk is 40 minutes.
-import test_tabs { BrowserTab, css }
+import test_tabs { BrowserTab, css, wait }
 import ./helpers {
-  big_flood, cattle, enter_forecast, go_to, goats, headline, in_daylight_at, low_river, seed,
+  agenda, bedding, big_flood, cattle, enter_forecast, flip_switch, go_to, goats, grandmother,
+  headline, in_daylight_at, listed, low_river, message, open_at, papers, pump, seed, straw,
 }
 
 with test_tabs
+
+const field_flood = ["19.25", "19.55", "19.75", "19.7"]
 
 // Presses these tasks' ticks, and goes back to the plan.
 fn tick(tab: BrowserTab, names: [Str]) {
@@ -50,4 +53,87 @@ test "a family that was saved before there was a tick has it off" {
   tab.reload()
   expect ticked(tab).is_empty() and tab.count(css(".alert")) == 0
   expect headline(tab) == "Leave by 6:20 PM today"
+}
+
+test "what goes with the family leaves time for the rest, and the time to leave stands" {
+  tab = in_daylight_at(15, big_flood)
+  expect headline(tab) == "Leave by 6:20 PM today" and not tab.is_visible("Take with you")
+  expect listed(tab, "left-out") == [pump, bedding, straw]
+  tick(tab, [seed])
+  expect listed(tab, "left-out") == [straw] and listed(tab, "along") == [seed]
+  tick(tab, [goats])
+  if each(false, true) { tab.reload() }
+  go_to(tab, "Plan")
+  expect headline(tab) == "Leave by 6:20 PM today" and listed(tab, "left-out").is_empty()
+  expect listed(tab, "agenda").sorted() == [papers, pump, cattle, bedding, straw, grandmother]
+  expect tab.texts(css(".departure + .along h3")) == ["Take with you"]
+  expect listed(tab, "along") == [seed, goats]
+  expect message(tab).lines().filter(line => line.contains(seed) or line.contains(goats)).size == 2
+  expect message(tab)
+    .contains("Everyone leaves by 6:20 PM Mar 1.\nTake with you: {seed}\nTake with you: {goats}\n")
+  flip_switch(tab)
+  expect headline(tab) == "Leave by 1:35 AM tomorrow" and listed(tab, "along") == [seed, goats]
+}
+
+test "the printed plan names what goes with the family, in the family's order" {
+  tab = in_daylight_at(15, big_flood)
+  tick(tab, [goats, seed])
+  tab.set_printing(true)
+  expect tab.is_visible("Take with you") and listed(tab, "along") == [seed, goats]
+}
+
+test "the tick changes nothing for a family that's staying" {
+  tab = in_daylight_at(15, field_flood)
+  before = tab.screen()
+  tick(tab, [cattle, seed, goats])
+  expect headline(tab) == "You can stay for now" and not tab.is_visible("Take with you")
+  expect listed(tab, "can-wait") == [grandmother, seed, papers, goats, bedding, straw]
+  expect tab.screen() == before
+}
+
+test "what goes with the family needs no daylight, and isn't counted as left out" {
+  tab = in_daylight_at(21, big_flood)
+  expect tab.texts(css(".notes strong"))[1] == "There's no safe time for 3 tasks."
+  tick(tab, [seed])
+  expect headline(tab) == "Leave by 7:35 AM tomorrow" and listed(tab, "along") == [seed]
+  expect tab.texts(css(".notes strong"))[1] == "There's no safe time for 2 tasks."
+  expect agenda(tab)[3..] == [
+    "{grandmother}: 5:00 AM tomorrow to 6:30 AM tomorrow",
+    "{goats}: 5:00 AM tomorrow to 6:10 AM tomorrow",
+  ]
+}
+
+test "a ticked task goes with the family only while it's waiting" {
+  // With the cattle and the papers out of the way, the plan gives Sumon the goats at once.
+  tab = in_daylight_at(15, big_flood)
+  for name in [cattle, papers] {
+    tab.click("Done: {name}")
+    wait(1s)
+  }
+
+  tab.click("Start: {goats}")
+  before = tab.screen()
+  tick(tab, [goats])
+  expect tab.texts(css(".errands .who")) == ["Under way since 3:00 PM · Sumon"]
+  expect tab.texts(css(".agenda .who")).first_where(who => who.contains("Sumon")) is some(next)
+    and next.starts_with("4:10 PM")
+  expect tab.screen() == before
+  tab.click("Stop: {goats}")
+  expect listed(tab, "along") == [goats] and listed(tab, "errands").is_empty()
+  tab.click("Done: {goats}")
+  expect listed(tab, "along").is_empty() and listed(tab, "finished") == [cattle, papers, goats]
+  tab.click("Not done: {goats}")
+  expect listed(tab, "along") == [goats] and listed(tab, "finished") == [cattle, papers]
+}
+
+test "a ticked task that's changed to one within the house is planned as any other is" {
+  tab = in_daylight_at(15, big_flood)
+  tick(tab, [seed])
+  go_to(tab, "Family")
+  tab.click("Change: {seed}")
+  tab.type("Where?", "In the house")
+  tab.click("Save")
+  expect tab.texts(css(".chore:has(.along-tick) strong")) == [cattle, goats]
+  go_to(tab, "Plan")
+  expect listed(tab, "agenda").has(seed) and not tab.is_visible("Take with you")
 }

@@ -1,5 +1,6 @@
 // Chooses which chores there's time for, and puts them in order.
 import ./advice { Situation }
+import ./along { taken_along }
 import ./chore { Chore }
 import ./curfew { Curfew }
 import ./cutoffs { Cutoffs, is_dry_until }
@@ -12,6 +13,7 @@ import ./search
 
 pub data Plan {
   schedule: Schedule,
+  along: List<Chore>,         // These go with the family as it leaves.
   left_out: List<Chore>,      // These are at risk, but no safe slot was found for them.
   only_in_dark: List<Chore>,  // Those of them that would be planned if they were ticked for it.
   can_wait: List<Chore>,      // The water shouldn't reach these.
@@ -65,7 +67,9 @@ pub fn plan_for(situation: Situation) -> Plan? {
 
   times = situation.cutoffs()
   waiting = situation.household.waiting()
-  at_risk = waiting.filter(chore => times.deadline(chore.route) is not none)
+  along = taken_along(situation)
+  at_risk =
+    waiting.filter(chore => times.deadline(chore.route) is not none and not along.has(chore))
 
   // People take the way out, so the departure is their deadline, and the advice allowed for it.
   prove every slot in trips.slots { situation.people().has(slot.chore) }
@@ -78,16 +82,17 @@ pub fn plan_for(situation: Situation) -> Plan? {
   left_out = at_risk.filter(chore => not planned.has(chore))
   can_wait = waiting.filter(chore => times.deadline(chore.route) is none)
 
-  // The chores at risk are split between the first two lists, and the third has the rest.
+  // The chores at risk are planned or left out, and the rest go along or can wait.
   prove every chore: Chore {
     Int(planned.has(chore)) + Int(left_out.has(chore)) == Int(at_risk.has(chore))
   }
 
   prove every chore: Chore {
-    Int(at_risk.has(chore)) + Int(can_wait.has(chore)) == Int(situation.household.is_waiting(chore))
+    Int(at_risk.has(chore)) + Int(along.has(chore)) + Int(can_wait.has(chore))
+      == Int(situation.household.is_waiting(chore))
   }
 
-  Plan { schedule, left_out, only_in_dark, can_wait }
+  Plan { schedule, along, left_out, only_in_dark, can_wait }
 }
 
 // People go by day if they all can. This is settled before any belonging is looked at, and the
@@ -111,10 +116,10 @@ spec fn is_sound(plan: Plan, situation: Situation) -> Bool {
   uses_free_helpers and is_on_time(plan.schedule, situation.cutoffs())
 }
 
-// Each chore that's waiting is on just one of the three lists, and nothing else is on any.
+// Each chore that's waiting is on just one of the four lists, and nothing else is on any.
 spec fn accounts_for(plan: Plan, household: Household) -> Bool {
   every chore: Chore {
-    lists = [chores_in(plan.schedule), plan.left_out, plan.can_wait]
+    lists = [chores_in(plan.schedule), plan.along, plan.left_out, plan.can_wait]
     lists.count(list => list.has(chore)) == if household.is_waiting(chore) { 1 } else { 0 }
   }
 }

@@ -21,6 +21,7 @@ table Say              | text: Literal? {
   done(name: Text)     | `Done: {name}`
   left_out(name: Text) | `No safe time: {name}`
   leave_by(when: Text) | `Everyone leaves by {when}.`
+  along(name: Text)    | `Take with you: {name}`
   obey_order           | `If there's an official order, leave at once.`
 }
 
@@ -74,6 +75,7 @@ fn message(plan: Plan) -> Text {
 
   for chore in plan.left_out { lines.push(say(:left_out(chore.name))) }
   if state.advice is :leave_by(time) { lines.push(say(:leave_by(words.date_and_time(time)))) }
+  for chore in plan.along { lines.push(say(:along(chore.name))) }
   lines.push(say(:obey_order))
   lines.join("\n")
 }

@@ -17,6 +17,7 @@ table Say                     | text: Literal? {
   everyone_leaves(when: Text) | `Everyone leaves for the shelter by {when}`
   under_way                   | `Under way`
   take_along                  | `People to take with you`
+  along                       | `Take with you`
   left_out                    | `No safe time for these`
   can_wait                    | `Out of the water's reach`
   done                        | `Done`
@@ -72,6 +73,14 @@ view Agenda(plan: Plan) {
     <p class="departure">
       <Icon name={icons.footprints}/>{say(:everyone_leaves(words.when(time)))}
     </p>
+  }
+  if not plan.along.is_empty() {
+    <section class="along">
+      <h3>{say(:along)}</h3>
+      <ul>
+        for chore in plan.along { <PlainStep chore={chore}/> }
+      </ul>
+    </section>
   }
 }
 

@@ -14,6 +14,7 @@
   "site/src/app.Say.title: What the Forecast Means Here": "পূর্বাভাসে আমার বাড়ির কী হবে",
   "site/src/views/banner.Say.after_dark: It will be dark at the time to leave, so go in daylight if you can.": "রওনার সময় অন্ধকার থাকবে, তাই পারলে দিনের আলোয় যান।",
   "site/src/views/banner.Say.allows_for: This allows {walk} for the walk to the shelter, and an hour to spare.": "এতে আশ্রয়কেন্দ্রে হেঁটে যাওয়ার {walk} আর বাড়তি এক ঘণ্টা ধরা আছে।",
+  "site/src/views/banner.Say.and_belongings: Take everyone, and only what Plan lists under “Take with you”.": "সবাইকে নিয়ে যান, আর জিনিসের মধ্যে শুধু ‘পরিকল্পনা’ পাতার ‘সঙ্গে নিন’ তালিকায় যা আছে তা নিন।",
   "site/src/views/banner.Say.could_flood: Your {place, select, path {path} yard {yard} other {floor}} could go under from {when}.": "আপনার {place, select, path {পথ} yard {উঠান} other {ঘরের মেঝে}} {when} থেকে ডুবতে পারে।",
   "site/src/views/banner.Say.cut_off: The floor should stay dry, but anyone who stays could be cut off.": "ঘরের মেঝে শুকনো থাকার কথা, তবে কেউ থেকে গেলে পানিবন্দী হতে পারেন।",
   "site/src/views/banner.Say.dry_until: Your path, yard and floor should stay dry until the forecast ends, at {when}.": "পূর্বাভাসের শেষ, অর্থাৎ {when} পর্যন্ত আপনার পথ, উঠান ও মেঝে শুকনো থাকার কথা।",
@@ -24,14 +25,15 @@
   "site/src/views/banner.Say.for_daylight: This is earlier, to keep to daylight. With that off, you would leave by {when}.": "দিনের আলোয় চলার জন্য সময় এগিয়ে আনা হয়েছে। সেটি বন্ধ থাকলে {when}-এর মধ্যে রওনা দিতে হতো।",
   "site/src/views/banner.Say.is_old: This forecast is more than a day old. Get a newer one if you can.": "এই পূর্বাভাস এক দিনের বেশি পুরোনো। পারলে নতুনটি জেনে নিন।",
   "site/src/views/banner.Say.keep_to_daylight: Turn on “Keep to daylight”": "‘দিনের আলোয় চলুন’ চালু করুন",
-  "site/src/views/banner.Say.last_light: This is the last of the light. Take everyone, and leave the rest.": "দিনের আলো শেষ হয়ে আসছে। সবাইকে সঙ্গে নিন, বাকি সব থাক।",
+  "site/src/views/banner.Say.last_light: This is the last of the light.": "দিনের আলো শেষ হয়ে আসছে।",
   "site/src/views/banner.Say.leave_by: Leave by {when}": "{when}-এর মধ্যে রওনা দিন",
   "site/src/views/banner.Say.leave_now: Leave now": "এখনই রওনা দিন",
   "site/src/views/banner.Say.left_out: {count, plural, one {There's no safe time for # task.} other {There's no safe time for # tasks.}}": "{count, plural, one {#টি কাজের নিরাপদ সময় নেই।} other {#টি কাজের নিরাপদ সময় নেই।}}",
   "site/src/views/banner.Say.no_daylight: No daylight is left before you have to leave, so take a light.": "রওনার আগে আর দিনের আলো পাওয়া যাবে না, তাই সঙ্গে বাতি নিন।",
   "site/src/views/banner.Say.no_memory: Under Memories, say how high a past flood came on your {place, select, path {path} yard {yard} other {floor}}. Until then, it could go under at any level. If the water is rising, don't wait.": "‘স্মৃতি’ পাতায় বলুন, আগের কোনো বন্যায় আপনার {place, select, path {পথে} yard {উঠানে} other {ঘরের মেঝেতে}} কতটা পানি উঠেছিল। তা না জানা পর্যন্ত ধরে নিন, যেকোনো উচ্চতায় এটি ডুবতে পারে। পানি বাড়তে থাকলে দেরি করবেন না।",
   "site/src/views/banner.Say.no_safe_time: No safe time can be given yet": "এখনও নিরাপদ সময় বলা যাচ্ছে না",
-  "site/src/views/banner.Say.only_the_walk: That leaves time only for the walk. Take everyone, and leave the rest.": "এখন শুধু হেঁটে যাওয়ার সময়টুকু আছে। সবাইকে সঙ্গে নিন, বাকি সব থাক।",
+  "site/src/views/banner.Say.only_people: Take everyone, and leave the rest.": "সবাইকে সঙ্গে নিন, বাকি সব থাক।",
+  "site/src/views/banner.Say.only_the_walk: That leaves time only for the walk.": "এখন শুধু হেঁটে যাওয়ার সময়টুকু আছে।",
   "site/src/views/banner.Say.ordered: An official evacuation order overrides any plan. Take everyone to the shelter, and leave the rest. Call 999 if you need rescue.": "সরে যাওয়ার সরকারি নির্দেশ সব পরিকল্পনার ওপরে। সবাইকে নিয়ে আশ্রয়কেন্দ্রে যান, বাকি সব থাক। উদ্ধার দরকার হলে ৯৯৯-এ ফোন করুন।",
   "site/src/views/banner.Say.people_first: There isn't the time or the help for a separate trip with those who can't walk alone. Go together, and ask your neighbors to help.": "যাঁরা একা হাঁটতে পারেন না, তাঁদের আলাদা করে পৌঁছে দেওয়ার মতো সময় বা লোক নেই। সবাই একসঙ্গে যান, আর প্রতিবেশীদের সাহায্য চান।",
   "site/src/views/banner.Say.really: Going by the real forecast: {advice}": "আসল পূর্বাভাস অনুযায়ী: {advice}",

@@ -1,13 +1,15 @@
 // The page with belongings that are ticked "Goes with us". The example family's walk is 40 minutes.
 import test_tabs { BrowserTab, css, wait }
 import ./helpers {
-  agenda, bedding, big_flood, cattle, enter_forecast, flip_switch, go_to, goats, grandmother,
-  headline, in_daylight_at, listed, low_river, message, open_at, papers, pump, seed, straw,
+  agenda, answer, bedding, big_flood, cattle, enter_forecast, flip_switch, go_to, goats,
+  grandmother, headline, in_daylight_at, listed, low_river, message, order_switch, papers, pump,
+  reason, seed, straw,
 }
 
 with test_tabs
 
 const field_flood = ["19.25", "19.55", "19.75", "19.7"]
+const take_them = "Take everyone, and only what Plan lists under “Take with you”."
 
 // Presses these tasks' ticks, and goes back to the plan.
 fn tick(tab: BrowserTab, names: [Str]) {
@@ -136,4 +138,57 @@ test "a ticked task that's changed to one within the house is planned as any oth
   expect tab.texts(css(".chore:has(.along-tick) strong")) == [cattle, goats]
   go_to(tab, "Plan")
   expect listed(tab, "agenda").has(seed) and not tab.is_visible("Take with you")
+}
+
+fn all_listed(tab: BrowserTab) -> List<Text> { tab.texts(css(".step strong")) }
+
+test "a family that has to leave now still takes what goes with it, after its people" {
+  tab = in_daylight_at(15, big_flood)
+  tick(tab, [seed, goats])
+  wait(1h + 55m)
+  expect headline(tab) == "Leave now" and all_listed(tab) == [grandmother, seed, goats]
+  expect tab.texts(css(".asides h2")) == ["People to take with you", "Take with you"]
+  expect not reason(tab).contains("the rest")
+  tab.click("Done: {grandmother}")
+  wait(1h + 25m)
+  expect headline(tab) == "Leave now" and listed(tab, "along") == [seed, goats]
+  expect reason(tab).contains("This is the last of the light. {take_them}")
+  expect not reason(tab).contains("the rest")
+  wait(40m)
+  expect headline(tab) == "Leave by 1:35 AM tomorrow"
+  expect listed(tab, "agenda") == [papers, bedding, straw] and listed(tab, "along") == [seed, goats]
+  wait(6h + 35m)
+  expect headline(tab) == "Leave now" and listed(tab, "along") == [seed, goats]
+  expect reason(tab).contains("That leaves time only for the walk. {take_them}")
+  expect not reason(tab).contains("the rest")
+
+  // Once nothing is left to take along, the advice is as it was.
+  for name in [goats, seed] {
+    tab.click("Done: {name}")
+    wait(1s)
+  }
+
+  expect reason(tab).contains("only for the walk. Take everyone, and leave the rest.")
+}
+
+test "with an order, or a path that may be under water, only people are listed" {
+  tab = in_daylight_at(15, big_flood)
+  tick(tab, [seed, goats])
+  tab.click(order_switch)
+  expect headline(tab) == "Leave now" and all_listed(tab) == [grandmother]
+  expect reason(tab).contains("and leave the rest.")
+  tab.click(order_switch)
+  enter_forecast(tab, ["19.9", "20.2", "20.68", "20.8"])
+  go_to(tab, "Plan")
+  expect reason(tab).starts_with("Your path may be under water already.")
+  expect all_listed(tab) == [grandmother]
+}
+
+test "when no safe time can be given, only people are listed" {
+  tab = in_daylight_at(15, big_flood)
+  tick(tab, [seed, goats])
+  go_to(tab, "Memories")
+  for year in ["1998", "2017", "2019"] { answer(tab, year, "floor", "unsure") }
+  go_to(tab, "Plan")
+  expect headline(tab) == "No safe time can be given yet" and all_listed(tab) == [grandmother]
 }

@@ -22,9 +22,11 @@ table Say                               | text: Literal? {
   ordered                               | `An official evacuation order overrides any plan. Take everyone to the shelter, and leave the rest. Call 999 if you need rescue.`
   under_water(place: Place)             | `Your {place, select, path {path} yard {yard} other {floor}} may be under water already. Don't wade through moving water. Go by boat, or call 999 for rescue.`
   could_flood(place: Place, when: Text) | `Your {place, select, path {path} yard {yard} other {floor}} could go under from {when}.`
-  only_the_walk                         | `That leaves time only for the walk. Take everyone, and leave the rest.`
+  only_the_walk                         | `That leaves time only for the walk.`
   people_first                          | `There isn't the time or the help for a separate trip with those who can't walk alone. Go together, and ask your neighbors to help.`
-  last_light                            | `This is the last of the light. Take everyone, and leave the rest.`
+  last_light                            | `This is the last of the light.`
+  only_people                           | `Take everyone, and leave the rest.`
+  and_belongings                        | `Take everyone, and only what Plan lists under “Take with you”.`
   for_daylight(when: Text)              | `This is earlier, to keep to daylight. With that off, you would leave by {when}.`
   no_daylight                           | `No daylight is left before you have to leave, so take a light.`
   too_few(name: Text, hands: Int, helpers: Int) | `“{name}” needs {hands, plural, one {# helper} other {# helpers}}, and your family can count on {helpers, number}. You can add a neighbor under Family.`
@@ -146,15 +148,19 @@ fn explanation(advice: Advice) -> List<Text> {
   match advice {
     :leave_now(:ordered) => [say(:ordered)]
     :leave_now(:under_water(place)) => [say(:under_water(place))]
-    :leave_now(:no_time(place)) => [threat_to(place), say(:only_the_walk)]
+    :leave_now(:no_time(place)) => [threat_to(place), say(:only_the_walk), what_to_take()]
     :leave_now(:people_first) => [threat_to_way_out(), say(:people_first)]
-    :leave_now(:last_light) => [threat_to_way_out(), say(:last_light)]
+    :leave_now(:last_light) => [threat_to_way_out(), say(:last_light), what_to_take()]
     :leave_now(:no_memory(place)) => known_threat() + [say(:no_memory(place))]
     :leave_now(:wrong_clock) => known_threat() + [say(:wrong_clock)]
     :leave_by(_) => reasons_for_departure()
     :stay => [say(:dry_until(words.when(state.forecast.end())))]
     :running_out | :run_out => []
   }
+}
+
+fn what_to_take() -> Text {
+  say(if state.along.is_empty() { :only_people } else { :and_belongings })
 }
 
 // This goes wherever the advice is given, even as a bare headline beside a trial.

@@ -97,6 +97,7 @@
   "site/src/views/family_screen.Say.summary: {route} · {duration} · {hands, plural, one {# helper} other {# helpers}}": "{route} · {duration} · {hands, plural, one {# জন} other {# জন}}",
   "site/src/views/family_screen.Say.usual: Or start from a usual one": "অথবা চেনা একটি কাজ বেছে নিন",
   "site/src/views/family_screen.Say.walk: Minutes to walk there, at the slowest person's pace": "যিনি সবচেয়ে ধীরে হাঁটেন, তাঁর যেতে কত মিনিট লাগে",
+  "site/src/views/field_note.Say.cut_off: The field could go under before you reach the shelter, so this can't go with you.": "আপনারা আশ্রয়কেন্দ্রে পৌঁছানোর আগেই জমি ডুবতে পারে, তাই এটি সঙ্গে নেওয়া যাবে না।",
   "site/src/views/forecast_form.Say.enter_new: Enter a new forecast": "নতুন পূর্বাভাস লিখুন",
   "site/src/views/forecast_form.Say.examples: Or try an example": "অথবা একটি নমুনা দেখুন",
   "site/src/views/forecast_form.Say.level_after: {days, plural, =0 {Level then} one {After # day} other {After # days}}": "{days, plural, =0 {তখনকার উচ্চতা} one {# দিন পরে} other {# দিন পরে}}",

@@ -9,6 +9,7 @@ import ./helpers {
 with test_tabs
 
 const field_flood = ["19.25", "19.55", "19.75", "19.7"]
+const too_soon = "The field could go under before you reach the shelter, so this can't go with you."
 const take_them = "Take everyone, and only what Plan lists under “Take with you”."
 
 // Presses these tasks' ticks, and goes back to the plan.
@@ -191,4 +192,49 @@ test "when no safe time can be given, only people are listed" {
   for year in ["1998", "2017", "2019"] { answer(tab, year, "floor", "unsure") }
   go_to(tab, "Plan")
   expect headline(tab) == "No safe time can be given yet" and all_listed(tab) == [grandmother]
+}
+
+test "the cattle go with the family only if the field is dry until it reaches the shelter" {
+  // The field could go under at 7:00 PM, just as a family that leaves at 6:20 PM arrives.
+  tab = in_daylight_at(15, big_flood)
+  tick(tab, [cattle, seed])
+  expect listed(tab, "along") == [cattle, seed] and tab.count(css(".cut-off")) == 0
+  flip_switch(tab)
+  expect headline(tab) == "Leave by 1:35 AM tomorrow" and listed(tab, "along") == [seed]
+  expect agenda(tab)[0] == "{cattle}: 3:00 PM to 5:00 PM"
+  expect tab.texts(css(".agenda .cut-off")) == [too_soon]
+  go_to(tab, "Family")
+  expect tab.texts(css(".chore:has(.cut-off) strong")) == [cattle]
+  go_to(tab, "Plan")
+  wait(4h)
+  expect listed(tab, "left-out") == [cattle, pump] and listed(tab, "along") == [seed]
+  expect tab.texts(css(".left-out small"))[0] == "Its route may be under water already. Don't go."
+}
+
+test "a family that's leaving now isn't sent to a field that's about to flood" {
+  tab = in_daylight_at(15, big_flood)
+  tick(tab, [cattle])
+  tab.click("Done: {grandmother}")
+  wait(3h + 20m)
+  expect headline(tab) == "Leave now" and listed(tab, "along") == [cattle]
+  wait(5m)
+  expect listed(tab, "along").is_empty() and listed(tab, "left-out") == [cattle]
+  expect tab.texts(css(".cut-off")) == [too_soon] and not reason(tab).contains(take_them)
+}
+
+test "what's said about going with the family is said in Bangla too" {
+  tab = in_daylight_at(15, big_flood)
+  tick(tab, [cattle, seed])
+  tab.click("বাংলা")
+  go_to(tab, "পরিবার")
+  expect tab.is_checked("আমাদের সঙ্গে যাবে: {seed}")
+  expect tab.texts(css(".along-tick")) == List.filled(3, "আমাদের সঙ্গে যাবে")
+  go_to(tab, "পরিকল্পনা")
+  expect tab.texts(css(".along h3")) == ["সঙ্গে নিন"]
+  tab.click("মেসেজের জন্য কপি করুন")
+  expect tab.copied() is some(text) and text.contains("\nসঙ্গে নিন: {seed}\n")
+  wait(3h + 25m)
+  expect reason(tab).contains("‘সঙ্গে নিন’ তালিকায় যা আছে তা নিন।")
+  expect tab.texts(css(".cut-off"))
+    == ["আপনারা আশ্রয়কেন্দ্রে পৌঁছানোর আগেই জমি ডুবতে পারে, তাই এটি সঙ্গে নেওয়া যাবে না।"]
 }

@@ -4,7 +4,7 @@ import storage
 import extra/sortable
 import ./clock
 import ./rules/advice { Situation }
-import ./rules/along { taken_along }
+import ./rules/along { load_for }
 import ./rules/chore { Chore }
 import ./rules/daylight { Dawn, Dusk }
 import ./rules/forecast { Forecast, Level, horizon }
@@ -55,7 +55,7 @@ pub live situation = situation_under(@forecast)
 pub live cutoffs = @situation.cutoffs()
 pub live advice = @situation.advice()
 pub live plan = plan_for(@situation)
-pub live along = taken_along(@situation)
+pub live load = load_for(@situation)
 pub live recalls = recall.recalls(@situation)
 
 // The tasks that are under way and then those that are planned, as the Plan screen lists them.

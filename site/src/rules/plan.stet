@@ -1,6 +1,6 @@
 // Chooses which chores there's time for, and puts them in order.
 import ./advice { Situation }
-import ./along { taken_along }
+import ./along { load_for }
 import ./chore { Chore }
 import ./curfew { Curfew }
 import ./cutoffs { Cutoffs, is_dry_until }
@@ -67,7 +67,7 @@ pub fn plan_for(situation: Situation) -> Plan? {
 
   times = situation.cutoffs()
   waiting = situation.household.waiting()
-  along = taken_along(situation)
+  along = load_for(situation).along
   at_risk =
     waiting.filter(chore => times.deadline(chore.route) is not none and not along.has(chore))
 

@@ -160,7 +160,7 @@ fn explanation(advice: Advice) -> List<Text> {
 }
 
 fn what_to_take() -> Text {
-  say(if state.along.is_empty() { :only_people } else { :and_belongings })
+  say(if state.load.along.is_empty() { :only_people } else { :and_belongings })
 }
 
 // This goes wherever the advice is given, even as a bare headline beside a trial.

@@ -9,6 +9,7 @@ import ../state
 import ../words
 import ./chore_form { ChoreForm }
 import ./daylight_settings { DaylightSettings }
+import ./field_note { FieldNote }
 import ./kind_icon { KindIcon }
 import ./trip_note { TripNote }
 
@@ -128,6 +129,7 @@ view ChoreRow(chore: Chore, on.open) {
           />
           {say(:goes_with_us)}
         </label>
+        <FieldNote chore={chore}/>
       }
       if state.household.daylight.is_kept and chore.is_belongings_trip() {
         <label class="dark-tick">

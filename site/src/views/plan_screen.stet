@@ -52,7 +52,8 @@ pub view PlanScreen() {
         <Chores class="can-wait" title={say(:can_wait)} chores={plan.can_wait}/>
       } else if state.advice is :leave_now(_) {
         <Chores class="take-along" title={say(:take_along)} chores={state.situation.people()}/>
-        <Chores class="along" title={say(:along)} chores={state.along}/>
+        <Chores class="along" title={say(:along)} chores={state.load.along}/>
+        <Chores class="left-out" title={say(:left_out)} chores={state.load.cut_off}/>
       }
       <Chores
         class="finished"

@@ -9,6 +9,7 @@ import ../rules/recall { warning_for }
 import ../rules/schedule { Slot }
 import ../state
 import ../words
+import ./field_note { FieldNote }
 import ./kind_icon { KindIcon }
 import ./step_number { StepNumber }
 import ./trip_note { TripNote }
@@ -40,7 +41,12 @@ view Row(chore: Chore, children: view(), buttons: view()) {
   <li class="step">
     <StepNumber chore={chore}/>
     <KindIcon kind={chore.kind}/>
-    <div class="details"><strong>{chore.name}</strong> children() <TripNote chore={chore}/></div>
+    <div class="details">
+      <strong>{chore.name}</strong>
+      children()
+      <TripNote chore={chore}/>
+      <FieldNote chore={chore}/>
+    </div>
     <div class="buttons">buttons()</div>
   </li>
 }

@@ -16,7 +16,16 @@ type Length = Int where 1 <= it <= 24
 type Crew = Int where 1 <= it <= 2
 
 type Setting { dawn: Dawn, dusk: Dusk, step: Step, rise: Rise }
-type Job { is_person: Bool, route: Route, length: Length, hands: Crew, can_be_dark: Bool }
+
+type Job {
+  is_person: Bool,
+  route: Route,
+  length: Length,
+  hands: Crew,
+  can_be_dark: Bool,
+  goes_with_us: Bool = false,
+}
+
 type Few = List<Job> where it.size <= 4
 type Many = List<Job> where it.size <= 9
 
@@ -34,6 +43,7 @@ fn situation_for(setting: Setting, jobs: [Job]) -> Situation {
       minutes: job.length * 10,
       hands: job.hands,
       can_be_dark: job.can_be_dark,
+      goes_with_us: job.goes_with_us and not job.is_person,
     })
   }
 
@@ -103,6 +113,14 @@ fn can_be_done(chores: [Chore], free: [Int], situation: Situation, people_by_day
   false
 }
 
+// Whether a belonging is ticked, is bound for the shelter, and can be fetched without wading.
+fn goes_along(chore: Chore, situation: Situation) -> Bool {
+  :leave_by(time) = situation.advice() else return false
+  if not chore.goes_with_us or not chore.route.name.ends_with("to_shelter") { return false }
+  cut = situation.cutoffs().of_route(chore.route) else return true
+  time + situation.household.walk_minutes <= cut
+}
+
 test "people go by day if they all can, and belongings get what time is left" (
   setting: Setting,
   jobs: Few,
@@ -116,11 +134,18 @@ test "people go by day if they all can, and belongings get what time is left" (
   }
 
   people_by_day = can_be_done(people, free, situation, true)
-  var kept = people
+  var kept = people, along = List<Chore>(), left_out = List<Chore>()
   for chore in situation.household.chores.filter(it => it.kind != :person) {
-    if can_be_done(kept + [chore], free, situation, people_by_day) { kept.push(chore) }
+    if goes_along(chore, situation) {
+      along.push(chore)
+    } else if can_be_done(kept + [chore], free, situation, people_by_day) {
+      kept.push(chore)
+    } else {
+      left_out.push(chore)
+    }
   }
 
+  expect plan.along == along and plan.left_out == left_out
   expect planned(plan).sorted() == kept.map(chore => chore.id).sorted()
   for slot in plan.schedule.slots {
     is_trip = slot.chore.route != :in_house and slot.chore.route != :in_yard

@@ -4,9 +4,9 @@ import ./curfew { any_hour }
 import ./cutoffs { Cutoffs, is_dry_until, spare_minutes, way_out }
 import ./daylight { Night, is_by_day }
 import ./forecast { Forecast, is_at_least, is_no_later, is_raised }
-import ./household { Errand, Household }
+import ./household { Errand, Household, differ_only_in_going_along }
 import ./memory { Memory, Place, ground_of }
-import ./overtaken { Deadlines, deadlines_to_try, late_for }
+import ./overtaken { Deadlines, deadlines_to_try, has_twins, late_for }
 import ./schedule { Schedule, Slot, available }
 import ./search
 
@@ -530,4 +530,102 @@ pub proof fn never_stays_for_a_known_flood(situation: Situation, memory: Memory,
   claim situation.advice() is :leave_now(_) | :leave_by(_)
 
   cutoffs.known_flood_cuts_off(situation.household, situation.forecast, memory, day)
+}
+
+spec fn differ_only_in_ticks(a: Situation, b: Situation) -> Bool {
+  household = Household { ..a.household, chores: b.household.chores }
+  differ_only_in_going_along(a.household.chores, b.household.chores)
+    and identical(b, Situation { ..a, household })
+}
+
+// The ticks for "Goes with us" never change whether, when or why the family is told to leave.
+pub proof fn going_along_keeps_the_advice(before: Situation, after: Situation) {
+  require differ_only_in_ticks(before, after)
+
+  claim after.advice() == before.advice()
+
+  prove differ_only_in_ticks(after, before)
+  prove identical(before.cutoffs(), after.cutoffs())
+
+  if before.cutoffs().last_departure() is some(last) {
+    going_along_leaves_time(before, after, last)
+    going_along_leaves_time(after, before, last)
+    prove before.reason_to_hurry(before.cutoffs()) == after.reason_to_hurry(after.cutoffs())
+  }
+}
+
+// The same people have to be taken, and the same crews are overtaken.
+proof fn going_along_leaves_time(a: Situation, b: Situation, departure: Int) {
+  require differ_only_in_ticks(a, b)
+
+  claim if a.has_time_until(departure) { b.has_time_until(departure) }
+
+  if a.has_time_until(departure) {
+    prove differ_only_in_ticks(b, a)
+    going_along_keeps_the_people(a, b)
+    going_along_keeps_the_overtaken(a, b)
+    going_along_keeps_the_overtaken(b, a)
+    prove every due in deadlines_to_try(b.overtaken(), b.now) {
+      b.trips_without(late_for(b.overtaken(), due), departure) is not none
+    } by {
+      spec (ours, theirs) = (late_for(a.overtaken(), due), late_for(b.overtaken(), due))
+      overtaken.twins_are_late_alike(b.overtaken(), a.overtaken(), a.now, due)
+      overtaken.twins_are_late_alike(a.overtaken(), b.overtaken(), a.now, due)
+      prove deadlines_to_try(a.overtaken(), a.now).has(due)
+      prove a.trips_without(ours, departure) is not none
+      prove has_twins(ours, theirs) and has_twins(theirs, ours)
+      twins_leave_time(a, b, ours, theirs, departure)
+    }
+  }
+}
+
+proof fn twins_leave_time(
+  a: Situation,
+  b: Situation,
+  ours: [Errand],
+  theirs: [Errand],
+  departure: Int,
+) {
+  require differ_only_in_ticks(a, b) and a.people() == b.people()
+  require has_twins(ours, theirs) and has_twins(theirs, ours)
+
+  claim if a.trips_without(ours, departure) is not none {
+    b.trips_without(theirs, departure) is not none
+  }
+
+  if a.household.free_from(a.now, ours) returns free
+      and b.household.free_from(b.now, theirs) returns others {
+    prove every i, helper in a.household.helpers { free[i] == others[i] } by {
+      if helper.duty is some(duty) {
+        household.going_along_keeps_the_end(a.household, b.household, duty, a.now)
+      }
+    }
+
+    prove free == others
+  }
+}
+
+proof fn going_along_keeps_the_overtaken(a: Situation, b: Situation) {
+  require differ_only_in_ticks(a, b)
+
+  claim has_twins(a.overtaken(), b.overtaken())
+
+  prove identical(a.cutoffs(), b.cutoffs())
+  prove has_twins(a.household.errands(a.now), b.household.errands(b.now))
+
+  if a.overtaken() returns ours and b.overtaken() returns theirs {
+    prove every errand in ours {
+      every twin in b.household.errands(b.now) {
+        if twin.end == errand.end and twin.chore.route == errand.chore.route { theirs.has(twin) }
+      }
+    }
+  }
+}
+
+proof fn going_along_keeps_the_people(a: Situation, b: Situation) {
+  require differ_only_in_ticks(a, b)
+
+  claim a.people() == b.people()
+
+  household.same_people(a.household.chores, b.household.chores, a.household.helpers)
 }

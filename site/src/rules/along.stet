@@ -1,6 +1,8 @@
 // Decides which belongings the family takes along as it leaves, in place of a trip of their own.
 import ./advice { Advice, Situation }
 import ./chore { Chore }
+import ./cutoffs { is_dry_until }
+import ./memory { Place }
 
 // The waiting chores whose tick counts for now, in the family's order.
 pub data Load {
@@ -8,21 +10,52 @@ pub data Load {
   cut_off: List<Chore> = [],  // These can't go along, since the field floods too soon.
 }
 
+// Whether this is a belonging that's ticked and bound for the shelter, and the family is
+// told to leave, but not for an order, for water on its way out, or for want of a safe time.
+spec fn is_meant_to_go(situation: Situation, chore: Chore) -> Bool {
+  is_leaving = situation.advice() is :leave_by(_) | :leave_now(_)
+  is_people_only =
+    situation.advice() is :leave_now(:ordered | :under_water(_) | :no_memory(_) | :wrong_clock)
+  is_for_shelter = chore.route is not :field_to_yard | :in_yard | :in_house
+  is_ticked = chore.goes_with_us and chore.kind != :person and is_for_shelter
+  is_ticked and is_leaving and not is_people_only
+}
+
+// Whether it crosses a field that could go under before the family reaches the shelter.
+spec fn is_cut_off(situation: Situation, chore: Chore) -> Bool {
+  departure = situation.advice().departure(situation.now) else return false
+  cut = situation.cutoffs().field else return false
+  is_too_soon = situation.is_clock_behind or cut < departure + situation.household.walk_minutes
+  chore.route.places.has(:field) and is_too_soon
+}
+
 pub fn load_for(situation: Situation) -> Load {
+  spec waiting = situation.household.chores.filter(it => situation.household.is_waiting(it))
+  spec meant = waiting.filter(it => is_meant_to_go(situation, it))
+  claim result.along == meant.filter(it => not is_cut_off(situation, it))
+  claim result.cut_off == meant.filter(it => is_cut_off(situation, it))
+  claim every chore in result.along {
+    chore.kind != :person and situation.household.is_waiting(chore)
+  }
+
+  claim result.along.is_empty() or situation.cutoffs().last_departure() is not none
+
   ticked =
     situation.household.waiting().filter(chore => chore.goes_with_us and chore.can_go_with_us())
+  prove meant == if has_room_for_belongings(situation.advice()) { ticked } else { [] }
   if ticked.is_empty() { return Load {} }
   advice = situation.advice()
   departure = advice.departure(situation.now) else return Load {}
   if not has_room_for_belongings(advice) { return Load {} }
-  if is_field_dry_until(situation, departure + situation.household.walk_minutes) {
-    return Load { along: ticked }
+  is_field_dry = is_field_dry_until(situation, departure + situation.household.walk_minutes)
+  prove every it in ticked {
+    is_cut_off(situation, it) == (not is_field_dry and it.route == :field_to_shelter)
   }
 
   // The other routes are part of the family's own way out.
   Load {
-    along: ticked.filter(chore => chore.route != :field_to_shelter),
-    cut_off: ticked.filter(chore => chore.route == :field_to_shelter),
+    along: ticked.filter(chore => is_field_dry or chore.route != :field_to_shelter),
+    cut_off: ticked.filter(chore => not is_field_dry and chore.route == :field_to_shelter),
   }
 }
 
@@ -37,4 +70,19 @@ table has_room_for_belongings(advice: Advice) -> Bool {
 fn is_field_dry_until(situation: Situation, time: Int) -> Bool {
   cut = situation.cutoffs().field else return true
   time <= cut and not situation.is_clock_behind
+}
+
+// Nobody has to wade for what goes along. The field is dry until the family reaches the shelter,
+// and so is the rest of the route if it's given a time to leave.
+pub proof fn what_goes_along_stays_dry(situation: Situation, chore: Chore, place: Place) {
+  require load_for(situation).along.has(chore) and chore.route.places.has(place)
+  require place == :field or situation.advice() is :leave_by(_)
+
+  spec (household, outlook) = (situation.household, situation.forecast)
+  claim situation.advice().departure(situation.now) is some(time)
+    and is_dry_until(household.memories, outlook, place, time + household.walk_minutes)
+
+  if situation.advice().departure(situation.now) is some(time) {
+    cutoffs.dry_until_cutoff(household, outlook, place, time + household.walk_minutes)
+  }
 }

@@ -47,3 +47,14 @@ pub fn Chore.is_belongings_trip(self) -> Bool { @is_trip() and @kind != :person 
 pub fn Chore.can_go_with_us(self) -> Bool {
   @kind != :person and @route is :house_to_shelter | :yard_to_shelter | :field_to_shelter
 }
+
+pub spec fn Chore.is_same_but_for_going_along(self, other: Chore) -> Bool {
+  @id == other.id
+    and @name == other.name
+    and @kind == other.kind
+    and @route == other.route
+    and @minutes == other.minutes
+    and @hands == other.hands
+    and @is_done == other.is_done
+    and @can_be_dark == other.can_be_dark
+}

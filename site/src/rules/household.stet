@@ -86,9 +86,16 @@ pub fn Household.allow_dark(edit self, chore_id: Int, can_be_dark: Bool) {
   }
 }
 
+// Whether two lists of chores differ in nothing but their ticks for "Goes with us".
+pub spec fn differ_only_in_going_along(ours: [Chore], theirs: [Chore]) -> Bool {
+  ours.size == theirs.size
+    and every i, chore in ours { chore.is_same_but_for_going_along(theirs[i]) }
+}
+
 // Another tab may have just changed the chore to one that has no such tick.
 pub fn Household.set_goes_with_us(edit self, chore_id: Int, goes_with_us: Bool) {
-  claim @keeps(old @helpers)
+  claim identical(self, Household { ..old self, chores: @chores })
+  claim differ_only_in_going_along(old @chores, @chores)
 
   for edit chore in @chores {
     if chore.id == chore_id and chore.can_go_with_us() { chore.goes_with_us = goes_with_us }
@@ -222,4 +229,26 @@ pub fn Household.errands(self, now: Int) -> List<Errand> {
 // The helpers at these positions, which is how a schedule names a crew.
 pub fn Household.helpers_at(self, positions: [Int]) -> List<Helper> {
   positions.filter_map(position => @helpers.get(position))
+}
+
+pub proof fn going_along_keeps_the_end(a: Household, b: Household, duty: Duty, now: Int) {
+  require differ_only_in_going_along(a.chores, b.chores)
+
+  claim a.end_of(duty, now) == b.end_of(duty, now)
+}
+
+pub spec fn people_among(chores: [Chore], helpers: [Helper]) -> [Chore] {
+  chores
+    .filter(chore => not chore.is_done and not helpers.any(helper => helper.is_on(chore.id)))
+    .filter(chore => chore.kind == :person)
+}
+
+pub proof fn same_people(ours: [Chore], theirs: [Chore], helpers: [Helper]) {
+  require differ_only_in_going_along(ours, theirs)
+
+  claim people_among(ours, helpers) == people_among(theirs, helpers)
+
+  if not ours.is_empty() {
+    same_people(ours[..ours.size - 1], theirs[..ours.size - 1], helpers)
+  }
 }

@@ -26,6 +26,8 @@ pub fn plan_for(situation: Situation) -> Plan? {
     is_sound(plan, situation) and accounts_for(plan, situation.household)
   }
 
+  claim if result is some(plan) { plan.along == load_for(situation).along }
+
   // A chore can wait just when it has no deadline.
   claim if result is some(plan) {
     every chore: Chore {
@@ -75,12 +77,17 @@ pub fn plan_for(situation: Situation) -> Plan? {
   prove every slot in trips.slots { situation.people().has(slot.chore) }
   prove every slot in trips.slots { slot.chore.route == cutoffs.way_out }
   prove times.deadline(cutoffs.way_out) == times.last_departure()
+  prove every slot in trips.slots { at_risk.has(slot.chore) }
   (schedule, only_in_dark) =
     fit_in(trips, at_risk.filter(chore => chore.kind != :person), times, curfew)
   planned = chores_in(schedule)
   prove every chore in planned { at_risk.has(chore) }
   left_out = at_risk.filter(chore => not planned.has(chore))
   can_wait = waiting.filter(chore => times.deadline(chore.route) is none)
+
+  prove every chore in along {
+    waiting.has(chore) and times.deadline(chore.route) is not none
+  }
 
   // The chores at risk are planned or left out, and the rest go along or can wait.
   prove every chore: Chore {

@@ -550,7 +550,6 @@ pub proof fn going_along_keeps_the_advice(before: Situation, after: Situation) {
   if before.cutoffs().last_departure() is some(last) {
     going_along_leaves_time(before, after, last)
     going_along_leaves_time(after, before, last)
-    prove before.reason_to_hurry(before.cutoffs()) == after.reason_to_hurry(after.cutoffs())
   }
 }
 
@@ -563,6 +562,8 @@ proof fn going_along_leaves_time(a: Situation, b: Situation, departure: Int) {
   if a.has_time_until(departure) {
     prove differ_only_in_ticks(b, a)
     going_along_keeps_the_people(a, b)
+
+    // Each has all of the other's overtaken crews.
     going_along_keeps_the_overtaken(a, b)
     going_along_keeps_the_overtaken(b, a)
     prove every due in deadlines_to_try(b.overtaken(), b.now) {
@@ -571,14 +572,12 @@ proof fn going_along_leaves_time(a: Situation, b: Situation, departure: Int) {
       spec (ours, theirs) = (late_for(a.overtaken(), due), late_for(b.overtaken(), due))
       overtaken.twins_are_late_alike(b.overtaken(), a.overtaken(), a.now, due)
       overtaken.twins_are_late_alike(a.overtaken(), b.overtaken(), a.now, due)
-      prove deadlines_to_try(a.overtaken(), a.now).has(due)
-      prove a.trips_without(ours, departure) is not none
-      prove has_twins(ours, theirs) and has_twins(theirs, ours)
       twins_leave_time(a, b, ours, theirs, departure)
     }
   }
 }
 
+// With the same crews left out, the helpers are free at the same times.
 proof fn twins_leave_time(
   a: Situation,
   b: Situation,
@@ -600,8 +599,6 @@ proof fn twins_leave_time(
         household.going_along_keeps_the_end(a.household, b.household, duty, a.now)
       }
     }
-
-    prove free == others
   }
 }
 
@@ -610,7 +607,6 @@ proof fn going_along_keeps_the_overtaken(a: Situation, b: Situation) {
 
   claim has_twins(a.overtaken(), b.overtaken())
 
-  prove identical(a.cutoffs(), b.cutoffs())
   prove has_twins(a.household.errands(a.now), b.household.errands(b.now))
 
   if a.overtaken() returns ours and b.overtaken() returns theirs {

@@ -59,6 +59,7 @@ pub fn load_for(situation: Situation) -> Load {
   }
 }
 
+// Whether a family with this advice sets out with more than its people.
 table has_room_for_belongings(advice: Advice) -> Bool {
   :leave_by(_)                      => true
   :leave_now(:no_time(_) | :people_first | :last_light) => true

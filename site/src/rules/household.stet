@@ -243,6 +243,7 @@ pub spec fn people_among(chores: [Chore], helpers: [Helper]) -> [Chore] {
     .filter(chore => chore.kind == :person)
 }
 
+// A person never has the tick, so the people who are waiting are just the same.
 pub proof fn same_people(ours: [Chore], theirs: [Chore], helpers: [Helper]) {
   require differ_only_in_going_along(ours, theirs)
 

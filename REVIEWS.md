@@ -45,3 +45,48 @@ The claims or README.md allow each of these, but each could hurt a family.
 - Double clicks on Start, Done and a helper's Remove, at a phone's width too. Saving a task's form after another tab had changed its ticks. The copied message at night.
 - Levels at and past their limits, with a comma, with three decimals and in Bengali digits. Helpers' names that differ by one Bengali vowel sign, or have markup in them. The Bangla was read against the English, though not by a native speaker.
 - Size, on a desktop: 200 tasks open in a quarter of a second, and 20 overtaken crews with six people to take in 1.4 seconds.
+
+## 2027-01-09, a second review, at 5bb1d9b
+
+Two more bugs, neither fixed here. The code hasn't changed since the review above, so its three still stand. The numbers go on from that review's, and the cases have the same family, day and big flood.
+
+### Bugs, worst first
+
+**4. With an order on, made-up levels pass for the real forecast, and a flooded path "Should stay dry".**
+
+- Input: the big flood. At 6:00 AM on Tuesday, press "Ordinary rains" and turn on the order, in either sequence.
+- Right: "Leave now", with either the real forecast's places or a note that these levels are a trial. By the real one the path is under up to 8 cm of water, and without the trial the Forecast screen says "May be under water now". README.md says that a trial doesn't hide the real forecast's advice and warnings.
+- Seen: under "Leave now", the field, path, yard and floor all read "Should stay dry", and the picture has them dry at the river's highest. The note about the trial and "Go back to the real forecast" are both gone, and a reload changes nothing. So the page gives a family a false reason to ignore the order, or to trust the path.
+- A trial can start by accident. On a phone, a swipe to scroll that begins by one of the chart's points moves it, and one took Tuesday's level from 20.20 to 18.80 m.
+- It needs no trial if the family has never entered a forecast. Start with your own home, and answer for 2017 that the path was waist-deep, the yard knee-deep and the floor dry. The order removes "The forecast is still an example", and leaves the example's "Could go under from 11:30 PM today" for the path and "Should stay dry" for the floor, beside "Jamuna at Bahadurabad".
+- A test in example.tests expects the note to go, so that much is deliberate. Showing the made-up levels without it is the bug.
+
+**5. A clock that's known to be behind goes unmentioned when the water is closest.**
+
+- Input: tick the seed and the goats "Goes with us". At 3:00 PM on July 12, enter 19.80, 20.52, 20.68 and 20.80 measured then. Open the page with the clock reset to January 1, as after a flat battery.
+- Right: that the clock is wrong and the page can't tell how much time is left, with only people listed. That's what it gives for the big flood, which is lower. The path may have flooded since, and if it's really July 14, it's under up to 83 cm.
+- Seen: "Leave now. Your path could go under from 4:30 PM Jul 12. **That leaves time only for the walk.** Take everyone, and only what Plan lists under “Take with you”." The seed and the goats are listed, and nothing mentions the clock. This isn't bug 1, since the walk did fit when the forecast was entered.
+- The big flood does it too, if Karim and Sumon are removed. The advice is to "Go together", with the seed and the goats, and again has no word of the clock.
+
+### For the owner to decide
+
+8. **Should an order remove the warning not to wade?** With 19.90, 20.20, 20.68 and 20.80 at 3:00 PM, the advice is "Your path may be under water already. Don't wade through moving water. Go by boat". Turn on the order, and it's "Take everyone to the shelter", with 999 for rescue but nothing about the path. The real advice beside a trial is also a bare "Leave now".
+9. **Should a family that's a helper short be sent out at night, days early?** Turn on "Keep to daylight", and keep only one helper. At 11:00 PM, enter 19.00, 19.30, 19.60 and 19.95 measured then. The path is dry for 65 hours, but it's "Leave now", with no word of the dark or a light, and no plan for anything else. A new family starts with one helper, and the usual trip for Grandmother needs two.
+10. **Should Done outlast a change to what the task is?** Under the big flood, mark the pump Done. Its note says that the yard could flood, so change it to "Yard to shelter" and tick "Goes with us". It stays Done, loses the note, and isn't under "Take with you" or in the message. Likewise, a finished trip for Grandmother that's renamed for Grandfather leaves him off "People to take with you". The Family screen doesn't show which tasks are done.
+11. **Should the message say when the field floods?** Under the big flood it has "3:00 PM Jul 12: Lead the cattle to the embankment (Rahima)" and "Everyone leaves by 1:35 AM Jul 13", but not that the field could go under at 7:00 PM. Whoever reads it late has no reason to keep out. With "Leave now" there's no message to copy, to take that one back.
+12. **Should a family be able to record what it really did?** Only a step whose turn has come has Start, and only for the crew that the plan chose. If Grandmother is taken at 3:00 PM, ahead of the pump, the page can't be told until she's Done, so it plans for her helpers and can't warn them.
+13. **Should one tap remove a helper who's being warned?** Start the cattle at 3:00 PM. At 7:30 PM the field may be under water, and the advice says to warn Rahima. Remove her under Family, and the warning goes without a question. This is like question 4.
+14. **Should the page remember Bangla?** After choosing it, the site's own address opens in English again, even in a browser that's set to Bangla.
+
+### What else was tried, and held
+
+All of it was on the built page in Chromium, but for the first item, which was in the rules.
+
+- Whether acting on a plan spoils it, for the example at every five minutes, and for 1,400 families with its tasks reordered or given other lengths. Start, Done and one more helper never just cost a task. In one family, Start gave up the straw for the bedding, which is higher in the list.
+- Saving: storage that's full or blocked, which the page owns up to, Chromium killed twice running with a crew out, and Back after turning on an order in the other language.
+- A host that hangs or answers 404 or 503, and an update that's cut short. A family that was saved before daylight was added kept its crew and its Done. But a tab that's still running that old version turns "Keep to daylight" off when it saves.
+- Reordering by touch and by keyboard, the longest names at 320 pixels, the colors of a printout from dark mode, and walks such as "90 min" and "1:30", which are refused with a notice.
+- A clock that jumps 13 hours, as when a phone wakes. The old advice stood for 7 seconds.
+- The full search on a processor slowed six times. Five people, with ten tasks that don't fit, open in a second. With forty such tasks and twenty helpers it's 4.5 seconds.
+
+No real phone or other browser was tried, and this machine has no Bengali font.

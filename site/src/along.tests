@@ -1,23 +1,15 @@
 // The page with belongings that are ticked "Goes with us". The example family's walk is 40 minutes.
 import test_tabs { BrowserTab, css, wait }
 import ./helpers {
-  agenda, answer, bedding, big_flood, cattle, enter_forecast, flip_switch, go_to, goats,
+  agenda, all_listed, answer, bedding, big_flood, cattle, enter_forecast, flip_switch, go_to, goats,
   grandmother, headline, in_daylight_at, listed, low_river, message, order_switch, papers, pump,
-  reason, seed, straw,
+  reason, seed, straw, take_them, tick,
 }
 
 with test_tabs
 
 const field_flood = ["19.25", "19.55", "19.75", "19.7"]
 const too_soon = "The field could go under before you reach the shelter, so this can't go with you."
-const take_them = "Take everyone, and only what Plan lists under “Take with you”."
-
-// Presses these tasks' ticks, and goes back to the plan.
-fn tick(tab: BrowserTab, names: [Str]) {
-  go_to(tab, "Family")
-  for name in names { tab.click("Goes with us: {name}") }
-  go_to(tab, "Plan")
-}
 
 fn ticked(tab: BrowserTab) -> List<Text> {
   go_to(tab, "Family")
@@ -140,8 +132,6 @@ test "a ticked task that's changed to one within the house is planned as any oth
   go_to(tab, "Plan")
   expect listed(tab, "agenda").has(seed) and not tab.is_visible("Take with you")
 }
-
-fn all_listed(tab: BrowserTab) -> List<Text> { tab.texts(css(".step strong")) }
 
 test "a family that has to leave now still takes what goes with it, after its people" {
   tab = in_daylight_at(15, big_flood)

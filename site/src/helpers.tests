@@ -14,6 +14,8 @@ pub const straw = "Raise the straw stack"
 pub const order_switch = "We've been ordered to evacuate"
 pub const daylight_switch = "Keep to daylight"
 pub const when_back = "Press Done or Stop under Plan only when they're back."
+pub const take_them = "Take everyone, and only what Plan lists under “Take with you”."
+pub const dont_wade = "Don't wade through moving water. Go by boat, or call 999 for rescue."
 pub const one_short = "“Take Grandmother to the shelter” needs 2 helpers, and your family can count on 1. You can add a neighbor under Family."
 
 pub fn headline(tab: BrowserTab) -> Text { tab.texts(css(".banner h2")).join("") }
@@ -75,6 +77,15 @@ pub fn open_at(hour: Int, levels: [Str], measured_at: Str? = none) -> BrowserTab
   tab
 }
 
+// Opens the plan again after this long, which is quicker than waiting with the page open.
+pub fn reopen_after(tab: BrowserTab, time: Duration) -> BrowserTab {
+  tab.close()
+  wait(time)
+  later = open_tab("/")
+  go_to(later, "Plan")
+  later
+}
+
 // Turns "Keep to daylight" on or off, and goes back to the plan.
 pub fn flip_switch(tab: BrowserTab) {
   go_to(tab, "Family")
@@ -87,6 +98,15 @@ pub fn in_daylight_at(hour: Int, levels: [Str], measured_at: Str? = none) -> Bro
   flip_switch(tab)
   tab
 }
+
+// Presses "Goes with us" for these tasks, and goes back to the plan.
+pub fn tick(tab: BrowserTab, names: [Str]) {
+  go_to(tab, "Family")
+  for name in names { tab.click("Goes with us: {name}") }
+  go_to(tab, "Plan")
+}
+
+pub fn all_listed(tab: BrowserTab) -> List<Text> { tab.texts(css(".step strong")) }
 
 pub fn listed(tab: BrowserTab, list: Str) -> List<Text> { tab.texts(css(".{list} .step strong")) }
 

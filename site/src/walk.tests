@@ -1,0 +1,74 @@
+// What the page says of the walk to the shelter when the water is close, with the seed and the
+// goats ticked "Goes with us". The example family's walk is 40 minutes.
+import test_tabs { BrowserTab, wait }
+import ./helpers {
+  all_listed, answer, big_flood, dont_wade, go_to, goats, grandmother, headline, open_at, reason,
+  reopen_after, seed, take_them, tick,
+}
+
+with test_tabs
+
+const only_the_walk = "That leaves time only for the walk."
+const only_people = "Take everyone, and leave the rest."
+const path_too_soon = "Your path could go under before you reach the shelter"
+
+const wrong_clock =
+  "This device's clock is earlier than the forecast, so it can't tell how much time is left."
+
+fn loaded_at_3_pm(levels: [Str]) -> BrowserTab {
+  tab = open_at(15, levels)
+  tick(tab, [seed, goats])
+  tab
+}
+
+// Moves the forecast from 3:00 PM today to 3:00 PM on July 12, which leaves the clock behind it.
+fn put_clock_behind(tab: BrowserTab) {
+  saved = tab.stored(:unsent, "flood-adviser") else panic("nothing was saved")
+  tab.store(:unsent, "flood-adviser", saved.replace("30065220", "30256740"))
+}
+
+test "there's time for the walk only until the path could go under before it ends" {
+  tab = reopen_after(loaded_at_3_pm(big_flood), 11h + 35m)
+  expect headline(tab) == "Leave now" and all_listed(tab) == [grandmother, seed, goats]
+  expect reason(tab) == "Your path could go under from 3:15 AM today. {only_the_walk} {take_them}"
+  for minutes in [1, 4, 30] {
+    wait(1m * minutes)
+    expect headline(tab) == "Leave now" and all_listed(tab) == [grandmother]
+    expect reason(tab) == "{path_too_soon}, from 3:15 AM today. {dont_wade} {only_people}"
+  }
+}
+
+test "a new forecast can leave no time for the walk from the start" {
+  tab = loaded_at_3_pm(["19.84", "20.2", "20.68", "20.8"])
+  expect headline(tab) == "Leave now" and all_listed(tab) == [grandmother]
+  expect reason(tab) == "{path_too_soon}, from 3:30 PM today. {dont_wade} {only_people}"
+}
+
+test "a clock that's behind promises no time for the walk" {
+  tab = loaded_at_3_pm(["19.8", "20.52", "20.68", "20.8"])
+  expect reason(tab).contains(only_the_walk)
+  put_clock_behind(tab)
+  expect headline(tab) == "Leave now" and all_listed(tab) == [grandmother]
+  expect reason(tab)
+    .starts_with("{path_too_soon}, from 4:30 PM Jul 12. {dont_wade} {only_people} {wrong_clock}")
+}
+
+test "a family that's short of helpers is told of a clock that's behind, and takes only people" {
+  tab = loaded_at_3_pm(big_flood)
+  go_to(tab, "Family")
+  for name in ["Karim", "Sumon"] { tab.click("Remove {name}") }
+  go_to(tab, "Plan")
+  put_clock_behind(tab)
+  expect headline(tab) == "Leave now" and all_listed(tab) == [grandmother]
+  expect reason(tab).contains(wrong_clock) and not reason(tab).contains(only_the_walk)
+}
+
+test "a path that nobody remembers promises no time for the walk" {
+  tab = loaded_at_3_pm(["20.14", "21", "21", "21"])
+  go_to(tab, "Memories")
+  for year in ["1998", "2017", "2019", "2022"] { answer(tab, year, "path", "unsure") }
+  go_to(tab, "Plan")
+  expect headline(tab) == "Leave now" and all_listed(tab) == [grandmother]
+  expect reason(tab)
+    == "Your yard could go under from 4:15 PM today. Nothing is remembered of your path, so it could go under before you reach the shelter. {dont_wade} {only_people}"
+}

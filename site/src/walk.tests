@@ -1,9 +1,9 @@
 // What the page says of the walk to the shelter when the water is close, with the seed and the
 // goats ticked "Goes with us". The example family's walk is 40 minutes.
-import test_tabs { BrowserTab, wait }
+import test_tabs { BrowserTab, css, wait }
 import ./helpers {
-  all_listed, answer, big_flood, dont_wade, go_to, goats, grandmother, headline, open_at, reason,
-  reopen_after, seed, take_them, tick,
+  all_listed, answer, big_flood, dont_wade, go_to, low_river, order_switch, goats, grandmother,
+  headline, open_at, reason, reopen_after, seed, take_them, tick,
 }
 
 with test_tabs
@@ -71,4 +71,33 @@ test "a path that nobody remembers promises no time for the walk" {
   expect headline(tab) == "Leave now" and all_listed(tab) == [grandmother]
   expect reason(tab)
     == "Your yard could go under from 4:15 PM today. Nothing is remembered of your path, so it could go under before you reach the shelter. {dont_wade} {only_people}"
+}
+
+// Each of these gives the advice another reason.
+test "whatever the advice, only an order keeps it from mentioning a clock that's behind" {
+  tab = loaded_at_3_pm(
+    each(
+      low_river,
+      big_flood,
+      ["19.8", "20.52", "20.68", "20.8"],
+      ["19.84", "20.2", "20.68", "20.8"],
+      ["19.9", "20.2", "20.68", "20.8"],
+    )
+  )
+
+  if each(false, true) {
+    go_to(tab, "Memories")
+    for year in ["1998", "2017", "2019"] { answer(tab, year, "floor", "unsure") }
+    go_to(tab, "Plan")
+  }
+
+  put_clock_behind(tab)
+  expect reason(tab).contains(wrong_clock) and all_listed(tab) == [grandmother]
+
+  // A trial starts at the clock's own time, so it's the real advice that has to say so.
+  go_to(tab, "Forecast")
+  tab.click("Rising river")
+  expect tab.has_text(css(".trial"), wrong_clock)
+  tab.click(order_switch)
+  expect not tab.screen().contains(wrong_clock)
 }

@@ -451,6 +451,16 @@ pub proof fn waiting_never_traps(situation: Situation, place: Place) {
   }
 }
 
+// A family that's told that there's time for the walk gets to the shelter dry, and the time is
+// known.
+pub proof fn promised_walk_is_dry(situation: Situation, place: Place) {
+  require situation.advice() is :leave_now(:no_time(_)) and place != :field
+
+  spec arrival = situation.now + situation.household.walk_minutes
+  claim is_dry_until(situation.household.memories, situation.forecast, place, arrival)
+  claim not situation.is_clock_behind and arrival <= situation.forecast.end()
+}
+
 // Whether the path, the yard or the floor could be wet by this time, or in the quarter hour after.
 spec fn is_way_out_threatened(situation: Situation, time: Int) -> Bool {
   (memories, outlook) = (situation.household.memories, situation.forecast)

@@ -73,13 +73,14 @@ fn is_field_dry_until(situation: Situation, time: Int) -> Bool {
   time <= cut and not situation.is_clock_behind
 }
 
-// Nobody has to wade for what goes along. The field is dry until the family reaches the shelter,
-// and so is the rest of the route if it's given a time to leave.
+// Nobody has to wade with what goes along. Its route and the family's own way out are dry until
+// the family reaches the shelter, by a clock that isn't known to be wrong.
 pub proof fn what_goes_along_stays_dry(situation: Situation, chore: Chore, place: Place) {
-  require load_for(situation).along.has(chore) and chore.route.places.has(place)
-  require place == :field or situation.advice() is :leave_by(_)
+  require load_for(situation).along.has(chore)
+  require place != :field or chore.route.places.has(place)
 
   spec (household, outlook) = (situation.household, situation.forecast)
+  claim not situation.is_clock_behind
   claim situation.advice().departure(situation.now) is some(time)
     and is_dry_until(household.memories, outlook, place, time + household.walk_minutes)
 

@@ -101,3 +101,11 @@ test "whatever the advice, only an order keeps it from mentioning a clock that's
   tab.click(order_switch)
   expect not tab.screen().contains(wrong_clock)
 }
+
+test "the warning about the walk is given in Bangla too" {
+  tab = loaded_at_3_pm(["19.84", "20.2", "20.68", "20.8"])
+  tab.click("বাংলা")
+  expect reason(tab).starts_with(
+    "আশ্রয়কেন্দ্রে পৌঁছানোর আগেই, আজ ৩:৩০ PM থেকে, আপনার পথ ডুবতে পারে। স্রোতের পানিতে হাঁটবেন না।"
+  )
+}

@@ -42,6 +42,8 @@ pub fn Situation.new(
 pub type Reason =
   | ordered
   | under_water(Place)  // The way out may be cut here already.
+  | wet_walk(Place)     // It could be cut here before the family reaches the shelter.
+  | blind_walk(Place)   // The water is close, and nothing is known of this part of the way.
   | no_time(Place)      // It could be cut here too soon for anything but the walk.
   | people_first        // There's no time or no crew for a separate trip with those who need help.
   | last_light          // Any more of the walk would be in the dark.
@@ -232,23 +234,40 @@ fn Situation.reason_to_hurry(self, times: Cutoffs) -> Reason {
     place != :field and times.of_place(place) is some(cut) and @now < cut <= latest
   }
 
-  claim if result is :no_memory(place) { place != :field and not @remembers(place) }
+  claim if result is :wet_walk(place) {
+    arrival = @now + @household.walk_minutes
+    latest = if @is_clock_behind { arrival + 60 } else { arrival - 1 }
+    place != :field and times.of_place(place) is some(cut) and @now < cut <= latest
+  }
+
+  claim if result is :no_memory(place) | :blind_walk(place) {
+    place != :field and not @remembers(place)
+  }
+
   claim if result == :people_first {
     every place in way_out.places {
       if times.of_place(place) is some(cut) { @now + @household.walk_minutes + 60 < cut }
     }
   }
 
-  if @first_known_cut(times) is some((place, cut)) {
-    if cut <= @now { return :under_water(place) }
-    if cut - @household.walk_minutes - spare_minutes <= @now { return :no_time(place) }
-  }
-
-  if way_out.places.last_where(place => not @remembers(place)) is some(unknown) {
-    return :no_memory(unknown)
-  }
-
+  if @close_water(times) is some(reason) { return reason }
+  if @unknown_place() is some(unknown) { return :no_memory(unknown) }
   if times.last_departure() is some(last) and last <= @now { :last_light } else { :people_first }
+}
+
+// The reason to leave if water that's known of is within the walk and the hour to spare. There's
+// time for the walk only if the clock and the whole of the way out can be trusted.
+fn Situation.close_water(self, times: Cutoffs) -> Reason? {
+  (place, cut) = try @first_known_cut(times)
+  arrival = @now + @household.walk_minutes
+  if cut > arrival + spare_minutes { return none }
+  if cut <= @now { return :under_water(place) }
+  if cut < arrival or @is_clock_behind { return :wet_walk(place) }
+  if @unknown_place() is some(unknown) { :blind_walk(unknown) } else { :no_time(place) }
+}
+
+fn Situation.unknown_place(self) -> Place? {
+  way_out.places.last_where(place => not @remembers(place))
 }
 
 // Of the places on the way out that have memories, the one that could go under first, and when.
@@ -461,6 +480,16 @@ pub proof fn promised_walk_is_dry(situation: Situation, place: Place) {
   claim not situation.is_clock_behind and arrival <= situation.forecast.end()
 }
 
+// A family is warned of the water if a place on its way out that it remembers could be wet before
+// it reaches the shelter.
+pub proof fn wet_walk_is_warned_of(situation: Situation, place: Place) {
+  require place != :field and situation.remembers(place) and not situation.is_ordered
+
+  spec arrival = situation.now + situation.household.walk_minutes
+  claim is_dry_until(situation.household.memories, situation.forecast, place, arrival)
+    or situation.advice() is :leave_now(:under_water(_) | :wet_walk(_))
+}
+
 // Whether the path, the yard or the floor could be wet by this time, or in the quarter hour after.
 spec fn is_way_out_threatened(situation: Situation, time: Int) -> Bool {
   (memories, outlook) = (situation.household.memories, situation.forecast)
@@ -492,7 +521,8 @@ pub proof fn leaves_no_sooner_than_needed(situation: Situation) {
     is_by_day(situation.nights, situation.now, 1) and is_last_chance(situation, situation.now)
   }
 
-  claim if situation.advice() is :leave_now(:under_water(_) | :no_time(_) | :no_memory(_)) {
+  claim if situation.advice()
+      is :leave_now(:under_water(_) | :wet_walk(_) | :blind_walk(_) | :no_time(_) | :no_memory(_)) {
     is_way_out_threatened(situation, situation.now + margin)
   }
 

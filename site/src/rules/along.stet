@@ -11,11 +11,14 @@ pub data Load {
 }
 
 // Whether this is a belonging that's ticked and bound for the shelter, and the family is
-// told to leave, but not for an order, for water on its way out, or for want of a safe time.
+// told to leave, but not for an order, for water on its way out, for want of a safe time, or by a
+// clock that's behind.
 spec fn is_meant_to_go(situation: Situation, chore: Chore) -> Bool {
   is_leaving = situation.advice() is :leave_by(_) | :leave_now(_)
-  is_people_only =
-    situation.advice() is :leave_now(:ordered | :under_water(_) | :no_memory(_) | :wrong_clock)
+  may_wade = situation.advice() is :leave_now(:under_water(_) | :wet_walk(_) | :blind_walk(_))
+  is_people_only = may_wade
+    or situation.is_clock_behind
+    or situation.advice() is :leave_now(:ordered | :no_memory(_))
   is_for_shelter = chore.route is not :field_to_yard | :in_yard | :in_house
   is_ticked = chore.goes_with_us and chore.kind != :person and is_for_shelter
   is_ticked and is_leaving and not is_people_only
@@ -25,7 +28,7 @@ spec fn is_meant_to_go(situation: Situation, chore: Chore) -> Bool {
 spec fn is_cut_off(situation: Situation, chore: Chore) -> Bool {
   departure = situation.advice().departure(situation.now) else return false
   cut = situation.cutoffs().field else return false
-  is_too_soon = situation.is_clock_behind or cut < departure + situation.household.walk_minutes
+  is_too_soon = cut < departure + situation.household.walk_minutes
   chore.route.places.has(:field) and is_too_soon
 }
 
@@ -42,12 +45,19 @@ pub fn load_for(situation: Situation) -> Load {
 
   ticked =
     situation.household.waiting().filter(chore => chore.goes_with_us and chore.can_go_with_us())
-  prove meant == if has_room_for_belongings(situation.advice()) { ticked } else { [] }
-  if ticked.is_empty() { return Load {} }
+  prove meant
+    == if has_room_for_belongings(situation.advice()) and not situation.is_clock_behind {
+      ticked
+    } else {
+      []
+    }
+
+  if ticked.is_empty() or situation.is_clock_behind { return Load {} }
   advice = situation.advice()
   departure = advice.departure(situation.now) else return Load {}
   if not has_room_for_belongings(advice) { return Load {} }
-  is_field_dry = is_field_dry_until(situation, departure + situation.household.walk_minutes)
+  arrival = departure + situation.household.walk_minutes
+  is_field_dry = arrival <= (situation.cutoffs().field else arrival)
   prove every it in ticked {
     is_cut_off(situation, it) == (not is_field_dry and it.route == :field_to_shelter)
   }
@@ -61,16 +71,11 @@ pub fn load_for(situation: Situation) -> Load {
 
 // Whether a family with this advice sets out with more than its people.
 table has_room_for_belongings(advice: Advice) -> Bool {
-  :leave_by(_)                      => true
+  :leave_by(_)                                        => true
   :leave_now(:no_time(_) | :people_first | :last_light) => true
-  :leave_now(:ordered | :under_water(_) | :no_memory(_) | :wrong_clock) => false
-  :stay or :running_out or :run_out => false
-}
-
-// If the clock is behind, any water in the forecast may have come already.
-fn is_field_dry_until(situation: Situation, time: Int) -> Bool {
-  cut = situation.cutoffs().field else return true
-  time <= cut and not situation.is_clock_behind
+  :leave_now(:under_water(_) | :wet_walk(_) | :blind_walk(_)) => false
+  :leave_now(:ordered | :no_memory(_) | :wrong_clock) => false
+  :stay or :running_out or :run_out                   => false
 }
 
 // Nobody has to wade with what goes along. Its route and the family's own way out are dry until

@@ -64,10 +64,9 @@ test "a field that nobody remembers is never trusted, and one that stays dry alw
   expect names(load_for(situation).along) == ["cattle", "seed", "goats"]
 }
 
-test "with the clock behind, nothing is taken from a field that may have flooded by now" {
+test "with the clock behind, nothing is taken along, since the water may have come by now" {
   var situation = Situation { ..all_ticked(0), is_clock_behind: true }
   expect situation.advice() == :leave_now(:wrong_clock) and load_for(situation) == Load {}
   situation.household.helpers.truncate(1)
-  expect situation.advice() == :leave_now(:people_first)
-  expect names(load_for(situation).along) == ["seed", "goats"]
+  expect situation.advice() == :leave_now(:people_first) and load_for(situation) == Load {}
 }

@@ -20,7 +20,10 @@ table Say                               | text: Literal? {
   run_out                               | `This forecast has run out`
   time_left(duration: Text)             | `{duration} from now`
   ordered                               | `An official evacuation order overrides any plan. Take everyone to the shelter, and leave the rest. Call 999 if you need rescue.`
-  under_water(place: Place)             | `Your {place, select, path {path} yard {yard} other {floor}} may be under water already. Don't wade through moving water. Go by boat, or call 999 for rescue.`
+  under_water(place: Place)             | `Your {place, select, path {path} yard {yard} other {floor}} may be under water already.`
+  wet_walk(place: Place, when: Text)    | `Your {place, select, path {path} yard {yard} other {floor}} could go under before you reach the shelter, from {when}.`
+  blind_walk(place: Place)              | `Nothing is remembered of your {place, select, path {path} yard {yard} other {floor}}, so it could go under before you reach the shelter.`
+  dont_wade                             | `Don't wade through moving water. Go by boat, or call 999 for rescue.`
   could_flood(place: Place, when: Text) | `Your {place, select, path {path} yard {yard} other {floor}} could go under from {when}.`
   only_the_walk                         | `That leaves time only for the walk.`
   people_first                          | `There isn't the time or the help for a separate trip with those who can't walk alone. Go together, and ask your neighbors to help.`
@@ -147,12 +150,19 @@ fn headline(advice: Advice) -> Text {
 fn explanation(advice: Advice) -> List<Text> {
   match advice {
     :leave_now(:ordered) => [say(:ordered)]
-    :leave_now(:under_water(place)) => [say(:under_water(place))]
+    :leave_now(:under_water(place)) => [say(:under_water(place)), say(:dont_wade)]
+    :leave_now(:wet_walk(place)) => [
+      say(:wet_walk(place, flooding_of(place))),
+      say(:dont_wade),
+      what_to_take(),
+    ]
+    :leave_now(:blind_walk(place)) =>
+      known_threat() + [say(:blind_walk(place)), say(:dont_wade), what_to_take()]
     :leave_now(:no_time(place)) => [threat_to(place), say(:only_the_walk), what_to_take()]
     :leave_now(:people_first) => [threat_to_way_out(), say(:people_first)]
     :leave_now(:last_light) => [threat_to_way_out(), say(:last_light), what_to_take()]
     :leave_now(:no_memory(place)) => known_threat() + [say(:no_memory(place))]
-    :leave_now(:wrong_clock) => known_threat() + [say(:wrong_clock)]
+    :leave_now(:wrong_clock) => known_threat()
     :leave_by(_) => reasons_for_departure()
     :stay => [say(:dry_until(words.when(state.forecast.end())))]
     :running_out | :run_out => []
@@ -165,6 +175,15 @@ fn what_to_take() -> Text {
 
 // This goes wherever the advice is given, even as a bare headline beside a trial.
 fn what_is_needed(situation: Situation, advice: Advice) -> List<Text> {
+  needs = needs_of(situation, advice)
+  if situation.is_clock_behind and not situation.is_ordered {
+    needs + [say(:wrong_clock)]
+  } else {
+    needs
+  }
+}
+
+fn needs_of(situation: Situation, advice: Advice) -> List<Text> {
   end = words.when(situation.forecast.end())
   match advice {
     :leave_now(:people_first) if situation.short_handed_trip() is some(trip) => [
@@ -200,7 +219,8 @@ fn threat_to_way_out() -> Text {
   threat_to(state.cutoffs.weakest_place(way_out) else panic("the way out isn't threatened"))
 }
 
-fn threat_to(place: Place) -> Text {
-  time = state.cutoffs.of_place(place) else panic("the place isn't threatened")
-  say(:could_flood(place, words.when(time)))
+fn threat_to(place: Place) -> Text { say(:could_flood(place, flooding_of(place))) }
+
+fn flooding_of(place: Place) -> Text {
+  words.when(state.cutoffs.of_place(place) else panic("the place isn't threatened"))
 }

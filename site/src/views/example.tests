@@ -1,5 +1,8 @@
 import test_tabs { BrowserTab, css, open_tab, role, wait }
-import ../helpers { answer, big_flood, enter_forecast, go_to, headline, order_switch, when_back }
+import ../helpers {
+  answer, big_flood, dont_wade, enter_forecast, go_to, headline, open_at, order_switch, reason,
+  reopen_after, when_back,
+}
 import ../rules/sample { Scenario }
 
 with test_tabs
@@ -118,6 +121,49 @@ test "beside a trial, the real forecast still says when a new one is needed" {
     == ["Going by the real forecast: This forecast is about to run out"]
   expect tab.texts(css(".trial .needed"))
     == ["It ends at 10:45 AM today. Enter a new one to know whether it's safe to stay."]
+}
+
+const path_under = "Your path may be under water already. {dont_wade}"
+
+// It's 6:00 AM on Tuesday, and the big flood has been on the path since 3:15.
+fn with_path_flooded() -> BrowserTab {
+  tab = reopen_after(open_at(15, big_flood), 15h)
+  go_to(tab, "Forecast")
+  tab
+}
+
+test "with an order, a trial is still called one, and the real forecast's warning is given" {
+  tab = with_path_flooded()
+  for control in each(["Ordinary rains", order_switch], [order_switch, "Ordinary rains"]) {
+    tab.click(control)
+  }
+
+  if each(false, true) { tab.reload() }
+  expect headline(tab) == "Leave now"
+  expect reason(tab).starts_with("An official evacuation order overrides any plan.")
+  expect reason(tab).ends_with(path_under)
+  expect tab.texts(css(".trial p"))
+    == ["These levels are a trial, and not the real forecast. The order to leave still stands."]
+  expect tab.texts(css(".made-up")) == ["Trial levels", "Trial levels"]
+  tab.click("Go back to the real forecast")
+  expect tab.texts(css(".places .at-path strong")) == ["May be under water now"]
+  expect reason(tab).ends_with(path_under) and tab.count(css(".trial, .made-up")) == 0
+}
+
+test "beside a trial, the real forecast warns of moving water" {
+  tab = with_path_flooded()
+  tab.click("Ordinary rains")
+  expect tab.texts(css(".trial .real, .trial .needed")).join(" ")
+    == "Going by the real forecast: Leave now {path_under}"
+}
+
+test "with an order, a family that has entered no forecast is told that the levels are an example" {
+  tab = if each(false, true) { open_own_home() } else { open_tab("/") }
+  go_to(tab, "Forecast")
+  tab.click(order_switch)
+  expect tab.texts(css(".trial p"))
+    == ["The forecast's levels are only an example. The order to leave still stands."]
+  expect tab.texts(css(".made-up")) == ["Example levels", "Example levels"]
 }
 
 type Level = Int where 1900 <= it <= 2100

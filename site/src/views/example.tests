@@ -203,6 +203,42 @@ test "no trial hides what the real forecast says" (real: [Level; 4], trial: Tria
   expect warnings == later.texts(css(".banner .overtaken"))
 }
 
+test "made-up levels are always called so, and only the real ones warn of water under an order" (
+  real: [Level; 4]?,
+  trial: Scenario?,
+  hours: Hours,
+  is_ordered: Bool,
+) {
+  set_time_limit(120s)
+  var tab = open_tab("/")
+  if real is some(levels) {
+    written = levels.map(level => in_meters(level))
+    enter_forecast(tab, written.map(level => level[..]))
+  }
+
+  tab = reopen_after(tab, 1h * hours)
+  must_warn = real is not none and reason(tab).contains(dont_wade)
+  go_to(tab, "Forecast")
+  if trial is some(scenario) { tab.click(button_for(scenario)) }
+  if is_ordered { tab.click(order_switch) }
+
+  is_real = real is some(levels) and (trial is none or (hours == 0 and trial?.levels == levels))
+  is_trial = real is not none and not is_real
+  for screen in ["Forecast", "Plan"] {
+    go_to(tab, screen)
+    notice = tab.texts(css(".trial")).join("")
+    expect notice.contains("an example") == (real is none)
+    expect (notice.contains("a trial") or notice.contains("trying out")) == is_trial
+    expect tab.is_visible("Go back to the real forecast") == is_trial
+    if is_ordered {
+      expect headline(tab) == "Leave now" and reason(tab).contains(dont_wade) == must_warn
+      expect not ["on't act", "rely on", "can stay"].any(doubt => tab.screen().contains(doubt))
+    } else if is_trial {
+      expect notice.contains(dont_wade) == must_warn
+    }
+  }
+}
+
 test "answers that were written over the example's aren't erased without asking" {
   tab = open_tab("/")
   go_to(tab, "Memories")

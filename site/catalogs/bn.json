@@ -77,10 +77,14 @@
   "site/src/views/example.Say.erase_title: Erase your memories, helpers and tasks?": "আপনার স্মৃতি, সাহায্যকারী ও কাজের তালিকা মুছবেন?",
   "site/src/views/example.Say.example_family: This is an example family. Tell the page how high past floods came at your home, and it says what a forecast means for you.": "এটি একটি নমুনা পরিবার। আগের বন্যায় আপনার বাড়িতে কতটা পানি উঠেছিল বলুন, তাহলে জানবেন পূর্বাভাসে আপনার কী হবে।",
   "site/src/views/example.Say.example_forecast: The forecast is still an example. Enter a real one before you rely on this advice.": "পূর্বাভাসটি এখনও নমুনা। এই পরামর্শে ভরসা করার আগে আসল পূর্বাভাস লিখুন।",
+  "site/src/views/example.Say.example_levels: Example levels": "নমুনা উচ্চতা",
+  "site/src/views/example.Say.example_with_order: The forecast's levels are only an example. The order to leave still stands.": "পূর্বাভাসের উচ্চতাগুলো শুধু নমুনা। সরে যাওয়ার নির্দেশ বহাল আছে।",
   "site/src/views/example.Say.go_back: Go back to the real forecast": "আসল পূর্বাভাসে ফিরুন",
   "site/src/views/example.Say.show_example: Erase my answers and show the example": "আমার উত্তর মুছে নমুনা দেখান",
   "site/src/views/example.Say.start_own: Start with your own home": "নিজের বাড়ি দিয়ে শুরু করুন",
   "site/src/views/example.Say.trial: You're trying out other levels, so don't act on this advice.": "আপনি অন্য উচ্চতা দিয়ে পরীক্ষা করছেন, তাই এই পরামর্শ ধরে কাজ করবেন না।",
+  "site/src/views/example.Say.trial_levels: Trial levels": "পরীক্ষামূলক উচ্চতা",
+  "site/src/views/example.Say.trial_with_order: These levels are a trial, and not the real forecast. The order to leave still stands.": "এই উচ্চতাগুলো পরীক্ষামূলক, আসল পূর্বাভাস নয়। সরে যাওয়ার নির্দেশ বহাল আছে।",
   "site/src/views/example.Say.unreadable: What was saved on this device couldn't be read.": "এই যন্ত্রে রাখা তথ্য পড়া যায়নি।",
   "site/src/views/family_screen.Say.add_chore: Add a task": "কাজ যোগ করুন",
   "site/src/views/family_screen.Say.add_helper: Add": "যোগ করুন",

@@ -25,6 +25,9 @@ data Saved is Json {
   is_example_family: Bool,
 }
 
+// Where the levels that are shown came from.
+pub type Source = real | trial(real: Forecast) | example
+
 const storage_key = "flood-adviser"
 
 var first_visit = example()
@@ -37,6 +40,12 @@ live store = storage.slot(storage_key, @earlier.value, area: :unsent)
 pub live household = @store.value.household
 pub live forecast = @store.value.forecast
 pub live entered = @store.value.entered
+
+pub live source: Source = match @entered {
+  some(real) => if real == @forecast { :real } else { :trial(real) }
+  none => :example
+}
+
 pub live is_ordered = @store.value.is_ordered
 pub live is_example_family = @store.value.is_example_family
 pub live has_changed_example = @household != @first_visit.household

@@ -177,6 +177,15 @@ pub fn Situation.advice(self) -> Advice {
     }
   }
 
+  // The warning that goes with an order is the one that there would be without it.
+  claim if not @is_ordered {
+    if @close_water(@cutoffs()) is some(reason) {
+      result == :leave_now(reason)
+    } else {
+      result is not :leave_now(:under_water(_) | :wet_walk(_) | :blind_walk(_) | :no_time(_))
+    }
+  }
+
   claim if @is_clock_behind { result is :leave_now(_) } else { result != :leave_now(:wrong_clock) }
 
   if @is_ordered { return :leave_now(:ordered) }
@@ -257,7 +266,7 @@ fn Situation.reason_to_hurry(self, times: Cutoffs) -> Reason {
 
 // The reason to leave if water that's known of is within the walk and the hour to spare. There's
 // time for the walk only if the clock and the whole of the way out can be trusted.
-fn Situation.close_water(self, times: Cutoffs) -> Reason? {
+pub fn Situation.close_water(self, times: Cutoffs) -> Reason? {
   (place, cut) = try @first_known_cut(times)
   arrival = @now + @household.walk_minutes
   if cut > arrival + spare_minutes { return none }

@@ -3,7 +3,7 @@ import icons { Icon }
 import messages
 import ../clock
 import ../rules/advice { Advice, Reason, Situation }
-import ../rules/cutoffs { way_out }
+import ../rules/cutoffs { Cutoffs, way_out }
 import ../rules/forecast { minutes_a_day }
 import ../rules/memory { Place }
 import ../rules/plan { Plan }
@@ -83,7 +83,9 @@ pub view RealAdvice(situation: Situation) {
   live advice = situation.advice()
 
   <p class="real">{say(:really(headline(@advice)))}</p>
-  for sentence in what_is_needed(situation, @advice) { <p class="needed">{sentence}</p> }
+  for sentence in water_warning(situation) + what_is_needed(situation, @advice) {
+    <p class="needed">{sentence}</p>
+  }
   for recall in recalls(situation) key recall.errand.chore.id { <RecallNote recall={recall}/> }
 }
 
@@ -149,15 +151,10 @@ fn headline(advice: Advice) -> Text {
 
 fn explanation(advice: Advice) -> List<Text> {
   match advice {
-    :leave_now(:ordered) => [say(:ordered)]
-    :leave_now(:under_water(place)) => [say(:under_water(place)), say(:dont_wade)]
-    :leave_now(:wet_walk(place)) => [
-      say(:wet_walk(place, flooding_of(place))),
-      say(:dont_wade),
-      what_to_take(),
-    ]
-    :leave_now(:blind_walk(place)) =>
-      known_threat() + [say(:blind_walk(place)), say(:dont_wade), what_to_take()]
+    :leave_now(:ordered) => [say(:ordered)] + real_water_warning()
+    :leave_now(:under_water(_)) => water_warning(state.situation)
+    :leave_now(:wet_walk(_)) => water_warning(state.situation) + [what_to_take()]
+    :leave_now(:blind_walk(_)) => known_threat() + water_warning(state.situation) + [what_to_take()]
     :leave_now(:no_time(place)) => [threat_to(place), say(:only_the_walk), what_to_take()]
     :leave_now(:people_first) => [threat_to_way_out(), say(:people_first)]
     :leave_now(:last_light) => [threat_to_way_out(), say(:last_light), what_to_take()]
@@ -167,6 +164,24 @@ fn explanation(advice: Advice) -> List<Text> {
     :stay => [say(:dry_until(words.when(state.forecast.end())))]
     :running_out | :run_out => []
   }
+}
+
+// The warning about moving water, if this situation calls for it, with or without an order.
+fn water_warning(situation: Situation) -> List<Text> {
+  times = situation.cutoffs()
+  threat: Say = match situation.close_water(times) {
+    some(:under_water(place)) => :under_water(place)
+    some(:wet_walk(place)) => :wet_walk(place, flooding_of(place, times))
+    some(:blind_walk(place)) => :blind_walk(place)
+    else => return []
+  }
+
+  [say(threat), say(:dont_wade)]
+}
+
+// An order is acted on, so what's said with it never goes by made-up levels.
+fn real_water_warning() -> List<Text> {
+  water_warning(state.situation_under(state.entered else return []))
 }
 
 fn what_to_take() -> Text {
@@ -219,8 +234,8 @@ fn threat_to_way_out() -> Text {
   threat_to(state.cutoffs.weakest_place(way_out) else panic("the way out isn't threatened"))
 }
 
-fn threat_to(place: Place) -> Text { say(:could_flood(place, flooding_of(place))) }
+fn threat_to(place: Place) -> Text { say(:could_flood(place, flooding_of(place, state.cutoffs))) }
 
-fn flooding_of(place: Place) -> Text {
-  words.when(state.cutoffs.of_place(place) else panic("the place isn't threatened"))
+fn flooding_of(place: Place, times: Cutoffs) -> Text {
+  words.when(times.of_place(place) else panic("the place isn't threatened"))
 }

@@ -15,3 +15,11 @@
 p, .words { flex: 1 1 18rem; margin: 0 }
 
 .example button { color: var(--primary-foreground); background: var(--primary) }
+
+.made-up {
+  float: right;
+  padding: 0.1rem 0.6rem;
+  border-radius: 1rem;
+  background: color-mix(in srgb, var(--path) 22%, transparent);
+  font: 600 0.875rem/1.5 system-ui, sans-serif;
+}

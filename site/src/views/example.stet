@@ -9,8 +9,12 @@ table Say             | text: Literal? {
   example_family      | `This is an example family. Tell the page how high past floods came at your home, and it says what a forecast means for you.`
   start_own           | `Start with your own home`
   example_forecast    | `The forecast is still an example. Enter a real one before you rely on this advice.`
+  example_with_order  | `The forecast's levels are only an example. The order to leave still stands.`
+  example_levels      | `Example levels`
   entered(when: Text) | `This advice follows the forecast that you entered for {when}.`
   trial               | `You're trying out other levels, so don't act on this advice.`
+  trial_with_order    | `These levels are a trial, and not the real forecast. The order to leave still stands.`
+  trial_levels        | `Trial levels`
   go_back             | `Go back to the real forecast`
   unreadable          | `What was saved on this device couldn't be read.`
   show_example        | `Erase my answers and show the example`
@@ -36,26 +40,40 @@ pub view ExampleNotice(on.start) {
       <button type="button" on.click={await start()}>{say(:start_own)}</button>
     </div>
   }
-
-  // Nothing may cast doubt on an order to leave.
-  if not state.is_ordered { <ForecastSource/> }
+  <ForecastSource/>
 }
 
+// Made-up levels are always called so, but in words that cast no doubt on an order to leave.
 view ForecastSource() {
-  match state.entered {
-    some(entered) if entered != state.forecast => <div class="example trial">
+  match state.source {
+    :trial(real) => <div class="example trial">
       <div class="words">
-        <p>{say(:trial)}</p>
-        <RealAdvice situation={state.situation_under(entered)}/>
+        if state.is_ordered {
+          <p>{say(:trial_with_order)}</p>
+        } else {
+          <p>{say(:trial)}</p>
+          <RealAdvice situation={state.situation_under(real)}/>
+        }
       </div>
-      <button type="button" on.click={state.try_forecast(entered)}>{say(:go_back)}</button>
+      <button type="button" on.click={state.try_forecast(real)}>{say(:go_back)}</button>
     </div>
-    some(entered) => <div class="example">
-      <p>{say(:entered(words.when(entered.start)))}</p>
+    :example => <div class="example trial">
+      <p>
+        {say(if state.is_ordered { :example_with_order } else { :example_forecast })}
+      </p>
     </div>
-    none => if not state.is_example_family {
-      <div class="example trial"><p>{say(:example_forecast)}</p></div>
+    :real => if not state.is_ordered {
+      <div class="example"><p>{say(:entered(words.when(state.forecast.start)))}</p></div>
     }
+  }
+}
+
+// On a phone, the notice at the top is out of sight by the time that the levels show.
+pub view MadeUpTag() {
+  if state.source != :real {
+    <span class="made-up">
+      {say(if state.source == :example { :example_levels } else { :trial_levels })}
+    </span>
   }
 }
 

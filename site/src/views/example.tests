@@ -89,7 +89,7 @@ test "trying other levels is flagged, and doesn't lose the real forecast" {
   expect headline(tab) == "You can stay for now"
     and tab.has_text(css(".trial"), "don't act on this")
   tab.click(order_switch)
-  expect tab.count(css(".trial")) == 0
+  expect tab.has_text(css(".trial"), "are a trial") and not tab.screen().contains("don't act")
   tab.click(order_switch)
   tab.click("Go back to the real forecast")
   expect headline(tab) == "Leave by 7:20 AM tomorrow" and tab.count(css(".trial")) == 0
@@ -164,6 +164,16 @@ test "with an order, a family that has entered no forecast is told that the leve
   expect tab.texts(css(".trial p"))
     == ["The forecast's levels are only an example. The order to leave still stands."]
   expect tab.texts(css(".made-up")) == ["Example levels", "Example levels"]
+}
+
+test "made-up levels are called so in Bangla too" {
+  tab = with_path_flooded()
+  tab.click("Ordinary rains")
+  tab.click(order_switch)
+  tab.click("বাংলা")
+  expect tab.has_text(css(".trial"), "আসল পূর্বাভাস নয়। সরে যাওয়ার নির্দেশ বহাল আছে।")
+  expect tab.texts(css(".made-up")) == List.filled(2, "পরীক্ষামূলক উচ্চতা")
+  expect reason(tab).contains("আপনার পথ হয়তো এর মধ্যেই ডুবে গেছে। স্রোতের পানিতে হাঁটবেন না।")
 }
 
 type Level = Int where 1900 <= it <= 2100

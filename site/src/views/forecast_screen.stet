@@ -3,6 +3,7 @@ import messages
 import ../rules/memory { Place, ground_of }
 import ../state
 import ../words
+import ./example { MadeUpTag }
 import ./forecast_form { ForecastFields }
 import ./preview { Preview }
 import ./river_chart { RiverChart }
@@ -25,14 +26,14 @@ Say is translated
 pub view ForecastScreen() {
   <div class="sides">
     <section class="panel">
-      <h2>{say(:at_home)}</h2>
+      <h2>{say(:at_home)}<MadeUpTag/></h2>
       <Preview/>
       <ul class="places">
         for place in Place.all { <PlaceOutlook place={place}/> }
       </ul>
     </section>
     <section class="panel">
-      <hgroup><h2>{say(:at_gauge)}</h2><p>{say(:gauge_name)}</p></hgroup>
+      <hgroup><h2>{say(:at_gauge)}<MadeUpTag/></h2><p>{say(:gauge_name)}</p></hgroup>
       <RiverChart/>
       <ForecastFields/>
     </section>

@@ -50,7 +50,7 @@ pub view Handout(plan: Plan) {
 // A message may be read on another day, so it gives dates and never says "today".
 fn message(plan: Plan) -> Text {
   var lines: List<Text> = [say(:made_at(words.date_and_time(clock.this_minute)))]
-  if state.is_example_family or state.entered != state.forecast { lines.push(say(:only_example)) }
+  if state.is_example_family or state.source != :real { lines.push(say(:only_example)) }
   for errand in state.household.errands(state.now) {
     lines.push(
       "{words.date_and_time(errand.since)}: {errand.chore.name} ({words.names(errand.crew)})"

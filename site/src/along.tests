@@ -3,13 +3,14 @@ import test_tabs { BrowserTab, css, wait }
 import ./helpers {
   agenda, all_listed, answer, bedding, big_flood, cattle, enter_forecast, flip_switch, go_to, goats,
   grandmother, headline, in_daylight_at, listed, low_river, message, order_switch, papers, pump,
-  reason, seed, straw, take_them, tick,
+  reason, reopen_after, seed, straw, take_them, tick,
 }
 
 with test_tabs
 
 const field_flood = ["19.25", "19.55", "19.75", "19.7"]
 const too_soon = "The field could go under before you reach the shelter, so this can't go with you."
+const no_hour_to_spare = "The field could go under less than an hour after you reach the shelter, so this can't go with you."
 
 fn ticked(tab: BrowserTab) -> List<Text> {
   go_to(tab, "Family")
@@ -199,6 +200,37 @@ test "the cattle go with the family only if the field is dry until it reaches th
   wait(4h)
   expect listed(tab, "left-out") == [cattle, pump] and listed(tab, "along") == [seed]
   expect tab.texts(css(".left-out small"))[0] == "Its route may be under water already. Don't go."
+}
+
+test "the cattle keep their trip if the field could go under within an hour of the family's arrival" {
+  // The family would arrive at 7:00 PM, and the field could go under then, or at 7:45.
+  (minutes, measured_at) = each((0, "2027-03-01T15:00"), (45, "2027-03-01T15:45"))
+  tab = reopen_after(in_daylight_at(15, big_flood), 1m * minutes)
+  enter_forecast(tab, big_flood, measured_at: measured_at)
+  go_to(tab, "Plan")
+  if minutes > 0 { tab.click("Done: {grandmother}") }
+  unticked = agenda(tab)
+  tick(tab, [cattle])
+  expect headline(tab) == "Leave by 6:20 PM today" and not tab.is_visible("Take with you")
+  expect agenda(tab) == unticked and listed(tab, "agenda").has(cattle)
+  expect minutes > 0 or listed(tab, "agenda").sorted() == [papers, seed, cattle, goats, grandmother]
+  expect tab.texts(css(".agenda .cut-off")) == [no_hour_to_spare]
+}
+
+test "cattle that go along have an hour to spare, and say when the field could go under" {
+  tab = in_daylight_at(16, big_flood)
+  tick(tab, [cattle, seed])
+  tab.click("Done: {grandmother}")
+  note = "The field could go under from 8:00 PM"
+  expect headline(tab) == "Leave by 6:20 PM today" and listed(tab, "along") == [cattle, seed]
+  expect tab.texts(css(".along .step-note")) == ["{note} today."]
+  expect message(tab).contains("Take with you: {cattle}\n{note} Mar 1.\nTake with you: {seed}\nIf")
+  var later = reopen_after(tab, 2h)
+  for _ in 0..2 {
+    later = reopen_after(later, 25m)
+    expect headline(later) == "Leave now" and listed(later, "along") == [cattle, seed]
+    expect later.texts(css(".along .step-note")) == ["{note} today."]
+  }
 }
 
 test "a family that's leaving now isn't sent to a field that's about to flood" {

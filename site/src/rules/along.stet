@@ -93,3 +93,13 @@ pub proof fn what_goes_along_stays_dry(situation: Situation, chore: Chore, place
     cutoffs.dry_until_cutoff(household, outlook, place, time + household.walk_minutes)
   }
 }
+
+// A family that's given a time to leave can set out an hour late without losing what goes along.
+pub proof fn an_hour_late_loses_nothing(situation: Situation, chore: Chore, place: Place) {
+  require load_for(situation).along.has(chore) and chore.route.places.has(place)
+
+  spec (household, outlook) = (situation.household, situation.forecast)
+  claim if situation.advice() is :leave_by(time) {
+    is_dry_until(household.memories, outlook, place, time + 60 + household.walk_minutes)
+  }
+}

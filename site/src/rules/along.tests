@@ -70,3 +70,16 @@ test "with the clock behind, nothing is taken along, since the water may have co
   situation.household.helpers.truncate(1)
   expect situation.advice() == :leave_now(:people_first) and load_for(situation) == Load {}
 }
+
+// A river that starts lower has the field go under later, on either side of the hour.
+test "what's listed by a time to leave is still listed if the family is up to an hour late" {
+  var situation = all_ticked(0)
+  situation.household.chores.retain(chore => chore.kind != :person)
+  situation.forecast.levels[0] -= each(0..12)
+  :leave_by(time) = situation.advice() else panic("there's no time to leave")
+  promised = load_for(situation).along
+  for late in 0..=60 by 5 {
+    later = Situation { ..situation, now: time + late }
+    if later.advice() is :leave_now(_) { expect promised.all(it => load_for(later).along.has(it)) }
+  }
+}

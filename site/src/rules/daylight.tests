@@ -113,12 +113,13 @@ fn can_be_done(chores: [Chore], free: [Int], situation: Situation, people_by_day
   false
 }
 
-// Whether a belonging is ticked, is bound for the shelter, and can be fetched without wading.
+// Whether a belonging is ticked, is bound for the shelter, and has a route that's dry
+// until an hour after the family gets there.
 fn goes_along(chore: Chore, situation: Situation) -> Bool {
   :leave_by(time) = situation.advice() else return false
   if not chore.goes_with_us or not chore.route.name.ends_with("to_shelter") { return false }
   cut = situation.cutoffs().of_route(chore.route) else return true
-  time + situation.household.walk_minutes <= cut
+  time + situation.household.walk_minutes + 60 <= cut
 }
 
 test "people go by day if they all can, and belongings get what time is left" (

@@ -105,6 +105,7 @@
   "site/src/views/family_screen.Say.usual: Or start from a usual one": "অথবা চেনা একটি কাজ বেছে নিন",
   "site/src/views/family_screen.Say.walk: Minutes to walk there, at the slowest person's pace": "যিনি সবচেয়ে ধীরে হাঁটেন, তাঁর যেতে কত মিনিট লাগে",
   "site/src/views/field_note.Say.cut_off: The field could go under before you reach the shelter, so this can't go with you.": "আপনারা আশ্রয়কেন্দ্রে পৌঁছানোর আগেই জমি ডুবতে পারে, তাই এটি সঙ্গে নেওয়া যাবে না।",
+  "site/src/views/field_note.Say.too_close: The field could go under less than an hour after you reach the shelter, so this can't go with you.": "আপনারা আশ্রয়কেন্দ্রে পৌঁছানোর এক ঘণ্টার মধ্যেই জমি ডুবতে পারে, তাই এটি সঙ্গে নেওয়া যাবে না।",
   "site/src/views/forecast_form.Say.enter_new: Enter a new forecast": "নতুন পূর্বাভাস লিখুন",
   "site/src/views/forecast_form.Say.examples: Or try an example": "অথবা একটি নমুনা দেখুন",
   "site/src/views/forecast_form.Say.level_after: {days, plural, =0 {Level then} one {After # day} other {After # days}}": "{days, plural, =0 {তখনকার উচ্চতা} one {# দিন পরে} other {# দিন পরে}}",
@@ -196,6 +197,7 @@
   "site/src/words.Say.chore_can_be_dark: Can be done in the dark: {name}": "অন্ধকারেও করা যাবে: {name}",
   "site/src/words.Say.elder: Take Grandmother to the shelter": "দাদিকে আশ্রয়কেন্দ্রে নেওয়া",
   "site/src/words.Say.example_helpers: Rahima, Karim, Sumon": "রহিমা, করিম, সুমন",
+  "site/src/words.Say.field_floods: The field could go under from {when}.": "জমি {when} থেকে ডুবতে পারে।",
   "site/src/words.Say.goats: Move the goats and hens": "ছাগল ও মুরগি সরানো",
   "site/src/words.Say.hours: {count, number} h": "{count, number} ঘণ্টা",
   "site/src/words.Say.hours_and_minutes: {hours, number} h {minutes, number} min": "{hours, number} ঘণ্টা {minutes, number} মিনিট",

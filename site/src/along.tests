@@ -185,14 +185,15 @@ test "when no safe time can be given, only people are listed" {
   expect headline(tab) == "No safe time can be given yet" and all_listed(tab) == [grandmother]
 }
 
-test "the cattle go with the family only if the field is dry until it reaches the shelter" {
-  // The field could go under at 7:00 PM, just as a family that leaves at 6:20 PM arrives.
-  tab = in_daylight_at(15, big_flood)
+test "the cattle go with the family only if the field is dry until after it reaches the shelter" {
+  // The field could go under at 8:00 PM, just an hour after a family that leaves at 6:20 PM
+  // arrives.
+  tab = in_daylight_at(16, big_flood)
   tick(tab, [cattle, seed])
   expect listed(tab, "along") == [cattle, seed] and tab.count(css(".cut-off")) == 0
   flip_switch(tab)
-  expect headline(tab) == "Leave by 1:35 AM tomorrow" and listed(tab, "along") == [seed]
-  expect agenda(tab)[0] == "{cattle}: 3:00 PM to 5:00 PM"
+  expect headline(tab) == "Leave by 2:35 AM tomorrow" and listed(tab, "along") == [seed]
+  expect agenda(tab)[0] == "{cattle}: 4:00 PM to 6:00 PM"
   expect tab.texts(css(".agenda .cut-off")) == [too_soon]
   go_to(tab, "Family")
   expect tab.texts(css(".chore:has(.cut-off) strong")) == [cattle]
@@ -253,9 +254,12 @@ test "what's said about going with the family is said in Bangla too" {
   expect tab.texts(css(".along-tick")) == List.filled(3, "আমাদের সঙ্গে যাবে")
   go_to(tab, "পরিকল্পনা")
   expect tab.texts(css(".along h3")) == ["সঙ্গে নিন"]
+  expect tab.has_text(css(".cut-off"), "পৌঁছানোর এক ঘণ্টার মধ্যেই জমি ডুবতে পারে")
   tab.click("মেসেজের জন্য কপি করুন")
   expect tab.copied() is some(text) and text.contains("\nসঙ্গে নিন: {seed}\n")
-  wait(3h + 25m)
+  wait(3h + 20m)
+  expect tab.texts(css(".along .step-note")) == ["জমি আজ ৭:০০ PM থেকে ডুবতে পারে।"]
+  wait(5m)
   expect reason(tab).contains("‘সঙ্গে নিন’ তালিকায় যা আছে তা নিন।")
   expect tab.texts(css(".cut-off"))
     == ["আপনারা আশ্রয়কেন্দ্রে পৌঁছানোর আগেই জমি ডুবতে পারে, তাই এটি সঙ্গে নেওয়া যাবে না।"]

@@ -22,6 +22,7 @@ table Say                       | text: Literal? {
   stay_there                    | `Tell them to stay at the shelter, and not to come back.`
   when_back                     | `Press Done or Stop under Plan only when they're back.`
   yard_floods(when: Text)       | `The yard could go under from {when}. Put this up high, or take it along.`
+  field_floods(when: Text)      | `The field could go under from {when}.`
   in_the_dark                   | `Some or all of this trip is in the dark. Take a light.`
   can_be_dark                   | `Can be done in the dark`
   chore_can_be_dark(name: Text) | `Can be done in the dark: {name}`
@@ -95,6 +96,8 @@ pub fn warning(warning: Warning, write_time: fn(Int) -> Text) -> Text {
 pub fn when_back() -> Text { say(:when_back) }
 
 pub fn yard_floods(when_written: Str) -> Text { say(:yard_floods(when_written)) }
+
+pub fn field_floods(when_written: Str) -> Text { say(:field_floods(when_written)) }
 
 pub fn in_the_dark() -> Text { say(:in_the_dark) }
 

@@ -1,7 +1,7 @@
 // Decides which belongings the family takes along as it leaves, in place of a trip of their own.
 import ./advice { Advice, Situation }
 import ./chore { Chore }
-import ./cutoffs { is_dry_until }
+import ./cutoffs { is_dry_until, spare_minutes }
 import ./memory { Place }
 
 // The waiting chores whose tick counts for now, in the family's order.
@@ -24,11 +24,13 @@ spec fn is_meant_to_go(situation: Situation, chore: Chore) -> Bool {
   is_ticked and is_leaving and not is_people_only
 }
 
-// Whether it crosses a field that could go under before the family reaches the shelter.
+// Whether it crosses a field that could go under before the family reaches the shelter or, with a
+// time to leave, in the hour after.
 spec fn is_cut_off(situation: Situation, chore: Chore) -> Bool {
   departure = situation.advice().departure(situation.now) else return false
   cut = situation.cutoffs().field else return false
-  is_too_soon = cut < departure + situation.household.walk_minutes
+  spare = if situation.advice() is :leave_by(_) { 60 } else { 0 }
+  is_too_soon = cut < departure + situation.household.walk_minutes + spare
   chore.route.places.has(:field) and is_too_soon
 }
 
@@ -56,8 +58,12 @@ pub fn load_for(situation: Situation) -> Load {
   advice = situation.advice()
   departure = advice.departure(situation.now) else return Load {}
   if not has_room_for_belongings(advice) { return Load {} }
-  arrival = departure + situation.household.walk_minutes
-  is_field_dry = arrival <= (situation.cutoffs().field else arrival)
+
+  // What goes along gives up its own trip, so a family that can still wait mustn't lose it by being
+  // late.
+  spare = if advice is :leave_by(_) { spare_minutes } else { 0 }
+  needed_until = departure + situation.household.walk_minutes + spare
+  is_field_dry = needed_until <= (situation.cutoffs().field else needed_until)
   prove every it in ticked {
     is_cut_off(situation, it) == (not is_field_dry and it.route == :field_to_shelter)
   }

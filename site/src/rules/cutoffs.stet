@@ -93,6 +93,11 @@ pub fn Cutoffs.catches_up_with(self, route: Route) -> Int? {
   if route == :field_to_yard { @yard } else { none }
 }
 
+// When the field could go under, if this route crosses it.
+pub fn Cutoffs.of_field_on(self, route: Route) -> Int? {
+  if route.places.has(:field) { @field } else { none }
+}
+
 // Whether a place is sure to be dry before `time`, at every height that's possible for it, for
 // as long as the forecast runs.
 pub spec fn is_dry_until(memories: [Memory], forecast: Forecast, place: Place, time: Int) -> Bool {

@@ -3,12 +3,23 @@ import messages
 import ../rules/chore { Chore }
 import ../state
 
-table Say | text: Literal? {
-  cut_off | `The field could go under before you reach the shelter, so this can't go with you.`
+table Say   | text: Literal? {
+  cut_off   | `The field could go under before you reach the shelter, so this can't go with you.`
+  too_close | `The field could go under less than an hour after you reach the shelter, so this can't go with you.`
 }
 
 Say is translated
 
 pub view FieldNote(chore: Chore) {
-  if state.load.cut_off.has(chore) { <span class="step-note cut-off">{say(:cut_off)}</span> }
+  if state.load.cut_off.has(chore) {
+    <span class="step-note cut-off">
+      {say(if is_dry_on_arrival() { :too_close } else { :cut_off })}
+    </span>
+  }
+}
+
+fn is_dry_on_arrival() -> Bool {
+  state.advice is :leave_by(time)
+    and state.cutoffs.field is some(cut)
+    and time + state.household.walk_minutes <= cut
 }

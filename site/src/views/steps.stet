@@ -149,6 +149,9 @@ pub view LeftOutStep(chore: Chore, is_only_in_dark: Bool, is_lost_to_daylight: B
 pub view PlainStep(chore: Chore) {
   <Row chore={chore}>
     if chore.is_done { <YardNote chore={chore}/> }
+    if state.load.along.has(chore) and state.cutoffs.of_field_on(chore.route) is some(time) {
+      <span class="step-note">{words.field_floods(words.when(time))}</span>
+    }
     view buttons() {
       if chore.is_done {
         <StepButton

@@ -1,7 +1,7 @@
 import test_tabs { BrowserTab, css, open_blank_tab, open_tab, wait }
 import ../helpers {
-  answer, big_flood, enter_forecast, go_to, headline, low_river, one_short, order_switch, reason,
-  when_back,
+  answer, big_flood, enter_forecast, go_to, headline, low_river, one_short, open_at, order_switch,
+  pump, reason, reopen_after, when_back,
 }
 
 with test_tabs
@@ -263,4 +263,33 @@ test "the pump has no note if the yard should stay dry, or if it isn't going the
   go_to(tab, "Plan")
   expect listed(tab, "left-out").has("Bring in the water pump")
     and tab.count(css(".step-note")) == 0
+}
+
+test "a crew that's on time is counted on until the clock reaches its task's end" {
+  // The field could go under at 7:00 PM, just as the pump is due to be in.
+  first = reopen_after(open_at(15, big_flood), 3h)
+  first.click("Start: {pump}")
+  tab = reopen_after(first, 55m)
+  for _ in 56..=59 {
+    wait(1m)
+    expect headline(tab) == "Leave by 1:35 AM tomorrow" and listed(tab, "agenda").has(grandmother)
+    expect tab.count(css(".overtaken, .recall")) == 0
+
+    // Its next task can't be started until it's back.
+    expect tab.texts(css(".agenda .step:has(.primary) .who")).all(who => who.ends_with("· Sumon"))
+  }
+
+  wait(1m)
+  expect headline(tab) == "Leave now" and reason(tab).ends_with(one_short)
+  expect tab.texts(css(".recall")) == ["Tell them to stop, and to get to safe ground now."]
+  tab.click("Done: {pump}")
+  expect headline(tab) == "Leave by 1:35 AM tomorrow" and tab.count(css(".overtaken")) == 0
+}
+
+test "an order warns a crew even in its task's last minutes" {
+  first = reopen_after(open_at(15, big_flood), 3h)
+  first.click("Start: {pump}")
+  tab = reopen_after(first, 58m)
+  tab.click(order_switch)
+  expect tab.texts(css(".recall")) == ["Tell them to stop, and to get to safe ground now."]
 }

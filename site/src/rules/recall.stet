@@ -75,6 +75,18 @@ pub proof fn warned_or_safe(situation: Situation, helper: Helper, chore: Chore, 
   }
 }
 
+// Until the clock reaches a chore's end, a crew that will finish in time is counted on. It's warned
+// only if the whole family has to leave now.
+pub proof fn on_time_is_counted_on(situation: Situation, errand: Errand) {
+  spec end = errand.since + errand.chore.minutes
+
+  require situation.household.errands(situation.now).has(errand) and situation.now < end
+  require is_no_later(end, situation.cutoffs().deadline(errand.chore.route))
+
+  claim not situation.overtaken().has(errand)
+  claim (warning_for(situation, errand) is none) == (situation.advice() is not :leave_now(_))
+}
+
 // A crew that's given a time is dry until then, and isn't still out when the family leaves.
 pub proof fn safe_until_recalled(situation: Situation, recall: Recall, place: Place) {
   require recalls(situation).has(recall) and recall.errand.chore.route.places.has(place)

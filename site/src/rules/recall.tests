@@ -65,3 +65,35 @@ test "a crew that's called in only because the family is short of help still cou
   situation.household.add_helper("Neighbor")
   expect warnings(situation).is_empty() and situation.advice() == :leave_by(500)
 }
+
+type Step = Int where 0 <= it < 144
+type Helpers = Int where 2 <= it <= 4
+
+test "a family that keeps to its plan isn't warned or hurried in the last minutes of any task" (
+  scenario: Scenario,
+  step: Step,
+  helpers: Helpers,
+) {
+  var household = sample.family(List.filled(helpers, "Helper"), usual => usual.name)
+  var time = step * 5
+  outlook = scenario.forecast(0)
+  advice = Situation(household, outlook, time, false, []).advice()
+  while plan_for(Situation(household, outlook, time, false, [])) is some(plan) {
+    for slot in plan.schedule.slots.filter(it => it.start == time) {
+      household.start(slot.chore.id, household.helpers_at(slot.crew).map(it => it.id), time)
+    }
+
+    errands = household.errands(time)
+    end = errands.map(errand => errand.end).min() else return
+
+    // The time to leave is itself a reason to warn every crew.
+    if advice is :leave_by(departure) and departure <= end { return }
+    for clock in end - 5..end {
+      situation = Situation(household, outlook, clock, false, [])
+      expect situation.advice() == advice and recalls(situation).is_empty()
+    }
+
+    for errand in errands.filter(it => it.end == end) { household.set_done(errand.chore.id, true) }
+    time = end
+  }
+}

@@ -3,13 +3,13 @@ import locale
 import time { Date, TimeOfDay }
 import ./rules/daylight { Daylight, Night, is_dark }
 import ./rules/forecast { Minute, quarter_hour }
-import ./rules/household { time_step }
+import ./rules/household { next_step }
 
 // What the device's clock shows, which says what day it is.
 pub var this_minute = minute_of(Clock.now())
 
-// This is rounded up, so that no plan counts on minutes that have already gone.
-pub live now = next_step(@this_minute)
+// The time that a plan starts from.
+pub live now: Minute = next_step(@this_minute)
 
 // It looks at the clock on every tenth second, so that one look falls on each new minute.
 task keep_time {
@@ -18,8 +18,6 @@ task keep_time {
     @this_minute = minute_of(Clock.now())
   }
 }
-
-fn next_step(minute: Int) -> Minute { minute.ceil_div(time_step) * time_step }
 
 pub fn last_quarter_hour() -> Minute { minute_of(Clock.now()) / quarter_hour * quarter_hour }
 

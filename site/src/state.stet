@@ -57,7 +57,7 @@ pub live now = clock.now
 live nights = clock.nights(@household.daylight, @now, @now + horizon)
 
 pub fn situation_under(outlook: Forecast) -> Situation {
-  Situation(@household, outlook, @now, @is_ordered, @nights)
+  Situation(@household, outlook, clock.this_minute, @is_ordered, @nights)
 }
 
 pub live situation = situation_under(@forecast)
@@ -69,7 +69,7 @@ pub live recalls = recall.recalls(@situation)
 
 // The tasks that are under way and then those that are planned, as the Plan screen lists them.
 pub live steps = if @plan is some(plan) {
-  @household.errands(@now).map(errand => errand.chore)
+  @situation.errands().map(errand => errand.chore)
     + plan.schedule.in_order().map(slot => slot.chore)
 } else {
   []

@@ -3,8 +3,8 @@ import ./chore { Chore }
 import ./curfew { any_hour }
 import ./cutoffs { Cutoffs, is_dry_until, spare_minutes, way_out }
 import ./daylight { Night, is_by_day }
-import ./forecast { Forecast, is_at_least, is_no_later, is_raised }
-import ./household { Errand, Household, differ_only_in_going_along }
+import ./forecast { Forecast, Minute, is_at_least, is_no_later, is_raised }
+import ./household { Errand, Household, differ_only_in_going_along, next_step }
 import ./memory { Memory, Place, ground_of }
 import ./overtaken { Deadlines, deadlines_to_try, has_twins, late_for }
 import ./schedule { Schedule, Slot, available }
@@ -13,17 +13,17 @@ import ./search
 pub data Situation {
   household: Household,
   forecast: Forecast,
-  now: Int,
+  clock: Minute,
   is_ordered: Bool,               // There's an official order to evacuate.
-  is_clock_behind: Bool = false,  // The time isn't known, and `now` is only the earliest it can be.
+  is_clock_behind: Bool = false,  // The time isn't known, and `clock` is the earliest it can be.
   nights: List<Night> = [],       // These run from now until after the forecast ends.
-} where forecast.start <= now
+} where forecast.start <= clock
 
 // A phone that has run flat may wake with its clock set back to before the forecast.
 pub fn Situation.new(
   household: Household,
   forecast: Forecast,
-  clock: Int,
+  clock: Minute,
   is_ordered: Bool,
   nights: [Night],
 ) -> Situation {
@@ -31,13 +31,27 @@ pub fn Situation.new(
   claim result.is_ordered == is_ordered and result.nights == nights
 
   // A family is told that it can wait only if the advice goes by the time that the clock gives.
-  claim if result.advice() is :leave_by(_) | :stay { result.now == clock }
-  claim result.is_clock_behind == (clock < forecast.start)
+  claim if result.advice() is :leave_by(_) | :stay {
+    clock <= result.clock and result.now() == next_step(clock)
+  }
 
-  is_clock_behind = clock < forecast.start
-  now = max(clock, forecast.start)
-  Situation { household, forecast, now, is_ordered, is_clock_behind, nights }
+  claim result.is_clock_behind == (next_step(clock) < forecast.start)
+
+  is_clock_behind = next_step(clock) < forecast.start
+  Situation {
+    household,
+    forecast,
+    clock: max(clock, forecast.start),
+    is_ordered,
+    is_clock_behind,
+    nights,
+  }
 }
+
+// The time that a plan starts from. What has happened already is judged by the clock itself.
+pub fn Situation.now(self) -> Int { next_step(@clock) }
+
+pub fn Situation.errands(self) -> List<Errand> { @household.errands(@clock) }
 
 pub type Reason =
   | ordered
@@ -91,8 +105,8 @@ pub fn Situation.cutoffs(self) -> Cutoffs {
   // The time to leave is the latest that the water allows with the whole walk in daylight. The
   // water's time stands if that has come and it's dark.
   claim if @keeps_to_daylight() and water is some(limit) and result.last_departure() is some(last) {
-    has_light = is_by_day(@nights, @now, 1)
-      or any time in @now + 1..=limit { is_by_day(@nights, time, walk) }
+    has_light = is_by_day(@nights, @now(), 1)
+      or any time in @now() + 1..=limit { is_by_day(@nights, time, walk) }
     is_latest = every time in last + 1..=limit { not is_by_day(@nights, time, walk) }
     if has_light {
       last <= limit and is_by_day(@nights, last, walk) and is_latest
@@ -101,7 +115,7 @@ pub fn Situation.cutoffs(self) -> Cutoffs {
     }
   }
 
-  Cutoffs(@household, @forecast).avoiding(@nights_to_avoid(), @now)
+  Cutoffs(@household, @forecast).avoiding(@nights_to_avoid(), @now())
 }
 
 // The time to leave with the switch off, if the switch makes the advice earlier than that.
@@ -138,16 +152,15 @@ pub fn Situation.people(self) -> List<Chore> {
 pub fn Situation.overtaken(self) -> List<Errand> {
   claim every errand: Errand {
     is_in_time = is_no_later(errand.end, @cutoffs().deadline(errand.chore.route))
-    result.has(errand) == (@household.errands(@now).has(errand) and not is_in_time)
+    result.has(errand) == (@errands().has(errand) and not is_in_time)
   }
 
   times = @cutoffs()
-  @household.errands(@now)
-    .filter(errand => times.deadline(errand.chore.route) is some(due) and due < errand.end)
+  @errands().filter(errand => times.deadline(errand.chore.route) is some(due) and due < errand.end)
 }
 
 // When each helper can take on a new chore, or none for one who can't be counted on.
-pub fn Situation.free_from(self) -> List<Int?> { @household.free_from(@now, @overtaken()) }
+pub fn Situation.free_from(self) -> List<Int?> { @household.free_from(@clock, @overtaken()) }
 
 pub fn Situation.helpers_to_count_on(self) -> Int {
   claim result
@@ -170,10 +183,10 @@ pub fn Situation.advice(self) -> Advice {
   claim if not @is_ordered and not @is_clock_behind {
     if @cutoffs().last_departure() is some(last) {
       if @has_time_until(last) { result == :leave_by(last) } else { result is :leave_now(_) }
-    } else if @now + @household.walk_minutes + 60 < @forecast.end() {
+    } else if @now() + @household.walk_minutes + 60 < @forecast.end() {
       result == :stay
     } else {
-      result == if @now > @forecast.end() { Advice.run_out } else { Advice.running_out }
+      result == if @now() > @forecast.end() { Advice.run_out } else { Advice.running_out }
     }
   }
 
@@ -197,9 +210,9 @@ pub fn Situation.advice(self) -> Advice {
     :leave_now(:wrong_clock)
   } else if departure is some(last) {
     :leave_by(last)
-  } else if @now > @forecast.end() {
+  } else if @now() > @forecast.end() {
     :run_out
-  } else if @now >= @renew_by() {
+  } else if @now() >= @renew_by() {
     :running_out
   } else {
     :stay
@@ -212,7 +225,7 @@ pub fn Situation.trips_by(self, departure: Int) -> Schedule? {
 }
 
 fn Situation.trips_without(self, errands: [Errand], departure: Int) -> Schedule? {
-  search.finish_by(@people(), @household.free_from(@now, errands), any_hour, _ => departure)
+  search.finish_by(@people(), @household.free_from(@clock, errands), any_hour, _ => departure)
 }
 
 // With more than six people, an order that's tried can go worse with more helpers. So the trips
@@ -225,9 +238,9 @@ fn Situation.has_time_until(self, departure: Int) -> Bool {
   }
 
   errands = @overtaken()
-  prove late_for(errands, Deadlines { in_field: @now, elsewhere: @now }) == errands
-  @now < departure
-    and deadlines_to_try(errands, @now)
+  prove late_for(errands, Deadlines { in_field: @clock, elsewhere: @clock }) == errands
+  @now() < departure
+    and deadlines_to_try(errands, @clock)
       .all(due => @trips_without(late_for(errands, due), departure) is not none)
 }
 
@@ -235,18 +248,18 @@ fn Situation.has_time_until(self, departure: Int) -> Bool {
 fn Situation.reason_to_hurry(self, times: Cutoffs) -> Reason {
   claim result is not :ordered | :wrong_clock
   claim if result is :under_water(place) {
-    place != :field and @remembers(place) and is_no_later(times.of_place(place), @now)
+    place != :field and @remembers(place) and is_no_later(times.of_place(place), @now())
   }
 
   claim if result is :no_time(place) {
-    latest = @now + @household.walk_minutes + 60
-    place != :field and times.of_place(place) is some(cut) and @now < cut <= latest
+    latest = @now() + @household.walk_minutes + 60
+    place != :field and times.of_place(place) is some(cut) and @now() < cut <= latest
   }
 
   claim if result is :wet_walk(place) {
-    arrival = @now + @household.walk_minutes
+    arrival = @now() + @household.walk_minutes
     latest = if @is_clock_behind { arrival + 60 } else { arrival - 1 }
-    place != :field and times.of_place(place) is some(cut) and @now < cut <= latest
+    place != :field and times.of_place(place) is some(cut) and @now() < cut <= latest
   }
 
   claim if result is :no_memory(place) | :blind_walk(place) {
@@ -255,22 +268,22 @@ fn Situation.reason_to_hurry(self, times: Cutoffs) -> Reason {
 
   claim if result == :people_first {
     every place in way_out.places {
-      if times.of_place(place) is some(cut) { @now + @household.walk_minutes + 60 < cut }
+      if times.of_place(place) is some(cut) { @now() + @household.walk_minutes + 60 < cut }
     }
   }
 
   if @close_water(times) is some(reason) { return reason }
   if @unknown_place() is some(unknown) { return :no_memory(unknown) }
-  if times.last_departure() is some(last) and last <= @now { :last_light } else { :people_first }
+  if times.last_departure() is some(last) and last <= @now() { :last_light } else { :people_first }
 }
 
 // The reason to leave if water that's known of is within the walk and the hour to spare. There's
 // time for the walk only if the clock and the whole of the way out can be trusted.
 pub fn Situation.close_water(self, times: Cutoffs) -> Reason? {
   (place, cut) = try @first_known_cut(times)
-  arrival = @now + @household.walk_minutes
+  arrival = @now() + @household.walk_minutes
   if cut > arrival + spare_minutes { return none }
-  if cut <= @now { return :under_water(place) }
+  if cut <= @now() { return :under_water(place) }
   if cut < arrival or @is_clock_behind { return :wet_walk(place) }
   if @unknown_place() is some(unknown) { :blind_walk(unknown) } else { :no_time(place) }
 }
@@ -294,7 +307,7 @@ fn Situation.remembers(self, place: Place) -> Bool {
 spec fn has_same_work(a: Situation, b: Situation) -> Bool {
   identical(a.household.helpers, b.household.helpers)
     and identical(a.household.chores, b.household.chores)
-    and a.now == b.now
+    and a.clock == b.clock
 }
 
 // A family that has time for its people would have it too with later deadlines. A field that could
@@ -303,10 +316,8 @@ proof fn later_deadlines_leave_time(hard: Situation, easy: Situation) {
   require has_same_work(hard, easy)
   require is_no_later(hard.cutoffs().last_departure(), easy.cutoffs().last_departure())
   require is_no_later(hard.cutoffs().field, easy.cutoffs().field)
-    or is_no_later(hard.cutoffs().field, hard.now)
-    or every errand in hard.household.errands(hard.now) {
-      not errand.chore.route.places.has(:field)
-    }
+    or is_no_later(hard.cutoffs().field, hard.clock)
+    or every errand in hard.errands() { not errand.chore.route.places.has(:field) }
 
   claim if hard.cutoffs().last_departure() is some(early)
       and easy.cutoffs().last_departure() is some(late) {
@@ -317,7 +328,7 @@ proof fn later_deadlines_leave_time(hard: Situation, easy: Situation) {
       and easy.cutoffs().last_departure() is some(late)
       and hard.has_time_until(early) {
     spec field_due = min(easy.cutoffs().field else late, late)
-    prove every due in deadlines_to_try(easy.overtaken(), easy.now) {
+    prove every due in deadlines_to_try(easy.overtaken(), easy.clock) {
       easy.trips_without(late_for(easy.overtaken(), due), late) is not none
     } by {
       spec both = Deadlines {
@@ -330,11 +341,11 @@ proof fn later_deadlines_leave_time(hard: Situation, easy: Situation) {
         own.has(errand) == (hard.overtaken().has(errand) and both.overtakes(errand))
       }
 
-      spec tried = overtaken.stand_in(hard.overtaken(), hard.now, both)
+      spec tried = overtaken.stand_in(hard.overtaken(), hard.clock, both)
       spec theirs = late_for(hard.overtaken(), tried)
-      prove easy.now <= due.in_field and easy.now <= due.elsewhere
+      prove easy.clock <= due.in_field and easy.clock <= due.elsewhere
       prove every errand: Errand { own.has(errand) == theirs.has(errand) }
-      prove deadlines_to_try(hard.overtaken(), hard.now).has(tried)
+      prove deadlines_to_try(hard.overtaken(), hard.clock).has(tried)
       prove hard.trips_without(theirs, early) is not none
       same_crews_have_time(hard, easy, theirs, own, early, late)
     }
@@ -357,15 +368,15 @@ proof fn same_crews_have_time(
     easy.trips_without(own, late) is not none
   }
 
-  if easy.household.free_from(easy.now, own) returns ours
-      and hard.household.free_from(hard.now, theirs) returns others {
+  if easy.household.free_from(easy.clock, own) returns ours
+      and hard.household.free_from(hard.clock, theirs) returns others {
     prove every i, time in ours { time == others[i] }
   }
 }
 
 // Keeping to daylight never puts two departures out of order.
 proof fn daylight_keeps_the_order(hard: Situation, easy: Situation) {
-  require identical(hard.household, easy.household) and hard.now == easy.now
+  require identical(hard.household, easy.household) and hard.clock == easy.clock
   require hard.is_clock_behind == easy.is_clock_behind and identical(hard.nights, easy.nights)
   require is_no_later(
     Cutoffs(hard.household, hard.forecast).water_departure(),
@@ -381,10 +392,10 @@ proof fn daylight_keeps_the_order(hard: Situation, easy: Situation) {
 pub proof fn higher_never_leaves_later(higher: Situation, lower: Situation) {
   require is_at_least(higher.forecast, lower.forecast)
   require identical(higher.household, lower.household)
-  require higher.now == lower.now and higher.is_ordered == lower.is_ordered
+  require higher.clock == lower.clock and higher.is_ordered == lower.is_ordered
   require higher.is_clock_behind == lower.is_clock_behind and identical(higher.nights, lower.nights)
 
-  claim is_no_later(higher.advice().departure(higher.now), lower.advice().departure(lower.now))
+  claim is_no_later(higher.advice().departure(higher.now()), lower.advice().departure(lower.now()))
 
   cutoffs.higher_cuts_off_no_later(higher.household, higher.forecast, lower.forecast)
   spec field = ground_of(higher.household.memories, :field).lowest
@@ -402,16 +413,14 @@ pub proof fn raised_never_leaves_later(newer: Situation, older: Situation) {
   require is_raised(newer.forecast, older.forecast)
   require is_no_later(newer.forecast.start, older.cutoffs().of_route(way_out))
   require is_no_later(newer.forecast.start, older.cutoffs().field)
-    or is_no_later(newer.cutoffs().field, newer.now)
-    or every errand in newer.household.errands(newer.now) {
-      not errand.chore.route.places.has(:field)
-    }
+    or is_no_later(newer.cutoffs().field, newer.clock)
+    or every errand in newer.errands() { not errand.chore.route.places.has(:field) }
 
   require identical(newer.household, older.household)
-  require newer.now == older.now and newer.is_ordered == older.is_ordered
+  require newer.clock == older.clock and newer.is_ordered == older.is_ordered
   require newer.is_clock_behind == older.is_clock_behind and identical(newer.nights, older.nights)
 
-  claim is_no_later(newer.advice().departure(newer.now), older.advice().departure(older.now))
+  claim is_no_later(newer.advice().departure(newer.now()), older.advice().departure(older.now()))
 
   cutoffs.raised_cuts_off_no_later(newer.household, newer.forecast, older.forecast)
   if is_no_later(newer.forecast.start, older.cutoffs().field) {
@@ -430,7 +439,7 @@ pub proof fn raised_never_leaves_later(newer: Situation, older: Situation) {
 pub proof fn daylight_never_leaves_later(on: Situation) {
   spec off = on.switched_off()
   claim not off.household.daylight.is_kept
-  claim is_no_later(on.advice().departure(on.now), off.advice().departure(off.now))
+  claim is_no_later(on.advice().departure(on.now()), off.advice().departure(off.now()))
   claim if off.advice() is :leave_now(:ordered) | :stay | :running_out | :run_out {
     on.advice() == off.advice()
   }
@@ -454,8 +463,8 @@ pub proof fn walks_by_day_if_it_can(situation: Situation) {
   spec (nights, walk) = (situation.nights, situation.household.walk_minutes)
   claim if situation.advice() is :leave_by(time) and not is_by_day(nights, time, walk) {
     time == Cutoffs(situation.household, situation.forecast).water_departure()
-      and not is_by_day(nights, situation.now, 1)
-      and every start in situation.now..=time { not is_by_day(nights, start, walk) }
+      and not is_by_day(nights, situation.now(), 1)
+      and every start in situation.now()..=time { not is_by_day(nights, start, walk) }
   }
 }
 
@@ -475,7 +484,7 @@ pub proof fn waiting_never_traps(situation: Situation, place: Place) {
 
   // Nothing is known of the water after that, so the forecast has to outlast the walk and the hour.
   claim if situation.advice() == :stay {
-    situation.now + household.walk_minutes + 60 < outlook.end()
+    situation.now() + household.walk_minutes + 60 < outlook.end()
   }
 }
 
@@ -484,7 +493,7 @@ pub proof fn waiting_never_traps(situation: Situation, place: Place) {
 pub proof fn promised_walk_is_dry(situation: Situation, place: Place) {
   require situation.advice() is :leave_now(:no_time(_)) and place != :field
 
-  spec arrival = situation.now + situation.household.walk_minutes
+  spec arrival = situation.now() + situation.household.walk_minutes
   claim is_dry_until(situation.household.memories, situation.forecast, place, arrival)
   claim not situation.is_clock_behind and arrival <= situation.forecast.end()
 }
@@ -494,7 +503,7 @@ pub proof fn promised_walk_is_dry(situation: Situation, place: Place) {
 pub proof fn wet_walk_is_warned_of(situation: Situation, place: Place) {
   require place != :field and situation.remembers(place) and not situation.is_ordered
 
-  spec arrival = situation.now + situation.household.walk_minutes
+  spec arrival = situation.now() + situation.household.walk_minutes
   claim is_dry_until(situation.household.memories, situation.forecast, place, arrival)
     or situation.advice() is :leave_now(:under_water(_) | :wet_walk(_))
 }
@@ -523,16 +532,16 @@ spec fn is_last_chance(situation: Situation, time: Int) -> Bool {
 pub proof fn leaves_no_sooner_than_needed(situation: Situation) {
   spec margin = situation.household.walk_minutes + 60
   claim if situation.advice() is :leave_by(time) {
-    situation.now < time and is_last_chance(situation, time)
+    situation.now() < time and is_last_chance(situation, time)
   }
 
   claim if situation.advice() == :leave_now(:last_light) {
-    is_by_day(situation.nights, situation.now, 1) and is_last_chance(situation, situation.now)
+    is_by_day(situation.nights, situation.now(), 1) and is_last_chance(situation, situation.now())
   }
 
   claim if situation.advice()
       is :leave_now(:under_water(_) | :wet_walk(_) | :blind_walk(_) | :no_time(_) | :no_memory(_)) {
-    is_way_out_threatened(situation, situation.now + margin)
+    is_way_out_threatened(situation, situation.now() + margin)
   }
 
   cutoffs.wet_soon_after_cutoff(situation.household, situation.forecast, :path)
@@ -547,16 +556,17 @@ pub proof fn leaves_together_only_if_it_must(situation: Situation, way: List<Slo
 
   spec free_from = situation.free_from()
   claim situation.cutoffs().last_departure() is some(last)
-    and situation.now < last
+    and situation.now() < last
     and not search.is_way(way, situation.people(), free_from, any_hour, _ => last)
 
   // A way that does without all the overtaken crews would still be one with some of them back.
   if situation.cutoffs().last_departure() is some(last)
       and search.is_way(way, situation.people(), free_from, any_hour, _ => last) {
-    prove every due in deadlines_to_try(situation.overtaken(), situation.now) {
+    prove every due in deadlines_to_try(situation.overtaken(), situation.clock) {
       situation.trips_without(late_for(situation.overtaken(), due), last) is not none
     } by {
-      spec more = situation.household.free_from(situation.now, late_for(situation.overtaken(), due))
+      spec more =
+        situation.household.free_from(situation.clock, late_for(situation.overtaken(), due))
       prove every i, time in free_from { time is none or more[i] == time }
       prove search.is_way(way, situation.people(), more, any_hour, _ => last)
     }
@@ -615,12 +625,12 @@ proof fn going_along_leaves_time(a: Situation, b: Situation, departure: Int) {
     // Each has all of the other's overtaken crews.
     going_along_keeps_the_overtaken(a, b)
     going_along_keeps_the_overtaken(b, a)
-    prove every due in deadlines_to_try(b.overtaken(), b.now) {
+    prove every due in deadlines_to_try(b.overtaken(), b.clock) {
       b.trips_without(late_for(b.overtaken(), due), departure) is not none
     } by {
       spec (ours, theirs) = (late_for(a.overtaken(), due), late_for(b.overtaken(), due))
-      overtaken.twins_are_late_alike(b.overtaken(), a.overtaken(), a.now, due)
-      overtaken.twins_are_late_alike(a.overtaken(), b.overtaken(), a.now, due)
+      overtaken.twins_are_late_alike(b.overtaken(), a.overtaken(), a.clock, due)
+      overtaken.twins_are_late_alike(a.overtaken(), b.overtaken(), a.clock, due)
       twins_leave_time(a, b, ours, theirs, departure)
     }
   }
@@ -641,11 +651,11 @@ proof fn twins_leave_time(
     b.trips_without(theirs, departure) is not none
   }
 
-  if a.household.free_from(a.now, ours) returns free
-      and b.household.free_from(b.now, theirs) returns others {
+  if a.household.free_from(a.clock, ours) returns free
+      and b.household.free_from(b.clock, theirs) returns others {
     prove every i, helper in a.household.helpers { free[i] == others[i] } by {
       if helper.duty is some(duty) {
-        household.going_along_keeps_the_end(a.household, b.household, duty, a.now)
+        household.going_along_keeps_the_end(a.household, b.household, duty, a.clock)
       }
     }
   }
@@ -656,11 +666,11 @@ proof fn going_along_keeps_the_overtaken(a: Situation, b: Situation) {
 
   claim has_twins(a.overtaken(), b.overtaken())
 
-  prove has_twins(a.household.errands(a.now), b.household.errands(b.now))
+  prove has_twins(a.errands(), b.errands())
 
   if a.overtaken() returns ours and b.overtaken() returns theirs {
     prove every errand in ours {
-      every twin in b.household.errands(b.now) {
+      every twin in b.errands() {
         if twin.end == errand.end and twin.chore.route == errand.chore.route { theirs.has(twin) }
       }
     }

@@ -7,7 +7,7 @@ const hour = 60
 // Under the severe forecast, this family's path could be cut after 10 hours.
 fn sample_situation(scenario: Scenario, now: Int = 0) -> Situation {
   household = sample.family(["Amina", "Babul", "Chan"], usual => usual.name)
-  Situation { household, forecast: scenario.forecast(0), now, is_ordered: false }
+  Situation { household, forecast: scenario.forecast(0), clock: now, is_ordered: false }
 }
 
 test "the family stays while its way out is dry, and otherwise gets a time to leave" {
@@ -36,8 +36,8 @@ test "with too few helpers to move a person, everyone leaves together" {
 }
 
 test "a forecast that has run out, or will within the walk and an hour, never says to stay" {
-  expect sample_situation(:ordinary, now: 70 * hour + 19).advice() == :stay
-  expect sample_situation(:ordinary, now: 70 * hour + 20).advice() == :running_out
+  expect sample_situation(:ordinary, now: 70 * hour + 15).advice() == :stay
+  expect sample_situation(:ordinary, now: 70 * hour + 16).advice() == :running_out
   expect sample_situation(:ordinary, now: 72 * hour).advice() == :running_out
   expect sample_situation(:ordinary, now: 72 * hour + 5).advice() == :run_out
   expect sample_situation(:severe, now: 9000 * hour).advice() == :leave_now(:under_water(:path))
@@ -47,7 +47,7 @@ test "with no memory of the floor no time is safe, but a flooded path is worse n
   var situation = sample_situation(:severe)
   for flood in Flood.all { situation.household.remember(flood, :floor, none) }
   expect situation.advice() == :leave_now(:no_memory(:floor))
-  situation.now = 11 * hour
+  situation.clock = 11 * hour
   expect situation.advice() == :leave_now(:under_water(:path))
 }
 

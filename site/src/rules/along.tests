@@ -79,7 +79,7 @@ test "what's listed by a time to leave is still listed if the family is up to an
   :leave_by(time) = situation.advice() else panic("there's no time to leave")
   promised = load_for(situation).along
   for late in 0..=60 by 5 {
-    later = Situation { ..situation, now: time + late }
+    later = Situation { ..situation, clock: time + late }
     if later.advice() is :leave_now(_) { expect promised.all(it => load_for(later).along.has(it)) }
   }
 }

@@ -70,7 +70,7 @@ test "the time to leave is the last minute that puts the walk in daylight" (
 ) {
   var situation = situation_for(setting, [])
   situation.household.walk_minutes = walk
-  (hours, now) = (situation.household.daylight, situation.now)
+  (hours, now) = (situation.household.daylight, situation.clock)
   water = Cutoffs(situation.household, situation.forecast).water_departure() else panic("it floods")
   var latest = water
   while not is_light(hours, latest, walk) { latest -= 1 }
@@ -127,8 +127,8 @@ test "people go by day if they all can, and belongings get what time is left" (
   jobs: Few,
 ) {
   situation = situation_for(setting, jobs)
-  (people, free) = (situation.people(), [situation.now, situation.now])
-  is_time_up = situation.cutoffs().last_departure() is some(last) and last <= situation.now
+  (people, free) = (situation.people(), [situation.clock, situation.clock])
+  is_time_up = situation.cutoffs().last_departure() is some(last) and last <= situation.clock
   plan = plan_for(situation) else {
     expect is_time_up or not can_be_done(people, free, situation, false)
     return
@@ -211,7 +211,7 @@ test "a trip that's longer than the day goes only if it may be dark" {
   situation.household.save_chore(Chore { ..long, kind: :person, route: :house_to_shelter })
   plan = plan_for(situation) else panic("there's no plan")
   expect plan.only_in_dark == [situation.household.chores[0]]
-  expect starts(situation) == [(situation.household.chores[1].id, situation.now)]
+  expect starts(situation) == [(situation.household.chores[1].id, situation.clock)]
 }
 
 test "a clock that's behind doesn't claim to see the last of the light" {

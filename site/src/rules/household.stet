@@ -9,6 +9,9 @@ import ./memory { Mark, Memory, Place }
 // Plans start on a multiple of this many minutes.
 pub const time_step = 5
 
+// The clock is rounded up, so that no plan counts on minutes that have already gone.
+pub fn next_step(clock: Int) -> Int { clock.ceil_div(time_step) * time_step }
+
 pub data Duty is Json { chore_id: Int, since: Minute }
 
 // A helper has room for just one chore that's under way.
@@ -169,50 +172,56 @@ pub fn Household.set_done(edit self, chore_id: Int, is_done: Bool) {
 }
 
 // A chore that's overdue goes on until someone says that it's done.
-fn expected_end(chore: Chore, since: Int, now: Int) -> Int {
-  max(since + chore.minutes, now + time_step)
+fn expected_end(chore: Chore, since: Int, clock: Int) -> Int {
+  due = since + chore.minutes
+  if clock < due { due } else { next_step(clock) + time_step }
 }
 
 // When a duty should end.
-pub fn Household.end_of(self, duty: Duty, now: Int) -> Int {
-  claim result > now
+pub fn Household.end_of(self, duty: Duty, clock: Int) -> Int {
+  claim result > clock
   claim if @chores.first_where(chore => chore.id == duty.chore_id) is some(chore) {
-    result == max(duty.since + chore.minutes, now + 5)
+    due = duty.since + chore.minutes
+    result == if clock < due { due } else { next_step(clock) + 5 }
   }
 
-  chore = @chores.first_where(chore => chore.id == duty.chore_id) else return now + time_step
-  expected_end(chore, duty.since, now)
+  chore =
+    @chores.first_where(chore => chore.id == duty.chore_id) else return next_step(clock) + time_step
+  expected_end(chore, duty.since, clock)
 }
 
 // When each helper can take on a new chore. There's no such time for a crew that's overtaken.
-pub fn Household.free_from(self, now: Int, overtaken: [Errand]) -> List<Int?> {
+pub fn Household.free_from(self, clock: Int, overtaken: [Errand]) -> List<Int?> {
   claim result.size == @helpers.size
   claim every i, helper in @helpers {
     if any errand in overtaken { errand.crew.has(helper) } {
       result[i] is none
     } else {
-      result[i] == if helper.duty is some(duty) { @end_of(duty, now) } else { now }
+      now = next_step(clock)
+      result[i] == if helper.duty is some(duty) { max(@end_of(duty, clock), now) } else { now }
     }
   }
 
+  now = next_step(clock)
   @helpers.map(helper => {
     if overtaken.any(errand => errand.crew.has(helper)) { return none }
-    if helper.duty is some(duty) { @end_of(duty, now) } else { now }
+    if helper.duty is some(duty) { max(@end_of(duty, clock), now) } else { now }
   })
 }
 
 // A chore that's under way, from `since` until it should end.
 pub data Errand { chore: Chore, crew: List<Helper>, since: Int, end: Int }
 
-pub fn Household.errands(self, now: Int) -> List<Errand> {
-  claim every errand in result { errand.end > now }
+pub fn Household.errands(self, clock: Int) -> List<Errand> {
+  claim every errand in result { errand.end > clock }
 
   // Whoever is out on a chore is in its errand, which lasts at least as long as their part in it.
   claim every chore in @chores {
     every helper in @helpers {
       if helper.duty is some(duty) and duty.chore_id == chore.id {
         any errand in result {
-          lasts = errand.end >= duty.since + chore.minutes and errand.end > now
+          due = duty.since + chore.minutes
+          lasts = errand.end >= due and (clock < due or errand.end > next_step(clock))
           errand.chore == chore and errand.crew.has(helper) and lasts
         }
       }
@@ -222,7 +231,7 @@ pub fn Household.errands(self, now: Int) -> List<Errand> {
   @chores.filter_map(chore => {
     crew = @crew_of(chore.id)
     since = try crew.filter_map(helper => helper.duty?.since).max()
-    Errand { chore, crew, since, end: expected_end(chore, since, now) }
+    Errand { chore, crew, since, end: expected_end(chore, since, clock) }
   })
 }
 
@@ -231,10 +240,10 @@ pub fn Household.helpers_at(self, positions: [Int]) -> List<Helper> {
   positions.filter_map(position => @helpers.get(position))
 }
 
-pub proof fn going_along_keeps_the_end(a: Household, b: Household, duty: Duty, now: Int) {
+pub proof fn going_along_keeps_the_end(a: Household, b: Household, duty: Duty, clock: Int) {
   require differ_only_in_going_along(a.chores, b.chores)
 
-  claim a.end_of(duty, now) == b.end_of(duty, now)
+  claim a.end_of(duty, clock) == b.end_of(duty, clock)
 }
 
 pub spec fn people_among(chores: [Chore], helpers: [Helper]) -> [Chore] {

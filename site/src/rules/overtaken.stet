@@ -16,14 +16,16 @@ pub fn late_for(errands: [Errand], due: Deadlines) -> List<Errand> {
 
 // Who is late changes only as a deadline passes an errand's end, so these stand for all the
 // deadlines from now on.
-pub fn deadlines_to_try(errands: [Errand], now: Int) -> List<Deadlines> {
+pub fn deadlines_to_try(errands: [Errand], clock: Int) -> List<Deadlines> {
   claim every due: Deadlines {
     result.has(due)
-      == (is_end(errands, true, now, due.in_field) and is_end(errands, false, now, due.elsewhere))
+      == (is_end(errands, true, clock, due.in_field)
+        and is_end(errands, false, clock, due.elsewhere))
   }
 
-  field_ends = [now] + errands.filter(crosses_field).map(errand => errand.end)
-  other_ends = [now] + errands.filter(errand => not crosses_field(errand)).map(errand => errand.end)
+  field_ends = [clock] + errands.filter(crosses_field).map(errand => errand.end)
+  other_ends =
+    [clock] + errands.filter(errand => not crosses_field(errand)).map(errand => errand.end)
   var all = List<Deadlines>()
   for i, in_field in field_ends {
     invariant every due: Deadlines {
@@ -36,28 +38,28 @@ pub fn deadlines_to_try(errands: [Errand], now: Int) -> List<Deadlines> {
   all
 }
 
-spec fn is_end(errands: [Errand], is_in_field: Bool, now: Int, time: Int) -> Bool {
-  time == now
+spec fn is_end(errands: [Errand], is_in_field: Bool, clock: Int, time: Int) -> Bool {
+  time == clock
     or any errand in errands { crosses_field(errand) == is_in_field and errand.end == time }
 }
 
-spec fn last_end(errands: [Errand], is_in_field: Bool, now: Int, time: Int) -> Int {
-  claim is_end(errands, is_in_field, now, result)
+spec fn last_end(errands: [Errand], is_in_field: Bool, clock: Int, time: Int) -> Int {
+  claim is_end(errands, is_in_field, clock, result)
   claim every errand in errands {
-    if now <= time and crosses_field(errand) == is_in_field {
+    if clock <= time and crosses_field(errand) == is_in_field {
       (errand.end > result) == (errand.end > time)
     }
   }
 
   passed = errands.filter(errand => crosses_field(errand) == is_in_field and errand.end <= time)
-  passed.map(errand => errand.end).max() else now
+  passed.map(errand => errand.end).max() else clock
 }
 
 // The deadlines among those tried that stand for these.
-pub spec fn stand_in(errands: [Errand], now: Int, due: Deadlines) -> Deadlines {
+pub spec fn stand_in(errands: [Errand], clock: Int, due: Deadlines) -> Deadlines {
   Deadlines {
-    in_field: last_end(errands, true, now, due.in_field),
-    elsewhere: last_end(errands, false, now, due.elsewhere),
+    in_field: last_end(errands, true, clock, due.in_field),
+    elsewhere: last_end(errands, false, clock, due.elsewhere),
   }
 }
 
@@ -70,9 +72,9 @@ pub spec fn has_twins(ours: [Errand], theirs: [Errand]) -> Bool {
   }
 }
 
-pub proof fn twins_are_late_alike(ours: [Errand], theirs: [Errand], now: Int, due: Deadlines) {
+pub proof fn twins_are_late_alike(ours: [Errand], theirs: [Errand], clock: Int, due: Deadlines) {
   require has_twins(ours, theirs)
 
   claim has_twins(late_for(ours, due), late_for(theirs, due))
-  claim if deadlines_to_try(ours, now).has(due) { deadlines_to_try(theirs, now).has(due) }
+  claim if deadlines_to_try(ours, clock).has(due) { deadlines_to_try(theirs, clock).has(due) }
 }

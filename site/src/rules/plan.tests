@@ -6,7 +6,7 @@ const hour = 60
 // Under the severe forecast, the field is cut after 90 minutes, and the family leaves after 500.
 fn sample_situation(scenario: Scenario, now: Int = 0) -> Situation {
   household = sample.family(["Amina", "Babul", "Chan"], usual => usual.name)
-  Situation { household, forecast: scenario.forecast(0), now, is_ordered: false }
+  Situation { household, forecast: scenario.forecast(0), clock: now, is_ordered: false }
 }
 
 fn plan_of(situation: Situation) -> Plan { plan_for(situation) else panic("there's no plan") }
@@ -140,7 +140,7 @@ test "of up to six belongings, one is given up only if it can't be fitted in wit
 test "a belonging isn't given up when it would fit in another order" {
   // Two helpers have 240 minutes each, which is just enough if one of them takes the long chore.
   var situation = with_jobs([(:in_house, 12, 1), (:in_house, 12, 1), (:in_house, 24, 1)], 2)
-  situation.now = 260
+  situation.clock = 260
   expect plan_of(situation).left_out.is_empty()
 
   // The example family has time for its straw, which is the last of six chores that it can reach.
@@ -150,7 +150,7 @@ test "a belonging isn't given up when it would fit in another order" {
 test "many belongings are also tried with the longest first" {
   jobs: Jobs = List.filled(6, (:in_house, 4, 1))
   var situation = with_jobs(jobs + [(:in_house, 24, 1)], 2)
-  situation.now = 260
+  situation.clock = 260
   expect plan_of(situation).left_out.is_empty()
 }
 
@@ -228,18 +228,18 @@ fn take_step(edit situation: Situation, edit diary: Diary, step: Step) {
       diary.out.retain(((id, _)) => id != helper.id)
     }
     :add_helper => household.add_helper("Neighbor")
-    :pass(length) => situation.now += length * 5
-    :new_forecast(scenario) => situation.forecast = scenario.forecast(situation.now)
+    :pass(length) => situation.clock += length * 5
+    :new_forecast(scenario) => situation.forecast = scenario.forecast(situation.clock)
   }
 }
 
 // Starts each chore whose turn has come, as the Start buttons do.
 fn follow_plan(edit situation: Situation, edit diary: Diary) {
   plan = plan_for(situation) else return
-  for slot in plan.schedule.slots.filter(slot => slot.start == situation.now) {
+  for slot in plan.schedule.slots.filter(slot => slot.start == situation.clock) {
     crew = situation.household.helpers_at(slot.crew).map(helper => helper.id)
     expect crew.size == slot.chore.hands and not diary.out.any(((id, _)) => crew.has(id))
-    situation.household.start(slot.chore.id, crew, situation.now)
+    situation.household.start(slot.chore.id, crew, situation.clock)
     for id in crew { diary.out.push((id, slot.chore.id)) }
   }
 }
@@ -252,10 +252,10 @@ test "through a day's changes, who is out and what's waiting agree with a diary"
     ids = household.chores.map(chore => chore.id) + household.helpers.map(helper => helper.id)
     expect Set.of(ids).size == ids.size
 
-    out = household.errands(situation.now)
+    out = situation.errands()
       .flat_map(errand => errand.crew.map(helper => (helper.id, errand.chore.id)))
     expect out.sorted() == diary.out.sorted()
-    expect situation.free_from().count(time => time != situation.now) == out.size
+    expect situation.free_from().count(time => time != situation.clock) == out.size
 
     taken = diary.done + diary.out.map(((_, chore_id)) => chore_id)
     expect household.waiting() == household.chores.filter(chore => not taken.has(chore.id))

@@ -27,25 +27,30 @@ pub fn warning_for(situation: Situation, errand: Errand) -> Warning? {
 
   is_urgent = situation.advice() is :leave_now(_)
   deadline = if is_urgent {
-    situation.now
+    situation.now()
   } else {
     try situation.cutoffs().deadline(errand.chore.route)
   }
 
-  if errand.end <= deadline { return none }
+  if not is_urgent and errand.end <= deadline { return none }
   if errand.chore.kind == :person { return :stay_at_shelter }
-  if deadline <= situation.now { :stop_now } else { :stop_by(deadline) }
+  if deadline <= situation.now() { :stop_now } else { :stop_by(deadline) }
 }
 
 pub fn recalls(situation: Situation) -> List<Recall> {
-  claim every errand in situation.household.errands(situation.now) {
+  claim every errand in situation.errands() {
     if warning_for(situation, errand) is some(warning) { result.has(Recall { errand, warning }) }
   }
 
   claim every recall in result { warning_for(situation, recall.errand) == recall.warning }
 
-  errands = situation.household.errands(situation.now)
+  errands = situation.errands()
   errands.filter_map(errand => Recall { errand, warning: try warning_for(situation, errand) })
+}
+
+// A chore that's overdue counts as still going on.
+spec fn still_out_until(situation: Situation, due: Int) -> Int {
+  if situation.clock < due { due } else { situation.now() + 1 }
 }
 
 // Nobody is left out on a chore unwarned, unless it should end before its route could be cut and
@@ -59,14 +64,14 @@ pub proof fn warned_or_safe(situation: Situation, helper: Helper, chore: Chore, 
   }
 
   claim if helper.duty is some(duty) and duty.chore_id == chore.id and not is_warned {
-    end = max(duty.since + chore.minutes, situation.now + 1)
+    end = still_out_until(situation, duty.since + chore.minutes)
     is_dry = is_dry_until(situation.household.memories, situation.forecast, place, end)
-    is_dry and is_no_later(end, situation.advice().departure(situation.now))
+    is_dry and is_no_later(end, situation.advice().departure(situation.now()))
   }
 
   if helper.duty is some(duty) and duty.chore_id == chore.id and not is_warned {
-    spec end = max(duty.since + chore.minutes, situation.now + 1)
-    prove any errand in situation.household.errands(situation.now) {
+    spec end = still_out_until(situation, duty.since + chore.minutes)
+    prove any errand in situation.errands() {
       errand.chore == chore and errand.end >= end and warning_for(situation, errand) is none
     }
 
@@ -80,7 +85,7 @@ pub proof fn warned_or_safe(situation: Situation, helper: Helper, chore: Chore, 
 pub proof fn on_time_is_counted_on(situation: Situation, errand: Errand) {
   spec end = errand.since + errand.chore.minutes
 
-  require situation.household.errands(situation.now).has(errand) and situation.now < end
+  require situation.errands().has(errand) and situation.clock < end
   require is_no_later(end, situation.cutoffs().deadline(errand.chore.route))
 
   claim not situation.overtaken().has(errand)
@@ -94,8 +99,8 @@ pub proof fn safe_until_recalled(situation: Situation, recall: Recall, place: Pl
   claim if recall.warning is :stop_by(time) {
     is_dry = is_dry_until(situation.household.memories, situation.forecast, place, time)
     is_dry
-      and situation.now < time
-      and is_no_later(time, situation.advice().departure(situation.now))
+      and situation.now() < time
+      and is_no_later(time, situation.advice().departure(situation.now()))
   }
 }
 

@@ -16,7 +16,7 @@ fn out_on(
   var household = sample.family(["Amina", "Babul", "Chan"], usual => usual.name)
   if chore != elder { household.set_done(elder, true) }
   household.start(chore, crew, since)
-  Situation { household, forecast: scenario.forecast(0), now, is_ordered: false }
+  Situation { household, forecast: scenario.forecast(0), clock: now, is_ordered: false }
 }
 
 fn warnings(situation: Situation) -> List<Warning> { recalls(situation).map(it => it.warning) }
@@ -38,6 +38,13 @@ test "a chore that's overdue counts as still going on" {
   // The field is cut after 1,800 minutes.
   expect warnings(out_on(cattle, [1], 0, 1795, scenario: :rising)).is_empty()
   expect warnings(out_on(cattle, [1], 0, 1800, scenario: :rising)) == [:stop_now]
+}
+
+test "a chore that ends between two steps is in time until then, and its crew is free at the next" {
+  // The field is cut after 1,800 minutes, and this chore ends after 1,798.
+  expect warnings(out_on(cattle, [1], 1678, 1797, scenario: :rising)).is_empty()
+  expect out_on(cattle, [1], 1678, 1797, scenario: :rising).free_from() == [1800, 1800, 1800]
+  expect warnings(out_on(cattle, [1], 1678, 1798, scenario: :rising)) == [:stop_now]
 }
 
 test "an order warns every crew, however calm the river" {

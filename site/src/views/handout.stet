@@ -51,7 +51,7 @@ pub view Handout(plan: Plan) {
 fn message(plan: Plan) -> Text {
   var lines: List<Text> = [say(:made_at(words.date_and_time(clock.this_minute)))]
   if state.is_example_family or state.source != :real { lines.push(say(:only_example)) }
-  for errand in state.household.errands(state.now) {
+  for errand in state.situation.errands() {
     lines.push(
       "{words.date_and_time(errand.since)}: {errand.chore.name} ({words.names(errand.crew)})"
     )

@@ -27,7 +27,7 @@ table Say                     | text: Literal? {
 Say is translated
 
 pub view PlanScreen() {
-  live errands = state.household.errands(state.situation.now)
+  live errands = state.situation.errands()
 
   if state.plan is some(plan) { <Timeline plan={plan}/> }
   <div class="sides">

@@ -81,7 +81,8 @@ pub view PlannedStep(slot: Slot) {
     }
     <YardNote chore={@chore}/>
     view buttons() {
-      if slot.start == state.now {
+      // In the last minutes of a task, its crew is planned for but isn't back yet.
+      if slot.start == state.now and @crew.all(helper => helper.duty is none) {
         <StepButton
           class="primary"
           label={say(:start_chore(@chore.name))}

@@ -50,12 +50,12 @@ pub view Timeline(plan: Plan) {
 }
 
 fn bars_of(plan: Plan) -> List<Bar> {
-  under_way = state.household.errands(state.now).flat_map(errand => errand.crew.map(helper => {
+  under_way = state.situation.errands().flat_map(errand => errand.crew.map(helper => {
     Bar {
       helper_id: helper.id,
       chore: errand.chore,
       start: state.now,
-      end: errand.end,
+      end: max(errand.end, state.now),
       is_under_way: true,
     }
   }))

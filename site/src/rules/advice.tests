@@ -133,3 +133,37 @@ test "the trip that's named is the first waiting one that needs more helpers tha
   expect with_trips(2, [(125, 2)]).short_handed_trip() is none
   expect with_trips(0, [(10, 1)]).short_handed_trip()?.minutes == 10
 }
+
+type Reading = Int where 1940 <= it <= 2010
+type Elapsed = Int where 0 <= it <= 4 * 24 * 60
+
+// A plain reading of the river, a minute at a time. After the forecast, its last level stands.
+fn is_wet_between(situation: Situation, place: Place, from: Int, to: Int) -> Bool {
+  ground = ground_of(situation.household.memories, place).lowest
+  for minute in from..=max(from, to) {
+    if situation.forecast.level_at(minute) > ground { return true }
+  }
+
+  false
+}
+
+test "a place's flooding time is the next one from now, however the river rises and falls" (
+  readings: [Reading; 4],
+  clock: Elapsed,
+) {
+  var situation = sample_situation(:severe, now: clock)
+  for day, reading in readings { situation.forecast.levels[day] = reading }
+  for place in Place.all {
+    cut = situation.cutoffs().of_place(place)
+    expect (cut is not none) == is_wet_between(situation, place, clock, situation.forecast.end())
+    if cut is some(time) {
+      expect time <= clock or not is_wet_between(situation, place, clock, time - 1)
+      expect is_wet_between(situation, place, clock, time + 15)
+    }
+  }
+
+  // Only the path is low enough for these levels to cut the way out.
+  if situation.advice() is :leave_now(:under_water(_) | :wet_walk(_) | :no_time(_)) {
+    expect is_wet_between(situation, :path, clock, situation.now() + 40 + 60 + 15)
+  }
+}

@@ -120,6 +120,7 @@
   "site/src/views/forecast_screen.Say.at_home: At your home": "আপনার বাড়িতে",
   "site/src/views/forecast_screen.Say.at_latest: Perhaps not until {when}": "দেরি হলে {when}",
   "site/src/views/forecast_screen.Say.could_flood: Could go under from": "ডোবা শুরু হতে পারে",
+  "site/src/views/forecast_screen.Say.drained: It may have been under water. Check that it has drained.": "এটি হয়তো ডুবেছিল। পানি নেমেছে কি না দেখে নিন।",
   "site/src/views/forecast_screen.Say.gauge_name: Jamuna at Bahadurabad, in meters": "যমুনা, বাহাদুরাবাদ (মিটারে)",
   "site/src/views/forecast_screen.Say.may_stay_dry: Or it may stay dry": "না-ও ডুবতে পারে",
   "site/src/views/forecast_screen.Say.maybe_under: May be under water now": "এখন ডুবে থাকতে পারে",

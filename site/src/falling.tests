@@ -62,3 +62,9 @@ test "between two crests, the family is given a time to leave before the second"
   // The field's highest ground, 19.66 m, was under water on Sunday too.
   expect tab.texts(css(".places .at-field small")) == ["Perhaps not until 12:30 AM tomorrow"]
 }
+
+test "a place says to check that it has drained in Bangla too" {
+  tab = reopen_after(open_at(9, falling), 24h)
+  tab.click("বাংলা")
+  expect tab.texts(css(".at-path .drained")) == ["এটি হয়তো ডুবেছিল। পানি নেমেছে কি না দেখে নিন।"]
+}

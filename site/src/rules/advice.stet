@@ -97,7 +97,7 @@ pub fn Situation.switched_off(self) -> Situation {
 }
 
 pub fn Situation.cutoffs(self) -> Cutoffs {
-  spec water = Cutoffs(@household, @forecast).water_departure()
+  spec water = Cutoffs(@household, @forecast, @clock).water_departure()
   spec walk = @household.walk_minutes
   claim (result.last_departure() is none) == (water is none)
   claim if not @keeps_to_daylight() { result.last_departure() == water }
@@ -115,7 +115,11 @@ pub fn Situation.cutoffs(self) -> Cutoffs {
     }
   }
 
-  Cutoffs(@household, @forecast).avoiding(@nights_to_avoid(), @now())
+  Cutoffs(@household, @forecast, @clock).avoiding(@nights_to_avoid(), @now())
+}
+
+pub spec fn Situation.is_dry_until(self, place: Place, time: Int) -> Bool {
+  is_dry_until(@household.memories, @forecast, place, @clock, time)
 }
 
 // The time to leave with the switch off, if the switch makes the advice earlier than that.
@@ -134,6 +138,12 @@ pub fn Situation.is_out_of_daylight(self) -> Bool {
 // A family that's staying needs a new forecast by this time, since the water could come as soon as
 // this one ends.
 pub fn Situation.renew_by(self) -> Int { @forecast.end() - @household.walk_minutes - spare_minutes }
+
+// Whether a place may have been under water earlier in the forecast, and no longer counts as that.
+pub fn Situation.has_drained(self, place: Place) -> Bool {
+  has_left = @forecast.has_left(ground_of(@household.memories, place).lowest, @clock)
+  has_left and not (@cutoffs().of_place(place) is some(cut) and cut <= @now())
+}
 
 // The people who are still waiting to be helped to the shelter.
 pub fn Situation.people(self) -> List<Chore> {
@@ -317,7 +327,6 @@ proof fn later_deadlines_leave_time(hard: Situation, easy: Situation) {
   require is_no_later(hard.cutoffs().last_departure(), easy.cutoffs().last_departure())
   require is_no_later(hard.cutoffs().field, easy.cutoffs().field)
     or is_no_later(hard.cutoffs().field, hard.clock)
-    or every errand in hard.errands() { not errand.chore.route.places.has(:field) }
 
   claim if hard.cutoffs().last_departure() is some(early)
       and easy.cutoffs().last_departure() is some(late) {
@@ -379,8 +388,8 @@ proof fn daylight_keeps_the_order(hard: Situation, easy: Situation) {
   require identical(hard.household, easy.household) and hard.clock == easy.clock
   require hard.is_clock_behind == easy.is_clock_behind and identical(hard.nights, easy.nights)
   require is_no_later(
-    Cutoffs(hard.household, hard.forecast).water_departure(),
-    Cutoffs(easy.household, easy.forecast).water_departure(),
+    Cutoffs(hard.household, hard.forecast, hard.clock).water_departure(),
+    Cutoffs(easy.household, easy.forecast, easy.clock).water_departure(),
   )
 
   claim if hard.cutoffs() returns early and easy.cutoffs() returns late {
@@ -397,38 +406,29 @@ pub proof fn higher_never_leaves_later(higher: Situation, lower: Situation) {
 
   claim is_no_later(higher.advice().departure(higher.now()), lower.advice().departure(lower.now()))
 
-  cutoffs.higher_cuts_off_no_later(higher.household, higher.forecast, lower.forecast)
+  cutoffs.higher_cuts_off_no_later(higher.household, higher.forecast, lower.forecast, higher.clock)
   spec field = ground_of(higher.household.memories, :field).lowest
-  forecast.higher_floods_no_later(higher.forecast, lower.forecast, field)
+  forecast.higher_floods_no_later(higher.forecast, lower.forecast, field, higher.clock)
   if not higher.is_ordered {
     daylight_keeps_the_order(higher, lower)
     later_deadlines_leave_time(higher, lower)
   }
 }
 
-// Nor does a higher one that's measured later. If the older one's water was due before the newer
-// one starts, it may have come and gone, so that's left out. In the field, that matters only if
-// someone is out there, and the newer one doesn't have it under water by now.
+// Nor does a higher one that's measured later, until the older one has run out. After that, its
+// last water counts as staying, though the newer one may have it drain.
 pub proof fn raised_never_leaves_later(newer: Situation, older: Situation) {
-  require is_raised(newer.forecast, older.forecast)
-  require is_no_later(newer.forecast.start, older.cutoffs().of_route(way_out))
-  require is_no_later(newer.forecast.start, older.cutoffs().field)
-    or is_no_later(newer.cutoffs().field, newer.clock)
-    or every errand in newer.errands() { not errand.chore.route.places.has(:field) }
-
+  require is_raised(newer.forecast, older.forecast) and older.clock <= older.forecast.end()
   require identical(newer.household, older.household)
   require newer.clock == older.clock and newer.is_ordered == older.is_ordered
   require newer.is_clock_behind == older.is_clock_behind and identical(newer.nights, older.nights)
 
   claim is_no_later(newer.advice().departure(newer.now()), older.advice().departure(older.now()))
 
-  cutoffs.raised_cuts_off_no_later(newer.household, newer.forecast, older.forecast)
-  if is_no_later(newer.forecast.start, older.cutoffs().field) {
-    spec field = ground_of(newer.household.memories, :field).lowest
-    forecast.raised_floods_no_later(newer.forecast, older.forecast, field)
-  }
-
-  if not newer.is_ordered {
+  cutoffs.raised_cuts_off_no_later(newer.household, newer.forecast, older.forecast, newer.clock)
+  spec field = ground_of(newer.household.memories, :field).lowest
+  forecast.raised_floods_no_later(newer.forecast, older.forecast, field, newer.clock)
+  if not newer.is_ordered and not is_no_later(newer.cutoffs().of_route(way_out), newer.clock) {
     daylight_keeps_the_order(newer, older)
     later_deadlines_leave_time(newer, older)
   }
@@ -450,7 +450,10 @@ pub proof fn daylight_never_leaves_later(on: Situation) {
       and off.cutoffs() returns late
       and early.last_departure() returns _
       and late.last_departure() returns _ {
-    prove identical(Cutoffs(off.household, off.forecast), Cutoffs(on.household, on.forecast))
+    prove identical(
+      Cutoffs(off.household, off.forecast, off.clock),
+      Cutoffs(on.household, on.forecast, on.clock),
+    )
     later_deadlines_leave_time(on, off)
   }
 }
@@ -462,7 +465,7 @@ pub proof fn walks_by_day_if_it_can(situation: Situation) {
 
   spec (nights, walk) = (situation.nights, situation.household.walk_minutes)
   claim if situation.advice() is :leave_by(time) and not is_by_day(nights, time, walk) {
-    time == Cutoffs(situation.household, situation.forecast).water_departure()
+    time == Cutoffs(situation.household, situation.forecast, situation.clock).water_departure()
       and not is_by_day(nights, situation.now(), 1)
       and every start in situation.now()..=time { not is_by_day(nights, start, walk) }
   }
@@ -475,12 +478,10 @@ pub proof fn waiting_never_traps(situation: Situation, place: Place) {
 
   spec (household, outlook) = (situation.household, situation.forecast)
   claim if situation.advice() is :leave_by(time) {
-    is_dry_until(household.memories, outlook, place, time + household.walk_minutes + 60)
+    situation.is_dry_until(place, time + household.walk_minutes + 60)
   }
 
-  claim if situation.advice() == :stay {
-    is_dry_until(household.memories, outlook, place, outlook.end() + 1)
-  }
+  claim if situation.advice() == :stay { situation.is_dry_until(place, outlook.end() + 1) }
 
   // Nothing is known of the water after that, so the forecast has to outlast the walk and the hour.
   claim if situation.advice() == :stay {
@@ -494,7 +495,7 @@ pub proof fn promised_walk_is_dry(situation: Situation, place: Place) {
   require situation.advice() is :leave_now(:no_time(_)) and place != :field
 
   spec arrival = situation.now() + situation.household.walk_minutes
-  claim is_dry_until(situation.household.memories, situation.forecast, place, arrival)
+  claim situation.is_dry_until(place, arrival)
   claim not situation.is_clock_behind and arrival <= situation.forecast.end()
 }
 
@@ -504,15 +505,15 @@ pub proof fn wet_walk_is_warned_of(situation: Situation, place: Place) {
   require place != :field and situation.remembers(place) and not situation.is_ordered
 
   spec arrival = situation.now() + situation.household.walk_minutes
-  claim is_dry_until(situation.household.memories, situation.forecast, place, arrival)
+  claim situation.is_dry_until(place, arrival)
     or situation.advice() is :leave_now(:under_water(_) | :wet_walk(_))
 }
 
-// Whether the path, the yard or the floor could be wet by this time, or in the quarter hour after.
+// Whether the path, the yard or the floor could be wet between now and a quarter hour after this
+// time.
 spec fn is_way_out_threatened(situation: Situation, time: Int) -> Bool {
-  (memories, outlook) = (situation.household.memories, situation.forecast)
   any place: Place {
-    place != :field and not is_dry_until(memories, outlook, place, time + 15 + 1)
+    place != :field and not situation.is_dry_until(place, max(time + 15, situation.clock) + 1)
   }
 }
 
@@ -520,7 +521,8 @@ spec fn is_way_out_threatened(situation: Situation, time: Int) -> Bool {
 // in the dark. With the switch off, that's so only if the water allows none.
 spec fn is_last_chance(situation: Situation, time: Int) -> Bool {
   (household, walk) = (situation.household, situation.household.walk_minutes)
-  water = Cutoffs(household, situation.forecast).water_departure() else return false
+  water =
+    Cutoffs(household, situation.forecast, situation.clock).water_departure() else return false
   is_dark_after = every later in time + 1..=water { not is_by_day(situation.nights, later, walk) }
   is_way_out_threatened(situation, water + walk + 60)
     and (time == water or (time < water and household.daylight.is_kept and is_dark_after))
@@ -544,9 +546,9 @@ pub proof fn leaves_no_sooner_than_needed(situation: Situation) {
     is_way_out_threatened(situation, situation.now() + margin)
   }
 
-  cutoffs.wet_soon_after_cutoff(situation.household, situation.forecast, :path)
-  cutoffs.wet_soon_after_cutoff(situation.household, situation.forecast, :yard)
-  cutoffs.wet_soon_after_cutoff(situation.household, situation.forecast, :floor)
+  cutoffs.wet_soon_after_cutoff(situation.household, situation.forecast, :path, situation.clock)
+  cutoffs.wet_soon_after_cutoff(situation.household, situation.forecast, :yard, situation.clock)
+  cutoffs.wet_soon_after_cutoff(situation.household, situation.forecast, :floor, situation.clock)
 }
 
 // A family is told to leave now for its people's sake only when its helpers have no way to take
@@ -580,15 +582,19 @@ pub proof fn has_the_help_that_it_needs(situation: Situation, trip: Chore) {
   claim if situation.advice() is :leave_by(_) { trip.hands <= situation.helpers_to_count_on() }
 }
 
-// No family is told to stay through a river that has wet its path, yard or floor before.
+// No family is told to stay through a river that's still to come, and has wet its path, yard or
+// floor before.
 pub proof fn never_stays_for_a_known_flood(situation: Situation, memory: Memory, day: Int) {
   require situation.household.memories.has(memory)
   require memory.place != :field and memory.mark != :dry
   require 0 <= day <= forecast.days_ahead and situation.forecast.levels[day] >= memory.flood.peak
+  require situation.forecast.nearest(situation.clock) <= situation.forecast.start + day * 24 * 60
 
   claim situation.advice() is :leave_now(_) | :leave_by(_)
 
-  cutoffs.known_flood_cuts_off(situation.household, situation.forecast, memory, day)
+  cutoffs.known_flood_cuts_off(
+    situation.household, situation.forecast, memory, day, situation.clock,
+  )
 }
 
 spec fn differ_only_in_ticks(a: Situation, b: Situation) -> Bool {

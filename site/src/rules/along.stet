@@ -1,7 +1,7 @@
 // Decides which belongings the family takes along as it leaves, in place of a trip of their own.
 import ./advice { Advice, Situation }
 import ./chore { Chore }
-import ./cutoffs { is_dry_until, spare_minutes }
+import ./cutoffs { spare_minutes }
 import ./memory { Place }
 
 // The waiting chores whose tick counts for now, in the family's order.
@@ -93,10 +93,16 @@ pub proof fn what_goes_along_stays_dry(situation: Situation, chore: Chore, place
   spec (household, outlook) = (situation.household, situation.forecast)
   claim not situation.is_clock_behind
   claim situation.advice().departure(situation.now()) is some(time)
-    and is_dry_until(household.memories, outlook, place, time + household.walk_minutes)
+    and situation.is_dry_until(place, time + household.walk_minutes)
 
   if situation.advice().departure(situation.now()) is some(time) {
-    cutoffs.dry_until_cutoff(household, outlook, place, time + household.walk_minutes)
+    cutoffs.dry_until_cutoff(
+      household,
+      outlook,
+      place,
+      situation.clock,
+      time + household.walk_minutes,
+    )
   }
 }
 
@@ -104,8 +110,7 @@ pub proof fn what_goes_along_stays_dry(situation: Situation, chore: Chore, place
 pub proof fn an_hour_late_loses_nothing(situation: Situation, chore: Chore, place: Place) {
   require load_for(situation).along.has(chore) and chore.route.places.has(place)
 
-  spec (household, outlook) = (situation.household, situation.forecast)
   claim if situation.advice() is :leave_by(time) {
-    is_dry_until(household.memories, outlook, place, time + 60 + household.walk_minutes)
+    situation.is_dry_until(place, time + 60 + situation.household.walk_minutes)
   }
 }

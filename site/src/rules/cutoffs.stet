@@ -14,7 +14,8 @@ pub const spare_minutes = 60
 // Everyone leaves by this route.
 pub const way_out = Route.house_to_shelter
 
-// The earliest time at which each place could go under, or none if it should stay dry.
+// The earliest time at which each place could next go under, or none if it should stay dry. For one
+// that may be under water now, it's when that water came.
 pub data Cutoffs {
   field: Int?,
   path: Int?,
@@ -24,18 +25,18 @@ pub data Cutoffs {
   daylight_departure: Int? = none,  // This takes the place of the water's time to leave.
 }
 
-pub fn Cutoffs.new(household: Household, forecast: Forecast) -> Cutoffs {
+pub fn Cutoffs.new(household: Household, forecast: Forecast, now: Int) -> Cutoffs {
   Cutoffs {
-    field: earliest_flooding(household.memories, forecast, :field),
-    path: earliest_flooding(household.memories, forecast, :path),
-    yard: earliest_flooding(household.memories, forecast, :yard),
-    floor: earliest_flooding(household.memories, forecast, :floor),
+    field: earliest_flooding(household.memories, forecast, :field, now),
+    path: earliest_flooding(household.memories, forecast, :path, now),
+    yard: earliest_flooding(household.memories, forecast, :yard, now),
+    floor: earliest_flooding(household.memories, forecast, :floor, now),
     walk_minutes: household.walk_minutes,
   }
 }
 
-fn earliest_flooding(memories: [Memory], forecast: Forecast, place: Place) -> Int? {
-  forecast.floods_at(ground_of(memories, place).lowest)
+fn earliest_flooding(memories: [Memory], forecast: Forecast, place: Place, now: Int) -> Int? {
+  forecast.floods_at(ground_of(memories, place).lowest, now)
 }
 
 pub fn Cutoffs.of_place(self, place: Place) -> Int? {
@@ -98,84 +99,121 @@ pub fn Cutoffs.of_field_on(self, route: Route) -> Int? {
   if route.places.has(:field) { @field } else { none }
 }
 
-// Whether a place is sure to be dry before `time`, at every height that's possible for it, for
-// as long as the forecast runs.
-pub spec fn is_dry_until(memories: [Memory], forecast: Forecast, place: Place, time: Int) -> Bool {
+// Whether a place is sure to be dry from now until `time`, at every height that's possible for it,
+// for as long as the forecast runs. Once that has ended, it's judged by the last level.
+pub spec fn is_dry_until(
+  memories: [Memory],
+  forecast: Forecast,
+  place: Place,
+  now: Int,
+  time: Int,
+) -> Bool {
   every ground: Int {
-    not is_possible(memories, place, ground) or every minute in forecast.start..=forecast.end() {
-      minute >= time or forecast.level_at(minute) <= ground
-    }
+    not is_possible(memories, place, ground)
+      or every minute in forecast.nearest(now)..=forecast.end() {
+        minute >= time or forecast.level_at(minute) <= ground
+      }
   }
 }
 
 // Deadlines use the earliest flooding time that the memories allow.
-pub proof fn dry_until_cutoff(household: Household, forecast: Forecast, place: Place, time: Int) {
-  require is_no_later(time, Cutoffs(household, forecast).of_place(place))
+pub proof fn dry_until_cutoff(
+  household: Household,
+  forecast: Forecast,
+  place: Place,
+  now: Int,
+  time: Int,
+) {
+  require is_no_later(time, Cutoffs(household, forecast, now).of_place(place))
 
-  claim is_dry_until(household.memories, forecast, place, time)
+  claim is_dry_until(household.memories, forecast, place, now, time)
 
   // Memories that disagree allow nothing together, so then it holds for each one taken alone.
   claim if ground_of(household.memories, place).basis == :disputed {
     every memory in household.memories {
-      memory.place != place or is_dry_until([memory], forecast, place, time)
+      memory.place != place or is_dry_until([memory], forecast, place, now, time)
     }
   }
 }
 
 // A cutoff is no earlier than it has to be, but for its rounding.
-pub proof fn wet_soon_after_cutoff(household: Household, forecast: Forecast, place: Place) {
-  claim if Cutoffs(household, forecast).of_place(place) is some(cut) {
-    not is_dry_until(household.memories, forecast, place, cut + quarter_hour + 1)
+pub proof fn wet_soon_after_cutoff(
+  household: Household,
+  forecast: Forecast,
+  place: Place,
+  now: Int,
+) {
+  claim if Cutoffs(household, forecast, now).of_place(place) is some(cut) {
+    not is_dry_until(
+      household.memories,
+      forecast,
+      place,
+      now,
+      max(cut + quarter_hour, forecast.nearest(now)) + 1,
+    )
   }
 
   // A place that nobody remembers is never trusted at all.
   claim if household.memories.all(memory => memory.place != place) {
-    Cutoffs(household, forecast).of_place(place) == forecast.start
+    Cutoffs(household, forecast, now).of_place(place) == forecast.start
   }
 
-  prove forecast.level_at(forecast.start) >= lowest_level
+  prove every time: Int { forecast.level_at(time) >= lowest_level }
 }
 
-// A flood that has wet a place before is never expected to leave it dry.
+// A flood that has wet a place before is never expected to leave it dry, until it has passed.
 pub proof fn known_flood_cuts_off(
   household: Household,
   forecast: Forecast,
   memory: Memory,
   day: Int,
+  now: Int,
 ) {
   require household.memories.has(memory) and memory.mark != :dry
   require 0 <= day <= days_ahead and forecast.levels[day] >= memory.flood.peak
 
   spec time = forecast.start + day * minutes_a_day
-  claim is_no_later(Cutoffs(household, forecast).of_place(memory.place), time)
+
+  require forecast.nearest(now) <= time
+
+  claim is_no_later(Cutoffs(household, forecast, now).of_place(memory.place), time)
 
   prove forecast.level_at(time) == forecast.levels[day]
 }
 
-pub proof fn higher_cuts_off_no_later(household: Household, higher: Forecast, lower: Forecast) {
+pub proof fn higher_cuts_off_no_later(
+  household: Household,
+  higher: Forecast,
+  lower: Forecast,
+  now: Int,
+) {
   require is_at_least(higher, lower)
 
   claim is_no_later(
-    Cutoffs(household, higher).water_departure(),
-    Cutoffs(household, lower).water_departure(),
+    Cutoffs(household, higher, now).water_departure(),
+    Cutoffs(household, lower, now).water_departure(),
   )
 
-  forecast.higher_floods_no_later(higher, lower, ground_of(household.memories, :path).lowest)
-  forecast.higher_floods_no_later(higher, lower, ground_of(household.memories, :yard).lowest)
-  forecast.higher_floods_no_later(higher, lower, ground_of(household.memories, :floor).lowest)
+  forecast.higher_floods_no_later(higher, lower, ground_of(household.memories, :path).lowest, now)
+  forecast.higher_floods_no_later(higher, lower, ground_of(household.memories, :yard).lowest, now)
+  forecast.higher_floods_no_later(higher, lower, ground_of(household.memories, :floor).lowest, now)
 }
 
-pub proof fn raised_cuts_off_no_later(household: Household, newer: Forecast, older: Forecast) {
-  require is_raised(newer, older)
-  require is_no_later(newer.start, Cutoffs(household, older).of_route(way_out))
+pub proof fn raised_cuts_off_no_later(
+  household: Household,
+  newer: Forecast,
+  older: Forecast,
+  now: Int,
+) {
+  require is_raised(newer, older) and newer.start <= now <= older.end()
 
   claim is_no_later(
-    Cutoffs(household, newer).water_departure(),
-    Cutoffs(household, older).water_departure(),
-  )
+    Cutoffs(household, newer, now).water_departure(),
+    Cutoffs(household, older, now).water_departure(),
+  ) or is_no_later(Cutoffs(household, newer, now).of_route(way_out), now)
 
   // Each place on the way out floods no later.
-  forecast.raised_floods_no_later(newer, older, ground_of(household.memories, :path).lowest)
-  forecast.raised_floods_no_later(newer, older, ground_of(household.memories, :yard).lowest)
-  forecast.raised_floods_no_later(newer, older, ground_of(household.memories, :floor).lowest)
+  forecast.raised_floods_no_later(newer, older, ground_of(household.memories, :path).lowest, now)
+  forecast.raised_floods_no_later(newer, older, ground_of(household.memories, :yard).lowest, now)
+  forecast.raised_floods_no_later(newer, older, ground_of(household.memories, :floor).lowest, now)
 }

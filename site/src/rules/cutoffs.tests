@@ -3,7 +3,7 @@ import ./sample { Scenario }
 const hour = 60
 
 fn sample_cutoffs(scenario: Scenario) -> Cutoffs {
-  Cutoffs(sample.family([], usual => usual.name), scenario.forecast(0))
+  Cutoffs(sample.family([], usual => usual.name), scenario.forecast(0), 0)
 }
 
 test "each place is cut off when the river passes the lowest ground that its memories allow" {

@@ -71,7 +71,8 @@ test "the time to leave is the last minute that puts the walk in daylight" (
   var situation = situation_for(setting, [])
   situation.household.walk_minutes = walk
   (hours, now) = (situation.household.daylight, situation.clock)
-  water = Cutoffs(situation.household, situation.forecast).water_departure() else panic("it floods")
+  water =
+    Cutoffs(situation.household, situation.forecast, now).water_departure() else panic("it floods")
   var latest = water
   while not is_light(hours, latest, walk) { latest -= 1 }
 

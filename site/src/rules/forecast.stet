@@ -23,6 +23,9 @@ pub data Forecast is Json { start: Minute, levels: [Level; 4] }
 
 pub fn Forecast.end(self) -> Int { @start + horizon }
 
+// The time in the forecast that's nearest to this one.
+pub fn Forecast.nearest(self, time: Int) -> Int { time.clamp(@start, @end()) }
+
 // The level some minutes after the start, times the minutes in a day, so that nothing is rounded.
 fn Forecast.scaled_level(self, elapsed: Int) -> Int {
   require 0 <= elapsed <= horizon
@@ -34,47 +37,69 @@ fn Forecast.scaled_level(self, elapsed: Int) -> Int {
 
 // The level to the centimeter, rounded up. Outside the forecast, it's that of the nearer end.
 pub fn Forecast.level_at(self, time: Int) -> Int {
-  @scaled_level(time.clamp(@start, @end()) - @start).ceil_div(minutes_a_day)
+  @scaled_level(@nearest(time) - @start).ceil_div(minutes_a_day)
 }
 
 pub fn Forecast.peak(self) -> Int { @levels.max() else panic("a forecast has levels") }
 
-// The last quarter hour before the river passes `ground`, or the start if it has passed already.
-// It's none if the river stays at or below that for the whole forecast.
-pub fn Forecast.floods_at(self, ground: Int) -> Int? {
-  claim (result is none) == every time in @start..=@end() { @level_at(time) <= ground }
+// When the water that's on `ground` now, or else the next, gets there. That's the last quarter hour
+// before the river passes it, or the start if it had already. It's none if no water is left to
+// come. Whatever is there when the forecast ends counts as staying.
+pub fn Forecast.floods_at(self, ground: Int, now: Int) -> Int? {
+  spec from = @nearest(now)
+  claim (result is none) == every time in from..=@end() { @level_at(time) <= ground }
   claim if result is some(flooding) {
-    is_dry_before = every time in @start..flooding { @level_at(time) <= ground }
-    is_wet_soon = any time in flooding..=flooding + quarter_hour { @level_at(time) > ground }
+    is_dry_before = every time in from..flooding { @level_at(time) <= ground }
+    is_wet_soon = any time in from..=max(from, flooding + quarter_hour) {
+      time <= @end() and @level_at(time) > ground
+    }
+
     @start <= flooding <= @end() and is_dry_before and is_wet_soon
   }
 
-  first_wet = try @first_minute_above(ground)
+  first_wet = try @first_minute_above(ground, @last_dry_minute(ground, now))
 
   // These are the clock's quarter hours, so that every forecast is rounded alike.
   max((first_wet - 1) / quarter_hour * quarter_hour, @start)
 }
 
-fn Forecast.first_minute_above(self, ground: Int) -> Int? {
-  claim if result is some(first) { @start <= first <= @end() and @level_at(first) > ground }
-  claim every time in @start..(result else @end() + 1) { @level_at(time) <= ground }
+// It's the start if the river has been above `ground` all along.
+fn Forecast.last_dry_minute(self, ground: Int, now: Int) -> Int {
+  claim @start <= result <= @nearest(now) and (result == @start or @level_at(result) <= ground)
+  claim every time in result + 1..=@nearest(now) { @level_at(time) > ground }
 
-  for time in @start..=@end() {
+  for time in reverse @start..=@nearest(now) {
+    if @level_at(time) <= ground { return time }
+  }
+
+  @start
+}
+
+fn Forecast.first_minute_above(self, ground: Int, from: Int) -> Int? {
+  claim if result is some(first) { from <= first <= @end() and @level_at(first) > ground }
+  claim every time in from..(result else @end() + 1) { @level_at(time) <= ground }
+
+  for time in from..=@end() {
     if @level_at(time) > ground { return time }
   }
 
   none
 }
 
+// Whether the river was above `ground` earlier in the forecast, and no longer is.
+pub fn Forecast.has_left(self, ground: Int, now: Int) -> Bool {
+  spec was_wet = any time in @start..@nearest(now) { @level_at(time) > ground }
+  claim result == (was_wet and @level_at(now) <= ground)
+
+  first_wet = @first_minute_above(ground, @start) else return false
+  first_wet < now and @level_at(now) <= ground
+}
+
 // Whether the river is above `ground` at this time, or at a later one in the forecast.
 pub fn Forecast.is_above_from(self, time: Int, ground: Int) -> Bool {
   claim result == any minute in @start..=@end() { minute >= time and @level_at(minute) > ground }
 
-  for minute in max(time, @start)..=@end() {
-    if @level_at(minute) > ground { return true }
-  }
-
-  false
+  @first_minute_above(ground, max(time, @start)) is not none
 }
 
 // Whether `higher` covers the same days as `lower`, and is at least as high on each.
@@ -89,16 +114,22 @@ pub spec fn is_no_later(time: Int?, other: Int?) -> Bool {
   time is some(minute) and minute <= limit
 }
 
-pub proof fn higher_floods_no_later(higher: Forecast, lower: Forecast, ground: Int) {
+pub proof fn higher_floods_no_later(higher: Forecast, lower: Forecast, ground: Int, now: Int) {
   require is_at_least(higher, lower)
 
-  claim is_no_later(higher.floods_at(ground), lower.floods_at(ground))
+  claim is_no_later(higher.floods_at(ground, now), lower.floods_at(ground, now))
+
+  // The lower river is off the ground whenever the higher one is.
+  spec (ours, theirs) = (higher.last_dry_minute(ground, now), lower.last_dry_minute(ground, now))
+  prove higher.scaled_level(ours - lower.start) >= lower.scaled_level(ours - lower.start)
+  prove higher.level_at(ours) >= lower.level_at(ours)
+  prove ours <= theirs
 
   // The higher river is above the ground too, at the minute when the lower one first is.
-  if lower.first_minute_above(ground) is some(time) {
+  if lower.first_minute_above(ground, theirs) is some(time) {
     prove higher.scaled_level(time - lower.start) >= lower.scaled_level(time - lower.start)
     prove higher.level_at(time) > ground
-    prove is_no_later(higher.first_minute_above(ground), time)
+    prove is_no_later(higher.first_minute_above(ground, ours), time)
   }
 }
 
@@ -108,15 +139,19 @@ pub spec fn is_raised(newer: Forecast, older: Forecast) -> Bool {
     and every time in newer.start..=older.end() { newer.level_at(time) >= older.level_at(time) }
 }
 
-pub proof fn raised_floods_no_later(newer: Forecast, older: Forecast, ground: Int) {
-  require is_raised(newer, older) and is_no_later(newer.start, older.floods_at(ground))
+// Water that has come by now may have come sooner by the older one, which began sooner.
+pub proof fn raised_floods_no_later(newer: Forecast, older: Forecast, ground: Int, now: Int) {
+  require is_raised(newer, older) and newer.start <= now <= older.end()
 
-  claim is_no_later(newer.floods_at(ground), older.floods_at(ground))
+  spec flooding = newer.floods_at(ground, now)
+  claim is_no_later(flooding, older.floods_at(ground, now)) or is_no_later(flooding, now)
 
-  // The newer river is above the ground too, at the minute when the older one first is.
-  if older.first_minute_above(ground) is some(time) {
-    prove newer.level_at(time) > ground
-    prove is_no_later(newer.first_minute_above(ground), time)
+  // The newer river is above the ground too, at the next minute when the older one is.
+  if older.first_minute_above(ground, older.last_dry_minute(ground, now)) is some(time) {
+    spec next = max(time, now)
+    prove older.level_at(next) > ground
+    prove newer.level_at(next) > ground
+    prove is_no_later(newer.first_minute_above(ground, newer.last_dry_minute(ground, now)), next)
   }
 }
 

@@ -3,7 +3,7 @@ import ./advice { Situation }
 import ./along { load_for }
 import ./chore { Chore }
 import ./curfew { Curfew }
-import ./cutoffs { Cutoffs, is_dry_until }
+import ./cutoffs { Cutoffs }
 import ./daylight { is_by_day, is_dark }
 import ./forecast { is_no_later }
 import ./household { Household }
@@ -219,7 +219,7 @@ pub proof fn chores_end_before_the_water(situation: Situation, slot: Slot, place
   require slot.chore.route.places.has(place)
 
   spec end = slot.start + slot.chore.minutes
-  claim is_dry_until(situation.household.memories, situation.forecast, place, end)
+  claim situation.is_dry_until(place, end)
   claim is_no_later(end, situation.advice().departure(situation.now()))
   claim slot.start >= situation.now()
 
@@ -227,7 +227,7 @@ pub proof fn chores_end_before_the_water(situation: Situation, slot: Slot, place
   spec free_from = situation.free_from()
   prove free_from[slot.crew[0]] is some(free) and situation.now() <= free <= slot.start
   prove is_no_later(end, situation.cutoffs().deadline(slot.chore.route))
-  cutoffs.dry_until_cutoff(situation.household, situation.forecast, place, end)
+  cutoffs.dry_until_cutoff(situation.household, situation.forecast, place, situation.clock, end)
 }
 
 // What's listed as out of the water's reach is dry all along its route for as long as the forecast
@@ -237,7 +237,7 @@ pub proof fn what_can_wait_stays_dry(situation: Situation, chore: Chore, place: 
   require chore.route.places.has(place)
 
   spec outlook = situation.forecast
-  claim is_dry_until(situation.household.memories, outlook, place, outlook.end() + 1)
+  claim situation.is_dry_until(place, outlook.end() + 1)
   claim situation.now() <= outlook.end() and situation.advice() == :stay
 
   prove situation.cutoffs().deadline(chore.route) is none

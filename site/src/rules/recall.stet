@@ -2,7 +2,7 @@
 // decides whose crew has to be warned.
 import ./advice { Situation }
 import ./chore { Chore }
-import ./cutoffs { is_dry_until }
+import ./cutoffs
 import ./forecast { is_no_later }
 import ./household { Errand, Helper }
 import ./memory { Place }
@@ -65,7 +65,7 @@ pub proof fn warned_or_safe(situation: Situation, helper: Helper, chore: Chore, 
 
   claim if helper.duty is some(duty) and duty.chore_id == chore.id and not is_warned {
     end = still_out_until(situation, duty.since + chore.minutes)
-    is_dry = is_dry_until(situation.household.memories, situation.forecast, place, end)
+    is_dry = situation.is_dry_until(place, end)
     is_dry and is_no_later(end, situation.advice().departure(situation.now()))
   }
 
@@ -76,7 +76,7 @@ pub proof fn warned_or_safe(situation: Situation, helper: Helper, chore: Chore, 
     }
 
     prove situation.advice() is not :leave_now(_)
-    cutoffs.dry_until_cutoff(situation.household, situation.forecast, place, end)
+    cutoffs.dry_until_cutoff(situation.household, situation.forecast, place, situation.clock, end)
   }
 }
 
@@ -97,7 +97,7 @@ pub proof fn safe_until_recalled(situation: Situation, recall: Recall, place: Pl
   require recalls(situation).has(recall) and recall.errand.chore.route.places.has(place)
 
   claim if recall.warning is :stop_by(time) {
-    is_dry = is_dry_until(situation.household.memories, situation.forecast, place, time)
+    is_dry = situation.is_dry_until(place, time)
     is_dry
       and situation.now() < time
       and is_no_later(time, situation.advice().departure(situation.now()))

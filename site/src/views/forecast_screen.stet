@@ -18,6 +18,7 @@ table Say               | text: Literal? {
   maybe_under           | `May be under water now`
   could_flood           | `Could go under from`
   at_latest(when: Text) | `Perhaps not until {when}`
+  drained               | `It may have been under water. Check that it has drained.`
   may_stay_dry          | `Or it may stay dry`
 }
 
@@ -42,7 +43,7 @@ pub view ForecastScreen() {
 
 view PlaceOutlook(place: Place) {
   live ground = ground_of(state.household.memories, place)
-  live latest = state.forecast.floods_at(@ground.highest)
+  live latest = state.forecast.floods_at(@ground.highest, state.situation.clock)
 
   <li class="at-{place.name}">
     <h3>{words.place(place)}</h3>
@@ -63,5 +64,6 @@ view PlaceOutlook(place: Place) {
         </small>
       }
     }
+    if state.situation.has_drained(place) { <p class="step-note drained">{say(:drained)}</p> }
   </li>
 }

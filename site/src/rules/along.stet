@@ -47,17 +47,12 @@ pub fn load_for(situation: Situation) -> Load {
 
   ticked =
     situation.household.waiting().filter(chore => chore.goes_with_us and chore.can_go_with_us())
-  prove meant
-    == if has_room_for_belongings(situation.advice()) and not situation.is_clock_behind {
-      ticked
-    } else {
-      []
-    }
-
-  if ticked.is_empty() or situation.is_clock_behind { return Load {} }
+  if ticked.is_empty() { return Load {} }
   advice = situation.advice()
+  has_room = has_room_for_belongings(advice) and not situation.is_clock_behind
+  prove meant == if has_room { ticked } else { [] }
+  if not has_room { return Load {} }
   departure = advice.departure(situation.now()) else return Load {}
-  if not has_room_for_belongings(advice) { return Load {} }
 
   // What goes along gives up its own trip, so a family that can still wait mustn't lose it by being
   // late.
@@ -96,13 +91,8 @@ pub proof fn what_goes_along_stays_dry(situation: Situation, chore: Chore, place
     and situation.is_dry_until(place, time + household.walk_minutes)
 
   if situation.advice().departure(situation.now()) is some(time) {
-    cutoffs.dry_until_cutoff(
-      household,
-      outlook,
-      place,
-      situation.clock,
-      time + household.walk_minutes,
-    )
+    spec arrival = time + household.walk_minutes
+    cutoffs.dry_until_cutoff(household, outlook, place, situation.clock, arrival)
   }
 }
 
@@ -110,7 +100,13 @@ pub proof fn what_goes_along_stays_dry(situation: Situation, chore: Chore, place
 pub proof fn an_hour_late_loses_nothing(situation: Situation, chore: Chore, place: Place) {
   require load_for(situation).along.has(chore) and chore.route.places.has(place)
 
+  spec (household, outlook) = (situation.household, situation.forecast)
   claim if situation.advice() is :leave_by(time) {
-    situation.is_dry_until(place, time + 60 + situation.household.walk_minutes)
+    situation.is_dry_until(place, time + 60 + household.walk_minutes)
+  }
+
+  if situation.advice() is :leave_by(time) {
+    spec arrival = time + 60 + household.walk_minutes
+    cutoffs.dry_until_cutoff(household, outlook, place, situation.clock, arrival)
   }
 }

@@ -114,6 +114,14 @@ pub spec fn is_no_later(time: Int?, other: Int?) -> Bool {
   time is some(minute) and minute <= limit
 }
 
+proof fn higher_is_never_lower(higher: Forecast, lower: Forecast, time: Int) {
+  require is_at_least(higher, lower) and lower.start <= time <= lower.end()
+
+  claim higher.level_at(time) >= lower.level_at(time)
+
+  prove higher.scaled_level(time - lower.start) >= lower.scaled_level(time - lower.start)
+}
+
 pub proof fn higher_floods_no_later(higher: Forecast, lower: Forecast, ground: Int, now: Int) {
   require is_at_least(higher, lower)
 
@@ -121,14 +129,12 @@ pub proof fn higher_floods_no_later(higher: Forecast, lower: Forecast, ground: I
 
   // The lower river is off the ground whenever the higher one is.
   spec (ours, theirs) = (higher.last_dry_minute(ground, now), lower.last_dry_minute(ground, now))
-  prove higher.scaled_level(ours - lower.start) >= lower.scaled_level(ours - lower.start)
-  prove higher.level_at(ours) >= lower.level_at(ours)
+  higher_is_never_lower(higher, lower, ours)
   prove ours <= theirs
 
   // The higher river is above the ground too, at the minute when the lower one first is.
   if lower.first_minute_above(ground, theirs) is some(time) {
-    prove higher.scaled_level(time - lower.start) >= lower.scaled_level(time - lower.start)
-    prove higher.level_at(time) > ground
+    higher_is_never_lower(higher, lower, time)
     prove is_no_later(higher.first_minute_above(ground, ours), time)
   }
 }

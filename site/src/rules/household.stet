@@ -214,14 +214,17 @@ pub data Errand { chore: Chore, crew: List<Helper>, since: Int, end: Int }
 
 pub fn Household.errands(self, clock: Int) -> List<Errand> {
   claim every errand in result { errand.end > clock }
+  claim every errand in result {
+    due = errand.since + errand.chore.minutes
+    if clock < due { errand.end == due } else { errand.end > next_step(clock) }
+  }
 
   // Whoever is out on a chore is in its errand, which lasts at least as long as their part in it.
   claim every chore in @chores {
     every helper in @helpers {
       if helper.duty is some(duty) and duty.chore_id == chore.id {
         any errand in result {
-          due = duty.since + chore.minutes
-          lasts = errand.end >= due and (clock < due or errand.end > next_step(clock))
+          lasts = errand.end >= duty.since + chore.minutes and errand.end > clock
           errand.chore == chore and errand.crew.has(helper) and lasts
         }
       }

@@ -48,11 +48,6 @@ pub fn recalls(situation: Situation) -> List<Recall> {
   errands.filter_map(errand => Recall { errand, warning: try warning_for(situation, errand) })
 }
 
-// A chore that's overdue counts as still going on.
-spec fn still_out_until(situation: Situation, due: Int) -> Int {
-  if situation.clock < due { due } else { situation.now() + 1 }
-}
-
 // Nobody is left out on a chore unwarned, unless it should end before its route could be cut and
 // before the family leaves. So when the advice is to leave now, everyone who is out is warned.
 pub proof fn warned_or_safe(situation: Situation, helper: Helper, chore: Chore, place: Place) {
@@ -64,13 +59,13 @@ pub proof fn warned_or_safe(situation: Situation, helper: Helper, chore: Chore, 
   }
 
   claim if helper.duty is some(duty) and duty.chore_id == chore.id and not is_warned {
-    end = still_out_until(situation, duty.since + chore.minutes)
+    end = max(duty.since + chore.minutes, situation.clock + 1)
     is_dry = situation.is_dry_until(place, end)
     is_dry and is_no_later(end, situation.advice().departure(situation.now()))
   }
 
   if helper.duty is some(duty) and duty.chore_id == chore.id and not is_warned {
-    spec end = still_out_until(situation, duty.since + chore.minutes)
+    spec end = max(duty.since + chore.minutes, situation.clock + 1)
     prove any errand in situation.errands() {
       errand.chore == chore and errand.end >= end and warning_for(situation, errand) is none
     }
@@ -101,6 +96,10 @@ pub proof fn safe_until_recalled(situation: Situation, recall: Recall, place: Pl
     is_dry
       and situation.now() < time
       and is_no_later(time, situation.advice().departure(situation.now()))
+  }
+
+  if recall.warning is :stop_by(time) {
+    cutoffs.dry_until_cutoff(situation.household, situation.forecast, place, situation.clock, time)
   }
 }
 

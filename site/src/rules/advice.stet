@@ -355,7 +355,6 @@ proof fn later_deadlines_leave_time(hard: Situation, easy: Situation) {
       prove easy.clock <= due.in_field and easy.clock <= due.elsewhere
       prove every errand: Errand { own.has(errand) == theirs.has(errand) }
       prove deadlines_to_try(hard.overtaken(), hard.clock).has(tried)
-      prove hard.trips_without(theirs, early) is not none
       same_crews_have_time(hard, easy, theirs, own, early, late)
     }
   }
@@ -429,6 +428,7 @@ pub proof fn raised_never_leaves_later(newer: Situation, older: Situation) {
   spec field = ground_of(newer.household.memories, :field).lowest
   forecast.raised_floods_no_later(newer.forecast, older.forecast, field, newer.clock)
   if not newer.is_ordered and not is_no_later(newer.cutoffs().of_route(way_out), newer.clock) {
+    // The newer one's water is still to come, so from here it's as for a higher forecast.
     daylight_keeps_the_order(newer, older)
     later_deadlines_leave_time(newer, older)
   }
@@ -625,7 +625,6 @@ proof fn going_along_leaves_time(a: Situation, b: Situation, departure: Int) {
   claim if a.has_time_until(departure) { b.has_time_until(departure) }
 
   if a.has_time_until(departure) {
-    prove differ_only_in_ticks(b, a)
     going_along_keeps_the_people(a, b)
 
     // Each has all of the other's overtaken crews.

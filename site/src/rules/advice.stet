@@ -276,7 +276,8 @@ fn Situation.reason_to_hurry(self, times: Cutoffs) -> Reason {
     place != :field and not @remembers(place)
   }
 
-  claim if result == :people_first {
+  claim if result == :last_light { is_no_later(times.last_departure(), @now()) }
+  claim if result is :people_first | :last_light {
     every place in way_out.places {
       if times.of_place(place) is some(cut) { @now() + @household.walk_minutes + 60 < cut }
     }
@@ -513,7 +514,7 @@ pub proof fn wet_walk_is_warned_of(situation: Situation, place: Place) {
 // time.
 spec fn is_way_out_threatened(situation: Situation, time: Int) -> Bool {
   any place: Place {
-    place != :field and not situation.is_dry_until(place, max(time + 15, situation.clock) + 1)
+    place != :field and not situation.is_dry_until(place, time + 15 + 1)
   }
 }
 
@@ -544,6 +545,13 @@ pub proof fn leaves_no_sooner_than_needed(situation: Situation) {
   claim if situation.advice()
       is :leave_now(:under_water(_) | :wet_walk(_) | :blind_walk(_) | :no_time(_) | :no_memory(_)) {
     is_way_out_threatened(situation, situation.now() + margin)
+  }
+
+  // The water allows a later time, so it's the light that has brought the departure forward.
+  prove if situation.advice() == :leave_now(:last_light) {
+    times = situation.cutoffs()
+    is_no_later(times.last_departure(), situation.now())
+      and not is_no_later(times.water_departure(), situation.now())
   }
 
   cutoffs.wet_soon_after_cutoff(situation.household, situation.forecast, :path, situation.clock)

@@ -24,7 +24,11 @@ pub data Forecast is Json { start: Minute, levels: [Level; 4] }
 pub fn Forecast.end(self) -> Int { @start + horizon }
 
 // The time in the forecast that's nearest to this one.
-pub fn Forecast.nearest(self, time: Int) -> Int { time.clamp(@start, @end()) }
+pub fn Forecast.nearest(self, time: Int) -> Int {
+  claim result == if time < @start { Int(@start) } else { min(time, @start + 3 * 24 * 60) }
+
+  time.clamp(@start, @end())
+}
 
 // The level some minutes after the start, times the minutes in a day, so that nothing is rounded.
 fn Forecast.scaled_level(self, elapsed: Int) -> Int {

@@ -10,7 +10,11 @@ import ./memory { Mark, Memory, Place }
 pub const time_step = 5
 
 // The clock is rounded up, so that no plan counts on minutes that have already gone.
-pub fn next_step(clock: Int) -> Int { clock.ceil_div(time_step) * time_step }
+pub fn next_step(clock: Int) -> Int {
+  claim clock <= result < clock + 5 and result % 5 == 0
+
+  clock.ceil_div(time_step) * time_step
+}
 
 pub data Duty is Json { chore_id: Int, since: Minute }
 

@@ -1,5 +1,7 @@
 # Reviews
 
+Each review describes the page at its own commit. Bugs 1 to 5 have since been fixed, and questions 1 and 8 answered. The owner has left the other questions as they are, and README.md gives each as a limit.
+
 ## 2027-01-09, at 067d2ae
 
 Three bugs, none of them fixed here. Unless it says otherwise, a case uses the example family on a Monday, with "Keep to daylight" off and the forecast entered as a real one. That family's walk is 40 minutes, and its path could go under above 19.85 m. "The big flood" is 19.48, 20.20, 20.68 and 20.80, measured at 3:00 PM.

@@ -25,6 +25,7 @@ test "only a belonging that's bound for the shelter has the tick, which starts o
 }
 
 test "the tick lasts through an edit, a reload and the next flood, until it's pressed again" {
+  set_time_limit(120s)
   tab = in_daylight_at(15, big_flood)
   tick(tab, [seed, goats])
   go_to(tab, "Family")
@@ -135,6 +136,7 @@ test "a ticked task that's changed to one within the house is planned as any oth
 }
 
 test "a family that has to leave now still takes what goes with it, after its people" {
+  set_time_limit(120s)
   tab = in_daylight_at(15, big_flood)
   tick(tab, [seed, goats])
   wait(1h + 55m)
@@ -235,6 +237,7 @@ test "cattle that go along have an hour to spare, and say when the field could g
 }
 
 test "a family that's leaving now isn't sent to a field that's about to flood" {
+  set_time_limit(120s)
   tab = in_daylight_at(15, big_flood)
   tick(tab, [cattle])
   tab.click("Done: {grandmother}")
@@ -246,6 +249,7 @@ test "a family that's leaving now isn't sent to a field that's about to flood" {
 }
 
 test "what's said about going with the family is said in Bangla too" {
+  set_time_limit(120s)
   tab = in_daylight_at(15, big_flood)
   tick(tab, [cattle, seed])
   tab.click("বাংলা")

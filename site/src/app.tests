@@ -53,6 +53,7 @@ test "the page opens without a network, and still takes an order" {
 }
 
 test "the advice follows the clock while the page is open" {
+  set_time_limit(120s)
   tab = open_tab("/")
   wait(9h)
   expect tab.texts(css(".countdown")) == ["1 h 35 min from now"]

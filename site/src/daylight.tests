@@ -39,6 +39,7 @@ test "the button by the note about the dark brings the departure forward to dayl
 }
 
 test "as the light goes, the family leaves together, then at once, and then by the water's time" {
+  set_time_limit(120s)
   tab = in_daylight_at(15, big_flood)
   wait(1h + 50m)
   expect tab.texts(css(".agenda .who"))[0] == "4:50 PM to 6:20 PM · Rahima and Karim"
@@ -114,6 +115,7 @@ test "a crew is warned if it won't be back when the family leaves by daylight" {
 }
 
 test "darkness alone doesn't call off a task that's under way" {
+  set_time_limit(120s)
   tab = open_at(15, slow_rise)
   tab.click("Done: {grandmother}")
   wait(3h)

@@ -1,9 +1,9 @@
 // The page with belongings that are ticked "Goes with us". The example family's walk is 40 minutes.
 import test_tabs { BrowserTab, css, wait }
 import ./helpers {
-  agenda, all_listed, answer, bedding, big_flood, cattle, enter_forecast, flip_switch, go_to, goats,
-  grandmother, headline, in_daylight_at, listed, low_river, message, order_switch, papers, pump,
-  reason, reopen_after, seed, straw, take_them, tick,
+  agenda, all_listed, answer, bedding, big_flood, cattle, enter_forecast, flip_switch, forget,
+  open_at, go_to, goats, grandmother, headline, in_daylight_at, listed, low_river, message,
+  order_switch, papers, pump, reason, reopen_after, seed, straw, take_them, tick,
 }
 
 with test_tabs
@@ -234,6 +234,18 @@ test "cattle that go along have an hour to spare, and say when the field could g
     expect headline(later) == "Leave now" and listed(later, "along") == [cattle, seed]
     expect later.texts(css(".along .step-note")) == ["{note} today."]
   }
+}
+
+test "cattle in a field that should stay dry go along with no note" {
+  tab = open_at(15, big_flood)
+  forget(tab, "field")
+  go_to(tab, "Memories")
+  answer(tab, "2019", "field", "dry")
+  tick(tab, [cattle])
+  expect headline(tab) == "Leave by 1:35 AM tomorrow" and listed(tab, "along") == [cattle]
+  expect tab.count(css(".along .step-note")) == 0
+  expect message(tab)
+    .ends_with("\nTake with you: {cattle}\nIf there's an official order, leave at once.")
 }
 
 test "a family that's leaving now isn't sent to a field that's about to flood" {

@@ -1,5 +1,7 @@
-import test_tabs { BrowserTab, css, open_blank_tab, open_tab, wait }
-import ./helpers { big_flood, enter_forecast, go_to, headline }
+import test_tabs { BrowserTab, css, open_blank_tab, open_tab, role, wait }
+import ./helpers {
+  agenda, big_flood, cattle, enter_forecast, enter_levels, go_to, headline, reason,
+}
 
 with test_tabs
 
@@ -29,6 +31,19 @@ test "a task that was started yesterday says so" {
   expect tab.texts(css(".errands .who")) == ["Under way since 11:00 PM · Sumon"]
   wait(4m)
   expect tab.texts(css(".errands .who")) == ["Under way since 11:00 PM yesterday · Sumon"]
+}
+
+test "a forecast may be measured as late as the time that a plan starts from, and no later" {
+  tab = open_after(6h + 1m)
+  enter_forecast(tab, big_flood, measured_at: "2027-03-01T15:06")
+  expect tab.has_text(role(:alert), "That time hasn't come yet.")
+  tab.type("Measured at", "2027-03-01T15:05")
+  enter_levels(tab, big_flood)
+  expect tab.has_text(css("main"), "the forecast that you entered for 3:05 PM today.")
+  expect headline(tab) == "Leave by 1:35 AM tomorrow" and not reason(tab).contains("clock")
+  expect tab.texts(css(".countdown")) == ["10 h 30 min from now"]
+  go_to(tab, "Plan")
+  expect agenda(tab)[0] == "{cattle}: 3:05 PM to 5:05 PM"
 }
 
 // Every word for a day on the two screens that have any, on the printout and in the message.

@@ -1,6 +1,6 @@
 // The page when the river falls, or falls and rises again. The example family's field could go
 // under above 19.60 m, and its path above 19.85 m.
-import test_tabs { BrowserTab, css }
+import test_tabs { BrowserTab, css, wait }
 import ./helpers {
   cattle, dont_wade, go_to, headline, listed, open_at, order_switch, pump, reason, reopen_after,
 }
@@ -37,6 +37,16 @@ test "once the water has gone the family can stay, and is told to check that it 
   friday = reopen_after(tuesday, 72h)
   expect headline(friday) == "This forecast has run out"
   expect outlooks(friday) == List.filled(4, "Needs a new forecast")
+}
+
+test "water has gone from the very minute when the river is off a place" {
+  tab = reopen_after(open_at(9, falling), 2h + 23m)
+  expect headline(tab) == "Leave now" and reason(tab) == path_under
+  wait(1m)
+  expect headline(tab) == "You can stay for now" and listed(tab, "left-out") == [cattle, pump]
+  expect tab.texts(css(".left-out small"))
+    == List.filled(2, "Its route may be under water already. Don't go.")
+  expect to_check(tab) == ["Path"] and outlooks(tab)[0] == "May be under water now"
 }
 
 test "water that's there when the forecast ends still counts afterwards" {

@@ -36,6 +36,14 @@ pub fn answer(tab: BrowserTab, year: Str, place: Str, mark: Str) {
   tab.click(css(".question.at-{place} input[value={mark}]"))
 }
 
+// Answers "Not sure" for a place in each flood that the example family remembers, from any screen,
+// and goes back to the plan.
+pub fn forget(tab: BrowserTab, place: Str) {
+  go_to(tab, "Memories")
+  for year in ["1998", "2017", "2019", "2022"] { answer(tab, year, place, "unsure") }
+  go_to(tab, "Plan")
+}
+
 // Fills in the levels in the dialog for a new forecast, and sends it.
 pub fn enter_levels(tab: BrowserTab, levels: [Str]) {
   for day, label in ["Level then", "After 1 day", "After 2 days", "After 3 days"] {

@@ -2,8 +2,8 @@
 // goats ticked "Goes with us". The example family's walk is 40 minutes.
 import test_tabs { BrowserTab, css, wait }
 import ./helpers {
-  all_listed, answer, big_flood, dont_wade, go_to, low_river, order_switch, goats, grandmother,
-  headline, open_at, reason, reopen_after, seed, take_them, tick,
+  all_listed, answer, big_flood, dont_wade, enter_forecast, forget, go_to, low_river, order_switch,
+  goats, grandmother, headline, open_at, reason, reopen_after, seed, take_them, tick,
 }
 
 with test_tabs
@@ -42,6 +42,45 @@ test "a new forecast can leave no time for the walk from the start" {
   tab = loaded_at_3_pm(["19.84", "20.2", "20.68", "20.8"])
   expect headline(tab) == "Leave now" and all_listed(tab) == [grandmother]
   expect reason(tab) == "{path_too_soon}, from 3:30 PM today. {dont_wade} {only_people}"
+}
+
+test "a place counts as under water from the time that a plan starts from" {
+  // Knee-deep in 2022 puts the yard as low as 19.20 m, which the river passes at 3:20 PM.
+  yard_too_soon = "Your yard could go under before you reach the shelter, from 3:15 PM today."
+  tab = open_at(15, ["19.19", "19.91", "20.4", "20.5"])
+  go_to(tab, "Memories")
+  answer(tab, "2022", "yard", "knee")
+  for minutes in [0, 10] {
+    wait(1m * minutes)
+    expect headline(tab) == "Leave now"
+    expect reason(tab) == "{yard_too_soon} {dont_wade} {only_people}"
+  }
+
+  wait(1m)
+  expect headline(tab) == "Leave now"
+  expect reason(tab) == "Your yard may be under water already. {dont_wade}"
+}
+
+test "with the floor unknown, the family is warned of water only if that's within the hour" {
+  tab = loaded_at_3_pm(["19.8", "20.52", "20.68", "20.8"])
+  forget(tab, "floor")
+  expect headline(tab) == "Leave now" and all_listed(tab) == [grandmother]
+  expect reason(tab)
+    == "Your path could go under from 4:30 PM today. Nothing is remembered of your floor, so it could go under before you reach the shelter. {dont_wade} {only_people}"
+  enter_forecast(tab, ["19.79", "20.51", "20.68", "20.8"])
+  go_to(tab, "Plan")
+  expect headline(tab) == "No safe time can be given yet" and all_listed(tab) == [grandmother]
+  expect reason(tab).starts_with("Your path could go under from 5:00 PM today. Under Memories,")
+  expect not reason(tab).contains(dont_wade)
+}
+
+test "an order warns of water on the walk, but never says that there's time for it" {
+  ordered = "An official evacuation order overrides any plan. Take everyone to the shelter, and leave the rest. Call 999 if you need rescue."
+  tab = open_at(15, ["19.8", "20.52", "20.68", "20.8"])
+  tab.click(order_switch)
+  expect reason(tab) == ordered
+  enter_forecast(tab, ["19.84", "20.2", "20.68", "20.8"])
+  expect reason(tab) == "{ordered} {path_too_soon}, from 3:30 PM today. {dont_wade}"
 }
 
 test "a clock that's behind promises no time for the walk" {

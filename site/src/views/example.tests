@@ -1,7 +1,7 @@
 import test_tabs { BrowserTab, css, open_tab, role, wait }
 import ../helpers {
-  answer, big_flood, dont_wade, enter_forecast, go_to, headline, open_at, order_switch, reason,
-  reopen_after, when_back,
+  answer, big_flood, dont_wade, enter_forecast, go_to, headline, message, open_at, order_switch,
+  reason, reopen_after, when_back,
 }
 import ../rules/sample { Scenario }
 
@@ -46,6 +46,18 @@ test "erasing a family's answers asks first, and doesn't lift an order" {
   tab.click("Erase my answers and show the example")
   tab.click("Erase")
   expect tab.is_visible("Start with your own home") and headline(tab) == "Leave now"
+}
+
+test "a real forecast outlasts the family, but the example family's message is still an example" {
+  tab = open_at(15, big_flood)
+  tab.click("Start with your own home")
+  enter_forecast(tab, ["19.55", "20.27", "20.75", "21.25"])
+  tab.click("Erase my answers and show the example")
+  tab.click("Erase")
+  expect headline(tab) == "Leave by 11:20 PM today"
+  expect tab.is_visible("At the gauge") and tab.count(css(".made-up")) == 0
+  go_to(tab, "Plan")
+  expect message(tab).lines()[1] == "This is only an example. Don't act on it."
 }
 
 test "saved data that can't be read is owned up to" {

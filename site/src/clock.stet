@@ -3,13 +3,14 @@ import locale
 import time { Date, TimeOfDay }
 import ./rules/daylight { Daylight, Night, is_dark }
 import ./rules/forecast { Minute, quarter_hour }
-import ./rules/household { next_step }
+import ./rules/timing { plan_start_at }
 
-// What the device's clock shows, which says what day it is.
+// What the device's clock shows, which says what day it is. The rules take this as `clock`.
 pub var this_minute = minute_of(Clock.now())
 
-// The time that a plan starts from.
-pub live now: Minute = next_step(@this_minute)
+// The time that a plan starts from. Unlike a situation's, it isn't moved up to the forecast's start
+// when the clock is behind that.
+pub live plan_start: Minute = plan_start_at(@this_minute)
 
 // It looks at the clock on every tenth second, so that one look falls on each new minute.
 task keep_time {

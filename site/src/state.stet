@@ -51,10 +51,8 @@ pub live is_example_family = @store.value.is_example_family
 pub live has_changed_example = @household != @first_visit.household
 pub live is_unreadable = @store.is_unreadable or (@store.found is none and @earlier.is_unreadable)
 
-pub live now = clock.now
-
 // A forecast that has begun ends within its horizon from now.
-live nights = clock.nights(@household.daylight, @now, @now + horizon)
+live nights = clock.nights(@household.daylight, clock.plan_start, clock.plan_start + horizon)
 
 pub fn situation_under(outlook: Forecast) -> Situation {
   Situation(@household, outlook, clock.this_minute, @is_ordered, @nights)
@@ -116,7 +114,7 @@ pub fn remember(flood: Flood, place: Place, answer: Mark?) {
 }
 
 pub fn start_chore(id: Int, crew: [Int]) {
-  since = @now
+  since = clock.plan_start
   @store.change(saved => saved.household.start(id, crew, since))
 }
 

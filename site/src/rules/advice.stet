@@ -4,11 +4,12 @@ import ./curfew { any_hour }
 import ./cutoffs { Cutoffs, is_dry_until, spare_minutes, way_out }
 import ./daylight { Night, is_by_day }
 import ./forecast { Forecast, Minute, is_at_least, is_no_later, is_raised }
-import ./household { Errand, Household, differ_only_in_going_along, next_step }
+import ./household { Errand, Household, differ_only_in_going_along }
 import ./memory { Memory, Place, ground_of }
 import ./overtaken { Deadlines, deadlines_to_try, has_twins, late_for }
 import ./schedule { Schedule, Slot, available }
 import ./search
+import ./timing { plan_start_at }
 
 pub data Situation {
   household: Household,
@@ -32,12 +33,12 @@ pub fn Situation.new(
 
   // A family is told that it can wait only if the advice goes by the time that the clock gives.
   claim if result.advice() is :leave_by(_) | :stay {
-    clock <= result.clock and result.now() == next_step(clock)
+    clock <= result.clock and result.plan_start() == plan_start_at(clock)
   }
 
-  claim result.is_clock_behind == (next_step(clock) < forecast.start)
+  claim result.is_clock_behind == (plan_start_at(clock) < forecast.start)
 
-  is_clock_behind = next_step(clock) < forecast.start
+  is_clock_behind = plan_start_at(clock) < forecast.start
   Situation {
     household,
     forecast,
@@ -48,8 +49,7 @@ pub fn Situation.new(
   }
 }
 
-// The time that a plan starts from. What has happened already is judged by the clock itself.
-pub fn Situation.now(self) -> Int { next_step(@clock) }
+pub fn Situation.plan_start(self) -> Int { plan_start_at(@clock) }
 
 pub fn Situation.errands(self) -> List<Errand> { @household.errands(@clock) }
 
@@ -72,9 +72,9 @@ pub type Advice =
   | run_out
 
 // When the advice has the family set out, or none if it doesn't.
-pub fn Advice.departure(self, now: Int) -> Int? {
+pub fn Advice.departure(self, clock: Int) -> Int? {
   match self {
-    :leave_now(_) => now
+    :leave_now(_) => plan_start_at(clock)
     :leave_by(time) => time
     :stay | :running_out | :run_out => none
   }
@@ -105,8 +105,8 @@ pub fn Situation.cutoffs(self) -> Cutoffs {
   // The time to leave is the latest that the water allows with the whole walk in daylight. The
   // water's time stands if that has come and it's dark.
   claim if @keeps_to_daylight() and water is some(limit) and result.last_departure() is some(last) {
-    has_light = is_by_day(@nights, @now(), 1)
-      or any time in @now() + 1..=limit { is_by_day(@nights, time, walk) }
+    has_light = is_by_day(@nights, @plan_start(), 1)
+      or any time in @plan_start() + 1..=limit { is_by_day(@nights, time, walk) }
     is_latest = every time in last + 1..=limit { not is_by_day(@nights, time, walk) }
     if has_light {
       last <= limit and is_by_day(@nights, last, walk) and is_latest
@@ -115,7 +115,7 @@ pub fn Situation.cutoffs(self) -> Cutoffs {
     }
   }
 
-  Cutoffs(@household, @forecast, @clock).avoiding(@nights_to_avoid(), @now())
+  Cutoffs(@household, @forecast, @clock).avoiding(@nights_to_avoid(), @clock)
 }
 
 pub spec fn Situation.is_dry_until(self, place: Place, time: Int) -> Bool {
@@ -142,7 +142,7 @@ pub fn Situation.renew_by(self) -> Int { @forecast.end() - @household.walk_minut
 // Whether a place may have been under water earlier in the forecast, and no longer counts as that.
 pub fn Situation.has_drained(self, place: Place) -> Bool {
   has_left = @forecast.has_left(ground_of(@household.memories, place).lowest, @clock)
-  has_left and not (@cutoffs().of_place(place) is some(cut) and cut <= @now())
+  has_left and not (@cutoffs().of_place(place) is some(cut) and cut <= @plan_start())
 }
 
 // The people who are still waiting to be helped to the shelter.
@@ -193,10 +193,10 @@ pub fn Situation.advice(self) -> Advice {
   claim if not @is_ordered and not @is_clock_behind {
     if @cutoffs().last_departure() is some(last) {
       if @has_time_until(last) { result == :leave_by(last) } else { result is :leave_now(_) }
-    } else if @now() + @household.walk_minutes + 60 < @forecast.end() {
+    } else if @plan_start() + @household.walk_minutes + 60 < @forecast.end() {
       result == :stay
     } else {
-      result == if @now() > @forecast.end() { Advice.run_out } else { Advice.running_out }
+      result == if @plan_start() > @forecast.end() { Advice.run_out } else { Advice.running_out }
     }
   }
 
@@ -220,9 +220,9 @@ pub fn Situation.advice(self) -> Advice {
     :leave_now(:wrong_clock)
   } else if departure is some(last) {
     :leave_by(last)
-  } else if @now() > @forecast.end() {
+  } else if @plan_start() > @forecast.end() {
     :run_out
-  } else if @now() >= @renew_by() {
+  } else if @plan_start() >= @renew_by() {
     :running_out
   } else {
     :stay
@@ -249,7 +249,7 @@ fn Situation.has_time_until(self, departure: Int) -> Bool {
 
   errands = @overtaken()
   prove late_for(errands, Deadlines { in_field: @clock, elsewhere: @clock }) == errands
-  @now() < departure
+  @plan_start() < departure
     and deadlines_to_try(errands, @clock)
       .all(due => @trips_without(late_for(errands, due), departure) is not none)
 }
@@ -258,43 +258,47 @@ fn Situation.has_time_until(self, departure: Int) -> Bool {
 fn Situation.reason_to_hurry(self, times: Cutoffs) -> Reason {
   claim result is not :ordered | :wrong_clock
   claim if result is :under_water(place) {
-    place != :field and @remembers(place) and is_no_later(times.of_place(place), @now())
+    place != :field and @remembers(place) and is_no_later(times.of_place(place), @plan_start())
   }
 
   claim if result is :no_time(place) {
-    latest = @now() + @household.walk_minutes + 60
-    place != :field and times.of_place(place) is some(cut) and @now() < cut <= latest
+    latest = @plan_start() + @household.walk_minutes + 60
+    place != :field and times.of_place(place) is some(cut) and @plan_start() < cut <= latest
   }
 
   claim if result is :wet_walk(place) {
-    arrival = @now() + @household.walk_minutes
+    arrival = @plan_start() + @household.walk_minutes
     latest = if @is_clock_behind { arrival + 60 } else { arrival - 1 }
-    place != :field and times.of_place(place) is some(cut) and @now() < cut <= latest
+    place != :field and times.of_place(place) is some(cut) and @plan_start() < cut <= latest
   }
 
   claim if result is :no_memory(place) | :blind_walk(place) {
     place != :field and not @remembers(place)
   }
 
-  claim if result == :last_light { is_no_later(times.last_departure(), @now()) }
+  claim if result == :last_light { is_no_later(times.last_departure(), @plan_start()) }
   claim if result is :people_first | :last_light {
     every place in way_out.places {
-      if times.of_place(place) is some(cut) { @now() + @household.walk_minutes + 60 < cut }
+      if times.of_place(place) is some(cut) { @plan_start() + @household.walk_minutes + 60 < cut }
     }
   }
 
   if @close_water(times) is some(reason) { return reason }
   if @unknown_place() is some(unknown) { return :no_memory(unknown) }
-  if times.last_departure() is some(last) and last <= @now() { :last_light } else { :people_first }
+  if times.last_departure() is some(last) and last <= @plan_start() {
+    :last_light
+  } else {
+    :people_first
+  }
 }
 
 // The reason to leave if water that's known of is within the walk and the hour to spare. There's
 // time for the walk only if the clock and the whole of the way out can be trusted.
 pub fn Situation.close_water(self, times: Cutoffs) -> Reason? {
   (place, cut) = try @first_known_cut(times)
-  arrival = @now() + @household.walk_minutes
+  arrival = @plan_start() + @household.walk_minutes
   if cut > arrival + spare_minutes { return none }
-  if cut <= @now() { return :under_water(place) }
+  if cut <= @plan_start() { return :under_water(place) }
   if cut < arrival or @is_clock_behind { return :wet_walk(place) }
   if @unknown_place() is some(unknown) { :blind_walk(unknown) } else { :no_time(place) }
 }
@@ -404,7 +408,7 @@ pub proof fn higher_never_leaves_later(higher: Situation, lower: Situation) {
   require higher.clock == lower.clock and higher.is_ordered == lower.is_ordered
   require higher.is_clock_behind == lower.is_clock_behind and identical(higher.nights, lower.nights)
 
-  claim is_no_later(higher.advice().departure(higher.now()), lower.advice().departure(lower.now()))
+  claim is_no_later(higher.advice().departure(higher.clock), lower.advice().departure(lower.clock))
 
   cutoffs.higher_cuts_off_no_later(higher.household, higher.forecast, lower.forecast, higher.clock)
   spec field = ground_of(higher.household.memories, :field).lowest
@@ -423,7 +427,7 @@ pub proof fn raised_never_leaves_later(newer: Situation, older: Situation) {
   require newer.clock == older.clock and newer.is_ordered == older.is_ordered
   require newer.is_clock_behind == older.is_clock_behind and identical(newer.nights, older.nights)
 
-  claim is_no_later(newer.advice().departure(newer.now()), older.advice().departure(older.now()))
+  claim is_no_later(newer.advice().departure(newer.clock), older.advice().departure(older.clock))
 
   cutoffs.raised_cuts_off_no_later(newer.household, newer.forecast, older.forecast, newer.clock)
   spec field = ground_of(newer.household.memories, :field).lowest
@@ -440,7 +444,7 @@ pub proof fn raised_never_leaves_later(newer: Situation, older: Situation) {
 pub proof fn daylight_never_leaves_later(on: Situation) {
   spec off = on.switched_off()
   claim not off.household.daylight.is_kept
-  claim is_no_later(on.advice().departure(on.now()), off.advice().departure(off.now()))
+  claim is_no_later(on.advice().departure(on.clock), off.advice().departure(off.clock))
   claim if off.advice() is :leave_now(:ordered) | :stay | :running_out | :run_out {
     on.advice() == off.advice()
   }
@@ -467,8 +471,8 @@ pub proof fn walks_by_day_if_it_can(situation: Situation) {
   spec (nights, walk) = (situation.nights, situation.household.walk_minutes)
   claim if situation.advice() is :leave_by(time) and not is_by_day(nights, time, walk) {
     time == Cutoffs(situation.household, situation.forecast, situation.clock).water_departure()
-      and not is_by_day(nights, situation.now(), 1)
-      and every start in situation.now()..=time { not is_by_day(nights, start, walk) }
+      and not is_by_day(nights, situation.plan_start(), 1)
+      and every start in situation.plan_start()..=time { not is_by_day(nights, start, walk) }
   }
 }
 
@@ -486,7 +490,7 @@ pub proof fn waiting_never_traps(situation: Situation, place: Place) {
 
   // Nothing is known of the water after that, so the forecast has to outlast the walk and the hour.
   claim if situation.advice() == :stay {
-    situation.now() + household.walk_minutes + 60 < outlook.end()
+    situation.plan_start() + household.walk_minutes + 60 < outlook.end()
   }
 }
 
@@ -495,7 +499,7 @@ pub proof fn waiting_never_traps(situation: Situation, place: Place) {
 pub proof fn promised_walk_is_dry(situation: Situation, place: Place) {
   require situation.advice() is :leave_now(:no_time(_)) and place != :field
 
-  spec arrival = situation.now() + situation.household.walk_minutes
+  spec arrival = situation.plan_start() + situation.household.walk_minutes
   claim situation.is_dry_until(place, arrival)
   claim not situation.is_clock_behind and arrival <= situation.forecast.end()
 }
@@ -505,7 +509,7 @@ pub proof fn promised_walk_is_dry(situation: Situation, place: Place) {
 pub proof fn wet_walk_is_warned_of(situation: Situation, place: Place) {
   require place != :field and situation.remembers(place) and not situation.is_ordered
 
-  spec arrival = situation.now() + situation.household.walk_minutes
+  spec arrival = situation.plan_start() + situation.household.walk_minutes
   claim situation.is_dry_until(place, arrival)
     or situation.advice() is :leave_now(:under_water(_) | :wet_walk(_))
 }
@@ -535,23 +539,24 @@ spec fn is_last_chance(situation: Situation, time: Int) -> Bool {
 pub proof fn leaves_no_sooner_than_needed(situation: Situation) {
   spec margin = situation.household.walk_minutes + 60
   claim if situation.advice() is :leave_by(time) {
-    situation.now() < time and is_last_chance(situation, time)
+    situation.plan_start() < time and is_last_chance(situation, time)
   }
 
   claim if situation.advice() == :leave_now(:last_light) {
-    is_by_day(situation.nights, situation.now(), 1) and is_last_chance(situation, situation.now())
+    is_by_day(situation.nights, situation.plan_start(), 1)
+      and is_last_chance(situation, situation.plan_start())
   }
 
   claim if situation.advice()
       is :leave_now(:under_water(_) | :wet_walk(_) | :blind_walk(_) | :no_time(_) | :no_memory(_)) {
-    is_way_out_threatened(situation, situation.now() + margin)
+    is_way_out_threatened(situation, situation.plan_start() + margin)
   }
 
   // The water allows a later time, so it's the light that has brought the departure forward.
   prove if situation.advice() == :leave_now(:last_light) {
     times = situation.cutoffs()
-    is_no_later(times.last_departure(), situation.now())
-      and not is_no_later(times.water_departure(), situation.now())
+    is_no_later(times.last_departure(), situation.plan_start())
+      and not is_no_later(times.water_departure(), situation.plan_start())
   }
 
   cutoffs.wet_soon_after_cutoff(situation.household, situation.forecast, :path, situation.clock)
@@ -566,7 +571,7 @@ pub proof fn leaves_together_only_if_it_must(situation: Situation, way: List<Slo
 
   spec free_from = situation.free_from()
   claim situation.cutoffs().last_departure() is some(last)
-    and situation.now() < last
+    and situation.plan_start() < last
     and not search.is_way(way, situation.people(), free_from, any_hour, _ => last)
 
   // A way that does without all the overtaken crews would still be one with some of them back.

@@ -5,9 +5,9 @@ import ./sample { Scenario, UsualChore }
 const hour = 60
 
 // Under the severe forecast, this family's path could be cut after 10 hours.
-fn sample_situation(scenario: Scenario, now: Int = 0) -> Situation {
+fn sample_situation(scenario: Scenario, clock: Int = 0) -> Situation {
   household = sample.family(["Amina", "Babul", "Chan"], usual => usual.name)
-  Situation { household, forecast: scenario.forecast(0), clock: now, is_ordered: false }
+  Situation { household, forecast: scenario.forecast(0), clock, is_ordered: false }
 }
 
 test "the family stays while its way out is dry, and otherwise gets a time to leave" {
@@ -23,10 +23,10 @@ test "an order means leaving now, whatever the forecast" {
 
 test "the advice grows more urgent as time runs out" {
   // The elder's trip takes 90 minutes.
-  expect sample_situation(:severe, now: 6 * hour + 50).advice() == :leave_by(8 * hour + 20)
-  expect sample_situation(:severe, now: 6 * hour + 55).advice() == :leave_now(:people_first)
-  expect sample_situation(:severe, now: 8 * hour + 20).advice() == :leave_now(:no_time(:path))
-  expect sample_situation(:severe, now: 10 * hour).advice() == :leave_now(:under_water(:path))
+  expect sample_situation(:severe, clock: 6 * hour + 50).advice() == :leave_by(8 * hour + 20)
+  expect sample_situation(:severe, clock: 6 * hour + 55).advice() == :leave_now(:people_first)
+  expect sample_situation(:severe, clock: 8 * hour + 20).advice() == :leave_now(:no_time(:path))
+  expect sample_situation(:severe, clock: 10 * hour).advice() == :leave_now(:under_water(:path))
 }
 
 test "with too few helpers to move a person, everyone leaves together" {
@@ -36,11 +36,11 @@ test "with too few helpers to move a person, everyone leaves together" {
 }
 
 test "a forecast that has run out, or will within the walk and an hour, never says to stay" {
-  expect sample_situation(:ordinary, now: 70 * hour + 15).advice() == :stay
-  expect sample_situation(:ordinary, now: 70 * hour + 16).advice() == :running_out
-  expect sample_situation(:ordinary, now: 72 * hour).advice() == :running_out
-  expect sample_situation(:ordinary, now: 72 * hour + 5).advice() == :run_out
-  expect sample_situation(:severe, now: 9000 * hour).advice() == :leave_now(:under_water(:path))
+  expect sample_situation(:ordinary, clock: 70 * hour + 15).advice() == :stay
+  expect sample_situation(:ordinary, clock: 70 * hour + 16).advice() == :running_out
+  expect sample_situation(:ordinary, clock: 72 * hour).advice() == :running_out
+  expect sample_situation(:ordinary, clock: 72 * hour + 5).advice() == :run_out
+  expect sample_situation(:severe, clock: 9000 * hour).advice() == :leave_now(:under_water(:path))
 }
 
 test "with no memory of the floor no time is safe, but a flooded path is worse news" {
@@ -63,7 +63,7 @@ test "when memories of the path contradict each other, the most cautious one set
 
 // A family with two hours until its time to leave, and these trips to make.
 fn with_trips(helpers: Int, trips: [(Minutes, Hands)]) -> Situation {
-  var situation = sample_situation(:severe, now: 6 * hour + 20)
+  var situation = sample_situation(:severe, clock: 6 * hour + 20)
   situation.household.helpers.truncate(helpers)
   situation.household.chores = []
   for (minutes, hands) in trips {
@@ -151,7 +151,7 @@ test "a place's flooding time is the next one from now, however the river rises 
   readings: [Reading; 4],
   clock: Elapsed,
 ) {
-  var situation = sample_situation(:severe, now: clock)
+  var situation = sample_situation(:severe, clock: clock)
   for day, reading in readings { situation.forecast.levels[day] = reading }
   for place in Place.all {
     cut = situation.cutoffs().of_place(place)
@@ -164,6 +164,6 @@ test "a place's flooding time is the next one from now, however the river rises 
 
   // Only the path is low enough for these levels to cut the way out.
   if situation.advice() is :leave_now(:under_water(_) | :wet_walk(_) | :no_time(_)) {
-    expect is_wet_between(situation, :path, clock, situation.now() + 40 + 60 + 15)
+    expect is_wet_between(situation, :path, clock, situation.plan_start() + 40 + 60 + 15)
   }
 }

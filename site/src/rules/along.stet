@@ -27,7 +27,7 @@ spec fn is_meant_to_go(situation: Situation, chore: Chore) -> Bool {
 // Whether it crosses a field that could go under before the family reaches the shelter or, with a
 // time to leave, in the hour after.
 spec fn is_cut_off(situation: Situation, chore: Chore) -> Bool {
-  departure = situation.advice().departure(situation.now()) else return false
+  departure = situation.advice().departure(situation.clock) else return false
   cut = situation.cutoffs().field else return false
   spare = if situation.advice() is :leave_by(_) { 60 } else { 0 }
   is_too_soon = cut < departure + situation.household.walk_minutes + spare
@@ -52,7 +52,7 @@ pub fn load_for(situation: Situation) -> Load {
   has_room = has_room_for_belongings(advice) and not situation.is_clock_behind
   prove meant == if has_room { ticked } else { [] }
   if not has_room { return Load {} }
-  departure = advice.departure(situation.now()) else return Load {}
+  departure = advice.departure(situation.clock) else return Load {}
 
   // What goes along gives up its own trip, so a family that can still wait mustn't lose it by being
   // late.
@@ -87,10 +87,10 @@ pub proof fn what_goes_along_stays_dry(situation: Situation, chore: Chore, place
 
   spec (household, outlook) = (situation.household, situation.forecast)
   claim not situation.is_clock_behind
-  claim situation.advice().departure(situation.now()) is some(time)
+  claim situation.advice().departure(situation.clock) is some(time)
     and situation.is_dry_until(place, time + household.walk_minutes)
 
-  if situation.advice().departure(situation.now()) is some(time) {
+  if situation.advice().departure(situation.clock) is some(time) {
     spec arrival = time + household.walk_minutes
     cutoffs.dry_until_cutoff(household, outlook, place, situation.clock, arrival)
   }

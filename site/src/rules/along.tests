@@ -16,19 +16,19 @@ type Setting { scenario: Scenario, step: Step, keeps_to_daylight: Bool, trips: [
 fn situation_for(setting: Setting) -> Situation {
   var household = sample.family(["Amina", "Babul", "Chan", "Dipa"], usual => usual.name)
   household.daylight.is_kept = setting.keeps_to_daylight
-  now = 15 * 60 + setting.step * 5
+  clock = 15 * 60 + setting.step * 5
   for i, chore in household.chores.filter(it => it.can_go_with_us()) {
     household.set_goes_with_us(chore.id, setting.trips[i].is_ticked)
     free = household.helpers.filter(helper => helper.duty is none).map(helper => helper.id)
     match setting.trips[i].progress {
       :waiting => {}
-      :under_way => household.start(chore.id, free[..chore.hands], now - 15)
+      :under_way => household.start(chore.id, free[..chore.hands], clock - 15)
       :done => household.set_done(chore.id, true)
     }
   }
 
   nights = List.filled_by(5, i => Night { dusk: i * day + 19 * 60, dawn: (i + 1) * day + 5 * 60 })
-  Situation(household, setting.scenario.forecast(15 * 60), now, false, nights)
+  Situation(household, setting.scenario.forecast(15 * 60), clock, false, nights)
 }
 
 fn names(chores: [Chore]) -> List<Text> { chores.map(chore => chore.name) }

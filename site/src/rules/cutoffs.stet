@@ -7,6 +7,7 @@ import ./forecast {
 }
 import ./household { Household }
 import ./memory { Memory, Place, ground_of, is_possible }
+import ./timing { plan_start_at }
 
 // The family should reach the shelter this many minutes before their way there could be cut.
 pub const spare_minutes = 60
@@ -25,18 +26,18 @@ pub data Cutoffs {
   daylight_departure: Int? = none,  // This takes the place of the water's time to leave.
 }
 
-pub fn Cutoffs.new(household: Household, forecast: Forecast, now: Int) -> Cutoffs {
+pub fn Cutoffs.new(household: Household, forecast: Forecast, clock: Int) -> Cutoffs {
   Cutoffs {
-    field: earliest_flooding(household.memories, forecast, :field, now),
-    path: earliest_flooding(household.memories, forecast, :path, now),
-    yard: earliest_flooding(household.memories, forecast, :yard, now),
-    floor: earliest_flooding(household.memories, forecast, :floor, now),
+    field: earliest_flooding(household.memories, forecast, :field, clock),
+    path: earliest_flooding(household.memories, forecast, :path, clock),
+    yard: earliest_flooding(household.memories, forecast, :yard, clock),
+    floor: earliest_flooding(household.memories, forecast, :floor, clock),
     walk_minutes: household.walk_minutes,
   }
 }
 
-fn earliest_flooding(memories: [Memory], forecast: Forecast, place: Place, now: Int) -> Int? {
-  forecast.floods_at(ground_of(memories, place).lowest, now)
+fn earliest_flooding(memories: [Memory], forecast: Forecast, place: Place, clock: Int) -> Int? {
+  forecast.floods_at(ground_of(memories, place).lowest, clock)
 }
 
 pub fn Cutoffs.of_place(self, place: Place) -> Int? {
@@ -72,9 +73,10 @@ pub fn Cutoffs.last_departure(self) -> Int? { @daylight_departure else try @wate
 
 // Brings the departure forward until the whole walk is in daylight. If that time has come and it's
 // dark, there's no light left to hurry for.
-pub fn Cutoffs.avoiding(self, nights: [Night], now: Int) -> Cutoffs {
+pub fn Cutoffs.avoiding(self, nights: [Night], clock: Int) -> Cutoffs {
+  plan_start = plan_start_at(clock)
   in_light = latest_start(nights, @water_departure() else return self, @walk_minutes)
-  if in_light <= now and is_dark(nights, now, 1) { return self }
+  if in_light <= plan_start and is_dark(nights, plan_start, 1) { return self }
   Cutoffs { ..self, daylight_departure: in_light }
 }
 
@@ -105,12 +107,12 @@ pub spec fn is_dry_until(
   memories: [Memory],
   forecast: Forecast,
   place: Place,
-  now: Int,
+  clock: Int,
   time: Int,
 ) -> Bool {
   every ground: Int {
     not is_possible(memories, place, ground)
-      or every minute in forecast.nearest(now)..=forecast.end() {
+      or every minute in forecast.nearest(clock)..=forecast.end() {
         minute >= time or forecast.level_at(minute) <= ground
       }
   }
@@ -121,17 +123,17 @@ pub proof fn dry_until_cutoff(
   household: Household,
   forecast: Forecast,
   place: Place,
-  now: Int,
+  clock: Int,
   time: Int,
 ) {
-  require is_no_later(time, Cutoffs(household, forecast, now).of_place(place))
+  require is_no_later(time, Cutoffs(household, forecast, clock).of_place(place))
 
-  claim is_dry_until(household.memories, forecast, place, now, time)
+  claim is_dry_until(household.memories, forecast, place, clock, time)
 
   // Memories that disagree allow nothing together, so then it holds for each one taken alone.
   claim if ground_of(household.memories, place).basis == :disputed {
     every memory in household.memories {
-      memory.place != place or is_dry_until([memory], forecast, place, now, time)
+      memory.place != place or is_dry_until([memory], forecast, place, clock, time)
     }
   }
 }
@@ -141,21 +143,21 @@ pub proof fn wet_soon_after_cutoff(
   household: Household,
   forecast: Forecast,
   place: Place,
-  now: Int,
+  clock: Int,
 ) {
-  claim if Cutoffs(household, forecast, now).of_place(place) is some(cut) {
+  claim if Cutoffs(household, forecast, clock).of_place(place) is some(cut) {
     not is_dry_until(
       household.memories,
       forecast,
       place,
-      now,
-      max(cut + quarter_hour, forecast.nearest(now)) + 1,
+      clock,
+      max(cut + quarter_hour, forecast.nearest(clock)) + 1,
     )
   }
 
   // A place that nobody remembers is never trusted at all.
   claim if household.memories.all(memory => memory.place != place) {
-    Cutoffs(household, forecast, now).of_place(place) == forecast.start
+    Cutoffs(household, forecast, clock).of_place(place) == forecast.start
   }
 
   prove every time: Int { forecast.level_at(time) >= lowest_level }
@@ -167,16 +169,16 @@ pub proof fn known_flood_cuts_off(
   forecast: Forecast,
   memory: Memory,
   day: Int,
-  now: Int,
+  clock: Int,
 ) {
   require household.memories.has(memory) and memory.mark != :dry
   require 0 <= day <= days_ahead and forecast.levels[day] >= memory.flood.peak
 
   spec time = forecast.start + day * minutes_a_day
 
-  require forecast.nearest(now) <= time
+  require forecast.nearest(clock) <= time
 
-  claim is_no_later(Cutoffs(household, forecast, now).of_place(memory.place), time)
+  claim is_no_later(Cutoffs(household, forecast, clock).of_place(memory.place), time)
 
   prove forecast.level_at(time) == forecast.levels[day]
 }
@@ -185,35 +187,40 @@ pub proof fn higher_cuts_off_no_later(
   household: Household,
   higher: Forecast,
   lower: Forecast,
-  now: Int,
+  clock: Int,
 ) {
   require is_at_least(higher, lower)
 
   claim is_no_later(
-    Cutoffs(household, higher, now).water_departure(),
-    Cutoffs(household, lower, now).water_departure(),
+    Cutoffs(household, higher, clock).water_departure(),
+    Cutoffs(household, lower, clock).water_departure(),
   )
 
-  forecast.higher_floods_no_later(higher, lower, ground_of(household.memories, :path).lowest, now)
-  forecast.higher_floods_no_later(higher, lower, ground_of(household.memories, :yard).lowest, now)
-  forecast.higher_floods_no_later(higher, lower, ground_of(household.memories, :floor).lowest, now)
+  forecast.higher_floods_no_later(higher, lower, ground_of(household.memories, :path).lowest, clock)
+  forecast.higher_floods_no_later(higher, lower, ground_of(household.memories, :yard).lowest, clock)
+  forecast.higher_floods_no_later(
+    higher,
+    lower,
+    ground_of(household.memories, :floor).lowest,
+    clock,
+  )
 }
 
 pub proof fn raised_cuts_off_no_later(
   household: Household,
   newer: Forecast,
   older: Forecast,
-  now: Int,
+  clock: Int,
 ) {
-  require is_raised(newer, older) and newer.start <= now <= older.end()
+  require is_raised(newer, older) and newer.start <= clock <= older.end()
 
   claim is_no_later(
-    Cutoffs(household, newer, now).water_departure(),
-    Cutoffs(household, older, now).water_departure(),
-  ) or is_no_later(Cutoffs(household, newer, now).of_route(way_out), now)
+    Cutoffs(household, newer, clock).water_departure(),
+    Cutoffs(household, older, clock).water_departure(),
+  ) or is_no_later(Cutoffs(household, newer, clock).of_route(way_out), clock)
 
   // Each place on the way out floods no later.
-  forecast.raised_floods_no_later(newer, older, ground_of(household.memories, :path).lowest, now)
-  forecast.raised_floods_no_later(newer, older, ground_of(household.memories, :yard).lowest, now)
-  forecast.raised_floods_no_later(newer, older, ground_of(household.memories, :floor).lowest, now)
+  forecast.raised_floods_no_later(newer, older, ground_of(household.memories, :path).lowest, clock)
+  forecast.raised_floods_no_later(newer, older, ground_of(household.memories, :yard).lowest, clock)
+  forecast.raised_floods_no_later(newer, older, ground_of(household.memories, :floor).lowest, clock)
 }

@@ -47,15 +47,15 @@ fn situation_for(setting: Setting, jobs: [Job]) -> Situation {
     })
   }
 
-  now = day + setting.step * 5
+  clock = day + setting.step * 5
   level = 1915 + setting.rise
-  forecast = Forecast { start: now, levels: [level, level + 72, level + 120, level + 132] }
+  forecast = Forecast { start: clock, levels: [level, level + 72, level + 120, level + 132] }
   nights = List.filled_by(6, i => Night {
     dusk: i * day + setting.dusk,
     dawn: (i + 1) * day + setting.dawn,
   })
 
-  Situation(household, forecast, now, false, nights)
+  Situation(household, forecast, clock, false, nights)
 }
 
 fn is_light(hours: Daylight, start: Int, minutes: Int) -> Bool {
@@ -70,15 +70,15 @@ test "the time to leave is the last minute that puts the walk in daylight" (
 ) {
   var situation = situation_for(setting, [])
   situation.household.walk_minutes = walk
-  (hours, now) = (situation.household.daylight, situation.clock)
-  water =
-    Cutoffs(situation.household, situation.forecast, now).water_departure() else panic("it floods")
+  (hours, clock) = (situation.household.daylight, situation.clock)
+  water = Cutoffs(situation.household, situation.forecast, clock).water_departure()
+    else panic("it floods")
   var latest = water
   while not is_light(hours, latest, walk) { latest -= 1 }
 
-  is_gone = latest <= now and not is_light(hours, now, 1)
-  expected = max(if is_gone { water } else { latest }, now)
-  expect situation.advice().departure(now) == expected
+  is_gone = latest <= clock and not is_light(hours, clock, 1)
+  expected = max(if is_gone { water } else { latest }, clock)
+  expect situation.advice().departure(clock) == expected
   expect situation.is_out_of_daylight() == is_gone
   expect situation.departure_otherwise() == if expected < water { some(water) } else { none }
 }

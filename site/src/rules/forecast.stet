@@ -49,8 +49,8 @@ pub fn Forecast.peak(self) -> Int { @levels.max() else panic("a forecast has lev
 // When the water that's on `ground` now, or else the next, gets there. That's the last quarter hour
 // before the river passes it, or the start if it had already. It's none if no water is left to
 // come. Whatever is there when the forecast ends counts as staying.
-pub fn Forecast.floods_at(self, ground: Int, now: Int) -> Int? {
-  spec from = @nearest(now)
+pub fn Forecast.floods_at(self, ground: Int, clock: Int) -> Int? {
+  spec from = @nearest(clock)
   claim (result is none) == every time in from..=@end() { @level_at(time) <= ground }
   claim if result is some(flooding) {
     is_dry_before = every time in from..flooding { @level_at(time) <= ground }
@@ -61,18 +61,18 @@ pub fn Forecast.floods_at(self, ground: Int, now: Int) -> Int? {
     @start <= flooding <= @end() and is_dry_before and is_wet_soon
   }
 
-  first_wet = try @first_minute_above(ground, @last_dry_minute(ground, now))
+  first_wet = try @first_minute_above(ground, @last_dry_minute(ground, clock))
 
   // These are the clock's quarter hours, so that every forecast is rounded alike.
   max((first_wet - 1) / quarter_hour * quarter_hour, @start)
 }
 
 // It's the start if the river has been above `ground` all along.
-fn Forecast.last_dry_minute(self, ground: Int, now: Int) -> Int {
-  claim @start <= result <= @nearest(now) and (result == @start or @level_at(result) <= ground)
-  claim every time in result + 1..=@nearest(now) { @level_at(time) > ground }
+fn Forecast.last_dry_minute(self, ground: Int, clock: Int) -> Int {
+  claim @start <= result <= @nearest(clock) and (result == @start or @level_at(result) <= ground)
+  claim every time in result + 1..=@nearest(clock) { @level_at(time) > ground }
 
-  for time in reverse @start..=@nearest(now) {
+  for time in reverse @start..=@nearest(clock) {
     if @level_at(time) <= ground { return time }
   }
 
@@ -91,12 +91,12 @@ fn Forecast.first_minute_above(self, ground: Int, from: Int) -> Int? {
 }
 
 // Whether the river was above `ground` earlier in the forecast, and no longer is.
-pub fn Forecast.has_left(self, ground: Int, now: Int) -> Bool {
-  spec was_wet = any time in @start..@nearest(now) { @level_at(time) > ground }
-  claim result == (was_wet and @level_at(now) <= ground)
+pub fn Forecast.has_left(self, ground: Int, clock: Int) -> Bool {
+  spec was_wet = any time in @start..@nearest(clock) { @level_at(time) > ground }
+  claim result == (was_wet and @level_at(clock) <= ground)
 
   first_wet = @first_minute_above(ground, @start) else return false
-  first_wet < now and @level_at(now) <= ground
+  first_wet < clock and @level_at(clock) <= ground
 }
 
 // Whether the river is above `ground` at this time, or at a later one in the forecast.
@@ -126,13 +126,14 @@ proof fn higher_is_never_lower(higher: Forecast, lower: Forecast, time: Int) {
   prove higher.scaled_level(time - lower.start) >= lower.scaled_level(time - lower.start)
 }
 
-pub proof fn higher_floods_no_later(higher: Forecast, lower: Forecast, ground: Int, now: Int) {
+pub proof fn higher_floods_no_later(higher: Forecast, lower: Forecast, ground: Int, clock: Int) {
   require is_at_least(higher, lower)
 
-  claim is_no_later(higher.floods_at(ground, now), lower.floods_at(ground, now))
+  claim is_no_later(higher.floods_at(ground, clock), lower.floods_at(ground, clock))
 
   // The lower river is off the ground whenever the higher one is.
-  spec (ours, theirs) = (higher.last_dry_minute(ground, now), lower.last_dry_minute(ground, now))
+  spec (ours, theirs) =
+    (higher.last_dry_minute(ground, clock), lower.last_dry_minute(ground, clock))
   higher_is_never_lower(higher, lower, ours)
   prove ours <= theirs
 
@@ -150,18 +151,18 @@ pub spec fn is_raised(newer: Forecast, older: Forecast) -> Bool {
 }
 
 // Water that has come by now may have come sooner by the older one, which began sooner.
-pub proof fn raised_floods_no_later(newer: Forecast, older: Forecast, ground: Int, now: Int) {
-  require is_raised(newer, older) and newer.start <= now <= older.end()
+pub proof fn raised_floods_no_later(newer: Forecast, older: Forecast, ground: Int, clock: Int) {
+  require is_raised(newer, older) and newer.start <= clock <= older.end()
 
-  spec flooding = newer.floods_at(ground, now)
-  claim is_no_later(flooding, older.floods_at(ground, now)) or is_no_later(flooding, now)
+  spec flooding = newer.floods_at(ground, clock)
+  claim is_no_later(flooding, older.floods_at(ground, clock)) or is_no_later(flooding, clock)
 
   // The newer river is above the ground too, at the next minute when the older one is.
-  if older.first_minute_above(ground, older.last_dry_minute(ground, now)) is some(time) {
-    spec next = max(time, now)
+  if older.first_minute_above(ground, older.last_dry_minute(ground, clock)) is some(time) {
+    spec next = max(time, clock)
     prove older.level_at(next) > ground
     prove newer.level_at(next) > ground
-    prove is_no_later(newer.first_minute_above(ground, newer.last_dry_minute(ground, now)), next)
+    prove is_no_later(newer.first_minute_above(ground, newer.last_dry_minute(ground, clock)), next)
   }
 }
 

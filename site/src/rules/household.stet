@@ -5,16 +5,7 @@ import ./daylight { Daylight }
 import ./forecast { Minute }
 import ./gauge { Flood }
 import ./memory { Mark, Memory, Place }
-
-// Plans start on a multiple of this many minutes.
-pub const time_step = 5
-
-// The clock is rounded up, so that no plan counts on minutes that have already gone.
-pub fn next_step(clock: Int) -> Int {
-  claim clock <= result < clock + 5 and result % 5 == 0
-
-  clock.ceil_div(time_step) * time_step
-}
+import ./timing { plan_start_at, time_step }
 
 pub data Duty is Json { chore_id: Int, since: Minute }
 
@@ -146,7 +137,7 @@ pub fn Household.waiting(self) -> List<Chore> {
 
 // Sends the helpers with these ids out on a chore. It does nothing if the chore isn't waiting or
 // one of them is busy, as may happen when two tabs are open.
-pub fn Household.start(edit self, chore_id: Int, crew: [Int], now: Minute) {
+pub fn Household.start(edit self, chore_id: Int, crew: [Int], since: Minute) {
   claim @helpers.size == old @helpers.size
   claim every i, before in old @helpers { before.duty is none or @helpers[i] == before }
 
@@ -154,7 +145,7 @@ pub fn Household.start(edit self, chore_id: Int, crew: [Int], now: Minute) {
   if @helpers.count(helper => crew.has(helper.id) and helper.duty is none) != chore.hands { return }
   @helpers = @helpers.map(helper => {
     is_sent = crew.has(helper.id) and helper.duty is none
-    if is_sent { Helper { ..helper, duty: Duty { chore_id, since: now } } } else { helper }
+    if is_sent { Helper { ..helper, duty: Duty { chore_id, since } } } else { helper }
   })
 }
 
@@ -178,7 +169,7 @@ pub fn Household.set_done(edit self, chore_id: Int, is_done: Bool) {
 // A chore that's overdue goes on until someone says that it's done.
 fn expected_end(chore: Chore, since: Int, clock: Int) -> Int {
   due = since + chore.minutes
-  if clock < due { due } else { next_step(clock) + time_step }
+  if clock < due { due } else { plan_start_at(clock) + time_step }
 }
 
 // When a duty should end.
@@ -186,11 +177,11 @@ pub fn Household.end_of(self, duty: Duty, clock: Int) -> Int {
   claim result > clock
   claim if @chores.first_where(chore => chore.id == duty.chore_id) is some(chore) {
     due = duty.since + chore.minutes
-    result == if clock < due { due } else { next_step(clock) + 5 }
+    result == if clock < due { due } else { plan_start_at(clock) + 5 }
   }
 
-  chore =
-    @chores.first_where(chore => chore.id == duty.chore_id) else return next_step(clock) + time_step
+  chore = @chores.first_where(chore => chore.id == duty.chore_id)
+    else return plan_start_at(clock) + time_step
   expected_end(chore, duty.since, clock)
 }
 
@@ -201,15 +192,20 @@ pub fn Household.free_from(self, clock: Int, overtaken: [Errand]) -> List<Int?> 
     if any errand in overtaken { errand.crew.has(helper) } {
       result[i] is none
     } else {
-      now = next_step(clock)
-      result[i] == if helper.duty is some(duty) { max(@end_of(duty, clock), now) } else { now }
+      plan_start = plan_start_at(clock)
+      result[i]
+        == if helper.duty is some(duty) {
+          max(@end_of(duty, clock), plan_start)
+        } else {
+          plan_start
+        }
     }
   }
 
-  now = next_step(clock)
+  plan_start = plan_start_at(clock)
   @helpers.map(helper => {
     if overtaken.any(errand => errand.crew.has(helper)) { return none }
-    if helper.duty is some(duty) { max(@end_of(duty, clock), now) } else { now }
+    if helper.duty is some(duty) { max(@end_of(duty, clock), plan_start) } else { plan_start }
   })
 }
 
@@ -220,7 +216,7 @@ pub fn Household.errands(self, clock: Int) -> List<Errand> {
   claim every errand in result { errand.end > clock }
   claim every errand in result {
     due = errand.since + errand.chore.minutes
-    if clock < due { errand.end == due } else { errand.end > next_step(clock) }
+    if clock < due { errand.end == due } else { errand.end > plan_start_at(clock) }
   }
 
   // Whoever is out on a chore is in its errand, which lasts at least as long as their part in it.

@@ -220,12 +220,12 @@ pub proof fn chores_end_before_the_water(situation: Situation, slot: Slot, place
 
   spec end = slot.start + slot.chore.minutes
   claim situation.is_dry_until(place, end)
-  claim is_no_later(end, situation.advice().departure(situation.now()))
-  claim slot.start >= situation.now()
+  claim is_no_later(end, situation.advice().departure(situation.clock))
+  claim slot.start >= situation.plan_start()
 
   // The slot has at least one helper, and none is free before now.
   spec free_from = situation.free_from()
-  prove free_from[slot.crew[0]] is some(free) and situation.now() <= free <= slot.start
+  prove free_from[slot.crew[0]] is some(free) and situation.plan_start() <= free <= slot.start
   prove is_no_later(end, situation.cutoffs().deadline(slot.chore.route))
   cutoffs.dry_until_cutoff(situation.household, situation.forecast, place, situation.clock, end)
 }
@@ -238,7 +238,7 @@ pub proof fn what_can_wait_stays_dry(situation: Situation, chore: Chore, place: 
 
   spec outlook = situation.forecast
   claim situation.is_dry_until(place, outlook.end() + 1)
-  claim situation.now() <= outlook.end() and situation.advice() == :stay
+  claim situation.plan_start() <= outlook.end() and situation.advice() == :stay
 
   prove situation.cutoffs().deadline(chore.route) is none
 }

@@ -4,9 +4,9 @@ import ./sample { Scenario, UsualChore }
 const hour = 60
 
 // Under the severe forecast, the field is cut after 90 minutes, and the family leaves after 500.
-fn sample_situation(scenario: Scenario, now: Int = 0) -> Situation {
+fn sample_situation(scenario: Scenario, clock: Int = 0) -> Situation {
   household = sample.family(["Amina", "Babul", "Chan"], usual => usual.name)
-  Situation { household, forecast: scenario.forecast(0), clock: now, is_ordered: false }
+  Situation { household, forecast: scenario.forecast(0), clock, is_ordered: false }
 }
 
 fn plan_of(situation: Situation) -> Plan { plan_for(situation) else panic("there's no plan") }
@@ -33,14 +33,14 @@ test "if only the field floods, the rest can wait" {
 }
 
 test "when time is short, the family's own order decides what's given up" {
-  var situation = sample_situation(:severe, now: 6 * hour + 50)
+  var situation = sample_situation(:severe, clock: 6 * hour + 50)
   expect starts(plan_of(situation)) == [("elder", 410), ("papers", 410), ("goats", 425)]
   situation.household.chores.reverse()
   expect starts(plan_of(situation)) == [("elder", 410), ("straw", 410)]
 }
 
 test "a helper who is out on a chore isn't planned for until it ends" {
-  var situation = sample_situation(:rising, now: 10)
+  var situation = sample_situation(:rising, clock: 10)
   situation.household.start(5, [2], 0)
   situation.household.remove_helper(3)
   expect starts(plan_of(situation)) == [("pump", 120)]
@@ -144,7 +144,7 @@ test "a belonging isn't given up when it would fit in another order" {
   expect plan_of(situation).left_out.is_empty()
 
   // The example family has time for its straw, which is the last of six chores that it can reach.
-  expect names(plan_of(sample_situation(:big, now: 7 * hour)).left_out) == ["cattle", "pump"]
+  expect names(plan_of(sample_situation(:big, clock: 7 * hour)).left_out) == ["cattle", "pump"]
 }
 
 test "many belongings are also tried with the longest first" {
@@ -156,7 +156,7 @@ test "many belongings are also tried with the longest first" {
 
 test "trips that fit only in another order are planned in it, ahead of any belongings" {
   // There are two hours until the time to leave.
-  var situation = sample_situation(:severe, now: 380)
+  var situation = sample_situation(:severe, clock: 380)
   situation.household.chores.retain(chore => chore.name == "straw")
   trips: List<(Text, Minutes)> = [("aunt", 60), ("baby", 60), ("elder", 120)]
   for (name, minutes) in trips {

@@ -27,14 +27,14 @@ pub fn warning_for(situation: Situation, errand: Errand) -> Warning? {
 
   is_urgent = situation.advice() is :leave_now(_)
   deadline = if is_urgent {
-    situation.now()
+    situation.plan_start()
   } else {
     try situation.cutoffs().deadline(errand.chore.route)
   }
 
   if not is_urgent and errand.end <= deadline { return none }
   if errand.chore.kind == :person { return :stay_at_shelter }
-  if deadline <= situation.now() { :stop_now } else { :stop_by(deadline) }
+  if deadline <= situation.plan_start() { :stop_now } else { :stop_by(deadline) }
 }
 
 pub fn recalls(situation: Situation) -> List<Recall> {
@@ -61,7 +61,7 @@ pub proof fn warned_or_safe(situation: Situation, helper: Helper, chore: Chore, 
   claim if helper.duty is some(duty) and duty.chore_id == chore.id and not is_warned {
     end = max(duty.since + chore.minutes, situation.clock + 1)
     is_dry = situation.is_dry_until(place, end)
-    is_dry and is_no_later(end, situation.advice().departure(situation.now()))
+    is_dry and is_no_later(end, situation.advice().departure(situation.clock))
   }
 
   if helper.duty is some(duty) and duty.chore_id == chore.id and not is_warned {
@@ -94,8 +94,8 @@ pub proof fn safe_until_recalled(situation: Situation, recall: Recall, place: Pl
   claim if recall.warning is :stop_by(time) {
     is_dry = situation.is_dry_until(place, time)
     is_dry
-      and situation.now() < time
-      and is_no_later(time, situation.advice().departure(situation.now()))
+      and situation.plan_start() < time
+      and is_no_later(time, situation.advice().departure(situation.clock))
   }
 
   if recall.warning is :stop_by(time) {

@@ -10,13 +10,13 @@ fn out_on(
   chore: Int,
   crew: [Int],
   since: Int,
-  now: Int,
+  clock: Int,
   scenario: Scenario = :severe,
 ) -> Situation {
   var household = sample.family(["Amina", "Babul", "Chan"], usual => usual.name)
   if chore != elder { household.set_done(elder, true) }
   household.start(chore, crew, since)
-  Situation { household, forecast: scenario.forecast(0), clock: now, is_ordered: false }
+  Situation { household, forecast: scenario.forecast(0), clock, is_ordered: false }
 }
 
 fn warnings(situation: Situation) -> List<Warning> { recalls(situation).map(it => it.warning) }

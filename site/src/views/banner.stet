@@ -68,12 +68,13 @@ pub view Banner() {
         if state.plan is some(plan) { <FirstStep plan={plan}/> }
         if not state.situation.keeps_to_daylight() { <DarkNote/> }
       </p>
-      if state.now > state.forecast.start + minutes_a_day and not is_beyond_forecast(@advice) {
+      if clock.plan_start > state.forecast.start + minutes_a_day
+          and not is_beyond_forecast(@advice) {
         <p class="caution">{say(:is_old)}</p>
       }
     </div>
     if @advice is :leave_by(time) {
-      <p class="countdown">{say(:time_left(words.duration(time - state.now)))}</p>
+      <p class="countdown">{say(:time_left(words.duration(time - clock.plan_start)))}</p>
     }
   </section>
 }
@@ -107,7 +108,7 @@ view DarkNote() {
 
 view FirstStep(plan: Plan) {
   if plan.schedule.in_order().first() is some(slot) {
-    if state.situation.keeps_to_daylight() and slot.start > state.now {
+    if state.situation.keeps_to_daylight() and slot.start > clock.plan_start {
       <strong>{say(:first_at(slot.chore.name, words.when(slot.start)))}</strong>
     } else {
       <strong>{say(:first(slot.chore.name))}</strong>

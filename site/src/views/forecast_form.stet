@@ -79,9 +79,9 @@ view NewForecast(on.close) {
   fn submit() {
     start = clock.minute_of(@measured_at else return)
     [first, second, third, fourth] = @readings.filter_map(it => it).map(level_of) else return
-    if start > clock.now {
+    if start > clock.plan_start {
       @problem = say(:not_yet)
-    } else if start + forecast.horizon < clock.now {
+    } else if start + forecast.horizon < clock.plan_start {
       @problem = say(:too_old)
     } else {
       state.enter_forecast(Forecast { start, levels: [first, second, third, fourth] })

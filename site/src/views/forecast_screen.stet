@@ -1,5 +1,6 @@
 // The forecast at the gauge, beside what it means at home.
 import messages
+import ../clock
 import ../rules/memory { Place, ground_of }
 import ../state
 import ../words
@@ -49,9 +50,9 @@ view PlaceOutlook(place: Place) {
     <h3>{words.place(place)}</h3>
     match state.cutoffs.of_place(place) {
       _ if @ground.basis == :no_memory => <strong>{say(:no_memory)}</strong>
-      none if state.now > state.forecast.end() => <strong>{say(:unknown)}</strong>
+      none if clock.plan_start > state.forecast.end() => <strong>{say(:unknown)}</strong>
       none => <strong>{say(:stays_dry)}</strong>
-      some(earliest) if earliest <= state.now => <strong>{say(:maybe_under)}</strong>
+      some(earliest) if earliest <= clock.plan_start => <strong>{say(:maybe_under)}</strong>
       some(earliest) => {
         <span>{say(:could_flood)}</span>
         <strong>{words.when(earliest)}</strong>

@@ -1,5 +1,6 @@
 // The forecast as a curve that can be dragged, crossing the level at which each place goes under.
 import messages
+import ../clock
 import ../rules/forecast { Forecast, Level, highest_level, lowest_level, minutes_a_day }
 import ../rules/gauge
 import ../rules/memory { Place, ground_of }
@@ -117,8 +118,14 @@ view Axes(levels: Scale, times: Scale) {
   <text class="danger-label" x={right - 14.0} y={danger + 13.0} text-anchor="end">
     {say(:danger)}
   </text>
-  if times.low <= state.now <= times.high {
-    <line class="now" x1={times.at(state.now)} x2={times.at(state.now)} y1={levels.to} y2={bottom}/>
+  if times.low <= clock.plan_start <= times.high {
+    <line
+      class="now"
+      x1={times.at(clock.plan_start)}
+      x2={times.at(clock.plan_start)}
+      y1={levels.to}
+      y2={bottom}
+    />
   }
 }
 

@@ -1,6 +1,7 @@
 // The rows of the plan, one for each chore.
 import icons { Icon }
 import messages
+import ../clock
 import ../rules/chore { Chore }
 import ../rules/household { Errand }
 import ../rules/memory { Place, ground_of }
@@ -82,7 +83,7 @@ pub view PlannedStep(slot: Slot) {
     <YardNote chore={@chore}/>
     view buttons() {
       // In the last minutes of a task, its crew is planned for but isn't back yet.
-      if slot.start == state.now and @crew.all(helper => helper.duty is none) {
+      if slot.start == clock.plan_start and @crew.all(helper => helper.duty is none) {
         <StepButton
           class="primary"
           label={say(:start_chore(@chore.name))}
@@ -189,7 +190,7 @@ fn why_left_out(chore: Chore) -> Text {
   is_unknown =
     chore.route.places.any(place => ground_of(state.household.memories, place).basis == :no_memory)
   if is_unknown { return say(:no_memory) }
-  if deadline <= state.now { return say(:too_late) }
+  if deadline <= clock.plan_start { return say(:too_late) }
   if chore.hands > state.situation.helpers_to_count_on() { return say(:too_few(chore.hands)) }
   say(:no_time(words.duration(chore.minutes), words.when(deadline)))
 }

@@ -54,8 +54,8 @@ fn bars_of(plan: Plan) -> List<Bar> {
     Bar {
       helper_id: helper.id,
       chore: errand.chore,
-      start: state.now,
-      end: max(errand.end, state.now),
+      start: clock.plan_start,
+      end: max(errand.end, clock.plan_start),
       is_under_way: true,
     }
   }))
@@ -77,12 +77,13 @@ fn bars_of(plan: Plan) -> List<Bar> {
 // The scale reaches to the departure, and to the water in the field and on the way out, unless that
 // would leave the bars too small.
 fn time_scale(bars: [Bar]) -> Scale {
-  work = (bars.map(bar => bar.end).max() else state.now) - state.now
+  work = (bars.map(bar => bar.end).max() else clock.plan_start) - clock.plan_start
   times = state.cutoffs
   limits = [times.field, times.of_route(way_out), times.last_departure()].filter_map(time => time)
-  furthest = limits.map(time => time - state.now).filter(span => span <= work * 3).max() else 0
+  furthest =
+    limits.map(time => time - clock.plan_start).filter(span => span <= work * 3).max() else 0
   span = max(max(work, furthest), 60)
-  Scale { low: state.now, high: state.now + span + span / 12, from: 0.0, to: 100.0 }
+  Scale { low: clock.plan_start, high: clock.plan_start + span + span / 12, from: 0.0, to: 100.0 }
 }
 
 view Lane(bars: [Bar], times: Scale) {

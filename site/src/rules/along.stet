@@ -2,6 +2,8 @@
 import ./advice { Advice, Situation }
 import ./chore { Chore }
 import ./cutoffs { spare_minutes }
+import ./household { Household, differ_only_in_going_along }
+import ./lemmas/going_along { ticks_keep_time_for_people }
 import ./memory { Place }
 
 // The waiting chores whose tick counts for now, in the family's order.
@@ -109,4 +111,25 @@ pub proof fn an_hour_late_loses_nothing(situation: Situation, chore: Chore, plac
     spec arrival = time + 60 + household.walk_minutes
     cutoffs.dry_until_cutoff(household, outlook, place, situation.clock, arrival)
   }
+}
+
+// The ticks for "Goes with us" never change whether, when or why the family is told to leave.
+pub proof fn going_along_keeps_the_advice(before: Situation, after: Situation) {
+  require differ_only_in_ticks(before, after)
+
+  claim after.advice() == before.advice()
+
+  prove differ_only_in_ticks(after, before)
+  prove identical(before.cutoffs(), after.cutoffs())
+
+  if before.cutoffs().last_departure() is some(last) {
+    ticks_keep_time_for_people(before, after, last)
+    ticks_keep_time_for_people(after, before, last)
+  }
+}
+
+pub spec fn differ_only_in_ticks(a: Situation, b: Situation) -> Bool {
+  household = Household { ..a.household, chores: b.household.chores }
+  differ_only_in_going_along(a.household.chores, b.household.chores)
+    and identical(b, Situation { ..a, household })
 }

@@ -242,26 +242,3 @@ pub fn Household.errands(self, clock: Int) -> List<Errand> {
 pub fn Household.helpers_at(self, positions: [Int]) -> List<Helper> {
   positions.filter_map(position => @helpers.get(position))
 }
-
-pub proof fn going_along_keeps_the_end(a: Household, b: Household, duty: Duty, clock: Int) {
-  require differ_only_in_going_along(a.chores, b.chores)
-
-  claim a.end_of(duty, clock) == b.end_of(duty, clock)
-}
-
-pub spec fn people_among(chores: [Chore], helpers: [Helper]) -> [Chore] {
-  chores
-    .filter(chore => not chore.is_done and not helpers.any(helper => helper.is_on(chore.id)))
-    .filter(chore => chore.kind == :person)
-}
-
-// A person never has the tick, so the people who are waiting are just the same.
-pub proof fn same_people(ours: [Chore], theirs: [Chore], helpers: [Helper]) {
-  require differ_only_in_going_along(ours, theirs)
-
-  claim people_among(ours, helpers) == people_among(theirs, helpers)
-
-  if not ours.is_empty() {
-    same_people(ours[..ours.size - 1], theirs[..ours.size - 1], helpers)
-  }
-}

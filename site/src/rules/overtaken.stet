@@ -62,19 +62,3 @@ pub spec fn stand_in(errands: [Errand], clock: Int, due: Deadlines) -> Deadlines
     elsewhere: last_end(errands, false, clock, due.elsewhere),
   }
 }
-
-// Whether each of our errands has one among theirs with the same crew, end and route.
-pub spec fn has_twins(ours: [Errand], theirs: [Errand]) -> Bool {
-  every errand in ours {
-    any twin in theirs {
-      twin.crew == errand.crew and twin.end == errand.end and twin.chore.route == errand.chore.route
-    }
-  }
-}
-
-pub proof fn twins_are_late_alike(ours: [Errand], theirs: [Errand], clock: Int, due: Deadlines) {
-  require has_twins(ours, theirs)
-
-  claim has_twins(late_for(ours, due), late_for(theirs, due))
-  claim if deadlines_to_try(ours, clock).has(due) { deadlines_to_try(theirs, clock).has(due) }
-}

@@ -1,8 +1,8 @@
 // Looks for an order in which some chores all end by their deadlines.
 import ./chore { Chore }
 import ./curfew { Curfew }
+import ./lemmas/workload { is_workable }
 import ./schedule { Schedule, Slot, available, keeps_curfew, lay_out }
-import ./workload { is_workable }
 
 // Up to this many chores, every order is tried. Six have 720, and many more would stall a phone.
 const most_to_reorder = 6

@@ -1,7 +1,7 @@
 // Shows that `lay_out` wastes no time: given the chores in the order that any workable schedule
 // starts them, it starts each one at least as soon. Nothing here is built into the page.
-import ./curfew { Curfew }
-import ./schedule { Slot, clash, is_prompt, is_staffed, is_through, helpers_through, keeps_curfew }
+import ../curfew { Curfew }
+import ../schedule { Slot, clash, helpers_through, is_prompt, is_staffed, is_through, keeps_curfew }
 
 // Whether helpers could really work to these slots.
 pub spec fn is_workable(slots: [Slot], free_from: [Int?]) -> Bool {

@@ -3,7 +3,7 @@ import json { Json }
 import storage
 import extra/sortable
 import ./clock
-import ./rules/advice { Situation }
+import ./rules/advice { advice_for }
 import ./rules/along { load_for }
 import ./rules/chore { Chore }
 import ./rules/daylight { Dawn, Dusk }
@@ -15,6 +15,7 @@ import ./rules/plan { plan_for }
 import ./rules/progress
 import ./rules/recall
 import ./rules/sample { Scenario }
+import ./rules/situation { Situation }
 import ./words
 
 data Saved is Json {
@@ -60,7 +61,7 @@ pub fn situation_under(outlook: Forecast) -> Situation {
 
 pub live situation = situation_under(@forecast)
 pub live cutoffs = @situation.cutoffs()
-pub live advice = @situation.advice()
+pub live advice = advice_for(@situation)
 pub live plan = plan_for(@situation)
 pub live load = load_for(@situation)
 pub live recalls = recall.recalls(@situation)

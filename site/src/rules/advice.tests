@@ -1,5 +1,7 @@
-import ./chore { Hands, Minutes }
+import ./chore { Chore, Hands, Minutes }
+import ./forecast { Forecast }
 import ./gauge { Flood }
+import ./memory { ground_of }
 import ./sample { Scenario, UsualChore }
 
 const hour = 60
@@ -11,44 +13,45 @@ fn sample_situation(scenario: Scenario, clock: Int = 0) -> Situation {
 }
 
 test "the family stays while its way out is dry, and otherwise gets a time to leave" {
-  expect sample_situation(:ordinary).advice() == :stay
-  expect sample_situation(:rising).advice() == :stay
-  expect sample_situation(:severe).advice() == :leave_by(8 * hour + 20)
+  expect advice_for(sample_situation(:ordinary)) == :stay
+  expect advice_for(sample_situation(:rising)) == :stay
+  expect advice_for(sample_situation(:severe)) == :leave_by(8 * hour + 20)
 }
 
 test "an order means leaving now, whatever the forecast" {
   ordered = Situation { ..sample_situation(each(Scenario.all)), is_ordered: true }
-  expect ordered.advice() == :leave_now(:ordered)
+  expect advice_for(ordered) == :leave_now(:ordered)
 }
 
 test "the advice grows more urgent as time runs out" {
   // The elder's trip takes 90 minutes.
-  expect sample_situation(:severe, clock: 6 * hour + 50).advice() == :leave_by(8 * hour + 20)
-  expect sample_situation(:severe, clock: 6 * hour + 55).advice() == :leave_now(:people_first)
-  expect sample_situation(:severe, clock: 8 * hour + 20).advice() == :leave_now(:no_time(:path))
-  expect sample_situation(:severe, clock: 10 * hour).advice() == :leave_now(:under_water(:path))
+  expect advice_for(sample_situation(:severe, clock: 6 * hour + 50)) == :leave_by(8 * hour + 20)
+  expect advice_for(sample_situation(:severe, clock: 6 * hour + 55)) == :leave_now(:people_first)
+  expect advice_for(sample_situation(:severe, clock: 8 * hour + 20)) == :leave_now(:no_time(:path))
+  expect advice_for(sample_situation(:severe, clock: 10 * hour)) == :leave_now(:under_water(:path))
 }
 
 test "with too few helpers to move a person, everyone leaves together" {
   var situation = sample_situation(:severe)
   situation.household.helpers.truncate(1)
-  expect situation.advice() == :leave_now(:people_first)
+  expect advice_for(situation) == :leave_now(:people_first)
 }
 
 test "a forecast that has run out, or will within the walk and an hour, never says to stay" {
-  expect sample_situation(:ordinary, clock: 70 * hour + 15).advice() == :stay
-  expect sample_situation(:ordinary, clock: 70 * hour + 16).advice() == :running_out
-  expect sample_situation(:ordinary, clock: 72 * hour).advice() == :running_out
-  expect sample_situation(:ordinary, clock: 72 * hour + 5).advice() == :run_out
-  expect sample_situation(:severe, clock: 9000 * hour).advice() == :leave_now(:under_water(:path))
+  expect advice_for(sample_situation(:ordinary, clock: 70 * hour + 15)) == :stay
+  expect advice_for(sample_situation(:ordinary, clock: 70 * hour + 16)) == :running_out
+  expect advice_for(sample_situation(:ordinary, clock: 72 * hour)) == :running_out
+  expect advice_for(sample_situation(:ordinary, clock: 72 * hour + 5)) == :run_out
+  expect advice_for(sample_situation(:severe, clock: 9000 * hour))
+    == :leave_now(:under_water(:path))
 }
 
 test "with no memory of the floor no time is safe, but a flooded path is worse news" {
   var situation = sample_situation(:severe)
   for flood in Flood.all { situation.household.remember(flood, :floor, none) }
-  expect situation.advice() == :leave_now(:no_memory(:floor))
+  expect advice_for(situation) == :leave_now(:no_memory(:floor))
   situation.clock = 11 * hour
-  expect situation.advice() == :leave_now(:under_water(:path))
+  expect advice_for(situation) == :leave_now(:under_water(:path))
 }
 
 test "when memories of the path contradict each other, the most cautious one sets the time" {
@@ -58,7 +61,7 @@ test "when memories of the path contradict each other, the most cautious one set
   situation.household.remember(:of_2022, :path, :ankle)
   situation.household.remember(:of_2020, :path, :dry)
   expect ground_of(situation.household.memories, :path).basis == :disputed
-  expect situation.advice() == :leave_by(30 * hour - 40 - hour)
+  expect advice_for(situation) == :leave_by(30 * hour - 40 - hour)
 }
 
 // A family with two hours until its time to leave, and these trips to make.
@@ -76,32 +79,32 @@ fn with_trips(helpers: Int, trips: [(Minutes, Hands)]) -> Situation {
 test "people are taken ahead if there's time in any order, and not just in the family's" {
   var trips: List<(Minutes, Hands)> = [(60, 1), (60, 1)]
   trips.insert(each(0..=2), (120, 1))
-  expect with_trips(2, trips).advice() == :leave_by(8 * hour + 20)
+  expect advice_for(with_trips(2, trips)) == :leave_by(8 * hour + 20)
   trips.push((5, 1))
-  expect with_trips(2, trips).advice() == :leave_now(:people_first)
+  expect advice_for(with_trips(2, trips)) == :leave_now(:people_first)
 }
 
 test "six trips are fitted in even where the longest mustn't go first" {
   // The only way is 60 + 50 + 10 for one helper, and 40 + 40 + 40 for the other.
   trips: List<(Minutes, Hands)> = [(60, 1), (50, 1), (40, 1), (40, 1), (40, 1), (10, 1)]
-  expect with_trips(2, trips).advice() == :leave_by(8 * hour + 20)
+  expect advice_for(with_trips(2, trips)) == :leave_by(8 * hour + 20)
 }
 
 test "many trips are tried in the family's order, and with the longest first" {
   short: List<(Minutes, Hands)> = List.filled(12, (10, 1))
-  expect with_trips(2, short + [(120, 1)]).advice() == :leave_by(8 * hour + 20)
-  expect with_trips(2, short + [(125, 1)]).advice() == :leave_now(:people_first)
+  expect advice_for(with_trips(2, short + [(120, 1)])) == :leave_by(8 * hour + 20)
+  expect advice_for(with_trips(2, short + [(125, 1)])) == :leave_now(:people_first)
   listed: List<(Minutes, Hands)> = [(60, 1), (40, 1), (40, 1), (60, 1), (14, 1), (13, 1), (13, 1)]
-  expect with_trips(2, listed).advice() == :leave_by(8 * hour + 20)
+  expect advice_for(with_trips(2, listed)) == :leave_by(8 * hour + 20)
 }
 
 test "a clock that's behind the forecast gives no time, but a flooded path is worse news" {
   household = sample_situation(:severe).household
   severe = Scenario.severe.forecast(900)
-  expect Situation(household, severe, 900, false, []).advice() == :leave_by(900 + 8 * hour + 20)
-  expect Situation(household, severe, 895, false, []).advice() == :leave_now(:wrong_clock)
+  expect advice_for(Situation(household, severe, 900, false, [])) == :leave_by(900 + 8 * hour + 20)
+  expect advice_for(Situation(household, severe, 895, false, [])) == :leave_now(:wrong_clock)
   flooded = Forecast { start: 900, levels: [2000, 2000, 2000, 2000] }
-  expect Situation(household, flooded, 0, false, []).advice() == :leave_now(:under_water(:path))
+  expect advice_for(Situation(household, flooded, 0, false, [])) == :leave_now(:under_water(:path))
 }
 
 test "a flooded field doesn't buy time by taking a helper away" {
@@ -121,8 +124,8 @@ test "a flooded field doesn't buy time by taking a helper away" {
   higher = copy lower
   lower.forecast.levels[0] = 1953
   expect lower.cutoffs().last_departure() == 315 and higher.cutoffs().last_departure() == 300
-  expect lower.overtaken().is_empty() and lower.advice() == :leave_now(:people_first)
-  expect higher.advice() == :leave_now(:people_first)
+  expect lower.overtaken().is_empty() and advice_for(lower) == :leave_now(:people_first)
+  expect advice_for(higher) == :leave_now(:people_first)
 }
 
 test "the trip that's named is the first waiting one that needs more helpers than there are" {
@@ -163,7 +166,7 @@ test "a place's flooding time is the next one from now, however the river rises 
   }
 
   // Only the path is low enough for these levels to cut the way out.
-  if situation.advice() is :leave_now(:under_water(_) | :wet_walk(_) | :no_time(_)) {
+  if advice_for(situation) is :leave_now(:under_water(_) | :wet_walk(_) | :no_time(_)) {
     expect is_wet_between(situation, :path, clock, situation.plan_start() + 40 + 60 + 15)
   }
 }

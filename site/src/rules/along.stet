@@ -1,10 +1,11 @@
 // Decides which belongings the family takes along as it leaves, in place of a trip of their own.
-import ./advice { Advice, Situation }
+import ./advice { Advice, advice_for }
 import ./chore { Chore }
 import ./cutoffs { spare_minutes }
 import ./household { Household, differ_only_in_going_along }
 import ./lemmas/going_along { ticks_keep_time_for_people }
 import ./memory { Place }
+import ./situation { Situation }
 
 // The waiting chores whose tick counts for now, in the family's order.
 pub data Load {
@@ -16,11 +17,11 @@ pub data Load {
 // told to leave, but not for an order, for water on its way out, for want of a safe time, or by a
 // clock that's behind.
 spec fn is_meant_to_go(situation: Situation, chore: Chore) -> Bool {
-  is_leaving = situation.advice() is :leave_by(_) | :leave_now(_)
-  may_wade = situation.advice() is :leave_now(:under_water(_) | :wet_walk(_) | :blind_walk(_))
+  is_leaving = advice_for(situation) is :leave_by(_) | :leave_now(_)
+  may_wade = advice_for(situation) is :leave_now(:under_water(_) | :wet_walk(_) | :blind_walk(_))
   is_people_only = may_wade
     or situation.is_clock_behind
-    or situation.advice() is :leave_now(:ordered | :no_memory(_))
+    or advice_for(situation) is :leave_now(:ordered | :no_memory(_))
   is_for_shelter = chore.route is not :field_to_yard | :in_yard | :in_house
   is_ticked = chore.goes_with_us and chore.kind != :person and is_for_shelter
   is_ticked and is_leaving and not is_people_only
@@ -29,9 +30,9 @@ spec fn is_meant_to_go(situation: Situation, chore: Chore) -> Bool {
 // Whether it crosses a field that could go under before the family reaches the shelter or, with a
 // time to leave, in the hour after.
 spec fn is_cut_off(situation: Situation, chore: Chore) -> Bool {
-  departure = situation.advice().departure(situation.clock) else return false
+  departure = advice_for(situation).departure(situation.clock) else return false
   cut = situation.cutoffs().field else return false
-  spare = if situation.advice() is :leave_by(_) { 60 } else { 0 }
+  spare = if advice_for(situation) is :leave_by(_) { 60 } else { 0 }
   is_too_soon = cut < departure + situation.household.walk_minutes + spare
   chore.route.places.has(:field) and is_too_soon
 }
@@ -50,7 +51,7 @@ pub fn load_for(situation: Situation) -> Load {
   ticked =
     situation.household.waiting().filter(chore => chore.goes_with_us and chore.can_go_with_us())
   if ticked.is_empty() { return Load {} }
-  advice = situation.advice()
+  advice = advice_for(situation)
   has_room = has_room_for_belongings(advice) and not situation.is_clock_behind
   prove meant == if has_room { ticked } else { [] }
   if not has_room { return Load {} }
@@ -89,10 +90,10 @@ pub proof fn what_goes_along_stays_dry(situation: Situation, chore: Chore, place
 
   spec (household, outlook) = (situation.household, situation.forecast)
   claim not situation.is_clock_behind
-  claim situation.advice().departure(situation.clock) is some(time)
+  claim advice_for(situation).departure(situation.clock) is some(time)
     and situation.is_dry_until(place, time + household.walk_minutes)
 
-  if situation.advice().departure(situation.clock) is some(time) {
+  if advice_for(situation).departure(situation.clock) is some(time) {
     spec arrival = time + household.walk_minutes
     cutoffs.dry_until_cutoff(household, outlook, place, situation.clock, arrival)
   }
@@ -103,11 +104,11 @@ pub proof fn an_hour_late_loses_nothing(situation: Situation, chore: Chore, plac
   require load_for(situation).along.has(chore) and chore.route.places.has(place)
 
   spec (household, outlook) = (situation.household, situation.forecast)
-  claim if situation.advice() is :leave_by(time) {
+  claim if advice_for(situation) is :leave_by(time) {
     situation.is_dry_until(place, time + 60 + household.walk_minutes)
   }
 
-  if situation.advice() is :leave_by(time) {
+  if advice_for(situation) is :leave_by(time) {
     spec arrival = time + 60 + household.walk_minutes
     cutoffs.dry_until_cutoff(household, outlook, place, situation.clock, arrival)
   }
@@ -117,7 +118,7 @@ pub proof fn an_hour_late_loses_nothing(situation: Situation, chore: Chore, plac
 pub proof fn going_along_keeps_the_advice(before: Situation, after: Situation) {
   require differ_only_in_ticks(before, after)
 
-  claim after.advice() == before.advice()
+  claim advice_for(after) == advice_for(before)
 
   prove differ_only_in_ticks(after, before)
   prove identical(before.cutoffs(), after.cutoffs())

@@ -46,7 +46,7 @@ test "the others are planned as if what goes along weren't there, and nothing we
   situation = situation_for(setting)
   var plain = copy situation
   for edit chore in plain.household.chores { chore.goes_with_us = false }
-  expect plain.advice() == situation.advice()
+  expect advice_for(plain) == advice_for(situation)
   for chore in load_for(situation).along { plain.household.remove_chore(chore.id) }
   expect the_rest(situation) == the_rest(plain)
 }
@@ -66,9 +66,9 @@ test "a field that nobody remembers is never trusted, and one that stays dry alw
 
 test "with the clock behind, nothing is taken along, since the water may have come by now" {
   var situation = Situation { ..all_ticked(0), is_clock_behind: true }
-  expect situation.advice() == :leave_now(:wrong_clock) and load_for(situation) == Load {}
+  expect advice_for(situation) == :leave_now(:wrong_clock) and load_for(situation) == Load {}
   situation.household.helpers.truncate(1)
-  expect situation.advice() == :leave_now(:people_first) and load_for(situation) == Load {}
+  expect advice_for(situation) == :leave_now(:people_first) and load_for(situation) == Load {}
 }
 
 // A river that starts lower has the field go under later, on either side of the hour.
@@ -76,10 +76,12 @@ test "what's listed by a time to leave is still listed if the family is up to an
   var situation = all_ticked(0)
   situation.household.chores.retain(chore => chore.kind != :person)
   situation.forecast.levels[0] -= each(0..12)
-  :leave_by(time) = situation.advice() else panic("there's no time to leave")
+  :leave_by(time) = advice_for(situation) else panic("there's no time to leave")
   promised = load_for(situation).along
   for late in 0..=60 by 5 {
     later = Situation { ..situation, clock: time + late }
-    if later.advice() is :leave_now(_) { expect promised.all(it => load_for(later).along.has(it)) }
+    if advice_for(later) is :leave_now(_) {
+      expect promised.all(it => load_for(later).along.has(it))
+    }
   }
 }

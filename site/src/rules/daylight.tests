@@ -1,12 +1,13 @@
 // Compares the rules with a slow, plain reading of what it means to keep to daylight. Minute 0 is a
 // midnight, and the model goes by the time of day and never by the list of nights.
-import ./advice { Situation }
+import ./advice { advice_for, departure_otherwise }
 import ./chore { Chore, Route }
 import ./cutoffs { Cutoffs }
 import ./forecast { Forecast }
 import ./household { Walk }
 import ./plan { Plan, lost_to_daylight, needs_light, plan_for }
 import ./sample
+import ./situation { Situation }
 
 const day = 24 * 60
 
@@ -78,9 +79,9 @@ test "the time to leave is the last minute that puts the walk in daylight" (
 
   is_gone = latest <= clock and not is_light(hours, clock, 1)
   expected = max(if is_gone { water } else { latest }, clock)
-  expect situation.advice().departure(clock) == expected
+  expect advice_for(situation).departure(clock) == expected
   expect situation.is_out_of_daylight() == is_gone
-  expect situation.departure_otherwise() == if expected < water { some(water) } else { none }
+  expect departure_otherwise(situation) == if expected < water { some(water) } else { none }
 }
 
 // Whether two helpers can end these chores in time. It tries each next with each crew, and waits a
@@ -117,7 +118,7 @@ fn can_be_done(chores: [Chore], free: [Int], situation: Situation, people_by_day
 // Whether a belonging is ticked, is bound for the shelter, and has a route that's dry
 // until an hour after the family gets there.
 fn goes_along(chore: Chore, situation: Situation) -> Bool {
-  :leave_by(time) = situation.advice() else return false
+  :leave_by(time) = advice_for(situation) else return false
   if not chore.goes_with_us or not chore.route.name.ends_with("to_shelter") { return false }
   cut = situation.cutoffs().of_route(chore.route) else return true
   time + situation.household.walk_minutes + 60 <= cut
@@ -184,7 +185,7 @@ test "with the switch off, the hours and the ticks change nothing" (setting: Set
   situation.household.daylight.is_kept = false
   var plain = Situation { ..situation, nights: [] }
   for edit chore in plain.household.chores { chore.can_be_dark = false }
-  expect situation.advice() == plain.advice()
+  expect advice_for(situation) == advice_for(plain)
   expect starts(situation) == starts(plain)
 }
 
@@ -217,7 +218,7 @@ test "a trip that's longer than the day goes only if it may be dark" {
 
 test "a clock that's behind doesn't claim to see the last of the light" {
   var situation = situation_for(Setting { ..usual_hours_at_9_pm, step: 18 * 12 + 6, rise: 40 }, [])
-  expect situation.advice() == :leave_now(:last_light)
+  expect advice_for(situation) == :leave_now(:last_light)
   situation.is_clock_behind = true
-  expect situation.advice() == :leave_now(:wrong_clock)
+  expect advice_for(situation) == :leave_now(:wrong_clock)
 }

@@ -1,5 +1,5 @@
 // Chooses which chores there's time for, and puts them in order.
-import ./advice { Situation }
+import ./advice { advice_for }
 import ./along { load_for }
 import ./chore { Chore }
 import ./curfew { Curfew }
@@ -10,6 +10,7 @@ import ./household { Household }
 import ./memory { Place }
 import ./schedule { Schedule, Slot, keeps_curfew, lay_out }
 import ./search
+import ./situation { Situation }
 
 pub data Plan {
   schedule: Schedule,
@@ -21,7 +22,7 @@ pub data Plan {
 
 // There's a plan only while the advice leaves time for one.
 pub fn plan_for(situation: Situation) -> Plan? {
-  claim (result is none) == (situation.advice() is :leave_now(_) | :running_out | :run_out)
+  claim (result is none) == (advice_for(situation) is :leave_now(_) | :running_out | :run_out)
   claim if result is some(plan) {
     is_sound(plan, situation) and accounts_for(plan, situation.household)
   }
@@ -37,7 +38,7 @@ pub fn plan_for(situation: Situation) -> Plan? {
   }
 
   // Nobody who needs help is left behind, whatever else has to be.
-  claim if result is some(plan) and situation.advice() is :leave_by(_) {
+  claim if result is some(plan) and advice_for(situation) is :leave_by(_) {
     every chore in situation.household.chores {
       if chore.kind == :person and situation.household.is_waiting(chore) {
         chores_in(plan.schedule).has(chore)
@@ -61,7 +62,7 @@ pub fn plan_for(situation: Situation) -> Plan? {
   }
 
   by_day = Curfew { nights: situation.nights_to_avoid() }
-  (trips, curfew) = match situation.advice() {
+  (trips, curfew) = match advice_for(situation) {
     :leave_by(time) => take_people(situation, by_day, time)
     :stay => (Schedule(situation.free_from()), by_day)
     :leave_now(_) | :running_out | :run_out => return none
@@ -113,7 +114,7 @@ fn take_people(situation: Situation, by_day: Curfew, departure: Int) -> (Schedul
 
 spec fn cannot_all_go_by_day(situation: Situation) -> Bool {
   by_day = Curfew { nights: situation.nights, binds_people: true }
-  situation.advice() is :leave_by(time) and every way: List<Slot> {
+  advice_for(situation) is :leave_by(time) and every way: List<Slot> {
     not search.is_way(way, situation.people(), situation.free_from(), by_day, _ => time)
   }
 }
@@ -220,7 +221,7 @@ pub proof fn chores_end_before_the_water(situation: Situation, slot: Slot, place
 
   spec end = slot.start + slot.chore.minutes
   claim situation.is_dry_until(place, end)
-  claim is_no_later(end, situation.advice().departure(situation.clock))
+  claim is_no_later(end, advice_for(situation).departure(situation.clock))
   claim slot.start >= situation.plan_start()
 
   // The slot has at least one helper, and none is free before now.
@@ -238,7 +239,7 @@ pub proof fn what_can_wait_stays_dry(situation: Situation, chore: Chore, place: 
 
   spec outlook = situation.forecast
   claim situation.is_dry_until(place, outlook.end() + 1)
-  claim situation.plan_start() <= outlook.end() and situation.advice() == :stay
+  claim situation.plan_start() <= outlook.end() and advice_for(situation) == :stay
 
   prove situation.cutoffs().deadline(chore.route) is none
 }

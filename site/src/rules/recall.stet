@@ -1,6 +1,6 @@
 // A chore that was safe to start can be overtaken by a new forecast, an order or a delay. This
 // decides whose crew has to be warned.
-import ./advice { Situation }
+import ./advice { advice_for }
 import ./chore { Chore }
 import ./cutoffs
 import ./forecast { is_no_later }
@@ -8,6 +8,7 @@ import ./household { Errand, Helper }
 import ./memory { Place }
 import ./plan { plan_for }
 import ./schedule { Slot }
+import ./situation { Situation }
 
 // A crew is never told to come home, since the way home may be what's flooding.
 pub type Warning = stop_now | stop_by(Int) | stay_at_shelter
@@ -16,7 +17,7 @@ pub data Recall { errand: Errand, warning: Warning }
 
 pub fn warning_for(situation: Situation, errand: Errand) -> Warning? {
   // Nobody is called off a chore that will end in time.
-  claim if situation.advice() is not :leave_now(_) {
+  claim if advice_for(situation) is not :leave_now(_) {
     (result is none) == is_no_later(errand.end, situation.cutoffs().deadline(errand.chore.route))
   }
 
@@ -25,7 +26,7 @@ pub fn warning_for(situation: Situation, errand: Errand) -> Warning? {
     (warning == :stay_at_shelter) == (errand.chore.kind == :person)
   }
 
-  is_urgent = situation.advice() is :leave_now(_)
+  is_urgent = advice_for(situation) is :leave_now(_)
   deadline = if is_urgent {
     situation.plan_start()
   } else {
@@ -61,7 +62,7 @@ pub proof fn warned_or_safe(situation: Situation, helper: Helper, chore: Chore, 
   claim if helper.duty is some(duty) and duty.chore_id == chore.id and not is_warned {
     end = max(duty.since + chore.minutes, situation.clock + 1)
     is_dry = situation.is_dry_until(place, end)
-    is_dry and is_no_later(end, situation.advice().departure(situation.clock))
+    is_dry and is_no_later(end, advice_for(situation).departure(situation.clock))
   }
 
   if helper.duty is some(duty) and duty.chore_id == chore.id and not is_warned {
@@ -70,7 +71,7 @@ pub proof fn warned_or_safe(situation: Situation, helper: Helper, chore: Chore, 
       errand.chore == chore and errand.end >= end and warning_for(situation, errand) is none
     }
 
-    prove situation.advice() is not :leave_now(_)
+    prove advice_for(situation) is not :leave_now(_)
     cutoffs.dry_until_cutoff(situation.household, situation.forecast, place, situation.clock, end)
   }
 }
@@ -84,7 +85,7 @@ pub proof fn on_time_is_counted_on(situation: Situation, errand: Errand) {
   require is_no_later(end, situation.cutoffs().deadline(errand.chore.route))
 
   claim not situation.overtaken().has(errand)
-  claim (warning_for(situation, errand) is none) == (situation.advice() is not :leave_now(_))
+  claim (warning_for(situation, errand) is none) == (advice_for(situation) is not :leave_now(_))
 }
 
 // A crew that's given a time is dry until then, and isn't still out when the family leaves.
@@ -95,7 +96,7 @@ pub proof fn safe_until_recalled(situation: Situation, recall: Recall, place: Pl
     is_dry = situation.is_dry_until(place, time)
     is_dry
       and situation.plan_start() < time
-      and is_no_later(time, situation.advice().departure(situation.clock))
+      and is_no_later(time, advice_for(situation).departure(situation.clock))
   }
 
   if recall.warning is :stop_by(time) {

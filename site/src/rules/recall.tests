@@ -70,7 +70,7 @@ test "a crew that's called in only because the family is short of help still cou
   situation.household.set_done(elder, false)
   expect warnings(situation) == [:stop_now] and situation.helpers_to_count_on() == 1
   situation.household.add_helper("Neighbor")
-  expect warnings(situation).is_empty() and situation.advice() == :leave_by(500)
+  expect warnings(situation).is_empty() and advice_for(situation) == :leave_by(500)
 }
 
 type Step = Int where 0 <= it < 144
@@ -84,7 +84,7 @@ test "a family that keeps to its plan isn't warned or hurried in the last minute
   var household = sample.family(List.filled(helpers, "Helper"), usual => usual.name)
   var time = step * 5
   outlook = scenario.forecast(0)
-  advice = Situation(household, outlook, time, false, []).advice()
+  advice = advice_for(Situation(household, outlook, time, false, []))
   while plan_for(Situation(household, outlook, time, false, [])) is some(plan) {
     for slot in plan.schedule.slots.filter(it => it.start == time) {
       household.start(slot.chore.id, household.helpers_at(slot.crew).map(it => it.id), time)
@@ -97,7 +97,7 @@ test "a family that keeps to its plan isn't warned or hurried in the last minute
     if advice is :leave_by(departure) and departure <= end { return }
     for clock in end - 5..end {
       situation = Situation(household, outlook, clock, false, [])
-      expect situation.advice() == advice and recalls(situation).is_empty()
+      expect advice_for(situation) == advice and recalls(situation).is_empty()
     }
 
     for errand in errands.filter(it => it.end == end) { household.set_done(errand.chore.id, true) }

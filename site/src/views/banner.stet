@@ -2,12 +2,13 @@
 import icons { Icon }
 import messages
 import ../clock
-import ../rules/advice { Advice, Reason, Situation }
+import ../rules/advice { Advice, advice_for, close_water, departure_otherwise }
 import ../rules/cutoffs { Cutoffs, way_out }
 import ../rules/forecast { minutes_a_day }
 import ../rules/memory { Place }
 import ../rules/plan { Plan }
 import ../rules/recall { Recall, recalls }
+import ../rules/situation { Situation }
 import ../state
 import ../words
 
@@ -81,7 +82,7 @@ pub view Banner() {
 
 // A trial may be left on and forgotten, so this stays in sight beside it.
 pub view RealAdvice(situation: Situation) {
-  live advice = situation.advice()
+  live advice = advice_for(situation)
 
   <p class="real">{say(:really(headline(@advice)))}</p>
   for sentence in water_warning(situation) + what_is_needed(situation, @advice) {
@@ -170,7 +171,7 @@ fn explanation(advice: Advice) -> List<Text> {
 // The warning about moving water, if this situation calls for it, with or without an order.
 fn water_warning(situation: Situation) -> List<Text> {
   times = situation.cutoffs()
-  threat: Say = match situation.close_water(times) {
+  threat: Say = match close_water(situation, times) {
     some(:under_water(place)) => :under_water(place)
     some(:wet_walk(place)) => :wet_walk(place, flooding_of(place, times))
     some(:blind_walk(place)) => :blind_walk(place)
@@ -215,7 +216,7 @@ fn needs_of(situation: Situation, advice: Advice) -> List<Text> {
 
 fn about_daylight(situation: Situation) -> List<Text> {
   if situation.is_out_of_daylight() { return [say(:no_daylight)] }
-  later = situation.departure_otherwise() else return []
+  later = departure_otherwise(situation) else return []
   [say(:for_daylight(words.when(later)))]
 }
 

@@ -1,11 +1,11 @@
 // Shows that the ticks for "Goes with us" leave a family just as much time to take its people
 // ahead. That's all that `going_along_keeps_the_advice` needs, since the water doesn't depend on
 // them.
-import ../advice { Situation }
 import ../along { differ_only_in_ticks }
 import ../chore { Chore }
 import ../household { Duty, Errand, Helper, Household, differ_only_in_going_along }
 import ../overtaken { Deadlines, deadlines_to_try, late_for }
+import ../situation { Situation }
 
 // The same people have to be taken, and the same crews are overtaken.
 pub proof fn ticks_keep_time_for_people(a: Situation, b: Situation, departure: Int) {

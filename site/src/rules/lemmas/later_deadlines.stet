@@ -1,10 +1,10 @@
 // Compares a family that has early deadlines with the same one that has later ones, for the
 // promises about a higher forecast and about daylight.
-import ../advice { Situation }
 import ../cutoffs { Cutoffs }
 import ../forecast { is_no_later }
 import ../household { Errand }
 import ../overtaken { Deadlines, deadlines_to_try, late_for }
+import ../situation { Situation }
 
 spec fn has_same_work(a: Situation, b: Situation) -> Bool {
   identical(a.household.helpers, b.household.helpers)

@@ -1,9 +1,10 @@
 // Promises that worse news of the river never gives a family more time.
-import ../advice { Situation }
+import ../advice { advice_for }
 import ../cutoffs { way_out }
 import ../forecast { is_at_least, is_no_later, is_raised }
 import ../lemmas/later_deadlines { daylight_keeps_the_order, later_deadlines_leave_time }
 import ../memory { ground_of }
+import ../situation { Situation }
 
 // A higher forecast never gives a later departure.
 pub proof fn higher_never_leaves_later(higher: Situation, lower: Situation) {
@@ -12,7 +13,10 @@ pub proof fn higher_never_leaves_later(higher: Situation, lower: Situation) {
   require higher.clock == lower.clock and higher.is_ordered == lower.is_ordered
   require higher.is_clock_behind == lower.is_clock_behind and identical(higher.nights, lower.nights)
 
-  claim is_no_later(higher.advice().departure(higher.clock), lower.advice().departure(lower.clock))
+  claim is_no_later(
+    advice_for(higher).departure(higher.clock),
+    advice_for(lower).departure(lower.clock),
+  )
 
   cutoffs.higher_cuts_off_no_later(higher.household, higher.forecast, lower.forecast, higher.clock)
   spec field = ground_of(higher.household.memories, :field).lowest
@@ -31,7 +35,10 @@ pub proof fn raised_never_leaves_later(newer: Situation, older: Situation) {
   require newer.clock == older.clock and newer.is_ordered == older.is_ordered
   require newer.is_clock_behind == older.is_clock_behind and identical(newer.nights, older.nights)
 
-  claim is_no_later(newer.advice().departure(newer.clock), older.advice().departure(older.clock))
+  claim is_no_later(
+    advice_for(newer).departure(newer.clock),
+    advice_for(older).departure(older.clock),
+  )
 
   cutoffs.raised_cuts_off_no_later(newer.household, newer.forecast, older.forecast, newer.clock)
   spec field = ground_of(newer.household.memories, :field).lowest

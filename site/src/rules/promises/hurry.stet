@@ -1,5 +1,5 @@
 // Promises that a family is sent out no sooner than it has to be.
-import ../advice { Situation }
+import ../advice { advice_for }
 import ../curfew { any_hour }
 import ../cutoffs { Cutoffs }
 import ../daylight { is_by_day }
@@ -8,28 +8,29 @@ import ../memory { Place }
 import ../overtaken { deadlines_to_try, late_for }
 import ../schedule { Slot }
 import ../search
+import ../situation { Situation }
 
 // A family isn't hurried for nothing. The water could come within an hour of its reaching the
 // shelter, unless it's leaving for daylight, for an order, for its people's sake or because the
 // time isn't known.
 pub proof fn leaves_no_sooner_than_needed(situation: Situation) {
   spec margin = situation.household.walk_minutes + 60
-  claim if situation.advice() is :leave_by(time) {
+  claim if advice_for(situation) is :leave_by(time) {
     situation.plan_start() < time and is_last_chance(situation, time)
   }
 
-  claim if situation.advice() == :leave_now(:last_light) {
+  claim if advice_for(situation) == :leave_now(:last_light) {
     is_by_day(situation.nights, situation.plan_start(), 1)
       and is_last_chance(situation, situation.plan_start())
   }
 
-  claim if situation.advice()
+  claim if advice_for(situation)
       is :leave_now(:under_water(_) | :wet_walk(_) | :blind_walk(_) | :no_time(_) | :no_memory(_)) {
     is_way_out_threatened(situation, situation.plan_start() + margin)
   }
 
   // The water allows a later time, so it's the light that has brought the departure forward.
-  prove if situation.advice() == :leave_now(:last_light) {
+  prove if advice_for(situation) == :leave_now(:last_light) {
     times = situation.cutoffs()
     is_no_later(times.last_departure(), situation.plan_start())
       and not is_no_later(times.water_departure(), situation.plan_start())
@@ -62,7 +63,7 @@ spec fn is_last_chance(situation: Situation, time: Int) -> Bool {
 // A family is told to leave now for its people's sake only when its helpers have no way to take
 // them all ahead by the time that it would otherwise leave.
 pub proof fn leaves_together_only_if_it_must(situation: Situation, way: List<Slot>) {
-  require situation.advice() == :leave_now(:people_first)
+  require advice_for(situation) == :leave_now(:people_first)
 
   spec free_from = situation.free_from()
   claim situation.cutoffs().last_departure() is some(last)

@@ -1,18 +1,19 @@
 // Promises of what "Keep to daylight" does to the time to leave.
-import ../advice { Situation }
+import ../advice { advice_for }
 import ../cutoffs { Cutoffs }
 import ../daylight { is_by_day }
 import ../forecast { is_no_later }
 import ../lemmas/later_deadlines { later_deadlines_leave_time }
+import ../situation { Situation }
 
 // Turning on "Keep to daylight" never gives a later departure, and changes no advice but when to
 // go.
 pub proof fn daylight_never_leaves_later(on: Situation) {
   spec off = on.switched_off()
   claim not off.household.daylight.is_kept
-  claim is_no_later(on.advice().departure(on.clock), off.advice().departure(off.clock))
-  claim if off.advice() is :leave_now(:ordered) | :stay | :running_out | :run_out {
-    on.advice() == off.advice()
+  claim is_no_later(advice_for(on).departure(on.clock), advice_for(off).departure(off.clock))
+  claim if advice_for(off) is :leave_now(:ordered) | :stay | :running_out | :run_out {
+    advice_for(on) == advice_for(off)
   }
 
   // The water comes at the same times either way, so only the departure is earlier.
@@ -35,7 +36,7 @@ pub proof fn walks_by_day_if_it_can(situation: Situation) {
   require situation.household.daylight.is_kept
 
   spec (nights, walk) = (situation.nights, situation.household.walk_minutes)
-  claim if situation.advice() is :leave_by(time) and not is_by_day(nights, time, walk) {
+  claim if advice_for(situation) is :leave_by(time) and not is_by_day(nights, time, walk) {
     time == Cutoffs(situation.household, situation.forecast, situation.clock).water_departure()
       and not is_by_day(nights, situation.plan_start(), 1)
       and every start in situation.plan_start()..=time { not is_by_day(nights, start, walk) }

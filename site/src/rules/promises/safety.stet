@@ -1,9 +1,13 @@
 // Promises that the advice never leaves a family in the water's way.
-import ../advice { Situation }
+import ../advice { advice_for }
 import ../chore { Chore }
 import ../cutoffs
-import ../forecast
+import ../daylight { Night }
+import ../forecast { Forecast, Minute }
+import ../household { Household }
 import ../memory { Memory, Place }
+import ../situation { Situation }
+import ../timing { plan_start_at }
 
 // A family that's told that it can wait isn't trapped by doing so. The floor, the yard and the path
 // are all dry until an hour after it reaches the shelter, or to the forecast's end if it stays.
@@ -11,14 +15,14 @@ pub proof fn waiting_never_traps(situation: Situation, place: Place) {
   require place != :field
 
   spec (household, outlook) = (situation.household, situation.forecast)
-  claim if situation.advice() is :leave_by(time) {
+  claim if advice_for(situation) is :leave_by(time) {
     situation.is_dry_until(place, time + household.walk_minutes + 60)
   }
 
-  claim if situation.advice() == :stay { situation.is_dry_until(place, outlook.end() + 1) }
+  claim if advice_for(situation) == :stay { situation.is_dry_until(place, outlook.end() + 1) }
 
   // Nothing is known of the water after that, so the forecast has to outlast the walk and the hour.
-  claim if situation.advice() == :stay {
+  claim if advice_for(situation) == :stay {
     situation.plan_start() + household.walk_minutes + 60 < outlook.end()
   }
 }
@@ -31,7 +35,7 @@ pub proof fn never_stays_for_a_known_flood(situation: Situation, memory: Memory,
   require 0 <= day <= forecast.days_ahead and situation.forecast.levels[day] >= memory.flood.peak
   require situation.forecast.nearest(situation.clock) <= situation.forecast.start + day * 24 * 60
 
-  claim situation.advice() is :leave_now(_) | :leave_by(_)
+  claim advice_for(situation) is :leave_now(_) | :leave_by(_)
 
   cutoffs.known_flood_cuts_off(
     situation.household, situation.forecast, memory, day, situation.clock,
@@ -41,7 +45,7 @@ pub proof fn never_stays_for_a_known_flood(situation: Situation, memory: Memory,
 // A family that's told that there's time for the walk gets to the shelter dry, and the time is
 // known.
 pub proof fn promised_walk_is_dry(situation: Situation, place: Place) {
-  require situation.advice() is :leave_now(:no_time(_)) and place != :field
+  require advice_for(situation) is :leave_now(:no_time(_)) and place != :field
 
   spec arrival = situation.plan_start() + situation.household.walk_minutes
   claim situation.is_dry_until(place, arrival)
@@ -55,12 +59,26 @@ pub proof fn wet_walk_is_warned_of(situation: Situation, place: Place) {
 
   spec arrival = situation.plan_start() + situation.household.walk_minutes
   claim situation.is_dry_until(place, arrival)
-    or situation.advice() is :leave_now(:under_water(_) | :wet_walk(_))
+    or advice_for(situation) is :leave_now(:under_water(_) | :wet_walk(_))
 }
 
 // A family is never given a time to leave on the strength of help that it can't count on.
 pub proof fn has_the_help_that_it_needs(situation: Situation, trip: Chore) {
   require situation.people().has(trip)
 
-  claim if situation.advice() is :leave_by(_) { trip.hands <= situation.helpers_to_count_on() }
+  claim if advice_for(situation) is :leave_by(_) { trip.hands <= situation.helpers_to_count_on() }
+}
+
+// A family is told that it can wait only if the advice goes by the time that the clock gives.
+pub proof fn waits_only_by_the_clock(
+  household: Household,
+  outlook: Forecast,
+  clock: Minute,
+  is_ordered: Bool,
+  nights: [Night],
+) {
+  spec situation = Situation(household, outlook, clock, is_ordered, nights)
+  claim if advice_for(situation) is :leave_by(_) | :stay {
+    clock <= situation.clock and situation.plan_start() == plan_start_at(clock)
+  }
 }

@@ -15,7 +15,8 @@
   "site/src/views/banner.Say.after_dark: It will be dark at the time to leave, so go in daylight if you can.": "রওনার সময় অন্ধকার থাকবে, তাই পারলে দিনের আলোয় যান।",
   "site/src/views/banner.Say.allows_for: This allows {walk} for the walk to the shelter, and an hour to spare.": "এতে আশ্রয়কেন্দ্রে হেঁটে যাওয়ার {walk} আর বাড়তি এক ঘণ্টা ধরা আছে।",
   "site/src/views/banner.Say.and_belongings: Take everyone, and only what Plan lists under “Take with you”.": "সবাইকে নিয়ে যান, আর জিনিসের মধ্যে শুধু ‘পরিকল্পনা’ পাতার ‘সঙ্গে নিন’ তালিকায় যা আছে তা নিন।",
-  "site/src/views/banner.Say.blind_walk: Nothing is remembered of your {place, select, path {path} yard {yard} other {floor}}, so it could go under before you reach the shelter.": "আপনার {place, select, path {পথের} yard {উঠানের} other {ঘরের মেঝের}} কোনো স্মৃতি নেই, তাই আশ্রয়কেন্দ্রে পৌঁছানোর আগেই এটি ডুবতে পারে।",
+  "site/src/views/banner.Say.clock_behind: This device's clock is earlier than the forecast, so it can't tell how much time is left. Correct its date and time, or enter a new forecast. If the water is rising, don't wait.": "এই যন্ত্রের ঘড়ি পূর্বাভাসের সময়ের চেয়ে পিছিয়ে আছে, তাই কত সময় বাকি তা বলা যাচ্ছে না। ঘড়ির তারিখ ও সময় ঠিক করুন, অথবা নতুন পূর্বাভাস লিখুন। পানি বাড়তে থাকলে দেরি করবেন না।",
+  "site/src/views/banner.Say.close_with_no_memory_of: Nothing is remembered of your {place, select, path {path} yard {yard} other {floor}}, so it could go under before you reach the shelter.": "আপনার {place, select, path {পথের} yard {উঠানের} other {ঘরের মেঝের}} কোনো স্মৃতি নেই, তাই আশ্রয়কেন্দ্রে পৌঁছানোর আগেই এটি ডুবতে পারে।",
   "site/src/views/banner.Say.could_flood: Your {place, select, path {path} yard {yard} other {floor}} could go under from {when}.": "আপনার {place, select, path {পথ} yard {উঠান} other {ঘরের মেঝে}} {when} থেকে ডুবতে পারে।",
   "site/src/views/banner.Say.cut_off: The floor should stay dry, but anyone who stays could be cut off.": "ঘরের মেঝে শুকনো থাকার কথা, তবে কেউ থেকে গেলে পানিবন্দী হতে পারেন।",
   "site/src/views/banner.Say.dont_wade: Don't wade through moving water. Go by boat, or call 999 for rescue.": "স্রোতের পানিতে হাঁটবেন না। নৌকায় যান, অথবা উদ্ধারের জন্য ৯৯৯-এ ফোন করুন।",
@@ -24,6 +25,7 @@
   "site/src/views/banner.Say.ends: It ends at {when}. Enter a new one to know whether it's safe to stay.": "মেয়াদ আছে {when} পর্যন্ত। বাড়িতে থাকা নিরাপদ কি না জানতে নতুন পূর্বাভাস লিখুন।",
   "site/src/views/banner.Say.first: Next task: {name}.": "পরের কাজ: {name}।",
   "site/src/views/banner.Say.first_at: Next task: {name}, at {when}.": "পরের কাজ: {name}, শুরু {when}।",
+  "site/src/views/banner.Say.floods_before_arrival: Your {place, select, path {path} yard {yard} other {floor}} could go under before you reach the shelter, from {when}.": "আশ্রয়কেন্দ্রে পৌঁছানোর আগেই, {when} থেকে, আপনার {place, select, path {পথ} yard {উঠান} other {ঘরের মেঝে}} ডুবতে পারে।",
   "site/src/views/banner.Say.for_daylight: This is earlier, to keep to daylight. With that off, you would leave by {when}.": "দিনের আলোয় চলার জন্য সময় এগিয়ে আনা হয়েছে। সেটি বন্ধ থাকলে {when}-এর মধ্যে রওনা দিতে হতো।",
   "site/src/views/banner.Say.is_old: This forecast is more than a day old. Get a newer one if you can.": "এই পূর্বাভাস এক দিনের বেশি পুরোনো। পারলে নতুনটি জেনে নিন।",
   "site/src/views/banner.Say.keep_to_daylight: Turn on “Keep to daylight”": "‘দিনের আলোয় চলুন’ চালু করুন",
@@ -47,8 +49,6 @@
   "site/src/views/banner.Say.too_few: “{name}” needs {hands, plural, one {# helper} other {# helpers}}, and your family can count on {helpers, number}. You can add a neighbor under Family.": "“{name}” কাজে {hands, plural, one {# জন} other {# জন}} লাগে, আর আপনার পরিবারে ভরসা করার মতো আছেন {helpers, number} জন। ‘পরিবার’ পাতায় কোনো প্রতিবেশীকে যোগ করতে পারেন।",
   "site/src/views/banner.Say.under_water: Your {place, select, path {path} yard {yard} other {floor}} may be under water already.": "আপনার {place, select, path {পথ} yard {উঠান} other {ঘরের মেঝে}} হয়তো এর মধ্যেই ডুবে গেছে।",
   "site/src/views/banner.Say.warn: Warn {crew} ({name}).": "{crew}-কে সতর্ক করুন ({name})।",
-  "site/src/views/banner.Say.wet_walk: Your {place, select, path {path} yard {yard} other {floor}} could go under before you reach the shelter, from {when}.": "আশ্রয়কেন্দ্রে পৌঁছানোর আগেই, {when} থেকে, আপনার {place, select, path {পথ} yard {উঠান} other {ঘরের মেঝে}} ডুবতে পারে।",
-  "site/src/views/banner.Say.wrong_clock: This device's clock is earlier than the forecast, so it can't tell how much time is left. Correct its date and time, or enter a new forecast. If the water is rising, don't wait.": "এই যন্ত্রের ঘড়ি পূর্বাভাসের সময়ের চেয়ে পিছিয়ে আছে, তাই কত সময় বাকি তা বলা যাচ্ছে না। ঘড়ির তারিখ ও সময় ঠিক করুন, অথবা নতুন পূর্বাভাস লিখুন। পানি বাড়তে থাকলে দেরি করবেন না।",
   "site/src/views/chore_form.Say.cancel: Cancel": "বাতিল",
   "site/src/views/chore_form.Say.hands: Helpers needed at once": "একসঙ্গে কতজন লাগবে",
   "site/src/views/chore_form.Say.kind: What is being moved?": "কাকে বা কী সরাতে হবে?",

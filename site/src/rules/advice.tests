@@ -27,8 +27,10 @@ test "the advice grows more urgent as time runs out" {
   // The elder's trip takes 90 minutes.
   expect advice_for(sample_situation(:severe, clock: 6 * hour + 50)) == :leave_by(8 * hour + 20)
   expect advice_for(sample_situation(:severe, clock: 6 * hour + 55)) == :leave_now(:people_first)
-  expect advice_for(sample_situation(:severe, clock: 8 * hour + 20)) == :leave_now(:no_time(:path))
-  expect advice_for(sample_situation(:severe, clock: 10 * hour)) == :leave_now(:under_water(:path))
+  expect advice_for(sample_situation(:severe, clock: 8 * hour + 20))
+    == :leave_now(:only_the_walk(:path))
+  expect advice_for(sample_situation(:severe, clock: 10 * hour))
+    == :leave_now(:moving_water(:under_water(:path)))
 }
 
 test "with too few helpers to move a person, everyone leaves together" {
@@ -43,15 +45,15 @@ test "a forecast that has run out, or will within the walk and an hour, never sa
   expect advice_for(sample_situation(:ordinary, clock: 72 * hour)) == :running_out
   expect advice_for(sample_situation(:ordinary, clock: 72 * hour + 5)) == :run_out
   expect advice_for(sample_situation(:severe, clock: 9000 * hour))
-    == :leave_now(:under_water(:path))
+    == :leave_now(:moving_water(:under_water(:path)))
 }
 
 test "with no memory of the floor no time is safe, but a flooded path is worse news" {
   var situation = sample_situation(:severe)
   for flood in Flood.all { situation.household.remember(flood, :floor, none) }
-  expect advice_for(situation) == :leave_now(:no_memory(:floor))
+  expect advice_for(situation) == :leave_now(:no_safe_time(:no_memory(:floor)))
   situation.clock = 11 * hour
-  expect advice_for(situation) == :leave_now(:under_water(:path))
+  expect advice_for(situation) == :leave_now(:moving_water(:under_water(:path)))
 }
 
 test "when memories of the path contradict each other, the most cautious one sets the time" {
@@ -102,9 +104,11 @@ test "a clock that's behind the forecast gives no time, but a flooded path is wo
   household = sample_situation(:severe).household
   severe = Scenario.severe.forecast(900)
   expect advice_for(Situation(household, severe, 900, false, [])) == :leave_by(900 + 8 * hour + 20)
-  expect advice_for(Situation(household, severe, 895, false, [])) == :leave_now(:wrong_clock)
+  expect advice_for(Situation(household, severe, 895, false, []))
+    == :leave_now(:no_safe_time(:clock_behind))
   flooded = Forecast { start: 900, levels: [2000, 2000, 2000, 2000] }
-  expect advice_for(Situation(household, flooded, 0, false, [])) == :leave_now(:under_water(:path))
+  expect advice_for(Situation(household, flooded, 0, false, []))
+    == :leave_now(:moving_water(:under_water(:path)))
 }
 
 test "a flooded field doesn't buy time by taking a helper away" {
@@ -166,7 +170,9 @@ test "a place's flooding time is the next one from now, however the river rises 
   }
 
   // Only the path is low enough for these levels to cut the way out.
-  if advice_for(situation) is :leave_now(:under_water(_) | :wet_walk(_) | :no_time(_)) {
+  if advice_for(situation) is :leave_now(
+    :moving_water(:under_water(_) | :floods_before_arrival(_)) | :only_the_walk(_)
+  ) {
     expect is_wet_between(situation, :path, clock, situation.plan_start() + 40 + 60 + 15)
   }
 }

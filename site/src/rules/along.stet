@@ -18,10 +18,10 @@ pub data Load {
 // clock that's behind.
 spec fn is_meant_to_go(situation: Situation, chore: Chore) -> Bool {
   is_leaving = advice_for(situation) is :leave_by(_) | :leave_now(_)
-  may_wade = advice_for(situation) is :leave_now(:under_water(_) | :wet_walk(_) | :blind_walk(_))
+  may_wade = advice_for(situation) is :leave_now(:moving_water(_))
   is_people_only = may_wade
     or situation.is_clock_behind
-    or advice_for(situation) is :leave_now(:ordered | :no_memory(_))
+    or advice_for(situation) is :leave_now(:ordered | :no_safe_time(:no_memory(_)))
   is_for_shelter = chore.route is not :field_to_yard | :in_yard | :in_house
   is_ticked = chore.goes_with_us and chore.kind != :person and is_for_shelter
   is_ticked and is_leaving and not is_people_only
@@ -75,11 +75,10 @@ pub fn load_for(situation: Situation) -> Load {
 
 // Whether a family with this advice sets out with more than its people.
 table has_room_for_belongings(advice: Advice) -> Bool {
-  :leave_by(_)                                        => true
-  :leave_now(:no_time(_) | :people_first | :last_light) => true
-  :leave_now(:under_water(_) | :wet_walk(_) | :blind_walk(_)) => false
-  :leave_now(:ordered | :no_memory(_) | :wrong_clock) => false
-  :stay or :running_out or :run_out                   => false
+  :leave_by(_)                      => true
+  :leave_now(:only_the_walk(_) | :people_first | :last_light) => true
+  :leave_now(:ordered | :moving_water(_) | :no_safe_time(_)) => false
+  :stay or :running_out or :run_out => false
 }
 
 // Nobody has to wade with what goes along. Its route and the family's own way out are dry until

@@ -66,7 +66,8 @@ test "a field that nobody remembers is never trusted, and one that stays dry alw
 
 test "with the clock behind, nothing is taken along, since the water may have come by now" {
   var situation = Situation { ..all_ticked(0), is_clock_behind: true }
-  expect advice_for(situation) == :leave_now(:wrong_clock) and load_for(situation) == Load {}
+  expect advice_for(situation) == :leave_now(:no_safe_time(:clock_behind))
+    and load_for(situation) == Load {}
   situation.household.helpers.truncate(1)
   expect advice_for(situation) == :leave_now(:people_first) and load_for(situation) == Load {}
 }

@@ -220,5 +220,5 @@ test "a clock that's behind doesn't claim to see the last of the light" {
   var situation = situation_for(Setting { ..usual_hours_at_9_pm, step: 18 * 12 + 6, rise: 40 }, [])
   expect advice_for(situation) == :leave_now(:last_light)
   situation.is_clock_behind = true
-  expect advice_for(situation) == :leave_now(:wrong_clock)
+  expect advice_for(situation) == :leave_now(:no_safe_time(:clock_behind))
 }

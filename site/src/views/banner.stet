@@ -2,7 +2,7 @@
 import icons { Icon }
 import messages
 import ../clock
-import ../rules/advice { Advice, advice_for, close_water, departure_otherwise }
+import ../rules/advice { Advice, advice_for, departure_otherwise, hazard_in }
 import ../rules/cutoffs { Cutoffs, way_out }
 import ../rules/forecast { minutes_a_day }
 import ../rules/memory { Place }
@@ -22,8 +22,8 @@ table Say                               | text: Literal? {
   time_left(duration: Text)             | `{duration} from now`
   ordered                               | `An official evacuation order overrides any plan. Take everyone to the shelter, and leave the rest. Call 999 if you need rescue.`
   under_water(place: Place)             | `Your {place, select, path {path} yard {yard} other {floor}} may be under water already.`
-  wet_walk(place: Place, when: Text)    | `Your {place, select, path {path} yard {yard} other {floor}} could go under before you reach the shelter, from {when}.`
-  blind_walk(place: Place)              | `Nothing is remembered of your {place, select, path {path} yard {yard} other {floor}}, so it could go under before you reach the shelter.`
+  floods_before_arrival(place: Place, when: Text)    | `Your {place, select, path {path} yard {yard} other {floor}} could go under before you reach the shelter, from {when}.`
+  close_with_no_memory_of(place: Place)              | `Nothing is remembered of your {place, select, path {path} yard {yard} other {floor}}, so it could go under before you reach the shelter.`
   dont_wade                             | `Don't wade through moving water. Go by boat, or call 999 for rescue.`
   could_flood(place: Place, when: Text) | `Your {place, select, path {path} yard {yard} other {floor}} could go under from {when}.`
   only_the_walk                         | `That leaves time only for the walk.`
@@ -35,7 +35,7 @@ table Say                               | text: Literal? {
   no_daylight                           | `No daylight is left before you have to leave, so take a light.`
   too_few(name: Text, hands: Int, helpers: Int) | `“{name}” needs {hands, plural, one {# helper} other {# helpers}}, and your family can count on {helpers, number}. You can add a neighbor under Family.`
   no_memory(place: Place)               | `Under Memories, say how high a past flood came on your {place, select, path {path} yard {yard} other {floor}}. Until then, it could go under at any level. If the water is rising, don't wait.`
-  wrong_clock                           | `This device's clock is earlier than the forecast, so it can't tell how much time is left. Correct its date and time, or enter a new forecast. If the water is rising, don't wait.`
+  clock_behind                           | `This device's clock is earlier than the forecast, so it can't tell how much time is left. Correct its date and time, or enter a new forecast. If the water is rising, don't wait.`
   allows_for(walk: Text)                | `This allows {walk} for the walk to the shelter, and an hour to spare.`
   cut_off                               | `The floor should stay dry, but anyone who stays could be cut off.`
   dry_until(when: Text)                 | `Your path, yard and floor should stay dry until the forecast ends, at {when}.`
@@ -123,8 +123,7 @@ fn is_beyond_forecast(advice: Advice) -> Bool {
 }
 
 table tone(advice: Advice) -> Literal {
-  :leave_now(:no_memory(_)) => "unsure"
-  :leave_now(:wrong_clock)  => "unsure"
+  :leave_now(:no_safe_time(_)) => "unsure"
   :running_out or :run_out  => "unsure"
   :leave_now(_)             => "urgent"
   :leave_by(_)              => "soon"
@@ -133,7 +132,7 @@ table tone(advice: Advice) -> Literal {
 
 fn sign(advice: Advice) -> icons.Drawing {
   match advice {
-    :leave_now(:no_memory(_) | :wrong_clock) | :running_out | :run_out => icons.circle_question_mark
+    :leave_now(:no_safe_time(_)) | :running_out | :run_out => icons.circle_question_mark
     :leave_now(_) => icons.siren
     :leave_by(_) => icons.footprints
     :stay => icons.house
@@ -142,7 +141,7 @@ fn sign(advice: Advice) -> icons.Drawing {
 
 fn headline(advice: Advice) -> Text {
   say(match advice {
-    :leave_now(:no_memory(_) | :wrong_clock) => :no_safe_time
+    :leave_now(:no_safe_time(_)) => :no_safe_time
     :leave_now(_) => :leave_now
     :leave_by(time) => :leave_by(words.when(time))
     :stay => :stay
@@ -154,14 +153,14 @@ fn headline(advice: Advice) -> Text {
 fn explanation(advice: Advice) -> List<Text> {
   match advice {
     :leave_now(:ordered) => [say(:ordered)] + real_water_warning()
-    :leave_now(:under_water(_)) => water_warning(state.situation)
-    :leave_now(:wet_walk(_)) => water_warning(state.situation) + [what_to_take()]
-    :leave_now(:blind_walk(_)) => known_threat() + water_warning(state.situation) + [what_to_take()]
-    :leave_now(:no_time(place)) => [threat_to(place), say(:only_the_walk), what_to_take()]
+    :leave_now(:moving_water(:under_water(_))) => water_warning(state.situation)
+    :leave_now(:moving_water(:floods_before_arrival(_))) => water_warning(state.situation) + [what_to_take()]
+    :leave_now(:moving_water(:close_with_no_memory_of(_))) => known_threat() + water_warning(state.situation) + [what_to_take()]
+    :leave_now(:only_the_walk(place)) => [threat_to(place), say(:only_the_walk), what_to_take()]
     :leave_now(:people_first) => [threat_to_way_out(), say(:people_first)]
     :leave_now(:last_light) => [threat_to_way_out(), say(:last_light), what_to_take()]
-    :leave_now(:no_memory(place)) => known_threat() + [say(:no_memory(place))]
-    :leave_now(:wrong_clock) => known_threat()
+    :leave_now(:no_safe_time(:no_memory(place))) => known_threat() + [say(:no_memory(place))]
+    :leave_now(:no_safe_time(:clock_behind)) => known_threat()
     :leave_by(_) => reasons_for_departure()
     :stay => [say(:dry_until(words.when(state.forecast.end())))]
     :running_out | :run_out => []
@@ -171,11 +170,11 @@ fn explanation(advice: Advice) -> List<Text> {
 // The warning about moving water, if this situation calls for it, with or without an order.
 fn water_warning(situation: Situation) -> List<Text> {
   times = situation.cutoffs()
-  threat: Say = match close_water(situation, times) {
-    some(:under_water(place)) => :under_water(place)
-    some(:wet_walk(place)) => :wet_walk(place, flooding_of(place, times))
-    some(:blind_walk(place)) => :blind_walk(place)
-    else => return []
+  hazard = hazard_in(situation, times) else return []
+  threat: Say = match hazard {
+    :under_water(place) => :under_water(place)
+    :floods_before_arrival(place) => :floods_before_arrival(place, flooding_of(place, times))
+    :close_with_no_memory_of(place) => :close_with_no_memory_of(place)
   }
 
   [say(threat), say(:dont_wade)]
@@ -194,7 +193,7 @@ fn what_to_take() -> Text {
 fn what_is_needed(situation: Situation, advice: Advice) -> List<Text> {
   needs = needs_of(situation, advice)
   if situation.is_clock_behind and not situation.is_ordered {
-    needs + [say(:wrong_clock)]
+    needs + [say(:clock_behind)]
   } else {
     needs
   }
@@ -206,7 +205,7 @@ fn needs_of(situation: Situation, advice: Advice) -> List<Text> {
     :leave_now(:people_first) if situation.short_handed_trip() is some(trip) => [
       say(:too_few(trip.name, trip.hands, situation.helpers_to_count_on())),
     ] + about_daylight(situation)
-    :leave_now(:ordered | :no_memory(_) | :wrong_clock) => []
+    :leave_now(:ordered | :no_safe_time(_)) => []
     :leave_now(_) | :leave_by(_) => about_daylight(situation)
     :stay => [say(:renew_by(words.when(situation.renew_by())))]
     :running_out => [say(:ends(end))]

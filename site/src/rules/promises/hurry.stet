@@ -25,7 +25,7 @@ pub proof fn leaves_no_sooner_than_needed(situation: Situation) {
   }
 
   claim if advice_for(situation)
-      is :leave_now(:under_water(_) | :wet_walk(_) | :blind_walk(_) | :no_time(_) | :no_memory(_)) {
+      is :leave_now(:moving_water(_) | :only_the_walk(_) | :no_safe_time(:no_memory(_))) {
     is_way_out_threatened(situation, situation.plan_start() + margin)
   }
 

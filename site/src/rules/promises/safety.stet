@@ -45,7 +45,7 @@ pub proof fn never_stays_for_a_known_flood(situation: Situation, memory: Memory,
 // A family that's told that there's time for the walk gets to the shelter dry, and the time is
 // known.
 pub proof fn promised_walk_is_dry(situation: Situation, place: Place) {
-  require advice_for(situation) is :leave_now(:no_time(_)) and place != :field
+  require advice_for(situation) is :leave_now(:only_the_walk(_)) and place != :field
 
   spec arrival = situation.plan_start() + situation.household.walk_minutes
   claim situation.is_dry_until(place, arrival)
@@ -59,7 +59,8 @@ pub proof fn wet_walk_is_warned_of(situation: Situation, place: Place) {
 
   spec arrival = situation.plan_start() + situation.household.walk_minutes
   claim situation.is_dry_until(place, arrival)
-    or advice_for(situation) is :leave_now(:under_water(_) | :wet_walk(_))
+    or advice_for(situation)
+      is :leave_now(:moving_water(:under_water(_) | :floods_before_arrival(_)))
 }
 
 // A family is never given a time to leave on the strength of help that it can't count on.

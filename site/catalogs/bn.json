@@ -12,42 +12,42 @@
   "site/src/app.Say.screen: {screen, select, forecast {Forecast} plan {Plan} memories {Memories} other {Family}}": "{screen, select, forecast {পূর্বাভাস} plan {পরিকল্পনা} memories {স্মৃতি} other {পরিবার}}",
   "site/src/app.Say.screens: Screens": "পাতা",
   "site/src/app.Say.title: What the Forecast Means Here": "পূর্বাভাসে আমার বাড়ির কী হবে",
+  "site/src/views/advice_words.Say.allows_for: This allows {walk} for the walk to the shelter, and an hour to spare.": "এতে আশ্রয়কেন্দ্রে হেঁটে যাওয়ার {walk} আর বাড়তি এক ঘণ্টা ধরা আছে।",
+  "site/src/views/advice_words.Say.and_belongings: Take everyone, and only what Plan lists under “Take with you”.": "সবাইকে নিয়ে যান, আর জিনিসের মধ্যে শুধু ‘পরিকল্পনা’ পাতার ‘সঙ্গে নিন’ তালিকায় যা আছে তা নিন।",
+  "site/src/views/advice_words.Say.clock_behind: This device's clock is earlier than the forecast, so it can't tell how much time is left. Correct its date and time, or enter a new forecast. If the water is rising, don't wait.": "এই যন্ত্রের ঘড়ি পূর্বাভাসের সময়ের চেয়ে পিছিয়ে আছে, তাই কত সময় বাকি তা বলা যাচ্ছে না। ঘড়ির তারিখ ও সময় ঠিক করুন, অথবা নতুন পূর্বাভাস লিখুন। পানি বাড়তে থাকলে দেরি করবেন না।",
+  "site/src/views/advice_words.Say.close_with_no_memory_of: Nothing is remembered of your {place, select, path {path} yard {yard} other {floor}}, so it could go under before you reach the shelter.": "আপনার {place, select, path {পথের} yard {উঠানের} other {ঘরের মেঝের}} কোনো স্মৃতি নেই, তাই আশ্রয়কেন্দ্রে পৌঁছানোর আগেই এটি ডুবতে পারে।",
+  "site/src/views/advice_words.Say.could_flood: Your {place, select, path {path} yard {yard} other {floor}} could go under from {when}.": "আপনার {place, select, path {পথ} yard {উঠান} other {ঘরের মেঝে}} {when} থেকে ডুবতে পারে।",
+  "site/src/views/advice_words.Say.cut_off: The floor should stay dry, but anyone who stays could be cut off.": "ঘরের মেঝে শুকনো থাকার কথা, তবে কেউ থেকে গেলে পানিবন্দী হতে পারেন।",
+  "site/src/views/advice_words.Say.dont_wade: Don't wade through moving water. Go by boat, or call 999 for rescue.": "স্রোতের পানিতে হাঁটবেন না। নৌকায় যান, অথবা উদ্ধারের জন্য ৯৯৯-এ ফোন করুন।",
+  "site/src/views/advice_words.Say.dry_until: Your path, yard and floor should stay dry until the forecast ends, at {when}.": "পূর্বাভাসের শেষ, অর্থাৎ {when} পর্যন্ত আপনার পথ, উঠান ও মেঝে শুকনো থাকার কথা।",
+  "site/src/views/advice_words.Say.ended: It ended at {when}. Enter a new one to know whether it's safe to stay.": "মেয়াদ ছিল {when} পর্যন্ত। বাড়িতে থাকা নিরাপদ কি না জানতে নতুন পূর্বাভাস লিখুন।",
+  "site/src/views/advice_words.Say.ends: It ends at {when}. Enter a new one to know whether it's safe to stay.": "মেয়াদ আছে {when} পর্যন্ত। বাড়িতে থাকা নিরাপদ কি না জানতে নতুন পূর্বাভাস লিখুন।",
+  "site/src/views/advice_words.Say.floods_before_arrival: Your {place, select, path {path} yard {yard} other {floor}} could go under before you reach the shelter, from {when}.": "আশ্রয়কেন্দ্রে পৌঁছানোর আগেই, {when} থেকে, আপনার {place, select, path {পথ} yard {উঠান} other {ঘরের মেঝে}} ডুবতে পারে।",
+  "site/src/views/advice_words.Say.for_daylight: This is earlier, to keep to daylight. With that off, you would leave by {when}.": "দিনের আলোয় চলার জন্য সময় এগিয়ে আনা হয়েছে। সেটি বন্ধ থাকলে {when}-এর মধ্যে রওনা দিতে হতো।",
+  "site/src/views/advice_words.Say.last_light: This is the last of the light.": "দিনের আলো শেষ হয়ে আসছে।",
+  "site/src/views/advice_words.Say.leave_by: Leave by {when}": "{when}-এর মধ্যে রওনা দিন",
+  "site/src/views/advice_words.Say.leave_now: Leave now": "এখনই রওনা দিন",
+  "site/src/views/advice_words.Say.no_daylight: No daylight is left before you have to leave, so take a light.": "রওনার আগে আর দিনের আলো পাওয়া যাবে না, তাই সঙ্গে বাতি নিন।",
+  "site/src/views/advice_words.Say.no_memory: Under Memories, say how high a past flood came on your {place, select, path {path} yard {yard} other {floor}}. Until then, it could go under at any level. If the water is rising, don't wait.": "‘স্মৃতি’ পাতায় বলুন, আগের কোনো বন্যায় আপনার {place, select, path {পথে} yard {উঠানে} other {ঘরের মেঝেতে}} কতটা পানি উঠেছিল। তা না জানা পর্যন্ত ধরে নিন, যেকোনো উচ্চতায় এটি ডুবতে পারে। পানি বাড়তে থাকলে দেরি করবেন না।",
+  "site/src/views/advice_words.Say.no_safe_time: No safe time can be given yet": "এখনও নিরাপদ সময় বলা যাচ্ছে না",
+  "site/src/views/advice_words.Say.only_people: Take everyone, and leave the rest.": "সবাইকে সঙ্গে নিন, বাকি সব থাক।",
+  "site/src/views/advice_words.Say.only_the_walk: That leaves time only for the walk.": "এখন শুধু হেঁটে যাওয়ার সময়টুকু আছে।",
+  "site/src/views/advice_words.Say.ordered: An official evacuation order overrides any plan. Take everyone to the shelter, and leave the rest. Call 999 if you need rescue.": "সরে যাওয়ার সরকারি নির্দেশ সব পরিকল্পনার ওপরে। সবাইকে নিয়ে আশ্রয়কেন্দ্রে যান, বাকি সব থাক। উদ্ধার দরকার হলে ৯৯৯-এ ফোন করুন।",
+  "site/src/views/advice_words.Say.people_first: There isn't the time or the help for a separate trip with those who can't walk alone. Go together, and ask your neighbors to help.": "যাঁরা একা হাঁটতে পারেন না, তাঁদের আলাদা করে পৌঁছে দেওয়ার মতো সময় বা লোক নেই। সবাই একসঙ্গে যান, আর প্রতিবেশীদের সাহায্য চান।",
+  "site/src/views/advice_words.Say.renew_by: Get a new forecast by {when}.": "{when}-এর মধ্যে নতুন পূর্বাভাস জেনে নিন।",
+  "site/src/views/advice_words.Say.run_out: This forecast has run out": "এই পূর্বাভাসের মেয়াদ শেষ",
+  "site/src/views/advice_words.Say.running_out: This forecast is about to run out": "এই পূর্বাভাসের মেয়াদ প্রায় শেষ",
+  "site/src/views/advice_words.Say.stay: You can stay for now": "আপাতত বাড়িতে থাকতে পারেন",
+  "site/src/views/advice_words.Say.too_few: “{name}” needs {hands, plural, one {# helper} other {# helpers}}, and your family can count on {helpers, number}. You can add a neighbor under Family.": "“{name}” কাজে {hands, plural, one {# জন} other {# জন}} লাগে, আর আপনার পরিবারে ভরসা করার মতো আছেন {helpers, number} জন। ‘পরিবার’ পাতায় কোনো প্রতিবেশীকে যোগ করতে পারেন।",
+  "site/src/views/advice_words.Say.under_water: Your {place, select, path {path} yard {yard} other {floor}} may be under water already.": "আপনার {place, select, path {পথ} yard {উঠান} other {ঘরের মেঝে}} হয়তো এর মধ্যেই ডুবে গেছে।",
   "site/src/views/banner.Say.after_dark: It will be dark at the time to leave, so go in daylight if you can.": "রওনার সময় অন্ধকার থাকবে, তাই পারলে দিনের আলোয় যান।",
-  "site/src/views/banner.Say.allows_for: This allows {walk} for the walk to the shelter, and an hour to spare.": "এতে আশ্রয়কেন্দ্রে হেঁটে যাওয়ার {walk} আর বাড়তি এক ঘণ্টা ধরা আছে।",
-  "site/src/views/banner.Say.and_belongings: Take everyone, and only what Plan lists under “Take with you”.": "সবাইকে নিয়ে যান, আর জিনিসের মধ্যে শুধু ‘পরিকল্পনা’ পাতার ‘সঙ্গে নিন’ তালিকায় যা আছে তা নিন।",
-  "site/src/views/banner.Say.clock_behind: This device's clock is earlier than the forecast, so it can't tell how much time is left. Correct its date and time, or enter a new forecast. If the water is rising, don't wait.": "এই যন্ত্রের ঘড়ি পূর্বাভাসের সময়ের চেয়ে পিছিয়ে আছে, তাই কত সময় বাকি তা বলা যাচ্ছে না। ঘড়ির তারিখ ও সময় ঠিক করুন, অথবা নতুন পূর্বাভাস লিখুন। পানি বাড়তে থাকলে দেরি করবেন না।",
-  "site/src/views/banner.Say.close_with_no_memory_of: Nothing is remembered of your {place, select, path {path} yard {yard} other {floor}}, so it could go under before you reach the shelter.": "আপনার {place, select, path {পথের} yard {উঠানের} other {ঘরের মেঝের}} কোনো স্মৃতি নেই, তাই আশ্রয়কেন্দ্রে পৌঁছানোর আগেই এটি ডুবতে পারে।",
-  "site/src/views/banner.Say.could_flood: Your {place, select, path {path} yard {yard} other {floor}} could go under from {when}.": "আপনার {place, select, path {পথ} yard {উঠান} other {ঘরের মেঝে}} {when} থেকে ডুবতে পারে।",
-  "site/src/views/banner.Say.cut_off: The floor should stay dry, but anyone who stays could be cut off.": "ঘরের মেঝে শুকনো থাকার কথা, তবে কেউ থেকে গেলে পানিবন্দী হতে পারেন।",
-  "site/src/views/banner.Say.dont_wade: Don't wade through moving water. Go by boat, or call 999 for rescue.": "স্রোতের পানিতে হাঁটবেন না। নৌকায় যান, অথবা উদ্ধারের জন্য ৯৯৯-এ ফোন করুন।",
-  "site/src/views/banner.Say.dry_until: Your path, yard and floor should stay dry until the forecast ends, at {when}.": "পূর্বাভাসের শেষ, অর্থাৎ {when} পর্যন্ত আপনার পথ, উঠান ও মেঝে শুকনো থাকার কথা।",
-  "site/src/views/banner.Say.ended: It ended at {when}. Enter a new one to know whether it's safe to stay.": "মেয়াদ ছিল {when} পর্যন্ত। বাড়িতে থাকা নিরাপদ কি না জানতে নতুন পূর্বাভাস লিখুন।",
-  "site/src/views/banner.Say.ends: It ends at {when}. Enter a new one to know whether it's safe to stay.": "মেয়াদ আছে {when} পর্যন্ত। বাড়িতে থাকা নিরাপদ কি না জানতে নতুন পূর্বাভাস লিখুন।",
   "site/src/views/banner.Say.first: Next task: {name}.": "পরের কাজ: {name}।",
   "site/src/views/banner.Say.first_at: Next task: {name}, at {when}.": "পরের কাজ: {name}, শুরু {when}।",
-  "site/src/views/banner.Say.floods_before_arrival: Your {place, select, path {path} yard {yard} other {floor}} could go under before you reach the shelter, from {when}.": "আশ্রয়কেন্দ্রে পৌঁছানোর আগেই, {when} থেকে, আপনার {place, select, path {পথ} yard {উঠান} other {ঘরের মেঝে}} ডুবতে পারে।",
-  "site/src/views/banner.Say.for_daylight: This is earlier, to keep to daylight. With that off, you would leave by {when}.": "দিনের আলোয় চলার জন্য সময় এগিয়ে আনা হয়েছে। সেটি বন্ধ থাকলে {when}-এর মধ্যে রওনা দিতে হতো।",
   "site/src/views/banner.Say.is_old: This forecast is more than a day old. Get a newer one if you can.": "এই পূর্বাভাস এক দিনের বেশি পুরোনো। পারলে নতুনটি জেনে নিন।",
   "site/src/views/banner.Say.keep_to_daylight: Turn on “Keep to daylight”": "‘দিনের আলোয় চলুন’ চালু করুন",
-  "site/src/views/banner.Say.last_light: This is the last of the light.": "দিনের আলো শেষ হয়ে আসছে।",
-  "site/src/views/banner.Say.leave_by: Leave by {when}": "{when}-এর মধ্যে রওনা দিন",
-  "site/src/views/banner.Say.leave_now: Leave now": "এখনই রওনা দিন",
   "site/src/views/banner.Say.left_out: {count, plural, one {There's no safe time for # task.} other {There's no safe time for # tasks.}}": "{count, plural, one {#টি কাজের নিরাপদ সময় নেই।} other {#টি কাজের নিরাপদ সময় নেই।}}",
-  "site/src/views/banner.Say.no_daylight: No daylight is left before you have to leave, so take a light.": "রওনার আগে আর দিনের আলো পাওয়া যাবে না, তাই সঙ্গে বাতি নিন।",
-  "site/src/views/banner.Say.no_memory: Under Memories, say how high a past flood came on your {place, select, path {path} yard {yard} other {floor}}. Until then, it could go under at any level. If the water is rising, don't wait.": "‘স্মৃতি’ পাতায় বলুন, আগের কোনো বন্যায় আপনার {place, select, path {পথে} yard {উঠানে} other {ঘরের মেঝেতে}} কতটা পানি উঠেছিল। তা না জানা পর্যন্ত ধরে নিন, যেকোনো উচ্চতায় এটি ডুবতে পারে। পানি বাড়তে থাকলে দেরি করবেন না।",
-  "site/src/views/banner.Say.no_safe_time: No safe time can be given yet": "এখনও নিরাপদ সময় বলা যাচ্ছে না",
-  "site/src/views/banner.Say.only_people: Take everyone, and leave the rest.": "সবাইকে সঙ্গে নিন, বাকি সব থাক।",
-  "site/src/views/banner.Say.only_the_walk: That leaves time only for the walk.": "এখন শুধু হেঁটে যাওয়ার সময়টুকু আছে।",
-  "site/src/views/banner.Say.ordered: An official evacuation order overrides any plan. Take everyone to the shelter, and leave the rest. Call 999 if you need rescue.": "সরে যাওয়ার সরকারি নির্দেশ সব পরিকল্পনার ওপরে। সবাইকে নিয়ে আশ্রয়কেন্দ্রে যান, বাকি সব থাক। উদ্ধার দরকার হলে ৯৯৯-এ ফোন করুন।",
-  "site/src/views/banner.Say.people_first: There isn't the time or the help for a separate trip with those who can't walk alone. Go together, and ask your neighbors to help.": "যাঁরা একা হাঁটতে পারেন না, তাঁদের আলাদা করে পৌঁছে দেওয়ার মতো সময় বা লোক নেই। সবাই একসঙ্গে যান, আর প্রতিবেশীদের সাহায্য চান।",
   "site/src/views/banner.Say.really: Going by the real forecast: {advice}": "আসল পূর্বাভাস অনুযায়ী: {advice}",
-  "site/src/views/banner.Say.renew_by: Get a new forecast by {when}.": "{when}-এর মধ্যে নতুন পূর্বাভাস জেনে নিন।",
-  "site/src/views/banner.Say.run_out: This forecast has run out": "এই পূর্বাভাসের মেয়াদ শেষ",
-  "site/src/views/banner.Say.running_out: This forecast is about to run out": "এই পূর্বাভাসের মেয়াদ প্রায় শেষ",
-  "site/src/views/banner.Say.stay: You can stay for now": "আপাতত বাড়িতে থাকতে পারেন",
   "site/src/views/banner.Say.time_left: {duration} from now": "আর {duration} বাকি",
-  "site/src/views/banner.Say.too_few: “{name}” needs {hands, plural, one {# helper} other {# helpers}}, and your family can count on {helpers, number}. You can add a neighbor under Family.": "“{name}” কাজে {hands, plural, one {# জন} other {# জন}} লাগে, আর আপনার পরিবারে ভরসা করার মতো আছেন {helpers, number} জন। ‘পরিবার’ পাতায় কোনো প্রতিবেশীকে যোগ করতে পারেন।",
-  "site/src/views/banner.Say.under_water: Your {place, select, path {path} yard {yard} other {floor}} may be under water already.": "আপনার {place, select, path {পথ} yard {উঠান} other {ঘরের মেঝে}} হয়তো এর মধ্যেই ডুবে গেছে।",
   "site/src/views/banner.Say.warn: Warn {crew} ({name}).": "{crew}-কে সতর্ক করুন ({name})।",
   "site/src/views/chore_form.Say.cancel: Cancel": "বাতিল",
   "site/src/views/chore_form.Say.hands: Helpers needed at once": "একসঙ্গে কতজন লাগবে",

@@ -156,7 +156,7 @@
   "site/src/views/plan_screen.Say.left_out: No safe time for these": "এগুলোর নিরাপদ সময় নেই",
   "site/src/views/plan_screen.Say.no_plan: There's no plan to follow. Go by the advice above.": "এখন কোনো পরিকল্পনা নেই। ওপরের পরামর্শ মেনে চলুন।",
   "site/src/views/plan_screen.Say.nothing: There's nothing to start now.": "এখন শুরু করার মতো কিছু নেই।",
-  "site/src/views/plan_screen.Say.take_along: People to take with you": "এঁদের ফেলে যাবেন না",
+  "site/src/views/plan_screen.Say.people: People to take with you": "এঁদের ফেলে যাবেন না",
   "site/src/views/plan_screen.Say.title: What to move first": "আগে কী সরাবেন",
   "site/src/views/plan_screen.Say.under_way: Under way": "চলছে",
   "site/src/views/preview.Say.at_peak: At its highest, {when}": "সর্বোচ্চ পানি, {when}",

@@ -2,6 +2,7 @@
 import ./advice { Advice, advice_for }
 import ./chore { Chore }
 import ./cutoffs { spare_minutes }
+import ./forecast { is_no_later }
 import ./household { Household, differ_only_in_going_along }
 import ./lemmas/going_along { ticks_keep_time_for_people }
 import ./memory { Place }
@@ -10,7 +11,8 @@ import ./situation { Situation }
 // The waiting chores whose tick counts for now, in the family's order.
 pub data Load {
   along: List<Chore> = [],
-  cut_off: List<Chore> = [],  // These can't go along, since the field floods too soon.
+  cut_off: List<Chore> = [],            // These can't go along, since the field floods too soon.
+  lacks_only_spare_hour: Bool = false,  // The field would be dry until the family arrives.
 }
 
 // Whether this is a belonging that's ticked and bound for the shelter, and the family is
@@ -46,6 +48,12 @@ pub fn load_for(situation: Situation) -> Load {
     chore.kind != :person and situation.household.is_waiting(chore)
   }
 
+  claim if not result.cut_off.is_empty() {
+    result.lacks_only_spare_hour
+      == (advice_for(situation) is :leave_by(time)
+        and is_no_later(time + situation.household.walk_minutes, situation.cutoffs().field))
+  }
+
   claim result.along.is_empty() or situation.cutoffs().last_departure() is not none
 
   ticked =
@@ -60,8 +68,9 @@ pub fn load_for(situation: Situation) -> Load {
   // What goes along gives up its own trip, so a family that can still wait mustn't lose it by being
   // late.
   spare = if advice is :leave_by(_) { spare_minutes } else { 0 }
-  needed_until = departure + situation.household.walk_minutes + spare
-  is_field_dry = needed_until <= (situation.cutoffs().field else needed_until)
+  arrival = departure + situation.household.walk_minutes
+  dry_until = situation.cutoffs().field else (arrival + spare)
+  is_field_dry = arrival + spare <= dry_until
   prove every it in ticked {
     is_cut_off(situation, it) == (not is_field_dry and it.route == :field_to_shelter)
   }
@@ -70,6 +79,7 @@ pub fn load_for(situation: Situation) -> Load {
   Load {
     along: ticked.filter(chore => is_field_dry or chore.route != :field_to_shelter),
     cut_off: ticked.filter(chore => not is_field_dry and chore.route == :field_to_shelter),
+    lacks_only_spare_hour: not is_field_dry and arrival <= dry_until,
   }
 }
 

@@ -1,6 +1,7 @@
 // Compares the rules with a slow, plain reading of what it means to keep to daylight. Minute 0 is a
 // midnight, and the model goes by the time of day and never by the list of nights.
 import ./advice { advice_for, departure_otherwise }
+import ./along { load_for }
 import ./chore { Chore, Route }
 import ./cutoffs { Cutoffs }
 import ./forecast { Forecast }
@@ -148,7 +149,7 @@ test "people go by day if they all can, and belongings get what time is left" (
     }
   }
 
-  expect plan.along == along and plan.left_out == left_out
+  expect load_for(situation).along == along and plan.left_out == left_out
   expect planned(plan).sorted() == kept.map(chore => chore.id).sorted()
   for slot in plan.schedule.slots {
     is_trip = slot.chore.route != :in_house and slot.chore.route != :in_yard

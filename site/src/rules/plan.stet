@@ -6,15 +6,14 @@ import ./curfew { Curfew }
 import ./cutoffs { Cutoffs }
 import ./daylight { is_by_day, is_dark }
 import ./forecast { is_no_later }
-import ./household { Household }
 import ./memory { Place }
 import ./schedule { Schedule, Slot, keeps_curfew, lay_out }
 import ./search
 import ./situation { Situation }
 
+// What goes with the family isn't here but in its load, since it goes even when there's no plan.
 pub data Plan {
   schedule: Schedule,
-  along: List<Chore>,         // These go with the family as it leaves.
   left_out: List<Chore>,      // These are at risk, but no safe slot was found for them.
   only_in_dark: List<Chore>,  // Those of them that would be planned if they were ticked for it.
   can_wait: List<Chore>,      // The water shouldn't reach these.
@@ -23,11 +22,7 @@ pub data Plan {
 // There's a plan only while the advice leaves time for one.
 pub fn plan_for(situation: Situation) -> Plan? {
   claim (result is none) == (advice_for(situation) is :leave_now(_) | :running_out | :run_out)
-  claim if result is some(plan) {
-    is_sound(plan, situation) and accounts_for(plan, situation.household)
-  }
-
-  claim if result is some(plan) { plan.along == load_for(situation).along }
+  claim if result is some(plan) { is_sound(plan, situation) and accounts_for(plan, situation) }
 
   // A chore can wait just when it has no deadline.
   claim if result is some(plan) {
@@ -100,7 +95,7 @@ pub fn plan_for(situation: Situation) -> Plan? {
       == Int(situation.household.is_waiting(chore))
   }
 
-  Plan { schedule, along, left_out, only_in_dark, can_wait }
+  Plan { schedule, left_out, only_in_dark, can_wait }
 }
 
 // People go by day if they all can. This is settled before any belonging is looked at, and the
@@ -125,10 +120,11 @@ spec fn is_sound(plan: Plan, situation: Situation) -> Bool {
 }
 
 // Each chore that's waiting is on just one of the four lists, and nothing else is on any.
-spec fn accounts_for(plan: Plan, household: Household) -> Bool {
+spec fn accounts_for(plan: Plan, situation: Situation) -> Bool {
   every chore: Chore {
-    lists = [chores_in(plan.schedule), plan.along, plan.left_out, plan.can_wait]
-    lists.count(list => list.has(chore)) == if household.is_waiting(chore) { 1 } else { 0 }
+    lists = [chores_in(plan.schedule), load_for(situation).along, plan.left_out, plan.can_wait]
+    lists.count(list => list.has(chore))
+      == if situation.household.is_waiting(chore) { 1 } else { 0 }
   }
 }
 

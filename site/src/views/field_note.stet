@@ -13,13 +13,7 @@ Say is translated
 pub view FieldNote(chore: Chore) {
   if state.load.cut_off.has(chore) {
     <span class="step-note cut-off">
-      {say(if is_dry_on_arrival() { :too_close } else { :cut_off })}
+      {say(if state.load.lacks_only_spare_hour { :too_close } else { :cut_off })}
     </span>
   }
-}
-
-fn is_dry_on_arrival() -> Bool {
-  state.advice is :leave_by(time)
-    and state.cutoffs.field is some(cut)
-    and time + state.household.walk_minutes <= cut
 }

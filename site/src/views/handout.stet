@@ -75,7 +75,7 @@ fn message(plan: Plan) -> Text {
 
   for chore in plan.left_out { lines.push(say(:left_out(chore.name))) }
   if state.advice is :leave_by(time) { lines.push(say(:leave_by(words.date_and_time(time)))) }
-  for chore in plan.along {
+  for chore in state.load.along {
     lines.push(say(:along(chore.name)))
     if state.cutoffs.of_field_on(chore.route) is some(time) {
       lines.push(words.field_floods(words.date_and_time(time)))

@@ -16,7 +16,7 @@ table Say                     | text: Literal? {
   no_plan                     | `There's no plan to follow. Go by the advice above.`
   everyone_leaves(when: Text) | `Everyone leaves for the shelter by {when}`
   under_way                   | `Under way`
-  take_along                  | `People to take with you`
+  people                      | `People to take with you`
   along                       | `Take with you`
   left_out                    | `No safe time for these`
   can_wait                    | `Out of the water's reach`
@@ -51,7 +51,7 @@ pub view PlanScreen() {
         <Handout plan={plan}/>
         <Chores class="can-wait" title={say(:can_wait)} chores={plan.can_wait}/>
       } else if state.advice is :leave_now(_) {
-        <Chores class="take-along" title={say(:take_along)} chores={state.situation.people()}/>
+        <Chores class="people" title={say(:people)} chores={state.situation.people()}/>
         <Chores class="along" title={say(:along)} chores={state.load.along}/>
         <Chores class="left-out" title={say(:left_out)} chores={state.load.cut_off}/>
       }
@@ -76,11 +76,11 @@ view Agenda(plan: Plan) {
       <Icon name={icons.footprints}/>{say(:everyone_leaves(words.when(time)))}
     </p>
   }
-  if not plan.along.is_empty() {
+  if not state.load.along.is_empty() {
     <section class="along">
       <h3>{say(:along)}</h3>
       <ul>
-        for chore in plan.along { <PlainStep chore={chore}/> }
+        for chore in state.load.along { <PlainStep chore={chore}/> }
       </ul>
     </section>
   }

@@ -101,7 +101,7 @@ test "an order replaces the plan with who to take and who to warn" {
   tab.click("Start: {cattle}")
   tab.click(order_switch)
   expect listed(tab, "agenda").is_empty()
-  expect listed(tab, "take-along") == ["Take Grandmother to the shelter"]
+  expect listed(tab, "people") == ["Take Grandmother to the shelter"]
   expect tab.texts(css(".recall")) == ["Tell them to stop, and to get to safe ground now."]
 }
 
@@ -134,8 +134,7 @@ test "Grandmother is planned for in a second flood, though the forecasts never h
   tab.click("Done: Bring in the water pump")
   tab.click(each("Done: {grandmother}", "Start: {grandmother}"))
   tab = two_days_on(tab, ["20.68", "20.8", "20", "19"])
-  expect listed(tab, "finished").has("Bring in the water pump")
-    and listed(tab, "take-along").is_empty()
+  expect listed(tab, "finished").has("Bring in the water pump") and listed(tab, "people").is_empty()
   for _ in 0..3 { tab = two_days_on(tab, low_river) }
   tab = two_days_on(tab, big_flood)
   expect listed(tab, "agenda").has(grandmother) and listed(tab, "agenda").size == 8

@@ -104,8 +104,6 @@
   "site/src/views/family_screen.Say.summary: {route} · {duration} · {hands, plural, one {# helper} other {# helpers}}": "{route} · {duration} · {hands, plural, one {# জন} other {# জন}}",
   "site/src/views/family_screen.Say.usual: Or start from a usual one": "অথবা চেনা একটি কাজ বেছে নিন",
   "site/src/views/family_screen.Say.walk: Minutes to walk there, at the slowest person's pace": "যিনি সবচেয়ে ধীরে হাঁটেন, তাঁর যেতে কত মিনিট লাগে",
-  "site/src/views/field_note.Say.cut_off: The field could go under before you reach the shelter, so this can't go with you.": "আপনারা আশ্রয়কেন্দ্রে পৌঁছানোর আগেই জমি ডুবতে পারে, তাই এটি সঙ্গে নেওয়া যাবে না।",
-  "site/src/views/field_note.Say.too_close: The field could go under less than an hour after you reach the shelter, so this can't go with you.": "আপনারা আশ্রয়কেন্দ্রে পৌঁছানোর এক ঘণ্টার মধ্যেই জমি ডুবতে পারে, তাই এটি সঙ্গে নেওয়া যাবে না।",
   "site/src/views/forecast_form.Say.enter_new: Enter a new forecast": "নতুন পূর্বাভাস লিখুন",
   "site/src/views/forecast_form.Say.examples: Or try an example": "অথবা একটি নমুনা দেখুন",
   "site/src/views/forecast_form.Say.level_after: {days, plural, =0 {Level then} one {After # day} other {After # days}}": "{days, plural, =0 {তখনকার উচ্চতা} one {# দিন পরে} other {# দিন পরে}}",
@@ -147,6 +145,20 @@
   "site/src/views/memories_screen.Say.peak: In {year}, the gauge peaked at {level}.": "{year} সালে গেজে পানি সর্বোচ্চ {level} উঠেছিল।",
   "site/src/views/memories_screen.Say.title: How high did the water come?": "পানি কতটা উঠেছিল?",
   "site/src/views/memories_screen.Say.unsure: Not sure": "মনে নেই",
+  "site/src/views/notes.Say.before_leaving: Finish before you leave.": "রওনার আগে শেষ করুন।",
+  "site/src/views/notes.Say.before_water: Finish before the {place, select, field {field} path {path} yard {yard} other {floor}} could go under, at {when}.": "{place, select, field {জমি} path {পথ} yard {উঠান} other {মেঝে}} {when} থেকে ডুবতে পারে, তার আগেই শেষ করুন।",
+  "site/src/views/notes.Say.cut_off: The field could go under before you reach the shelter, so this can't go with you.": "আপনারা আশ্রয়কেন্দ্রে পৌঁছানোর আগেই জমি ডুবতে পারে, তাই এটি সঙ্গে নেওয়া যাবে না।",
+  "site/src/views/notes.Say.field_floods: The field could go under from {when}.": "জমি {when} থেকে ডুবতে পারে।",
+  "site/src/views/notes.Say.in_the_dark: Some or all of this trip is in the dark. Take a light.": "এই যাত্রার কিছুটা বা পুরোটা অন্ধকারে পড়বে। সঙ্গে বাতি নিন।",
+  "site/src/views/notes.Say.lost_to_daylight: Keeping to daylight leaves no time for it.": "দিনের আলোয় চললে এটির সময় থাকে না।",
+  "site/src/views/notes.Say.no_memory: Nothing is remembered of the field, so there's no safe time to go there.": "জমির কোনো স্মৃতি নেই, তাই সেখানে যাওয়ার নিরাপদ সময় বলা যাচ্ছে না।",
+  "site/src/views/notes.Say.no_spare_hour: The field could go under less than an hour after you reach the shelter, so this can't go with you.": "আপনারা আশ্রয়কেন্দ্রে পৌঁছানোর এক ঘণ্টার মধ্যেই জমি ডুবতে পারে, তাই এটি সঙ্গে নেওয়া যাবে না।",
+  "site/src/views/notes.Say.no_time: It takes {duration}, and no time was found for that before {when}.": "এতে {duration} লাগে। {when}-এর আগে সেই সময় পাওয়া যায়নি।",
+  "site/src/views/notes.Say.only_in_dark: It fits only in the dark.": "এটি শুধু অন্ধকারে করার সময় আছে।",
+  "site/src/views/notes.Say.short_trip: This trip is shorter than the {walk} walk there and back.": "হেঁটে যাওয়া-আসায় {walk} লাগে, এই যাত্রার জন্য তার চেয়ে কম সময় ধরা হয়েছে।",
+  "site/src/views/notes.Say.too_few: {hands, plural, one {It needs a helper, and you have none.} other {It needs # helpers, and you have fewer.}}": "{hands, plural, one {এতে # জন লাগে, আপনার তত লোক নেই।} other {এতে # জন লাগে, আপনার তত লোক নেই।}}",
+  "site/src/views/notes.Say.too_late: Its route may be under water already. Don't go.": "এর পথ হয়তো এর মধ্যেই ডুবে গেছে। যাবেন না।",
+  "site/src/views/notes.Say.yard_floods: The yard could go under from {when}. Put this up high, or take it along.": "উঠান {when} থেকে ডুবতে পারে। এটি উঁচুতে তুলে রাখুন, অথবা সঙ্গে নিন।",
   "site/src/views/plan_screen.Say.all_fit: There's time for every waiting task that the water could reach.": "পানিতে পড়তে পারে এমন বাকি সব কাজের সময় আছে।",
   "site/src/views/plan_screen.Say.along: Take with you": "সঙ্গে নিন",
   "site/src/views/plan_screen.Say.can_wait: Out of the water's reach": "পানির নাগালের বাইরে",
@@ -171,38 +183,27 @@
   "site/src/views/river_chart.Say.danger: Danger level": "বিপৎসীমা",
   "site/src/views/river_chart.Say.hint: Drag a point to see what a higher or lower river would mean.": "নদী আরও বাড়লে বা কমলে কী হবে, দেখতে একটি বিন্দু টানুন।",
   "site/src/views/river_chart.Say.label: The forecast river level, and the level at which each place could go under": "পূর্বাভাসে নদীর উচ্চতা, আর কোন উচ্চতায় কোন জায়গা ডুবতে পারে",
-  "site/src/views/steps.Say.before_leaving: Finish before you leave.": "রওনার আগে শেষ করুন।",
-  "site/src/views/steps.Say.before_water: Finish before the {place, select, field {field} path {path} yard {yard} other {floor}} could go under, at {when}.": "{place, select, field {জমি} path {পথ} yard {উঠান} other {মেঝে}} {when} থেকে ডুবতে পারে, তার আগেই শেষ করুন।",
   "site/src/views/steps.Say.chore_done: Done: {name}": "হয়েছে: {name}",
   "site/src/views/steps.Say.done: Done": "হয়েছে",
-  "site/src/views/steps.Say.lost_to_daylight: Keeping to daylight leaves no time for it.": "দিনের আলোয় চললে এটির সময় থাকে না।",
-  "site/src/views/steps.Say.no_memory: Nothing is remembered of the field, so there's no safe time to go there.": "জমির কোনো স্মৃতি নেই, তাই সেখানে যাওয়ার নিরাপদ সময় বলা যাচ্ছে না।",
-  "site/src/views/steps.Say.no_time: It takes {duration}, and no time was found for that before {when}.": "এতে {duration} লাগে। {when}-এর আগে সেই সময় পাওয়া যায়নি।",
-  "site/src/views/steps.Say.only_in_dark: It fits only in the dark.": "এটি শুধু অন্ধকারে করার সময় আছে।",
   "site/src/views/steps.Say.span: {from} to {to}": "{from} থেকে {to}",
   "site/src/views/steps.Say.start: Start": "শুরু",
   "site/src/views/steps.Say.start_chore: Start: {name}": "শুরু: {name}",
   "site/src/views/steps.Say.stop: Stop": "থামান",
   "site/src/views/steps.Say.stop_chore: Stop: {name}": "থামান: {name}",
-  "site/src/views/steps.Say.too_few: {hands, plural, one {It needs a helper, and you have none.} other {It needs # helpers, and you have fewer.}}": "{hands, plural, one {এতে # জন লাগে, আপনার তত লোক নেই।} other {এতে # জন লাগে, আপনার তত লোক নেই।}}",
-  "site/src/views/steps.Say.too_late: Its route may be under water already. Don't go.": "এর পথ হয়তো এর মধ্যেই ডুবে গেছে। যাবেন না।",
   "site/src/views/steps.Say.under_way: Under way since {since}": "{since} থেকে চলছে",
   "site/src/views/steps.Say.undo: Not done": "হয়নি",
   "site/src/views/steps.Say.undo_chore: Not done: {name}": "হয়নি: {name}",
   "site/src/views/timeline.Say.leave: Leave by {when}": "{when}-এর মধ্যে রওনা",
   "site/src/views/timeline.Say.title: Who does what": "কে কী করবেন",
-  "site/src/views/trip_note.Say.too_short: This trip is shorter than the {walk} walk there and back.": "হেঁটে যাওয়া-আসায় {walk} লাগে, এই যাত্রার জন্য তার চেয়ে কম সময় ধরা হয়েছে।",
   "site/src/words.Say.bedding: Lift the bedding to the loft": "বিছানাপত্র মাচায় তোলা",
   "site/src/words.Say.can_be_dark: Can be done in the dark": "অন্ধকারেও করা যাবে",
   "site/src/words.Say.cattle: Lead the cattle to the embankment": "গরু বাঁধে নেওয়া",
   "site/src/words.Say.chore_can_be_dark: Can be done in the dark: {name}": "অন্ধকারেও করা যাবে: {name}",
   "site/src/words.Say.elder: Take Grandmother to the shelter": "দাদিকে আশ্রয়কেন্দ্রে নেওয়া",
   "site/src/words.Say.example_helpers: Rahima, Karim, Sumon": "রহিমা, করিম, সুমন",
-  "site/src/words.Say.field_floods: The field could go under from {when}.": "জমি {when} থেকে ডুবতে পারে।",
   "site/src/words.Say.goats: Move the goats and hens": "ছাগল ও মুরগি সরানো",
   "site/src/words.Say.hours: {count, number} h": "{count, number} ঘণ্টা",
   "site/src/words.Say.hours_and_minutes: {hours, number} h {minutes, number} min": "{hours, number} ঘণ্টা {minutes, number} মিনিট",
-  "site/src/words.Say.in_the_dark: Some or all of this trip is in the dark. Take a light.": "এই যাত্রার কিছুটা বা পুরোটা অন্ধকারে পড়বে। সঙ্গে বাতি নিন।",
   "site/src/words.Say.me: Me": "আমি",
   "site/src/words.Say.meters: {number} m": "{number} মি",
   "site/src/words.Say.minutes: {count, number} min": "{count, number} মিনিট",
@@ -217,7 +218,6 @@
   "site/src/words.Say.straw: Raise the straw stack": "খড়ের গাদা উঁচু করা",
   "site/src/words.Say.when: {time} {day}": "{day} {time}",
   "site/src/words.Say.when_back: Press Done or Stop under Plan only when they're back.": "তাঁরা ফিরে এলে তবেই ‘পরিকল্পনা’ পাতায় ‘হয়েছে’ বা ‘থামান’ চাপুন।",
-  "site/src/words.Say.yard_floods: The yard could go under from {when}. Put this up high, or take it along.": "উঠান {when} থেকে ডুবতে পারে। এটি উঁচুতে তুলে রাখুন, অথবা সঙ্গে নিন।",
   "text: (what you haven't saved will be lost)": "(যা রাখা হয়নি তা হারিয়ে যাবে)",
   "text: Cancel": "বাতিল",
   "text: Choose one of the options.": "একটি বেছে নিন।",

@@ -65,6 +65,7 @@ pub live advice = advice_for(@situation)
 pub live plan = plan_for(@situation)
 pub live load = load_for(@situation)
 pub live recalls = recall.recalls(@situation)
+pub live lost_to_daylight = @plan.map(it => plan.lost_to_daylight(@situation, it)) else []
 
 // The tasks that are under way and then those that are planned, as the Plan screen lists them.
 pub live steps = if @plan is some(plan) {

@@ -21,9 +21,6 @@ table Say                       | text: Literal? {
   stop_by(when: Text)           | `This won't end in time. They have to be on safe ground by {when}.`
   stay_there                    | `Tell them to stay at the shelter, and not to come back.`
   when_back                     | `Press Done or Stop under Plan only when they're back.`
-  yard_floods(when: Text)       | `The yard could go under from {when}. Put this up high, or take it along.`
-  field_floods(when: Text)      | `The field could go under from {when}.`
-  in_the_dark                   | `Some or all of this trip is in the dark. Take a light.`
   can_be_dark                   | `Can be done in the dark`
   chore_can_be_dark(name: Text) | `Can be done in the dark: {name}`
   me                            | `Me`
@@ -94,12 +91,6 @@ pub fn warning(warning: Warning, write_time: fn(Int) -> Text) -> Text {
 
 // What to do on this page about a crew that's been warned.
 pub fn when_back() -> Text { say(:when_back) }
-
-pub fn yard_floods(when_written: Str) -> Text { say(:yard_floods(when_written)) }
-
-pub fn field_floods(when_written: Str) -> Text { say(:field_floods(when_written)) }
-
-pub fn in_the_dark() -> Text { say(:in_the_dark) }
 
 pub fn can_be_dark() -> Text { say(:can_be_dark) }
 

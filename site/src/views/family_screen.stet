@@ -9,9 +9,8 @@ import ../state
 import ../words
 import ./chore_form { ChoreForm }
 import ./daylight_settings { DaylightSettings }
-import ./field_note { FieldNote }
 import ./kind_icon { KindIcon }
-import ./trip_note { TripNote }
+import ./notes { Notes }
 
 table Say                        | text: Literal? {
   chores                         | `What has to be moved`
@@ -118,7 +117,7 @@ view ChoreRow(chore: Chore, on.open) {
       <small>
         {say(:summary(words.route(chore.route), words.duration(chore.minutes), chore.hands))}
       </small>
-      <TripNote chore={chore}/>
+      <Notes chore={chore} listing={:under_its_name}/>
       if chore.can_go_with_us() {
         <label class="along-tick">
           <input
@@ -129,7 +128,7 @@ view ChoreRow(chore: Chore, on.open) {
           />
           {say(:goes_with_us)}
         </label>
-        <FieldNote chore={chore}/>
+        <Notes chore={chore} listing={:under_its_tick}/>
       }
       if state.household.daylight.is_kept and chore.is_belongings_trip() {
         <label class="dark-tick">

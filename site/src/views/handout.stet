@@ -4,10 +4,11 @@ import messages
 import widgets/toasts
 import ../clock
 import ../rules/chore { Chore }
-import ../rules/plan { Plan, needs_light }
-import ../rules/recall { warning_for }
+import ../rules/household { Helper }
+import ../rules/plan { Plan }
 import ../state
 import ../words
+import ./notes { message_notes }
 
 table Say              | text: Literal? {
   title                | `Tell the others`
@@ -52,40 +53,36 @@ fn message(plan: Plan) -> Text {
   var lines: List<Text> = [say(:made_at(words.date_and_time(clock.this_minute)))]
   if state.is_example_family or state.source != :real { lines.push(say(:only_example)) }
   for errand in state.situation.errands() {
-    lines.push(
-      "{words.date_and_time(errand.since)}: {errand.chore.name} ({words.names(errand.crew)})"
-    )
-    if warning_for(state.situation, errand) is some(warning) {
-      lines.push(words.warning(warning, words.date_and_time))
-    }
-
-    if yard_note(errand.chore) is some(note) { lines.push(note) }
+    lines.push(step_line(errand.since, errand.chore, errand.crew))
+    lines.extend(message_notes(errand.chore, :under_way))
   }
 
   for slot in plan.schedule.in_order() {
-    crew = words.names(state.household.helpers_at(slot.crew))
-    lines.push("{words.date_and_time(slot.start)}: {slot.chore.name} ({crew})")
-    if needs_light(state.situation, slot) { lines.push(words.in_the_dark()) }
-    if yard_note(slot.chore) is some(note) { lines.push(note) }
+    lines.push(step_line(slot.start, slot.chore, state.household.helpers_at(slot.crew)))
+    lines.extend(message_notes(slot.chore, :planned(slot)))
   }
 
+  // What's done is worth a line only if there's still something to say of it.
   for chore in state.household.chores.filter(it => it.is_done) {
-    if yard_note(chore) is some(note) { lines.extend([say(:done(chore.name)), note]) }
+    notes = message_notes(chore, :done)
+    if not notes.is_empty() { lines.extend([say(:done(chore.name))] + notes) }
   }
 
-  for chore in plan.left_out { lines.push(say(:left_out(chore.name))) }
+  for chore in plan.left_out {
+    lines.push(say(:left_out(chore.name)))
+    lines.extend(message_notes(chore, :left_out))
+  }
+
   if state.advice is :leave_by(time) { lines.push(say(:leave_by(words.date_and_time(time)))) }
   for chore in state.load.along {
     lines.push(say(:along(chore.name)))
-    if state.cutoffs.of_field_on(chore.route) is some(time) {
-      lines.push(words.field_floods(words.date_and_time(time)))
-    }
+    lines.extend(message_notes(chore, :along))
   }
 
   lines.push(say(:obey_order))
   lines.join("\n")
 }
 
-fn yard_note(chore: Chore) -> Text? {
-  words.yard_floods(words.date_and_time(try state.cutoffs.catches_up_with(chore.route)))
+fn step_line(start: Int, chore: Chore, crew: [Helper]) -> Text {
+  "{words.date_and_time(start)}: {chore.name} ({words.names(crew)})"
 }

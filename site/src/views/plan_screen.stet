@@ -2,11 +2,12 @@
 import icons { Icon }
 import messages
 import ../rules/chore { Chore }
-import ../rules/plan { Plan, lost_to_daylight }
+import ../rules/plan { Plan }
 import ../state
 import ../words
 import ./handout { Handout }
-import ./steps { ErrandStep, LeftOutStep, PlainStep, PlannedStep }
+import ./notes { Listing }
+import ./steps { DoneStep, ErrandStep, LeftOutStep, PlannedStep, WaitingStep }
 import ./timeline { Timeline }
 
 table Say                     | text: Literal? {
@@ -49,17 +50,28 @@ pub view PlanScreen() {
       if state.plan is some(plan) {
         <LeftOut plan={plan}/>
         <Handout plan={plan}/>
-        <Chores class="can-wait" title={say(:can_wait)} chores={plan.can_wait}/>
+        <Waiting
+          class="can-wait"
+          listing={:can_wait}
+          title={say(:can_wait)}
+          chores={plan.can_wait}
+        />
       } else if state.advice is :leave_now(_) {
-        <Chores class="people" title={say(:people)} chores={state.situation.people()}/>
-        <Chores class="along" title={say(:along)} chores={state.load.along}/>
-        <Chores class="left-out" title={say(:left_out)} chores={state.load.cut_off}/>
+        <Waiting
+          class="people"
+          listing={:people}
+          title={say(:people)}
+          chores={state.situation.people()}
+        />
+        <Waiting class="along" listing={:along} title={say(:along)} chores={state.load.along}/>
+        <Waiting
+          class="left-out"
+          listing={:cut_off}
+          title={say(:left_out)}
+          chores={state.load.cut_off}
+        />
       }
-      <Chores
-        class="finished"
-        title={say(:done)}
-        chores={state.household.chores.filter(it => it.is_done)}
-      />
+      <Finished/>
     </div>
   </div>
 }
@@ -80,25 +92,19 @@ view Agenda(plan: Plan) {
     <section class="along">
       <h3>{say(:along)}</h3>
       <ul>
-        for chore in state.load.along { <PlainStep chore={chore}/> }
+        for chore in state.load.along { <WaitingStep chore={chore} listing={:along}/> }
       </ul>
     </section>
   }
 }
 
 view LeftOut(plan: Plan) {
-  live lost = lost_to_daylight(state.situation, plan)
-
   if not plan.left_out.is_empty() {
     <section class="panel left-out">
       <h2>{say(:left_out)}</h2>
       <ul>
         for chore in plan.left_out {
-          <LeftOutStep
-            chore={chore}
-            is_only_in_dark={plan.only_in_dark.has(chore)}
-            is_lost_to_daylight={@lost.has(chore)}
-          />
+          <LeftOutStep chore={chore} is_only_in_dark={plan.only_in_dark.has(chore)}/>
         }
       </ul>
     </section>
@@ -107,12 +113,25 @@ view LeftOut(plan: Plan) {
   }
 }
 
-view Chores(title: Str, chores: [Chore], ...section) {
+view Waiting(listing: Listing, title: Str, chores: [Chore], ...section) {
   if not chores.is_empty() {
     <section class="panel" ...>
       <h2>{title}</h2>
       <ul>
-        for chore in chores { <PlainStep chore={chore}/> }
+        for chore in chores { <WaitingStep chore={chore} listing={listing}/> }
+      </ul>
+    </section>
+  }
+}
+
+view Finished() {
+  live chores = state.household.chores.filter(chore => chore.is_done)
+
+  if not @chores.is_empty() {
+    <section class="panel finished">
+      <h2>{say(:done)}</h2>
+      <ul>
+        for chore in @chores { <DoneStep chore={chore}/> }
       </ul>
     </section>
   }

@@ -4,8 +4,4 @@
 
 .details { display: grid; flex: 1 1 11rem; line-height: 1.35; overflow-wrap: anywhere }
 
-small { color: var(--muted-foreground) }
-
-.recall { color: var(--alarm); font-weight: 700 }
-
 .buttons { display: flex; flex-wrap: wrap; justify-content: end; gap: 0.35rem; margin-left: auto }

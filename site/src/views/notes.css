@@ -1,0 +1,3 @@
+small { color: var(--muted-foreground) }
+
+.recall { color: var(--alarm); font-weight: 700 }

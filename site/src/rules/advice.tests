@@ -1,16 +1,9 @@
 import ./chore { Chore, Hands, Minutes }
 import ./forecast { Forecast }
 import ./gauge { Flood }
+import ./helpers { hour, sample_family, sample_situation, send_out }
 import ./memory { ground_of }
 import ./sample { Scenario, UsualChore }
-
-const hour = 60
-
-// Under the severe forecast, this family's path could be cut after 10 hours.
-fn sample_situation(scenario: Scenario, clock: Int = 0) -> Situation {
-  household = sample.family(["Amina", "Babul", "Chan"], usual => usual.name)
-  Situation { household, forecast: scenario.forecast(0), clock, is_ordered: false }
-}
 
 test "the family stays while its way out is dry, and otherwise gets a time to leave" {
   expect advice_for(sample_situation(:ordinary)) == :stay
@@ -101,7 +94,7 @@ test "many trips are tried in the family's order, and with the longest first" {
 }
 
 test "a clock that's behind the forecast gives no time, but a flooded path is worse news" {
-  household = sample_situation(:severe).household
+  household = sample_family()
   severe = Scenario.severe.forecast(900)
   expect advice_for(Situation(household, severe, 900, false, [])) == :leave_by(900 + 8 * hour + 20)
   expect advice_for(Situation(household, severe, 895, false, []))
@@ -117,7 +110,7 @@ test "a flooded field doesn't buy time by taking a helper away" {
   var lower = sample_situation(:severe)
   lower.household.add_helper("Dipa")
   lower.household.chores.retain(chore => chore.name == "cattle")
-  lower.household.start(lower.household.chores[0].id, [1], 0)
+  send_out(edit lower.household, "cattle", ["Amina"], 0)
   lower.household.walk_minutes = 240
   trips: List<(Minutes, Hands)> = [(60, 1), (90, 1), (60, 3), (30, 3), (60, 2), (60, 3), (90, 2)]
   for (minutes, hands) in trips {
@@ -159,7 +152,7 @@ test "a place's flooding time is the next one from now, however the river rises 
   clock: Elapsed,
 ) {
   var situation = sample_situation(:severe, clock: clock)
-  for day, reading in readings { situation.forecast.levels[day] = reading }
+  for i, reading in readings { situation.forecast.levels[i] = reading }
   for place in Place.all {
     cut = situation.cutoffs().of_place(place)
     expect (cut is not none) == is_wet_between(situation, place, clock, situation.forecast.end())

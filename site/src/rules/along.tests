@@ -1,9 +1,8 @@
 // Compares the example family, with and without its ticks, at any point in a flood.
 import ./daylight { Night }
+import ./helpers { day, names, sample_family }
 import ./plan { plan_for }
 import ./sample { Scenario }
-
-const day = 24 * 60
 
 type Step = Int where 0 <= it < 288
 type Progress = waiting | under_way | done
@@ -14,7 +13,7 @@ type Setting { scenario: Scenario, step: Step, keeps_to_daylight: Bool, trips: [
 
 // The forecast is measured at 3 PM, and each trip that's under way began a quarter of an hour ago.
 fn situation_for(setting: Setting) -> Situation {
-  var household = sample.family(["Amina", "Babul", "Chan", "Dipa"], usual => usual.name)
+  var household = sample_family(helpers: ["Amina", "Babul", "Chan", "Dipa"])
   household.daylight.is_kept = setting.keeps_to_daylight
   clock = 15 * 60 + setting.step * 5
   for i, chore in household.chores.filter(it => it.can_go_with_us()) {
@@ -30,8 +29,6 @@ fn situation_for(setting: Setting) -> Situation {
   nights = List.filled_by(5, i => Night { dusk: i * day + 19 * 60, dawn: (i + 1) * day + 5 * 60 })
   Situation(household, setting.scenario.forecast(15 * 60), clock, false, nights)
 }
-
-fn names(chores: [Chore]) -> List<Text> { chores.map(chore => chore.name) }
 
 // All of a plan but what goes along.
 fn the_rest(situation: Situation) -> (List<(Text, Int, List<Int>)>, List<List<Text>>)? {

@@ -1,9 +1,8 @@
+import ./helpers { hour, sample_family }
 import ./sample { Scenario }
 
-const hour = 60
-
 fn sample_cutoffs(scenario: Scenario) -> Cutoffs {
-  Cutoffs(sample.family([], usual => usual.name), scenario.forecast(0), 0)
+  Cutoffs(sample_family(helpers: []), scenario.forecast(0), 0)
 }
 
 test "each place is cut off when the river passes the lowest ground that its memories allow" {

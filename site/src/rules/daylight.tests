@@ -5,12 +5,10 @@ import ./along { load_for }
 import ./chore { Chore, Route }
 import ./cutoffs { Cutoffs }
 import ./forecast { Forecast }
+import ./helpers { day, sample_family }
 import ./household { Walk }
 import ./plan { Plan, lost_to_daylight, needs_light, plan_for }
-import ./sample
 import ./situation { Situation }
-
-const day = 24 * 60
 
 type Step = Int where 0 <= it < 288
 type Rise = Int where 0 <= it <= 60
@@ -33,7 +31,7 @@ type Many = List<Job> where it.size <= 9
 
 // Two helpers, and a river that takes from about 3 to 23 hours to cut their path.
 fn situation_for(setting: Setting, jobs: [Job]) -> Situation {
-  var household = sample.family(["Amina", "Babul"], usual => usual.name)
+  var household = sample_family(helpers: ["Amina", "Babul"])
   household.daylight = Daylight { is_kept: true, dawn: setting.dawn, dusk: setting.dusk }
   household.chores = []
   for job in jobs {

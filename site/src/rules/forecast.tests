@@ -1,6 +1,6 @@
-const hour = 60
-
 // It rises 2 cm an hour, then 1 cm an hour, and then falls.
+import ./helpers { hour }
+
 const rising = Forecast { start: 6000, levels: [1950, 1998, 2022, 1990] }
 
 test "the river moves steadily between one day's level and the next" {

@@ -1,21 +1,12 @@
 import ./chore { Minutes, Route }
+import ./helpers { helper_id, hour, names, sample_situation, send_out }
 import ./sample { Scenario, UsualChore }
-
-const hour = 60
-
-// Under the severe forecast, the field is cut after 90 minutes, and the family leaves after 500.
-fn sample_situation(scenario: Scenario, clock: Int = 0) -> Situation {
-  household = sample.family(["Amina", "Babul", "Chan"], usual => usual.name)
-  Situation { household, forecast: scenario.forecast(0), clock, is_ordered: false }
-}
 
 fn plan_of(situation: Situation) -> Plan { plan_for(situation) else panic("there's no plan") }
 
 fn starts(plan: Plan) -> List<(Text, Int)> {
   plan.schedule.in_order().map(slot => (slot.chore.name, slot.start))
 }
-
-fn names(chores: [Chore]) -> List<Text> { chores.map(chore => chore.name) }
 
 test "what's cut off first is moved first, and what can't be reached in time is left out" {
   plan = plan_of(sample_situation(:severe))
@@ -41,8 +32,8 @@ test "when time is short, the family's own order decides what's given up" {
 
 test "a helper who is out on a chore isn't planned for until it ends" {
   var situation = sample_situation(:rising, clock: 10)
-  situation.household.start(5, [2], 0)
-  situation.household.remove_helper(3)
+  send_out(edit situation.household, "cattle", ["Babul"], 0)
+  situation.household.remove_helper(helper_id(situation.household, "Chan"))
   expect starts(plan_of(situation)) == [("pump", 120)]
 }
 

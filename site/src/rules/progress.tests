@@ -1,21 +1,15 @@
+import ./helpers { day, mark_done, names, sample_family, send_out }
 import ./sample { Scenario }
-
-const day = 24 * 60
-
-// The ids that the sample gives out. Its field floods above 19.60 m, and its path above 19.85 m.
-const elder = 4
-const cattle = 5
-const pump = 9
 
 // What isn't waiting under `next`, of two chores that were done and one that began at minute 100.
 fn still_standing(last: Forecast?, next: Forecast) -> List<Text> {
-  var household = sample.family(["Amina", "Babul", "Chan"], usual => usual.name)
-  household.set_done(elder, true)
-  household.set_done(pump, true)
-  household.start(cattle, [2], 100)
+  var household = sample_family()
+  mark_done(edit household, "elder")
+  mark_done(edit household, "pump")
+  send_out(edit household, "cattle", ["Babul"], 100)
   carry_over(edit household, last, next)
   waiting = household.waiting()
-  household.chores.filter(chore => not waiting.has(chore)).map(chore => chore.name)
+  names(household.chores.filter(chore => not waiting.has(chore)))
 }
 
 test "everything stands while one flood goes on, but not after a gap between forecasts" {

@@ -1,15 +1,15 @@
 // The page with belongings that are ticked "Goes with us". The example family's walk is 40 minutes.
 import test_tabs { BrowserTab, css, wait }
 import ./helpers {
-  agenda, all_listed, answer, bedding, big_flood, cattle, enter_forecast, flip_switch, forget,
-  open_at, go_to, goats, grandmother, headline, in_daylight_at, listed, low_river, message,
-  order_switch, papers, pump, reason, reopen_after, seed, straw, take_them, tick,
+  agenda, all_listed, answer, bedding, big_flood, cattle, dont_go, enter_forecast, field_too_soon,
+  flip_switch, forget, go_to, goats, grandmother, headline, in_daylight_at, listed, low_river,
+  message, open_at, order_switch, papers, pump, reason, reopen_after, saved_text, seed, straw,
+  take_them, tick,
 }
 
 with test_tabs
 
 const field_flood = ["19.25", "19.55", "19.75", "19.7"]
-const too_soon = "The field could go under before you reach the shelter, so this can't go with you."
 const no_hour_to_spare = "The field could go under less than an hour after you reach the shelter, so this can't go with you."
 
 fn ticked(tab: BrowserTab) -> List<Text> {
@@ -43,7 +43,7 @@ test "the tick lasts through an edit, a reload and the next flood, until it's pr
 test "a family that was saved before there was a tick has it off" {
   tab = in_daylight_at(15, big_flood)
   tick(tab, [seed])
-  saved = tab.stored(:unsent, "flood-adviser") else panic("nothing was saved")
+  saved = saved_text(tab)
   earlier = saved.replace(`,"goes_with_us":true`, "").replace(`,"goes_with_us":false`, "")
   expect earlier != saved and not earlier.contains("goes_with_us")
   tab.store(:unsent, "flood-adviser", earlier)
@@ -181,8 +181,7 @@ test "with an order, or a path that may be under water, only people are listed" 
 test "when no safe time can be given, only people are listed" {
   tab = in_daylight_at(15, big_flood)
   tick(tab, [seed, goats])
-  go_to(tab, "Memories")
-  for year in ["1998", "2017", "2019"] { answer(tab, year, "floor", "unsure") }
+  forget(tab, "floor")
   go_to(tab, "Plan")
   expect headline(tab) == "No safe time can be given yet" and all_listed(tab) == [grandmother]
 }
@@ -196,13 +195,13 @@ test "the cattle go with the family only if the field is dry until after it reac
   flip_switch(tab)
   expect headline(tab) == "Leave by 2:35 AM tomorrow" and listed(tab, "along") == [seed]
   expect agenda(tab)[0] == "{cattle}: 4:00 PM to 6:00 PM"
-  expect tab.texts(css(".agenda .cut-off")) == [too_soon]
+  expect tab.texts(css(".agenda .cut-off")) == [field_too_soon]
   go_to(tab, "Family")
   expect tab.texts(css(".chore:has(.cut-off) strong")) == [cattle]
   go_to(tab, "Plan")
   wait(4h)
   expect listed(tab, "left-out") == [cattle, pump] and listed(tab, "along") == [seed]
-  expect tab.texts(css(".left-out small"))[0] == "Its route may be under water already. Don't go."
+  expect tab.texts(css(".left-out small"))[0] == dont_go
 }
 
 test "the cattle keep their trip if the field could go under within an hour of the family's arrival" {
@@ -239,7 +238,6 @@ test "cattle that go along have an hour to spare, and say when the field could g
 test "cattle in a field that should stay dry go along with no note" {
   tab = open_at(15, big_flood)
   forget(tab, "field")
-  go_to(tab, "Memories")
   answer(tab, "2019", "field", "dry")
   tick(tab, [cattle])
   expect headline(tab) == "Leave by 1:35 AM tomorrow" and listed(tab, "along") == [cattle]
@@ -257,7 +255,7 @@ test "a family that's leaving now isn't sent to a field that's about to flood" {
   expect headline(tab) == "Leave now" and listed(tab, "along") == [cattle]
   wait(5m)
   expect listed(tab, "along").is_empty() and listed(tab, "left-out") == [cattle]
-  expect tab.texts(css(".cut-off")) == [too_soon] and not reason(tab).contains(take_them)
+  expect tab.texts(css(".cut-off")) == [field_too_soon] and not reason(tab).contains(take_them)
 }
 
 test "what's said about going with the family is said in Bangla too" {

@@ -1,11 +1,13 @@
 import test_tabs { BrowserTab, css, open_blank_tab, open_tab, wait }
 import ./helpers {
-  answer, big_flood, enter_forecast, go_to, headline, order_switch, reason, when_back,
+  big_flood, cattle, enter_forecast, forget, go_to, headline, order_switch, pump, put_clock_behind,
+  reason, set_walk, stop_now, when_back,
 }
 
 with test_tabs
 
-const cattle = "Lead the cattle to the embankment"
+// This is in days from March 1.
+const march_21 = 20
 
 fn warnings(tab: BrowserTab) -> List<Text> { tab.texts(css(".banner .overtaken")) }
 
@@ -68,8 +70,7 @@ test "the advice follows the clock while the page is open" {
 
 test "a floor that nobody remembers doesn't keep the advice from saying when the path could flood" {
   tab = open_tab("/")
-  go_to(tab, "Memories")
-  for year in ["1998", "2017", "2019"] { answer(tab, year, "floor", "unsure") }
+  forget(tab, "floor")
   wait(10h)
   expect headline(tab) == "No safe time can be given yet"
   expect reason(tab).starts_with("Your path could go under from 9:15 PM today. Under Memories,")
@@ -86,21 +87,17 @@ test "whatever is missing, the advice names the first place that's known to floo
   )
 
   tab = open_tab("/")
-  go_to(tab, "Memories")
-  for year in ["1998", "2017", "2019", "2022"] {
-    for place in unknown.split(' ') { answer(tab, year, place, "unsure") }
-  }
-
+  for place in unknown.split(' ') { forget(tab, place) }
   expect reason(tab).starts_with(threat)
 }
 
 test "the advice names the next task, and warns of what's left out and of the dark" {
   tab = open_tab("/")
-  expect tab.texts(css(".notes strong")) == ["Next task: Lead the cattle to the embankment."]
+  expect tab.texts(css(".notes strong")) == ["Next task: {cattle}."]
   expect tab.count(css(".darkness")) == 1
   tab.click("Worse than 2019")
   expect tab.texts(css(".notes strong"))
-    == ["Next task: Bring in the water pump.", "There's no safe time for 1 task."]
+    == ["Next task: {pump}.", "There's no safe time for 1 task."]
   expect headline(tab) == "Leave by 5:20 PM today" and tab.count(css(".darkness")) == 0
 }
 
@@ -108,7 +105,7 @@ test "the advice warns of a task that's overtaken, on every screen, until it's s
   tab = open_tab("/")
   go_to(tab, "Plan")
   tab.click("Start: {cattle}")
-  tab.click("Start: Bring in the water pump")
+  tab.click("Start: {pump}")
   expect warnings(tab).is_empty()
   go_to(tab, "Forecast")
   tab.click("Worse than 2019")
@@ -122,21 +119,19 @@ test "the advice warns of a task that's overtaken, on every screen, until it's s
   tab.click("Stop: {cattle}")
   expect warnings(tab).is_empty()
   tab.click(order_switch)
-  expect warnings(tab) == [
-    "Warn Karim and Sumon (Bring in the water pump). Tell them to stop, and to get to safe ground now. {when_back}",
-  ]
+  expect warnings(tab) == ["Warn Karim and Sumon ({pump}). {stop_now} {when_back}"]
 }
 
 test "a crew in the field is still warned after its task or the list of helpers is edited" {
   tab = open_tab("/")
   go_to(tab, "Plan")
-  tab.click("Start: Bring in the water pump")
+  tab.click("Start: {pump}")
   go_to(tab, "Family")
-  tab.click("Change: Bring in the water pump")
+  tab.click("Change: {pump}")
   tab.type("Helpers needed at once", "3")
   tab.click("Save")
   tab.click(order_switch)
-  stop = "(Bring in the water pump). Tell them to stop, and to get to safe ground now. {when_back}"
+  stop = "({pump}). {stop_now} {when_back}"
   expect warnings(tab) == ["Warn Karim and Sumon {stop}"]
   tab.click("Remove Karim")
   expect warnings(tab) == ["Warn Sumon {stop}"]
@@ -154,8 +149,7 @@ test "a family that can stay is still warned about a crew that's late in the fie
   expect warnings(later).is_empty()
   wait(10m)
   expect headline(later) == "You can stay for now"
-  expect warnings(later)
-    == ["Warn Rahima ({cattle}). Tell them to stop, and to get to safe ground now. {when_back}"]
+  expect warnings(later) == ["Warn Rahima ({cattle}). {stop_now} {when_back}"]
 }
 
 test "a crew that's still out when a forecast ends isn't forgotten by the next one" {
@@ -169,26 +163,20 @@ test "a crew that's still out when a forecast ends isn't forgotten by the next o
   later.click("Start: {cattle}")
   wait(5h + 15m)
   enter_forecast(later, ["19.7", "19.7", "19.7", "19.7"])
-  expect warnings(later)
-    == ["Warn Rahima ({cattle}). Tell them to stop, and to get to safe ground now. {when_back}"]
-}
-
-// Shows an example as if it had been chosen on March 21, and the clock had then lost twenty days.
-fn open_with_clock_behind(example: Str) -> BrowserTab {
-  tab = open_tab("/")
-  tab.click(example)
-  saved = tab.stored(:unsent, "flood-adviser") else panic("nothing was saved")
-  tab.store(:unsent, "flood-adviser", saved.replace("30064860", "30093660"))
-  tab
+  expect warnings(later) == ["Warn Rahima ({cattle}). {stop_now} {when_back}"]
 }
 
 test "with the clock behind, the advice still gives the date when the path could flood" {
-  tab = open_with_clock_behind("Worse than 2019")
+  tab = open_tab("/")
+  tab.click("Worse than 2019")
+  put_clock_behind(tab, march_21)
   expect reason(tab).starts_with("Your path could go under from 7:00 PM Mar 21.")
 }
 
 test "a phone whose clock has been reset doesn't promise time that may have gone" {
-  tab = open_with_clock_behind(each("Worse than 2019", "Ordinary rains"))
+  tab = open_tab("/")
+  tab.click(each("Worse than 2019", "Ordinary rains"))
+  put_clock_behind(tab, march_21)
   expect headline(tab) == "No safe time can be given yet" and tab.count(css(".countdown")) == 0
   expect reason(tab).contains("This device's clock is earlier than the forecast")
   tab.click(order_switch)
@@ -218,7 +206,7 @@ test "two tabs that work on the plan at once both have their say" {
   (first, second) = (open_tab("/"), open_tab("/"))
   go_to(first, "Plan")
   go_to(second, "Family")
-  first.click("Start: Bring in the water pump")
+  first.click("Start: {pump}")
   second.click("Remove Rahima")
   expect first.texts(css(".errands .who")) == ["Under way since 9:00 AM · Karim and Sumon"]
   expect first.texts(css(".agenda .who"))[0] == "10:00 AM to 12:00 PM · Karim"
@@ -239,9 +227,7 @@ test "the same advice is given in Bangla, which takes Bengali digits too" {
 
 test "what's lacking, and the notes on a task, are given in Bangla too" {
   tab = open_tab("/")
-  go_to(tab, "Family")
-  tab.type("Minutes to walk there, at the slowest person's pace", "46")
-  tab.press("enter")
+  set_walk(tab, "46")
   tab.click("বাংলা")
   go_to(tab, "পরিকল্পনা")
   expect tab.texts(css(".step-note")) == [

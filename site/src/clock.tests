@@ -1,11 +1,9 @@
 import test_tabs { BrowserTab, css, open_blank_tab, open_tab, role, wait }
 import ./helpers {
-  agenda, big_flood, cattle, enter_forecast, enter_levels, go_to, headline, reason,
+  agenda, big_flood, cattle, enter_forecast, enter_levels, go_to, headline, papers, reason,
 }
 
 with test_tabs
-
-const papers = "Bag the land papers and medicine"
 
 // Opens the page this long after 9:00 AM, with the big flood measured at 3:00 PM.
 fn open_after(time: Duration) -> BrowserTab {

@@ -1,15 +1,14 @@
 // The page with "Keep to daylight" on. The example family's walk is 40 minutes.
 import test_tabs { BrowserTab, css, open_blank_tab, open_tab, wait }
 import ./helpers {
-  agenda, bedding, big_flood, cattle, daylight_switch, enter_forecast, flip_switch, go_to, goats,
-  grandmother, headline, in_daylight_at, listed, message, open_at, order_switch, papers, pump,
-  reason, seed, set_hour, slow_rise, straw, when_back,
+  agenda, bedding, big_flood, cattle, daylight_switch, dont_go, enter_forecast, flip_switch, go_to,
+  goats, grandmother, headline, in_daylight_at, listed, message, only_in_dark, open_at,
+  order_switch, papers, pump, reason, saved_text, seed, set_hour, slow_rise, straw, take_a_light,
+  when_back,
 }
 
 with test_tabs
 
-const take_a_light = "Some or all of this trip is in the dark. Take a light."
-const only_in_dark = "It fits only in the dark."
 const no_time_by_day = "Keeping to daylight leaves no time for it."
 const otherwise = "This is earlier, to keep to daylight. With that off, you would leave by"
 const no_daylight = "No daylight is left before you have to leave, so take a light."
@@ -63,8 +62,7 @@ test "as the light goes, the family leaves together, then at once, and then by t
   expect reason(tab).ends_with("an hour to spare. {no_daylight}")
   expect listed(tab, "agenda") == [papers, bedding, straw]
   expect listed(tab, "left-out") == [cattle, seed, goats, pump]
-  flooded = "Its route may be under water already. Don't go."
-  expect reasons(tab) == [flooded, only_in_dark, only_in_dark, flooded]
+  expect reasons(tab) == [dont_go, only_in_dark, only_in_dark, dont_go]
   wait(6h + 35m)
   expect headline(tab) == "Leave now" and reason(tab).ends_with("leave the rest. {no_daylight}")
 }
@@ -137,7 +135,7 @@ test "the real advice beside a trial says when it's earlier for daylight" {
 test "a family that was saved before there was a switch has it off" {
   tab = in_daylight_at(15, big_flood)
   settings = `"daylight":{"is_kept":true,"dawn":300,"dusk":1140},`
-  saved = tab.stored(:unsent, "flood-adviser") else panic("nothing was saved")
+  saved = saved_text(tab)
   expect saved.contains(settings)
   tab.store(:unsent, "flood-adviser", saved.replace(settings, ""))
   tab.reload()

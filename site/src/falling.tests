@@ -2,19 +2,14 @@
 // under above 19.60 m, and its path above 19.85 m.
 import test_tabs { BrowserTab, css, wait }
 import ./helpers {
-  cattle, dont_wade, go_to, headline, listed, open_at, order_switch, pump, reason, reopen_after,
+  cattle, dont_go, dont_wade, go_to, headline, listed, open_at, order_switch, outlooks, path_under,
+  pump, reason, reopen_after,
 }
 
 with test_tabs
 
 const falling = ["19.9", "19.4", "19", "18.6"]
-const path_under = "Your path may be under water already. {dont_wade}"
 const stays_dry = "Should stay dry"
-
-fn outlooks(tab: BrowserTab) -> List<Text> {
-  go_to(tab, "Forecast")
-  tab.texts(css(".places strong"))
-}
 
 fn to_check(tab: BrowserTab) -> List<Text> {
   go_to(tab, "Forecast")
@@ -44,8 +39,7 @@ test "water has gone from the very minute when the river is off a place" {
   expect headline(tab) == "Leave now" and reason(tab) == path_under
   wait(1m)
   expect headline(tab) == "You can stay for now" and listed(tab, "left-out") == [cattle, pump]
-  expect tab.texts(css(".left-out small"))
-    == List.filled(2, "Its route may be under water already. Don't go.")
+  expect tab.texts(css(".left-out small")) == [dont_go, dont_go]
   expect to_check(tab) == ["Path"] and outlooks(tab)[0] == "May be under water now"
 }
 

@@ -1,7 +1,9 @@
 // The tests' clock starts at 9:00 AM UTC on Monday, March 1, 2027. The example family's lowest
 // grounds are 19.60 m (field), 19.85 m (path), 20.19 m (yard) and 20.59 m (floor). Its forecast
 // starts at 19.48 m, and rises 3 cm an hour for a day and 2 cm an hour for the next.
+import json { Json }
 import test_tabs { BrowserTab, css, open_tab, role, wait }
+import ./rules/forecast { Forecast, minutes_a_day }
 
 pub const grandmother = "Take Grandmother to the shelter"
 pub const cattle = "Lead the cattle to the embankment"
@@ -16,7 +18,16 @@ pub const daylight_switch = "Keep to daylight"
 pub const when_back = "Press Done or Stop under Plan only when they're back."
 pub const take_them = "Take everyone, and only what Plan lists under “Take with you”."
 pub const dont_wade = "Don't wade through moving water. Go by boat, or call 999 for rescue."
-pub const one_short = "“Take Grandmother to the shelter” needs 2 helpers, and your family can count on 1. You can add a neighbor under Family."
+pub const path_under = "Your path may be under water already. {dont_wade}"
+pub const dont_go = "Its route may be under water already. Don't go."
+pub const stop_now = "Tell them to stop, and to get to safe ground now."
+pub const take_a_light = "Some or all of this trip is in the dark. Take a light."
+pub const only_in_dark = "It fits only in the dark."
+
+pub const field_too_soon =
+  "The field could go under before you reach the shelter, so this can't go with you."
+
+pub const one_short = "“{grandmother}” needs 2 helpers, and your family can count on 1. You can add a neighbor under Family."
 
 pub fn headline(tab: BrowserTab) -> Text { tab.texts(css(".banner h2")).join("") }
 
@@ -36,12 +47,10 @@ pub fn answer(tab: BrowserTab, year: Str, place: Str, mark: Str) {
   tab.click(css(".question.at-{place} input[value={mark}]"))
 }
 
-// Answers "Not sure" for a place in each flood that the example family remembers, from any screen,
-// and goes back to the plan.
+// Answers "Not sure" for a place in each flood that the example family remembers, from any screen.
 pub fn forget(tab: BrowserTab, place: Str) {
   go_to(tab, "Memories")
   for year in ["1998", "2017", "2019", "2022"] { answer(tab, year, place, "unsure") }
-  go_to(tab, "Plan")
 }
 
 // Fills in the levels in the dialog for a new forecast, and sends it.
@@ -73,6 +82,30 @@ pub fn set_hour(tab: BrowserTab, field: Str, time: Str) {
   go_to(tab, "Family")
   tab.type(field, time)
   tab.press("enter")
+}
+
+// Sets the minutes that the walk to the shelter takes, from any screen.
+pub fn set_walk(tab: BrowserTab, minutes: Str) {
+  go_to(tab, "Family")
+  tab.type("Minutes to walk there, at the slowest person's pace", minutes)
+  tab.press("enter")
+}
+
+// A test's clock can't be set back, so this moves the saved forecast on by some days, which leaves
+// the clock just as far behind it.
+pub fn put_clock_behind(tab: BrowserTab, days: Int) {
+  before = saved_text(tab)
+  start = json.decode<SavedForecast>(before).forecast.start
+  later = start + days * minutes_a_day
+  after = before.replace("\"start\":{start}", "\"start\":{later}")
+  expect json.decode<SavedForecast>(after).forecast.start == later
+  tab.store(:unsent, "flood-adviser", after)
+}
+
+data SavedForecast is Json { forecast: Forecast }
+
+pub fn saved_text(tab: BrowserTab) -> Text {
+  tab.stored(:unsent, "flood-adviser") else panic("nothing was saved")
 }
 
 // Opens the plan at this hour on Monday, with "Keep to daylight" off and a forecast just measured.
@@ -112,6 +145,12 @@ pub fn tick(tab: BrowserTab, names: [Str]) {
   go_to(tab, "Family")
   for name in names { tab.click("Goes with us: {name}") }
   go_to(tab, "Plan")
+}
+
+// What the Forecast screen says of the field, the path, the yard and the floor.
+pub fn outlooks(tab: BrowserTab) -> List<Text> {
+  go_to(tab, "Forecast")
+  tab.texts(css(".places strong"))
 }
 
 pub fn all_listed(tab: BrowserTab) -> List<Text> { tab.texts(css(".step strong")) }

@@ -2,8 +2,9 @@
 // goats ticked "Goes with us". The example family's walk is 40 minutes.
 import test_tabs { BrowserTab, css, wait }
 import ./helpers {
-  all_listed, answer, big_flood, dont_wade, enter_forecast, forget, go_to, low_river, order_switch,
-  goats, grandmother, headline, open_at, reason, reopen_after, seed, take_them, tick,
+  all_listed, answer, big_flood, dont_wade, enter_forecast, forget, go_to, goats, grandmother,
+  headline, low_river, open_at, order_switch, put_clock_behind, reason, reopen_after, seed,
+  take_them, tick,
 }
 
 with test_tabs
@@ -15,16 +16,13 @@ const path_too_soon = "Your path could go under before you reach the shelter"
 const wrong_clock =
   "This device's clock is earlier than the forecast, so it can't tell how much time is left."
 
+// This is in days from March 1.
+const july_12 = 133
+
 fn loaded_at_3_pm(levels: [Str]) -> BrowserTab {
   tab = open_at(15, levels)
   tick(tab, [seed, goats])
   tab
-}
-
-// Moves the forecast from 3:00 PM today to 3:00 PM on July 12, which leaves the clock behind it.
-fn put_clock_behind(tab: BrowserTab) {
-  saved = tab.stored(:unsent, "flood-adviser") else panic("nothing was saved")
-  tab.store(:unsent, "flood-adviser", saved.replace("30065220", "30256740"))
 }
 
 test "there's time for the walk only until the path could go under before it ends" {
@@ -64,6 +62,7 @@ test "a place counts as under water from the time that a plan starts from" {
 test "with the floor unknown, the family is warned of water only if that's within the hour" {
   tab = loaded_at_3_pm(["19.8", "20.52", "20.68", "20.8"])
   forget(tab, "floor")
+  go_to(tab, "Plan")
   expect headline(tab) == "Leave now" and all_listed(tab) == [grandmother]
   expect reason(tab)
     == "Your path could go under from 4:30 PM today. Nothing is remembered of your floor, so it could go under before you reach the shelter. {dont_wade} {only_people}"
@@ -86,7 +85,7 @@ test "an order warns of water on the walk, but never says that there's time for 
 test "a clock that's behind promises no time for the walk" {
   tab = loaded_at_3_pm(["19.8", "20.52", "20.68", "20.8"])
   expect reason(tab).contains(only_the_walk)
-  put_clock_behind(tab)
+  put_clock_behind(tab, july_12)
   expect headline(tab) == "Leave now" and all_listed(tab) == [grandmother]
   expect reason(tab)
     .starts_with("{path_too_soon}, from 4:30 PM Jul 12. {dont_wade} {only_people} {wrong_clock}")
@@ -97,15 +96,14 @@ test "a family that's short of helpers is told of a clock that's behind, and tak
   go_to(tab, "Family")
   for name in ["Karim", "Sumon"] { tab.click("Remove {name}") }
   go_to(tab, "Plan")
-  put_clock_behind(tab)
+  put_clock_behind(tab, july_12)
   expect headline(tab) == "Leave now" and all_listed(tab) == [grandmother]
   expect reason(tab).contains(wrong_clock) and not reason(tab).contains(only_the_walk)
 }
 
 test "a path that nobody remembers promises no time for the walk" {
   tab = loaded_at_3_pm(["20.14", "21", "21", "21"])
-  go_to(tab, "Memories")
-  for year in ["1998", "2017", "2019", "2022"] { answer(tab, year, "path", "unsure") }
+  forget(tab, "path")
   go_to(tab, "Plan")
   expect headline(tab) == "Leave now" and all_listed(tab) == [grandmother]
   expect reason(tab)
@@ -125,12 +123,11 @@ test "whatever the advice, only an order keeps it from mentioning a clock that's
   )
 
   if each(false, true) {
-    go_to(tab, "Memories")
-    for year in ["1998", "2017", "2019"] { answer(tab, year, "floor", "unsure") }
+    forget(tab, "floor")
     go_to(tab, "Plan")
   }
 
-  put_clock_behind(tab)
+  put_clock_behind(tab, july_12)
   expect reason(tab).contains(wrong_clock) and all_listed(tab) == [grandmother]
 
   // A trial starts at the clock's own time, so it's the real advice that has to say so.

@@ -1,7 +1,7 @@
 import test_tabs { BrowserTab, css, open_tab, role, wait }
 import ../helpers {
-  answer, big_flood, dont_wade, enter_forecast, go_to, headline, message, open_at, order_switch,
-  reason, reopen_after, when_back,
+  answer, big_flood, cattle, dont_wade, enter_forecast, go_to, goats, headline, message, open_at,
+  order_switch, path_under, reason, reopen_after, stop_now, when_back,
 }
 import ../rules/sample { Scenario }
 
@@ -27,7 +27,7 @@ test "a family goes from a blank page to a plan of its own" {
     == ["This advice follows the forecast that you entered for 9:00 AM today."]
   expect headline(tab) == "Leave by 7:30 PM today"
   go_to(tab, "Family")
-  tab.click("Move the goats and hens")
+  tab.click(goats)
   tab.click("Save")
   tab.reload()
   go_to(tab, "Plan")
@@ -111,16 +111,14 @@ test "a calm trial that's left on doesn't hide that it's time to go, or a crew i
   tab = open_tab("/")
   enter_forecast(tab, big_flood)
   go_to(tab, "Plan")
-  tab.click("Start: Lead the cattle to the embankment")
+  tab.click("Start: {cattle}")
   go_to(tab, "Forecast")
   tab.click("Ordinary rains")
   tab.close()
   wait(13h)
   later = open_tab("/")
   expect later.texts(css(".trial .real")) == ["Going by the real forecast: Leave now"]
-  expect later.texts(css(".trial .overtaken")) == [
-    "Warn Rahima (Lead the cattle to the embankment). Tell them to stop, and to get to safe ground now. {when_back}",
-  ]
+  expect later.texts(css(".trial .overtaken")) == ["Warn Rahima ({cattle}). {stop_now} {when_back}"]
 }
 
 test "beside a trial, the real forecast still says when a new one is needed" {
@@ -134,8 +132,6 @@ test "beside a trial, the real forecast still says when a new one is needed" {
   expect tab.texts(css(".trial .needed"))
     == ["It ends at 10:45 AM today. Enter a new one to know whether it's safe to stay."]
 }
-
-const path_under = "Your path may be under water already. {dont_wade}"
 
 // It's 6:00 AM on Tuesday, and the big flood has been on the path since 3:15.
 fn with_path_flooded() -> BrowserTab {
@@ -204,7 +200,7 @@ fn in_meters(level: Level) -> Text { "{level / 100}.{(level % 100).zero_pad(2)}"
 test "no trial hides what the real forecast says" (real: [Level; 4], trial: Trial, hours: Hours) {
   tab = open_tab("/")
   go_to(tab, "Plan")
-  tab.click("Start: Lead the cattle to the embankment")
+  tab.click("Start: {cattle}")
   levels = real.map(level => in_meters(level))
   enter_forecast(tab, levels.map(level => level[..]))
   match trial {

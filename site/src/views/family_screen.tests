@@ -1,9 +1,10 @@
 import test_tabs { BrowserTab, css, open_tab }
-import ../helpers { big_flood, enter_forecast, go_to, headline, one_short, order_switch, reason }
+import ../helpers {
+  big_flood, enter_forecast, go_to, grandmother, headline, one_short, order_switch, pump, reason,
+  set_walk, straw,
+}
 
 with test_tabs
-
-const walk = "Minutes to walk there, at the slowest person's pace"
 
 fn open_family() -> BrowserTab {
   tab = open_tab("/")
@@ -13,11 +14,9 @@ fn open_family() -> BrowserTab {
 
 test "a longer walk brings the departure forward, and nonsense doesn't" {
   tab = open_family()
-  tab.type(walk, "100")
-  tab.press("enter")
+  set_walk(tab, "100")
   expect headline(tab) == "Leave by 6:35 PM today"
-  tab.type(walk, each("", "-5", "far"))
-  tab.press("enter")
+  set_walk(tab, each("", "-5", "far"))
   expect headline(tab) == "Leave by 6:35 PM today"
 }
 
@@ -26,17 +25,14 @@ test "a person's trip that's shorter than the walk there and back gets a note, a
   note = "This trip is shorter than the 1 h 32 min walk there and back."
   tab = open_tab("/")
   enter_forecast(tab, big_flood)
-  go_to(tab, "Family")
-  tab.type(walk, "45")
-  tab.press("enter")
+  set_walk(tab, "45")
   expect tab.count(css(".step-note")) == 0
-  tab.type(walk, "46")
-  tab.press("enter")
+  set_walk(tab, "46")
   expect tab.texts(css(".chore .step-note")) == [note]
     and tab.texts(css(".chore"))[0].contains(note)
   go_to(tab, "Plan")
   expect tab.texts(css(".agenda .step:nth-child(3) :is(strong, .who, .step-note)"))
-    == ["Take Grandmother to the shelter", "10:00 AM to 11:30 AM · Karim and Sumon", note]
+    == [grandmother, "10:00 AM to 11:30 AM · Karim and Sumon", note]
   expect headline(tab) == "Leave by 7:29 PM today"
 }
 
@@ -94,18 +90,18 @@ test "a new task is planned, and can be changed and removed" {
 test "a form that's invalid or abandoned changes nothing" {
   tab = open_family()
   before = tab.texts(css(".chore"))
-  tab.click("Change: Raise the straw stack")
+  tab.click("Change: {straw}")
   tab.type("Minutes, there and back", "0")
   tab.click("Save")
   tab.click("Cancel")
   expect tab.texts(css(".chore")) == before
-  tab.click("Change: Raise the straw stack")
+  tab.click("Change: {straw}")
   expect tab.value("Minutes, there and back") == "90"
 }
 
 test "a person is always taken from the house to the shelter" {
   tab = open_family()
-  tab.click("Change: Raise the straw stack")
+  tab.click("Change: {straw}")
   tab.type("What is being moved?", "A person who needs help")
   tab.click("Save")
   expect tab.texts(css(".chore small")).last() == "House to shelter · 1 h 30 min · 1 helper"
@@ -114,9 +110,6 @@ test "a person is always taken from the house to the shelter" {
 test "moving a task up the list moves it up the plan" {
   tab = open_family()
   tab.resize(1280, 1200)
-  tab.drag(
-    css(".chore strong", text: "Bring in the water pump"),
-    css(".chore strong", text: "Take Grandmother to the shelter"),
-  )
-  expect tab.texts(css(".notes strong")) == ["Next task: Bring in the water pump."]
+  tab.drag(css(".chore strong", text: pump), css(".chore strong", text: grandmother))
+  expect tab.texts(css(".notes strong")) == ["Next task: {pump}."]
 }

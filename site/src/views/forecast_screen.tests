@@ -1,9 +1,7 @@
-import test_tabs { BrowserTab, css, open_tab, role, wait }
-import ../helpers { big_flood, enter_forecast, enter_levels, go_to, headline, reason }
+import test_tabs { css, open_tab, role, wait }
+import ../helpers { big_flood, enter_forecast, enter_levels, go_to, headline, outlooks, reason }
 
 with test_tabs
-
-fn outlooks(tab: BrowserTab) -> List<Text> { tab.texts(css(".places strong")) }
 
 test "each place shows the earliest and the latest that it could go under" {
   tab = open_tab("/")

@@ -1,5 +1,5 @@
 import test_tabs { open_tab }
-import ../helpers { big_flood, enter_forecast, go_to }
+import ../helpers { bedding, big_flood, cattle, enter_forecast, go_to, pump, straw }
 
 with test_tabs
 
@@ -7,9 +7,9 @@ test "the copied message has the whole plan, with dates" {
   tab = open_tab("/")
   tab.click("Worse than 2019")
   go_to(tab, "Plan")
-  tab.click("Start: Bring in the water pump")
-  tab.click("Done: Raise the straw stack")
-  tab.click("Done: Lift the bedding to the loft")
+  tab.click("Start: {pump}")
+  tab.click("Done: {straw}")
+  tab.click("Done: {bedding}")
   tab.click("Copy as a message")
   expect tab.copied() == """
     Flood plan, made at 9:00 AM Mar 1
@@ -29,13 +29,13 @@ test "the copied message has the whole plan, with dates" {
 test "the copied message warns a crew whose task has been overtaken" {
   tab = open_tab("/")
   go_to(tab, "Plan")
-  tab.click("Start: Lead the cattle to the embankment")
+  tab.click("Start: {cattle}")
   go_to(tab, "Forecast")
   tab.click("Worse than 2019")
   go_to(tab, "Plan")
   tab.click("Copy as a message")
   expect (tab.copied() else "").lines()[2..4] == [
-    "9:00 AM Mar 1: Lead the cattle to the embankment (Rahima)",
+    "9:00 AM Mar 1: {cattle} (Rahima)",
     "This won't end in time. They have to be on safe ground by 10:30 AM Mar 1.",
   ]
 }
@@ -46,10 +46,10 @@ test "the copied message says when the pump's yard could flood, before and after
   enter_forecast(tab, big_flood)
   go_to(tab, "Plan")
   tab.click("Copy as a message")
-  expect (tab.copied() else "").contains("Bring in the water pump (Karim and Sumon)\n{note}\n")
-  tab.click("Done: Bring in the water pump")
+  expect (tab.copied() else "").contains("{pump} (Karim and Sumon)\n{note}\n")
+  tab.click("Done: {pump}")
   tab.click("Copy as a message")
-  expect (tab.copied() else "").contains("\nDone: Bring in the water pump\n{note}\n")
+  expect (tab.copied() else "").contains("\nDone: {pump}\n{note}\n")
 }
 
 test "a printout says what day its 'today' is" {

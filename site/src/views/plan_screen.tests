@@ -1,13 +1,11 @@
 import test_tabs { BrowserTab, css, open_blank_tab, open_tab, wait }
 import ../helpers {
-  answer, big_flood, enter_forecast, go_to, headline, low_river, one_short, open_at, order_switch,
-  pump, reason, reopen_after, when_back,
+  bedding, big_flood, cattle, dont_go, enter_forecast, forget, go_to, grandmother, headline, listed,
+  low_river, one_short, open_at, order_switch, pump, reason, reopen_after, seed, stop_now,
+  when_back,
 }
 
 with test_tabs
-
-const cattle = "Lead the cattle to the embankment"
-const grandmother = "Take Grandmother to the shelter"
 
 fn open_plan(example: Str = "Big flood") -> BrowserTab {
   tab = open_tab("/")
@@ -16,12 +14,9 @@ fn open_plan(example: Str = "Big flood") -> BrowserTab {
   tab
 }
 
-fn listed(tab: BrowserTab, list: Str) -> List<Text> { tab.texts(css(".{list} .step strong")) }
-
 test "the plan says what to move, when, and who does it" {
   tab = open_plan()
-  expect listed(tab, "agenda")[..3]
-    == [cattle, "Bring in the water pump", "Take Grandmother to the shelter"]
+  expect listed(tab, "agenda")[..3] == [cattle, pump, grandmother]
   expect tab.texts(css(".agenda .who")) == [
     "9:00 AM to 11:00 AM · Rahima",
     "9:00 AM to 10:00 AM · Karim and Sumon",
@@ -43,16 +38,14 @@ test "what there's no time for is listed with the reason" {
   expect tab.texts(css(".left-out small"))
     == ["It takes 2 h, and no time was found for that before 10:30 AM today."]
   wait(90m)
-  expect tab.texts(css(".left-out small"))
-    == List.filled(2, "Its route may be under water already. Don't go.")
+  expect tab.texts(css(".left-out small")) == [dont_go, dont_go]
 }
 
 test "nobody is sent to a field that nobody remembers" {
   tab = open_tab("/")
-  go_to(tab, "Memories")
-  for year in ["1998", "2017", "2019", "2022"] { answer(tab, year, "field", "unsure") }
+  forget(tab, "field")
   go_to(tab, "Plan")
-  expect listed(tab, "left-out") == [cattle, "Bring in the water pump"]
+  expect listed(tab, "left-out") == [cattle, pump]
   expect tab.has_text(css(".left-out"), "Nothing is remembered of the field")
 }
 
@@ -101,8 +94,8 @@ test "an order replaces the plan with who to take and who to warn" {
   tab.click("Start: {cattle}")
   tab.click(order_switch)
   expect listed(tab, "agenda").is_empty()
-  expect listed(tab, "people") == ["Take Grandmother to the shelter"]
-  expect tab.texts(css(".recall")) == ["Tell them to stop, and to get to safe ground now."]
+  expect listed(tab, "people") == [grandmother]
+  expect tab.texts(css(".recall")) == [stop_now]
 }
 
 test "what was done in an earlier flood has to be done again" {
@@ -131,10 +124,10 @@ test "Grandmother is planned for in a second flood, though the forecasts never h
   var tab = open_tab("/")
   enter_forecast(tab, big_flood)
   go_to(tab, "Plan")
-  tab.click("Done: Bring in the water pump")
+  tab.click("Done: {pump}")
   tab.click(each("Done: {grandmother}", "Start: {grandmother}"))
   tab = two_days_on(tab, ["20.68", "20.8", "20", "19"])
-  expect listed(tab, "finished").has("Bring in the water pump") and listed(tab, "people").is_empty()
+  expect listed(tab, "finished").has(pump) and listed(tab, "people").is_empty()
   for _ in 0..3 { tab = two_days_on(tab, low_river) }
   tab = two_days_on(tab, big_flood)
   expect listed(tab, "agenda").has(grandmother) and listed(tab, "agenda").size == 8
@@ -167,16 +160,16 @@ test "a double click on Done doesn't also finish the task that moves up" {
   tab = open_tab("/")
   tab.resize(1280, 1800)
   go_to(tab, "Plan")
-  pressed = tab.bounding_box("Done: Lift the bedding to the loft")
-  tab.double_click("Done: Lift the bedding to the loft")
-  expect listed(tab, "finished") == ["Lift the bedding to the loft"]
+  pressed = tab.bounding_box("Done: {bedding}")
+  tab.double_click("Done: {bedding}")
+  expect listed(tab, "finished") == [bedding]
   expect tab.bounding_boxes(css(".agenda button")).any(button => button.overlaps(pressed))
 }
 
 test "those who are taking Grandmother aren't brought back into the flood" {
   tab = open_plan()
-  tab.click("Done: Bring in the water pump")
-  tab.click("Start: Take Grandmother to the shelter")
+  tab.click("Done: {pump}")
+  tab.click("Start: {grandmother}")
   expect tab.count(css(".recall")) == 0
   tab.click(order_switch)
   expect tab.texts(css(".recall")) == ["Tell them to stay at the shelter, and not to come back."]
@@ -206,10 +199,9 @@ fn with_rahima_stranded(without: [Str]) -> BrowserTab {
 test "a helper who is stranded in the field isn't planned for" {
   tab = with_rahima_stranded([])
   expect headline(tab) == "Leave by 2:35 PM today"
-  expect tab.texts(css(".recall")) == ["Tell them to stop, and to get to safe ground now."]
+  expect tab.texts(css(".recall")) == [stop_now]
   expect tab.texts(css(".when-back")) == [when_back]
-  expect tab.texts(css(".banner .overtaken"))
-    == ["Warn Rahima ({cattle}). Tell them to stop, and to get to safe ground now. {when_back}"]
+  expect tab.texts(css(".banner .overtaken")) == ["Warn Rahima ({cattle}). {stop_now} {when_back}"]
   expect listed(tab, "agenda")[0] == grandmother
   expect tab.texts(css(".agenda .who"))[0] == "9:00 AM to 10:30 AM · Karim and Sumon"
   expect not tab.texts(css(".agenda .who")).any(who => who.contains("Rahima"))
@@ -235,7 +227,7 @@ test "a stranded helper is planned for again when a lower forecast lifts her war
 test "a task that needs the stranded helper is left out for lack of helpers" {
   tab = with_rahima_stranded(["Sumon"])
   tab.click("Done: {grandmother}")
-  expect listed(tab, "left-out") == ["Carry the seed rice out", "Bring in the water pump"]
+  expect listed(tab, "left-out") == [seed, pump]
   expect tab.texts(css(".left-out small"))[0] == "It needs 2 helpers, and you have fewer."
 }
 
@@ -247,9 +239,9 @@ test "the pump's step says when the yard could flood, while it's planned, under 
   expect tab.texts(css(".agenda .who"))[1] == "9:00 AM to 10:00 AM · Karim and Sumon"
   expect tab.texts(css(".step:nth-child(2) .step-note")) == [note]
     and tab.count(css(".step-note")) == 1
-  tab.click("Start: Bring in the water pump")
+  tab.click("Start: {pump}")
   expect tab.texts(css(".errands .step-note")) == [note]
-  tab.click("Done: Bring in the water pump")
+  tab.click("Done: {pump}")
   expect tab.texts(css(".finished .step-note")) == [note]
 }
 
@@ -257,11 +249,10 @@ test "the pump has no note if the yard should stay dry, or if it isn't going the
   tab = open_tab("/")
   enter_forecast(tab, ["19.25", "19.55", "19.75", "19.7"])
   go_to(tab, "Plan")
-  expect listed(tab, "agenda").has("Bring in the water pump") and tab.count(css(".step-note")) == 0
+  expect listed(tab, "agenda").has(pump) and tab.count(css(".step-note")) == 0
   enter_forecast(tab, ["19.7", "20.2", "20.68", "20.8"])
   go_to(tab, "Plan")
-  expect listed(tab, "left-out").has("Bring in the water pump")
-    and tab.count(css(".step-note")) == 0
+  expect listed(tab, "left-out").has(pump) and tab.count(css(".step-note")) == 0
 }
 
 test "a crew that's on time is counted on until the clock reaches its task's end" {
@@ -280,7 +271,7 @@ test "a crew that's on time is counted on until the clock reaches its task's end
 
   wait(1m)
   expect headline(tab) == "Leave now" and reason(tab).ends_with(one_short)
-  expect tab.texts(css(".recall")) == ["Tell them to stop, and to get to safe ground now."]
+  expect tab.texts(css(".recall")) == [stop_now]
   tab.click("Done: {pump}")
   expect headline(tab) == "Leave by 1:35 AM tomorrow" and tab.count(css(".overtaken")) == 0
 }
@@ -290,5 +281,5 @@ test "an order warns a crew even in its task's last minutes" {
   first.click("Start: {pump}")
   tab = reopen_after(first, 58m)
   tab.click(order_switch)
-  expect tab.texts(css(".recall")) == ["Tell them to stop, and to get to safe ground now."]
+  expect tab.texts(css(".recall")) == [stop_now]
 }

@@ -1,5 +1,7 @@
 import test_tabs { BrowserTab, css, open_tab, wait }
-import ../helpers { big_flood, daylight_switch, enter_forecast, go_to, set_hour, slow_rise }
+import ../helpers {
+  big_flood, cattle, daylight_switch, enter_forecast, go_to, pump, set_hour, slow_rise,
+}
 
 with test_tabs
 
@@ -24,7 +26,7 @@ test "each helper's bars, the water and the departure are drawn at their times" 
   expect spans(tab, ".lane:nth-child(3) .bar") == [(0, 120), (120, 135), (150, 225), (225, 315)]
   expect spans(tab, ".lane:nth-child(7) .bar") == [(0, 60), (60, 150), (150, 220), (220, 265)]
   expect spans(tab, ".limit").map(span => span.0) == [240, 735, 635]
-  tab.click("Start: Bring in the water pump")
+  tab.click("Start: {pump}")
   expect spans(tab, ".under-way") == [(0, 60), (0, 60)]
 }
 
@@ -71,9 +73,9 @@ test "a phone shows the time to leave and each bar's number, with none covered o
 
 test "a bar's number is that of its step in the list and in the legend, even once it's under way" {
   tab = phone_at(15, big_flood)
-  tab.click("Start: Lead the cattle to the embankment")
+  tab.click("Start: {cattle}")
   steps = tab.texts(css(".step:has(.step-number) strong"))
-  expect steps.size == 5 and steps[0] == "Lead the cattle to the embankment"
+  expect steps.size == 5 and steps[0] == cattle
   expect tab.texts(css(".step .step-number")) == ["1", "2", "3", "4", "5"]
   for i, name in steps {
     numbers = tab.texts(css(".bar[data-tip=\"{name}\"] .step-number"))

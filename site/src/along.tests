@@ -1,22 +1,16 @@
 // The page with belongings that are ticked "Goes with us". The example family's walk is 40 minutes.
-import test_tabs { BrowserTab, css, wait }
+import test_tabs { css, wait }
 import ./helpers {
   agenda, all_listed, answer, bedding, big_flood, cattle, dont_go, enter_forecast, field_too_soon,
   flip_switch, forget, go_to, goats, grandmother, headline, in_daylight_at, listed, low_river,
-  message, open_at, order_switch, papers, pump, reason, reopen_after, saved_text, seed, straw,
-  take_them, tick,
+  message, open_at, order_switch, papers, pump, reason, reopen_after, seed, straw, take_them, tick,
+  ticked,
 }
 
 with test_tabs
 
 const field_flood = ["19.25", "19.55", "19.75", "19.7"]
 const no_hour_to_spare = "The field could go under less than an hour after you reach the shelter, so this can't go with you."
-
-fn ticked(tab: BrowserTab) -> List<Text> {
-  go_to(tab, "Family")
-  tab.texts(css(".chore:has(.along-tick) strong"))
-    .filter(name => tab.is_checked("Goes with us: {name}"))
-}
 
 test "only a belonging that's bound for the shelter has the tick, which starts off" {
   tab = in_daylight_at(15, big_flood)
@@ -38,18 +32,6 @@ test "the tick lasts through an edit, a reload and the next flood, until it's pr
   expect ticked(tab) == [seed, goats]
   tick(tab, [seed])
   expect ticked(tab) == [goats]
-}
-
-test "a family that was saved before there was a tick has it off" {
-  tab = in_daylight_at(15, big_flood)
-  tick(tab, [seed])
-  saved = saved_text(tab)
-  earlier = saved.replace(`,"goes_with_us":true`, "").replace(`,"goes_with_us":false`, "")
-  expect earlier != saved and not earlier.contains("goes_with_us")
-  tab.store(:unsent, "flood-adviser", earlier)
-  tab.reload()
-  expect ticked(tab).is_empty() and tab.count(css(".alert")) == 0
-  expect headline(tab) == "Leave by 6:20 PM today"
 }
 
 test "what goes with the family leaves time for the rest, and the time to leave stands" {

@@ -1,9 +1,19 @@
+// The page as time passes, across midnight, and with a clock that's behind the forecast.
 import test_tabs { BrowserTab, css, open_blank_tab, open_tab, role, wait }
 import ./helpers {
-  agenda, big_flood, cattle, enter_forecast, enter_levels, go_to, headline, papers, reason,
+  agenda, all_listed, big_flood, cattle, dont_wade, enter_forecast, enter_levels, forget, go_to,
+  grandmother, headline, loaded_at_3_pm, low_river, only_people, only_the_walk, order_switch,
+  papers, path_too_soon, put_clock_behind, reason,
 }
 
 with test_tabs
+
+// These are in days from March 1.
+const march_21 = 20
+const july_12 = 133
+
+const wrong_clock =
+  "This device's clock is earlier than the forecast, so it can't tell how much time is left."
 
 // Opens the page this long after 9:00 AM, with the big flood measured at 3:00 PM.
 fn open_after(time: Duration) -> BrowserTab {
@@ -12,6 +22,27 @@ fn open_after(time: Duration) -> BrowserTab {
   tab = open_tab("/")
   enter_forecast(tab, big_flood, measured_at: "2027-03-01T15:00")
   tab
+}
+
+test "times are in the family's own time zone" {
+  tab = open_blank_tab()
+  tab.set_time_zone("Asia/Dhaka")
+  tab.visit("/")
+  expect headline(tab) == "Leave by 1:35 AM tomorrow"
+}
+
+test "the advice follows the clock while the page is open" {
+  set_time_limit(120s)
+  tab = open_tab("/")
+  wait(9h)
+  expect tab.texts(css(".countdown")) == ["1 h 35 min from now"]
+  wait(10m)
+  expect headline(tab) == "Leave now"
+    and reason(tab).ends_with("Go together, and ask your neighbors to help.")
+  wait(90m)
+  expect reason(tab).contains("That leaves time only for the walk.")
+  wait(2h)
+  expect reason(tab).starts_with("Your path may be under water already.")
 }
 
 test "a departure after midnight is tomorrow's until midnight" {
@@ -75,4 +106,71 @@ test "every day that's shown changes at midnight, and not a second before" {
   midnight = days_shown(tab)
   wait(10m)
   expect days_shown(tab) == midnight and midnight.last() == "Mar_2"
+}
+
+test "with the clock behind, the advice still gives the date when the path could flood" {
+  tab = open_tab("/")
+  tab.click("Worse than 2019")
+  put_clock_behind(tab, march_21)
+  expect reason(tab).starts_with("Your path could go under from 7:00 PM Mar 21.")
+}
+
+test "a phone whose clock has been reset doesn't promise time that may have gone" {
+  tab = open_tab("/")
+  tab.click(each("Worse than 2019", "Ordinary rains"))
+  put_clock_behind(tab, march_21)
+  expect headline(tab) == "No safe time can be given yet" and tab.count(css(".countdown")) == 0
+  expect reason(tab).contains(wrong_clock)
+  tab.click(order_switch)
+  expect headline(tab) == "Leave now"
+  tab.click(order_switch)
+  enter_forecast(tab, big_flood)
+  expect headline(tab) == "Leave by 7:35 PM today"
+}
+
+test "a clock that's behind promises no time for the walk" {
+  tab = loaded_at_3_pm(["19.8", "20.52", "20.68", "20.8"])
+  expect reason(tab).contains(only_the_walk)
+  put_clock_behind(tab, july_12)
+  expect headline(tab) == "Leave now" and all_listed(tab) == [grandmother]
+  expect reason(tab)
+    .starts_with("{path_too_soon}, from 4:30 PM Jul 12. {dont_wade} {only_people} {wrong_clock}")
+}
+
+test "a family that's short of helpers is told of a clock that's behind, and takes only people" {
+  tab = loaded_at_3_pm(big_flood)
+  go_to(tab, "Family")
+  for name in ["Karim", "Sumon"] { tab.click("Remove {name}") }
+  go_to(tab, "Plan")
+  put_clock_behind(tab, july_12)
+  expect headline(tab) == "Leave now" and all_listed(tab) == [grandmother]
+  expect reason(tab).contains(wrong_clock) and not reason(tab).contains(only_the_walk)
+}
+
+// Each of these gives the advice another reason.
+test "whatever the advice, only an order keeps it from mentioning a clock that's behind" {
+  tab = loaded_at_3_pm(
+    each(
+      low_river,
+      big_flood,
+      ["19.8", "20.52", "20.68", "20.8"],
+      ["19.84", "20.2", "20.68", "20.8"],
+      ["19.9", "20.2", "20.68", "20.8"],
+    )
+  )
+
+  if each(false, true) {
+    forget(tab, "floor")
+    go_to(tab, "Plan")
+  }
+
+  put_clock_behind(tab, july_12)
+  expect reason(tab).contains(wrong_clock) and all_listed(tab) == [grandmother]
+
+  // A trial starts at the clock's own time, so it's the real advice that has to say so.
+  go_to(tab, "Forecast")
+  tab.click("Rising river")
+  expect tab.has_text(css(".trial"), wrong_clock)
+  tab.click(order_switch)
+  expect not tab.screen().contains(wrong_clock)
 }

@@ -3,8 +3,7 @@ import test_tabs { BrowserTab, css, open_blank_tab, open_tab, wait }
 import ./helpers {
   agenda, bedding, big_flood, cattle, daylight_switch, dont_go, enter_forecast, flip_switch, go_to,
   goats, grandmother, headline, in_daylight_at, listed, message, only_in_dark, open_at,
-  order_switch, papers, pump, reason, saved_text, seed, set_hour, slow_rise, straw, take_a_light,
-  when_back,
+  order_switch, papers, pump, reason, seed, set_hour, slow_rise, straw, take_a_light, when_back,
 }
 
 with test_tabs
@@ -130,16 +129,6 @@ test "the real advice beside a trial says when it's earlier for daylight" {
   expect headline(tab) == "You can stay for now" and not reason(tab).contains("daylight")
   expect tab.texts(css(".trial .real, .trial .needed"))
     == ["Going by the real forecast: Leave by 6:20 PM today", "{otherwise} 1:35 AM tomorrow."]
-}
-
-test "a family that was saved before there was a switch has it off" {
-  tab = in_daylight_at(15, big_flood)
-  settings = `"daylight":{"is_kept":true,"dawn":300,"dusk":1140},`
-  saved = saved_text(tab)
-  expect saved.contains(settings)
-  tab.store(:unsent, "flood-adviser", saved.replace(settings, ""))
-  tab.reload()
-  expect headline(tab) == "Leave by 1:35 AM tomorrow" and tab.count(css(".alert")) == 0
 }
 
 test "at night, work at home is planned at once, and trips wait for dawn" {

@@ -18,6 +18,9 @@ pub const daylight_switch = "Keep to daylight"
 pub const when_back = "Press Done or Stop under Plan only when they're back."
 pub const take_them = "Take everyone, and only what Plan lists under “Take with you”."
 pub const dont_wade = "Don't wade through moving water. Go by boat, or call 999 for rescue."
+pub const only_the_walk = "That leaves time only for the walk."
+pub const only_people = "Take everyone, and leave the rest."
+pub const path_too_soon = "Your path could go under before you reach the shelter"
 pub const path_under = "Your path may be under water already. {dont_wade}"
 pub const dont_go = "Its route may be under water already. Don't go."
 pub const stop_now = "Tell them to stop, and to get to safe ground now."
@@ -166,4 +169,32 @@ pub fn agenda(tab: BrowserTab) -> List<Text> {
 pub fn message(tab: BrowserTab) -> Text {
   tab.click("Copy as a message")
   tab.copied() else panic("nothing was copied")
+}
+
+// Opens the plan at 9:00 AM, under one of the example forecasts.
+pub fn open_plan(example: Str = "Big flood") -> BrowserTab {
+  tab = open_tab("/")
+  tab.click(example)
+  go_to(tab, "Plan")
+  tab
+}
+
+// Opens the plan at 3:00 PM, with the seed and the goats ticked "Goes with us".
+pub fn loaded_at_3_pm(levels: [Str]) -> BrowserTab {
+  tab = open_at(15, levels)
+  tick(tab, [seed, goats])
+  tab
+}
+
+// The tasks that are ticked "Goes with us".
+pub fn ticked(tab: BrowserTab) -> List<Text> {
+  go_to(tab, "Family")
+  tab.texts(css(".chore:has(.along-tick) strong"))
+    .filter(name => tab.is_checked("Goes with us: {name}"))
+}
+
+pub fn open_own_home() -> BrowserTab {
+  tab = open_tab("/")
+  tab.click("Start with your own home")
+  tab
 }

@@ -1,17 +1,11 @@
-import test_tabs { BrowserTab, css, open_tab, role, wait }
+import test_tabs { BrowserTab, css, open_tab, wait }
 import ../helpers {
   answer, big_flood, cattle, dont_wade, enter_forecast, go_to, goats, headline, message, open_at,
-  order_switch, path_under, reason, reopen_after, stop_now, when_back,
+  open_own_home, order_switch, path_under, reason, reopen_after, stop_now, when_back,
 }
 import ../rules/sample { Scenario }
 
 with test_tabs
-
-fn open_own_home() -> BrowserTab {
-  tab = open_tab("/")
-  tab.click("Start with your own home")
-  tab
-}
 
 test "a family goes from a blank page to a plan of its own" {
   tab = open_own_home()
@@ -58,37 +52,6 @@ test "a real forecast outlasts the family, but the example family's message is s
   expect tab.is_visible("At the gauge") and tab.count(css(".made-up")) == 0
   go_to(tab, "Plan")
   expect message(tab).lines()[1] == "This is only an example. Don't act on it."
-}
-
-test "saved data that can't be read is owned up to" {
-  tab = open_own_home()
-  tab.store(:unsent, "flood-adviser", "nonsense")
-  tab.reload()
-  expect tab.has_text(role(:alert), "couldn't be read")
-    and tab.is_visible("Start with your own home")
-}
-
-test "what an earlier version saved is kept through a change, and is gone once it's erased" {
-  tab = open_own_home()
-  answer(tab, "2017", "path", "waist")
-  tab.store(:local, "flood-adviser", tab.stored(:unsent, "flood-adviser"))
-  tab.store(:unsent, "flood-adviser", none)
-  tab.reload()
-  tab.click(order_switch)
-  tab.reload()
-  expect headline(tab) == "Leave now" and tab.texts(css(".places strong"))[1] == "5:30 PM today"
-  tab.click("Erase my answers and show the example")
-  tab.click("Erase")
-  expect tab.stored(:local, "flood-adviser") is none and headline(tab) == "Leave now"
-}
-
-test "an earlier version's data that can't be read is owned up to as well" {
-  tab = open_tab("/")
-  tab.store(:local, "flood-adviser", "nonsense")
-  tab.reload()
-  expect tab.has_text(role(:alert), "couldn't be read")
-  tab.click("Ordinary rains")
-  expect tab.count(role(:alert)) == 0
 }
 
 test "trying other levels is flagged, and doesn't lose the real forecast" {

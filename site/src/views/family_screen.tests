@@ -1,7 +1,7 @@
 import test_tabs { BrowserTab, css, open_tab }
 import ../helpers {
-  big_flood, enter_forecast, go_to, grandmother, headline, one_short, order_switch, pump, reason,
-  set_walk, straw,
+  enter_forecast, go_to, grandmother, headline, one_short, order_switch, pump, reason, set_walk,
+  straw,
 }
 
 with test_tabs
@@ -18,22 +18,6 @@ test "a longer walk brings the departure forward, and nonsense doesn't" {
   expect headline(tab) == "Leave by 6:35 PM today"
   set_walk(tab, each("", "-5", "far"))
   expect headline(tab) == "Leave by 6:35 PM today"
-}
-
-test "a person's trip that's shorter than the walk there and back gets a note, and the same plan" {
-  // The seed rice takes the same route in 75 minutes, but it isn't a person.
-  note = "This trip is shorter than the 1 h 32 min walk there and back."
-  tab = open_tab("/")
-  enter_forecast(tab, big_flood)
-  set_walk(tab, "45")
-  expect tab.count(css(".step-note")) == 0
-  set_walk(tab, "46")
-  expect tab.texts(css(".chore .step-note")) == [note]
-    and tab.texts(css(".chore"))[0].contains(note)
-  go_to(tab, "Plan")
-  expect tab.texts(css(".agenda .step:nth-child(3) :is(strong, .who, .step-note)"))
-    == [grandmother, "10:00 AM to 11:30 AM · Karim and Sumon", note]
-  expect headline(tab) == "Leave by 7:29 PM today"
 }
 
 test "with one helper, Grandmother can't be taken ahead, until a neighbor joins" {

@@ -1,5 +1,5 @@
 import test_tabs { css, open_tab, role, wait }
-import ../helpers { big_flood, enter_forecast, enter_levels, go_to, headline, outlooks, reason }
+import ../helpers { big_flood, enter_forecast, enter_levels, headline, outlooks, reason }
 
 with test_tabs
 
@@ -117,49 +117,4 @@ test "a new forecast is refused if it's half filled, from the future or long pas
   expect tab.has_text(role(:alert), "That forecast has run out already.")
   tab.click("Cancel")
   expect headline(tab) == "Leave by 7:35 PM today"
-}
-
-test "a calm forecast is flagged as it ages, and stops saying to stay when it runs out" {
-  tab = open_tab("/")
-  tab.click("Ordinary rains")
-  expect tab.count(css(".caution")) == 0
-  tab.close()
-  wait(25h)
-  next_day = open_tab("/")
-  expect next_day.has_text(css(".caution"), "more than a day old")
-  next_day.close()
-  wait(48h)
-  too_late = open_tab("/")
-  expect headline(too_late) == "This forecast has run out"
-  expect outlooks(too_late) == List.filled(4, "Needs a new forecast")
-}
-
-test "the advice to stay ends while there's still time to walk out" {
-  // The river is at the path's edge when this forecast ends, at 9:00 AM on Thursday.
-  first = open_tab("/")
-  enter_forecast(first, ["19", "19.3", "19.6", "19.85"])
-  expect reason(first).ends_with("Get a new forecast by 7:20 AM Thursday.")
-  first.close()
-  wait(70h + 15m)
-  tab = open_tab("/")
-  go_to(tab, "Plan")
-  expect headline(tab) == "You can stay for now" and tab.count(css(".no-plan")) == 0
-  wait(5m)
-  expect headline(tab) == "This forecast is about to run out" and tab.count(css(".no-plan")) == 1
-  expect reason(tab)
-    == "It ends at 9:00 AM today. Enter a new one to know whether it's safe to stay."
-  wait(100m)
-  expect headline(tab) == "This forecast is about to run out"
-  wait(5m)
-  expect headline(tab) == "This forecast has run out"
-  expect reason(tab)
-    == "It ended at 9:00 AM today. Enter a new one to know whether it's safe to stay."
-}
-
-test "the advice says that the floor should stay dry only when it should" {
-  // The yard floods at 20.19 m, and the floor at 20.59 m.
-  tab = open_tab("/")
-  expect not reason(tab).contains("The floor should stay dry")
-  enter_forecast(tab, ["19.5", "20", "20.59", "20"])
-  expect reason(tab).contains("The floor should stay dry")
 }

@@ -1,5 +1,5 @@
 import test_tabs { open_tab }
-import ../helpers { bedding, big_flood, cattle, enter_forecast, go_to, pump, straw }
+import ../helpers { bedding, cattle, go_to, pump, straw }
 
 with test_tabs
 
@@ -38,18 +38,6 @@ test "the copied message warns a crew whose task has been overtaken" {
     "9:00 AM Mar 1: {cattle} (Rahima)",
     "This won't end in time. They have to be on safe ground by 10:30 AM Mar 1.",
   ]
-}
-
-test "the copied message says when the pump's yard could flood, before and after it's moved" {
-  note = "The yard could go under from 8:30 AM Mar 2. Put this up high, or take it along."
-  tab = open_tab("/")
-  enter_forecast(tab, big_flood)
-  go_to(tab, "Plan")
-  tab.click("Copy as a message")
-  expect (tab.copied() else "").contains("{pump} (Karim and Sumon)\n{note}\n")
-  tab.click("Done: {pump}")
-  tab.click("Copy as a message")
-  expect (tab.copied() else "").contains("\nDone: {pump}\n{note}\n")
 }
 
 test "a printout says what day its 'today' is" {

@@ -1,8 +1,8 @@
 // The notes under a task, on the screen and in the copied message.
-import test_tabs { BrowserTab, css }
+import test_tabs { BrowserTab, css, open_tab }
 import ../helpers {
-  agenda, big_flood, cattle, field_too_soon, grandmother, headline, in_daylight_at, listed, message,
-  only_in_dark, set_walk, take_a_light, tick,
+  agenda, big_flood, cattle, enter_forecast, field_too_soon, go_to, grandmother, headline,
+  in_daylight_at, listed, message, only_in_dark, pump, set_walk, take_a_light, tick,
 }
 
 with test_tabs
@@ -28,4 +28,54 @@ test "a task's notes keep their order, and the message has only the one about th
   tab.click("Start: {grandmother}")
   expect listed(tab, "errands") == [grandmother] and first_notes(tab, "errands") == [short_trip]
   expect not message(tab).lines().any(line => notes.has(line))
+}
+
+test "the pump's step says when the yard could flood, while it's planned, under way and done" {
+  note = "The yard could go under from 8:30 AM tomorrow. Put this up high, or take it along."
+  tab = open_tab("/")
+  enter_forecast(tab, big_flood)
+  go_to(tab, "Plan")
+  expect tab.texts(css(".agenda .who"))[1] == "9:00 AM to 10:00 AM · Karim and Sumon"
+  expect tab.texts(css(".step:nth-child(2) .step-note")) == [note]
+    and tab.count(css(".step-note")) == 1
+  tab.click("Start: {pump}")
+  expect tab.texts(css(".errands .step-note")) == [note]
+  tab.click("Done: {pump}")
+  expect tab.texts(css(".finished .step-note")) == [note]
+}
+
+test "the pump has no note if the yard should stay dry, or if it isn't going there" {
+  tab = open_tab("/")
+  enter_forecast(tab, ["19.25", "19.55", "19.75", "19.7"])
+  go_to(tab, "Plan")
+  expect listed(tab, "agenda").has(pump) and tab.count(css(".step-note")) == 0
+  enter_forecast(tab, ["19.7", "20.2", "20.68", "20.8"])
+  go_to(tab, "Plan")
+  expect listed(tab, "left-out").has(pump) and tab.count(css(".step-note")) == 0
+}
+
+test "the copied message says when the pump's yard could flood, before and after it's moved" {
+  note = "The yard could go under from 8:30 AM Mar 2. Put this up high, or take it along."
+  tab = open_tab("/")
+  enter_forecast(tab, big_flood)
+  go_to(tab, "Plan")
+  expect message(tab).contains("{pump} (Karim and Sumon)\n{note}\n")
+  tab.click("Done: {pump}")
+  expect message(tab).contains("\nDone: {pump}\n{note}\n")
+}
+
+test "a person's trip that's shorter than the walk there and back gets a note, and the same plan" {
+  // The seed rice takes the same route in 75 minutes, but it isn't a person.
+  note = "This trip is shorter than the 1 h 32 min walk there and back."
+  tab = open_tab("/")
+  enter_forecast(tab, big_flood)
+  set_walk(tab, "45")
+  expect tab.count(css(".step-note")) == 0
+  set_walk(tab, "46")
+  expect tab.texts(css(".chore .step-note")) == [note]
+    and tab.texts(css(".chore"))[0].contains(note)
+  go_to(tab, "Plan")
+  expect tab.texts(css(".agenda .step:nth-child(3) :is(strong, .who, .step-note)"))
+    == [grandmother, "10:00 AM to 11:30 AM · Karim and Sumon", note]
+  expect headline(tab) == "Leave by 7:29 PM today"
 }

@@ -86,8 +86,12 @@ pub fn load_for(situation: Situation) -> Load {
 // Whether a family with this advice sets out with more than its people.
 table has_room_for_belongings(advice: Advice) -> Bool {
   :leave_by(_)                      => true
-  :leave_now(:only_the_walk(_) | :people_first | :last_light) => true
-  :leave_now(:ordered | :moving_water(_) | :no_safe_time(_)) => false
+  :leave_now(:only_the_walk(_))     => true
+  :leave_now(:people_first)         => true
+  :leave_now(:last_light)           => true
+  :leave_now(:ordered)              => false
+  :leave_now(:moving_water(_))      => false
+  :leave_now(:no_safe_time(_))      => false
   :stay or :running_out or :run_out => false
 }
 

@@ -191,14 +191,10 @@ pub fn Household.free_from(self, clock: Int, overtaken: [Errand]) -> List<Int?> 
   claim every i, helper in @helpers {
     if any errand in overtaken { errand.crew.has(helper) } {
       result[i] is none
+    } else if helper.duty is some(duty) {
+      result[i] == max(@end_of(duty, clock), plan_start_at(clock))
     } else {
-      plan_start = plan_start_at(clock)
-      result[i]
-        == if helper.duty is some(duty) {
-          max(@end_of(duty, clock), plan_start)
-        } else {
-          plan_start
-        }
+      result[i] == plan_start_at(clock)
     }
   }
 

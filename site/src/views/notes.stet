@@ -26,15 +26,15 @@ pub table Listing     | on_screen: List<Note>                     | in_message: 
 }
 
 type Note =
-  | deadline  // What a planned task has to finish before.
-  | why_left_out
-  | recall      // The warning for a crew that's out.
-  | when_back   // What to press once that crew is back.
-  | dark        // To take a light.
-  | yard        // When the yard that it's moved to could go under.
-  | field       // When the field that it's in could go under.
-  | short_trip  // That a person's trip is shorter than the walk there and back.
-  | not_along   // Why it doesn't go with the family, though it's ticked.
+  | deadline      // What a planned task has to finish before.
+  | why_left_out  // Why no time was found for it.
+  | recall        // The warning for a crew that's out.
+  | when_back     // What to press once that crew is back.
+  | dark          // To take a light.
+  | yard          // When the yard that it's moved to could go under.
+  | field         // When the field that it's in could go under.
+  | short_trip    // That a person's trip is shorter than the walk there and back.
+  | not_along     // Why it doesn't go with the family, though it's ticked.
 
 table Say                                | text: Literal? {
   before_water(place: Place, when: Text) | `Finish before the {place, select, field {field} path {path} yard {yard} other {floor}} could go under, at {when}.`

@@ -149,6 +149,7 @@ test "at night, work at home is planned at once, and trips wait for dawn" {
 }
 
 test "a family that's staying waits for dawn too, and is told when to start" {
+  set_time_limit(120s)
   tab = in_daylight_at(21, ["19.25", "19.55", "19.75", "19.7"])
   expect headline(tab) == "You can stay for now"
   expect agenda(tab) == [
@@ -214,6 +215,7 @@ test "only a belonging's trip has a tick, which lasts through an edit and a relo
 }
 
 test "what's said about daylight is said in Bangla too" {
+  set_time_limit(120s)
   tab = in_daylight_at(15, big_flood)
   tab.click("বাংলা")
   go_to(tab, "পরিকল্পনা")

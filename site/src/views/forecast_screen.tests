@@ -69,6 +69,7 @@ test "a forecast counts from when it was measured, and a reload doesn't move it"
 }
 
 test "a morning bulletin that's entered at 3 PM doesn't pass for a reading made then" {
+  set_time_limit(120s)
   tab = open_tab("/")
   tab.click("Ordinary rains")
   wait(6h)

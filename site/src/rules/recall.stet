@@ -112,4 +112,11 @@ pub proof fn warned_are_not_planned(situation: Situation, recall: Recall, slot: 
   claim every helper in situation.household.helpers_at(slot.crew) {
     not recall.errand.crew.has(helper)
   }
+
+  // While there's a plan, only an overtaken crew is warned, and a slot has nobody from one of
+  // those.
+  prove situation.overtaken().has(recall.errand)
+
+  spec free_from = situation.free_from()
+  prove every position in slot.crew { free_from[position] is not none }
 }
